@@ -1,0 +1,25 @@
+# Notes
+
+## Open questions
+SPEC.md is a brief, so these were decided here. The department should confirm each.
+
+- **What is the department's rule for an excused absence?** SPEC.md doesn't give it. Each course
+  chooses one of two, `own_average` or `cohort_adjusted`, which README.md describes.
+- **What if the estimate itself comes to zero or less,** as it does for a student who scored zero on
+  all that they sat? Using it would treat the absence as zero, so the result goes to review.
+- **What does an absence without an excuse count as?** Zero. It isn't completed work, and it doesn't
+  pull down the estimate for another component.
+- **Is a mark just above a cutoff borderline too?** No. Only a mark just below one is listed.
+- **Are there half marks?** No. A raw mark is a whole number, so a paper that's marked in halves has
+  to be entered in half-mark units, with anchors to match.
+
+## Rules that must always hold
+1. On the same paper, a higher raw mark never scales lower.
+2. My excused absence is never treated as zero.
+3. If I completed too little of a course, or one of my marks is missing, my result goes to review,
+   and no mark or band is issued for it.
+4. My band is the one that my printed mark falls in.
+5. Every mark from the vector code is exactly the plain version's, and so is the one that my
+   explanation works out.
+6. No row of the input is silently skipped or overridden. A mistake stops the run, and says where it
+   is.
