@@ -14,7 +14,8 @@ pub data Policy {
   weights: List<Weight>,  // One for each component.
   cutoffs: List<Mark>,    // The lowest mark in each band, from the bottom band up.
 }
-  where weights.sum() == full_weight,
+  where top > 0,
+    weights.sum() == full_weight,
     cutoffs.size > 0 and cutoffs[0] == 0,
     every at in 1..cutoffs.size { cutoffs[at - 1] < cutoffs[at] }
 
@@ -24,6 +25,7 @@ pub type Work = sat(Mark) | excused | absent | missing
 // One component of a student's course. `baseline` is what its marks are measured from in an
 // estimate, and is none if the course's rule needs a cohort mean and nobody sat it.
 pub data Part { weight: Weight, work: Work, baseline: Mark? }
+  where work is not :sat(_) or baseline is not none
 
 // Why a result is sent to review, with no mark or band.
 pub table Reason | text: Str {
@@ -47,6 +49,8 @@ pub fn baseline(estimator: Estimator, sat: [Mark]) -> Mark? {
 }
 
 pub fn completed_weight(parts: [Part]) -> Int {
+  claim result == parts.filter(part => part.work is :sat(_)).sum(part => part.weight)
+
   parts.sum(part => if part.work is :sat(_) { part.weight } else { 0 })
 }
 
@@ -71,6 +75,8 @@ pub fn estimate(part: Part, student_lead: Int, top: Mark) -> Mark? {
 
 // The mark that goes into the weighted total.
 pub fn counted(part: Part, student_lead: Int, top: Mark) -> Mark? {
+  claim if part.work is :excused and top > 0 { result != 0 }
+
   match part.work {
     :sat(mark) => mark
     :excused => estimate(part, student_lead, top)
@@ -83,15 +89,44 @@ pub fn band_of(cutoffs: [Mark], mark: Mark) -> Size {
   cutoffs.find_last_where(cutoff => cutoff <= mark) else panic("the bottom band starts at 0")
 }
 
+spec fn weighted_total(parts: [Part], student_lead: Int, top: Mark) -> Int {
+  parts.sum(part => part.weight * (counted(part, student_lead, top) else 0))
+}
+
 pub fn grade(policy: Policy, parts: [Part]) -> Outcome {
   require parts.map(part => part.weight) == policy.weights
+
+  // Too little work, a missing mark or an absence with no estimate sends the result to review, and
+  // nothing else does.
+  claim (result is :review(_))
+    == (completed_weight(parts) < policy.min_completed
+      or parts.any(part => part.work is :missing)
+      or parts.any(
+        part => part.work is :excused and estimate(part, lead(parts), policy.top) is none
+      ))
+
+  claim if result is :graded(found) {
+    lead(parts) returns _
+      and found.mark == divide_rounded(weighted_total(parts, lead(parts), policy.top), full_weight)
+  }
+
+  // The mark reaches its band and no higher one, and is borderline if it nearly does.
+  claim if result is :graded(found) {
+    found.band < policy.cutoffs.size
+      and (every at, cutoff in policy.cutoffs { (cutoff <= found.mark) == (at <= found.band) })
+      and found.is_borderline
+        == any cutoff in policy.cutoffs { found.mark < cutoff <= found.mark + policy.margin }
+  }
 
   if parts.any(part => part.work is :missing) { return :review(:missing_mark) }
   if completed_weight(parts) < policy.min_completed { return :review(:too_little) }
 
   student_lead = lead(parts)
   var total = 0
-  for part in parts {
+  for at, part in parts {
+    invariant total == weighted_total(parts[..at], student_lead, policy.top)
+    invariant every done in parts[..at] { counted(done, student_lead, policy.top) is not none }
+
     mark = counted(part, student_lead, policy.top) else return :review(:no_estimate)
     total += part.weight * mark
   }
@@ -104,4 +139,55 @@ pub fn grade(policy: Policy, parts: [Part]) -> Outcome {
     is_estimated: parts.any(part => part.work is :excused),
     is_borderline: policy.cutoffs.get(band + 1) is some(next) and next - mark <= policy.margin,
   })
+}
+
+// By the student's own average, being excused can't drag them below the lowest mark that they
+// earned.
+pub proof fn excused_absence_does_no_harm(
+  policy: Policy,
+  parts: [Part],
+  lowest: Mark,
+  found: Grade,
+) {
+  require parts.map(part => part.weight) == policy.weights, lowest <= policy.top
+  require every part in parts {
+    part.baseline == 0 and (part.work is :excused or (part.work is :sat(mark) and mark >= lowest))
+  }
+
+  require grade(policy, parts) == :graded(found)
+  claim found.mark >= lowest
+
+  lead_at_least(parts, lowest)
+  same_weights(parts, policy.weights)
+  prove lead(parts) >= lowest
+  total_at_least(parts, lead(parts), policy.top, lowest)
+}
+
+proof fn lead_at_least(parts: [Part], lowest: Mark) {
+  require every part in parts {
+    part.baseline == 0 and (if part.work is :sat(mark) { mark >= lowest })
+  }
+
+  claim parts.sum(weighted_lead)
+    >= lowest * parts.sum(part => if part.work is :sat(_) { part.weight } else { 0 })
+
+  if parts.size > 0 { lead_at_least(parts[..parts.size - 1], lowest) }
+}
+
+proof fn total_at_least(parts: [Part], student_lead: Int, top: Mark, lowest: Mark) {
+  require every part in parts { (counted(part, student_lead, top) else 0) >= lowest }
+  claim weighted_total(parts, student_lead, top) >= lowest * parts.sum(part => part.weight)
+
+  if parts.size > 0 {
+    total_at_least(parts[..parts.size - 1], student_lead, top, lowest)
+  }
+}
+
+proof fn same_weights(parts: [Part], weights: [Weight]) {
+  require parts.map(part => part.weight) == weights
+  claim parts.sum(part => part.weight) == weights.sum()
+
+  if parts.size > 0 {
+    same_weights(parts[..parts.size - 1], weights[..parts.size - 1])
+  }
 }
