@@ -1,0 +1,63 @@
+// Reads the department's CSV files, and says where a mistake in one is.
+import csv
+import ./units { Mark, Weight, parse_hundredths, show }
+
+pub data Sheet { file: Text, text: Text }
+
+// A mistake in the input. It has no line if it's about the file as a whole.
+pub data Mistake { file: Text, line: Int?, message: Text }
+
+pub fn Mistake.describe(self) -> Text {
+  if @line is some(line) { "{@file}, line {line}: {@message}" } else { "{@file}: {@message}" }
+}
+
+pub fn Sheet.mistake(self, line: Int?, message: Str) -> Mistake {
+  Mistake { file: @file, line, message }
+}
+
+pub type Row { sheet: read Sheet, reader: read csv.Reader }
+
+// The header has to name each of `columns`, in any order. Other columns are ignored.
+pub fn Sheet.each_row(self, columns: [Str], handle: fn(Row) fails Mistake) {
+  {
+    var reader = csv.named_reader(@text, ',')
+    reader.rename_columns(name => name.trim())
+    for column in columns {
+      if not reader.names.any(name => name == column) {
+        fail @mistake(none, "there's no column called \"{column}\"")
+      }
+    }
+
+    while reader.next() { handle(Row { sheet: self, reader }) }
+  } catch csv.ParseError(error) {
+    fail @mistake(error.line, "{error.kind.message()}")
+  }
+}
+
+pub fn Row.line(self) -> Int { @reader.line }
+
+pub fn Row.mistake(self, message: Str) -> Mistake { @sheet.mistake(@line(), message) }
+
+pub fn Row.cell(self, column: Str) -> Str {
+  cell = @reader.get(column) else panic("each_row was given this column")
+  cell.trim()
+}
+
+pub fn Row.name(self, column: Str) -> Str {
+  name = @cell(column)
+  if name.is_empty() { fail @mistake("{column} is blank") }
+  name
+}
+
+pub fn Row.hundredths(self, column: Str, low: Int, high: Int) -> Int {
+  claim if succeeds { low <= result <= high }
+
+  if parse_hundredths(@cell(column)) is some(number) and low <= number <= high { return number }
+  fail @mistake(
+    "{column} must be from {show(low)} to {show(high)}, with at most two decimal places"
+  )
+}
+
+pub fn Row.mark(self, column: Str, top: Mark) -> Mark { @hundredths(column, 0, top) }
+
+pub fn Row.percent(self, column: Str) -> Weight { @hundredths(column, 1, units.full_weight) }

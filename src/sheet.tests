@@ -1,0 +1,22 @@
+// Returns the cells of columns a and b, or else the mistake.
+fn cells(text: Str) -> Text {
+  var found = ""
+  Sheet { file: "x.csv", text }.each_row(["a", "b"], row => {
+    found.add("{row.line()}:{row.cell("a")}|{row.cell("b")};")
+  }) catch mistake {
+    return mistake.describe()
+  }
+
+  found
+}
+
+test "a sheet is read as a spreadsheet saves it" {
+  expect cells("\u{feff}b,note, a\r\n1,,\"x, y\"\r\n\r\n 2 ,hi,z") == "2:x, y|1;4:z|2;"
+}
+
+test "a malformed sheet is refused" {
+  expect cells("a,c\n1,2\n") == "x.csv: there's no column called \"b\""
+  expect cells("") == "x.csv: there's no column called \"a\""
+  expect cells("a,b\n1,2\n3\n").starts_with("x.csv, line 3: ")
+  expect cells("a,b\n1,\"2\n") == "x.csv, line 2: a quote isn't closed"
+}
