@@ -13,6 +13,18 @@ pub data Component { name: Text, papers: List<Paper> = [] }
 pub data Course { name: Text, policy: Policy, components: List<Component>, bands: List<Text> }
   where components.size == policy.weights.size, bands.size == policy.cutoffs.size
 
+pub fn Course.find_component(self, name: Str) -> Size? {
+  @components.find_where(component => component.name == name)
+}
+
+pub fn Course.paper_title(self, component: Size, version: Str) -> Text {
+  "{@name} {@components[component].name} version {version}"
+}
+
+pub fn no_course(name: Str) -> Text { "there's no course called \"{name}\"" }
+
+pub fn Course.no_component(self, name: Str) -> Text { "{@name} has no component called \"{name}\"" }
+
 // A course whose weights and bands are still being read.
 type Draft {
   top: Mark,
@@ -68,9 +80,7 @@ pub fn read_courses(courses: Sheet, weights: Sheet, bands: Sheet) -> List<Course
   })
 }
 
-pub fn unknown_course(row: Row) -> sheet.Mistake {
-  row.mistake("there's no course called \"{row.cell("course")}\"")
-}
+fn unknown_course(row: Row) -> sheet.Mistake { row.mistake(no_course(row.cell("course"))) }
 
 fn read_draft(row: Row) -> Draft {
   top: Mark = row.hundredths("top_mark", 1, max_mark)

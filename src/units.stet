@@ -22,6 +22,8 @@ pub fn parse_hundredths(text: Str) -> Int? {
   number.units
 }
 
+pub fn parse_raw(text: Str) -> Raw? { Raw.of(try text.parse_digits(10)) }
+
 pub fn show(hundredths: Int) -> Text { TwoPlaces.units(hundredths).text() }
 
 // Divides to the nearest whole number. A tie goes up, in the student's favour. This is the only
