@@ -1,0 +1,80 @@
+// Reads marks.csv into a column of slots for each component of each course.
+import ./scheme { Course }
+import ./sheet { Sheet }
+import ./slots { Slot }
+import ./units
+
+// The students of one course, in the order that they first appear. There's a column for each
+// component, with a slot for each student.
+pub data Cohort { students: List<Text>, columns: List<List<Slot>> }
+
+// What's wrong with a row.
+type Fault { message: Text }
+
+// Returns a cohort for each course.
+pub fn read_cohorts(courses: [Course], sheet: Sheet) -> List<Cohort> {
+  var cohorts = courses.map(course => Cohort {
+    students: [],
+    columns: course.components.map(_ => List<Slot>()),
+  })
+
+  var places = Map<(Size, Text), Size>()
+  sheet.each_row(["student", "course", "component", "version", "mark"], row => {
+    student = row.name("student")
+    (course, component, slot) = place(
+      courses,
+      row.cell("course"),
+      row.cell("component"),
+      row.cell("version"),
+      row.cell("mark"),
+    ) catch fault {
+      fail row.mistake(fault.message)
+    }
+
+    edit cohort = cohorts[course]
+    at = places.get_or_insert((course, student), cohort.students.size)
+    if at == cohort.students.size {
+      cohort.students.push(student)
+      for edit column in cohort.columns { column.push(slots.missing) }
+    }
+
+    if cohort.columns[component][at] != slots.missing {
+      fail row.mistake("{student} already has a mark for this component")
+    }
+
+    cohort.columns[component][at] = slot
+  })
+
+  cohorts
+}
+
+// Returns the positions of a row's course and component, and its slot.
+fn place(
+  courses: [Course],
+  course_name: Str,
+  component_name: Str,
+  version: Str,
+  mark: Str,
+) -> (Size, Size, Slot) {
+  at = courses.find_where(known => known.name == course_name)
+    else fail Fault { message: scheme.no_course(course_name) }
+  course = courses[at]
+  component = course.find_component(component_name)
+    else fail Fault { message: course.no_component(component_name) }
+  (at, component, slot_for(course, component, version, mark))
+}
+
+fn slot_for(course: Course, component: Size, version: Str, mark: Str) -> Slot {
+  if mark == "excused" { return slots.excused }
+  if mark == "absent" { return slots.absent }
+
+  papers = course.components[component].papers
+  paper = papers.find_where(known => known.version == version)
+    else fail Fault { message: "{course.paper_title(component, "\"{version}\"")} has no anchors" }
+  full_marks = papers[paper].curve.full_marks()
+  if units.parse_raw(mark) is some(raw) and raw <= full_marks {
+    return slots.of_mark(course.components[component], paper, raw)
+  }
+
+  fail Fault { message: "mark must be a whole number from 0 to {full_marks}, excused or absent" }
+}
