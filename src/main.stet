@@ -17,6 +17,7 @@ data Options {
 
 type Command =
   | results(folder: cli.File)  // write every student's mark and band
+  | review(folder: cli.File)   // list borderline cases, and results that got no mark
 
 Options is cli.Cli { out as "-o --out FILE", command as "COMMAND" }
 
@@ -39,18 +40,22 @@ fn read_exams(folder: Path) -> (List<Course>, List<Cohort>) {
   (courses, cohorts)
 }
 
+fn Command.folder(self) -> Path {
+  match self {
+    :results(folder) | :review(folder) => folder.path()
+  }
+}
+
 fn make_report(command: Command) -> Report {
+  (courses, cohorts) = read_exams(command.folder())
   match command {
-    :results(folder) => {
-      (courses, cohorts) = read_exams(folder.path())
-      reports.results(courses, cohorts)
-    }
+    :results(_) => reports.results(courses, cohorts)
+    :review(_) => reports.review(courses, cohorts)
   }
 }
 
 fn is_input(out: Path, command: Command) -> Bool {
-  :results(folder) = command
-  input_names.any(name => io.is_same_file(out, "{folder.path()}/{name}"))
+  input_names.any(name => io.is_same_file(out, "{command.folder()}/{name}"))
 }
 
 fn run(options: Options) {

@@ -42,6 +42,21 @@ test "the demo's results are printed, or saved" with scenarios {
   })
 }
 
+test "the review list has near misses, and results with no mark" with scenarios {
+  stdout = """
+    student,course,mark,band,status,reason,next_band,short_by
+    1003,Maths,49.33,D,graded,borderline,C,0.67
+    1004,Maths,,,review,too little completed work,,
+    1003,English,49.87,D,graded,borderline,C,0.13
+    1005,English,,,review,a mark is missing,,
+
+    """
+  with_demo(() => {
+    expect run_command("review demo")
+      == CommandResult { stdout, stderr: "2 borderline, 2 with no mark\n" }
+  })
+}
+
 test "names are quoted where they need it, and can't run as formulas" with scenarios {
   with_demo(() => {
     write_marks("\"Ng, Zoë\",English,exam,A,1\n=1+1,English,exam,A,1\n")

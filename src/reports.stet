@@ -31,6 +31,38 @@ fn result_rows(course: Course, cohort: Cohort) -> Section {
   Section { rows: writer.take_text(), counts: (cohort.students.size - withheld, withheld) }
 }
 
+pub fn review(courses: [Course], cohorts: [Cohort]) -> Report {
+  sections = parallel.filled_by(courses.size, at => review_rows(courses[at], cohorts[at]))
+  header = "student,course,mark,band,status,reason,next_band,short_by"
+  (pieces, (borderline, withheld)) = assemble(header, sections)
+  Report { pieces, summary: "{borderline} borderline, {withheld} with no mark" }
+}
+
+fn review_rows(course: Course, cohort: Cohort) -> Section {
+  var writer = new_writer(), borderline = 0, withheld = 0
+  for at, outcome in vector_grade.outcomes(course, cohort) {
+    cells: [Text; 3] = match outcome {
+      :graded(grade) if not grade.is_borderline => continue
+      :graded(grade) => {
+        borderline += 1
+        next = grade.band + 1
+        ["borderline", course.bands[next], show(course.policy.cutoffs[next] - grade.mark)]
+      }
+      :review(reason) => {
+        withheld += 1
+        [reason.text, "", ""]
+      }
+    }
+
+    write_result(edit writer, cohort.students[at], course, outcome)
+    for cell in cells { writer.write_cell(cell) }
+
+    writer.end_row()
+  }
+
+  Section { rows: writer.take_text(), counts: (borderline, withheld) }
+}
+
 // The reports get opened in spreadsheets, so a name mustn't be able to run as a formula.
 fn new_writer() -> csv.Writer { csv.Writer.for_people(',', line_ending: :lf) }
 
