@@ -17,7 +17,8 @@ data Options {
 
 type Command =
   | results(folder: cli.File)  // write every student's mark and band
-  | review(folder: cli.File)   // list borderline cases, and results that got no mark
+  | review(folder: cli.File)  // list borderline cases, and results that got no mark
+  | compare(folder: cli.File, revised_anchors: cli.File)  // show who would change bands
 
 Options is cli.Cli { out as "-o --out FILE", command as "COMMAND" }
 
@@ -42,7 +43,7 @@ fn read_exams(folder: Path) -> (List<Course>, List<Cohort>) {
 
 fn Command.folder(self) -> Path {
   match self {
-    :results(folder) | :review(folder) => folder.path()
+    :results(folder) | :review(folder) | :compare(folder, _) => folder.path()
   }
 }
 
@@ -51,10 +52,15 @@ fn make_report(command: Command) -> Report {
   match command {
     :results(_) => reports.results(courses, cohorts)
     :review(_) => reports.review(courses, cohorts)
+    :compare(_, file) => {
+      revised = anchors.revised(courses, read_sheet(file.path(), file.text()))
+      reports.changes(courses, revised, cohorts)
+    }
   }
 }
 
 fn is_input(out: Path, command: Command) -> Bool {
+  if command is :compare(_, file) and io.is_same_file(out, file.path()) { return true }
   input_names.any(name => io.is_same_file(out, "{command.folder()}/{name}"))
 }
 

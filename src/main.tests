@@ -57,6 +57,46 @@ test "the review list has near misses, and results with no mark" with scenarios 
   })
 }
 
+const changes_header = "student,course,old_mark,old_band,new_mark,new_band,change\n"
+
+fn write_revision(rows: Str) {
+  write_file("new.csv", "course,component,version,raw,scaled\n{rows}")
+}
+
+test "revised anchors move some students up and others down" with scenarios {
+  with_demo(() => {
+    expect run_command("compare demo demo/revised-anchors.csv") == CommandResult {
+      stdout: "{changes_header}1002,Maths,85.46,A,83.20,B,down\n1003,Maths,49.33,D,50.39,C,up\n",
+      stderr: "2 would change band, 1 of them down\n",
+    }
+
+    expect run_command("compare demo demo/anchors.csv").stdout == changes_header
+  })
+}
+
+test "a revision reaches a student who was excused from that paper" with scenarios {
+  with_demo(() => {
+    write_marks(
+      "1,English,exam,A,100\n1,English,oral,A,25\n2,English,exam,A,18\n2,English,oral,,excused"
+    )
+    write_revision("English,oral,A,0,0\nEnglish,oral,A,25,40")
+    expect run_command("compare demo new.csv").stdout
+      == "{changes_header}1,English,100.00,A,76.00,B,down\n2,English,36.00,D,,,to_review\n"
+  })
+}
+
+test "a mistake in a revision names its file, which is never overwritten" with scenarios {
+  with_demo(() => {
+    write_revision("English,oral,A,0,0\nEnglish,oral,A,25,101")
+    expect run_command("compare demo new.csv") == failure(
+      1,
+      "new.csv, line 3: scaled must be from 0.00 to 100.00, with at most two decimal places",
+    )
+    expect run_command("compare demo new.csv -o new.csv")
+      == failure(2, "--out is one of the inputs")
+  })
+}
+
 test "names are quoted where they need it, and can't run as formulas" with scenarios {
   with_demo(() => {
     write_marks("\"Ng, Zoë\",English,exam,A,1\n=1+1,English,exam,A,1\n")
