@@ -3,6 +3,7 @@ import cli
 import io
 import system
 import ./anchors
+import ./explain
 import ./marks { Cohort }
 import ./reports { Report }
 import ./scheme { Course }
@@ -19,6 +20,7 @@ type Command =
   | results(folder: cli.File)  // write every student's mark and band
   | review(folder: cli.File)  // list borderline cases, and results that got no mark
   | compare(folder: cli.File, revised_anchors: cli.File)  // show who would change bands
+  | explain(folder: cli.File, student: Text)  // work through one student's results
 
 Options is cli.Cli { out as "-o --out FILE", command as "COMMAND" }
 
@@ -43,7 +45,7 @@ fn read_exams(folder: Path) -> (List<Course>, List<Cohort>) {
 
 fn Command.folder(self) -> Path {
   match self {
-    :results(folder) | :review(folder) | :compare(folder, _) => folder.path()
+    :results(folder) | :review(folder) | :compare(folder, _) | :explain(folder, _) => folder.path()
   }
 }
 
@@ -55,6 +57,15 @@ fn make_report(command: Command) -> Report {
     :compare(_, file) => {
       revised = anchors.revised(courses, read_sheet(file.path(), file.text()))
       reports.changes(courses, revised, cohorts)
+    }
+    :explain(_, student) => {
+      text = explain.explain(courses, cohorts, student) else fail Mistake {
+        file: "marks.csv",
+        line: none,
+        message: "there's no student \"{student}\"",
+      }
+
+      Report { pieces: [text], summary: none }
     }
   }
 }
@@ -75,7 +86,7 @@ fn run(options: Options) {
     fail Failure.write_failed("{e}")
   }
 
-  io.print_error(report.summary)
+  if report.summary is some(summary) { io.print_error(summary) }
 }
 
 fn complain(exit_code: u8, message: Str) -> u8 {

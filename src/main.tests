@@ -97,6 +97,68 @@ test "a mistake in a revision names its file, which is never overwritten" with s
   })
 }
 
+test "an explanation works through each of the student's courses" with scenarios {
+  stdout = """
+    Student 1002, Maths
+      algebra, worth 40%: 61 out of 80 on version B
+        between the anchors 60 -> 85.00 and 80 -> 100.00
+        scaled: 85.00 + (100.00 - 85.00) x 1/20 = 85.75
+      calculus, worth 35%: excused absence
+      project, worth 25%: 17 out of 20 on version A
+        between the anchors 0 -> 0.00 and 20 -> 100.00
+        scaled: 0.00 + (100.00 - 0.00) x 17/20 = 85.00
+      Completed: 65%, and at least 50% is needed
+      Average of completed work: (85.75 x 40% + 85.00 x 25%) / 65% = 85.46
+      Estimate for calculus: that average, 85.46
+      Mark: 85.75 x 40% + 85.46 x 35% + 85.00 x 25% = 85.46
+      Band: A, which starts at 85.00
+
+    Student 1002, English
+      exam, worth 60%: 56 out of 100 on version A
+        between the anchors 45 -> 50.00 and 100 -> 100.00
+        scaled: 50.00 + (100.00 - 50.00) x 11/55 = 60.00
+      oral, worth 40%: excused absence
+      Completed: 60%, and at least 60% is needed
+      Lead over the cohort's means: ((60.00 - 67.17) x 60%) / 60% = -7.17
+      Estimate for oral: 72.00 (the cohort's mean) - 7.17 = 64.83
+      Mark: 60.00 x 60% + 64.83 x 40% = 61.93
+      Band: C, which starts at 50.00
+
+    """
+  with_demo(() => {
+    expect run_command("explain demo 1002") == CommandResult { stdout }
+    expect run_command("explain demo 100") == failure(1, "marks.csv: there's no student \"100\"")
+  })
+}
+
+fn explanation(student: Str) -> Text { run_command("explain demo {student}").stdout }
+
+test "an explanation says why a result is borderline, low or withheld" with scenarios {
+  with_demo(() => {
+    expect explanation("1003").contains("27 is an anchor, and scales to 50.00\n")
+    expect explanation("1003").contains("Borderline: 0.67 short of C, so it's listed for review\n")
+    expect explanation("1004")
+      .contains("Completed: 25%, and at least 50% is needed\n  Sent to review")
+    expect explanation("1005").contains("absent without an excuse, which counts as 0.00\n")
+    expect explanation("1005").contains("oral, worth 40%: no mark was supplied\n")
+  })
+}
+
+test "an explanation says why an estimate was capped or couldn't be made" with scenarios {
+  with_demo(() => {
+    excused = "1,English,exam,A,100\n1,English,oral,,excused\n2,English,exam,A,0\n"
+    write_marks(excused)
+    expect explanation("1").contains("Estimate for oral: none, since nobody sat it\n")
+
+    write_marks("{excused}2,English,oral,A,25")
+    expect explanation("1").contains("+ 50.00 = 150.00, capped at 100.00\n")
+
+    write_marks("1,Maths,algebra,A,0\n1,Maths,calculus,A,0\n1,Maths,project,,excused")
+    expect explanation("1")
+      .contains("that average, 0.00, which isn't used, since it isn't above zero")
+  })
+}
+
 test "names are quoted where they need it, and can't run as formulas" with scenarios {
   with_demo(() => {
     write_marks("\"Ng, Zoë\",English,exam,A,1\n=1+1,English,exam,A,1\n")

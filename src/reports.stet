@@ -8,7 +8,7 @@ import ./units { show }
 import ./vector_grade
 
 // `pieces` make up the file, and `summary` is a line for the person who ran the command.
-pub data Report { pieces: List<Text>, summary: Text }
+pub data Report { pieces: List<Text>, summary: Text? }
 
 // A course's rows, and how many of its results are of the two kinds that the summary counts.
 type Section { rows: Text, counts: (Int, Int) }

@@ -1,0 +1,140 @@
+// A worked explanation of one student's results, which they can check with a calculator.
+import printf
+import ./curve { Curve }
+import ./marks { Cohort }
+import ./plain { Grade, Part }
+import ./plain_cohort
+import ./scheme { Component, Course }
+import ./slots { Slot }
+import ./units { Raw, show }
+import ./vector_grade
+
+// Returns none if the student is in no course.
+pub fn explain(courses: [Course], cohorts: [Cohort], student: Str) -> Text? {
+  var sections = List<Text>()
+  for number, cohort in cohorts {
+    at = cohort.students.find_where(known => known == student) else continue
+    var section = ""
+    for line in ["Student {student}, {courses[number].name}"]
+        + working(courses[number], cohort, at) {
+      section.add("{printf.replace_control_chars(line)}\n")
+    }
+
+    sections.push(section)
+  }
+
+  if sections.is_empty() { none } else { sections.join("\n") }
+}
+
+fn working(course: Course, cohort: Cohort, student: Size) -> List<Text> {
+  parts = plain_cohort.parts(course, cohort, plain_cohort.baselines(course, cohort), student)
+  outcome = plain.grade(course.policy, parts)
+  if outcome != vector_grade.outcomes(course, cohort)[student] {
+    panic("the working doesn't match the student's result")
+  }
+
+  var lines = List<Text>()
+  for at, component in course.components {
+    add_component(edit lines, component, parts[at], cohort.columns[at][student])
+  }
+
+  completed = percent(plain.completed_weight(parts))
+  lines.push(
+    "  Completed: {completed}, and at least {percent(course.policy.min_completed)} is needed"
+  )
+  if outcome is :graded(Grade { is_estimated: true, .. }) | :review(:no_estimate) {
+    add_estimates(edit lines, course, parts)
+  }
+
+  match outcome {
+    :graded(grade) => add_grade(edit lines, course, parts, grade)
+    :review(reason) => lines.push("  Sent to review, with no mark or band: {reason.text}")
+  }
+
+  lines
+}
+
+fn percent(weight: Int) -> Text { "{show(weight).without_trailing_zeros()}%" }
+
+fn add_component(edit lines: List<Text>, component: Component, part: Part, slot: Slot) {
+  title = "  {component.name}, worth {percent(part.weight)}"
+  match slots.entry(component, slot) {
+    :missing => lines.push("{title}: no mark was supplied")
+    :excused => lines.push("{title}: excused absence")
+    :absent => lines.push("{title}: absent without an excuse, which counts as 0.00")
+    :sat(at, raw) => {
+      paper = component.papers[at]
+      lines.push("{title}: {raw} out of {paper.curve.full_marks()} on version {paper.version}")
+      add_scaling(edit lines, paper.curve, raw)
+    }
+  }
+}
+
+fn add_scaling(edit lines: List<Text>, curve: Curve, raw: Raw) {
+  end = curve.line_end(raw)
+  (low, high) = (curve.anchors[end - 1], curve.anchors[end])
+  scaled = show(curve.scale(raw))
+  if raw == low.raw or raw == high.raw {
+    lines.push("    {raw} is an anchor, and scales to {scaled}")
+    return
+  }
+
+  (from, to) = (show(low.scaled), show(high.scaled))
+  lines.push("    between the anchors {low.raw} -> {from} and {high.raw} -> {to}")
+  lines.push(
+    "    scaled: {from} + ({to} - {from}) x {raw - low.raw}/{high.raw - low.raw} = {scaled}"
+  )
+}
+
+fn add_estimates(edit lines: List<Text>, course: Course, parts: [Part]) {
+  is_adjusted = course.policy.estimator is :cohort_adjusted
+  terms = parts.filter_map(part => {
+    :sat(mark) = part.work else return none
+    from = try part.baseline
+    amount = if is_adjusted { "({show(mark)} - {show(from)})" } else { show(mark) }
+    "{amount} x {percent(part.weight)}"
+  })
+
+  lead = plain.lead(parts)
+  title = if is_adjusted { "Lead over the cohort's means" } else { "Average of completed work" }
+  lines.push(
+    "  {title}: ({terms.join(" + ")}) / {percent(plain.completed_weight(parts))} = {show(lead)}"
+  )
+  for at, part in parts {
+    if part.work is :excused {
+      lines.push("  Estimate for {course.components[at].name}: {estimate_text(course, part, lead)}")
+    }
+  }
+}
+
+fn estimate_text(course: Course, part: Part, lead: Int) -> Text {
+  from = part.baseline else return "none, since nobody sat it"
+  sum = match course.policy.estimator {
+    :own_average => "that average, {show(lead)}"
+    :cohort_adjusted => {
+      sign = if lead < 0 { "-" } else { "+" }
+      "{show(from)} (the cohort's mean) {sign} {show(lead.abs())} = {show(from + lead)}"
+    }
+  }
+
+  estimate = plain.estimate(part, lead, course.policy.top)
+    else return "{sum}, which isn't used, since it isn't above zero"
+  if estimate < from + lead { "{sum}, capped at {show(estimate)}" } else { sum }
+}
+
+fn add_grade(edit lines: List<Text>, course: Course, parts: [Part], grade: Grade) {
+  lead = plain.lead(parts)
+  terms = parts.map(part => {
+    mark = plain.counted(part, lead, course.policy.top) else panic("a graded part has a mark")
+    "{show(mark)} x {percent(part.weight)}"
+  })
+
+  cutoffs = course.policy.cutoffs
+  lines.push("  Mark: {terms.join(" + ")} = {show(grade.mark)}")
+  lines.push("  Band: {course.bands[grade.band]}, which starts at {show(cutoffs[grade.band])}")
+  if grade.is_borderline {
+    next = grade.band + 1
+    short_by = show(cutoffs[next] - grade.mark)
+    lines.push("  Borderline: {short_by} short of {course.bands[next]}, so it's listed for review")
+  }
+}
