@@ -1,0 +1,181 @@
+#!/usr/bin/env python3
+"""Runs the built program, $PROGRAM, on a made-up state, and compares every line of its reports with
+a reference that's written here from README.md. Unlike the other tests, this runs real vector
+instructions. It works in the current folder. An argument sets the number of students."""
+import os
+import random
+import subprocess
+import sys
+import time
+from collections import Counter, namedtuple
+from fractions import Fraction
+
+STUDENTS = int(sys.argv[1]) if len(sys.argv) > 1 else 100_000
+rng = random.Random(2027)
+
+# Marks and weights are in hundredths. `papers` maps a component and a version to its anchors.
+Course = namedtuple("Course", "name top rule minimum margin weights bands papers")
+Result = namedtuple("Result", "mark band status reason")
+
+
+def show(hundredths):
+    return f"{hundredths // 100}.{hundredths % 100:02}"
+
+
+def make_anchors(full_marks, top):
+    raws = [0, *sorted(rng.sample(range(1, full_marks), 4)), full_marks]
+    return list(zip(raws, [0, *sorted(rng.randint(0, top) for _ in range(4)), top]))
+
+
+def make_course(number):
+    top = rng.choice([5000, 10_000, 100_000])
+    cuts = [0, *sorted(rng.sample(range(1, 10_000), rng.randint(2, 4))), 10_000]
+    weights = {f"part{n}": cuts[n + 1] - cuts[n] for n in range(len(cuts) - 1)}
+    papers = {(part, version): make_anchors(rng.choice([20, 80, 120]), top)
+              for part in weights for version in "ABC"}
+    bands = [top * percent // 100 for percent in (0, 50, 60, 70, 80, 90)]
+    rule = ("own_average", "cohort_adjusted")[number % 2]
+    return Course(f"Course {number}", top, rule, 5000, top // 200, weights, bands, papers)
+
+
+def make_marks(courses):
+    """Everyone takes the first course, and five others."""
+    for student in range(30_000_000, 30_000_000 + STUDENTS):
+        ability = rng.random()
+        for course in [courses[0], *rng.sample(courses[1:], 5)]:
+            for part in course.weights:
+                luck, version = rng.random(), rng.choice("ABC")
+                share = min(1, max(0, ability + rng.random() * 0.4 - 0.2))
+                mark = int(share * course.papers[part, version][-1][0])
+                if luck > 0.001:
+                    mark = "excused" if luck < 0.03 else "absent" if luck < 0.04 else mark
+                    yield student, course.name, part, version, mark
+
+
+def write(path, header, rows):
+    with open(path, "w") as file:
+        file.write(header + "\n")
+        file.writelines(",".join(map(str, row)) + "\n" for row in rows)
+
+
+def write_anchors(path, courses):
+    write(path, "course,component,version,raw,scaled",
+          ((course.name, *paper, raw, show(scaled)) for course in courses
+           for paper, anchors in course.papers.items() for raw, scaled in anchors))
+
+
+def nearest(numerator, denominator):
+    return (2 * numerator + denominator) // (2 * denominator)
+
+
+def scale(anchors, raw):
+    (x0, y0), (x1, y1) = next(pair for pair in zip(anchors, anchors[1:]) if raw <= pair[1][0])
+    return nearest(*(y0 + Fraction(raw - x0, x1 - x0) * (y1 - y0)).as_integer_ratio())
+
+
+def grade(course, work, means):
+    sat = {part: mark for part, mark in work.items() if isinstance(mark, int)}
+    completed = sum(course.weights[part] for part in sat)
+    if len(work) < len(course.weights):
+        return Result(None, None, "review", "a mark is missing")
+    if completed < course.minimum:
+        return Result(None, None, "review", "too little completed work")
+
+    lead = nearest(sum(course.weights[part] * (sat[part] - means[part]) for part in sat), completed)
+    excused = [part for part in work if work[part] == "excused"]
+    if any(part not in means or means[part] + lead <= 0 for part in excused):
+        return Result(None, None, "review", "an excused absence can't be estimated")
+
+    counted = sat | {part: min(means[part] + lead, course.top) for part in excused}
+    mark = nearest(sum(course.weights[part] * counted[part] for part in counted), 10_000)
+    band = sum(mark >= cutoff for cutoff in course.bands)
+    return Result(mark, band, "estimated" if excused else "graded", "")
+
+
+def grade_course(course, rows):
+    tables = {paper: [scale(anchors, raw) for raw in range(anchors[-1][0] + 1)]
+              for paper, anchors in course.papers.items()}
+    students, totals, counts = {}, Counter(), Counter()
+    for student, _, part, version, mark in rows:
+        if isinstance(mark, int):
+            mark = tables[part, version][mark]
+            totals[part] += mark
+            counts[part] += 1
+        students.setdefault(student, {})[part] = mark
+
+    means = {part: nearest(totals[part], counts[part]) for part in counts}
+    if course.rule == "own_average":
+        means = dict.fromkeys(course.weights, 0)
+    return {student: grade(course, work, means) for student, work in students.items()}
+
+
+def mark_and_band(result):
+    return "," if result.mark is None else f"{show(result.mark)},{result.band}"
+
+
+def review_cells(course, result):
+    if result.mark is None:
+        return f"{result.reason},,"
+    if result.band < len(course.bands) and course.bands[result.band] - result.mark <= course.margin:
+        return f"borderline,{result.band + 1},{show(course.bands[result.band] - result.mark)}"
+
+
+def change(old, new):
+    if old.band is None or new.band is None:
+        return "from_review" if old.band is None else "to_review"
+    return "up" if new.band > old.band else "down"
+
+
+def run(*arguments):
+    start = time.monotonic()
+    done = subprocess.run([os.environ["PROGRAM"], *arguments], capture_output=True, text=True)
+    print(f"{arguments[0]}: {time.monotonic() - start:.2f} s. {done.stderr.strip()}")
+    assert done.returncode == 0
+    return done.stdout
+
+
+def check(expected, *arguments):
+    found = run(*arguments).splitlines()[1:]
+    for line, wanted in zip(found, expected):
+        assert line == wanted, f"expected {wanted}, but got {line}"
+    assert len(found) == len(expected) > 0
+
+
+courses = [make_course(number) for number in range(100)]
+revised = [course._replace(papers=course.papers | {
+    ("part0", "B"): make_anchors(course.papers["part0", "B"][-1][0], course.top)})
+    for course in courses[:40]]
+marks = list(make_marks(courses))
+write("courses.csv", "course,top_mark,estimate,min_completed,borderline_margin",
+      ((c.name, show(c.top), c.rule, show(c.minimum), show(c.margin)) for c in courses))
+write("weights.csv", "course,component,weight",
+      ((c.name, part, show(weight)) for c in courses for part, weight in c.weights.items()))
+write("bands.csv", "course,band,from",
+      ((c.name, n + 1, show(cutoff)) for c in courses for n, cutoff in enumerate(c.bands)))
+write_anchors("anchors.csv", courses)
+write_anchors("revised.csv", revised)
+write("marks.csv", "student,course,component,version,mark", marks)
+print(f"{STUDENTS} students, {len(marks)} marks")
+
+rows_by_course = {course.name: [] for course in courses}
+for row in marks:
+    rows_by_course[row[1]].append(row)
+
+results, review, changes = [], [], []
+for number, course in enumerate(courses):
+    before = grade_course(course, rows_by_course[course.name])
+    after = grade_course(revised[number], rows_by_course[course.name]) if number < 40 else before
+    for student, old in before.items():
+        start = f"{student},{course.name},{mark_and_band(old)}"
+        results.append(f"{start},{old.status},{old.reason}")
+        if cells := review_cells(course, old):
+            review.append(f"{start},{old.status},{cells}")
+        if after[student].band != old.band:
+            changes.append(f"{start},{mark_and_band(after[student])},{change(old, after[student])}")
+
+check(results, "results", ".")
+check(review, "review", ".")
+check(changes, "compare", ".", "revised.csv")
+
+student, name, mark, band, *_ = next(line for line in results if "estimated," in line).split(",")
+assert f"= {mark}\n  Band: {band}," in run("explain", ".", student).split(f", {name}\n")[1]
