@@ -5,6 +5,7 @@ import system
 import ./anchors
 import ./explain
 import ./marks { Cohort }
+import ./parallel_marks
 import ./reports { Report }
 import ./scheme { Course }
 import ./sheet { Mistake, Sheet }
@@ -39,7 +40,7 @@ fn read_exams(folder: Path) -> (List<Course>, List<Cohort>) {
     read_input(folder, "bands.csv"),
   )
   anchors.add_papers(edit courses, read_input(folder, "anchors.csv"))
-  cohorts = marks.read_cohorts(courses, read_input(folder, "marks.csv"))
+  cohorts = parallel_marks.read_cohorts(courses, read_input(folder, "marks.csv"))
   (courses, cohorts)
 }
 

@@ -9,9 +9,11 @@ import ./units
 pub data Cohort { students: List<Text>, columns: List<List<Slot>> }
 
 // What's wrong with a row.
-type Fault { message: Text }
+pub type Fault { message: Text }
 
-// Returns a cohort for each course.
+pub const column_names = ["student", "course", "component", "version", "mark"]
+
+// Returns a cohort for each course, or fails with the first mistake in the sheet.
 pub fn read_cohorts(courses: [Course], sheet: Sheet) -> List<Cohort> {
   var cohorts = courses.map(course => Cohort {
     students: [],
@@ -19,7 +21,7 @@ pub fn read_cohorts(courses: [Course], sheet: Sheet) -> List<Cohort> {
   })
 
   var places = Map<(Size, Text), Size>()
-  sheet.each_row(["student", "course", "component", "version", "mark"], row => {
+  sheet.each_row(column_names, row => {
     student = row.name("student")
     (course, component, slot) = place(
       courses,
@@ -64,7 +66,7 @@ fn place(
   (at, component, slot_for(course, component, version, mark))
 }
 
-fn slot_for(course: Course, component: Size, version: Str, mark: Str) -> Slot {
+pub fn slot_for(course: Course, component: Size, version: Str, mark: Str) -> Slot {
   if mark == "excused" { return slots.excused }
   if mark == "absent" { return slots.absent }
 
