@@ -75,8 +75,6 @@ pub fn estimate(part: Part, student_lead: Int, top: Mark) -> Mark? {
 
 // The mark that goes into the weighted total.
 pub fn counted(part: Part, student_lead: Int, top: Mark) -> Mark? {
-  claim if part.work is :excused and top > 0 { result != 0 }
-
   match part.work {
     :sat(mark) => mark
     :excused => estimate(part, student_lead, top)
@@ -108,6 +106,15 @@ pub fn grade(policy: Policy, parts: [Part]) -> Outcome {
   claim if result is :graded(found) {
     lead(parts) returns _
       and found.mark == divide_rounded(weighted_total(parts, lead(parts), policy.top), full_weight)
+  }
+
+  // In a result that's graded, each excused absence counts for more than zero.
+  claim if result is :graded(_) {
+    every part in parts {
+      if part.work is :excused {
+        counted(part, lead(parts), policy.top) is some(mark) and mark > 0
+      }
+    }
   }
 
   // The mark reaches its band and no higher one, and is borderline if it nearly does.
