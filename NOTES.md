@@ -23,3 +23,17 @@ SPEC.md is a brief, so these were decided here. The department should confirm ea
    explanation works out.
 6. No row of the input is silently skipped or overridden. A mistake stops the run, and says where it
    is.
+
+## Other rules
+- A student is in a course if marks.csv has any row for them in it. Someone with no rows gets no result.
+- A second row for the same student and component is a mistake, even if it agrees with the first.
+- A blank mark is a mistake. The version of an `excused` or `absent` row is ignored.
+- Names and ids are case-sensitive. Spaces around a cell, blank lines and extra columns are ignored.
+- A cohort mean covers everyone who sat the component, even if their own result goes to review.
+- If several reasons for review apply, a missing mark is given first, and then too little work.
+- A revision can't add a paper or change its full marks.
+- `compare` counts going to review, or coming back from it, as a change of band. It leaves out a
+  student whose mark moves within a band.
+- Reports list courses in the order of courses.csv, and students as they first appear in that course.
+- In a report, a name that a spreadsheet could run as a formula gets a ' before it.
+- `--out` refuses to overwrite an input.
