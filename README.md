@@ -83,7 +83,8 @@ For the 100,000, scaling and grading take 7 ms on one core, against 120 ms for t
   The two are compared on generated courses. test/statewide.py also compares every row that the built
   program writes for 100,000 students with a separate reference.
 - The exact values of scaled marks between anchors, cohort means and estimates.
-- Reading the files, refusing mistakes in them, and writing the reports and explanations.
+- Reading the files, refusing mistakes in them, handing each student's marks to the rules, and
+  writing the reports and explanations.
 - That `--out` leaves the old file or the whole new one, whatever fails.
 
 **Checked at run time:** `explain` works with the plain version, and stops if its result for the

@@ -22,6 +22,7 @@ pub fn Curve.new(take anchors: List<Anchor>) -> Curve {
   if anchors.size < 2 { fail Flaw.too_few }
   if anchors[0].raw != 0 { fail Flaw.no_zero }
   for at in 1..anchors.size {
+    // Comparing neighbours is enough to put every pair in order.
     invariant every i in 0..at {
       every j in i + 1..at {
         anchors[i].raw < anchors[j].raw and anchors[i].scaled <= anchors[j].scaled

@@ -41,6 +41,8 @@ pub type Outcome = graded(Grade) | review(Reason)
 
 // `sat` has the scaled mark of everyone who sat the component.
 pub fn baseline(estimator: Estimator, sat: [Mark]) -> Mark? {
+  claim if estimator is :own_average { result == 0 }
+
   match estimator {
     :own_average => 0
     :cohort_adjusted if sat.is_empty() => none
@@ -75,6 +77,9 @@ pub fn estimate(part: Part, student_lead: Int, top: Mark) -> Mark? {
 
 // The mark that goes into the weighted total.
 pub fn counted(part: Part, student_lead: Int, top: Mark) -> Mark? {
+  claim if part.work is :sat(mark) { result == mark }
+  claim if part.work is :absent { result == 0 }
+
   match part.work {
     :sat(mark) => mark
     :excused => estimate(part, student_lead, top)
