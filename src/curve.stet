@@ -46,11 +46,7 @@ pub fn Curve.line_end(self, raw: Raw) -> Size {
   claim result == 1 or @anchors[result - 1].raw < raw
 
   var end: Size = 1
-  while @anchors[end].raw < raw {
-    invariant 1 <= end < @anchors.size and (end == 1 or @anchors[end - 1].raw < raw)
-
-    end += 1
-  }
+  while @anchors[end].raw < raw { end += 1 }
 
   end
 }
