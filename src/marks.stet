@@ -11,8 +11,6 @@ pub data Cohort { students: List<Text>, columns: List<List<Slot>> }
 // What's wrong with a row.
 pub type Fault { message: Text }
 
-pub const column_names = ["student", "course", "component", "version", "mark"]
-
 // Returns a cohort for each course, or fails with the first mistake in the sheet.
 pub fn read_cohorts(courses: [Course], sheet: Sheet) -> List<Cohort> {
   var cohorts = courses.map(course => Cohort {
@@ -21,7 +19,7 @@ pub fn read_cohorts(courses: [Course], sheet: Sheet) -> List<Cohort> {
   })
 
   var places = Map<(Size, Text), Size>()
-  sheet.each_row(column_names, row => {
+  sheet.each_row(["student", "course", "component", "version", "mark"], row => {
     student = row.name("student")
     (course, component, slot) = place(
       courses,

@@ -4,7 +4,6 @@
 //
 // It gives up at anything that looks wrong, and the marks module then finds the mistake and its
 // line.
-import arrays
 import csv
 import parallel
 import csv/split
@@ -46,11 +45,18 @@ fn read_in_chunks(courses: [Course], text: Str, chunk_size: Size) -> List<Cohort
 fn read_layout(text: Str) -> Layout {
   var reader = csv.named_reader(text, ',')
   reader.rename_columns(name => name.trim())
-  [student, course, component, version, mark] = arrays.map(marks.column_names, column => {
-    reader.names.find_where(name => name == column) else fail GaveUp {}
-  })
+  Layout {
+    student: position(reader.names, "student"),
+    course: position(reader.names, "course"),
+    component: position(reader.names, "component"),
+    version: position(reader.names, "version"),
+    mark: position(reader.names, "mark"),
+    width: reader.names.size,
+  }
+}
 
-  Layout { student, course, component, version, mark, width: reader.names.size }
+fn position(names: [Text], column: Str) -> Size {
+  names.find_where(name => name == column) else fail GaveUp {}
 }
 
 fn read_chunk(
