@@ -1,0 +1,41 @@
+#!/usr/bin/env python3
+"""Times each command of $PROGRAM on two million students, and checks that both orders of the rows
+give the same report rows. Usage: full_size.py FOLDER. The load is made there once, and takes 3 GB."""
+import os
+import subprocess
+import sys
+import time
+
+ORDERS = ("by_student", "by_paper")
+RUNS = 5
+
+
+def run(arguments):
+    """Returns the seconds and the peak megabytes of one run, whose output is thrown away."""
+    start = time.monotonic()
+    child = subprocess.Popen(arguments, stdout=subprocess.DEVNULL, stderr=subprocess.DEVNULL)
+    _, status, usage = os.wait4(child.pid, 0)
+    assert status == 0, arguments
+    return time.monotonic() - start, usage.ru_maxrss // 1024
+
+
+def digest_in_any_order(arguments):
+    with subprocess.Popen(arguments, stdout=subprocess.PIPE, stderr=subprocess.DEVNULL) as child:
+        return sum(map(hash, child.stdout))
+
+
+folder = sys.argv[1]
+if not os.path.exists(f"{folder}/by_paper/marks.csv"):
+    subprocess.run([sys.executable, f"{os.path.dirname(__file__)}/make_load.py", folder], check=True)
+with open(f"{folder}/by_student/marks.csv") as marks:
+    student = marks.readlines(100)[1].split(",")[0]
+
+for command, *rest in (["results"], ["review"], ["compare", f"{folder}/by_paper/revised.csv"],
+                       ["explain", student]):
+    digests = set()
+    for order in ORDERS:
+        arguments = [os.environ["PROGRAM"], command, f"{folder}/{order}", *rest]
+        seconds, megabytes = sorted(run(arguments) for _ in range(RUNS))[RUNS // 2]
+        print(f"{command:8} {order:11} {seconds:6.3f} s {megabytes:5} MB", flush=True)
+        digests.add(digest_in_any_order(arguments))
+    assert len(digests) == 1, f"{command} depends on the order of the rows"
