@@ -1,7 +1,12 @@
-// A small scheme that several modules' tests share.
+// Courses and marks that several modules' tests share.
+import sim
 import ./anchors
-import ./scheme { Course }
+import ./curve { Anchor, Curve }
+import ./plain { Policy }
+import ./scheme { Component, Course, Paper }
 import ./sheet { Sheet }
+import ./slots { Slot }
+import ./units { Weight, full_weight }
 
 pub fn anchor_sheet(rows: Str) -> Sheet {
   Sheet { file: "anchors.csv", text: "course,component,version,raw,scaled\n{rows}" }
@@ -38,4 +43,48 @@ pub fn sample_courses() -> List<Course> {
     """
   anchors.add_papers(edit courses, anchor_sheet(rows))
   courses
+}
+
+// A course with a component for each list, which has the full marks of its papers.
+pub fn course_out_of(full_marks: [List<Int>]) -> Course {
+  share = full_weight / full_marks.size
+  var weights = List<Weight>.filled(full_marks.size, share)
+  weights[0] = full_weight - share * (full_marks.size - 1)
+  Course {
+    name: "Long",
+    policy: Policy {
+      top: 10_000,
+      estimator: :cohort_adjusted,
+      min_completed: 5000,
+      margin: 500,
+      weights,
+      cutoffs: [0, 5000],
+    },
+    components: List.filled_by(full_marks.size, at => Component {
+      name: "part{at}",
+      papers: List.filled_by(full_marks[at].size, version => Paper {
+        version: "v{version}",
+        curve: Curve.new([
+          Anchor { raw: 0, scaled: 0 },
+          Anchor { raw: u16(full_marks[at][version]), scaled: 10_000 },
+        ]),
+      }),
+    }),
+    bands: ["fail", "pass"],
+  }
+}
+
+// Favours the ends of the range.
+pub fn up_to(high: Int) -> Int {
+  sim.one_of([0, high, Sim.below(high + 1), Sim.below(high + 1)])
+}
+
+// One slot in `odds` has no mark.
+pub fn any_slot(component: Component, odds: Int) -> Slot {
+  if Sim.below(odds) == 0 {
+    return sim.one_of([slots.excused, slots.excused, slots.excused, slots.absent, slots.missing])
+  }
+
+  paper = Sim.below(component.papers.size)
+  slots.of_mark(component, paper, u16(up_to(component.papers[paper].curve.full_marks())))
 }

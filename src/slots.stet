@@ -15,6 +15,10 @@ pub const excused: Slot = 1
 pub const absent: Slot = 2
 const first_sat = 3
 
+pub fn count(component: Component) -> Int {
+  first_sat + component.papers.sum(paper => Int(paper.curve.full_marks()) + 1)
+}
+
 pub fn of_mark(component: Component, paper: Size, raw: Raw) -> Slot {
   require raw <= component.papers[paper].curve.full_marks()
 

@@ -1,13 +1,8 @@
 import sim
 import ./curve { Anchor, Curve }
+import ./fixtures { any_slot, up_to }
 import ./scheme { Component, Paper }
-import ./slots { Slot }
 import ./units { Mark, Weight }
-
-// Favours the ends of the range.
-fn up_to(high: Int) -> Int {
-  sim.one_of([0, high, Sim.below(high + 1), Sim.below(high + 1)])
-}
 
 fn any_curve(top: Mark) -> Curve {
   scaled = List.filled_by(2 + Sim.below(3), _ => up_to(top)).sorted()
@@ -57,16 +52,6 @@ fn any_course() -> Course {
       cutoffs: cutoffs.sorted(),
     },
   }
-}
-
-// One slot in `odds` has no mark.
-fn any_slot(component: Component, odds: Int) -> Slot {
-  if Sim.below(odds) == 0 {
-    return sim.one_of([slots.excused, slots.excused, slots.excused, slots.absent, slots.missing])
-  }
-
-  paper = Sim.below(component.papers.size)
-  slots.of_mark(component, paper, u16(up_to(component.papers[paper].curve.full_marks())))
 }
 
 test "every outcome is the plain version's" (seed: u8) {
