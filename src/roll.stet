@@ -1,0 +1,56 @@
+// A course's students and their marks, packed. It holds what a Cohort does, in 8 bytes a student.
+import ./keys { Names }
+import ./marks { Cohort }
+import ./packing { Packing, key_of }
+import ./slots { Slot }
+
+// Words are kept in pages, so that they're never copied to make room.
+pub type Page = List<u64>
+pub const page_size = 4096
+
+// The students are in the order that they first appear, in groups of `page_size`. A group has a
+// page for each of a student's words.
+pub data Roll { packing: Packing, pages: List<Page> }
+
+// All of marks.csv. There's a roll for each course.
+pub data Register { rolls: List<Roll>, names: Names }
+
+pub fn Roll.group_count(self) -> Size { @pages.size / @packing.width }
+
+pub fn Roll.group(self, number: Size) -> [Page] { @pages.chunk(number, @packing.width) }
+
+pub fn Roll.slots(self, group: [Page], student: Size) -> List<Slot> {
+  @packing.slots(group.map(page => page[student]))
+}
+
+// Counts the slots that aren't missing.
+pub fn Roll.count_marks(self) -> Int {
+  var count = 0
+  for number in 0..@group_count() {
+    for field in @packing.fields {
+      count += count_with_any(@group(number)[field.word], u64(field.mask) << field.shift)
+    }
+  }
+
+  count
+}
+
+simd fn count_with_any(words: [u64], bits: u64) -> Int {
+  var count = 0
+  for word in words { count += Int((word & bits) != 0) }
+
+  count
+}
+
+pub fn Roll.unpack(self, names: Names) -> Cohort {
+  var students = List<Text>(), columns = @packing.fields.map(_ => List<Slot>())
+  for number in 0..@group_count() {
+    group = @group(number)
+    for student, word in group[0] {
+      students.push(names.id(key_of(word)))
+      for at, slot in @slots(group, student) { columns[at].push(slot) }
+    }
+  }
+
+  Cohort { students, columns }
+}
