@@ -7,6 +7,7 @@ import ./explain
 import ./marks { Cohort }
 import ./parallel_marks
 import ./reports { Report }
+import ./roll { Register }
 import ./scheme { Course }
 import ./sheet { Mistake, Sheet }
 
@@ -40,8 +41,32 @@ fn read_exams(folder: Path) -> (List<Course>, List<Cohort>) {
     read_input(folder, "bands.csv"),
   )
   anchors.add_papers(edit courses, read_input(folder, "anchors.csv"))
-  cohorts = parallel_marks.read_cohorts(courses, read_input(folder, "marks.csv"))
+  cohorts = read_marks(courses, "{folder}/marks.csv")
   (courses, cohorts)
+}
+
+// The plain reader says what's wrong with a file that the parallel one can't read.
+fn read_marks(courses: [Course], path: Path) -> List<Cohort> {
+  is_file = (io.stat(path) catch _ { none })?.kind == :file
+  if is_file and read_in_place(courses, path) is some(register) { return register.unpack() }
+
+  sheet = read_sheet(path, "marks.csv")
+  if not is_file and parallel_marks.read_sheet(courses, sheet) is some(register) {
+    return register.unpack()
+  }
+
+  marks.read_cohorts(courses, sheet)
+}
+
+fn read_in_place(courses: [Course], path: Path) -> Register? {
+  {
+    file = io.open(path)
+    file.fail_if_changed(() => {
+      parallel_marks.read(courses, file.size(), (at, edit into) => file.read_at(at, edit into))
+    })
+  } catch _ {
+    none
+  }
 }
 
 fn Command.folder(self) -> Path {

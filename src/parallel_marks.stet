@@ -1,118 +1,179 @@
-// Reads marks.csv on all cores, since reading takes far longer than grading. First each chunk of
-// the file is sorted into a batch for each course, and then each course's batches become its
-// cohort.
-//
-// It gives up at anything that looks wrong, and the marks module then finds the mistake and its
-// line.
-import csv
-import parallel
-import csv/split
+// Reads marks.csv on all cores, a block at a time, since reading takes far longer than grading.
+// First each part of the file is sorted into a pile for each course, and then each course's piles
+// become its roll.
+import cores
+import io
+import ./keys { Names }
+import ./mark_rows { Format, GaveUp, row_size, without_line_ending }
 import ./marks { Cohort }
+import ./pile { Pile }
+import ./roll { Register, Roll }
 import ./scheme { Course }
 import ./sheet { Sheet }
-import ./slots { Slot }
 
-type GaveUp {}
+// How finely the file is divided, which doesn't change what's read.
+type Division { parts: Size where it > 0, block_size: Size where it > 0 }
 
-// The positions of the columns in the file, and how many there are in all.
-type Layout { student: Size, course: Size, component: Size, version: Size, mark: Size, width: Size }
+// A block stays in the cache from when it's read until it has been parsed.
+const block_size = 1 << 16
 
-// One chunk's rows for one course. `ids` has the students' ids end to end, with just one copy for
-// each run of rows about the same student.
-type Batch { ids: Text = "", last_id_start: Size = 0, rows: List<BatchRow> = [] }
-type BatchRow { id_end: Size, component: u32, slot: Slot }
+// What's been read from one part of the file. Its keys for names are its own.
+type Part { piles: List<Pile>, names: Names }
 
-pub fn read_cohorts(courses: [Course], sheet: Sheet) -> List<Cohort> {
-  tested claim same as marks.read_cohorts
-
-  read_in_chunks(courses, sheet.text, 1 << 20) catch _ { marks.read_cohorts(courses, sheet) }
-}
-
-fn read_in_chunks(courses: [Course], text: Str, chunk_size: Size) -> List<Cohort> {
-  layout = read_layout(text)
-  var numbers = Map<Text, Size>()
-  for number, course in courses { numbers[course.name] = number }
-
-  bounds: List<Size> = [0] + split.split_offsets(text.bytes, chunk_size) + [text.size]
-  chunks = parallel.filled_by(bounds.size - 1, at => {
-    chunk = text.slice(bounds[at], bounds[at + 1]) else panic("chunks are cut between rows")
-    read_chunk(courses, numbers, layout, chunk, has_header: at == 0)
-  })
-
-  parallel.filled_by(courses.size, number => merge(courses[number], chunks, number))
-}
-
-fn read_layout(text: Str) -> Layout {
-  var reader = csv.named_reader(text, ',')
-  reader.rename_columns(name => name.trim())
-  Layout {
-    student: position(reader.names, "student"),
-    course: position(reader.names, "course"),
-    component: position(reader.names, "component"),
-    version: position(reader.names, "version"),
-    mark: position(reader.names, "mark"),
-    width: reader.names.size,
-  }
-}
-
-fn position(names: [Text], column: Str) -> Size {
-  names.find_where(name => name == column) else fail GaveUp {}
-}
-
-fn read_chunk(
+// Reads the `size` bytes that `read_at` supplies, as a file's method of that name does. Returns
+// none if they have a mistake, or are too much to pack. The plain reader then has to read them.
+pub fn read(
   courses: [Course],
-  numbers: Map<Text, Size>,
-  layout: Layout,
-  chunk: Str,
-  has_header: Bool,
-) -> List<Batch> {
-  // A reader drops a byte-order mark, which is only right at the start of the file.
-  if not has_header and chunk.starts_with("\u{feff}") { fail GaveUp {} }
-  var reader = csv.reader(chunk, ',')
-  if has_header and not reader.next() { fail GaveUp {} }
-
-  var batches = courses.map(_ => Batch {})
-  while reader.next() {
-    cells = reader.row
-    if cells.size != layout.width { fail GaveUp {} }
-    number = numbers.get(cells[layout.course].trim()) else fail GaveUp {}
-    course = courses[number]
-    component = course.find_component(cells[layout.component].trim()) else fail GaveUp {}
-    slot =
-      marks.slot_for(course, component, cells[layout.version].trim(), cells[layout.mark].trim())
-    batches[number].add(cells[layout.student].trim(), u32(component), slot)
-  }
-
-  batches
+  size: Size,
+  read_at: concurrent fn(Size, edit [u8]) -> Int fails io.Error,
+) -> Register? {
+  parts = min(cores.count(), size / (4 * block_size) + 1)
+  read_divided(courses, size, Division { parts, block_size }, read_at)
 }
 
-fn Batch.add(edit self, id: Str, component: u32, slot: Slot) {
-  if id.is_empty() { fail GaveUp {} }
-  if @ids[@last_id_start..] != id {
-    @last_id_start = @ids.size
-    @ids.add(id)
+pub fn read_sheet(courses: [Course], sheet: Sheet) -> Register? {
+  tested claim if result is some(register) {
+    marks.read_cohorts(courses, sheet) returns cohorts and register.unpack() == cohorts
   }
 
-  @rows.push(BatchRow { id_end: @ids.size, component, slot })
+  read(courses, sheet.text.size, (at, edit into) => copy_out(sheet.text, at, edit into))
 }
 
-fn merge(course: Course, chunks: [List<Batch>], number: Size) -> Cohort {
-  var places = Map<Text, Size>(), columns = course.components.map(_ => List<Slot>())
-  for batches in chunks {
-    batch = batches[number]
-    var id_start: Size = 0, student: Size = 0
-    for row in batch.rows {
-      if row.id_end != id_start {
-        student = places.get_or_insert(batch.ids[id_start..row.id_end], places.size)
-        for edit column in columns { column.grow_to(places.size, slots.missing) }
+fn copy_out(text: [u8], at: Size, edit into: [u8]) -> Int {
+  into.copy_from(text[at..at + into.size])
+  into.size
+}
 
-        id_start = row.id_end
-      }
+fn read_divided(
+  courses: [Course],
+  size: Size,
+  division: Division,
+  read_at: concurrent fn(Size, edit [u8]) -> Int fails io.Error,
+) -> Register? {
+  {
+    header = read_until(0, size, header_size, read_at)
+    format = Format.new(courses, header)
+    var bounds: List<Size> = [header.size]
+    for part in 1..=division.parts {
+      from = max(size * part / division.parts, bounds[part - 1])
+      bounds.push(from + read_until(from, size, line_size, read_at).size)
+    }
 
-      if columns[row.component][student] != slots.missing { fail GaveUp {} }
-      columns[row.component][student] = row.slot
+    // A part that ends inside a quoted cell gives up, so then the file is read as one part.
+    parts = cores.map(List.filled_by(division.parts, at => (bounds[at], bounds[at + 1])), range => {
+      read_part(format, range.0, range.1, division.block_size, read_at)
+    }) catch _ {
+      [read_part(format, header.size, size, division.block_size, read_at)]
+    }
+
+    join(format, parts)
+  } catch _ {
+    none
+  }
+}
+
+fn line_size(text: [u8]) -> Size? { (try text.find('\n')) + 1 }
+
+// The header may come after a byte-order mark and blank lines.
+fn header_size(text: [u8]) -> Size? {
+  mark_size = if text.starts_with("\u{feff}") { 3 } else { 0 }
+  start = text.skip(mark_size, ascii_set("\r\n"))
+  start + (try row_size(text[start..]))
+}
+
+// Reads from `start` until `measure` finds a size, or else up to `end`.
+fn read_until(
+  start: Size,
+  end: Size,
+  measure: fn([u8]) -> Size?,
+  read_at: fn(Size, edit [u8]) -> Int fails io.Error,
+) -> List<u8> {
+  var bytes = List<u8>()
+  while start + bytes.size < end {
+    bytes.grow_to(min(2 * bytes.size + 256, end - start), 0)
+    if read_at(start, edit bytes) != bytes.size { fail GaveUp {} }
+    if measure(bytes) is some(size) {
+      bytes.truncate(size)
+      break
     }
   }
 
-  Cohort { students: places.keys(), columns }
+  bytes
+}
+
+fn read_part(
+  format: Format,
+  start: Size,
+  end: Size,
+  most: Size,
+  read_at: fn(Size, edit [u8]) -> Int fails io.Error,
+) -> Part {
+  var part = Part { piles: format.packings.map(packing => Pile.new(packing)), names: Names.new() }
+  var buffer = List.filled(most, u8(0)), at = start
+  while at < end {
+    size = min(most, end - at)
+    if read_at(at, edit buffer[..size]) != size { fail GaveUp {} }
+    used = part.add_block(format, buffer[..size])
+    at += used
+    if used == 0 {
+      // The row is longer than a block, or is the last and has no line ending.
+      row = read_until(at, end, row_size, read_at)
+      part.add_row(format, row)
+      at += row.size
+    }
+  }
+
+  part
+}
+
+// Adds the whole rows that a block starts with, and returns their size.
+fn Part.add_block(edit self, format: Format, block: [u8]) -> Size {
+  var at: Size = 0
+  while row_size(block[at..]) is some(size) {
+    @add_row(format, block[at..at + size])
+    at += size
+  }
+
+  at
+}
+
+fn Part.add_row(edit self, format: Format, row: [u8]) {
+  line = without_line_ending(row)
+  if line.is_empty() { return }
+  (course, word) = format.read_row(line, edit @names)
+  @piles[course].add(word)
+}
+
+// A course's piles, and then its roll.
+type Job { course: Size, piles: List<Pile> = [], pages: List<roll.Page> = [] }
+
+fn join(format: Format, take parts: List<Part>) -> Register {
+  var names = replace(edit parts[0].names, Names.new())
+  for edit part in parts[1..] { part.share_names(edit names) }
+
+  var jobs = List.filled_by(format.courses.size, course => Job { course })
+  for part in take parts {
+    for course, pile in take part.piles { jobs[course].piles.push(pile) }
+  }
+
+  // The largest go first, so that the cores finish together.
+  jobs.sort_by(job => -job.piles.sum(pile => pile.rows))
+  jobs.parallel_each((_, edit job) => {
+    job.pages = pile.merge(format.packings[job.course], job.piles.take())
+  })
+
+  jobs.sort_by(job => job.course)
+  var rolls = List<Roll>()
+  for job in take jobs {
+    rolls.push(Roll { packing: format.packings[job.course], pages: take job.pages })
+  }
+
+  Register { rolls, names }
+}
+
+fn Part.share_names(edit self, edit names: Names) {
+  own = replace(edit @names, Names.new())
+  if own.ids.is_empty() { return }
+  new_keys = own.ids.map(id => names.add(id) else fail GaveUp {})
+  @piles.parallel_each((_, edit pile) => pile.replace_keys(keys.first_name, new_keys))
 }

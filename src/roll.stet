@@ -54,3 +54,5 @@ pub fn Roll.unpack(self, names: Names) -> Cohort {
 
   Cohort { students, columns }
 }
+
+pub fn Register.unpack(self) -> List<Cohort> { @rolls.map(roll => roll.unpack(@names)) }
