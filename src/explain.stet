@@ -1,41 +1,78 @@
 // A worked explanation of one student's results, which they can check with a calculator.
+import parallel
 import printf
 import ./curve { Curve }
 import ./marks { Cohort }
 import ./plain { Grade, Part }
 import ./plain_cohort
+import ./roll { Register, Roll }
 import ./scheme { Component, Course }
 import ./slots { Slot }
-import ./units { Raw, show }
-import ./vector_grade
+import ./units { Mark, Raw, divide_rounded, show }
+import ./vector_grade { Grader }
 
 // Returns none if the student is in no course.
-pub fn explain(courses: [Course], cohorts: [Cohort], student: Str) -> Text? {
-  var sections = List<Text>()
-  for number, cohort in cohorts {
-    at = cohort.students.find_where(known => known == student) else continue
-    var section = ""
-    for line in ["Student {student}, {courses[number].name}"]
-        + working(courses[number], cohort, at) {
-      section.add("{printf.replace_control_chars(line)}\n")
+pub fn explain(courses: [Course], register: Register, student: Str) -> Text? {
+  key = try register.names.find(student)
+  join(parallel.filled_by(courses.size, number => {
+    (course, roll) = (courses[number], register.rolls[number])
+    (group, at) = try roll.find(key)
+    own = roll.slots(roll.group(group), at)
+    parts = plain_cohort.parts(course, own, baselines(course, roll))
+    if plain.grade(course.policy, parts)
+        != Grader.new(course, roll).grade(roll.group(group)).outcome(at) {
+      panic("the working doesn't match the student's result")
     }
 
-    sections.push(section)
-  }
-
-  if sections.is_empty() { none } else { sections.join("\n") }
+    section(student, course, own, parts)
+  }))
 }
 
-fn working(course: Course, cohort: Cohort, student: Size) -> List<Text> {
-  parts = plain_cohort.parts(course, cohort, plain_cohort.baselines(course, cohort), student)
-  outcome = plain.grade(course.policy, parts)
-  if outcome != vector_grade.outcomes(course, cohort)[student] {
-    panic("the working doesn't match the student's result")
-  }
+// The same, from marks that weren't packed.
+pub fn explain_plainly(courses: [Course], cohorts: [Cohort], student: Str) -> Text? {
+  join(List.filled_by(courses.size, number => {
+    (course, cohort) = (courses[number], cohorts[number])
+    at = try cohort.students.find_where(known => known == student)
+    own = cohort.columns.map(column => column[at])
+    from = plain_cohort.baselines(course, cohort.columns)
+    section(student, course, own, plain_cohort.parts(course, own, from))
+  }))
+}
 
+fn join(sections: [Text?]) -> Text? {
+  found = sections.filter_map(text => text)
+  if found.is_empty() { none } else { found.join("\n") }
+}
+
+// Counts the students in each slot, so that it's scaled just once. That's apart from the vector
+// code, which the working is a check on.
+fn baselines(course: Course, roll: Roll) -> List<Mark?> {
+  if course.policy.estimator is :own_average { return course.components.map(_ => 0) }
+
+  parallel.filled_by(course.components.size, at => {
+    component = course.components[at]
+    var total = 0, sat = 0
+    for slot, students in roll.tally(at, slots.count(component)) {
+      if students > 0 and plain_cohort.work(component, Slot(slot)) is :sat(mark) {
+        total += students * mark
+        sat += students
+      }
+    }
+
+    if sat == 0 { none } else { Mark(divide_rounded(total, sat)) }
+  })
+}
+
+fn section(student: Str, course: Course, own: [Slot], parts: [Part]) -> Text {
+  lines: List<Text> = ["Student {student}, {course.name}"] + working(course, own, parts)
+  lines.map(line => "{printf.replace_control_chars(line)}\n").join("")
+}
+
+fn working(course: Course, own: [Slot], parts: [Part]) -> List<Text> {
+  outcome = plain.grade(course.policy, parts)
   var lines = List<Text>()
   for at, component in course.components {
-    add_component(edit lines, component, parts[at], cohort.columns[at][student])
+    add_component(edit lines, component, parts[at], own[at])
   }
 
   completed = percent(plain.completed_weight(parts))

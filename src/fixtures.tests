@@ -2,11 +2,15 @@
 import sim
 import ./anchors
 import ./curve { Anchor, Curve }
-import ./plain { Policy }
+import ./keys { Names }
+import ./marks { Cohort }
+import ./packing { Packing, blank_word }
+import ./plain { Estimator, Policy }
+import ./roll { Page, Register, Roll, page_size }
 import ./scheme { Component, Course, Paper }
 import ./sheet { Sheet }
 import ./slots { Slot }
-import ./units { Weight, full_weight }
+import ./units { Mark, Weight, full_weight, max_mark }
 
 pub fn anchor_sheet(rows: Str) -> Sheet {
   Sheet { file: "anchors.csv", text: "course,component,version,raw,scaled\n{rows}" }
@@ -87,4 +91,85 @@ pub fn any_slot(component: Component, odds: Int) -> Slot {
 
   paper = Sim.below(component.papers.size)
   slots.of_mark(component, paper, u16(up_to(component.papers[paper].curve.full_marks())))
+}
+
+fn any_curve(top: Mark) -> Curve {
+  scaled = List.filled_by(2 + Sim.below(3), _ => up_to(top)).sorted()
+  var anchors = List<Anchor>(), raw = 0
+  for mark in scaled {
+    anchors.push(Anchor { raw: u16(raw), scaled: mark })
+    raw += 1 + Sim.below(9)
+  }
+
+  Curve.new(anchors)
+}
+
+fn any_weights() -> List<Weight> {
+  var weights = List<Weight>(), left = full_weight
+  for _ in 0..Sim.below(6) {
+    if left == 1 { break }
+    weight = 1 + sim.one_of([up_to(left - 2), (left - 2) / 3])
+    weights.push(weight)
+    left -= weight
+  }
+
+  weights + [left]
+}
+
+pub fn any_course() -> Course {
+  top: Mark = sim.one_of([3, 10_000, max_mark])
+  weights = any_weights()
+  var cutoffs: List<Mark> = [0]
+  for _ in 0..Sim.below(6) { cutoffs.push_unique(up_to(top)) }
+
+  Course {
+    name: "any",
+    components: weights.map(_ => Component {
+      name: "any",
+      papers: List.filled_by(1 + Sim.below(3), _ => Paper {
+        version: "any",
+        curve: any_curve(top),
+      }),
+    }),
+    bands: cutoffs.map(cutoff => "{cutoff}"),
+    policy: Policy {
+      top,
+      estimator: sim.one_of(Estimator.all),
+      min_completed: sim.one_of([1, weights[0], 1 + up_to(full_weight - 1)]),
+      margin: up_to(top / 3),
+      weights,
+      cutoffs: cutoffs.sorted(),
+    },
+  }
+}
+
+pub fn any_cohort(course: Course, students: [Text]) -> Cohort {
+  columns = course.components.map(component => {
+    odds = sim.one_of([1, 3, 3, 8, 8, 100])
+    students.map(_ => any_slot(component, odds))
+  })
+
+  Cohort { students: copy students, columns }
+}
+
+// Packs cohorts without the reader.
+pub fn register_of(courses: [Course], cohorts: [Cohort]) -> Register {
+  var names = Names.new(), rolls = List<Roll>()
+  for number, cohort in cohorts {
+    packing = Packing.of(courses[number]) else panic("the course fits")
+    var pages = List<Page>()
+    for at, student in cohort.students {
+      key = names.add(student) else panic("there are keys left")
+      if at % page_size == 0 { pages.grow_by(packing.width, []) }
+      edit group = pages.last_items(packing.width)
+      for word, edit page in group { page.push(blank_word(key, word)) }
+      for component, field in packing.fields {
+        group[field.word][at % page_size] |= field.pack(key, cohort.columns[component][at])
+      }
+    }
+
+    rolls.push(Roll { packing, pages })
+  }
+
+  Register { rolls, names }
 }

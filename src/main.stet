@@ -6,7 +6,8 @@ import ./anchors
 import ./explain
 import ./marks { Cohort }
 import ./parallel_marks
-import ./reports { Report }
+import ./plain_reports { Counts, Report }
+import ./reports
 import ./roll { Register }
 import ./scheme { Course }
 import ./sheet { Mistake, Sheet }
@@ -34,28 +35,30 @@ fn read_sheet(path: Path, file: Str) -> Sheet { Sheet { file, text: io.read_text
 
 fn read_input(folder: Path, name: Str) -> Sheet { read_sheet("{folder}/{name}", name) }
 
-fn read_exams(folder: Path) -> (List<Course>, List<Cohort>) {
+fn read_courses(folder: Path) -> List<Course> {
   var courses = scheme.read_courses(
     read_input(folder, "courses.csv"),
     read_input(folder, "weights.csv"),
     read_input(folder, "bands.csv"),
   )
   anchors.add_papers(edit courses, read_input(folder, "anchors.csv"))
-  cohorts = read_marks(courses, "{folder}/marks.csv")
-  (courses, cohorts)
+  courses
 }
 
+// Valid marks are only left plain if they're too much to pack, or changed as they were read.
+type Marks = packed(Register) | plain(List<Cohort>)
+
 // The plain reader says what's wrong with a file that the parallel one can't read.
-fn read_marks(courses: [Course], path: Path) -> List<Cohort> {
+fn read_marks(courses: [Course], path: Path) -> Marks {
   is_file = (io.stat(path) catch _ { none })?.kind == :file
-  if is_file and read_in_place(courses, path) is some(register) { return register.unpack() }
+  if is_file and read_in_place(courses, path) is some(register) { return :packed(register) }
 
   sheet = read_sheet(path, "marks.csv")
   if not is_file and parallel_marks.read_sheet(courses, sheet) is some(register) {
-    return register.unpack()
+    return :packed(register)
   }
 
-  marks.read_cohorts(courses, sheet)
+  :plain(marks.read_cohorts(courses, sheet))
 }
 
 fn read_in_place(courses: [Course], path: Path) -> Register? {
@@ -75,25 +78,30 @@ fn Command.folder(self) -> Path {
   }
 }
 
-fn make_report(command: Command) -> Report {
-  (courses, cohorts) = read_exams(command.folder())
-  match command {
-    :results(_) => reports.results(courses, cohorts)
-    :review(_) => reports.review(courses, cohorts)
-    :compare(_, file) => {
-      revised = anchors.revised(courses, read_sheet(file.path(), file.text()))
-      reports.changes(courses, revised, cohorts)
+fn write_report(out: Path?, report: Report, courses: [Course], all: Marks) {
+  var counts = Counts {}
+  io.save_or_print(out, add => {
+    counts = match all {
+      :packed(register) => reports.write(report, courses, register, add)
+      :plain(cohorts) => plain_reports.write(report, courses, cohorts, add)
     }
-    :explain(_, student) => {
-      text = explain.explain(courses, cohorts, student) else fail Mistake {
-        file: "marks.csv",
-        line: none,
-        message: "there's no student \"{student}\"",
-      }
-
-      Report { pieces: [text], summary: none }
-    }
+  }) catch e {
+    fail Failure.write_failed("{e}")
   }
+
+  io.print_error(report.summary(counts))
+}
+
+fn write_explanation(out: Path?, student: Str, courses: [Course], all: Marks) {
+  found = match all {
+    :packed(register) => explain.explain(courses, register, student)
+    :plain(cohorts) => explain.explain_plainly(courses, cohorts, student)
+  }
+
+  text = found
+    else fail Mistake { file: "marks.csv", line: none, message: "there's no student \"{student}\"" }
+
+  io.save_or_print(out, add => add(text)) catch e { fail Failure.write_failed("{e}") }
 }
 
 fn is_input(out: Path, command: Command) -> Bool {
@@ -105,14 +113,18 @@ fn run(options: Options) {
   out = options.out?.path()
   if out is some(path) and is_input(path, options.command) { fail Failure.out_is_input }
 
-  report = make_report(options.command)
-  io.save_or_print(out, add => {
-    for piece in report.pieces { add(piece) }
-  }) catch e {
-    fail Failure.write_failed("{e}")
+  folder = options.command.folder()
+  courses = read_courses(folder)
+  all = read_marks(courses, "{folder}/marks.csv")
+  match options.command {
+    :results(_) => write_report(out, :results, courses, all)
+    :review(_) => write_report(out, :review, courses, all)
+    :compare(_, file) => {
+      revised = anchors.revised(courses, read_sheet(file.path(), file.text()))
+      write_report(out, :changes(revised), courses, all)
+    }
+    :explain(_, student) => write_explanation(out, student, courses, all)
   }
-
-  if report.summary is some(summary) { io.print_error(summary) }
 }
 
 fn complain(exit_code: u8, message: Str) -> u8 {

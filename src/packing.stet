@@ -62,7 +62,9 @@ pub fn Field.pack(self, key: Key, slot: Slot) -> u64 {
   blank_word(key, @word) | (u64(slot) << @shift)
 }
 
+pub inline fn Field.slot(self, word: u64) -> Slot { u32.wrap(word >> @shift) & @mask }
+
 // `words` are one student's.
 pub fn Packing.slots(self, words: [u64]) -> List<Slot> {
-  @fields.map(field => u32.wrap(words[field.word] >> field.shift) & field.mask)
+  @fields.map(field => field.slot(words[field.word]))
 }

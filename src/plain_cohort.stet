@@ -1,11 +1,10 @@
 // Applies the plain rules to a cohort, one student at a time, with no tables or vectors.
-import ./marks { Cohort }
 import ./plain { Outcome, Part, Work }
 import ./scheme { Component, Course }
 import ./slots { Slot }
 import ./units { Mark }
 
-fn work(component: Component, slot: Slot) -> Work {
+pub fn work(component: Component, slot: Slot) -> Work {
   match slots.entry(component, slot) {
     :sat(paper, raw) => :sat(component.papers[paper].curve.scale(raw))
     :excused => :excused
@@ -14,10 +13,11 @@ fn work(component: Component, slot: Slot) -> Work {
   }
 }
 
-pub fn baselines(course: Course, cohort: Cohort) -> List<Mark?> {
+// `columns` are a cohort's.
+pub fn baselines(course: Course, columns: [List<Slot>]) -> List<Mark?> {
   List.filled_by(course.components.size, at => {
     var sat = List<Mark>()
-    for slot in cohort.columns[at] {
+    for slot in columns[at] {
       if work(course.components[at], slot) is :sat(mark) { sat.push(mark) }
     }
 
@@ -25,17 +25,18 @@ pub fn baselines(course: Course, cohort: Cohort) -> List<Mark?> {
   })
 }
 
-pub fn parts(course: Course, cohort: Cohort, from: [Mark?], student: Size) -> List<Part> {
+// `own` has one student's slot for each component.
+pub fn parts(course: Course, own: [Slot], from: [Mark?]) -> List<Part> {
   List.filled_by(course.components.size, at => Part {
     weight: course.policy.weights[at],
-    work: work(course.components[at], cohort.columns[at][student]),
+    work: work(course.components[at], own[at]),
     baseline: from[at],
   })
 }
 
-pub fn outcomes(course: Course, cohort: Cohort) -> List<Outcome> {
-  from = baselines(course, cohort)
-  List.filled_by(cohort.students.size, student => {
-    plain.grade(course.policy, parts(course, cohort, from, student))
+pub fn outcomes(course: Course, columns: [List<Slot>]) -> List<Outcome> {
+  from = baselines(course, columns)
+  List.filled_by(columns[0].size, student => {
+    plain.grade(course.policy, parts(course, columns.map(column => column[student]), from))
   })
 }

@@ -1,5 +1,5 @@
 // A course's students and their marks, packed. It holds what a Cohort does, in 8 bytes a student.
-import ./keys { Names }
+import ./keys { Key, Names }
 import ./marks { Cohort }
 import ./packing { Packing, key_of }
 import ./slots { Slot }
@@ -23,6 +23,34 @@ pub fn Roll.slots(self, group: [Page], student: Size) -> List<Slot> {
   @packing.slots(group.map(page => page[student]))
 }
 
+// Returns a student's group, and their position in it.
+pub fn Roll.find(self, key: Key) -> (Size, Size)? {
+  for number in 0..@group_count() {
+    if find_key(@group(number)[0], key) is some(student) { return (number, student) }
+  }
+
+  none
+}
+
+simd fn find_key(words: [u64], key: Key) -> Size? {
+  for student, word in words {
+    if key_of(word) == key { return student }
+  }
+
+  none
+}
+
+// Returns how many students have each of a component's slots.
+pub fn Roll.tally(self, component: Size, slot_count: Size) -> List<Int> {
+  field = @packing.fields[component]
+  var students = List.filled(slot_count, 0)
+  for number in 0..@group_count() {
+    for word in @group(number)[field.word] { students[Int(field.slot(word))] += 1 }
+  }
+
+  students
+}
+
 // Counts the slots that aren't missing.
 pub fn Roll.count_marks(self) -> Int {
   var count = 0
@@ -42,17 +70,22 @@ simd fn count_with_any(words: [u64], bits: u64) -> Int {
   count
 }
 
-pub fn Roll.unpack(self, names: Names) -> Cohort {
-  var students = List<Text>(), columns = @packing.fields.map(_ => List<Slot>())
-  for number in 0..@group_count() {
-    group = @group(number)
-    for student, word in group[0] {
-      students.push(names.id(key_of(word)))
-      for at, slot in @slots(group, student) { columns[at].push(slot) }
-    }
-  }
+pub fn Roll.columns(self) -> List<List<Slot>> {
+  @packing.fields.map(
+    field => List
+      .filled_by(@group_count(), number => {
+        @group(number)[field.word].map(word => field.slot(word))
+      })
+      .flatten()
+  )
+}
 
-  Cohort { students, columns }
+pub fn Roll.unpack(self, names: Names) -> Cohort {
+  students = List.filled_by(@group_count(), number => {
+    @group(number)[0].map(word => names.id(key_of(word)))
+  })
+
+  Cohort { students: students.flatten(), columns: @columns() }
 }
 
 pub fn Register.unpack(self) -> List<Cohort> { @rolls.map(roll => roll.unpack(@names)) }

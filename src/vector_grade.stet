@@ -2,12 +2,13 @@
 //
 // The wrapping operators here only save the overflow checks. The weights add up to 10,000 and
 // nothing that's weighted is above 200,000, so no sum passes 2,000,005,000, which fits an i32.
-import ./marks { Cohort }
-import ./plain { Estimator, Grade, Outcome, Policy }
+import parallel
+import ./plain { Grade, Outcome, Policy }
 import ./plain_cohort
+import ./roll { Page, Roll }
 import ./scheme { Course }
 import ./units { full_weight, max_mark }
-import ./vector_scale { Scaled, excused, lanes, missing }
+import ./vector_scale { Scale, excused, lanes, missing }
 
 type Lanes = [i32; lanes]
 
@@ -30,41 +31,78 @@ type Column { marks: List<i32>, weight: i32, baseline: i32 }
 // The running sums for a block of students. `lead` is weighted and biased.
 type Sums { total: Lanes, completed: Lanes, lead: Lanes, flags: Lanes }
 
-pub fn outcomes(course: Course, cohort: Cohort) -> List<Outcome> {
-  tested claim same as plain_cohort.outcomes
+// All that's needed to grade any group of a course's students.
+pub type Grader { policy: Policy, scales: List<Scale>, baselines: List<i32> }
 
-  columns = List.filled_by(course.components.size, at => {
-    scaled = vector_scale.scale(course.components[at], cohort.columns[at])
-    from = baseline(course.policy.estimator, scaled)
-    Column { marks: take scaled.marks, weight: i32(course.policy.weights[at]), baseline: from }
+// What was found for each student in a group, padded to a whole number of blocks.
+pub data Grades { marks: List<i32>, bands: List<i32>, flags: List<i32> }
+
+pub fn Grader.new(course: Course, roll: Roll) -> Grader {
+  tested claim result.outcomes(roll) == plain_cohort.outcomes(course, roll.columns())
+
+  scales = List.filled_by(course.components.size, at => {
+    Scale.new(course.components[at], roll.packing.fields[at])
   })
 
-  grade_blocks(course.policy, columns, cohort.students.size)
-}
-
-fn baseline(estimator: Estimator, scaled: Scaled) -> i32 {
-  match estimator {
-    :own_average => 0
-    :cohort_adjusted if scaled.count == 0 => no_baseline
-    :cohort_adjusted => i32((scaled.total + scaled.count / 2) / scaled.count)
+  baselines = match course.policy.estimator {
+    :own_average => scales.map(_ => i32(0))
+    :cohort_adjusted => cohort_means(scales, roll)
   }
+
+  Grader { policy: course.policy, scales, baselines }
 }
 
-simd fn grade_blocks(policy: Policy, columns: [Column], students: Size) -> List<Outcome> {
-  var graded = List<Outcome>()
-  graded.reserve(students)
-  for at in 0..students by lanes {
+fn cohort_means(scales: [Scale], roll: Roll) -> List<i32> {
+  sums = parallel.filled_by(roll.group_count(), number => {
+    scales.map(scale => scale.add_up_sat(roll.group(number)))
+  })
+
+  List.filled_by(scales.size, at => {
+    (total, count) = (sums.sum(group => group[at].0), sums.sum(group => group[at].1))
+    if count == 0 { no_baseline } else { i32((total + count / 2) / count) }
+  })
+}
+
+pub fn Grader.grade(self, group: [Page]) -> Grades {
+  columns = List.filled_by(@scales.size, at => Column {
+    marks: @scales[at].marks(group),
+    weight: i32(@policy.weights[at]),
+    baseline: @baselines[at],
+  })
+
+  grade_blocks(@policy, columns, group[0].size.round_up(lanes))
+}
+
+fn Grader.outcomes(self, roll: Roll) -> List<Outcome> {
+  List
+    .filled_by(roll.group_count(), number => {
+      grades = @grade(roll.group(number))
+      List.filled_by(roll.group(number)[0].size, student => grades.outcome(student))
+    })
+    .flatten()
+}
+
+simd fn grade_blocks(policy: Policy, columns: [Column], size: Size) -> Grades {
+  var marks = List.filled(size, i32(0)), bands = List.filled(size, i32(0))
+  var flags = List.filled(size, i32(0))
+  for at in 0..size by lanes {
     var sums = weigh_completed(columns, at, i32(policy.min_completed))
     if any_has(sums.flags, has_excused) { fill_in(edit sums, columns, at, i32(policy.top)) }
 
     var mark = [i32(0); lanes]
     for k in 0..lanes { mark[k] = (sums.total[k] +% full_weight / 2) / full_weight }
 
-    band = find_bands(policy, mark, edit sums.flags)
-    for k in 0..min(lanes, students - at) { graded.push(outcome(mark[k], band[k], sums.flags[k])) }
+    store(edit bands, at, find_bands(policy, mark, edit sums.flags))
+    store(edit marks, at, mark)
+    store(edit flags, at, sums.flags)
   }
 
-  graded
+  Grades { marks, bands, flags }
+}
+
+inline fn store(edit column: [i32], at: Size, values: Lanes) {
+  edit block = column[at..at + lanes]
+  for k in 0..lanes { block[k] = values[k] }
 }
 
 inline fn load(column: Column, at: Size) -> Lanes {
@@ -154,14 +192,15 @@ inline fn find_bands(policy: Policy, mark: Lanes, edit flags: Lanes) -> Lanes {
   band
 }
 
-fn outcome(mark: i32, band: i32, flags: i32) -> Outcome {
+pub fn Grades.outcome(self, student: Size) -> Outcome {
+  flags = @flags[student]
   if (flags & has_missing) != 0 { return :review(:missing_mark) }
   if (flags & has_too_little) != 0 { return :review(:too_little) }
   if (flags & has_no_estimate) != 0 { return :review(:no_estimate) }
 
   :graded(Grade {
-    mark,
-    band,
+    mark: @marks[student],
+    band: @bands[student],
     is_estimated: (flags & has_excused) != 0,
     is_borderline: (flags & is_borderline) != 0,
   })

@@ -1,0 +1,43 @@
+import sim
+import ./curve { Anchor, Curve }
+import ./fixtures { any_cohort, any_course, register_of, up_to }
+import ./marks { Cohort }
+
+fn any_revision(take course: Course) -> Course {
+  top = course.policy.top
+  for edit paper in course.components[0].papers {
+    if Sim.below(2) == 0 { continue }
+    scaled = paper.curve.anchors.map(_ => up_to(top)).sorted()
+    paper.curve = Curve.new(List.filled_by(scaled.size, at => Anchor {
+      raw: paper.curve.anchors[at].raw,
+      scaled: scaled[at],
+    }))
+  }
+
+  course
+}
+
+fn expect_same_as_plain(courses: [Course], cohorts: [Cohort]) {
+  register = register_of(courses, cohorts)
+  reports: [Report; 3] = [:results, :review, :changes(courses.map(course => any_revision(course)))]
+  for report in reports {
+    var found = List<u8>(), expected = List<u8>()
+    expect write(report, courses, register, piece => found.extend(piece))
+      == plain_reports.write(report, courses, cohorts, piece => expected.extend(piece))
+    expect found.utf8_lossy() == expected.utf8_lossy()
+  }
+}
+
+test "every report is the plain version's" (seed: u8) {
+  courses = List.filled_by(Sim.below(4), _ => any_course())
+  ids = List.filled_by(Int(seed) % 40, at => "{at}")
+  expect_same_as_plain(
+    courses,
+    courses.map(course => any_cohort(course, ids[Sim.below(ids.size + 1)..])),
+  )
+}
+
+test "courses stay in order over several batches" {
+  courses = List.filled_by(3 * batch_size + 1, _ => any_course())
+  expect_same_as_plain(courses, courses.map(course => any_cohort(course, ["1", "2"])))
+}
