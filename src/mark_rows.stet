@@ -18,6 +18,15 @@ pub data Layout {
   width: Size,
 }
 
+pub const usual_layout = Layout {
+  student: 0,
+  course: 1,
+  component: 2,
+  version: 3,
+  mark: 4,
+  width: 5,
+}
+
 pub type Format {
   pub readonly courses: [Course],
   pub readonly packings: List<Packing>,

@@ -4,18 +4,18 @@
 import cores
 import io
 import ./keys { Names }
-import ./mark_rows { Format, GaveUp, row_size, without_line_ending }
+import ./mark_rows { Format, GaveUp, row_size }
 import ./marks { Cohort }
+import ./paper_table { PaperTable }
 import ./pile { Pile }
 import ./roll { Register, Roll }
+import ./scanner { Scanner }
 import ./scheme { Course }
 import ./sheet { Sheet }
+import ./usual_rows { max_block_size }
 
 // How finely the file is divided, which doesn't change what's read.
 type Division { parts: Size where it > 0, block_size: Size where it > 0 }
-
-// A block stays in the cache from when it's read until it has been parsed.
-const block_size = 1 << 16
 
 // What's been read from one part of the file. Its keys for names are its own.
 type Part { piles: List<Pile>, names: Names }
@@ -27,8 +27,8 @@ pub fn read(
   size: Size,
   read_at: concurrent fn(Size, edit [u8]) -> Int fails io.Error,
 ) -> Register? {
-  parts = min(cores.count(), size / (4 * block_size) + 1)
-  read_divided(courses, size, Division { parts, block_size }, read_at)
+  parts = min(cores.count(), size / (8 * max_block_size) + 1)
+  read_divided(courses, size, Division { parts, block_size: max_block_size }, read_at)
 }
 
 pub fn read_sheet(courses: [Course], sheet: Sheet) -> Register? {
@@ -53,6 +53,7 @@ fn read_divided(
   {
     header = read_until(0, size, header_size, read_at)
     format = Format.new(courses, header)
+    papers = PaperTable.new(format)
     var bounds: List<Size> = [header.size]
     for part in 1..=division.parts {
       from = max(size * part / division.parts, bounds[part - 1])
@@ -61,9 +62,9 @@ fn read_divided(
 
     // A part that ends inside a quoted cell gives up, so then the file is read as one part.
     parts = cores.map(List.filled_by(division.parts, at => (bounds[at], bounds[at + 1])), range => {
-      read_part(format, range.0, range.1, division.block_size, read_at)
+      read_part(format, papers, range.0, range.1, division.block_size, read_at)
     }) catch _ {
-      [read_part(format, header.size, size, division.block_size, read_at)]
+      [read_part(format, papers, header.size, size, division.block_size, read_at)]
     }
 
     join(format, parts)
@@ -103,45 +104,35 @@ fn read_until(
 
 fn read_part(
   format: Format,
+  papers: PaperTable,
   start: Size,
   end: Size,
   most: Size,
   read_at: fn(Size, edit [u8]) -> Int fails io.Error,
 ) -> Part {
   var part = Part { piles: format.packings.map(packing => Pile.new(packing)), names: Names.new() }
-  var buffer = List.filled(most, u8(0)), at = start
+  var scanner = Scanner.new(), at = start
   while at < end {
     size = min(most, end - at)
-    if read_at(at, edit buffer[..size]) != size { fail GaveUp {} }
-    used = part.add_block(format, buffer[..size])
+    if read_at(at, edit scanner.block(size)) != size { fail GaveUp {} }
+    used = scanner.scan(size, format, papers, edit part.names)
     at += used
     if used == 0 {
       // The row is longer than a block, or is the last and has no line ending.
       row = read_until(at, end, row_size, read_at)
-      part.add_row(format, row)
+      scanner.scan_row(row, format, edit part.names)
       at += row.size
     }
+
+    (words, courses) = scanner.rows()
+    part.add(words, courses)
   }
 
   part
 }
 
-// Adds the whole rows that a block starts with, and returns their size.
-fn Part.add_block(edit self, format: Format, block: [u8]) -> Size {
-  var at: Size = 0
-  while row_size(block[at..]) is some(size) {
-    @add_row(format, block[at..at + size])
-    at += size
-  }
-
-  at
-}
-
-fn Part.add_row(edit self, format: Format, row: [u8]) {
-  line = without_line_ending(row)
-  if line.is_empty() { return }
-  (course, word) = format.read_row(line, edit @names)
-  @piles[course].add(word)
+fn Part.add(edit self, words: [u64], courses: [u32]) {
+  for at, word in words { @piles[Int(courses[at])].add(word) }
 }
 
 // A course's piles, and then its roll.

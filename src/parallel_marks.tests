@@ -1,5 +1,5 @@
 import sim
-import ./fixtures { course_out_of, sample_courses }
+import ./fixtures { course_out_of, sample_courses, up_to }
 
 const header = "student,course,component,version,mark\n"
 
@@ -83,4 +83,54 @@ test "a file that has shrunk is left to the plain reader" {
   expect read(courses(), text.size, (at, edit into) => {
     if at == 0 { copy_out(text, at, edit into) } else { 0 }
   }) is none
+}
+
+// Rows as a program writes them, with a few that are valid but not of the usual kind.
+fn any_usual_sheet(students: Int) -> Text {
+  digits = sim.one_of([1, 2, 5, 7, 8, 8, 8, 9])
+  ending = sim.one_of(["\n", "\r\n"])
+  var rows = List<Text>()
+  for student in 0..students {
+    id = (student * sim.one_of([1, 100, 100, 100]) % 100 + student * 100).zero_pad(digits)
+    for (paper, full_marks) in [
+      ("Maths,exam,B", 70),
+      ("Maths,project,A", 20),
+      ("Long,part4,v0", 999),
+    ] {
+      raw = up_to(full_marks)
+      row = match Sim.below(20) {
+        0 => continue
+        1 => "{id},{paper},excused"
+        2 => "{id},{paper},absent"
+        3 => "{id},{paper.cut_last(',').0},{sim.one_of(["", "?"])},excused"
+        4 => "{id},{paper},{raw.zero_pad(1 + Sim.below(6))}"
+        5 => sim.one_of(["\"\n{id},{paper},0\n\"", "{ending}{id}", "{id} "]) + ",{paper},{raw}"
+        else => "{id},{paper},{raw}"
+      }
+
+      rows.push(row + ending)
+    }
+  }
+
+  header + rows.join("")
+}
+
+test "sheets of the usual kind are read as the plain reader reads them" (students: u8, size: u16) {
+  text = any_usual_sheet(students % 60)
+  expect read_plainly(text) is not none
+  expect read_in_pieces(text, 1 + Sim.below(3), 1 + Int(size) % max_block_size)
+    == read_plainly(text)
+}
+
+test "so are damaged ones" (position: u16, size: u8) {
+  var bytes = copy any_usual_sheet(4).bytes
+  at = Int(position) % bytes.size
+  byte = sim.one_of(" ,\"\r\n\0/:019ABé".bytes)
+  match Sim.below(3) {
+    0 => bytes[at] = byte
+    1 => bytes.insert(at, byte)
+    else => bytes.remove(at)
+  }
+
+  expect_same_as_plain(bytes, size)
 }
