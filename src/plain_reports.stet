@@ -113,9 +113,9 @@ fn write_review_row(
   Counts { rows: 1, adverse: Int(outcome is :review(_)) }
 }
 
-type Change = up | down | to_review | from_review
+pub type Change = up | down | to_review | from_review
 
-fn band_change(before: Outcome, after: Outcome) -> Change? {
+pub fn band_change(before: Outcome, after: Outcome) -> Change? {
   match (before, after) {
     (:graded(was), :graded(now)) if now.band > was.band => :up
     (:graded(was), :graded(now)) if now.band < was.band => :down

@@ -1,18 +1,15 @@
 // The CSV reports. Groups of students are graded on all cores, and written as they're finished.
 import io
 import parallel
-import ./keys { Names }
-import ./packing { key_of }
 import ./plain_reports { Counts, Report }
-import ./roll { Page, Register }
+import ./printer
+import ./report_rows { Group, Section, Style }
+import ./roll { Register }
 import ./scheme { Course }
-import ./vector_grade { Grader, Grades }
+import ./vector_grade { Grader }
 
 // A course that's in the report.
-type Subject { number: Size, grader: Grader, revised: Grader? }
-
-// The rows for one group.
-type Section { rows: List<u8> = [], counts: Counts = Counts {} }
+type Subject { number: Size, style: Style, grader: Grader, revised: Grader? }
 
 // How many groups are graded before they're written.
 const batch_size = 16
@@ -29,18 +26,27 @@ pub fn write(
     for group in 0..register.rolls[subject.number].group_count() { groups.push((at, group)) }
   }
 
+  top = courses.map(course => course.policy.top).max() else 0
+  mark_texts = List.filled_by(top + 1, mark => printer.mark_text(mark))
   add(report.header())
-  var counts = Counts {}, sections = List.filled(batch_size, Section {})
+  var counts = Counts {}, sections = List.filled(batch_size, Section.new())
   for batch in groups.chunks(batch_size) {
     sections.truncate(batch.size)
     sections.parallel_each((at, edit section) => {
       subject = subjects[batch[at].0]
       group = register.rolls[subject.number].group(batch[at].1)
-      section.fill(report, courses[subject.number], subject, group, register.names)
+      grades = subject.grader.grade(group)
+      revised = subject.revised.map(grader => grader.grade(group))
+      section.fill(report, subject.style, mark_texts, Group {
+        words: group[0],
+        names: register.names,
+        grades,
+        revised: revised else grades,
+      })
     })
 
     for section in sections {
-      add(section.rows)
+      add(section.bytes())
       counts.add(section.counts)
     }
   }
@@ -58,27 +64,11 @@ fn find_subjects(report: Report, courses: [Course], register: Register) -> List<
   parallel.map(numbers, number => {
     roll = register.rolls[number]
     revised: Grader? = if report is :changes(all) { Grader.new(all[number], roll) } else { none }
-    Subject { number, grader: Grader.new(courses[number], roll), revised }
+    Subject {
+      number,
+      style: Style.of(courses[number]),
+      grader: Grader.new(courses[number], roll),
+      revised,
+    }
   })
-}
-
-fn Section.fill(
-  edit self,
-  report: Report,
-  course: Course,
-  subject: Subject,
-  group: [Page],
-  names: Names,
-) {
-  before = subject.grader.grade(group)
-  revised = subject.revised.map(grader => grader.grade(group))
-  after: read Grades = revised else before
-  var writer = plain_reports.new_writer()
-  @counts = Counts {}
-  for at, word in group[0] {
-    id = names.id(key_of(word))
-    @counts.add(report.write_row(edit writer, id, course, before.outcome(at), after.outcome(at)))
-  }
-
-  @rows = writer.take_text().into_bytes()
 }

@@ -28,9 +28,32 @@ fn expect_same_as_plain(courses: [Course], cohorts: [Cohort]) {
   }
 }
 
+// Mostly plain, but it may be too long for a template, need quotes or look like a formula.
+fn any_name(usual: Str) -> Text {
+  if Sim.below(8) > 0 { return usual }
+  usual
+    + sim.one_of([" 2", "é", "x".repeat(Sim.below(40)), ",", "\"", "\n", ";=1", "@", "-1", "\t"])
+}
+
+fn any_named_course() -> Course {
+  var course = any_course()
+  course.name = any_name(sim.one_of(["Maths", "Maths", "Maths", "=", "+", "007", "'"]))
+  for edit band in course.bands { band = any_name(band) }
+
+  course
+}
+
+fn any_id(number: Int) -> Text {
+  any_name(match Sim.below(8) {
+    0 => number.zero_pad(2 + Sim.below(20))
+    1 => "{sim.one_of(["S", "TRUE", "1E", "=", "-", "+", "@", "'"])}{number.zero_pad(2)}"
+    else => (100 * Sim.below(1_000_000) + number).zero_pad(8)
+  })
+}
+
 test "every report is the plain version's" (seed: u8) {
-  courses = List.filled_by(Sim.below(4), _ => any_course())
-  ids = List.filled_by(Int(seed) % 40, at => "{at}")
+  courses = List.filled_by(Sim.below(4), _ => any_named_course())
+  ids = Set.of(List.filled_by(Int(seed) % 100, at => any_id(at))).keys()
   expect_same_as_plain(
     courses,
     courses.map(course => any_cohort(course, ids[Sim.below(ids.size + 1)..])),

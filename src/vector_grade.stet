@@ -2,6 +2,7 @@
 //
 // The wrapping operators here only save the overflow checks. The weights add up to 10,000 and
 // nothing that's weighted is above 200,000, so no sum passes 2,000,005,000, which fits an i32.
+import masks
 import parallel
 import ./plain { Grade, Outcome, Policy }
 import ./plain_cohort
@@ -25,6 +26,10 @@ const has_too_little: i32 = 2
 const has_no_estimate: i32 = 4
 const has_excused: i32 = 8
 const is_borderline: i32 = 16
+const goes_to_review = has_missing | has_too_little | has_no_estimate
+
+// The band of a result that goes to review.
+pub const no_band: i32 = -1
 
 type Column { marks: List<i32>, weight: i32, baseline: i32 }
 
@@ -92,7 +97,12 @@ simd fn grade_blocks(policy: Policy, columns: [Column], size: Size) -> Grades {
     var mark = [i32(0); lanes]
     for k in 0..lanes { mark[k] = (sums.total[k] +% full_weight / 2) / full_weight }
 
-    store(edit bands, at, find_bands(policy, mark, edit sums.flags))
+    var band = find_bands(policy, mark, edit sums.flags)
+    for k in 0..lanes {
+      band[k] = if (sums.flags[k] & goes_to_review) != 0 { no_band } else { band[k] }
+    }
+
+    store(edit bands, at, band)
     store(edit marks, at, mark)
     store(edit flags, at, sums.flags)
   }
@@ -105,8 +115,8 @@ inline fn store(edit column: [i32], at: Size, values: Lanes) {
   for k in 0..lanes { block[k] = values[k] }
 }
 
-inline fn load(column: Column, at: Size) -> Lanes {
-  block = column.marks[at..at + lanes]
+inline fn load(column: [i32], at: Size) -> Lanes {
+  block = column[at..at + lanes]
   var marks = [i32(0); lanes]
   for k in 0..lanes { marks[k] = block[k] }
 
@@ -124,7 +134,7 @@ inline fn weigh_completed(columns: [Column], at: Size, min_completed: i32) -> Su
   var total = [i32(0); lanes], completed = [i32(0); lanes]
   var lead = [i32(0); lanes], flags = [i32(0); lanes]
   for column in columns {
-    marks = load(column, at)
+    marks = load(column.marks, at)
     offset = lead_bias - column.baseline
     for k in 0..lanes {
       weight = if marks[k] >= 0 { column.weight } else { 0 }
@@ -146,7 +156,7 @@ inline fn weigh_completed(columns: [Column], at: Size, min_completed: i32) -> Su
 inline fn fill_in(edit sums: Sums, columns: [Column], at: Size, top: i32) {
   biased_lead = divide_rounded(sums.lead, sums.completed)
   for column in columns {
-    marks = load(column, at)
+    marks = load(column.marks, at)
     offset = column.baseline - lead_bias
     for k in 0..lanes {
       estimate = min(biased_lead[k] +% offset, top)
@@ -192,7 +202,42 @@ inline fn find_bands(policy: Policy, mark: Lanes, edit flags: Lanes) -> Lanes {
   band
 }
 
-pub fn Grades.outcome(self, student: Size) -> Outcome {
+pub inline fn is_estimated(flags: i32) -> Bool { (flags & has_excused) != 0 }
+
+// Of the first `size` students, returns those who are borderline or have no mark.
+pub simd fn Grades.listed_for_review(self, size: Size) -> List<Size> {
+  select(size, at => {
+    flags = load(@flags, at)
+    masks.bitmask_x16(k => (flags[k] & (goes_to_review | is_borderline)) != 0)
+  })
+}
+
+// Of the first `size` students, returns those with another band in `revised`.
+pub simd fn Grades.changed_in(self, revised: Grades, size: Size) -> List<Size> {
+  select(size, at => {
+    (before, after) = (load(@bands, at), load(revised.bands, at))
+    masks.bitmask_x16(k => before[k] != after[k])
+  })
+}
+
+// `test` returns a bit for each student in a block.
+inline fn select(size: Size, test: fn(Size) -> u16) -> List<Size> {
+  var chosen = List<Size>()
+  for first in 0..size by 64 {
+    var bits: u64 = 0
+    for at in first..min(first + 64, size) by lanes { bits |= u64(test(at)) << (at - first) }
+
+    while bits != 0 {
+      chosen.push(first + bits.trailing_zeros())
+      bits &= bits - 1
+    }
+  }
+
+  chosen.truncate(chosen.partition_point(student => student < size))
+  chosen
+}
+
+pub inline fn Grades.outcome(self, student: Size) -> Outcome {
   flags = @flags[student]
   if (flags & has_missing) != 0 { return :review(:missing_mark) }
   if (flags & has_too_little) != 0 { return :review(:too_little) }
@@ -201,7 +246,7 @@ pub fn Grades.outcome(self, student: Size) -> Outcome {
   :graded(Grade {
     mark: @marks[student],
     band: @bands[student],
-    is_estimated: (flags & has_excused) != 0,
+    is_estimated: is_estimated(flags),
     is_borderline: (flags & is_borderline) != 0,
   })
 }
