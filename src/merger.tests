@@ -46,23 +46,37 @@ test "a roll of several groups, whose buckets have grown" {
   expect_merged(List.filled_by(2 * page_size + 5, at => Key(at * 7919)), each(1, 5), 500)
 }
 
-test "a full bucket overflows, and the last one into the first" {
-  var keys = List<Key>(), key = 0
-  while keys.size < 40 {
-    if home(u64(key), 200) == 199 { keys.push(key) }
-    key += 1
+// Returns keys that belong in a new merger's last bucket.
+fn keys_in_last_bucket(count: Size) -> List<Key> {
+  merger = Merger.of(Packing.of(course_out_of([[10]])) else panic("the course fits"), [])
+  var hashes = Hashes { homes: [0; batch_size + lookahead], prints: [0; batch_size] }
+  var keys = List<Key>(), first = 0
+  while keys.size < count {
+    words = List.filled_by(batch_size, at => u64(first + at))
+    hashes.fill(words, u32(merger.buckets.size), merger.position_mask)
+    for at in 0..batch_size {
+      if hashes.homes[at] == merger.buckets.size - 1 { keys.push(first + at) }
+    }
+
+    first += batch_size
   }
 
-  expect_merged(keys, 2, 10)
+  keys
+}
+
+test "a full bucket overflows, and the last one into the first" {
+  expect_merged(keys_in_last_bucket(40), 3, each(1, 10))
 }
 
 test "students with the same bucket and fingerprint are told apart" {
-  packing = Packing.of(course_out_of([[10]])) else panic("the course fits")
+  packing = Packing.of(course_out_of([[10], [10]])) else panic("the course fits")
   var merger = Merger { packing, buckets: [[0; bucket_size]], position_mask: u32.max_value() }
-  words = [1, 2, 3].map(key => packing.fields[0].pack(key, slots.absent))
-  merger.add(words)
-  merger.add([blank_word(3, 0)])
-  expect merger.finish() == [words]
+  (first, second) = (packing.fields[0], packing.fields[1])
+  merger.add([1, 2, 3].map(key => first.pack(key, 5)))
+  merger.expects_new = each(false, true)
+  merger.add([3, 4, 1].map(key => second.pack(key, 6)))
+  expect merger.finish()[0].map(word => (key_of(word), first.slot(word), second.slot(word)))
+    == [(1, 5, 6), (2, 5, 0), (3, 5, 6), (4, 0, 6)]
 }
 
 test "a second mark leaves the roll with too few" {
