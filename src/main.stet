@@ -1,5 +1,6 @@
 // The command line, and the only module that touches files.
 import cli
+import cores
 import io
 import system
 import ./anchors
@@ -132,6 +133,7 @@ fn complain(exit_code: u8, message: Str) -> u8 {
 }
 
 fn main() -> u8 {
+  cores.use_huge_pages()
   options = cli.read<Options>("markscale") catch e { return cli.report(e) }
   run(options) catch e {
     return match e {

@@ -1,250 +1,195 @@
 // Builds a course's roll, by finding the student that each word belongs to.
 //
+// One hash table for a large course would miss the cache at nearly every word. So the words are
+// dealt into hands by their keys, and each hand is merged by itself in a small table. Replaying the
+// deal then puts the students back in the order that they first appeared.
+//
 // Two marks in the same slot are merged into nonsense. The caller finds that out afterwards, since
 // the roll then has fewer marks than there were rows.
-import masks
 import ./keys { key_bits, key_mask }
 import ./packing { Packing, blank_word, key_of }
-import ./roll { Page, page_bits, page_size }
+import ./roll { Page, page_size }
 
-// A bucket is one vector, and one cache line. An entry is 0 if it's free. Otherwise its low bits
-// are a student's position plus 1, and the rest are a fingerprint of their key. A bucket fills from
-// its start, and overflows into the next.
-const bucket_size = 16
-type Bucket = [u32; bucket_size]
+const max_hands = 256
+const students_per_hand = 4096
 
-// How many students there are for each bucket when they're made, and when they're made again.
-const usual_load = 11
-const max_load = 13
+// How far ahead in a hand to fetch, since there are too many for the processor to follow.
+const lookahead = 8
 
-// Words are merged in batches, each in a few short loops, so that many cache misses overlap.
-const batch_size = 1024
+type HandBits = Int where 0 <= it <= 8
 
-// How many words ahead a bucket is fetched.
-const lookahead = 24
+// Once a hand is merged, `words` has each student's together. A student's gap is how many words
+// were dealt to the hand after the previous student's first, up to and including their own first.
+type Hand { words: List<u64> = [], gaps: List<u32> = [] }
 
 pub type Merger {
   packing: Packing,
-  pages: List<Page> = [],
-  size: Size = 0,
-  buckets: List<Bucket> = [],
-  position_mask: u32 = 0,
-  expects_new: Bool = true,  // Whether most of the last batch were new students.
-  spare: Page = [],  // A page that has been merged, to be used again while it's in the cache.
+  hand_bits: HandBits,
+  hands: List<Hand>,
+  deal: List<u8> = [],      // The hand that each word went to.
+  spares: List<Page> = [],  // Pages that have been dealt, to be used for the roll.
 }
 
-// Each word's bucket and fingerprint.
-type Hashes { homes: [u32; batch_size + lookahead], prints: [u32; batch_size] }
+// Makes a merger that has the words of `pages`, and expects `times` as many in all.
+pub fn Merger.of(packing: Packing, take pages: List<Page>, times: Size = 1) -> Merger {
+  size = pages.sum(page => page.size)
+  hand_bits = min(size / students_per_hand, max_hands - 1).bit_width()
+  var merger = Merger { packing, hand_bits, hands: List.filled(1 << hand_bits, Hand {}) }
+  share = (size * times) >> hand_bits
+  for edit hand in merger.hands { hand.words.reserve_exact(share + share / 8) }
 
-// Makes a merger that has the words of `pages`.
-pub fn Merger.of(packing: Packing, take pages: List<Page>) -> Merger {
-  var merger = Merger { packing }
-  merger.make_buckets(pages.sum(page => page.size))
+  merger.deal.reserve_exact(size * times + size / 8)
   for page in take pages {
     merger.add(page)
-    merger.spare = page
+    if page.size == page_size { merger.spares.push(page) }
   }
 
   merger
 }
 
-// Returns the pages of the roll.
-pub fn Merger.finish(take self) -> List<Page> { take @pages }
+// The highest bits pick a hand, and those below them a place in its table.
+const golden: u32 = 0x9e37_79b1
+inline fn hash(word: u64) -> u32 { u32.wrap(word & key_mask) *% golden }
 
 pub fn Merger.add(edit self, words: [u64]) {
-  var hashes = Hashes { homes: [0; batch_size + lookahead], prints: [0; batch_size] }
-  for batch in words.chunks(batch_size) {
-    if @size + batch.size > @buckets.size * max_load { @make_buckets(2 * @size + batch.size) }
-    hashes.fill(batch, u32(@buckets.size), @position_mask)
-    before = @size
-    if @expects_new { @add_new(batch, hashes) } else { @add_known(batch, hashes) }
-    @expects_new = 2 * (@size - before) > batch.size
-  }
+  first = @deal.size
+  @deal.grow_by(words.size, 0)
+  pick_hands(words, @hand_bits, edit @deal[first..])
+  deal_out(words, @deal[first..], edit @hands)
 }
 
-simd fn Hashes.fill(edit self, words: [u64], buckets: u32, position_mask: u32) {
-  require words.size <= batch_size
+simd fn pick_hands(words: [u64], hand_bits: HandBits, edit deal: [u8]) {
+  require deal.size == words.size
+
+  for at, word in words { deal[at] = u8.wrap((hash(word) >> 24) >> (8 - hand_bits)) }
+}
+
+fn deal_out(words: [u64], deal: [u8], edit hands: [Hand]) {
+  require deal.size == words.size
 
   for at, word in words {
-    hash = u32.wrap(word & key_mask) *% 0x9e37_79b1
-    @homes[at] = u32((u64(hash) * u64(buckets)) >> 32)
-    @prints[at] = ((hash ^ (hash >> 16)) *% 0x85eb_ca6b) & ~position_mask
+    edit hand = hands[Int(deal[at])].words
+    hand.prefetch(hand.size + lookahead)
+    hand.push(word)
   }
 }
 
-// Returns a bit for each entry with this fingerprint.
-inline fn likely_entries(bucket: Bucket, print: u32, position_mask: u32) -> u16 {
-  masks.bitmask_x16(k => bucket[k] -% (print +% 1) < position_mask)
-}
-
-inline fn free_entries(bucket: Bucket) -> u16 { masks.bitmask_x16(k => bucket[k] == 0) }
-
-fn Merger.make_buckets(edit self, wanted: Size) {
-  // There can't be more students than keys, and so a position always fits in an entry.
-  count = min(wanted, 1 << key_bits) / usual_load + batch_size / max_load + 1
-  @buckets = []
-  @buckets = List.filled(count, [u32(0); bucket_size])
-  @position_mask = u32((1 << (count * max_load).bit_width()) - 1)
-
-  pages = @pages.take()
-  (@size, @expects_new) = (0, true)
-  for page in take pages {
-    @add(page)
-    @spare = page
-  }
-}
-
-// Adds words that are mostly for students whom it hasn't seen.
-fn Merger.add_new(edit self, words: [u64], hashes: Hashes) {
-  var at: Size = 0
-  while at < words.size {
-    end = claim_entries(edit @buckets, @position_mask, hashes, at, words.size, @size)
-    @push_students(words[at..end])
-    if end < words.size { @add_one(words[end], hashes.homes[end], hashes.prints[end]) }
-    at = end + 1
-  }
-}
-
-// Gives each word an entry, until one has a full bucket or may have been seen. Returns that one.
-simd fn claim_entries(
-  edit buckets: [Bucket],
-  position_mask: u32,
-  hashes: Hashes,
-  first: Size,
-  end: Size,
-  students: Size,
-) -> Size {
-  require first <= end <= batch_size
-
-  var number = u32(students)
-  for at in first..end {
-    buckets.prefetch(Int(hashes.homes[at + lookahead]))
-    edit bucket = buckets[Int(hashes.homes[at])]
-    print = hashes.prints[at]
-    free = free_entries(bucket)
-    if free == 0 or likely_entries(bucket, print, position_mask) != 0 { return at }
-    number +%= 1
-    bucket[free.trailing_zeros() & 15] = print | number
-  }
-
-  end
-}
-
-// Adds words that are mostly for students whom it has.
-fn Merger.add_known(edit self, words: [u64], hashes: Hashes) {
-  var guesses = [u32(0); batch_size]
-  guess_positions(@buckets, @position_mask, hashes, edit guesses[..words.size])
-  var at: Size = 0
-  while at < words.size {
-    end = if @packing.width == 1 {
-      merge_guessed(edit @pages, 1, 0, words, guesses, at)
+// Returns the pages of the roll.
+pub fn Merger.finish(take self) -> List<Page> {
+  var table = Table {}
+  for edit hand in @hands {
+    if @packing.width == 1 {
+      table.merge(edit hand, @hand_bits, 1, 0)
     } else {
-      merge_guessed(edit @pages, @packing.width, @packing.number_mask, words, guesses, at)
+      table.merge(edit hand, @hand_bits, @packing.width, @packing.number_mask)
+    }
+  }
+
+  var replay = Replay {}, pages = List<Page>()
+  for at, hand in @hands { replay.waits[at] = hand.gaps[0] }
+
+  students = @hands.sum(hand => hand.gaps.size - 1)
+  for first in 0..students by page_size {
+    size = min(page_size, students - first)
+    for _ in 0..@packing.width {
+      var page = if size == page_size { @spares.pop() else [] } else { List<u64>() }
+      page.grow_to(size, 0)
+      pages.push(page)
     }
 
-    if end < words.size { @add_one(words[end], hashes.homes[end], hashes.prints[end]) }
-    at = end + 1
+    if @packing.width == 1 {
+      replay.fill(@deal, @hands, edit pages.last_items(1), 1)
+    } else {
+      replay.fill(@deal, @hands, edit pages.last_items(@packing.width), @packing.width)
+    }
   }
+
+  pages
 }
 
-// A guess is any number at all if the bucket doesn't have the fingerprint.
-simd fn guess_positions(
-  buckets: [Bucket],
-  position_mask: u32,
-  hashes: Hashes,
-  edit guesses: [u32],
-) {
-  require guesses.size <= batch_size
+// Room to merge a hand in. A place is 0, or else a student's position plus 1.
+type Table { places: List<u32> = [], words: List<u64> = [], gaps: List<u32> = [] }
 
-  for at, edit guess in guesses {
-    buckets.prefetch(Int(hashes.homes[at + lookahead]))
-    bucket = buckets[Int(hashes.homes[at])]
-    print = hashes.prints[at]
-    guess =
-      bucket[likely_entries(bucket, print, position_mask).trailing_zeros() & 15] -% (print +% 1)
-  }
-}
-
-// Merges words until one's guess is wrong, and returns that one.
-inline fn merge_guessed(
-  edit pages: [Page],
+inline fn Table.merge(
+  edit self,
+  edit hand: Hand,
+  hand_bits: HandBits,
   width: Size,
   number_mask: u64,
-  words: [u64],
-  guesses: [u32; batch_size],
-  first: Size,
-) -> Size {
-  require words.size <= batch_size
+) {
+  // It's never more than half full, and is emptier if it can be and stay in the cache.
+  count = hand.words.size
+  bits = max(2 * count, min(8 * count, 1 << 15)).bit_width()
+  @places.clear()
+  @places.grow_to(1 << bits, 0)
+  @gaps.grow_to(count + 1, 0)
 
-  for at in first..words.size {
-    (word, guess) = (words[at], Int(guesses[at]))
-    page = (guess >> page_bits) * width + Int((word >> key_bits) & number_mask)
-    edit known = (pages.get(page) else return at).get(guess % page_size) else return at
-    if key_of(known) != key_of(word) { return at }
-    known |= word
-  }
+  edit places = @places[..]
+  edit gaps = @gaps[..]
+  dealt = hand.words[..]
+  multiplier = golden <<% hand_bits
+  var students: u32 = 0, previous = -1
+  for at, word in dealt {
+    dealt.prefetch(at + 128)
+    number = Int((word >> key_bits) & number_mask)
+    var place = Int(u32.wrap(word & key_mask) *% multiplier) >> (32 - bits)
+    loop {
+      found = Int(places[place])
+      if found == 0 {
+        first = Int(students) * width
+        if first + width > @words.size { @words.grow_to(2 * first + width, 0) }
+        for other in 0..width { @words[first + other] = blank_word(key_of(word), other) }
+        @words[first + number] = word
+        gaps[Int(students)] = u32(at - previous)
+        previous = at
+        students += 1
+        places[place] = students
+        break
+      }
 
-  words.size
-}
-
-// This is right for any word, and the other ways only save time.
-simd fn Merger.add_one(edit self, word: u64, home: u32, print: u32) {
-  var at = Int(home)
-  loop {
-    edit bucket = @buckets[at]
-    var likely = likely_entries(bucket, print, @position_mask)
-    while likely != 0 {
-      position = Int(bucket[likely.trailing_zeros()] & @position_mask) - 1
-      page = position / page_size * @packing.width + @packing.number_of(word)
-      edit known = @pages[page][position % page_size]
+      edit known = @words[(found - 1) * width + number]
       if key_of(known) == key_of(word) {
         known |= word
-        return
+        break
       }
 
-      likely &= likely - 1
+      place = (place + 1) & (places.size - 1)
     }
-
-    free = free_entries(bucket)
-    if free != 0 {
-      bucket[free.trailing_zeros()] = print | u32(@size + 1)
-      @push_students([word])
-      return
-    }
-
-    at = if at + 1 == @buckets.size { 0 } else { at + 1 }
   }
+
+  // The last gap is too long ever to end.
+  gaps[Int(students)] = u32(count - previous)
+  hand.gaps = copy gaps[..Int(students) + 1]
+  hand.words.clear()
+  hand.words.extend(@words[..Int(students) * width])
 }
 
-// Each word is a new student's first.
-fn Merger.push_students(edit self, words: [u64]) {
-  var at: Size = 0
-  while at < words.size {
-    if @size % page_size == 0 { @start_group() }
-    fitting = words[at..].first_items(page_size - @size % page_size)
-    for number, edit page in @pages.last_items(@packing.width) {
-      if @packing.width == 1 {
-        page.extend(fitting)
-        continue
-      }
-
-      for word in fitting {
-        page.push(
-          if @packing.number_of(word) == number { word } else { blank_word(key_of(word), number) }
-        )
-      }
-    }
-
-    at += fitting.size
-    @size += fitting.size
-  }
+// `at` is a position in the deal. Each hand has a next student, and a number of words to wait for.
+type Replay {
+  at: Size = 0,
+  next: [u32; max_hands] = [0; max_hands],
+  waits: [u32; max_hands] = [0; max_hands],
 }
 
-fn Merger.start_group(edit self) {
-  for _ in 0..@packing.width {
-    var page = @spare.take()
-    page.clear()
-    if @size > 0 { page.reserve_exact(page_size) }
-    @pages.push(page)
+// Fills a group with the next students to appear.
+inline fn Replay.fill(edit self, deal: [u8], hands: [Hand], edit group: [Page], width: Size) {
+  var at = @at
+  for student in 0..group[0].size {
+    var dealt = Int(deal[at])
+    while @waits[dealt] > 1 {
+      @waits[dealt] -= 1
+      at += 1
+      dealt = Int(deal[at])
+    }
+
+    (hand, next) = (hands[dealt], Int(@next[dealt]))
+    hand.words.prefetch(next * width + lookahead)
+    hand.gaps.prefetch(next + 2 * lookahead)
+    for number in 0..width { group[number][student] = hand.words[next * width + number] }
+    @waits[dealt] = hand.gaps[next + 1]
+    @next[dealt] += 1
+    at += 1
   }
+
+  @at = at
 }

@@ -42,41 +42,22 @@ test "students keep the order of their first rows" (ids: List<u16>, components: 
   expect_merged(ids.map(id => Key(id)), 1 + Int(components) % 12, 1 + Int(size))
 }
 
-test "a roll of several groups, whose buckets have grown" {
-  expect_merged(List.filled_by(2 * page_size + 5, at => Key(at * 7919)), each(1, 5), 500)
+test "a roll of several groups, from one hand or several" {
+  expect_merged(
+    List.filled_by(2 * page_size + 5, at => Key(at * 7919)),
+    each(1, 5),
+    each(500, 20_000),
+  )
 }
 
-// Returns keys that belong in a new merger's last bucket.
-fn keys_in_last_bucket(count: Size) -> List<Key> {
-  merger = Merger.of(Packing.of(course_out_of([[10]])) else panic("the course fits"), [])
-  var hashes = Hashes { homes: [0; batch_size + lookahead], prints: [0; batch_size] }
-  var keys = List<Key>(), first = 0
-  while keys.size < count {
-    words = List.filled_by(batch_size, at => u64(first + at))
-    hashes.fill(words, u32(merger.buckets.size), merger.position_mask)
-    for at in 0..batch_size {
-      if hashes.homes[at] == merger.buckets.size - 1 { keys.push(first + at) }
-    }
-
-    first += batch_size
+test "students who want the same place are told apart, even at the end of the table" {
+  var keys = List<Key>(), key = 0
+  while keys.size < 40 {
+    if hash(u64(key)) >> 20 == 4095 { keys.push(key) }
+    key += 1
   }
 
-  keys
-}
-
-test "a full bucket overflows, and the last one into the first" {
-  expect_merged(keys_in_last_bucket(40), 3, each(1, 10))
-}
-
-test "students with the same bucket and fingerprint are told apart" {
-  packing = Packing.of(course_out_of([[10], [10]])) else panic("the course fits")
-  var merger = Merger { packing, buckets: [[0; bucket_size]], position_mask: u32.max_value() }
-  (first, second) = (packing.fields[0], packing.fields[1])
-  merger.add([1, 2, 3].map(key => first.pack(key, 5)))
-  merger.expects_new = each(false, true)
-  merger.add([3, 4, 1].map(key => second.pack(key, 6)))
-  expect merger.finish()[0].map(word => (key_of(word), first.slot(word), second.slot(word)))
-    == [(1, 5, 6), (2, 5, 0), (3, 5, 6), (4, 0, 6)]
+  expect_merged(keys, 3, each(1, 10))
 }
 
 test "a second mark leaves the roll with too few" {

@@ -64,6 +64,16 @@ pub fn Field.pack(self, key: Key, slot: Slot) -> u64 {
 
 pub inline fn Field.slot(self, word: u64) -> Slot { u32.wrap(word >> @shift) & @mask }
 
+// Whether two words have a mark for the same component.
+pub fn Packing.share_a_field(self, word: u64, other: u64) -> Bool {
+  number = @number_of(word)
+  number == @number_of(other) and @fields.any(field => {
+    field.word == number
+      and field.slot(word) != slots.missing
+      and field.slot(other) != slots.missing
+  })
+}
+
 // `words` are one student's.
 pub fn Packing.slots(self, words: [u64]) -> List<Slot> {
   @fields.map(field => field.slot(words[field.word]))

@@ -12,13 +12,14 @@ import ./roll { Register, Roll }
 import ./scanner { Scanner }
 import ./scheme { Course }
 import ./sheet { Sheet }
+import ./sorter { Sorter }
 import ./usual_rows { max_block_size }
 
 // How finely the file is divided, which doesn't change what's read.
 type Division { parts: Size where it > 0, block_size: Size where it > 0 }
 
 // What's been read from one part of the file. Its keys for names are its own.
-type Part { piles: List<Pile>, names: Names }
+type Part { piles: List<Pile>, names: Names, rows: Int }
 
 // Reads the `size` bytes that `read_at` supplies, as a file's method of that name does. Returns
 // none if they have a mistake, or are too much to pack. The plain reader then has to read them.
@@ -110,54 +111,58 @@ fn read_part(
   most: Size,
   read_at: fn(Size, edit [u8]) -> Int fails io.Error,
 ) -> Part {
-  var part = Part { piles: format.packings.map(packing => Pile.new(packing)), names: Names.new() }
-  var scanner = Scanner.new(), at = start
+  var scanner = Scanner.new(), sorter = Sorter.new(format.packings), names = Names.new()
+  var at = start, rows = 0
   while at < end {
     size = min(most, end - at)
     if read_at(at, edit scanner.block(size)) != size { fail GaveUp {} }
-    used = scanner.scan(size, format, papers, edit part.names)
+    used = scanner.scan(size, format, papers, edit names)
     at += used
     if used == 0 {
       // The row is longer than a block, or is the last and has no line ending.
       row = read_until(at, end, row_size, read_at)
-      scanner.scan_row(row, format, edit part.names)
+      scanner.scan_row(row, format, edit names)
       at += row.size
     }
 
     (words, courses) = scanner.rows()
-    part.add(words, courses)
+    sorter.add(words, courses)
+    rows += words.size
   }
 
-  part
+  Part { piles: sorter.finish(), names, rows }
 }
 
-fn Part.add(edit self, words: [u64], courses: [u32]) {
-  for at, word in words { @piles[Int(courses[at])].add(word) }
-}
-
-// A course's piles, and then its roll.
-type Job { course: Size, piles: List<Pile> = [], pages: List<roll.Page> = [] }
+// A course's piles, and then its roll and the number of marks in it.
+type Job { course: Size, piles: List<Pile> = [], roll: Roll, marks: Int = 0 }
 
 fn join(format: Format, take parts: List<Part>) -> Register {
   var names = replace(edit parts[0].names, Names.new())
   for edit part in parts[1..] { part.share_names(edit names) }
 
-  var jobs = List.filled_by(format.courses.size, course => Job { course })
+  rows = parts.sum(part => part.rows)
+  var jobs = List.filled_by(format.courses.size, course => Job {
+    course,
+    roll: Roll { packing: format.packings[course], pages: [] },
+  })
+
   for part in take parts {
     for course, pile in take part.piles { jobs[course].piles.push(pile) }
   }
 
   // The largest go first, so that the cores finish together.
-  jobs.sort_by(job => -job.piles.sum(pile => pile.rows))
+  jobs.sort_by(job => -job.piles.sum(pile => pile.size()))
   jobs.parallel_each((_, edit job) => {
-    job.pages = pile.merge(format.packings[job.course], job.piles.take())
+    job.roll.pages = pile.merge(job.roll.packing, job.piles.take())
+    job.marks = job.roll.count_marks()
   })
+
+  // A row adds one mark, unless the student already has one for that component.
+  if jobs.sum(job => job.marks) != rows { fail GaveUp {} }
 
   jobs.sort_by(job => job.course)
   var rolls = List<Roll>()
-  for job in take jobs {
-    rolls.push(Roll { packing: format.packings[job.course], pages: take job.pages })
-  }
+  for job in take jobs { rolls.push(take job.roll) }
 
   Register { rolls, names }
 }

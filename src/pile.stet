@@ -1,17 +1,19 @@
-// The words that one part of marks.csv has for one course, in the file's order.
+// The words that one part of marks.csv has for one course, in the order that their students first
+// appear. A student may have several, until the pile is merged.
 import ./keys { Key }
 import ./merger { Merger }
 import ./packing { Packing, key_of }
-import ./roll { Page, Roll, page_size }
-import ./mark_rows { GaveUp }
+import ./roll { Page, page_size }
 
-pub type Pile { tag_mask: u64, full: List<Page> = [], page: Page = [], pub readonly rows: Int = 0 }
+// `merged_size` is how many words it had when it was last merged.
+pub type Pile { tag_mask: u64, full: List<Page> = [], page: Page = [], merged_size: Size = 0 }
 
 pub fn Pile.new(packing: Packing) -> Pile { Pile { tag_mask: packing.tag_mask() } }
 
+pub fn Pile.size(self) -> Size { @full.sum(page => page.size) + @page.size }
+
 // A student's rows often come together, and then they share a word from the start.
 pub inline fn Pile.add(edit self, word: u64) {
-  @rows += 1
   if edit @page.last() is some(last) and ((last ^ word) & @tag_mask) == 0 {
     last |= word
     return
@@ -21,14 +23,54 @@ pub inline fn Pile.add(edit self, word: u64) {
   @page.push(word)
 }
 
+pub fn Pile.add_all(edit self, words: [u64]) {
+  var at: Size = 0
+  while at < words.size {
+    if @page.size == page_size { @turn_page() }
+    fitting = words[at..].first_items(page_size - @page.size)
+    @page.extend(fitting)
+    at += fitting.size
+  }
+}
+
 fn Pile.turn_page(edit self) {
   @full.push(@page.take())
   @page.reserve_exact(page_size)
 }
 
+// Whether its students are likely to come again, because the rows are on to another component. A
+// pile has to double between merges, so that they take linear time however the rows are mixed.
+pub fn Pile.is_worth_merging(self, packing: Packing, next: u64) -> Bool {
+  @page.last() is some(last)
+    and not packing.share_a_field(last, next)
+    and @size() >= 2 * @merged_size
+}
+
+// Leaves the pile empty, and nothing may be added to it until `end_merge`.
+pub fn Pile.start_merge(edit self, packing: Packing) -> Merger {
+  Merger.of(packing, @take_pages(), times: min(packing.fields.size, 8))
+}
+
+pub fn Pile.end_merge(edit self, take merger: Merger) {
+  @full = merger.finish()
+  @merged_size = @size()
+}
+
+fn Pile.take_pages(edit self) -> List<Page> {
+  @close()
+  @full.take()
+}
+
+// Gives back the room on its last page.
+pub fn Pile.close(edit self) {
+  if @page.is_empty() { return }
+  @page.shrink_to_fit()
+  @full.push(@page.take())
+}
+
 // `new_keys` replace the keys from `first` up.
 pub fn Pile.replace_keys(edit self, first: Key, new_keys: [Key]) {
-  @full.push(@page.take())
+  @close()
   for edit page in @full {
     for edit word in page {
       key = key_of(word)
@@ -37,16 +79,11 @@ pub fn Pile.replace_keys(edit self, first: Key, new_keys: [Key]) {
   }
 }
 
-// Returns the pages of the course's roll. Gives up if a student has two rows for one component.
+// Returns the pages of a course's roll.
 pub fn merge(packing: Packing, take piles: List<Pile>) -> List<Page> {
-  rows = piles.sum(pile => pile.rows)
+  is_merged = piles.any(pile => pile.merged_size == piles.sum(other => other.size()))
   var pages = List<Page>()
-  for pile in take piles {
-    pages.append(take pile.full)
-    pages.push(take pile.page)
-  }
+  for edit pile in piles { pages.append(pile.take_pages()) }
 
-  roll = Roll { packing, pages: Merger.of(packing, pages).finish() }
-  if roll.count_marks() != rows { fail GaveUp {} }
-  take roll.pages
+  if is_merged { pages } else { Merger.of(packing, pages).finish() }
 }

@@ -6,8 +6,7 @@ import ./slots { Slot }
 
 // Words are kept in pages, so that they're never copied to make room.
 pub type Page = List<u64>
-pub const page_bits = 12
-pub const page_size = 1 << page_bits
+pub const page_size = 4096
 
 // The students are in the order that they first appear, in groups of `page_size`. A group has a
 // page for each of a student's words.

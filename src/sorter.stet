@@ -1,0 +1,99 @@
+// Sorts the words from one part of marks.csv into a pile for each course.
+//
+// If the rows come student by student, each run of them is folded into one word. If they come paper
+// by paper, they're merged as they arrive, so that they're never all held at once.
+import masks
+import ./merger { Merger }
+import ./packing { Packing, key_of }
+import ./pile { Pile }
+
+// This many rows together for one course, with different students, are taken to be a paper's.
+const long_run = 32
+
+pub type Sorter {
+  packings: [Packing],
+  tag_mask: u64,  // Covers the tags of all the courses.
+  piles: List<Pile>,
+  merging: (Size, Merger)? = none,  // A course, and the merger that has taken over its pile.
+}
+
+pub fn Sorter.new(packings: [Packing]) -> Sorter {
+  Sorter {
+    packings,
+    tag_mask: packings.map(packing => packing.tag_mask()).max() else 0,
+    piles: packings.map(packing => Pile.new(packing)),
+  }
+}
+
+// `courses` has the position of each word's course.
+pub fn Sorter.add(edit self, words: [u64], courses: [u32]) {
+  var at: Size = 0
+  while at < words.size {
+    course = Int(courses[at])
+    run = words[at..][..run_size(courses[at..])]
+    if @merging is not none and @merging?.0 != course { @stop_merging() }
+    if @merging is none {
+      if run.size < long_run or is_one_student(run[0], run[1]) or is_one_student(run[1], run[2]) {
+        fold_runs(edit @piles, @tag_mask, words[at..], courses[at..])
+        return
+      }
+
+      if @piles[course].is_worth_merging(@packings[course], run[run.size - 1]) {
+        @merging = (course, @piles[course].start_merge(@packings[course]))
+      }
+    }
+
+    if edit @merging is some((_, merger)) { merger.add(run) } else { @piles[course].add_all(run) }
+    at += run.size
+  }
+}
+
+pub fn Sorter.finish(take self) -> List<Pile> {
+  @stop_merging()
+  for edit pile in @piles { pile.close() }
+
+  take @piles
+}
+
+fn Sorter.stop_merging(edit self) {
+  if take @merging.take() is some((course, merger)) { @piles[course].end_merge(merger) }
+}
+
+fn is_one_student(word: u64, other: u64) -> Bool { key_of(word) == key_of(other) }
+
+simd fn run_size(courses: [u32]) -> Size {
+  first = courses[0]
+  for at, course in courses {
+    if course != first { return at }
+  }
+
+  courses.size
+}
+
+// Adds one word for each run that has the same course and tag.
+simd fn fold_runs(edit piles: [Pile], tag_mask: u64, words: [u64], courses: [u32]) {
+  require courses.size == words.size
+
+  var at: Size = 0
+  while at + 64 < words.size {
+    // A run's word is the difference of two of these, since its words have different fields.
+    var sums = [u64(0); 65]
+    (near, places) = (words[at..at + 65], courses[at..at + 65])
+    for k in 0..64 { sums[k + 1] = sums[k] ^ near[k] }
+
+    var ends = (u64(1) << 63)
+      | masks.bitmask_x64(k => ((near[k] ^ near[k + 1]) & tag_mask) != 0)
+      | masks.bitmask_x64(k => places[k] != places[k + 1])
+    var start: Size = 0
+    while ends != 0 {
+      end = ends.trailing_zeros() + 1
+      piles[Int(places[start])].add((sums[end] ^ sums[start]) | near[start])
+      start = end
+      ends &= ends - 1
+    }
+
+    at += 64
+  }
+
+  for last in at..words.size { piles[Int(courses[last])].add(words[last]) }
+}
