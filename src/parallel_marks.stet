@@ -3,6 +3,7 @@
 // become its roll.
 import cores
 import io
+import ./cuts { read_until }
 import ./keys { Names }
 import ./mark_rows { Format, GaveUp, row_size }
 import ./marks { Cohort }
@@ -16,10 +17,14 @@ import ./sorter { Sorter }
 import ./usual_rows { max_block_size }
 
 // How finely the file is divided, which doesn't change what's read.
-type Division { parts: Size where it > 0, block_size: Size where it > 0 }
+type Division {
+  cores: Size where it > 0,
+  least_part: Size where it > 0,
+  block_size: Size where it > 0,
+}
 
 // What's been read from one part of the file. Its keys for names are its own.
-type Part { piles: List<Pile>, names: Names, rows: Int }
+type Part { start: Size, piles: List<Pile>, names: Names, rows: Int }
 
 // Reads the `size` bytes that `read_at` supplies, as a file's method of that name does. Returns
 // none if they have a mistake, or are too much to pack. The plain reader then has to read them.
@@ -28,8 +33,8 @@ pub fn read(
   size: Size,
   read_at: concurrent fn(Size, edit [u8]) -> Int fails io.Error,
 ) -> Register? {
-  parts = min(cores.count(), size / (8 * max_block_size) + 1)
-  read_divided(courses, size, Division { parts, block_size: max_block_size }, read_at)
+  division = Division { cores: cores.count(), least_part: 1 << 18, block_size: max_block_size }
+  read_divided(courses, size, division, read_at)
 }
 
 pub fn read_sheet(courses: [Course], sheet: Sheet) -> Register? {
@@ -55,52 +60,32 @@ fn read_divided(
     header = read_until(0, size, header_size, read_at)
     format = Format.new(courses, header)
     papers = PaperTable.new(format)
-    var bounds: List<Size> = [header.size]
-    for part in 1..=division.parts {
-      from = max(size * part / division.parts, bounds[part - 1])
-      bounds.push(from + read_until(from, size, line_size, read_at).size)
-    }
+    bounds = cuts.choose(format, header.size, size, division.cores, division.least_part, read_at)
+
+    // The largest go first, so that the cores finish together.
+    ranges = List
+      .filled_by(bounds.size - 1, at => (bounds[at], bounds[at + 1]))
+      .sorted_by(((start, end)) => start - end)
 
     // A part that ends inside a quoted cell gives up, so then the file is read as one part.
-    parts = cores.map(List.filled_by(division.parts, at => (bounds[at], bounds[at + 1])), range => {
-      read_part(format, papers, range.0, range.1, division.block_size, read_at)
+    var parts = cores.map(ranges, ((start, end)) => {
+      read_part(format, papers, start, end, division.block_size, read_at)
     }) catch _ {
       [read_part(format, papers, header.size, size, division.block_size, read_at)]
     }
 
+    parts.sort_by(part => part.start)
     join(format, parts)
   } catch _ {
     none
   }
 }
 
-fn line_size(text: [u8]) -> Size? { (try text.find('\n')) + 1 }
-
 // The header may come after a byte-order mark and blank lines.
 fn header_size(text: [u8]) -> Size? {
   mark_size = if text.starts_with("\u{feff}") { 3 } else { 0 }
   start = text.skip(mark_size, ascii_set("\r\n"))
   start + (try row_size(text[start..]))
-}
-
-// Reads from `start` until `measure` finds a size, or else up to `end`.
-fn read_until(
-  start: Size,
-  end: Size,
-  measure: fn([u8]) -> Size?,
-  read_at: fn(Size, edit [u8]) -> Int fails io.Error,
-) -> List<u8> {
-  var bytes = List<u8>()
-  while start + bytes.size < end {
-    bytes.grow_to(min(2 * bytes.size + 256, end - start), 0)
-    if read_at(start, edit bytes) != bytes.size { fail GaveUp {} }
-    if measure(bytes) is some(size) {
-      bytes.truncate(size)
-      break
-    }
-  }
-
-  bytes
 }
 
 fn read_part(
@@ -130,7 +115,7 @@ fn read_part(
     rows += words.size
   }
 
-  Part { piles: sorter.finish(), names, rows }
+  Part { start, piles: sorter.finish(), names, rows }
 }
 
 // A course's piles, and then its roll and the number of marks in it.

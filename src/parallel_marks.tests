@@ -6,8 +6,8 @@ const header = "student,course,component,version,mark\n"
 // The last course takes two words for each student.
 fn courses() -> List<Course> { sample_courses() + [course_out_of(List.filled(5, [999]))] }
 
-fn read_in_pieces(text: [u8], parts: Int, most: Int) -> List<Cohort>? {
-  division = Division { parts, block_size: most }
+fn read_in_pieces(text: [u8], count: Int, most: Int) -> List<Cohort>? {
+  division = Division { cores: count, least_part: 1 + text.size / 8, block_size: most }
   read_divided(courses(), text.size, division, (at, edit into) => copy_out(text, at, edit into))
     .map(register => register.unpack())
 }
