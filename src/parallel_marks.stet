@@ -13,8 +13,9 @@ import ./roll { Register, Roll }
 import ./scanner { Scanner }
 import ./scheme { Course }
 import ./sheet { Sheet }
-import ./sorter { Sorter }
+import ./sorter { Sorted, Sorter }
 import ./usual_rows { max_block_size }
+import ./visits { Visits }
 
 // How finely the file is divided, which doesn't change what's read.
 type Division {
@@ -24,7 +25,7 @@ type Division {
 }
 
 // What's been read from one part of the file. Its keys for names are its own.
-type Part { start: Size, piles: List<Pile>, names: Names, rows: Int }
+type Part { start: Size, sorted: Sorted, names: Names }
 
 // Reads the `size` bytes that `read_at` supplies, as a file's method of that name does. Returns
 // none if they have a mistake, or are too much to pack. The plain reader then has to read them.
@@ -97,7 +98,7 @@ fn read_part(
   read_at: fn(Size, edit [u8]) -> Int fails io.Error,
 ) -> Part {
   var scanner = Scanner.new(), sorter = Sorter.new(format.packings), names = Names.new()
-  var at = start, rows = 0
+  var at = start
   while at < end {
     size = min(most, end - at)
     if read_at(at, edit scanner.block(size)) != size { fail GaveUp {} }
@@ -112,10 +113,9 @@ fn read_part(
 
     (words, courses) = scanner.rows()
     sorter.add(words, courses)
-    rows += words.size
   }
 
-  Part { start, piles: sorter.finish(), names, rows }
+  Part { start, sorted: sorter.finish(), names }
 }
 
 // A course's piles, and then its roll and the number of marks in it.
@@ -125,20 +125,21 @@ fn join(format: Format, take parts: List<Part>) -> Register {
   var names = replace(edit parts[0].names, Names.new())
   for edit part in parts[1..] { part.share_names(edit names) }
 
-  rows = parts.sum(part => part.rows)
+  rows = parts.sum(part => part.sorted.rows)
+  is_by_student = has_one_visit_each(edit parts)
   var jobs = List.filled_by(format.courses.size, course => Job {
     course,
     roll: Roll { packing: format.packings[course], pages: [] },
   })
 
   for part in take parts {
-    for course, pile in take part.piles { jobs[course].piles.push(pile) }
+    for course, pile in take part.sorted.piles { jobs[course].piles.push(pile) }
   }
 
   // The largest go first, so that the cores finish together.
   jobs.sort_by(job => -job.piles.sum(pile => pile.size()))
   jobs.parallel_each((_, edit job) => {
-    job.roll.pages = pile.merge(job.roll.packing, job.piles.take())
+    job.roll.pages = pile.merge(job.roll.packing, job.piles.take(), is_by_student)
     job.marks = job.roll.count_marks()
   })
 
@@ -152,9 +153,17 @@ fn join(format: Format, take parts: List<Part>) -> Register {
   Register { rolls, names }
 }
 
+fn has_one_visit_each(edit parts: [Part]) -> Bool {
+  var all = List<Visits>()
+  for edit part in parts { all.push(part.sorted.visits.take() else return false) }
+
+  visits.are_distinct(all)
+}
+
 fn Part.share_names(edit self, edit names: Names) {
   own = replace(edit @names, Names.new())
   if own.ids.is_empty() { return }
   new_keys = own.ids.map(id => names.add(id) else fail GaveUp {})
-  @piles.parallel_each((_, edit pile) => pile.replace_keys(keys.first_name, new_keys))
+  @sorted.visits = @sorted.visits.map(found => found.with_keys_replaced(keys.first_name, new_keys))
+  @sorted.piles.parallel_each((_, edit pile) => pile.replace_keys(keys.first_name, new_keys))
 }

@@ -20,6 +20,7 @@ pub inline fn Pile.add(edit self, word: u64) {
   }
 
   if @page.size == page_size { @turn_page() }
+  @page.prefetch(@page.size + 16)
   @page.push(word)
 }
 
@@ -79,9 +80,11 @@ pub fn Pile.replace_keys(edit self, first: Key, new_keys: [Key]) {
   }
 }
 
-// Returns the pages of a course's roll.
-pub fn merge(packing: Packing, take piles: List<Pile>) -> List<Page> {
-  is_merged = piles.any(pile => pile.merged_size == piles.sum(other => other.size()))
+// Returns the pages of a course's roll. `is_by_student` says that each student's rows came
+// together.
+pub fn merge(packing: Packing, take piles: List<Pile>, is_by_student: Bool) -> List<Page> {
+  is_merged = (is_by_student and packing.width == 1)
+    or piles.any(pile => pile.merged_size == piles.sum(other => other.size()))
   var pages = List<Page>()
   for edit pile in piles { pages.append(pile.take_pages()) }
 

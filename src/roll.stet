@@ -8,8 +8,8 @@ import ./slots { Slot }
 pub type Page = List<u64>
 pub const page_size = 4096
 
-// The students are in the order that they first appear, in groups of `page_size`. A group has a
-// page for each of a student's words.
+// The students are in the order that they first appear, in groups of up to `page_size`. A group has
+// a page for each of a student's words.
 pub data Roll { packing: Packing, pages: List<Page> }
 
 // All of marks.csv. There's a roll for each course.

@@ -3,9 +3,11 @@
 // If the rows come student by student, each run of them is folded into one word. If they come paper
 // by paper, they're merged as they arrive, so that they're never all held at once.
 import masks
+import ./keys { key_mask }
 import ./merger { Merger }
 import ./packing { Packing, key_of }
 import ./pile { Pile }
+import ./visits { Visits }
 
 // This many rows together for one course, with different students, are taken to be a paper's.
 const long_run = 32
@@ -15,6 +17,8 @@ pub type Sorter {
   tag_mask: u64,  // Covers the tags of all the courses.
   piles: List<Pile>,
   merging: (Size, Merger)? = none,  // A course, and the merger that has taken over its pile.
+  visits: Visits?,                  // None once the rows don't seem to come student by student.
+  rows: Int = 0,
 }
 
 pub fn Sorter.new(packings: [Packing]) -> Sorter {
@@ -22,18 +26,27 @@ pub fn Sorter.new(packings: [Packing]) -> Sorter {
     packings,
     tag_mask: packings.map(packing => packing.tag_mask()).max() else 0,
     piles: packings.map(packing => Pile.new(packing)),
+    visits: Visits.new(),
   }
 }
 
+// What a sorter made of its rows.
+pub data Sorted { piles: List<Pile>, visits: Visits?, rows: Int }
+
 // `courses` has the position of each word's course.
 pub fn Sorter.add(edit self, words: [u64], courses: [u32]) {
+  if @visits is some(visits) and visits.count > @rows / 2 + long_run { @visits = none }
+  @rows += words.size
+
   var at: Size = 0
   while at < words.size {
     course = Int(courses[at])
     run = words[at..][..run_size(courses[at..])]
+    if run.size >= long_run { @visits = none }
     if @merging is not none and @merging?.0 != course { @stop_merging() }
     if @merging is none {
       if run.size < long_run or is_one_student(run[0], run[1]) or is_one_student(run[1], run[2]) {
+        if edit @visits is some(visits) { add_visits(edit visits, words[at..]) }
         fold_runs(edit @piles, @tag_mask, words[at..], courses[at..])
         return
       }
@@ -48,11 +61,11 @@ pub fn Sorter.add(edit self, words: [u64], courses: [u32]) {
   }
 }
 
-pub fn Sorter.finish(take self) -> List<Pile> {
+pub fn Sorter.finish(take self) -> Sorted {
   @stop_merging()
   for edit pile in @piles { pile.close() }
 
-  take @piles
+  Sorted { piles: take @piles, visits: take @visits, rows: @rows }
 }
 
 fn Sorter.stop_merging(edit self) {
@@ -68,6 +81,23 @@ simd fn run_size(courses: [u32]) -> Size {
   }
 
   courses.size
+}
+
+simd fn add_visits(edit visits: Visits, words: [u64]) {
+  visits.add(key_of(words[0]))
+  var at: Size = 0
+  while at + 64 < words.size {
+    near = words[at..at + 65]
+    var changes = masks.bitmask_x64(k => ((near[k] ^ near[k + 1]) & key_mask) != 0)
+    while changes != 0 {
+      visits.add(key_of(near[changes.trailing_zeros() + 1]))
+      changes &= changes - 1
+    }
+
+    at += 64
+  }
+
+  for word in words[at..] { visits.add(key_of(word)) }
 }
 
 // Adds one word for each run that has the same course and tag.

@@ -27,7 +27,7 @@ fn any_rows(packings: [Packing], students: Size) -> List<Row> {
     }
   }
 
-  match Sim.below(6) {
+  match Sim.below(7) {
     0 => rows.sort_by(row => (row.course, row.component, row.slot))
     1 => rows.sort_by(row => (row.component, row.course))
     2 => rows.sort_by(row => (row.key / 500, row.course, row.component))
@@ -56,9 +56,11 @@ fn rolls_of(packings: [Packing], rows: [Row], block_size: Size) -> List<Roll> {
     sorter.finish()
   })
 
+  is_by_student = parts.all(part => part.visits is not none)
+    and visits.are_distinct(parts.filter_map(part => part.visits))
   List.filled_by(packings.size, course => Roll {
     packing: packings[course],
-    pages: pile.merge(packings[course], parts.map(piles => piles[course])),
+    pages: pile.merge(packings[course], parts.map(part => part.piles[course]), is_by_student),
   })
 }
 
@@ -95,5 +97,16 @@ test "a course's papers are merged as they're read" {
     sorter.add(List.filled_by(100, key => field.pack(key, 5)), List.filled(100, u32(0)))
   }
 
-  expect sorter.finish()[0].size() == 100
+  expect sorter.finish().piles[0].size() == 100
+}
+
+test "a student who comes back is noticed, wherever in a block that is" {
+  packings = any_packings()
+  var words = List.filled_by(200, at => packings[at % 2].fields[0].pack(at / 2, 5))
+  courses = List.filled_by(200, at => u32(at % 2))
+  again = each(-1, 3, 62, 63, 64, 65, 127, 128, 129, 192, 193, 199)
+  if again >= 0 { words[again] = packings[again % 2].fields[1].pack(0, 5) }
+  var sorter = Sorter.new(packings)
+  sorter.add(words, courses)
+  expect visits.are_distinct([sorter.finish().visits else panic("they're kept")]) == (again < 0)
 }
