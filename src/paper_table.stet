@@ -1,6 +1,7 @@
 // Finds a paper by the text between a row's student and its mark, such as ",Maths,exam,A,", in one
 // probe. A text's hash picks a group, and the group's displacement moves its texts to entries that
 // no others have. A paper that's left out is only slower to read.
+import masks
 import random
 import cpu/simd
 import ./mark_rows { Format }
@@ -125,16 +126,10 @@ fn make_table<n>(papers: [(Text, u64)]) -> Table<n> {
 
 // Returns false if any paper was left out.
 fn Table.place(edit self, wanted: [Entry<n>]) -> Bool {
-  var groups = Map<u32, Map<u32, Size>>(), scratch = Scratch<n>.new()
-  for first in 0..wanted.size by batch_size {
-    batch = wanted[first..].first_items(batch_size)
-    for at, entry in batch { scratch.texts[at] = entry.text }
-
-    scratch.hash(@seeds)
-    for at in 0..batch.size {
-      hash = scratch.hashes[at]
-      groups.get_or_insert(@group_of(hash), Map())[@spot_of(hash)] = first + at
-    }
+  var groups = Map<u32, Map<u32, Size>>()
+  for at, entry in wanted {
+    hash = hash_of(entry.text, @seeds)
+    groups.get_or_insert(@group_of(hash), Map())[@spot_of(hash)] = at
   }
 
   // The largest groups are the hardest to fit, so they go first.
@@ -152,6 +147,16 @@ fn Table.place(edit self, wanted: [Entry<n>]) -> Bool {
   }
 
   placed == wanted.size
+}
+
+inline fn hash_of<n>(text: [u64; n], seeds: Seeds) -> u32 {
+  var hash: u32 = 0
+  for word in 0..n {
+    hash +%= u32.wrap(text[word]) *% seeds[2 * word]
+      +% u32.wrap(text[word] >> 32) *% seeds[2 * word + 1]
+  }
+
+  hash
 }
 
 inline fn Table.group_of(self, hash: u32) -> u32 { hash >> @shift }
@@ -175,6 +180,7 @@ pub fn Scratch.new<n>() -> Scratch<n> {
   }
 }
 
+// This is `hash_of`, with a text in each lane.
 inline fn Scratch.hash(edit self, seeds: Seeds) {
   for at in 0..batch_size by lanes {
     var hash = [u32(0); lanes]
@@ -194,7 +200,64 @@ inline fn Scratch.hash(edit self, seeds: Seeds) {
 }
 
 // Looks up a batch's facts, and returns a bit for each text that isn't in the table.
-pub simd fn Table.find(self, edit batch: Scratch<n>) -> u64 {
+pub inline fn Table.find(self, edit batch: Scratch<n>) -> u64 {
+  // If the rows come paper by paper, nearly all are the same as the first, which is quick to check.
+  first = batch.texts[0]
+  if batch.texts[batch_size / 2] != first or batch.texts[batch_size - 1] != first {
+    return @find_all(edit batch)
+  }
+
+  var others = differences(batch.texts, first)
+  if others.count_ones() > max_others { return @find_all(edit batch) }
+
+  facts = @find_one(first) else return @find_all(edit batch)
+  batch.facts = [facts; batch_size]
+  var unknown: u64 = 0
+  while others != 0 {
+    at = others.trailing_zeros()
+    if @find_one(batch.texts[at]) is some(own) {
+      batch.facts[at] = own
+    } else {
+      unknown |= u64(1) << at
+    }
+
+    others &= others - 1
+  }
+
+  unknown
+}
+
+// The most texts in a batch that it's worth looking up one at a time.
+const max_others = 6
+
+// Returns a bit for each text that isn't `expected`.
+inline fn differences<n>(texts: [[u64; n]; batch_size], expected: [u64; n]) -> u64 {
+  var all = [u64(0); n]
+  for text in texts {
+    for k in 0..n { all[k] |= text[k] ^ expected[k] }
+  }
+
+  var bits: u64 = 0
+  if all == [0; n] { return 0 }
+  for at in 0..batch_size by lanes {
+    var own = [u64(0); lanes]
+    for word in 0..n {
+      for k in 0..lanes { own[k] |= texts[at + k][word] ^ expected[word] }
+    }
+
+    bits |= u64(masks.bitmask_x16(k => own[k] != 0)) << at
+  }
+
+  bits
+}
+
+fn Table.find_one(self, text: [u64; n]) -> u64? {
+  hash = hash_of(text, @seeds)
+  entry = @entries[Int(@spot_of(hash) ^ @displacements[Int(@group_of(hash))])]
+  if entry.text == text { entry.facts } else { none }
+}
+
+simd fn Table.find_all(self, edit batch: Scratch<n>) -> u64 {
   simd.enable_gathers()
   batch.hash(@seeds)
   for at in 0..batch_size by lanes {

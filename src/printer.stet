@@ -63,9 +63,15 @@ inline fn four_digits(number: u32) -> u32 {
   tens | ((pairs -% 10 *% tens) <<% 8) | 0x3030_3030
 }
 
-pub inline fn eight_digits(number: u32) -> u64 {
+// Returns the first four of eight digits, and the last four.
+pub inline fn digit_halves(number: u32) -> (u32, u32) {
   high = number / 10_000
-  u64(four_digits(high)) | (u64(four_digits(number -% 10_000 *% high)) << 32)
+  (four_digits(high), four_digits(number -% 10_000 *% high))
+}
+
+inline fn eight_digits(number: u32) -> u64 {
+  (first, second) = digit_halves(number)
+  u64(first) | (u64(second) << 32)
 }
 
 // Returns up to 7 bytes of text, and their number in the highest byte.

@@ -3,9 +3,10 @@ import ./keys { Key, Names, first_name, first_short }
 import ./packing { key_of }
 import ./plain { Outcome }
 import ./plain_reports { Counts, Report }
-import ./printer { Printer, eight_digits }
+import ./printer { Printer, digit_halves }
 import ./scheme { Course }
 import ./vector_grade { Grades }
+import ./vector_scale { lanes }
 
 // A short text, which is copied whole and then partly overwritten.
 const snippet_size = 32
@@ -87,12 +88,19 @@ fn Section.add_results(edit self, style: Style, mark_texts: [u64], group: Group)
   }
 }
 
-// Returns the text of each id that's eight digits, and 0 for any other.
+// Returns the text of each id that's eight digits and in a whole block, and 0 for any other.
 simd fn print_ids(words: [u64]) -> List<u64> {
-  var ids = List.filled(words.size, u64(0))
-  for at, edit id in ids {
-    key = u32(key_of(words[at]))
-    id = if key < first_short { eight_digits(key) } else { 0 }
+  var ids = List.filled(words.size, u64(0)), at: Size = 0
+  while at + lanes <= words.size {
+    var found = [u32(0); lanes], first = [u32(0); lanes], second = [u32(0); lanes]
+    for k in 0..lanes { found[k] = u32(key_of(words[at + k])) }
+    for k in 0..lanes {
+      (high, low) = digit_halves(found[k])
+      (first[k], second[k]) = if found[k] < first_short { (high, low) } else { (0, 0) }
+    }
+
+    for k in 0..lanes { ids[at + k] = u64(first[k]) | (u64(second[k]) << 32) }
+    at += lanes
   }
 
   ids

@@ -8,7 +8,7 @@ import ./paper_table { Scratch, Table, batch_size, long_words }
 import ./slots
 
 // Positions in a block are u16s, and its buffer has room to read before and after any of those.
-pub const max_block_size = 1 << 15
+pub const max_block_size = 63 << 10
 pub const margin = 128
 pub const buffer_size = (1 << 16) + 2 * margin
 

@@ -84,3 +84,13 @@ test "a paper whose facts don't fit the table is left out" {
   rows = ["v0", "v1", "v2"].map(version => "12345678,Long,part0,{version},5")
   expect are_usual([course_out_of([[65_000, 65_535, 10]])], rows) == [true, false, false]
 }
+
+test "a batch of one paper's rows, with a few or many others among them" {
+  step = each(1, 7, 31, 100)
+  other = each("Art,folio,,excused", "Maths,exam,B,5", "Art,folio,B,5")
+  rows = List.filled_by(3 * batch_size, at => {
+    "12345678,{if at % step == step - 1 { other } else { "Art,folio,A,{at % 41}" }}"
+  })
+
+  expect are_usual(sample_courses(), rows) == rows.map(row => not row.contains("folio,B"))
+}

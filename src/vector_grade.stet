@@ -4,14 +4,13 @@
 // nothing that's weighted is above 200,000, so no sum passes 2,000,005,000, which fits an i32.
 import masks
 import parallel
+import cpu/simd
 import ./plain { Grade, Outcome, Policy }
 import ./plain_cohort
 import ./roll { Page, Roll }
 import ./scheme { Course }
 import ./units { full_weight, max_mark }
-import ./vector_scale { Scale, excused, lanes, missing }
-
-type Lanes = [i32; lanes]
+import ./vector_scale { Lanes, Scale, excused, lanes, missing }
 
 // A student's lead over the baselines can be negative, so it's divided with this added.
 const lead_bias: i32 = max_mark
@@ -31,13 +30,13 @@ const goes_to_review = has_missing | has_too_little | has_no_estimate
 // The band of a result that goes to review.
 pub const no_band: i32 = -1
 
-type Column { marks: List<i32>, weight: i32, baseline: i32 }
+type Column { scale: Scale, weight: i32, baseline: i32 }
 
 // The running sums for a block of students. `lead` is weighted and biased.
 type Sums { total: Lanes, completed: Lanes, lead: Lanes, flags: Lanes }
 
 // All that's needed to grade any group of a course's students.
-pub type Grader { policy: Policy, scales: List<Scale>, baselines: List<i32> }
+pub type Grader { policy: Policy, columns: List<Column> }
 
 // What was found for each student in a group, padded to a whole number of blocks.
 pub data Grades { marks: List<i32>, bands: List<i32>, flags: List<i32> }
@@ -54,7 +53,12 @@ pub fn Grader.new(course: Course, roll: Roll) -> Grader {
     :cohort_adjusted => cohort_means(scales, roll)
   }
 
-  Grader { policy: course.policy, scales, baselines }
+  var columns = List<Column>()
+  for at, scale in take scales {
+    columns.push(Column { scale, weight: i32(course.policy.weights[at]), baseline: baselines[at] })
+  }
+
+  Grader { policy: course.policy, columns }
 }
 
 fn cohort_means(scales: [Scale], roll: Roll) -> List<i32> {
@@ -68,14 +72,38 @@ fn cohort_means(scales: [Scale], roll: Roll) -> List<i32> {
   })
 }
 
+// Estimates are slow, and few students need one. So it grades everyone without them, and then
+// grades those students again in blocks of their own, along with any after the last whole block.
 pub fn Grader.grade(self, group: [Page]) -> Grades {
-  columns = List.filled_by(@scales.size, at => Column {
-    marks: @scales[at].marks(group),
-    weight: i32(@policy.weights[at]),
-    baseline: @baselines[at],
+  size = group[0].size
+  var grades = Grades.new(size.round_up(lanes))
+  @grade_unestimated(group, edit grades)
+
+  again = grades.flagged(has_excused, size - size % lanes)
+    + List.filled_by(size % lanes, k => size - 1 - k)
+  few = group.map(page => {
+    var words = again.map(student => page[student])
+    words.grow_to(again.size.round_up(lanes), 0)
+    words
   })
 
-  grade_blocks(@policy, columns, group[0].size.round_up(lanes))
+  var found = Grades.new(few[0].size)
+  @grade_fully(few, edit found)
+  for at, student in again {
+    grades.marks[student] = found.marks[at]
+    grades.bands[student] = found.bands[at]
+    grades.flags[student] = found.flags[at]
+  }
+
+  grades
+}
+
+fn Grades.new(size: Size) -> Grades {
+  Grades {
+    marks: List.filled(size, i32(0)),
+    bands: List.filled(size, i32(0)),
+    flags: List.filled(size, i32(0)),
+  }
 }
 
 fn Grader.outcomes(self, roll: Roll) -> List<Outcome> {
@@ -87,27 +115,35 @@ fn Grader.outcomes(self, roll: Roll) -> List<Outcome> {
     .flatten()
 }
 
-simd fn grade_blocks(policy: Policy, columns: [Column], size: Size) -> Grades {
-  var marks = List.filled(size, i32(0)), bands = List.filled(size, i32(0))
-  var flags = List.filled(size, i32(0))
-  for at in 0..size by lanes {
-    var sums = weigh_completed(columns, at, i32(policy.min_completed))
-    if any_has(sums.flags, has_excused) { fill_in(edit sums, columns, at, i32(policy.top)) }
+simd fn Grader.grade_unestimated(self, group: [Page], edit grades: Grades) {
+  simd.enable_gathers()
+  for block in 0..group[0].size / lanes {
+    sums = weigh_completed(@columns, group, block * lanes, i32(@policy.min_completed), false)
+    finish_block(@policy, sums, edit grades, block * lanes)
+  }
+}
 
-    var mark = [i32(0); lanes]
-    for k in 0..lanes { mark[k] = (sums.total[k] +% full_weight / 2) / full_weight }
+simd fn Grader.grade_fully(self, group: [Page], edit grades: Grades) {
+  simd.enable_gathers()
+  for at in 0..group[0].size by lanes {
+    var sums = weigh_completed(@columns, group, at, i32(@policy.min_completed), true)
+    fill_in(edit sums, @columns, group, at, i32(@policy.top))
+    finish_block(@policy, sums, edit grades, at)
+  }
+}
 
-    var band = find_bands(policy, mark, edit sums.flags)
-    for k in 0..lanes {
-      band[k] = if (sums.flags[k] & goes_to_review) != 0 { no_band } else { band[k] }
-    }
+inline fn finish_block(policy: Policy, sums: Sums, edit grades: Grades, at: Size) {
+  var mark = [i32(0); lanes], flags = sums.flags
+  for k in 0..lanes { mark[k] = (sums.total[k] +% full_weight / 2) / full_weight }
 
-    store(edit bands, at, band)
-    store(edit marks, at, mark)
-    store(edit flags, at, sums.flags)
+  var band = find_bands(policy, mark, edit flags)
+  for k in 0..lanes {
+    band[k] = if (flags[k] & goes_to_review) != 0 { no_band } else { band[k] }
   }
 
-  Grades { marks, bands, flags }
+  store(edit grades.marks, at, mark)
+  store(edit grades.bands, at, band)
+  store(edit grades.flags, at, flags)
 }
 
 inline fn store(edit column: [i32], at: Size, values: Lanes) {
@@ -123,24 +159,23 @@ inline fn load(column: [i32], at: Size) -> Lanes {
   marks
 }
 
-inline fn any_has(flags: Lanes, flag: i32) -> Bool {
-  var merged: i32 = 0
-  for k in 0..lanes { merged |= flags[k] }
-
-  (merged & flag) != 0
-}
-
-inline fn weigh_completed(columns: [Column], at: Size, min_completed: i32) -> Sums {
+inline fn weigh_completed(
+  columns: [Column],
+  group: [Page],
+  at: Size,
+  min_completed: i32,
+  with_lead: Bool,
+) -> Sums {
   var total = [i32(0); lanes], completed = [i32(0); lanes]
   var lead = [i32(0); lanes], flags = [i32(0); lanes]
   for column in columns {
-    marks = load(column.marks, at)
+    marks = column.scale.marks(group, at)
     offset = lead_bias - column.baseline
     for k in 0..lanes {
       weight = if marks[k] >= 0 { column.weight } else { 0 }
       completed[k] +%= weight
       total[k] +%= weight *% marks[k]
-      lead[k] +%= weight *% (marks[k] +% offset)
+      if with_lead { lead[k] +%= weight *% (marks[k] +% offset) }
       flags[k] |= if marks[k] == missing { has_missing } else { 0 }
       flags[k] |= if marks[k] == excused { has_excused } else { 0 }
     }
@@ -153,10 +188,10 @@ inline fn weigh_completed(columns: [Column], at: Size, min_completed: i32) -> Su
   Sums { total, completed, lead, flags }
 }
 
-inline fn fill_in(edit sums: Sums, columns: [Column], at: Size, top: i32) {
+inline fn fill_in(edit sums: Sums, columns: [Column], group: [Page], at: Size, top: i32) {
   biased_lead = divide_rounded(sums.lead, sums.completed)
   for column in columns {
-    marks = load(column.marks, at)
+    marks = column.scale.marks(group, at)
     offset = column.baseline - lead_bias
     for k in 0..lanes {
       estimate = min(biased_lead[k] +% offset, top)
@@ -205,10 +240,14 @@ inline fn find_bands(policy: Policy, mark: Lanes, edit flags: Lanes) -> Lanes {
 pub inline fn is_estimated(flags: i32) -> Bool { (flags & has_excused) != 0 }
 
 // Of the first `size` students, returns those who are borderline or have no mark.
-pub simd fn Grades.listed_for_review(self, size: Size) -> List<Size> {
+pub fn Grades.listed_for_review(self, size: Size) -> List<Size> {
+  @flagged(goes_to_review | is_borderline, size)
+}
+
+simd fn Grades.flagged(self, wanted: i32, size: Size) -> List<Size> {
   select(size, at => {
     flags = load(@flags, at)
-    masks.bitmask_x16(k => (flags[k] & (goes_to_review | is_borderline)) != 0)
+    masks.bitmask_x16(k => (flags[k] & wanted) != 0)
   })
 }
 

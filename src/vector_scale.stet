@@ -5,6 +5,7 @@ import ./roll { Page, page_size }
 import ./scheme { Component }
 
 pub const lanes = 16
+pub type Lanes = [i32; lanes]
 
 // What a lane holds for a student who has no scaled mark.
 pub const missing: i32 = -1
@@ -18,11 +19,41 @@ pub fn Scale.new(component: Component, field: Field) -> Scale {
   Scale { field, scaled: scaling_table(component) }
 }
 
-// The marks of a group of students, padded with `missing` to a whole number of blocks.
-pub fn Scale.marks(self, group: [Page]) -> List<i32> { gather(@scaled, @field, group[@field.word]) }
+// The marks of a block of students. The caller has to enable gathers.
+pub inline fn Scale.marks(self, group: [Page], at: Size) -> Lanes {
+  words = group[@field.word][at..at + lanes]
+  var slot = [u32(0); lanes], mark = [i32(0); lanes]
+  for k in 0..lanes { slot[k] = @field.slot(words[k]) }
+  for k in 0..lanes { mark[k] = @scaled[Int(slot[k])] }
+
+  mark
+}
 
 // Returns the total mark of the students who sat the component, and how many they are.
-pub fn Scale.add_up_sat(self, group: [Page]) -> (Int, Int) { add_up_sat(@marks(group)) }
+pub simd fn Scale.add_up_sat(self, group: [Page]) -> (Int, Int) {
+  require group[@field.word].size <= page_size
+
+  simd.enable_gathers()
+
+  // A total can't wrap, since a page of the highest marks comes to 409,600,000.
+  var total = [i32(0); lanes], count = [i32(0); lanes]
+  words = group[@field.word]
+  for block in 0..words.size / lanes {
+    marks = @marks(group, block * lanes)
+    for k in 0..lanes {
+      total[k] +%= max(marks[k], 0)
+      count[k] +%= if marks[k] >= 0 { 1 } else { 0 }
+    }
+  }
+
+  for k, word in words.last_items(words.size % lanes) {
+    mark = @scaled[Int(@field.slot(word))]
+    total[k] +%= max(mark, 0)
+    count[k] +%= if mark >= 0 { 1 } else { 0 }
+  }
+
+  (total.sum(lane => Int(lane)), count.sum(lane => Int(lane)))
+}
 
 // Returns what each slot scales to, in the order that the slots module gives.
 fn scaling_table(component: Component) -> List<i32> {
@@ -32,33 +63,4 @@ fn scaling_table(component: Component) -> List<i32> {
   }
 
   scaled
-}
-
-simd fn gather(scaled: [i32], field: Field, words: [u64]) -> List<i32> {
-  simd.enable_gathers()
-  var marks = List.filled(words.size.round_up(lanes), missing), at: Size = 0
-  while at + lanes <= words.size {
-    var slot = [u32(0); lanes], mark = [i32(0); lanes]
-    for k in 0..lanes { slot[k] = field.slot(words[at + k]) }
-    for k in 0..lanes { mark[k] = scaled[Int(slot[k])] }
-    for k in 0..lanes { marks[at + k] = mark[k] }
-    at += lanes
-  }
-
-  for last in at..words.size { marks[last] = scaled[Int(field.slot(words[last]))] }
-
-  marks
-}
-
-simd fn add_up_sat(marks: [i32]) -> (Int, Int) {
-  require marks.size <= page_size
-
-  // The total can't wrap, since a page of the highest marks comes to 409,600,000.
-  var total: i32 = 0, count: i32 = 0
-  for mark in marks {
-    total +%= max(mark, 0)
-    count +%= if mark >= 0 { 1 } else { 0 }
-  }
-
-  (total, count)
 }
