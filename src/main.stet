@@ -30,7 +30,7 @@ Options is cli.Cli { out as "-o --out FILE", command as "COMMAND" }
 
 const input_names = ["courses.csv", "weights.csv", "bands.csv", "anchors.csv", "marks.csv"]
 
-type Failure = out_is_input | write_failed(Text)
+type Failure = out_is_input | reader_left | write_failed(Text)
 
 fn read_sheet(path: Path, file: Str) -> Sheet { Sheet { file, text: io.read_text(path) } }
 
@@ -80,17 +80,29 @@ fn Command.folder(self) -> Path {
 }
 
 fn write_report(out: Path?, report: Report, courses: [Course], all: Marks) {
-  var counts = Counts {}
-  io.save_or_print(out, add => {
-    counts = match all {
-      :packed(register) => reports.write(report, courses, register, add)
-      :plain(cohorts) => plain_reports.write(report, courses, cohorts, add)
+  counts = match all {
+    :packed(register) if out is none => print_report(report, courses, register)
+    :packed(register) => save_report(out, add => reports.write(report, courses, register, add))
+    :plain(cohorts) => save_report(out, add => plain_reports.write(report, courses, cohorts, add))
+  } catch e {
+    fail if e.reason is :closed and out is none {
+      Failure.reader_left
+    } else {
+      Failure.write_failed("{e}")
     }
-  }) catch e {
-    fail Failure.write_failed("{e}")
   }
 
   io.print_error(report.summary(counts))
+}
+
+fn print_report(report: Report, courses: [Course], register: Register) -> Counts {
+  reports.stream(report, courses, register, (), (edit _, bytes) => io.write_stdout(bytes)).1
+}
+
+fn save_report(out: Path?, write: fn(fn([u8]) fails io.Error) -> Counts fails io.Error) -> Counts {
+  var counts = Counts {}
+  io.save_or_print(out, add => { counts = write(add) })
+  counts
 }
 
 fn write_explanation(out: Path?, student: Str, courses: [Course], all: Marks) {
@@ -140,6 +152,7 @@ fn main() -> u8 {
       Mistake(mistake) => complain(1, mistake.describe())
       io.Error(reason) => complain(2, "{reason}")
       Failure(:out_is_input) => complain(2, "--out is one of the inputs")
+      Failure(:reader_left) => 141  // As when a C program's pipe is closed.
       Failure(:write_failed(reason)) => complain(3, "the output wasn't written: {reason}")
     }
   }

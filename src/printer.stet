@@ -9,7 +9,7 @@ pub data Printer { buffer: List<u8> = [], size: Size = 0 }
 pub fn Printer.bytes(self) -> [u8] { @buffer[..@size] }
 
 pub inline fn Printer.make_room(edit self, more: Size) {
-  if @size + more > @buffer.size { @buffer.grow_to(@size + more + @size / 4, 0) }
+  if @size + more > @buffer.size { @buffer.grow_to((@size + more) * 9 / 8, 0) }
 }
 
 pub inline fn Printer.add(edit self, text: [u8]) {

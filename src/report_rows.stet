@@ -5,6 +5,7 @@ import ./plain { Outcome }
 import ./plain_reports { Counts, Report }
 import ./printer { Printer, digit_halves }
 import ./scheme { Course }
+import ./units { show }
 import ./vector_grade { Grades }
 import ./vector_scale { lanes }
 
@@ -21,7 +22,7 @@ fn Snippet.of(text: Str) -> Snippet? {
 
 // What comes before and after the mark in a graded result. Each band has two tails, and the second
 // is for an estimate.
-type Template { head: Snippet, tails: List<Snippet> }
+type Template { head: Snippet, tails: List<Snippet>, longest_row: Size }
 
 fn Template.of(course: Course) -> Template? {
   var tails = List<Snippet>()
@@ -30,7 +31,13 @@ fn Template.of(course: Course) -> Template? {
     tails.push(try Snippet.of(",{band},estimated,\n"))
   }
 
-  Template { head: try Snippet.of(",{course.name},"), tails }
+  head = try Snippet.of(",{course.name},")
+  longest_tail = tails.map(tail => Int(tail.size)).max() else 0
+  Template {
+    head,
+    tails,
+    longest_row: 8 + Int(head.size) + show(course.policy.top).size + longest_tail,
+  }
 }
 
 // How a course's rows are printed. It's plain if none of its names needs quotes.
@@ -45,10 +52,12 @@ pub fn Style.of(course: read Course) -> Style {
   Style { course, is_plain, template: if is_plain { Template.of(course) } else { none } }
 }
 
-// A group's rows.
+// Some of a report's rows.
 pub type Section { printer: Printer = Printer {}, pub readonly counts: Counts = Counts {} }
 
 pub fn Section.new() -> Section { Section {} }
+
+pub fn Section.clear(edit self) { (@printer.size, @counts) = (0, Counts {}) }
 
 pub fn Section.bytes(self) -> [u8] { @printer.bytes() }
 
@@ -56,9 +65,7 @@ pub fn Section.bytes(self) -> [u8] { @printer.bytes() }
 pub data Group { words: [u64], names: read Names, grades: read Grades, revised: read Grades }
 
 // `mark_texts` has each mark's text, up to the course's top mark.
-pub fn Section.fill(edit self, report: Report, style: Style, mark_texts: [u64], group: Group) {
-  @printer.size = 0
-  @counts = Counts {}
+pub fn Section.add(edit self, report: Report, style: Style, mark_texts: [u64], group: Group) {
   match report {
     :results => @add_results(style, mark_texts, group)
     :review => for at in group.grades.listed_for_review(group.words.size) {
@@ -75,7 +82,7 @@ fn Section.add_results(edit self, style: Style, mark_texts: [u64], group: Group)
   var at: Size = 0
   while at < ids.size {
     if style.template is some(template) {
-      @printer.make_room((ids.size - at) * longest_usual + row_room)
+      @printer.make_room((ids.size - at) * template.longest_row + row_room)
       end = print_usual(edit @printer, template, mark_texts, ids, group.grades, at)
       @counts.rows += end - at
       at = end
@@ -105,8 +112,6 @@ simd fn print_ids(words: [u64]) -> List<u64> {
 
   ids
 }
-
-const longest_usual = 2 * (8 + snippet_size)
 
 // This allows for any sizes that a byte can hold, so that printing a row needs just one guard.
 const row_room = 8 + 2 * 255 + snippet_size

@@ -22,9 +22,11 @@ fn expect_same_as_plain(courses: [Course], cohorts: [Cohort]) {
   reports: [Report; 3] = [:results, :review, :changes(courses.map(course => any_revision(course)))]
   for report in reports {
     var found = List<u8>(), expected = List<u8>()
-    expect write(report, courses, register, piece => found.extend(piece))
-      == plain_reports.write(report, courses, cohorts, piece => expected.extend(piece))
+    counts = plain_reports.write(report, courses, cohorts, piece => expected.extend(piece))
+    expect write(report, courses, register, piece => found.extend(piece)) == counts
     expect found.utf8_lossy() == expected.utf8_lossy()
+    expect stream(report, courses, register, List<u8>(), (edit sink, piece) => sink.extend(piece))
+      == (expected, counts)
   }
 }
 
@@ -60,7 +62,14 @@ test "every report is the plain version's" (seed: u8) {
   )
 }
 
-test "courses stay in order over several batches" {
-  courses = List.filled_by(3 * batch_size + 1, _ => any_course())
-  expect_same_as_plain(courses, courses.map(course => any_cohort(course, ["1", "2"])))
+test "courses stay in order, in one section or over several batches" {
+  courses = List.filled_by(6 * batch_size + 1, _ => any_course())
+  cohorts = courses.map(course => any_cohort(course, ["1", "2"]))
+  expect_same_as_plain(courses, cohorts)
+
+  var found = List<u8>(), expected = List<u8>()
+  register = register_of(courses, cohorts)
+  expect Plan.new(:results, courses, register, each(1, 3)).write(piece => found.extend(piece))
+    == plain_reports.write(:results, courses, cohorts, piece => expected.extend(piece))
+  expect found == expected
 }
