@@ -26,8 +26,7 @@ pub type Merger {
   packing: Packing,
   hand_bits: HandBits,
   hands: List<Hand>,
-  deal: List<u8> = [],      // The hand that each word went to.
-  spares: List<Page> = [],  // Pages that have been dealt, to be used for the roll.
+  deal: List<u8> = [],  // The hand that each word went to.
 }
 
 // Makes a merger that has the words of `pages`, and expects `times` as many in all.
@@ -39,10 +38,7 @@ pub fn Merger.of(packing: Packing, take pages: List<Page>, times: Size = 1) -> M
   for edit hand in merger.hands { hand.words.reserve_exact(share + share / 8) }
 
   merger.deal.reserve_exact(size * times + size / 8)
-  for page in take pages {
-    merger.add(page)
-    if page.size == page_size { merger.spares.push(page) }
-  }
+  for page in take pages { merger.add(page) }
 
   merger
 }
@@ -91,11 +87,7 @@ pub fn Merger.finish(take self) -> List<Page> {
   students = @hands.sum(hand => hand.gaps.size - 1)
   for first in 0..students by page_size {
     size = min(page_size, students - first)
-    for _ in 0..@packing.width {
-      var page = if size == page_size { @spares.pop() else [] } else { List<u64>() }
-      page.grow_to(size, 0)
-      pages.push(page)
-    }
+    for _ in 0..@packing.width { pages.push(List.filled(size, u64(0))) }
 
     if @packing.width == 1 {
       replay.fill(@deal, @hands, edit pages.last_items(1), 1)
@@ -119,7 +111,7 @@ inline fn Table.merge(
 ) {
   // It's never more than half full, and is emptier if it can be and stay in the cache.
   count = hand.words.size
-  bits = max(2 * count, min(8 * count, 1 << 15)).bit_width()
+  bits = max(2 * count, min(8 * count, (1 << 15) - 1)).bit_width()
   @places.clear()
   @places.grow_to(1 << bits, 0)
   @gaps.grow_to(count + 1, 0)
@@ -160,8 +152,7 @@ inline fn Table.merge(
   // The last gap is too long ever to end.
   gaps[Int(students)] = u32(count - previous)
   hand.gaps = copy gaps[..Int(students) + 1]
-  hand.words.clear()
-  hand.words.extend(@words[..Int(students) * width])
+  hand.words = copy @words[..Int(students) * width]
 }
 
 // `at` is a position in the deal. Each hand has a next student, and a number of words to wait for.
