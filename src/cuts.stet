@@ -2,7 +2,7 @@
 // but there's less to merge afterwards if each part has whole courses, or whole students.
 import io
 import ./keys { Key, Names }
-import ./mark_rows { Format, GaveUp, without_line_ending }
+import ./mark_rows { Format, GaveUp, row_size, without_line_ending }
 import ./packing
 
 // Reads from `start` until `measure` finds a size, or else up to `end`.
@@ -57,26 +57,28 @@ pub fn choose(
   bounds + [size]
 }
 
-// Returns the first line that starts after `at`.
+// Returns the first valid row that starts after `at`, since a line may be inside a quoted cell. If
+// there isn't one nearby, it makes do with the end of any line.
 fn Prober.line_after(
   edit self,
   at: Size,
   read_at: fn(Size, edit [u8]) -> Int fails io.Error,
 ) -> Line {
-  bytes = read_until(at, @size, size_of_two_lines, read_at)
-  end = min(at + bytes.size, @size)
-  line = bytes.cut('\n').1 else return Line { end }
-  (course, word) = @format.read_row(without_line_ending(line), edit @names) catch _ {
-    return Line { end }
+  for window in [256, 8192] {
+    bytes = read_until(at, min(at + window, @size), _ => none, read_at)
+    var start: Size = 0
+    while line_size(bytes[start..]) is some(size) {
+      start += size
+      row = bytes[start..][..row_size(bytes[start..]) else continue]
+      (course, word) = @format.read_row(without_line_ending(row), edit @names) catch _ { continue }
+      return Line { end: at + start + row.size, course, key: packing.key_of(word) }
+    }
   }
 
-  Line { end, course, key: packing.key_of(word) }
+  Line { end: at + read_until(at, @size, line_size, read_at).size }
 }
 
-fn size_of_two_lines(text: [u8]) -> Size? {
-  second = (try text.find('\n')) + 1
-  second + (try text[second..].find('\n')) + 1
-}
+fn line_size(text: [u8]) -> Size? { (try text.find('\n')) + 1 }
 
 // Searches for the end of the run of lines that are like the one after `start`, and returns a place
 // that its last line is after. It returns `start` if the end is out of reach.

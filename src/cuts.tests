@@ -45,3 +45,9 @@ test "one core gets one part" {
 test "lines that aren't rows are still cut between" {
   expect parts_of(List.filled(100, each("\n", "\"\n", "nonsense\n") + ""), 4).size > 4
 }
+
+test "a cut isn't made inside a quoted cell" {
+  parts = parts_of(List.filled_by(100, at => "\"{at}\nx\n\ny\",Art,folio,A,5\n"), 4)
+  expect parts.size > 4
+  expect parts.all(part => part.starts_with("\""))
+}
