@@ -71,7 +71,9 @@ fn Prober.line_after(
       start += size
       row = bytes[start..][..row_size(bytes[start..]) else continue]
       (course, word) = @format.read_row(without_line_ending(row), edit @names) catch _ { continue }
-      return Line { end: at + start + row.size, course, key: packing.key_of(word) }
+      var words = [word]
+      packing.replace_keys(edit words, @names.add_queued() else fail GaveUp {})
+      return Line { end: at + start + row.size, course, key: packing.key_of(words[0]) }
     }
   }
 

@@ -20,3 +20,27 @@ test "any ids read back from their keys" (names: List<Text>, numbers: List<u32>)
 }
 
 expect Names.new().find("Ng") is none
+
+test "names on each side of the longest that's kept in place" {
+  expect_to_read_back(List.filled_by(60, at => "x".repeat(at / 3) + ["", "\0", "y"][at % 3]))
+}
+
+test "queued names, and another part's, get the keys that they'd get one at a time" (
+  first: List<Text>,
+  second: List<Text>,
+) {
+  ids = (second + first + second).flat_map(id => ["S{id}", "a much longer name {id}"])
+  var plain = Names.new(), other = Names.new()
+  for id in first { _ = plain.add("a much longer name {id}") }
+
+  var queued = copy plain, joined = copy plain
+  expected = ids.map(id => plain.add(id) else panic("there are keys left"))
+  stand_ins = ids.map(id => queued.enqueue(id) else panic("there are keys left"))
+  from_queue = queued.add_queued() else panic("there are keys left")
+  expect stand_ins.map(key => from_queue[key - first_name]) == expected
+
+  own = ids.map(id => other.add(id) else panic("there are keys left"))
+  from_other = joined.add_from(other) else panic("there are keys left")
+  expect own.map(key => from_other[key - first_name]) == expected
+  expect expected.map(key => joined.id(key)) == ids
+}

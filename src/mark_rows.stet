@@ -80,7 +80,8 @@ pub fn without_line_ending(row: [u8]) -> [u8] {
   line.strip_suffix("\r") else line
 }
 
-// Returns the position of the row's course, and its word. The row has no line ending.
+// Returns the position of the row's course, and its word. The row has no line ending. A name's key
+// is only a stand-in, until the caller adds the queued names.
 pub fn Format.read_row(self, row: [u8], edit names: Names) -> (Size, u64) {
   text = row.utf8() else fail GaveUp {}
   if @layout.split_simple(text) is some(cells) { return @read_cells(cells, edit names) }
@@ -135,7 +136,7 @@ fn Layout.split_simple(self, row: Str) -> Cells? {
 fn Format.read_cells(self, cells: Cells, edit names: Names) -> (Size, u64) {
   id = cells.student.trim()
   if id.is_empty() { fail GaveUp {} }
-  key = names.add(id) else fail GaveUp {}
+  key = names.enqueue(id) else fail GaveUp {}
   number = @numbers.get(cells.course.trim()) else fail GaveUp {}
   course = @courses[number]
   component = course.find_component(cells.component.trim()) else fail GaveUp {}

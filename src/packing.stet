@@ -5,7 +5,7 @@
 //
 // Most courses need just one word for each student, and so no bits for its number. A slot is 0 if
 // the mark is missing, so a row of marks.csv is a word too, and `|` adds it to the student's word.
-import ./keys { Key, key_bits, key_mask }
+import ./keys { Key, first_name, key_bits, key_mask }
 import ./scheme { Course }
 import ./slots { Slot }
 
@@ -47,6 +47,14 @@ fn fit(sizes: [Int], number_bits: Int) -> Packing? {
 }
 
 pub fn key_of(word: u64) -> Key { Key(word & key_mask) }
+
+// `new_keys` replace the names' keys, from `first_name` up.
+pub fn replace_keys(edit words: [u64], new_keys: [Key]) {
+  for edit word in words {
+    key = key_of(word)
+    if key >= first_name { word ^= u64(key ^ new_keys[key - first_name]) }
+  }
+}
 
 pub fn Packing.number_of(self, word: u64) -> Size { Size((word >> key_bits) & @number_mask) }
 

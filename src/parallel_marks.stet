@@ -162,8 +162,8 @@ fn has_one_visit_each(edit parts: [Part]) -> Bool {
 
 fn Part.share_names(edit self, edit names: Names) {
   own = replace(edit @names, Names.new())
-  if own.ids.is_empty() { return }
-  new_keys = own.ids.map(id => names.add(id) else fail GaveUp {})
-  @sorted.visits = @sorted.visits.map(found => found.with_keys_replaced(keys.first_name, new_keys))
-  @sorted.piles.parallel_each((_, edit pile) => pile.replace_keys(keys.first_name, new_keys))
+  if own.is_empty() { return }
+  new_keys = names.add_from(own) else fail GaveUp {}
+  @sorted.visits = @sorted.visits.map(found => found.with_keys_replaced(new_keys))
+  @sorted.piles.parallel_each((_, edit pile) => pile.replace_keys(new_keys))
 }

@@ -2,7 +2,7 @@
 // appear. A student may have several, until the pile is merged.
 import ./keys { Key }
 import ./merger { Merger }
-import ./packing { Packing, key_of }
+import ./packing { Packing, replace_keys }
 import ./roll { Page, page_size }
 
 // `merged_size` is how many words it had when it was last merged.
@@ -69,15 +69,10 @@ pub fn Pile.close(edit self) {
   @full.push(@page.take())
 }
 
-// `new_keys` replace the keys from `first` up.
-pub fn Pile.replace_keys(edit self, first: Key, new_keys: [Key]) {
+// `new_keys` replace the names' keys.
+pub fn Pile.replace_keys(edit self, new_keys: [Key]) {
   @close()
-  for edit page in @full {
-    for edit word in page {
-      key = key_of(word)
-      if key >= first { word ^= u64(key ^ new_keys[key - first]) }
-    }
-  }
+  for edit page in @full { replace_keys(edit page, new_keys) }
 }
 
 // Returns the pages of a course's roll. `is_by_student` says that each student's rows came

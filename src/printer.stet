@@ -49,7 +49,7 @@ pub fn Printer.add_id(edit self, key: Key, names: Names) {
     skipped = (digits ^ zeros).trailing_zeros() / 8 + 1  // The zeros, and the 1 after them.
     @add_word(digits >> (8 * skipped), 8 - skipped)
   } else {
-    @add(names.ids.key_at(key - first_name))
+    @add(names.name(key))
   }
 }
 

@@ -154,7 +154,7 @@ const letters_and_digits = ascii_set_where(byte => byte.is_letter() or byte.is_d
 
 fn is_plain(key: Key, names: Names) -> Bool {
   if key < first_name { return true }
-  name = names.ids.key_at(key - first_name)
+  name = names.name(key)
   name.skip(0, letters_and_digits) == name.size
 }
 

@@ -1,7 +1,8 @@
 // Turns a block of marks.csv into words. The usual_rows module reads nearly every line, and the
 // mark_rows module reads the rest.
 import ./keys { Names, max_digits }
-import ./mark_rows { Format, row_size, without_line_ending }
+import ./mark_rows { Format, GaveUp, row_size, without_line_ending }
+import ./packing
 import ./paper_table { PaperTable, batch_size }
 import ./usual_rows { Digits, buffer_size, margin }
 
@@ -51,6 +52,12 @@ pub fn Scanner.scan_row(edit self, row: [u8], format: Format, edit names: Names)
   @make_room(1)
   (@courses[0], @words[0]) = read_any(row, format, edit names)
   @count = Int(@courses[0] != no_row)
+  @add_names(edit names)
+}
+
+fn Scanner.add_names(edit self, edit names: Names) {
+  new_keys = names.add_queued() else fail GaveUp {}
+  if not new_keys.is_empty() { packing.replace_keys(edit @words[..@count], new_keys) }
 }
 
 fn Scanner.make_room(edit self, lines: Size) {
@@ -109,6 +116,7 @@ fn Scanner.read_unusual(
 
   @count = end
   if has_gaps { @close_gaps() }
+  @add_names(edit names)
   @starts[end]
 }
 

@@ -1,7 +1,7 @@
 // A visit is a run of rows about one student. If no student has two, then no pile has a student
 // twice. That's much quicker to check once for the whole file than to merge each course.
 import parallel
-import ./keys { Key, key_bits }
+import ./keys { Key, first_name, key_bits }
 
 // Keys are checked a range at a time, so that a bit for each fits in the cache.
 const range_bits = 20
@@ -22,12 +22,12 @@ inline fn Visits.push(edit self, key: Key) {
   @count += 1
 }
 
-// `new_keys` replace the keys from `first` up.
-pub fn Visits.with_keys_replaced(self, first: Key, new_keys: [Key]) -> Visits {
+// `new_keys` replace the names' keys.
+pub fn Visits.with_keys_replaced(self, new_keys: [Key]) -> Visits {
   var changed = Visits.new()
   for range in @ranges {
     for key in range {
-      changed.push(if key < first { key } else { new_keys[Int(key) - first] })
+      changed.push(if key < first_name { key } else { new_keys[Int(key) - first_name] })
     }
   }
 

@@ -21,10 +21,10 @@ test "keys that share their low bits are different students" {
 }
 
 test "two parts' names are compared by their shared keys" {
-  renamed = visits_of([7, 1 << range_bits]).with_keys_replaced(1 << range_bits, [9])
-  expect are_distinct([renamed, visits_of([1 << range_bits])])
-  expect not are_distinct([renamed, visits_of([each(7, 9)])])
+  renamed = visits_of([7, first_name]).with_keys_replaced([first_name + 9])
+  expect are_distinct([renamed, visits_of([first_name])])
+  expect not are_distinct([renamed, visits_of([each(7, first_name + 9)])])
 
-  twice = visits_of([1 << range_bits, 7, 1 << range_bits])
-  expect not are_distinct([twice.with_keys_replaced(1 << range_bits, [9])])
+  twice = visits_of([first_name, 7, first_name])
+  expect not are_distinct([twice.with_keys_replaced([first_name + 9])])
 }
