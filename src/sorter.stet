@@ -14,7 +14,7 @@ const long_run = 32
 
 pub type Sorter {
   packings: [Packing],
-  tag_mask: u64,  // Covers the tags of all the courses.
+  has_wide: Bool,  // Whether any course takes several words for a student.
   piles: List<Pile>,
   merging: (Size, Merger)? = none,  // A course, and the merger that has taken over its pile.
   visits: Visits?,                  // None once the rows don't seem to come student by student.
@@ -24,7 +24,7 @@ pub type Sorter {
 pub fn Sorter.new(packings: [Packing]) -> Sorter {
   Sorter {
     packings,
-    tag_mask: packings.map(packing => packing.tag_mask()).max() else 0,
+    has_wide: packings.any(packing => packing.width > 1),
     piles: packings.map(packing => Pile.new(packing)),
     visits: Visits.new(),
   }
@@ -46,8 +46,7 @@ pub fn Sorter.add(edit self, words: [u64], courses: [u32]) {
     if @merging is not none and @merging?.0 != course { @stop_merging() }
     if @merging is none {
       if run.size < long_run or is_one_student(run[0], run[1]) or is_one_student(run[1], run[2]) {
-        if edit @visits is some(visits) { add_visits(edit visits, words[at..]) }
-        fold_runs(edit @piles, @tag_mask, words[at..], courses[at..])
+        @fold_runs(words[at..], courses[at..])
         return
       }
 
@@ -83,37 +82,32 @@ simd fn run_size(courses: [u32]) -> Size {
   courses.size
 }
 
-simd fn add_visits(edit visits: Visits, words: [u64]) {
-  visits.add(key_of(words[0]))
-  var at: Size = 0
-  while at + 64 < words.size {
-    near = words[at..at + 65]
-    var changes = masks.bitmask_x64(k => ((near[k] ^ near[k + 1]) & key_mask) != 0)
-    while changes != 0 {
-      visits.add(key_of(near[changes.trailing_zeros() + 1]))
-      changes &= changes - 1
-    }
-
-    at += 64
-  }
-
-  for word in words[at..] { visits.add(key_of(word)) }
-}
-
-// Adds one word for each run that has the same course and tag.
-simd fn fold_runs(edit piles: [Pile], tag_mask: u64, words: [u64], courses: [u32]) {
+// Adds one word for each run that has the same student and course.
+simd fn Sorter.fold_runs(edit self, words: [u64], courses: [u32]) {
   require courses.size == words.size
 
+  edit piles = @piles[..]
   var at: Size = 0
   while at + 64 < words.size {
-    // A run's word is the difference of two of these, since its words have different fields.
-    var sums = [u64(0); 65]
     (near, places) = (words[at..at + 65], courses[at..at + 65])
+
+    // These have a bit for each row that's the last of its student's, or of its run.
+    var visit_ends = u64(1) << 63, ends: u64 = if @has_wide { u64.max_value() } else { 0 }
+    for first in 0..64 by 16 {
+      var changes = [u32(0); 16]
+      for k in 0..16 {
+        changes[k] = u32((near[first + k] ^ near[first + k + 1]) & key_mask)
+      }
+
+      visit_ends |= u64(masks.bitmask_x16(k => changes[k] != 0)) << first
+      ends |= u64(masks.bitmask_x16(k => places[first + k] != places[first + k + 1])) << first
+    }
+
+    // A run's word is the difference of two of these, since its rows have different fields.
+    var sums = [u64(0); 65]
     for k in 0..64 { sums[k + 1] = sums[k] ^ near[k] }
 
-    var ends = (u64(1) << 63)
-      | masks.bitmask_x64(k => ((near[k] ^ near[k + 1]) & tag_mask) != 0)
-      | masks.bitmask_x64(k => places[k] != places[k + 1])
+    ends |= visit_ends
     var start: Size = 0
     while ends != 0 {
       end = ends.trailing_zeros() + 1
@@ -122,8 +116,18 @@ simd fn fold_runs(edit piles: [Pile], tag_mask: u64, words: [u64], courses: [u32
       ends &= ends - 1
     }
 
+    if edit @visits is some(visits) {
+      while visit_ends != 0 {
+        visits.add(key_of(near[visit_ends.trailing_zeros()]))
+        visit_ends &= visit_ends - 1
+      }
+    }
+
     at += 64
   }
 
-  for last in at..words.size { piles[Int(courses[last])].add(words[last]) }
+  for last in at..words.size {
+    piles[Int(courses[last])].add(words[last])
+    if edit @visits is some(visits) { visits.add(key_of(words[last])) }
+  }
 }
