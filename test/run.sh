@@ -22,6 +22,15 @@ demo=$(dirname "$0")/../demo
 expect_exit 0 "$PROGRAM" results "$demo" --out results.csv
 expect_text results.csv '1002,Maths,85.46,A,estimated,'
 
+# A pipe can only be read once.
+mkdir piped
+cp "$demo"/courses.csv "$demo"/weights.csv "$demo"/bands.csv "$demo"/anchors.csv piped
+mkfifo piped/marks.csv
+timeout 20 sh -c 'cat "$0" > piped/marks.csv' "$demo/marks.csv" &
+expect_exit 0 "$PROGRAM" results piped
+wait
+cmp out results.csv
+
 expect_exit 2 "$PROGRAM" results missing
 expect_text err 'no such file or folder'
 

@@ -154,28 +154,57 @@ write("bands.csv", "course,band,from",
       ((c.name, n + 1, show(cutoff)) for c in courses for n, cutoff in enumerate(c.bands)))
 write_anchors("anchors.csv", courses)
 write_anchors("revised.csv", revised)
-write("marks.csv", "student,course,component,version,mark", marks)
 print(f"{STUDENTS} students, {len(marks)} marks")
 
-rows_by_course = {course.name: [] for course in courses}
-for row in marks:
-    rows_by_course[row[1]].append(row)
 
-results, review, changes = [], [], []
-for number, course in enumerate(courses):
-    before = grade_course(course, rows_by_course[course.name])
-    after = grade_course(revised[number], rows_by_course[course.name]) if number < 40 else before
-    for student, old in before.items():
-        start = f"{student},{course.name},{mark_and_band(old)}"
-        results.append(f"{start},{old.status},{old.reason}")
-        if cells := review_cells(course, old):
-            review.append(f"{start},{old.status},{cells}")
-        if after[student].band != old.band:
-            changes.append(f"{start},{mark_and_band(after[student])},{change(old, after[student])}")
+def expected_reports(marks):
+    rows_by_course = {course.name: [] for course in courses}
+    for row in marks:
+        rows_by_course[row[1]].append(row)
 
-check(results, "results", ".")
-check(review, "review", ".")
-check(changes, "compare", ".", "revised.csv")
+    results, review, changes = [], [], []
+    for number, course in enumerate(courses):
+        rows = rows_by_course[course.name]
+        before = grade_course(course, rows)
+        after = grade_course(revised[number], rows) if number < 40 else before
+        for student, old in before.items():
+            start = f"{student},{course.name},{mark_and_band(old)}"
+            results.append(f"{start},{old.status},{old.reason}")
+            if cells := review_cells(course, old):
+                review.append(f"{start},{old.status},{cells}")
+            new = after[student]
+            if new.band != old.band:
+                changes.append(f"{start},{mark_and_band(new)},{change(old, new)}")
+    return results, review, changes
 
-student, name, mark, band, *_ = next(line for line in results if "estimated," in line).split(",")
-assert f"= {mark}\n  Band: {band}," in run("explain", ".", student).split(f", {name}\n")[1]
+
+def check_commands(marks):
+    write("marks.csv", "student,course,component,version,mark", marks)
+    results, review, changes = expected_reports(marks)
+    check(results, "results", ".")
+    check(review, "review", ".")
+    check(changes, "compare", ".", "revised.csv")
+
+    student, name, mark, band, *_ = next(row for row in results if "estimated," in row).split(",")
+    assert f"= {mark}\n  Band: {band}," in run("explain", ".", student).split(f", {name}\n")[1]
+
+    run("results", ".", "--out", "results.csv")
+    with open("results.csv") as saved:
+        assert saved.read().splitlines()[1:] == results
+
+
+def check_second_mark(row):
+    with open("marks.csv", "a") as file:
+        file.write(",".join(map(str, row)) + "\n")
+    done = subprocess.run([os.environ["PROGRAM"], "results", "."], capture_output=True, text=True)
+    assert (done.returncode, done.stdout) == (1, "") and "already has a mark" in done.stderr
+
+
+check_commands(marks)
+check_second_mark(marks[0])
+
+# Some of the students again, paper by paper, and then with ids that aren't numbers.
+by_paper = sorted((row for row in marks if row[0] % 4 == 0), key=lambda row: row[1:4])
+check_commands(by_paper)
+check_second_mark(by_paper[0])
+check_commands([(f"S{student}", *rest) for student, *rest in by_paper if student % 5 == 0])
