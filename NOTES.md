@@ -23,6 +23,8 @@ SPEC.md is a brief, so these were decided here. The department should confirm ea
    explanation works out.
 6. No row of the input is silently skipped or overridden. A mistake stops the run, and says where it
    is.
+7. Nothing is written until all of the input has been checked.
+8. A report is the same whichever way its rows were read, and on any number of cores.
 
 ## Other rules
 - A student is in a course if marks.csv has any row for them in it. Someone with no rows gets no result.

@@ -63,9 +63,23 @@ Each step rounds to the nearest 0.01, and a tie goes up.
    and is listed for review.
 
 ## Speed
-On four cores, `results` takes 0.2 s and 190 MB for 100,000 students in six courses each (2.4 million
-marks), and 2.6 s and 1.8 GB for ten times as many. Nearly all of that is reading and writing CSV.
-For the 100,000, scaling and grading take 7 ms on one core, against 120 ms for the plain version.
+These are for 2,000,000 students in six courses each (48 million marks, 1.4 GB), on four cores with
+AVX-512, with the input in the page cache and the output thrown away.
+`PROGRAM=tmp/markscale slow/full_size.py FOLDER` makes that load and times it. Runs vary by 15%.
+
+| Rows come | results | review | compare | explain | Memory |
+|-|-|-|-|-|-|
+| student by student | 0.33 s | 0.31 s | 0.29 s | 0.28 s | 125 MB |
+| paper by paper | 0.41 s | 0.39 s | 0.35 s | 0.33 s | 210 MB |
+
+Writing the 465 MB of results to a pipe or a file adds about 0.2 s. With only AVX2 it all takes about
+15% longer.
+
+marks.csv is read a block at a time, and a student's id and marks in a course are usually packed into
+8 bytes. A row is quickest to read if the file has just the five columns, in the order above, and the
+row has no quotes or padding, and an id of up to eight digits that's as long as its neighbours'. If no
+rows are like that, a run takes five to eight times as long. A mistake in marks.csv is found by
+reading it again plainly, on one core and all in memory, which takes about 15 s and 3 GB at this size.
 
 ## What's proved and what's tested
 **Proved** of the plain version (src/curve.stet and src/plain.stet), whenever it gives an answer:
@@ -81,8 +95,11 @@ For the 100,000, scaling and grading take 7 ms on one core, against 120 ms for t
 **Only tested:**
 - That the SIMD code, which makes the reports, gives exactly the plain version's marks and bands.
   The two are compared on generated courses. test/statewide.py also compares every row that the built
-  program writes for 100,000 students with a separate reference.
+  program writes for 100,000 students with a separate reference, and again for some of them with
+  the rows paper by paper.
 - The exact values of scaled marks between anchors, cohort means and estimates.
+- That the fast reader gives what the plain one does (src/marks.stet), and the fast reports the same
+  bytes as the plain ones (src/plain_reports.stet). Each pair is compared on generated input.
 - Reading the files, refusing mistakes in them, handing each student's marks to the rules, and
   writing the reports and explanations.
 - That `--out` leaves the old file or the whole new one, whatever fails.
