@@ -1,5 +1,5 @@
 // A paper's link from raw marks to the common scale: straight lines between its anchor points.
-import ./units { Mark, Raw, divide_rounded }
+import ./units { Mark, Raw, divide_rounded, nearest }
 
 pub data Anchor { raw: Raw, scaled: Mark }
 
@@ -51,9 +51,17 @@ pub fn Curve.line_end(self, raw: Raw) -> Size {
   end
 }
 
+// The straight line between two anchors, to the nearest hundredth.
+spec fn on_line(low: Anchor, high: Anchor, raw: Raw) -> Int {
+  require low.raw < high.raw
+
+  low.scaled + nearest((high.scaled - low.scaled) * (raw - low.raw), high.raw - low.raw)
+}
+
 fn interpolate(low: Anchor, high: Anchor, raw: Raw) -> Mark {
   require low.raw <= raw <= high.raw, low.raw < high.raw, low.scaled <= high.scaled
   claim low.scaled <= result <= high.scaled
+  claim result == on_line(low, high, raw)
 
   low.scaled + divide_rounded((high.scaled - low.scaled) * Int(raw - low.raw), high.raw - low.raw)
 }
@@ -63,6 +71,15 @@ pub fn Curve.scale(self, raw: Raw) -> Mark {
   claim every anchor in @anchors {
     if anchor.raw == raw { result == anchor.scaled }
   }
+
+  claim every at in 1..@anchors.size {
+    if @anchors[at - 1].raw < raw <= @anchors[at].raw {
+      result == on_line(@anchors[at - 1], @anchors[at], raw)
+    }
+  }
+
+  claim never panics
+  claim terminates
 
   end = @line_end(raw)
   interpolate(@anchors[end - 1], @anchors[end], raw)

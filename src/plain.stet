@@ -1,6 +1,7 @@
 // The grading rules, written plainly for one student in one course. The vector code has to agree
 // with this module, so the two share no arithmetic.
-import ./units { Mark, Weight, divide_rounded, full_weight }
+import ./rules
+import ./units { Mark, Weight, divide_rounded, full_weight, nearest }
 
 // How an excused absence is estimated.
 pub type Estimator = own_average | cohort_adjusted
@@ -42,6 +43,9 @@ pub type Outcome = graded(Grade) | review(Reason)
 // `sat` has the scaled mark of everyone who sat the component.
 pub fn baseline(estimator: Estimator, sat: [Mark]) -> Mark? {
   claim if estimator is :own_average { result == 0 }
+  claim if estimator is :cohort_adjusted {
+    if sat.is_empty() { result is none } else { result == nearest(sat.sum(), sat.size) }
+  }
 
   match estimator {
     :own_average => 0
@@ -52,6 +56,7 @@ pub fn baseline(estimator: Estimator, sat: [Mark]) -> Mark? {
 
 pub fn completed_weight(parts: [Part]) -> Int {
   claim result == parts.filter(part => part.work is :sat(_)).sum(part => part.weight)
+  claim result == rules.completed(parts)
 
   parts.sum(part => if part.work is :sat(_) { part.weight } else { 0 })
 }
@@ -59,6 +64,7 @@ pub fn completed_weight(parts: [Part]) -> Int {
 // How far the student's completed work is above its baselines, as a weighted average.
 pub fn lead(parts: [Part]) -> Int {
   require completed_weight(parts) > 0
+  claim result == rules.lead(parts)
 
   divide_rounded(parts.sum(weighted_lead), completed_weight(parts))
 }
@@ -71,6 +77,9 @@ fn weighted_lead(part: Part) -> Int {
 
 // An estimate of zero or less is no estimate, since it would treat the absence as zero.
 pub fn estimate(part: Part, student_lead: Int, top: Mark) -> Mark? {
+  claim (result else 0) == rules.estimate(part, student_lead, top)
+  claim if top > 0 { result != 0 }
+
   mark = (try part.baseline) + student_lead
   if mark > 0 { min(mark, top) } else { none }
 }
@@ -98,6 +107,7 @@ spec fn weighted_total(parts: [Part], student_lead: Int, top: Mark) -> Int {
 
 pub fn grade(policy: Policy, parts: [Part]) -> Outcome {
   require parts.map(part => part.weight) == policy.weights
+  claim rules.is_outcome(policy, parts, result)
 
   // Too little work, a missing mark or an absence with no estimate sends the result to review, and
   // nothing else does.
@@ -137,6 +147,7 @@ pub fn grade(policy: Policy, parts: [Part]) -> Outcome {
   var total = 0
   for at, part in parts {
     invariant total == weighted_total(parts[..at], student_lead, policy.top)
+    invariant total == rules.total(parts[..at], student_lead, policy.top)
     invariant every done in parts[..at] { counted(done, student_lead, policy.top) is not none }
 
     mark = counted(part, student_lead, policy.top) else return :review(:no_estimate)

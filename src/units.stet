@@ -26,11 +26,19 @@ pub fn parse_raw(text: Str) -> Raw? { Raw.of(try text.parse_digits(10)) }
 
 pub fn show(hundredths: Int) -> Text { TwoPlaces.units(hundredths).text() }
 
-// Divides to the nearest whole number. A tie goes up, in the student's favour. This is the only
-// rounding that the rules use.
+// The whole number that's nearest to a quotient. A tie goes up, in the student's favour. This is
+// the only rounding that the rules use.
+pub spec fn nearest(total: Int, divisor: Int) -> Int {
+  require divisor > 0
+  claim 2 * total - divisor < 2 * result * divisor <= 2 * total + divisor
+
+  (2 * total + divisor).floor_div(2 * divisor)
+}
+
 pub fn divide_rounded(total: Int, divisor: Int) -> Int {
   require divisor > 0
   claim 2 * total - divisor < 2 * result * divisor <= 2 * total + divisor
+  claim result == nearest(total, divisor)
 
   (total + divisor / 2).floor_div(divisor)
 }

@@ -1,0 +1,88 @@
+// README.md's "How a result is worked out", as definitions for claims. None of this is compiled.
+// The plain version and the vector code are each proved to follow it, so it calls neither.
+import ./plain { Outcome, Part, Policy, Reason, Work }
+import ./units { Mark, full_weight, nearest }
+
+// An absence of any kind has no mark of its own.
+pub spec fn earned(work: Work) -> Int {
+  if work is :sat(mark) { mark } else { 0 }
+}
+
+pub spec fn completed(parts: [Part]) -> Int {
+  parts.sum(part => if part.work is :sat(_) { part.weight } else { 0 })
+}
+
+pub spec fn lead_total(parts: [Part]) -> Int {
+  parts.sum(part => {
+    if part.work is :sat(mark) { part.weight * (mark - (part.baseline else 0)) } else { 0 }
+  })
+}
+
+// The weighted average of the student's lead over the baselines, in the components that they sat.
+pub spec fn lead(parts: [Part]) -> Int {
+  if completed(parts) > 0 { nearest(lead_total(parts), completed(parts)) } else { 0 }
+}
+
+// This is 0 if there's no estimate.
+pub spec fn estimate(part: Part, student_lead: Int, top: Int) -> Int {
+  if part.baseline is some(from) { max(min(from + student_lead, top), 0) } else { 0 }
+}
+
+pub spec fn counted(part: Part, student_lead: Int, top: Int) -> Int {
+  if part.work is :excused { estimate(part, student_lead, top) } else { earned(part.work) }
+}
+
+pub spec fn total(parts: [Part], student_lead: Int, top: Int) -> Int {
+  parts.sum(part => part.weight * counted(part, student_lead, top))
+}
+
+pub spec fn has_missing(parts: [Part]) -> Bool { parts.any(part => part.work is :missing) }
+
+pub spec fn has_excused(parts: [Part]) -> Bool { parts.any(part => part.work is :excused) }
+
+pub spec fn lacks_estimate(parts: [Part], student_lead: Int, top: Int) -> Bool {
+  parts.any(part => part.work is :excused and estimate(part, student_lead, top) == 0)
+}
+
+pub spec fn reason_for_review(policy: Policy, parts: [Part]) -> Reason? {
+  if has_missing(parts) { return :missing_mark }
+  if completed(parts) < policy.min_completed { return :too_little }
+  if lacks_estimate(parts, lead(parts), policy.top) { :no_estimate } else { none }
+}
+
+// The mark reaches this band and no higher one.
+pub spec fn is_in_band(cutoffs: [Mark], mark: Int, band: Int) -> Bool {
+  0 <= band < cutoffs.size and every at in 0..cutoffs.size { (cutoffs[at] <= mark) == (at <= band) }
+}
+
+pub spec fn is_borderline(cutoffs: [Mark], margin: Int, mark: Int) -> Bool {
+  cutoffs.any(cutoff => mark < cutoff <= mark + margin)
+}
+
+pub spec fn is_outcome(policy: Policy, parts: [Part], outcome: Outcome) -> Bool {
+  match outcome {
+    :review(reason) => reason_for_review(policy, parts) == reason
+    :graded(grade) => reason_for_review(policy, parts) is none
+      and grade.mark == nearest(total(parts, lead(parts), policy.top), full_weight)
+      and is_in_band(policy.cutoffs, grade.mark, grade.band)
+      and grade.is_estimated == has_excused(parts)
+      and grade.is_borderline == is_borderline(policy.cutoffs, policy.margin, grade.mark)
+  }
+}
+
+// So any two pieces of code that follow the rules agree.
+pub proof fn allow_one_outcome(policy: Policy, parts: [Part], one: Outcome, other: Outcome) {
+  require is_outcome(policy, parts, one), is_outcome(policy, parts, other)
+  claim one == other
+
+  if one is :graded(first) and other is :graded(second) {
+    prove policy.cutoffs[first.band] <= first.mark and policy.cutoffs[second.band] <= first.mark
+    prove first.band == second.band
+  }
+}
+
+// `works` has each student's work in one component.
+pub spec fn cohort_mean(works: [Work]) -> Int? {
+  sat = works.count(work => work is :sat(_))
+  if sat > 0 { nearest(works.sum(work => earned(work)), sat) } else { none }
+}
