@@ -1,12 +1,19 @@
 // Applies the plain rules to a cohort, one student at a time, with no tables or vectors.
 import ./plain { Outcome, Part, Work }
+import ./rules
 import ./scheme { Component, Course }
 import ./slots { Slot }
 import ./units { Mark }
 
 pub fn work(component: Component, slot: Slot) -> Work {
+  claim result == rules.work_in(component.papers, slot)
+
+  proof rules.is_missing_otherwise(component.papers, slots.missing)
   match slots.entry(component, slot) {
-    :sat(paper, raw) => :sat(component.papers[paper].curve.scale(raw))
+    :sat(paper, raw) => {
+      proof rules.scales_on_own_paper(component.papers, paper, raw)
+      :sat(component.papers[paper].curve.scale(raw))
+    }
     :excused => :excused
     :absent => :absent
     :missing => :missing

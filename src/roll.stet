@@ -8,6 +8,14 @@ import ./slots { Slot }
 pub type Page = List<u64>
 pub const page_size = 4096
 
+pub spec fn word_at(group: [Page], number: Int, student: Int) -> u64 {
+  if 0 <= number < group.size and 0 <= student < group[number].size {
+    group[number][student]
+  } else {
+    0
+  }
+}
+
 // The students are in the order that they first appear, in groups of up to `page_size`. A group has
 // a page for each of a student's words.
 pub data Roll { packing: Packing, pages: List<Page> }

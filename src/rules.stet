@@ -1,7 +1,41 @@
 // README.md's "How a result is worked out", as definitions for claims. None of this is compiled.
 // The plain version and the vector code are each proved to follow it, so it calls neither.
 import ./plain { Outcome, Part, Policy, Reason, Work }
-import ./units { Mark, full_weight, nearest }
+import ./scheme { Paper }
+import ./slots
+import ./units { Mark, Raw, full_weight, nearest }
+
+// What a slot counts as, in a component with these papers. A raw mark goes on its own paper's
+// curve.
+pub spec fn work_in(papers: [Paper], slot: Int) -> Work {
+  if slot == slots.excused { return :excused }
+  if slot == slots.absent { return :absent }
+  last = papers.last() else return :missing
+  earlier = papers[..papers.size - 1]
+  raw = slot - slots.after(earlier)
+  if 0 <= raw <= last.curve.full_marks() {
+    :sat(last.curve.scale(Raw(raw)))
+  } else {
+    work_in(earlier, slot)
+  }
+}
+
+pub proof fn scales_on_own_paper(papers: [Paper], paper: Int, raw: Raw) {
+  require 0 <= paper < papers.size, raw <= papers[paper].curve.full_marks()
+  claim work_in(papers, slots.after(papers[..paper]) + raw) == :sat(papers[paper].curve.scale(raw))
+
+  if paper < papers.size - 1 {
+    slots.are_in_order(papers, paper, papers.size - 1)
+    scales_on_own_paper(papers[..papers.size - 1], paper, raw)
+  }
+}
+
+pub proof fn is_missing_otherwise(papers: [Paper], slot: Int) {
+  require slot == slots.missing or slot >= slots.after(papers)
+  claim work_in(papers, slot) == :missing
+
+  if papers.size > 0 { is_missing_otherwise(papers[..papers.size - 1], slot) }
+}
 
 // An absence of any kind has no mark of its own.
 pub spec fn earned(work: Work) -> Int {
