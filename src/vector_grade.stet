@@ -2,22 +2,25 @@
 //
 // The wrapping operators here only save the overflow checks. The weights add up to 10,000 and
 // nothing that's weighted is above 200,000, so no sum passes 2,000,005,000, which fits an i32.
+part proofs/weighing, proofs/dividing, proofs/estimating
+
 import masks
 import parallel
 import cpu/simd
-import ./plain { Grade, Outcome, Policy }
+import ./plain { Grade, Outcome, Part, Policy }
 import ./plain_cohort
-import ./roll { Page, Roll }
+import ./roll { Page, Roll, word_at }
+import ./rules
 import ./scheme { Course }
-import ./units { full_weight, max_mark }
-import ./vector_scale { Lanes, Scale, excused, lanes, missing }
+import ./units { Mark, Weight, full_weight, max_mark, nearest }
+import ./vector_scale { Lanes, Scale, absent, excused, lanes, missing, work_of }
 
 // A student's lead over the baselines can be negative, so it's divided with this added.
 const lead_bias: i32 = max_mark
 const biased_lead_bits = 18
 
 // No lead can lift this above zero, so an estimate from it always goes to review.
-const no_baseline: i32 = -max_mark
+const no_baseline = -max_mark
 
 // What was found about a student, as bits of a lane.
 const has_missing: i32 = 1
@@ -30,13 +33,28 @@ const goes_to_review = has_missing | has_too_little | has_no_estimate
 // The band of a result that goes to review.
 pub const no_band: i32 = -1
 
-type Column { scale: Scale, weight: i32, baseline: i32 }
+type Column { scale: Scale, weight: Weight, baseline: Mark? }
+
+// A student's work, as the rules take it.
+spec fn parts_of(columns: [Column], group: [Page], student: Int) -> [Part] {
+  columns.map(column => column.part(word_at(group, column.scale.field.word, student)))
+}
+
+spec fn Column.part(self, word: u64) -> Part {
+  work = work_of(@scale.mark(word))
+  Part {
+    weight: @weight,
+    work,
+    baseline: if work is :sat(_) { @baseline else 0 } else { @baseline },
+  }
+}
 
 // The running sums for a block of students. `lead` is weighted and biased.
 type Sums { total: Lanes, completed: Lanes, lead: Lanes, flags: Lanes }
 
 // All that's needed to grade any group of a course's students.
 pub type Grader { policy: Policy, columns: List<Column> }
+  claim has_full_weight(@columns)
 
 // What was found for each student in a group, padded to a whole number of blocks.
 pub data Grades { marks: List<i32>, bands: List<i32>, flags: List<i32> }
@@ -48,27 +66,27 @@ pub fn Grader.new(course: Course, roll: Roll) -> Grader {
     Scale.new(course.components[at], roll.packing.fields[at])
   })
 
-  baselines = match course.policy.estimator {
-    :own_average => scales.map(_ => i32(0))
+  baselines: List<Mark?> = match course.policy.estimator {
+    :own_average => scales.map(_ => 0)
     :cohort_adjusted => cohort_means(scales, roll)
   }
 
   var columns = List<Column>()
   for at, scale in take scales {
-    columns.push(Column { scale, weight: i32(course.policy.weights[at]), baseline: baselines[at] })
+    columns.push(Column { scale, weight: course.policy.weights[at], baseline: baselines[at] })
   }
 
   Grader { policy: course.policy, columns }
 }
 
-fn cohort_means(scales: [Scale], roll: Roll) -> List<i32> {
+fn cohort_means(scales: [Scale], roll: Roll) -> List<Mark?> {
   sums = parallel.filled_by(roll.group_count(), number => {
     scales.map(scale => scale.add_up_sat(roll.group(number)))
   })
 
   List.filled_by(scales.size, at => {
     (total, count) = (sums.sum(group => group[at].0), sums.sum(group => group[at].1))
-    if count == 0 { no_baseline } else { i32((total + count / 2) / count) }
+    if count == 0 { none } else { Mark((total + count / 2) / count) }
   })
 }
 
@@ -127,7 +145,7 @@ simd fn Grader.grade_fully(self, group: [Page], edit grades: Grades) {
   simd.enable_gathers()
   for at in 0..group[0].size by lanes {
     var sums = weigh_completed(@columns, group, at, i32(@policy.min_completed), true)
-    fill_in(edit sums, @columns, group, at, i32(@policy.top))
+    fill_in(edit sums, @columns, group, at, @policy)
     finish_block(@policy, sums, edit grades, at)
   }
 }
@@ -166,53 +184,93 @@ inline fn weigh_completed(
   min_completed: i32,
   with_lead: Bool,
 ) -> Sums {
+  spec block = block_of(columns, group, at)
+  proved require has_full_weight(columns)
+  claim result.are_checked(block, with_lead, min_completed, lanes)
+
   var total = [i32(0); lanes], completed = [i32(0); lanes]
   var lead = [i32(0); lanes], flags = [i32(0); lanes]
-  for column in columns {
+  for done, column in columns {
+    invariant Sums { total, completed, lead, flags }.are_weighed(block, with_lead, done, 0)
+
     marks = column.scale.marks(group, at)
-    offset = lead_bias - column.baseline
+    (full, offset) = (i32(column.weight), lead_bias - i32(column.baseline else 0))
     for k in 0..lanes {
-      weight = if marks[k] >= 0 { column.weight } else { 0 }
+      invariant Sums { total, completed, lead, flags }.are_weighed(block, with_lead, done, k)
+
+      spec before = (total[k], completed[k], lead[k], flags[k])
+      weight = if marks[k] >= 0 { full } else { 0 }
       completed[k] +%= weight
       total[k] +%= weight *% marks[k]
       if with_lead { lead[k] +%= weight *% (marks[k] +% offset) }
       flags[k] |= if marks[k] == missing { has_missing } else { 0 }
       flags[k] |= if marks[k] == excused { has_excused } else { 0 }
+      spec after = (total[k], completed[k], lead[k], flags[k])
+      proof weighs_next(block[k], done, marks[k], column.baseline else 0, with_lead, before, after)
     }
   }
 
   for k in 0..lanes {
+    spec sums = Sums { total, completed, lead, flags }
+
+    invariant sums.are_checked(block, with_lead, min_completed, k)
+
+    proof checks_completed(block[k], with_lead, sums.lane(k), completed[k] < min_completed)
     flags[k] |= if completed[k] < min_completed { has_too_little } else { 0 }
   }
 
   Sums { total, completed, lead, flags }
 }
 
-inline fn fill_in(edit sums: Sums, columns: [Column], group: [Page], at: Size, top: i32) {
-  biased_lead = divide_rounded(sums.lead, sums.completed)
-  for column in columns {
+inline fn fill_in(edit sums: Sums, columns: [Column], group: [Page], at: Size, policy: Policy) {
+  spec block = block_of(columns, group, at)
+  proved require has_full_weight(columns)
+  proved require sums.are_checked(block, true, policy.min_completed, lanes)
+  claim every k in 0..lanes { is_summed(policy, block[k], sums.total[k], sums.flags[k]) }
+
+  proof can_divide(policy, block, sums)
+  (biased_lead, top) = (divide_rounded(sums.lead, sums.completed), i32(policy.top))
+  proof start_filling(policy, block, sums, biased_lead)
+  for done, column in columns {
+    invariant sums.are_filled(policy, block, biased_lead, done, 0)
+
     marks = column.scale.marks(group, at)
-    offset = column.baseline - lead_bias
+    (weight, offset) = (i32(column.weight), i32(column.baseline else no_baseline) - lead_bias)
     for k in 0..lanes {
+      invariant sums.are_filled(policy, block, biased_lead, done, k)
+
+      spec before = (sums.total[k], sums.flags[k])
       estimate = min(biased_lead[k] +% offset, top)
       is_excused = marks[k] == excused
-      sums.total[k] +%= if is_excused & (estimate > 0) { column.weight *% estimate } else { 0 }
+      sums.total[k] +%= if is_excused & (estimate > 0) { weight *% estimate } else { 0 }
       sums.flags[k] |= if is_excused & (estimate <= 0) { has_no_estimate } else { 0 }
+      spec after = (sums.total[k], sums.flags[k])
+      proof fills_next(policy, block[k], done, biased_lead[k], estimate, before, after)
     }
   }
+
+  proof end_filling(policy, block, sums, biased_lead, columns.size)
 }
 
 // Long division, a bit at a time, since no vector instruction divides whole numbers. A lane whose
 // divisor is 0 gets nonsense, but its student has completed nothing and goes to review.
 inline fn divide_rounded(total: Lanes, divisor: Lanes) -> Lanes {
+  proved require are_divisible(total, divisor)
+  claim are_quotients(total, divisor, result)
+
   var rest = [i32(0); lanes], step = [i32(0); lanes], quotient = [i32(0); lanes]
   for k in 0..lanes {
     rest[k] = total[k] +% (divisor[k] >> 1)
     step[k] = divisor[k] <<% (biased_lead_bits - 1)
   }
 
-  for _ in 0..biased_lead_bits {
+  for bits in 0..biased_lead_bits {
+    invariant are_divided(total, divisor, (rest, step, quotient), bits, 0)
+
     for k in 0..lanes {
+      invariant are_divided(total, divisor, (rest, step, quotient), bits, k)
+
+      proof divides_next(total[k], divisor[k], bits, rest[k], step[k], quotient[k])
       fits = rest[k] >= step[k]
       rest[k] -%= if fits { step[k] } else { 0 }
       quotient[k] = (quotient[k] <<% 1) | if fits { 1 } else { 0 }
@@ -220,6 +278,7 @@ inline fn divide_rounded(total: Lanes, divisor: Lanes) -> Lanes {
     }
   }
 
+  proof end_dividing(total, divisor, (rest, step, quotient))
   quotient
 }
 
