@@ -2,12 +2,12 @@
 //
 // The wrapping operators here only save the overflow checks. The weights add up to 10,000 and
 // nothing that's weighted is above 200,000, so no sum passes 2,000,005,000, which fits an i32.
-part proofs/weighing, proofs/dividing, proofs/estimating
+part proofs/weighing, proofs/dividing, proofs/estimating, proofs/grading
 
 import masks
 import parallel
 import cpu/simd
-import ./plain { Grade, Outcome, Part, Policy }
+import ./plain { Grade, Outcome, Part, Policy, Reason }
 import ./plain_cohort
 import ./roll { Page, Roll, word_at }
 import ./rules
@@ -134,29 +134,85 @@ fn Grader.outcomes(self, roll: Roll) -> List<Outcome> {
 }
 
 simd fn Grader.grade_unestimated(self, group: [Page], edit grades: Grades) {
+  claim grades.has_sizes_of(old grades)
+  claim every student in 0..group[0].size / lanes * lanes {
+    is_graded_or_excused(@policy, parts_of(@columns, group, student), grades.stored(student))
+  }
+
   simd.enable_gathers()
   for block in 0..group[0].size / lanes {
+    invariant grades.has_sizes_of(old grades)
+    invariant every student in 0..block * lanes {
+      is_graded_or_excused(@policy, parts_of(@columns, group, student), grades.stored(student))
+    }
+
     sums = weigh_completed(@columns, group, block * lanes, i32(@policy.min_completed), false)
     finish_block(@policy, sums, edit grades, block * lanes)
+    prove every student in block * lanes..(block + 1) * lanes {
+      is_graded_or_excused(@policy, parts_of(@columns, group, student), grades.stored(student))
+    } by {
+      k = student - block * lanes
+      prove block_of(@columns, group, block * lanes)[k] == parts_of(@columns, group, student)
+      grades_lane_unestimated(
+        @policy,
+        parts_of(@columns, group, student),
+        sums.lane(k),
+        grades.stored(student),
+      )
+    }
   }
 }
 
 simd fn Grader.grade_fully(self, group: [Page], edit grades: Grades) {
+  claim every student in 0..group[0].size {
+    is_graded(@policy, parts_of(@columns, group, student), grades.stored(student))
+  }
+
   simd.enable_gathers()
   for at in 0..group[0].size by lanes {
+    invariant every student in 0..at {
+      is_graded(@policy, parts_of(@columns, group, student), grades.stored(student))
+    }
+
     var sums = weigh_completed(@columns, group, at, i32(@policy.min_completed), true)
     fill_in(edit sums, @columns, group, at, @policy)
     finish_block(@policy, sums, edit grades, at)
+    prove every student in at..at + lanes {
+      is_graded(@policy, parts_of(@columns, group, student), grades.stored(student))
+    } by {
+      k = student - at
+      prove block_of(@columns, group, at)[k] == parts_of(@columns, group, student)
+      grades_lane(
+        @policy,
+        parts_of(@columns, group, student),
+        sums.total[k],
+        sums.flags[k],
+        grades.stored(student),
+      )
+    }
   }
 }
 
 inline fn finish_block(policy: Policy, sums: Sums, edit grades: Grades, at: Size) {
+  claim grades.has_sizes_of(old grades)
+  claim every student in 0..at { grades.stored(student) == (old grades).stored(student) }
+  claim every student in at..at + lanes {
+    is_finished(policy, sums.total[student - at], sums.flags[student - at], grades.stored(student))
+  }
+
   var mark = [i32(0); lanes], flags = sums.flags
   for k in 0..lanes { mark[k] = (sums.total[k] +% full_weight / 2) / full_weight }
 
   var band = find_bands(policy, mark, edit flags)
+  spec reached = band
   for k in 0..lanes {
     band[k] = if (flags[k] & goes_to_review) != 0 { no_band } else { band[k] }
+  }
+
+  prove every k in 0..lanes {
+    is_finished(policy, sums.total[k], sums.flags[k], (mark[k], band[k], flags[k]))
+  } by {
+    finishes(policy, sums.total[k], sums.flags[k], mark[k], reached[k], flags[k])
   }
 
   store(edit grades.marks, at, mark)
@@ -165,6 +221,11 @@ inline fn finish_block(policy: Policy, sums: Sums, edit grades: Grades, at: Size
 }
 
 inline fn store(edit column: [i32], at: Size, values: Lanes) {
+  claim column.size == old column.size and at + lanes <= column.size
+  claim every i in 0..column.size {
+    column[i] == if at <= i < at + lanes { values[i - at] } else { (old column)[i] }
+  }
+
   edit block = column[at..at + lanes]
   for k in 0..lanes { block[k] = values[k] }
 }
@@ -284,10 +345,17 @@ inline fn divide_rounded(total: Lanes, divisor: Lanes) -> Lanes {
 
 // A student's band is the number of cutoffs above the bottom one that they reach.
 inline fn find_bands(policy: Policy, mark: Lanes, edit flags: Lanes) -> Lanes {
+  claim are_placed(policy, policy.cutoffs.size - 1, 0, mark, result, old flags, flags)
+
   var band = [i32(0); lanes]
-  for wide_cutoff in policy.cutoffs[1..] {
+  for done, wide_cutoff in policy.cutoffs[1..] {
+    invariant are_placed(policy, done, 0, mark, band, old flags, flags)
+
     (cutoff, near) = (i32(wide_cutoff), i32(wide_cutoff - policy.margin))
     for k in 0..lanes {
+      invariant are_placed(policy, done, k, mark, band, old flags, flags)
+
+      proof places_next(policy, done, mark[k], band[k], (old flags)[k], flags[k])
       band[k] +%= if mark[k] >= cutoff { 1 } else { 0 }
       flags[k] |= if (mark[k] >= near) & (mark[k] < cutoff) { is_borderline } else { 0 }
     }
