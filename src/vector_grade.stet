@@ -2,7 +2,7 @@
 //
 // The wrapping operators here only save the overflow checks. The weights add up to 10,000 and
 // nothing that's weighted is above 200,000, so no sum passes 2,000,005,000, which fits an i32.
-part proofs/weighing, proofs/dividing, proofs/estimating, proofs/grading
+part proofs/weighing, proofs/dividing, proofs/estimating, proofs/grading, proofs/selecting
 
 import masks
 import parallel
@@ -93,27 +93,54 @@ fn cohort_means(scales: [Scale], roll: Roll) -> List<Mark?> {
 // Estimates are slow, and few students need one. So it grades everyone without them, and then
 // grades those students again in blocks of their own, along with any after the last whole block.
 pub fn Grader.grade(self, group: [Page]) -> Grades {
+  claim every student in 0..group[0].size { @has_graded(group, student, result) }
+
   size = group[0].size
   var grades = Grades.new(size.round_up(lanes))
   @grade_unestimated(group, edit grades)
 
   again = grades.flagged(has_excused, size - size % lanes)
     + List.filled_by(size % lanes, k => size - 1 - k)
-  few = group.map(page => {
-    var words = again.map(student => page[student])
-    words.grow_to(again.size.round_up(lanes), 0)
-    words
-  })
+  prove every student in 0..size { @has_graded(group, student, grades) or again.has(student) } by {
+    if student >= size - size % lanes { prove again[again.size - 1 - student % lanes] == student }
+  }
 
+  few = regroup(group, again)
   var found = Grades.new(few[0].size)
   @grade_fully(few, edit found)
   for at, student in again {
+    invariant every other in 0..size {
+      @has_graded(group, other, grades) or any later in at..again.size { again[later] == other }
+    }
+
+    prove parts_of(@columns, few, at) == parts_of(@columns, group, student)
+    spec before = grades
     grades.marks[student] = found.marks[at]
     grades.bands[student] = found.bands[at]
     grades.flags[student] = found.flags[at]
+    prove grades.stored(student) == found.stored(at)
+    prove every other in 0..size {
+      other == student or grades.stored(other) == before.stored(other)
+    }
   }
 
   grades
+}
+
+// Makes a group of just these students, padded to a whole number of blocks.
+fn regroup(group: [Page], students: [Size]) -> List<Page> {
+  claim result.size == group.size and every page in result { page.size >= students.size }
+  claim every number: Size {
+    every at, student in students {
+      word_at(result, number, at) == word_at(group, number, student)
+    }
+  }
+
+  group.map(page => {
+    var words = students.map(student => page[student])
+    words.grow_to(students.size.round_up(lanes), 0)
+    words
+  })
 }
 
 fn Grades.new(size: Size) -> Grades {
@@ -164,22 +191,16 @@ simd fn Grader.grade_unestimated(self, group: [Page], edit grades: Grades) {
 }
 
 simd fn Grader.grade_fully(self, group: [Page], edit grades: Grades) {
-  claim every student in 0..group[0].size {
-    is_graded(@policy, parts_of(@columns, group, student), grades.stored(student))
-  }
+  claim every student in 0..group[0].size { @has_graded(group, student, grades) }
 
   simd.enable_gathers()
   for at in 0..group[0].size by lanes {
-    invariant every student in 0..at {
-      is_graded(@policy, parts_of(@columns, group, student), grades.stored(student))
-    }
+    invariant every student in 0..at { @has_graded(group, student, grades) }
 
     var sums = weigh_completed(@columns, group, at, i32(@policy.min_completed), true)
     fill_in(edit sums, @columns, group, at, @policy)
     finish_block(@policy, sums, edit grades, at)
-    prove every student in at..at + lanes {
-      is_graded(@policy, parts_of(@columns, group, student), grades.stored(student))
-    } by {
+    prove every student in at..at + lanes { @has_graded(group, student, grades) } by {
       k = student - at
       prove block_of(@columns, group, at)[k] == parts_of(@columns, group, student)
       grades_lane(
@@ -231,6 +252,8 @@ inline fn store(edit column: [i32], at: Size, values: Lanes) {
 }
 
 inline fn load(column: [i32], at: Size) -> Lanes {
+  claim at + lanes <= column.size and every k in 0..lanes { result[k] == column[at + k] }
+
   block = column[at..at + lanes]
   var marks = [i32(0); lanes]
   for k in 0..lanes { marks[k] = block[k] }
@@ -372,28 +395,63 @@ pub fn Grades.listed_for_review(self, size: Size) -> List<Size> {
 }
 
 simd fn Grades.flagged(self, wanted: i32, size: Size) -> List<Size> {
-  select(size, at => {
-    flags = load(@flags, at)
-    masks.bitmask_x16(k => (flags[k] & wanted) != 0)
-  })
+  claim lists_just(result, size, student => has(@stored(student).2, wanted))
+
+  select(size, :has_any(@flags, wanted))
 }
 
 // Of the first `size` students, returns those with another band in `revised`.
 pub simd fn Grades.changed_in(self, revised: Grades, size: Size) -> List<Size> {
-  select(size, at => {
-    (before, after) = (load(@bands, at), load(revised.bands, at))
-    masks.bitmask_x16(k => before[k] != after[k])
-  })
+  claim lists_just(result, size, student => @stored(student).1 != revised.stored(student).1)
+
+  select(size, :differ(@bands, revised.bands))
 }
 
-// `test` returns a bit for each student in a block.
-inline fn select(size: Size, test: fn(Size) -> u16) -> List<Size> {
+// What to look for in columns that have an item for each student.
+type Test = has_any(column: [i32], bits: i32) | differ([i32], [i32])
+
+// Returns a bit for each student in a block.
+inline fn Test.block(self, at: Size) -> u16 {
+  claim every k in 0..lanes { has_bit(result, k) == @passes(at + k) }
+
+  match self {
+    :has_any(column, bits) => {
+      flags = load(column, at)
+      masks.bitmask_x16(k => (flags[k] & bits) != 0)
+    }
+    :differ(one, other) => {
+      (before, after) = (load(one, at), load(other, at))
+      masks.bitmask_x16(k => before[k] != after[k])
+    }
+  }
+}
+
+inline fn select(size: Size, test: Test) -> List<Size> {
+  spec end = (size + lanes - 1) / lanes * lanes
+  claim lists_just(result, size, student => test.passes(student))
+
   var chosen = List<Size>()
   for first in 0..size by 64 {
-    var bits: u64 = 0
-    for at in first..min(first + 64, size) by lanes { bits |= u64(test(at)) << (at - first) }
+    invariant has_chosen(chosen, test, end, first)
 
+    var bits: u64 = 0, at = first
+    while at < min(first + 64, size) {
+      invariant first <= at <= min(first + 64, end) and at % lanes == 0
+      invariant has_bits(bits, test, first, first, at)
+
+      block = test.block(at)
+      proof adds_block(bits, block, at - first)
+      bits |= u64(block) << (at - first)
+      at += lanes
+    }
+
+    spec var from = first
     while bits != 0 {
+      invariant first <= from <= first + 64
+      invariant has_chosen(chosen, test, end, from) and has_bits(bits, test, first, from, end)
+
+      proof takes_lowest(bits)
+      spec from = first + bits.trailing_zeros() + 1
       chosen.push(first + bits.trailing_zeros())
       bits &= bits - 1
     }

@@ -166,3 +166,7 @@ spec fn Grades.has_sizes_of(self, other: Grades) -> Bool {
     and @bands.size == other.bands.size
     and @flags.size == other.flags.size
 }
+
+pub spec fn Grader.has_graded(self, group: [Page], student: Int, grades: Grades) -> Bool {
+  is_graded(@policy, parts_of(@columns, group, student), grades.stored(student))
+}
