@@ -44,6 +44,7 @@ pub type Packing {
   pub readonly number_mask: u64,
 }
   claim (@number_mask & (@number_mask +% 1)) == 0 and @number_mask < 1 << (64 - key_bits)
+  claim @width > 0
   claim every field in @fields { field.word < @width and field.fits(@number_mask) }
   claim are_apart(@fields)
 

@@ -1,7 +1,9 @@
 // A course's students and their marks, packed. It holds what a Cohort does, in 8 bytes a student.
+part proofs/roll
+
 import ./keys { Key, Names }
 import ./marks { Cohort }
-import ./packing { Packing, key_of }
+import ./packing { Field, Packing, key_of }
 import ./slots { Slot }
 
 // Words are kept in pages, so that they're never copied to make room.
@@ -20,12 +22,61 @@ pub spec fn word_at(group: [Page], number: Int, student: Int) -> u64 {
 // a page for each of a student's words.
 pub data Roll { packing: Packing, pages: List<Page> }
 
+// One of a group's pages.
+pub spec fn Roll.page(self, group: Int, number: Int) -> Page {
+  @pages.get(group * @packing.width + number) else []
+}
+
+pub spec fn Roll.pages_of(self, group: Int) -> [Page] {
+  range_list(0, @packing.width).map(number => @page(group, number))
+}
+
+// How many students each group has.
+pub spec fn Roll.sizes(self) -> [Int] {
+  range_list(0, @group_count()).map(group => @page(group, 0).size)
+}
+
+pub spec fn Roll.is_level(self) -> Bool {
+  every group in 0..@group_count() {
+    every number in 0..@packing.width { @page(group, number).size == @page(group, 0).size }
+  }
+}
+
+// Whether each of a group's pages has a word for each of its students.
+pub fn Roll.has_level_pages(self) -> Bool {
+  claim if result { @is_level() }
+
+  for number in 0..@group_count() {
+    group = @group(number)
+    if group.any(page => page.size != group[0].size) { return false }
+  }
+
+  true
+}
+
+// Each group's slots in one field.
+pub spec fn Roll.pieces(self, field: Field) -> [List<Slot>] {
+  range_list(0, @group_count()).map(group => @page(group, field.word).map(word => field.slot(word)))
+}
+
+// Each student's slot in one field.
+pub spec fn Roll.column(self, field: Field) -> List<Slot> {
+  @pieces(field).flat_map(piece => piece)
+}
+
+pub spec fn Roll.all_columns(self) -> [List<Slot>] { @packing.fields.map(field => @column(field)) }
+
 // All of marks.csv. There's a roll for each course.
 pub data Register { rolls: List<Roll>, names: Names }
 
 pub fn Roll.group_count(self) -> Size { @pages.size / @packing.width }
 
-pub fn Roll.group(self, number: Size) -> [Page] { @pages.chunk(number, @packing.width) }
+pub fn Roll.group(self, number: Size) -> [Page] {
+  claim result == @pages_of(number)
+  claim every at in 0..@packing.width { result[at] == @page(number, at) }
+
+  @pages.chunk(number, @packing.width)
+}
 
 pub fn Roll.slots(self, group: [Page], student: Size) -> List<Slot> {
   @packing.slots(group.map(page => page[student]))
@@ -79,13 +130,20 @@ simd fn count_with_any(words: [u64], bits: u64) -> Int {
 }
 
 pub fn Roll.columns(self) -> List<List<Slot>> {
-  @packing.fields.map(
-    field => List
-      .filled_by(@group_count(), number => {
-        @group(number)[field.word].map(word => field.slot(word))
-      })
-      .flatten()
-  )
+  claim result == @all_columns()
+
+  @packing.fields.map(field => @slots_in(field))
+}
+
+fn Roll.slots_in(self, field: Field) -> List<Slot> {
+  claim result == @column(field)
+
+  pieces = List.filled_by(@group_count(), number => {
+    @group(number)[field.word].map(word => field.slot(word))
+  })
+
+  prove pieces == @pieces(field)
+  pieces.flatten()
 }
 
 pub fn Roll.unpack(self, names: Names) -> Cohort {

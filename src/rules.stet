@@ -1,13 +1,15 @@
 // README.md's "How a result is worked out", as definitions for claims. None of this is compiled.
 // The plain version and the vector code are each proved to follow it, so it calls neither.
-import ./plain { Outcome, Part, Policy, Reason, Work }
-import ./scheme { Paper }
-import ./slots
-import ./units { Mark, Raw, full_weight, nearest }
+import ./plain { Estimator, Outcome, Part, Policy, Reason, Work }
+import ./scheme { Course, Paper }
+import ./slots { Slot }
+import ./units { Mark, Raw, Weight, full_weight, max_mark, nearest }
 
 // What a slot counts as, in a component with these papers. A raw mark goes on its own paper's
 // curve.
 pub spec fn work_in(papers: [Paper], slot: Int) -> Work {
+  claim 0 <= earned(result) <= max_mark
+
   if slot == slots.excused { return :excused }
   if slot == slots.absent { return :absent }
   last = papers.last() else return :missing
@@ -116,7 +118,38 @@ pub proof fn allow_one_outcome(policy: Policy, parts: [Part], one: Outcome, othe
 }
 
 // `works` has each student's work in one component.
-pub spec fn cohort_mean(works: [Work]) -> Int? {
+pub spec fn cohort_mean(works: [Work]) -> Mark? {
   sat = works.count(work => work is :sat(_))
-  if sat > 0 { nearest(works.sum(work => earned(work)), sat) } else { none }
+  total = works.sum(work => earned(work))
+  prove 0 <= total <= max_mark * sat
+  if sat > 0 { nearest(total, sat) } else { none }
+}
+
+// What a component's marks are measured from in an estimate. `column` has every student's slot.
+pub spec fn baseline(estimator: Estimator, papers: [Paper], column: [Slot]) -> Mark? {
+  match estimator {
+    :own_average => 0
+    :cohort_adjusted => cohort_mean(column.map(slot => work_in(papers, slot)))
+  }
+}
+
+// A component that a student sat always has a mean, so the 0 here is never used.
+pub spec fn part_of(weight: Weight, work: Work, from: Mark?) -> Part {
+  claim result.weight == weight and result.work == work
+
+  Part { weight, work, baseline: if work is :sat(_) { from else 0 } else { from } }
+}
+
+// One student's parts. `columns` has every student's slot in each component.
+pub spec fn parts_of(course: Course, columns: [List<Slot>], student: Int) -> [Part] {
+  claim result.size == course.components.size
+
+  range_list(0, course.components.size).map(at => {
+    (papers, column) = (course.components[at].papers, columns.get(at) else [])
+    part_of(
+      course.policy.weights[at],
+      work_in(papers, column.get(student) else slots.missing),
+      baseline(course.policy.estimator, papers, column),
+    )
+  })
 }

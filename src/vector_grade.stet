@@ -2,16 +2,21 @@
 //
 // The wrapping operators here only save the overflow checks. The weights add up to 10,000 and
 // nothing that's weighted is above 200,000, so no sum passes 2,000,005,000, which fits an i32.
-part proofs/weighing, proofs/dividing, proofs/estimating, proofs/grading, proofs/selecting
+part proofs/weighing
+part proofs/dividing
+part proofs/estimating
+part proofs/grading
+part proofs/selecting
+part proofs/cohort
 
 import masks
 import parallel
 import cpu/simd
 import ./plain { Grade, Outcome, Part, Policy, Reason }
 import ./plain_cohort
-import ./roll { Page, Roll, word_at }
+import ./roll { Page, Roll, finds_slot, joined_item, joined_size, locate, word_at }
 import ./rules
-import ./scheme { Course }
+import ./scheme { Component, Course }
 import ./units { Mark, Weight, full_weight, max_mark, nearest }
 import ./vector_scale { Lanes, Scale, absent, excused, lanes, missing, work_of }
 
@@ -41,12 +46,7 @@ spec fn parts_of(columns: [Column], group: [Page], student: Int) -> [Part] {
 }
 
 spec fn Column.part(self, word: u64) -> Part {
-  work = work_of(@scale.mark(word))
-  Part {
-    weight: @weight,
-    work,
-    baseline: if work is :sat(_) { @baseline else 0 } else { @baseline },
-  }
+  rules.part_of(@weight, work_of(@scale.mark(word)), @baseline)
 }
 
 // The running sums for a block of students. `lead` is weighted and biased.
@@ -60,8 +60,18 @@ pub type Grader { policy: Policy, columns: List<Column> }
 pub data Grades { marks: List<i32>, bands: List<i32>, flags: List<i32> }
 
 pub fn Grader.new(course: Course, roll: Roll) -> Grader {
-  tested claim result.outcomes(roll) == plain_cohort.outcomes(course, roll.columns())
+  claim result.is_for(course, roll)
+  claim if result.outcomes(roll) returns found
+      and plain_cohort.outcomes(course, roll.columns()) returns expected {
+    found == expected
+  } by {
+    if result.outcomes(roll) returns found
+        and plain_cohort.outcomes(course, roll.columns()) returns expected {
+      agree(result, course, roll, found, expected)
+    }
+  }
 
+  if not roll.has_level_pages() { panic("a group's pages are the same size") }
   scales = List.filled_by(course.components.size, at => {
     Scale.new(course.components[at], roll.packing.fields[at])
   })
@@ -71,8 +81,28 @@ pub fn Grader.new(course: Course, roll: Roll) -> Grader {
     :cohort_adjusted => cohort_means(scales, roll)
   }
 
+  spec all = scales
+  prove every at, scale in scales {
+    baselines[at] == rules.baseline(
+      course.policy.estimator,
+      course.components[at].papers,
+      roll.column(scale.field),
+    )
+  } by {
+    means_are_the_rules(scale, course.components[at], roll)
+  }
+
   var columns = List<Column>()
   for at, scale in take scales {
+    invariant columns.size == at
+    invariant every i, column in columns {
+      column.scale == all[i]
+        and column.weight == course.policy.weights[i]
+        and column.baseline == baselines[i]
+    }
+
+    invariant columns.sum(column => column.weight) == course.policy.weights[..at].sum()
+
     columns.push(Column { scale, weight: course.policy.weights[at], baseline: baselines[at] })
   }
 
@@ -80,14 +110,30 @@ pub fn Grader.new(course: Course, roll: Roll) -> Grader {
 }
 
 fn cohort_means(scales: [Scale], roll: Roll) -> List<Mark?> {
+  claim result.size == scales.size
+  claim every at, scale in scales { is_mean(scale, roll, result[at]) }
+
   sums = parallel.filled_by(roll.group_count(), number => {
     scales.map(scale => scale.add_up_sat(roll.group(number)))
   })
 
+  prove every number, group in sums {
+    group.size == scales.size
+      and every at, scale in scales { group[at] == page_sums(scale, roll, number) }
+  }
+
   List.filled_by(scales.size, at => {
     (total, count) = (sums.sum(group => group[at].0), sums.sum(group => group[at].1))
-    if count == 0 { none } else { Mark((total + count / 2) / count) }
+    prove total == roll_total(scales[at], roll) and count == roll_count(scales[at], roll)
+    mean(total, count)
   })
+}
+
+fn mean(total: Int, count: Int) -> Mark? {
+  require total >= 0, count >= 0
+  claim if count > 0 { result == nearest(total, count) } else { result is none }
+
+  if count == 0 { none } else { Mark((total + count / 2) / count) }
 }
 
 // Estimates are slow, and few students need one. So it grades everyone without them, and then
@@ -152,12 +198,41 @@ fn Grades.new(size: Size) -> Grades {
 }
 
 fn Grader.outcomes(self, roll: Roll) -> List<Outcome> {
-  List
-    .filled_by(roll.group_count(), number => {
-      grades = @grade(roll.group(number))
-      List.filled_by(roll.group(number)[0].size, student => grades.outcome(student))
-    })
-    .flatten()
+  claim result.size == roll.sizes().sum()
+  claim every at, outcome in result { @gives(roll, locate(roll.sizes(), at), outcome) }
+
+  pieces = List.filled_by(roll.group_count(), number => @outcomes_in(roll.group(number)))
+  prove every number, piece in pieces {
+    piece.size == roll.sizes()[number]
+      and every student, outcome in piece { @gives(roll, (number, student), outcome) }
+  }
+
+  proof joined_size(pieces, roll.sizes())
+  all = pieces.flatten()
+  prove every at, outcome in all { @gives(roll, locate(roll.sizes(), at), outcome) } by {
+    joined_item(pieces, roll.sizes(), at)
+  }
+
+  all
+}
+
+fn Grader.outcomes_in(self, group: [Page]) -> List<Outcome> {
+  claim result.size == group[0].size
+  claim every student, outcome in result {
+    rules.is_outcome(@policy, parts_of(@columns, group, student), outcome)
+  }
+
+  grades = @grade(group)
+  List.filled_by(group[0].size, student => {
+    outcome = grades.outcome(student)
+    proof reads_outcome(
+      @policy,
+      parts_of(@columns, group, student),
+      grades.stored(student),
+      outcome,
+    )
+    outcome
+  })
 }
 
 simd fn Grader.grade_unestimated(self, group: [Page], edit grades: Grades) {
@@ -462,6 +537,8 @@ inline fn select(size: Size, test: Test) -> List<Size> {
 }
 
 pub inline fn Grades.outcome(self, student: Size) -> Outcome {
+  claim stands_for(@stored(student), result)
+
   flags = @flags[student]
   if (flags & has_missing) != 0 { return :review(:missing_mark) }
   if (flags & has_too_little) != 0 { return :review(:too_little) }

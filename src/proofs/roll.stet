@@ -1,0 +1,45 @@
+// How a student's position in a course is related to their place in a group.
+part of roll
+
+// Returns which piece an item of the joined pieces is in, and where.
+pub spec fn locate(sizes: [Int], at: Int) -> (Int, Int) {
+  if sizes.is_empty() { return (0, at) }
+  earlier = sizes[..sizes.size - 1]
+  if at >= earlier.sum() { (earlier.size, at - earlier.sum()) } else { locate(earlier, at) }
+}
+
+pub proof fn joined_size<T: Exact>(pieces: [List<T>], sizes: [Int]) {
+  require pieces.size == sizes.size, every i in 0..sizes.size { pieces[i].size == sizes[i] }
+  claim pieces.flat_map(piece => piece).size == sizes.sum()
+
+  if pieces.size > 0 {
+    joined_size(pieces[..pieces.size - 1], sizes[..sizes.size - 1])
+  }
+}
+
+pub proof fn joined_item<T: Exact>(pieces: [List<T>], sizes: [Int], at: Int) {
+  require pieces.size == sizes.size, every i in 0..sizes.size { pieces[i].size == sizes[i] }
+  require 0 <= at < sizes.sum()
+
+  spec place = locate(sizes, at)
+  spec joined = pieces.flat_map(piece => piece)
+  claim 0 <= place.0 < sizes.size
+    and 0 <= place.1 < sizes[place.0]
+    and at < joined.size
+    and identical(joined[at], pieces[place.0][place.1])
+
+  last = pieces.size - 1
+  joined_size(pieces[..last], sizes[..last])
+  prove identical(joined, pieces[..last].flat_map(piece => piece) + pieces[last])
+  if at < sizes[..last].sum() { joined_item(pieces[..last], sizes[..last], at) }
+}
+
+pub proof fn finds_slot(roll: Roll, field: Field, at: Int) {
+  require roll.is_level(), field.word < roll.packing.width, 0 <= at < roll.sizes().sum()
+
+  spec place = locate(roll.sizes(), at)
+  claim roll.column(field).get(at)
+    == field.slot(word_at(roll.pages_of(place.0), field.word, place.1))
+
+  joined_item(roll.pieces(field), roll.sizes(), at)
+}
