@@ -24,7 +24,14 @@ pub fn parse_hundredths(text: Str) -> Int? {
 
 pub fn parse_raw(text: Str) -> Raw? { Raw.of(try text.parse_digits(10)) }
 
-pub fn show(hundredths: Int) -> Text { TwoPlaces.units(hundredths).text() }
+// A count of hundredths, written with two decimal places.
+pub spec fn shown(hundredths: Int) -> [u8] { fixed_point_text(hundredths, 2) }
+
+pub fn show(hundredths: Int) -> Text {
+  claim result.bytes == shown(hundredths)
+
+  TwoPlaces.units(hundredths).text()
+}
 
 // The whole number that's nearest to a quotient. A tie goes up, in the student's favour. This is
 // the only rounding that the rules use.
