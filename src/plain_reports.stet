@@ -4,6 +4,7 @@ import io
 import ./marks { Cohort }
 import ./plain { Outcome }
 import ./plain_cohort
+import ./rules
 import ./scheme { Course }
 import ./units { show }
 
@@ -116,6 +117,9 @@ fn write_review_row(
 pub type Change = up | down | to_review | from_review
 
 pub fn band_change(before: Outcome, after: Outcome) -> Change? {
+  claim (result is not none) == rules.changes_band(before, after)
+  claim never panics
+
   match (before, after) {
     (:graded(was), :graded(now)) if now.band > was.band => :up
     (:graded(was), :graded(now)) if now.band < was.band => :down

@@ -1,12 +1,15 @@
 // Prints a group's rows of a report. A row with a name that may need quotes goes to plain_reports.
-import ./keys { Key, Names, first_name, first_short }
+part proofs/report_rows
+
+import ./keys { Key, Names, first_name, first_short, number_id }
 import ./packing { key_of }
 import ./plain { Outcome }
 import ./plain_reports { Counts, Report }
-import ./printer { Printer, digit_halves }
+import ./printer { Printer, bytes_of, digit_halves, spells }
+import ./rules
 import ./scheme { Course }
-import ./units { show }
-import ./vector_grade { Grades }
+import ./units { max_mark, show, shown }
+import ./vector_grade { Grades, lists_just }
 import ./vector_scale { lanes }
 
 // A short text, which is copied whole and then partly overwritten.
@@ -14,6 +17,8 @@ const snippet_size = 32
 type Snippet { bytes: [u8; snippet_size], size: u8 }
 
 fn Snippet.of(text: Str) -> Snippet? {
+  claim if result is some(snippet) { snippet.has(text.bytes) }
+
   if text.size > snippet_size { return none }
   var bytes = [u8(0); snippet_size]
   bytes[..text.size].copy_from(text)
@@ -25,8 +30,12 @@ fn Snippet.of(text: Str) -> Snippet? {
 type Template { head: Snippet, tails: List<Snippet>, longest_row: Size }
 
 fn Template.of(course: Course) -> Template? {
+  claim if result is some(template) { template.is_for(course) }
+
   var tails = List<Snippet>()
-  for band in course.bands {
+  for at, band in course.bands {
+    invariant are_tails(tails, course.bands[..at])
+
     tails.push(try Snippet.of(",{band},graded,\n"))
     tails.push(try Snippet.of(",{band},estimated,\n"))
   }
@@ -41,9 +50,12 @@ fn Template.of(course: Course) -> Template? {
 }
 
 // How a course's rows are printed. It's plain if none of its names needs quotes.
-pub type Style { course: read Course, is_plain: Bool, template: Template? }
+pub type Style { pub readonly course: read Course, is_plain: Bool, template: Template? }
+  claim if @template is some(template) { template.is_for(@course) }
 
 pub fn Style.of(course: read Course) -> Style {
+  claim result.course == course
+
   cells: List<Text> = ["0", course.name] + course.bands
   var writer = plain_reports.new_writer()
   for cell in cells { writer.write_cell(cell) }
@@ -64,26 +76,136 @@ pub fn Section.bytes(self) -> [u8] { @printer.bytes() }
 // Some students, with the words that have their keys. `revised` only matters for changes.
 pub data Group { words: [u64], names: read Names, grades: read Grades, revised: read Grades }
 
-// `mark_texts` has each mark's text, up to the course's top mark.
-pub fn Section.add(edit self, report: Report, style: Style, mark_texts: [u64], group: Group) {
+spec fn Group.id(self, at: Int) -> [u8] { @names.id_of(key_of(@words.get(at) else 0)) }
+
+spec fn Group.is_listed(self, report: Report, at: Int) -> Bool {
   match report {
-    :results => @add_results(style, mark_texts, group)
-    :review => for at in group.grades.listed_for_review(group.words.size) {
-      @add_row(report, style, group, at)
-    }
-    :changes(_) => for at in group.grades.changed_in(group.revised, group.words.size) {
-      @add_row(report, style, group, at)
-    }
+    :results => true
+    :review => rules.needs_review(@grades.says(at))
+    :changes(_) => rules.changes_band(@grades.says(at), @revised.says(at))
   }
 }
 
+// The rows of the students in `from..to` whom the report lists, without any quotes.
+spec fn Group.rows(self, report: Report, course: Course, from: Int, to: Int) -> [u8] {
+  decreases max(to - from, 0)
+
+  if to <= from { return [] }
+  @rows(report, course, from, to - 1)
+    + if @is_listed(report, to - 1) { @row(report, course, to - 1) } else { [] }
+}
+
+spec fn Group.row(self, report: Report, course: Course, at: Int) -> [u8] {
+  opaque
+  (outcome, revised) = (@grades.says(at), @revised.says(at))
+  @id(at)
+    + ","
+    + course.name.bytes
+    + mark_and_band(course, outcome)
+    + last_cells(report, course, outcome, revised)
+    + "\n"
+}
+
+spec fn band_name(course: Course, band: Int) -> [u8] { (course.bands.get(band) else "").bytes }
+
+spec fn mark_and_band(course: Course, outcome: Outcome) -> [u8] {
+  if outcome is :graded(grade) {
+    "," + shown(grade.mark) + "," + band_name(course, grade.band)
+  } else {
+    ",,"
+  }
+}
+
+spec fn last_cells(report: Report, course: Course, outcome: Outcome, revised: Outcome) -> [u8] {
+  match (report, outcome) {
+    (:changes(_), _) => mark_and_band(course, revised)
+      + ","
+      + (plain_reports.band_change(outcome, revised)?.name else "").bytes
+    (:results, :graded(grade)) => if grade.is_estimated { ",estimated," } else { ",graded," }
+    (:results, :review(reason)) => ",review," + reason.text.bytes
+    (:review, :graded(grade)) => (if grade.is_estimated {
+      ",estimated,borderline,"
+    } else {
+      ",graded,borderline,"
+    })
+      + band_name(course, grade.band + 1)
+      + ","
+      + shown((course.policy.cutoffs.get(grade.band + 1) else 0) - grade.mark)
+    (:review, :review(reason)) => ",review," + reason.text.bytes + ",,"
+  }
+}
+
+// No name in the student's row could need quotes.
+spec fn Group.is_plain(self, style: Style, at: Int) -> Bool {
+  style.is_plain
+    and (key_of(@words.get(at) else 0) < first_name
+      or every byte in @id(at) { letters_and_digits.has(byte) })
+}
+
+spec fn Group.are_plain(self, style: Style) -> Bool {
+  every at in 0..@words.size { @is_plain(style, at) }
+}
+
+pub spec fn Group.is_readable(self) -> Bool {
+  every at in 0..@words.size { @grades.is_readable(at) and @revised.is_readable(at) }
+}
+
+pub spec fn are_mark_texts(texts: [u64]) -> Bool {
+  every mark, text in texts { mark <= max_mark and spells(text, mark) }
+}
+
+// `mark_texts` has each mark's text, up to the course's top mark.
+pub fn Section.add(edit self, report: Report, style: Style, mark_texts: [u64], group: Group) {
+  proved require group.is_readable(), are_mark_texts(mark_texts)
+  claim if group.are_plain(style) {
+    @printer.has_added(old @printer, group.rows(report, style.course, 0, group.words.size))
+  }
+
+  size = group.words.size
+  match report {
+    :results => @add_results(style, mark_texts, group)
+    :review => @add_rows(report, style, group, group.grades.listed_for_review(size))
+    :changes(_) => @add_rows(report, style, group, group.grades.changed_in(group.revised, size))
+  }
+}
+
+fn Section.add_rows(edit self, report: Report, style: Style, group: Group, students: [Size]) {
+  // These are everyone whom the report lists, whether or not their names need quotes.
+  proved require lists_just(students, group.words.size, at => group.is_listed(report, at))
+  claim if group.are_plain(style) {
+    @printer.has_added(old @printer, group.rows(report, style.course, 0, group.words.size))
+  }
+
+  for done, at in students {
+    invariant if group.are_plain(style) {
+      @printer.has_added(old @printer, group.rows(report, style.course, 0, after(students, done)))
+    }
+
+    proof has_no_gap(report, style.course, group, students, done)
+    @add_row(report, style, group, at)
+  }
+
+  proof has_no_gap(report, style.course, group, students, students.size)
+}
+
 fn Section.add_results(edit self, style: Style, mark_texts: [u64], group: Group) {
+  proved require group.is_readable(), are_mark_texts(mark_texts)
+  claim if group.are_plain(style) {
+    @printer.has_added(old @printer, group.rows(:results, style.course, 0, group.words.size))
+  }
+
   ids = print_ids(group.words)
   var at: Size = 0
   while at < ids.size {
+    invariant at <= ids.size
+    invariant if group.are_plain(style) {
+      @printer.has_added(old @printer, group.rows(:results, style.course, 0, at))
+    }
+
     if style.template is some(template) {
       @printer.make_room((ids.size - at) * template.longest_row + row_room)
-      end = print_usual(edit @printer, template, mark_texts, ids, group.grades, at)
+      end = print_usual(edit @printer, style.course, template, mark_texts, ids, group, at)
+      proof joins_rows(:results, style.course, group, 0, at, end)
       @counts.rows += end - at
       at = end
     }
@@ -97,16 +219,30 @@ fn Section.add_results(edit self, style: Style, mark_texts: [u64], group: Group)
 
 // Returns the text of each id that's eight digits and in a whole block, and 0 for any other.
 simd fn print_ids(words: [u64]) -> List<u64> {
+  claim are_ids(result, words)
+
   var ids = List.filled(words.size, u64(0)), at: Size = 0
   while at + lanes <= words.size {
+    invariant are_ids(ids, words)
+
     var found = [u32(0); lanes], first = [u32(0); lanes], second = [u32(0); lanes]
     for k in 0..lanes { found[k] = u32(key_of(words[at + k])) }
     for k in 0..lanes {
+      invariant every j in 0..k {
+        id = u64(first[j]) | (u64(second[j]) << 32)
+        id == 0 or is_id(id, key_of(words[at + j]))
+      }
+
       (high, low) = digit_halves(found[k])
       (first[k], second[k]) = if found[k] < first_short { (high, low) } else { (0, 0) }
     }
 
-    for k in 0..lanes { ids[at + k] = u64(first[k]) | (u64(second[k]) << 32) }
+    for k in 0..lanes {
+      invariant are_ids(ids, words)
+
+      ids[at + k] = u64(first[k]) | (u64(second[k]) << 32)
+    }
+
     at += lanes
   }
 
@@ -120,29 +256,35 @@ const row_room = 8 + 2 * 255 + snippet_size
 // none.
 simd fn print_usual(
   edit printer: Printer,
+  course: Course,
   template: Template,
   mark_texts: [u64],
   ids: [u64],
-  grades: Grades,
+  group: Group,
   first: Size,
 ) -> Size {
-  marks = grades.marks[..ids.size]
-  bands = grades.bands[..ids.size]
-  flags = grades.flags[..ids.size]
+  proved require template.is_for(course), are_mark_texts(mark_texts), are_ids(ids, group.words)
+  proved require group.is_readable(), first <= ids.size
+  claim first <= result <= ids.size
+  claim printer.has_added(old printer, group.rows(:results, course, first, result))
+
+  marks = group.grades.marks[..ids.size]
+  bands = group.grades.bands[..ids.size]
+  flags = group.grades.flags[..ids.size]
   head = template.head
-  mark_at = 8 + Int(head.size)
+  spec start = printer
   edit buffer = printer.buffer[..]
   var at = first, size = printer.size
   while at < ids.size and ids[at] != 0 and bands[at] != vector_grade.no_band {
-    edit row = buffer[size..][..row_room]
+    invariant first <= at <= ids.size and buffer.size == start.buffer.size
+    invariant not start.is_sound()
+      or (size <= buffer.size
+        and buffer[..size] == start.text() + group.rows(:results, course, first, at))
+
     mark = mark_texts[Int(marks[at])]
-    tail_at = mark_at + Int(mark >> 56)
     tail = template.tails[2 * Int(bands[at]) + Int(vector_grade.is_estimated(flags[at]))]
-    row.store_le64(0, ids[at])
-    for k in 0..snippet_size { row[8 + k] = head.bytes[k] }
-    row.store_le64(mark_at, mark)
-    for k in 0..snippet_size { row[tail_at + k] = tail.bytes[k] }
-    size += tail_at + Int(tail.size)
+    proof is_usual_row(course, template, group, at, ids[at], mark, tail)
+    size += print_row(edit buffer, size, ids[at], head, mark, tail)
     at += 1
   }
 
@@ -150,9 +292,38 @@ simd fn print_usual(
   at
 }
 
+// Returns the row's size. It may scribble on the bytes after that.
+inline fn print_row(
+  edit buffer: [u8],
+  at: Size,
+  id: u64,
+  head: Snippet,
+  mark: u64,
+  tail: Snippet,
+) -> Size {
+  proved require head.size <= snippet_size, tail.size <= snippet_size, mark >> 56 <= 7
+  claim buffer.size == old buffer.size and at + result <= buffer.size
+  claim buffer[..at + result] == (old buffer)[..at] + usual_row(id, head, mark, tail)
+
+  edit row = buffer[at..][..row_room]
+  mark_at = 8 + Int(head.size)
+  tail_at = mark_at + Int(mark >> 56)
+  row.store_le64(0, id)
+  for k in 0..snippet_size { row[8 + k] = head.bytes[k] }
+  prove row[..mark_at] == bytes_of(id) + head.text()
+  row.store_le64(mark_at, mark)
+  prove row[..tail_at] == bytes_of(id) + head.text() + bytes_of(mark)[..mark >> 56]
+  for k in 0..snippet_size { row[tail_at + k] = tail.bytes[k] }
+  prove row[..tail_at + tail.size] == usual_row(id, head, mark, tail)
+  tail_at + Int(tail.size)
+}
+
 const letters_and_digits = ascii_set_where(byte => byte.is_letter() or byte.is_digit())
 
 fn is_plain(key: Key, names: Names) -> Bool {
+  claim result
+    == (key < first_name or every byte in names.id_of(key) { letters_and_digits.has(byte) })
+
   if key < first_name { return true }
   name = names.name(key)
   name.skip(0, letters_and_digits) == name.size
@@ -160,6 +331,10 @@ fn is_plain(key: Key, names: Names) -> Bool {
 
 // The student has to be one that the report lists.
 fn Section.add_row(edit self, report: Report, style: Style, group: Group, at: Size) {
+  claim if group.is_plain(style, at) {
+    @printer.has_added(old @printer, group.row(report, style.course, at))
+  }
+
   (key, course) = (key_of(group.words[at]), style.course)
   (outcome, revised) = (group.grades.outcome(at), group.revised.outcome(at))
   if not style.is_plain or not is_plain(key, group.names) {
@@ -200,6 +375,8 @@ fn Section.add_row(edit self, report: Report, style: Style, group: Group, at: Si
 }
 
 inline fn add_mark_and_band(edit out: Printer, course: Course, outcome: Outcome) {
+  claim out.has_added(old out, mark_and_band(course, outcome))
+
   match outcome {
     :graded(grade) => {
       out.add_mark_cell(grade.mark)

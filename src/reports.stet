@@ -4,7 +4,7 @@ import io
 import parallel
 import ./plain_reports { Counts, Report }
 import ./printer
-import ./report_rows { Group, Section, Style }
+import ./report_rows { Group, Section, Style, are_mark_texts }
 import ./roll { Register, page_size }
 import ./scheme { Course }
 import ./vector_grade { Grader }
@@ -22,6 +22,20 @@ type Plan {
   subjects: List<Subject>,
   sections: List<List<Place>>,
   mark_texts: List<u64>,
+}
+  claim are_mark_texts(@mark_texts)
+  claim every subject in @subjects { subject.is_for(@report, @register) }
+
+// It grades its course's roll by the course's anchors, and for changes by the revised ones too.
+spec fn Subject.is_for(self, report: Report, register: Register) -> Bool {
+  register.rolls.get(@number) is some(roll)
+    and @grader.is_for(@style.course, roll)
+    and match report {
+      :changes(all) => all.get(@number) is some(course)
+        and @revised is some(grader)
+        and grader.is_for(course, roll)
+      :results | :review => @revised is none
+    }
 }
 
 // A section ends once it has at least `section_size` students.
@@ -53,19 +67,34 @@ fn Plan.new(
 
 fn Plan.print(self, places: [Place], edit section: Section) {
   for place in places {
-    subject = @subjects[place.subject]
-    group = @register.rolls[subject.number].group(place.group)
-    grades = subject.grader.grade(group)
-    revised = subject.revised.map(grader => grader.grade(group))
-    students = Group {
-      words: group[0],
-      names: @register.names,
-      grades,
-      revised: revised else grades,
-    }
-
-    section.add(@report, subject.style, @mark_texts, students)
+    @print_group(@subjects[place.subject], place.group, edit section)
   }
+}
+
+fn Plan.print_group(self, subject: Subject, number: Size, edit section: Section) {
+  proved require subject.is_for(@report, @register)
+  spec roll = @register.rolls[subject.number]
+
+  // Each id is printed with the outcome that the rules give that student, in that course.
+  claim before Section.add(_, _, style, _, students) {
+    style.course == subject.style.course
+      and students.words == roll.page(number, 0)
+      and students.grades.follow_rules(style.course, roll, number)
+      and if @report is :changes(all) {
+        students.revised.follow_rules(all[subject.number], roll, number)
+      }
+  }
+
+  group = @register.rolls[subject.number].group(number)
+  grades = subject.grader.grade(group)
+  revised = subject.revised.map(grader => grader.grade(group))
+  proof vector_grade.grades_by_rules(subject.grader, subject.style.course, roll, number, grades)
+  proof if @report is :changes(all) and subject.revised is some(grader) and revised is some(found) {
+    vector_grade.grades_by_rules(grader, all[subject.number], roll, number, found)
+  }
+
+  students = Group { words: group[0], names: @register.names, grades, revised: revised else grades }
+  section.add(@report, subject.style, @mark_texts, students)
 }
 
 // Writes to `sink` from whichever core is free, while the others go on grading.
@@ -128,6 +157,10 @@ fn Plan.write(self, add: fn([u8]) fails io.Error) -> Counts {
 }
 
 fn find_subjects(report: Report, courses: [Course], register: Register) -> List<Subject> {
+  claim every subject in result {
+    subject.is_for(report, register) and subject.style.course == courses[subject.number]
+  }
+
   var numbers = List<Size>()
   for number, course in courses {
     is_unchanged = report is :changes(revised) and revised[number] == course

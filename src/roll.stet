@@ -72,7 +72,7 @@ pub data Register { rolls: List<Roll>, names: Names }
 pub fn Roll.group_count(self) -> Size { @pages.size / @packing.width }
 
 pub fn Roll.group(self, number: Size) -> [Page] {
-  claim result == @pages_of(number)
+  claim number < @group_count() and result == @pages_of(number)
   claim every at in 0..@packing.width { result[at] == @page(number, at) }
 
   @pages.chunk(number, @packing.width)

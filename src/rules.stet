@@ -106,6 +106,20 @@ pub spec fn is_outcome(policy: Policy, parts: [Part], outcome: Outcome) -> Bool 
   }
 }
 
+// `review` lists the results with no mark, and the borderline ones.
+pub spec fn needs_review(outcome: Outcome) -> Bool {
+  if outcome is :graded(grade) { grade.is_borderline } else { true }
+}
+
+// `compare` lists those with another band. Going to review, or coming back from it, counts.
+pub spec fn changes_band(before: Outcome, after: Outcome) -> Bool {
+  match (before, after) {
+    (:graded(was), :graded(now)) => was.band != now.band
+    (:review(_), :review(_)) => false
+    (:graded(_), :review(_)) | (:review(_), :graded(_)) => true
+  }
+}
+
 // So any two pieces of code that follow the rules agree.
 pub proof fn allow_one_outcome(policy: Policy, parts: [Part], one: Outcome, other: Outcome) {
   require is_outcome(policy, parts, one), is_outcome(policy, parts, other)

@@ -14,7 +14,7 @@ import parallel
 import cpu/simd
 import ./plain { Grade, Outcome, Part, Policy, Reason }
 import ./plain_cohort
-import ./roll { Page, Roll, finds_slot, joined_item, joined_size, locate, word_at }
+import ./roll { Page, Roll, finds_slot, joined_item, joined_size, locate, locates, word_at }
 import ./rules
 import ./scheme { Component, Course }
 import ./units { Mark, Weight, full_weight, max_mark, nearest }
@@ -58,6 +58,36 @@ pub type Grader { policy: Policy, columns: List<Column> }
 
 // What was found for each student in a group, padded to a whole number of blocks.
 pub data Grades { marks: List<i32>, bands: List<i32>, flags: List<i32> }
+
+// The outcome that's stored for a student.
+pub spec fn Grades.says(self, student: Int) -> Outcome {
+  (mark, band, flags) = @stored(student)
+  if reason_in(flags) is some(reason) { return :review(reason) }
+  :graded(Grade {
+    mark: Mark.of(mark) else 0,
+    band: Size.of(band) else 0,
+    is_estimated: has(flags, has_excused),
+    is_borderline: has(flags, is_borderline),
+  })
+}
+
+// The mark and the band can be read straight from their columns, and no band means review.
+pub spec fn Grades.is_readable(self, student: Int) -> Bool {
+  (mark, band, flags) = @stored(student)
+  if @says(student) is :graded(grade) {
+    mark == grade.mark and band == grade.band and is_estimated(flags) == grade.is_estimated
+  } else {
+    band == no_band
+  }
+}
+
+// Each student in this group of the roll has the outcome that the rules give them.
+pub spec fn Grades.follow_rules(self, course: Course, roll: Roll, group: Int) -> Bool {
+  0 <= group < roll.group_count() and every student in 0..roll.page(group, 0).size {
+    parts = rules.parts_of(course, roll.all_columns(), roll.sizes()[..group].sum() + student)
+    @is_readable(student) and rules.is_outcome(course.policy, parts, @says(student))
+  }
+}
 
 pub fn Grader.new(course: Course, roll: Roll) -> Grader {
   claim result.is_for(course, roll)
@@ -224,14 +254,9 @@ fn Grader.outcomes_in(self, group: [Page]) -> List<Outcome> {
 
   grades = @grade(group)
   List.filled_by(group[0].size, student => {
-    outcome = grades.outcome(student)
-    proof reads_outcome(
-      @policy,
-      parts_of(@columns, group, student),
-      grades.stored(student),
-      outcome,
-    )
-    outcome
+    proof keeps_weights(@columns, group, student)
+    proof reads_outcome(@policy, parts_of(@columns, group, student), grades, student)
+    grades.outcome(student)
   })
 }
 
@@ -466,6 +491,14 @@ pub inline fn is_estimated(flags: i32) -> Bool { (flags & has_excused) != 0 }
 
 // Of the first `size` students, returns those who are borderline or have no mark.
 pub fn Grades.listed_for_review(self, size: Size) -> List<Size> {
+  claim lists_just(result, size, student => rules.needs_review(@says(student)))
+
+  prove every student in 0..size {
+    has(@stored(student).2, goes_to_review | is_borderline) == rules.needs_review(@says(student))
+  } by {
+    keeps_flags(@stored(student).2, @stored(student).2)
+  }
+
   @flagged(goes_to_review | is_borderline, size)
 }
 
@@ -477,7 +510,12 @@ simd fn Grades.flagged(self, wanted: i32, size: Size) -> List<Size> {
 
 // Of the first `size` students, returns those with another band in `revised`.
 pub simd fn Grades.changed_in(self, revised: Grades, size: Size) -> List<Size> {
-  claim lists_just(result, size, student => @stored(student).1 != revised.stored(student).1)
+  proved require every student in 0..size { @is_readable(student) and revised.is_readable(student) }
+  claim lists_just(
+    result,
+    size,
+    student => rules.changes_band(@says(student), revised.says(student)),
+  )
 
   select(size, :differ(@bands, revised.bands))
 }
@@ -537,7 +575,7 @@ inline fn select(size: Size, test: Test) -> List<Size> {
 }
 
 pub inline fn Grades.outcome(self, student: Size) -> Outcome {
-  claim stands_for(@stored(student), result)
+  claim result == @says(student)
 
   flags = @flags[student]
   if (flags & has_missing) != 0 { return :review(:missing_mark) }

@@ -122,3 +122,38 @@ proof fn agree(grader: Grader, course: Course, roll: Roll, found: [Outcome], exp
     )
   }
 }
+
+pub proof fn grades_by_rules(
+  grader: Grader,
+  course: Course,
+  roll: Roll,
+  group: Int,
+  grades: Grades,
+) {
+  require grader.is_for(course, roll), 0 <= group < roll.group_count()
+  require every student in 0..roll.page(group, 0).size {
+    grader.has_graded(roll.pages_of(group), student, grades)
+  }
+
+  claim grades.follow_rules(course, roll, group)
+
+  first = roll.sizes()[..group].sum()
+  prove every student in 0..roll.page(group, 0).size {
+    grades.is_readable(student)
+      and rules.is_outcome(
+        course.policy,
+        rules.parts_of(course, roll.all_columns(), first + student),
+        grades.says(student),
+      )
+  } by {
+    locates(roll.sizes(), group, student)
+    sees_own_parts(grader, course, roll, first + student)
+    keeps_weights(grader.columns, roll.pages_of(group), student)
+    reads_outcome(
+      course.policy,
+      parts_of(grader.columns, roll.pages_of(group), student),
+      grades,
+      student,
+    )
+  }
+}

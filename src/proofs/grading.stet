@@ -171,25 +171,10 @@ pub spec fn Grader.has_graded(self, group: [Page], student: Int, grades: Grades)
   is_graded(@policy, parts_of(@columns, group, student), grades.stored(student))
 }
 
-spec fn stands_for(stored: Stored, outcome: Outcome) -> Bool {
-  (mark, band, flags) = stored
-  match outcome {
-    :review(reason) => reason_in(flags) == reason
-    :graded(grade) => reason_in(flags) is none
-      and grade.mark == mark
-      and grade.band == band
-      and grade.is_estimated == has(flags, has_excused)
-      and grade.is_borderline == has(flags, is_borderline)
-  }
-}
+proof fn reads_outcome(policy: Policy, parts: [Part], grades: Grades, student: Int) {
+  require weight_of(parts) == full_weight, is_graded(policy, parts, grades.stored(student))
+  claim grades.is_readable(student) and rules.is_outcome(policy, parts, grades.says(student))
 
-proof fn reads_outcome(policy: Policy, parts: [Part], stored: Stored, outcome: Outcome) {
-  require is_graded(policy, parts, stored)
-  claim stands_for(stored, outcome) == rules.is_outcome(policy, parts, outcome)
-
-  unfold is_graded(policy, parts, stored)
-  if outcome is :graded(grade) and rules.is_outcome(policy, parts, outcome) {
-    prove policy.cutoffs[grade.band] <= grade.mark and policy.cutoffs[stored.1] <= grade.mark
-    prove grade.band == stored.1
-  }
+  unfold is_graded(policy, parts, grades.stored(student))
+  total_fits(parts, rules.lead(parts), policy.top)
 }

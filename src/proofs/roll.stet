@@ -43,3 +43,12 @@ pub proof fn finds_slot(roll: Roll, field: Field, at: Int) {
 
   joined_item(roll.pieces(field), roll.sizes(), at)
 }
+
+pub proof fn locates(sizes: [Int], piece: Int, at: Int) {
+  require 0 <= piece < sizes.size, 0 <= at < sizes[piece], every size in sizes { size >= 0 }
+
+  spec position = sizes[..piece].sum() + at
+  claim 0 <= position < sizes.sum() and locate(sizes, position) == (piece, at)
+
+  if piece < sizes.size - 1 { locates(sizes[..sizes.size - 1], piece, at) }
+}

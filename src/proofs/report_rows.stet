@@ -1,0 +1,91 @@
+// Why the pieces that are printed make up the report's rows.
+part of report_rows
+
+spec fn Snippet.text(self) -> [u8] { @bytes[..min(Int(@size), snippet_size)] }
+
+spec fn Snippet.has(self, text: [u8]) -> Bool { @size <= snippet_size and @text() == text }
+
+spec fn tail_text(band: [u8], is_estimated: Bool) -> [u8] {
+  "," + band + if is_estimated { ",estimated,\n" } else { ",graded,\n" }
+}
+
+spec fn are_tails(tails: [Snippet], bands: [Text]) -> Bool {
+  tails.size == 2 * bands.size and every at, band in bands {
+    tails[2 * at].has(tail_text(band.bytes, false))
+      and tails[2 * at + 1].has(tail_text(band.bytes, true))
+  }
+}
+
+spec fn Template.is_for(self, course: Course) -> Bool {
+  @head.has("," + course.name.bytes + ",") and are_tails(@tails, course.bands)
+}
+
+// Each of these that isn't 0 is its student's id.
+spec fn are_ids(ids: [u64], words: [u64]) -> Bool {
+  ids.size == words.size and every at, id in ids { id == 0 or is_id(id, key_of(words[at])) }
+}
+
+spec fn is_id(id: u64, key: Key) -> Bool {
+  opaque
+  key < first_short and bytes_of(id) == number_id(key)
+}
+
+proof fn skips_unlisted(report: Report, course: Course, group: Group, from: Int, to: Int) {
+  require 0 <= from <= to, every at in from..to { not group.is_listed(report, at) }
+  decreases to - from
+  claim group.rows(report, course, from, to) == []
+
+  if from < to { skips_unlisted(report, course, group, from, to - 1) }
+}
+
+proof fn joins_rows(report: Report, course: Course, group: Group, from: Int, middle: Int, to: Int) {
+  require 0 <= from <= middle <= to
+  decreases to - middle
+  claim group.rows(report, course, from, to)
+    == group.rows(report, course, from, middle) + group.rows(report, course, middle, to)
+
+  if middle < to { joins_rows(report, course, group, from, middle, to - 1) }
+}
+
+// Where the rows that come after the first `done` of these students start.
+spec fn after(students: [Size], done: Int) -> Int { (students.get(done - 1) else -1) + 1 }
+
+// No row is left out before the next of these students, or after the last.
+proof fn has_no_gap(report: Report, course: Course, group: Group, students: [Size], done: Int) {
+  require lists_just(students, group.words.size, at => group.is_listed(report, at)),
+    0 <= done <= students.size
+
+  spec next = students.get(done) else group.words.size
+  claim group.rows(report, course, 0, next) == group.rows(report, course, 0, after(students, done))
+
+  prove every at in after(students, done)..next { not students.has(at) }
+  skips_unlisted(report, course, group, after(students, done), next)
+  joins_rows(report, course, group, 0, after(students, done), next)
+}
+
+spec fn usual_row(id: u64, head: Snippet, mark: u64, tail: Snippet) -> [u8] {
+  bytes_of(id) + head.text() + bytes_of(mark)[..min(mark >> 56, 8)] + tail.text()
+}
+
+proof fn is_usual_row(
+  course: Course,
+  template: Template,
+  group: Group,
+  at: Int,
+  id: u64,
+  mark: u64,
+  tail: Snippet,
+) {
+  require template.is_for(course), 0 <= at < group.words.size, is_id(id, key_of(group.words[at]))
+  require group.grades.says(at) is :graded(grade)
+    and spells(mark, grade.mark)
+    and template.tails.get(2 * grade.band + Int(grade.is_estimated)) == tail
+  claim tail.size <= snippet_size
+    and usual_row(id, template.head, mark, tail) == group.row(:results, course, at)
+
+  unfold is_id(id, key_of(group.words[at]))
+  unfold group.row(:results, course, at)
+  if group.grades.says(at) is :graded(grade) {
+    prove tail.has(tail_text(band_name(course, grade.band), grade.is_estimated))
+  }
+}
