@@ -16,8 +16,12 @@ pub fn add_papers(edit courses: [Course], sheet: Sheet) {
 // Replaces the curve of each paper that the sheet names. A paper's full marks can't change, so raw
 // marks that were read for the old courses fit the new ones.
 pub fn revised(courses: [Course], sheet: Sheet) -> List<Course> {
+  claim if succeeds { differ_only_in_anchors(courses, result) }
+
   var changed = copy courses
   for placed in read_papers(courses, sheet) {
+    invariant differ_only_in_anchors(courses, changed)
+
     course = courses[placed.course]
     title = course.paper_title(placed.component, placed.paper.version)
     edit paper = changed[placed.course].components[placed.component].papers.first_where(
@@ -34,6 +38,25 @@ pub fn revised(courses: [Course], sheet: Sheet) -> List<Course> {
   }
 
   changed
+}
+
+// So a slot means the same paper and raw mark in both, and a band has the same name and cutoff.
+spec fn differ_only_in_anchors(before: [Course], after: [Course]) -> Bool {
+  before.size == after.size and every number, was in before {
+    now = after[number]
+    now.name == was.name
+      and now.policy == was.policy
+      and now.bands == was.bands
+      and every at, component in was.components {
+        have_same_papers(component.papers, now.components[at].papers)
+      }
+  }
+}
+
+spec fn have_same_papers(before: [Paper], after: [Paper]) -> Bool {
+  before.size == after.size and every at, was in before {
+    after[at].version == was.version and after[at].curve.full_marks() == was.curve.full_marks()
+  }
 }
 
 fn read_papers(courses: [Course], sheet: Sheet) -> List<Placed> {

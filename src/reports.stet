@@ -24,6 +24,7 @@ type Plan {
   mark_texts: List<u64>,
 }
   claim are_mark_texts(@mark_texts)
+  claim @sections.flat_map(places => places) == places_of(@subjects, @register)
   claim every subject in @subjects { subject.is_for(@report, @register) }
 
 // It grades its course's roll by the course's anchors, and for changes by the revised ones too.
@@ -38,7 +39,6 @@ spec fn Subject.is_for(self, report: Report, register: Register) -> Bool {
     }
 }
 
-// A section ends once it has at least `section_size` students.
 fn Plan.new(
   report: read Report,
   courses: [Course],
@@ -46,10 +46,37 @@ fn Plan.new(
   section_size: Size,
 ) -> Plan {
   subjects = find_subjects(report, courses, register)
+  sections = divide(subjects, register, section_size)
+  top = courses.map(course => course.policy.top).max() else 0
+  mark_texts = List.filled_by(top + 1, mark => printer.mark_text(mark))
+  Plan { report, register, subjects, sections, mark_texts }
+}
+
+// Every group of every subject, in order.
+spec fn places_of(subjects: [Subject], register: Register) -> [Place] {
+  last = subjects.last() else return []
+  count = register.rolls.get(last.number)?.group_count() else 0
+  places_of(subjects[..subjects.size - 1], register) + first_places(subjects.size - 1, count)
+}
+
+spec fn first_places(subject: Size, count: Size) -> [Place] {
+  range_list(0, count).map(group => Place { subject, group })
+}
+
+// A section ends once it has at least `section_size` students.
+fn divide(subjects: [Subject], register: Register, section_size: Size) -> List<List<Place>> {
+  claim result.flat_map(places => places) == places_of(subjects, register)
+
   var sections = List<List<Place>>(), room = 0
   for at, subject in subjects {
+    spec earlier = places_of(subjects[..at], register)
+
+    invariant sections.flat_map(places => places) == earlier
+
     roll = register.rolls[subject.number]
     for group in 0..roll.group_count() {
+      invariant sections.flat_map(places => places) == earlier + first_places(at, group)
+
       if room <= 0 {
         sections.push([])
         room = section_size
@@ -60,9 +87,7 @@ fn Plan.new(
     }
   }
 
-  top = courses.map(course => course.policy.top).max() else 0
-  mark_texts = List.filled_by(top + 1, mark => printer.mark_text(mark))
-  Plan { report, register, subjects, sections, mark_texts }
+  sections
 }
 
 fn Plan.print(self, places: [Place], edit section: Section) {
@@ -76,6 +101,7 @@ fn Plan.print_group(self, subject: Subject, number: Size, edit section: Section)
   spec roll = @register.rolls[subject.number]
 
   // Each id is printed with the outcome that the rules give that student, in that course.
+  claim Section.add.calls.size == 1
   claim before Section.add(_, _, style, _, students) {
     style.course == subject.style.course
       and students.words == roll.page(number, 0)
@@ -156,13 +182,26 @@ fn Plan.write(self, add: fn([u8]) fails io.Error) -> Counts {
   counts
 }
 
+spec fn has_rows(report: Report, courses: [Course], register: Register, number: Int) -> Bool {
+  register.rolls.get(number) is some(roll)
+    and roll.pages.size > 0
+    and not (report is :changes(revised) and revised.get(number) == courses.get(number))
+}
+
 fn find_subjects(report: Report, courses: [Course], register: Register) -> List<Subject> {
   claim every subject in result {
     subject.is_for(report, register) and subject.style.course == courses[subject.number]
   }
 
+  // A course is only left out if it has no students, or if the revision doesn't touch it.
+  claim result.map(subject => Int(subject.number))
+    == range_list(0, courses.size).filter(number => has_rows(report, courses, register, number))
+
   var numbers = List<Size>()
   for number, course in courses {
+    invariant numbers
+      == range_list(0, number).filter(done => has_rows(report, courses, register, done))
+
     is_unchanged = report is :changes(revised) and revised[number] == course
     if not is_unchanged and not register.rolls[number].pages.is_empty() { numbers.push(number) }
   }
