@@ -1,11 +1,14 @@
 // A worked explanation of one student's results, which they can check with a calculator.
+part proofs/explain
+
 import parallel
 import printf
 import ./curve { Curve }
 import ./marks { Cohort }
 import ./plain { Grade, Part }
 import ./plain_cohort
-import ./roll { Register, Roll }
+import ./roll { Register, Roll, finds_slot, locates, word_at }
+import ./rules
 import ./scheme { Component, Course }
 import ./slots { Slot }
 import ./units { Mark, Raw, divide_rounded, show }
@@ -18,7 +21,7 @@ pub fn explain(courses: [Course], register: Register, student: Str) -> Text? {
     (course, roll) = (courses[number], register.rolls[number])
     (group, at) = try roll.find(key)
     own = roll.slots(roll.group(group), at)
-    parts = plain_cohort.parts(course, own, baselines(course, roll))
+    parts = parts_of(course, roll, group, at, own)
     if plain.grade(course.policy, parts)
         != Grader.new(course, roll).grade(roll.group(group)).outcome(at) {
       panic("the working doesn't match the student's result")
@@ -26,6 +29,26 @@ pub fn explain(courses: [Course], register: Register, student: Str) -> Text? {
 
     section(student, course, own, parts)
   }))
+}
+
+// The working starts from the same marks and means as the student's result in a report.
+fn parts_of(course: Course, roll: Roll, group: Size, at: Size, own: [Slot]) -> List<Part> {
+  proved require group < roll.group_count(), at < roll.page(group, 0).size
+  proved require own
+    == roll.packing.fields.map(field => field.slot(word_at(roll.pages_of(group), field.word, at)))
+  spec student = roll.sizes()[..group].sum() + at
+  claim if roll.is_level() {
+    result == rules.parts_of(course, roll.all_columns(), student)
+  }
+
+  proof locates(roll.sizes(), group, at)
+  prove every number, field in roll.packing.fields {
+    not roll.is_level() or roll.column(field).get(student) == own[number]
+  } by {
+    finds_slot(roll, field, student)
+  }
+
+  plain_cohort.parts(course, own, baselines(course, roll))
 }
 
 // The same, from marks that weren't packed.
@@ -47,20 +70,37 @@ fn join(sections: [Text?]) -> Text? {
 // Counts the students in each slot, so that it's scaled just once. That's apart from the vector
 // code, which the working is a check on.
 fn baselines(course: Course, roll: Roll) -> List<Mark?> {
+  claim result.size == course.components.size
+  claim every at, component in course.components {
+    result[at] == rules.baseline(
+      course.policy.estimator,
+      component.papers,
+      roll.all_columns().get(at) else [],
+    )
+  }
+
   if course.policy.estimator is :own_average { return course.components.map(_ => 0) }
+  parallel.filled_by(course.components.size, at => cohort_mean(course.components[at], roll, at))
+}
 
-  parallel.filled_by(course.components.size, at => {
-    component = course.components[at]
-    var total = 0, sat = 0
-    for slot, students in roll.tally(at, slots.count(component)) {
-      if students > 0 and plain_cohort.work(component, Slot(slot)) is :sat(mark) {
-        total += students * mark
-        sat += students
-      }
+fn cohort_mean(component: Component, roll: Roll, at: Size) -> Mark? {
+  spec column = roll.all_columns().get(at) else []
+  claim result == rules.baseline(:cohort_adjusted, component.papers, column)
+
+  var total = 0, sat = 0
+  tally = roll.tally(at, slots.count(component))
+  for slot, students in tally {
+    invariant (total, sat) == sums_below(component, column, slot)
+
+    proof adds_slot(component, column, slot)
+    if students > 0 and plain_cohort.work(component, Slot(slot)) is :sat(mark) {
+      total += students * mark
+      sat += students
     }
+  }
 
-    if sat == 0 { none } else { Mark(divide_rounded(total, sat)) }
-  })
+  proof covers_column(component, column, tally.size)
+  if sat == 0 { none } else { Mark(divide_rounded(total, sat)) }
 }
 
 fn section(student: Str, course: Course, own: [Slot], parts: [Part]) -> Text {

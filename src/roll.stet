@@ -79,11 +79,23 @@ pub fn Roll.group(self, number: Size) -> [Page] {
 }
 
 pub fn Roll.slots(self, group: [Page], student: Size) -> List<Slot> {
+  claim result == @packing.fields.map(field => field.slot(word_at(group, field.word, student)))
+
   @packing.slots(group.map(page => page[student]))
 }
 
 // Returns a student's group, and their position in it.
 pub fn Roll.find(self, key: Key) -> (Size, Size)? {
+  claim if result is some((group, student)) {
+    group < @group_count()
+      and student < @page(group, 0).size
+      and key_of(@page(group, 0)[student]) == key
+  } else {
+    every group in 0..@group_count() {
+      every word in @page(group, 0) { key_of(word) != key }
+    }
+  }
+
   for number in 0..@group_count() {
     if find_key(@group(number)[0], key) is some(student) { return (number, student) }
   }
@@ -101,13 +113,29 @@ simd fn find_key(words: [u64], key: Key) -> Size? {
 
 // Returns how many students have each of a component's slots.
 pub fn Roll.tally(self, component: Size, slot_count: Size) -> List<Int> {
+  claim is_tally(result, @column(@packing.fields[component]))
+
   field = @packing.fields[component]
+  spec pieces = @pieces(field)
   var students = List.filled(slot_count, 0)
   for number in 0..@group_count() {
-    for word in @group(number)[field.word] { students[Int(field.slot(word))] += 1 }
+    spec earlier = pieces[..number].flat_map(piece => piece)
+
+    invariant is_tally(students, earlier)
+
+    for at, word in @group(number)[field.word] {
+      invariant is_tally(students, earlier + pieces[number][..at])
+
+      students[Int(field.slot(word))] += 1
+    }
   }
 
   students
+}
+
+pub spec fn is_tally(students: [Int], column: [Slot]) -> Bool {
+  (every slot in column { slot < students.size })
+    and every slot, count in students { count == column.count(found => found == slot) }
 }
 
 // Counts the slots that aren't missing.
