@@ -1,5 +1,5 @@
 // Reads marks.csv into a column of slots for each component of each course.
-import ./scheme { Course }
+import ./scheme { Component, Course }
 import ./sheet { Sheet }
 import ./slots { Slot }
 import ./units
@@ -38,14 +38,23 @@ pub fn read_cohorts(courses: [Course], sheet: Sheet) -> List<Cohort> {
       for edit column in cohort.columns { column.push(slots.missing) }
     }
 
-    if cohort.columns[component][at] != slots.missing {
+    if not enter(edit cohort.columns[component], at, slot) {
       fail row.mistake("{student} already has a mark for this component")
     }
-
-    cohort.columns[component][at] = slot
   })
 
   cohorts
+}
+
+// Returns false if the student already has a mark, which is never replaced.
+fn enter(edit column: [Slot], student: Size, slot: Slot) -> Bool {
+  proved require slot != slots.missing
+  claim result == ((old column)[student] == slots.missing)
+  claim column == if result { (old column).with_item_at(student, slot) } else { old column }
+
+  if column[student] != slots.missing { return false }
+  column[student] = slot
+  true
 }
 
 // Returns the positions of a row's course and component, and its slot.
@@ -64,7 +73,23 @@ fn place(
   (at, component, slot_for(course, component, version, mark))
 }
 
+spec fn says(component: Component, slot: Slot, version: Str, mark: Str) -> Bool {
+  if mark == "excused" { return slot == slots.excused }
+  if mark == "absent" { return slot == slots.absent }
+  raw = mark.parse_digits(10) else return false
+  any at, paper in component.papers {
+    paper.version == version
+      and raw <= paper.curve.full_marks()
+      and slot == slots.after(component.papers[..at]) + raw
+  }
+}
+
 pub fn slot_for(course: Course, component: Size, version: Str, mark: Str) -> Slot {
+  require component < course.components.size
+
+  // The slot stands for what the row says, on the paper that it names. It's never a missing mark.
+  claim if succeeds { says(course.components[component], result, version, mark) }
+
   if mark == "excused" { return slots.excused }
   if mark == "absent" { return slots.absent }
 

@@ -106,6 +106,13 @@ pub fn key_of(word: u64) -> Key { Key(word & key_mask) }
 
 // `new_keys` replace the names' keys, from `first_name` up.
 pub fn replace_keys(edit words: [u64], new_keys: [Key]) {
+  claim words.size == old words.size
+  claim every at, word in words {
+    was = key_of((old words)[at])
+    word >> key_bits == (old words)[at] >> key_bits
+      and key_of(word) == if was < first_name { was } else { new_keys.get(was - first_name) else 0 }
+  }
+
   for edit word in words {
     key = key_of(word)
     if key >= first_name { word ^= u64(key ^ new_keys[key - first_name]) }

@@ -122,10 +122,16 @@ fn read_part(
 type Job { course: Size, piles: List<Pile> = [], roll: Roll, marks: Int = 0 }
 
 fn join(format: Format, take parts: List<Part>) -> Register {
+  // Rows are only accepted if each of them added a mark. The second_marks module says why that's
+  // enough.
+  claim if succeeds {
+    result.rolls.sum(roll => roll.mark_count()) == (old parts).sum(part => part.sorted.rows)
+  }
+
+  rows = parts.sum(part => part.sorted.rows)
   var names = replace(edit parts[0].names, Names.new())
   for edit part in parts[1..] { part.share_names(edit names) }
 
-  rows = parts.sum(part => part.sorted.rows)
   is_by_student = has_one_visit_each(edit parts)
   var jobs = List.filled_by(format.courses.size, course => Job {
     course,
@@ -143,12 +149,21 @@ fn join(format: Format, take parts: List<Part>) -> Register {
     job.marks = job.roll.count_marks()
   })
 
+  prove every job in jobs { job.marks == job.roll.mark_count() }
+
   // A row adds one mark, unless the student already has one for that component.
   if jobs.sum(job => job.marks) != rows { fail GaveUp {} }
 
+  prove jobs.sum(job => job.roll.mark_count()) == rows
   jobs.sort_by(job => job.course)
+  prove jobs.sum(job => job.roll.mark_count()) == rows
   var rolls = List<Roll>()
-  for job in take jobs { rolls.push(take job.roll) }
+  spec all = jobs
+  for at, job in take jobs {
+    invariant rolls.sum(roll => roll.mark_count()) == all[..at].sum(done => done.roll.mark_count())
+
+    rolls.push(take job.roll)
+  }
 
   Register { rolls, names }
 }

@@ -140,17 +140,34 @@ pub spec fn is_tally(students: [Int], column: [Slot]) -> Bool {
 
 // Counts the slots that aren't missing.
 pub fn Roll.count_marks(self) -> Int {
+  claim result == @mark_count()
+
   var count = 0
   for number in 0..@group_count() {
-    for field in @packing.fields {
+    invariant count == @packing.fields.sum(field => @marks_before(number, field))
+
+    for at, field in @packing.fields {
+      invariant count
+        == @packing.fields.sum(own => @marks_before(number, own))
+          + @packing.fields[..at].sum(own => marks_in(@pieces(own)[number]))
+
+      proof has_bits_if_marked(field, @page(number, field.word))
       count += count_with_any(@group(number)[field.word], u64(field.mask) << field.shift)
     }
+
+    proof counts_next_group(self, @packing.fields, number)
   }
 
   count
 }
 
+pub spec fn marks_in(column: [Slot]) -> Int { column.count(slot => slot != slots.missing) }
+
+pub spec fn Roll.mark_count(self) -> Int { @packing.fields.sum(field => marks_in(@column(field))) }
+
 simd fn count_with_any(words: [u64], bits: u64) -> Int {
+  claim result == words.count(word => (word & bits) != 0)
+
   var count = 0
   for word in words { count += Int((word & bits) != 0) }
 

@@ -87,7 +87,20 @@ test "a second mark leaves too few, wherever it comes" (students: u8, size: u8) 
   at = Sim.below(rows.size)
   again = Row { ..rows[at], slot: sim.one_of([rows[at].slot, 1, 256]) }
   rows.insert(sim.one_of([at, at + 1, Sim.below(rows.size)]), again)
-  expect rolls_of(packings, rows, 1 + 2 * Int(size)).sum(roll => roll.count_marks()) < rows.size
+  rolls = rolls_of(packings, rows, 1 + 2 * Int(size))
+  expect rolls.sum(roll => roll.count_marks()) < rows.size
+
+  // These are what the proof in second_marks.stet takes for granted.
+  given = Set.of(rows.map(row => (row.key.zero_pad(8), row.course, row.component)))
+  for course, roll in rolls {
+    cohort = roll.unpack(keys.Names.new())
+    expect Set.of(cohort.students).size == cohort.students.size
+    for component, column in cohort.columns {
+      for student, slot in column {
+        expect slot == slots.missing or given.has((cohort.students[student], course, component))
+      }
+    }
+  }
 }
 
 test "a course's papers are merged as they're read" {

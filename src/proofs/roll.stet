@@ -52,3 +52,37 @@ pub proof fn locates(sizes: [Int], piece: Int, at: Int) {
 
   if piece < sizes.size - 1 { locates(sizes[..sizes.size - 1], piece, at) }
 }
+
+// How many marks the groups before `end` have in a field.
+spec fn Roll.marks_before(self, end: Int, field: Field) -> Int {
+  marks_in(@pieces(field)[..max(min(end, @group_count()), 0)].flat_map(piece => piece))
+}
+
+proof fn counts_next_group(roll: Roll, fields: [Field], group: Int) {
+  require 0 <= group < roll.group_count()
+  claim fields.sum(field => roll.marks_before(group + 1, field))
+    == fields.sum(field => roll.marks_before(group, field))
+      + fields.sum(field => marks_in(roll.pieces(field)[group]))
+
+  if fields.last() is some(last) {
+    counts_next_group(roll, fields[..fields.size - 1], group)
+    prove roll.marks_before(group + 1, last)
+      == roll.marks_before(group, last) + marks_in(roll.pieces(last)[group])
+  }
+}
+
+proof fn has_bits_if_marked(field: Field, page: [u64]) {
+  spec bits = u64(field.mask) <<% field.shift
+  claim page.count(word => (word & bits) != 0) == marks_in(page.map(word => field.slot(word)))
+
+  prove every word in page { ((word & bits) != 0) == (field.slot(word) != slots.missing) } by {
+    has_bits(field.mask, field.shift, word)
+  }
+}
+
+proof fn has_bits(mask: u32, shift: Int, word: u64) {
+  require 0 <= shift < 64
+  claim ((word & (u64(mask) <<% shift)) != 0) == ((u32.wrap(word >> shift) & mask) != 0) by {
+    cases shift
+  }
+}
