@@ -86,9 +86,8 @@ pub fn Format.read_row(self, row: [u8], edit names: Names) -> (Size, u64) {
   text = row.utf8() else fail GaveUp {}
   if @layout.split_simple(text) is some(cells) { return @read_cells(cells, edit names) }
 
-  // A reader drops a byte-order mark, which is only right at the start of the file.
-  if text.starts_with("\u{feff}") { fail GaveUp {} }
-  [all] = (csv.rows(text, ',') catch _ { fail GaveUp {} }) else fail GaveUp {}
+  // A reader drops one byte-order mark, so this keeps any that the row itself starts with.
+  [all] = (csv.rows("\u{feff}{text}", ',') catch _ { fail GaveUp {} }) else fail GaveUp {}
   if all.size != @layout.width { fail GaveUp {} }
   cells = Cells {
     student: all[@layout.student],

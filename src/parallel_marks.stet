@@ -7,6 +7,7 @@ import ./cuts { read_until }
 import ./keys { Names }
 import ./mark_rows { Format, GaveUp, row_size }
 import ./marks { Cohort }
+import ./packing { Packing }
 import ./paper_table { PaperTable }
 import ./pile { Pile }
 import ./roll { Register, Roll }
@@ -34,15 +35,31 @@ pub fn read(
   size: Size,
   read_at: concurrent fn(Size, edit [u8]) -> Int fails io.Error,
 ) -> Register? {
+  tested claim is_plain_reading(courses, size, read_at, result)
+
   division = Division { cores: cores.count(), least_part: 1 << 18, block_size: max_block_size }
   read_divided(courses, size, division, read_at)
 }
 
-pub fn read_sheet(courses: [Course], sheet: Sheet) -> Register? {
-  tested claim if result is some(register) {
-    marks.read_cohorts(courses, sheet) returns cohorts and register.unpack() == cohorts
+// Whether it's just what the plain reader gives. So it gives up on every mistake, and on nothing
+// else unless a course is too much to pack.
+fn is_plain_reading(
+  courses: [Course],
+  size: Size,
+  read_at: fn(Size, edit [u8]) -> Int fails io.Error,
+  found: Register?,
+) -> Bool {
+  bytes = read_until(0, size, _ => none, read_at) catch _ { return found is none }
+  text = bytes.utf8() else return found is none
+  cohorts = marks.read_cohorts(courses, Sheet { file: "", text }) catch _ { return found is none }
+  if found is some(register) {
+    register.unpack() == cohorts
+  } else {
+    courses.any(course => Packing.of(course) is none)
   }
+}
 
+pub fn read_sheet(courses: [Course], sheet: Sheet) -> Register? {
   read(courses, sheet.text.size, (at, edit into) => copy_out(sheet.text, at, edit into))
 }
 

@@ -19,6 +19,9 @@ fn read_plainly(text: [u8]) -> List<Cohort>? {
 // However it's divided, it reads a valid sheet by itself, and gives up on any other.
 fn expect_same_as_plain(text: [u8], size: u8) {
   expect read_in_pieces(text, 1 + Sim.below(4), 1 + Int(size)) == read_plainly(text)
+
+  // This call tries the claim on `read`.
+  _ = read(courses(), text.size, (at, edit into) => copy_out(text, at, edit into))
 }
 
 const papers = [
@@ -73,6 +76,15 @@ test "a byte-order mark inside the file is part of an id" {
   expect read_plainly(text) is not none
 }
 
+test "so is one at the start of a row that has quotes" {
+  row = each(
+    "1,Art,folio,A,5,\"a \"\"b\"\"\"",
+    "\"1\",Art,folio,A,5,\"\"\"\"",
+    "\"1\",Art,folio,A,5,",
+  )
+  expect_same_as_plain("{header.trim()},note\n1,Art,folio,A,5,\n\u{feff}{row}\n", each(0, 255))
+}
+
 test "odd ends of a file" {
   text = "{header}1,Art,folio,A,5{each("\r", "\n\r", "\r\r\n", "\n ", "\n\"\"", "\n,,,,", ",")}"
   expect read_in_pieces(text, 1, each(1, 1000)) == read_plainly(text)
@@ -80,7 +92,14 @@ test "odd ends of a file" {
 
 test "a file that has shrunk is left to the plain reader" {
   text = "{header}{"\n".repeat(1000)}"
+  left = each(0, 10, 600, text.size - 1)
   expect read(courses(), text.size, (at, edit into) => {
+    copy_out(text, at, edit into[..(left - at).clamp(0, into.size)])
+  }) is none
+
+  // This one shrinks after its header has been read.
+  division = Division { cores: 4, least_part: 1 << 18, block_size: max_block_size }
+  expect read_divided(courses(), text.size, division, (at, edit into) => {
     if at == 0 { copy_out(text, at, edit into) } else { 0 }
   }) is none
 }
@@ -133,4 +152,43 @@ test "so are damaged ones" (position: u16, size: u8) {
   }
 
   expect_same_as_plain(bytes, size)
+}
+
+const oddities = [
+  "",
+  " ",
+  "\t",
+  "\r",
+  "\n",
+  "\r\n",
+  "\"",
+  "\"\"",
+  ",",
+  "\u{feff}",
+  "\u{a0}",
+  "\0",
+  "é",
+  "0",
+]
+
+fn any_odd_cell(usual: Str) -> Text {
+  if Sim.below(8) > 0 { return usual }
+  cell = sim.one_of(oddities) + usual + sim.one_of(oddities)
+  if Sim.below(3) == 0 { cell } else { "\"{cell.replace("\"", "\"\"")}\"" }
+}
+
+test "so are sheets with odd cells, in the header or the rows" (size: u8) {
+  width = sim.one_of([5, 6])
+  rows = [
+    "student,course,component,version,mark,note",
+    "1,Art,folio,A,5,",
+    "2,Art,folio,,excused,x",
+    "1,Maths,exam,B,7,",
+  ]
+  text = rows.map(row => {
+    row.split(',').list()[..width].map(cell => any_odd_cell(cell)).join(",")
+      + sim.one_of(["\n", "\n", "\r\n", "\n\n", "\n" + sim.one_of(oddities)])
+  })
+
+  expect_same_as_plain(text.join(""), size)
 }
