@@ -32,6 +32,21 @@ const input_names = ["courses.csv", "weights.csv", "bands.csv", "anchors.csv", "
 
 type Failure = out_is_input | reader_left | write_failed(Text)
 
+// Nothing is written until all of the input has been read and checked.
+claim never uses files except [files.read, write_report, write_explanation]
+claim never uses Stdout except [write_report, write_explanation, cli.read, cli.report]
+claim before write_report(_, _, _, _) { has_read_folder() }
+claim before write_explanation(_, _, _, _) { has_read_folder() }
+
+claim before write_report(_, report, _, _) {
+  if report is :changes(revised) { anchors.revised returned revised }
+}
+
+claim before read_sheet(_, _) { not write_report called and not write_explanation called }
+claim before read_in_place(_, _) { not write_report called and not write_explanation called }
+
+spec fn has_read_folder() -> Bool { read_courses returned _ and read_marks returned _ }
+
 fn read_sheet(path: Path, file: Str) -> Sheet { Sheet { file, text: io.read_text(path) } }
 
 fn read_input(folder: Path, name: Str) -> Sheet { read_sheet("{folder}/{name}", name) }
@@ -51,6 +66,9 @@ type Marks = packed(Register) | plain(List<Cohort>)
 
 // The plain reader says what's wrong with a file that the parallel one can't read.
 fn read_marks(courses: [Course], path: Path) -> Marks {
+  // Whatever the fast reader gives up on, the plain one reads or refuses.
+  claim if succeeds and result is :plain(cohorts) { marks.read_cohorts returned cohorts }
+
   is_file = (io.stat(path) catch _ { none })?.kind == :file
   if is_file and read_in_place(courses, path) is some(register) { return :packed(register) }
 
@@ -123,6 +141,11 @@ fn is_input(out: Path, command: Command) -> Bool {
 }
 
 fn run(options: Options) {
+  // A mistake is never passed over.
+  claim if succeeds {
+    read_courses never failed and read_marks never failed and anchors.revised never failed
+  }
+
   out = options.out?.path()
   if out is some(path) and is_input(path, options.command) { fail Failure.out_is_input }
 
