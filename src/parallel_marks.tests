@@ -192,3 +192,39 @@ test "so are sheets with odd cells, in the header or the rows" (size: u8) {
 
   expect_same_as_plain(text.join(""), size)
 }
+
+// Enough rows, in runs that are long enough, for the reader's shortcuts around merging.
+fn any_long_sheet(students: Int) -> List<Text> {
+  prefix = sim.one_of(["", "", "0000", "S", "a name that's kept apart "])
+  var rows = List<(Int, Int, Text)>()
+  for student in 0..students {
+    for at, paper in [
+      "Maths,exam,A", "Maths,project,A", "Art,folio,A", "Long,part0,v0", "Long,part4,v0",
+    ][..sim.one_of([3, 3, 5])] {
+      rows.push((student, at, "{prefix}{1000 + student},{paper},{Sim.below(21)}\n"))
+    }
+  }
+
+  match Sim.below(4) {
+    0 => rows.sort_by(row => row.1)
+    1 => rows.sort_by(row => (row.0 / 40, row.1))
+    else => {}
+  }
+
+  rows.map(row => row.2)
+}
+
+test "a long sheet is read on any number of cores, unless it has a second mark" (
+  students: u8,
+  size: u16,
+) {
+  var rows = any_long_sheet(40 + Int(students) % 100)
+  (count, most) = (1 + Sim.below(8), sim.one_of([max_block_size, 1 + Int(size) % max_block_size]))
+  expected = read_plainly(header + rows.join("")) else panic("the sheet is valid")
+  expect read_in_pieces(header + rows.join(""), count, most) == expected
+
+  at = Sim.below(rows.size)
+  again = "{rows[at].cut_last(',').0},{sim.one_of(["0", "20", "excused"])}\n"
+  rows.insert(sim.one_of([0, at, at + 1, rows.size, Sim.below(rows.size)]), again)
+  expect read_in_pieces(header + rows.join(""), count, most) is none
+}

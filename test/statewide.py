@@ -126,16 +126,22 @@ def change(old, new):
     return "up" if new.band > old.band else "down"
 
 
-def run(*arguments):
+def run(*arguments, cores=None):
     start = time.monotonic()
-    done = subprocess.run([os.environ["PROGRAM"], *arguments], capture_output=True, text=True)
+    settings = os.environ | ({"STET_CORES": str(cores)} if cores else {})
+    done = subprocess.run([os.environ["PROGRAM"], *arguments], capture_output=True, text=True,
+                          env=settings)
     print(f"{arguments[0]}: {time.monotonic() - start:.2f} s. {done.stderr.strip()}")
     assert done.returncode == 0
     return done.stdout
 
 
 def check(expected, *arguments):
-    found = run(*arguments).splitlines()[1:]
+    report = run(*arguments)
+    for cores in (1, 3, 8):
+        assert run(*arguments, cores=cores) == report, f"it differs on {cores} cores"
+
+    found = report.splitlines()[1:]
     for line, wanted in zip(found, expected):
         assert line == wanted, f"expected {wanted}, but got {line}"
     assert len(found) == len(expected) > 0
@@ -200,6 +206,17 @@ def check_second_mark(row):
     assert (done.returncode, done.stdout) == (1, "") and "already has a mark" in done.stderr
 
 
+def add_huge_course():
+    small = [f"Huge,part{number}" for number in range(1024)]
+    papers = [f"{part},A" for part in small] + [f"Huge,last,v{number}" for number in range(512)]
+    for path, rows in (("courses.csv", ["Huge,100,own_average,50,1"]),
+                       ("bands.csv", ["Huge,pass,0"]),
+                       ("weights.csv", [f"{part},0.09" for part in small] + ["Huge,last,7.84"]),
+                       ("anchors.csv", [f"{paper},0,0\n{paper},65535,100" for paper in papers])):
+        with open(path, "a") as file:
+            file.writelines(row + "\n" for row in rows)
+
+
 check_commands(marks)
 check_second_mark(marks[0])
 
@@ -207,4 +224,10 @@ check_second_mark(marks[0])
 by_paper = sorted((row for row in marks if row[0] % 4 == 0), key=lambda row: row[1:4])
 check_commands(by_paper)
 check_second_mark(by_paper[0])
-check_commands([(f"S{student}", *rest) for student, *rest in by_paper if student % 5 == 0])
+named = [(f"S{student}", *rest) for student, *rest in by_paper if student % 5 == 0]
+check_commands(named)
+check_second_mark(named[0])
+
+# The same again by the plain reader and reports, since this course is too much to pack.
+add_huge_course()
+check_commands(named)
