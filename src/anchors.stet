@@ -20,8 +20,6 @@ pub fn revised(courses: [Course], sheet: Sheet) -> List<Course> {
 
   var changed = copy courses
   for placed in read_papers(courses, sheet) {
-    invariant differ_only_in_anchors(courses, changed)
-
     course = courses[placed.course]
     title = course.paper_title(placed.component, placed.paper.version)
     edit paper = changed[placed.course].components[placed.component].papers.first_where(

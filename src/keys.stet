@@ -40,7 +40,6 @@ spec fn key_of_number(id: [u8]) -> Int {
 fn of_number(id: Str) -> Key? {
   claim if is_number(id) { result == key_of_number(id) } else { result is none }
 
-  proof if is_number(id) { key_reads_back(id) }
   if id.is_empty() or id.size > max_digits { return none }
   offset(id.size) + (try id.parse_digits(10))
 }
@@ -85,10 +84,6 @@ pub proof fn one_key_each(names: Names, id: Str, key: Int, other_id: Str, other_
 
   if is_number(id) { key_reads_back(id) }
   if is_number(other_id) { key_reads_back(other_id) }
-  if names.spelling_for(id) is some(spelling) { spelling_reads_back(names, id, spelling) }
-  if names.spelling_for(other_id) is some(spelling) {
-    spelling_reads_back(names, other_id, spelling)
-  }
 }
 
 pub proof fn keys_are_kept(earlier: Names, later: Names, id: Str, key: Int) {
@@ -107,7 +102,6 @@ pub fn Names.find(self, id: Str) -> Key? {
   if of_number(id) is some(key) { return key }
   spelling = spell(id) else spell_long(try @long.position(id))
   place = place_of(@places, @spellings, spelling)
-  proof is_new(@places, @spellings, @spellings.size, spelling, place)
   found = @places[place]
   if found == 0 { none } else { first_name + Int(found) - 1 }
 }
@@ -164,14 +158,6 @@ pub fn Names.add_from(edit self, other: Names) -> List<Key>? {
       }
     }
 
-    prove every id: Text {
-      if other.spelling_for(id) == spelling {
-        other.text_of(spelling) == id.bytes and (spelling[15] == is_long) == (id.size > 15)
-      }
-    } by {
-      spelling_reads_back(other, id, spelling)
-    }
-
     wanted.push(
       if spelling[15] == is_long { @spelling_of(other.long_name(spelling)) } else { spelling }
     )
@@ -199,7 +185,6 @@ pub proof fn id_reads_back(names: Names, id: Str, key: Key) {
   claim names.id_of(key) == id.bytes
 
   if is_number(id) { key_reads_back(id) }
-  if names.spelling_for(id) is some(spelling) { spelling_reads_back(names, id, spelling) }
 }
 
 pub fn Names.id(self, key: Key) -> Text {
@@ -254,10 +239,6 @@ fn Names.add_all(edit self, wanted: [Spelling]) -> List<Key>? {
 
   var found = List<Key>()
   for at, spelling in wanted {
-    invariant are_distinct(@spellings) and is_table(@places, @spellings, @spellings.size)
-    invariant (old @spellings).is_prefix_of(@spellings) and identical(@long, old @long)
-    invariant found.size == at and are_found(@spellings, wanted, found)
-
     if 2 * @spellings.size + 2 > @places.size { @places = table_of(@spellings, 4 * @places.size) }
     if wanted.get(at + 2 * lookahead) is some(later) { @places.prefetch(home(@places.size, later)) }
     if wanted.get(at + lookahead) is some(next) {
@@ -284,14 +265,11 @@ fn table_of(spellings: [Spelling], size: Size) -> List<u32> {
 
   var places = List.filled(size, u32(0))
   for at, spelling in spellings {
-    invariant is_table(places, spellings, at)
-
     if spellings.get(at + 2 * lookahead) is some(later) {
       places.prefetch(home(places.size, later))
     }
 
     place = place_of(places, spellings, spelling)
-    proof adds_next(places, spellings, at, place)
     places[place] = u32(at + 1)
   }
 

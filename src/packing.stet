@@ -80,12 +80,9 @@ fn fit(sizes: [Int], number_bits: Int) -> Packing? {
   spec number_mask = (u64(1) << number_bits) - 1
   first_shift = key_bits + number_bits
   var fields = List<Field>(), word: Size = 0, shift = first_shift
-  for at, size in sizes {
-    invariant first_shift <= shift <= 64 and fields.size == at
-    invariant every i, field in fields { field.mask + 1 == 1 << sizes[i] }
+  for size in sizes {
     invariant every field in fields { field.word <= word and field.fits(number_mask) }
     invariant every field in fields { field.word < word or field.bits() < 1 << shift }
-    invariant are_apart(fields)
 
     if first_shift + size > 64 { return none }
     if shift + size > 64 { (word, shift) = (word + 1, first_shift) }

@@ -173,7 +173,6 @@ fn join(format: Format, take parts: List<Part>) -> Register {
 
   prove jobs.sum(job => job.roll.mark_count()) == rows
   jobs.sort_by(job => job.course)
-  prove jobs.sum(job => job.roll.mark_count()) == rows
   var rolls = List<Roll>()
   spec all = jobs
   for at, job in take jobs {

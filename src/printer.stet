@@ -99,7 +99,6 @@ inline fn four_digits(number: u32) -> u32 {
 
   hundreds = (number *% 5243) >> 19
   pairs = hundreds | ((number -% 100 *% hundreds) <<% 16)
-  prove if number < 10_000 { hundreds == number / 100 }
   tens = ((pairs *% 103) >> 10) & 0x000f_000f
   proof if number < 10_000 { splits_pairs(hundreds, number % 100) }
   tens | ((pairs -% 10 *% tens) <<% 8) | 0x3030_3030

@@ -33,9 +33,7 @@ fn Template.of(course: Course) -> Template? {
   claim if result is some(template) { template.is_for(course) }
 
   var tails = List<Snippet>()
-  for at, band in course.bands {
-    invariant are_tails(tails, course.bands[..at])
-
+  for band in course.bands {
     tails.push(try Snippet.of(",{band},graded,\n"))
     tails.push(try Snippet.of(",{band},estimated,\n"))
   }
@@ -184,8 +182,6 @@ fn Section.add_rows(edit self, report: Report, style: Style, group: Group, stude
     proof has_no_gap(report, style.course, group, students, done)
     @add_row(report, style, group, at)
   }
-
-  proof has_no_gap(report, style.course, group, students, students.size)
 }
 
 fn Section.add_results(edit self, style: Style, mark_texts: [u64], group: Group) {
@@ -197,7 +193,6 @@ fn Section.add_results(edit self, style: Style, mark_texts: [u64], group: Group)
   ids = print_ids(group.words)
   var at: Size = 0
   while at < ids.size {
-    invariant at <= ids.size
     invariant if group.are_plain(style) {
       @printer.has_added(old @printer, group.rows(:results, style.course, 0, at))
     }
@@ -223,25 +218,14 @@ simd fn print_ids(words: [u64]) -> List<u64> {
 
   var ids = List.filled(words.size, u64(0)), at: Size = 0
   while at + lanes <= words.size {
-    invariant are_ids(ids, words)
-
     var found = [u32(0); lanes], first = [u32(0); lanes], second = [u32(0); lanes]
     for k in 0..lanes { found[k] = u32(key_of(words[at + k])) }
     for k in 0..lanes {
-      invariant every j in 0..k {
-        id = u64(first[j]) | (u64(second[j]) << 32)
-        id == 0 or is_id(id, key_of(words[at + j]))
-      }
-
       (high, low) = digit_halves(found[k])
       (first[k], second[k]) = if found[k] < first_short { (high, low) } else { (0, 0) }
     }
 
-    for k in 0..lanes {
-      invariant are_ids(ids, words)
-
-      ids[at + k] = u64(first[k]) | (u64(second[k]) << 32)
-    }
+    for k in 0..lanes { ids[at + k] = u64(first[k]) | (u64(second[k]) << 32) }
 
     at += lanes
   }
@@ -276,7 +260,7 @@ simd fn print_usual(
   edit buffer = printer.buffer[..]
   var at = first, size = printer.size
   while at < ids.size and ids[at] != 0 and bands[at] != vector_grade.no_band {
-    invariant first <= at <= ids.size and buffer.size == start.buffer.size
+    // Each row scribbles past its own end, but never on the rows before it.
     invariant not start.is_sound()
       or (size <= buffer.size
         and buffer[..size] == start.text() + group.rows(:results, course, first, at))
@@ -310,9 +294,7 @@ inline fn print_row(
   tail_at = mark_at + Int(mark >> 56)
   row.store_le64(0, id)
   for k in 0..snippet_size { row[8 + k] = head.bytes[k] }
-  prove row[..mark_at] == bytes_of(id) + head.text()
   row.store_le64(mark_at, mark)
-  prove row[..tail_at] == bytes_of(id) + head.text() + bytes_of(mark)[..mark >> 56]
   for k in 0..snippet_size { row[tail_at + k] = tail.bytes[k] }
   prove row[..tail_at + tail.size] == usual_row(id, head, mark, tail)
   tail_at + Int(tail.size)

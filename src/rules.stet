@@ -26,10 +26,7 @@ pub proof fn scales_on_own_paper(papers: [Paper], paper: Int, raw: Raw) {
   require 0 <= paper < papers.size, raw <= papers[paper].curve.full_marks()
   claim work_in(papers, slots.after(papers[..paper]) + raw) == :sat(papers[paper].curve.scale(raw))
 
-  if paper < papers.size - 1 {
-    slots.are_in_order(papers, paper, papers.size - 1)
-    scales_on_own_paper(papers[..papers.size - 1], paper, raw)
-  }
+  if paper < papers.size - 1 { scales_on_own_paper(papers[..papers.size - 1], paper, raw) }
 }
 
 pub proof fn is_missing_otherwise(papers: [Paper], slot: Int) {
@@ -127,7 +124,6 @@ pub proof fn allow_one_outcome(policy: Policy, parts: [Part], one: Outcome, othe
 
   if one is :graded(first) and other is :graded(second) {
     prove policy.cutoffs[first.band] <= first.mark and policy.cutoffs[second.band] <= first.mark
-    prove first.band == second.band
   }
 }
 

@@ -44,7 +44,6 @@ pub proof fn leave_too_few(rolls: [Roll], file: [Rows]) {
     last = rolls.size - 1
     leave_too_few(rolls[..last], file[..last])
     in_a_course(students_on(roll), roll.all_columns(), file[last].students)
-    prove roll.mark_count() == roll.all_columns().sum(column => marks_in(column))
   }
 }
 
@@ -74,8 +73,6 @@ proof fn in_a_component(students: [Key], column: [Slot], rows: [Key], repeated: 
   if students.last() is some(student) {
     last = students.size - 1
     others = rows.filter(key => key != student)
-    prove others.size == rows.size - rows.count_of(student)
-    prove student == repeated or others.count_of(repeated) == rows.count_of(repeated)
     in_a_component(students[..last], column[..last], others, repeated)
   }
 }

@@ -45,7 +45,6 @@ pub fn of_mark(component: Component, paper: Size, raw: Raw) -> Slot {
   claim stands_for(component, result, :sat(paper, raw))
   claim first_sat <= result < after(component.papers)
 
-  proof are_in_order(component.papers, paper, component.papers.size)
   earlier = component.papers[..paper].sum(other => Int(other.curve.full_marks()) + 1)
   Slot(first_sat + earlier + raw)
 }
@@ -59,8 +58,6 @@ pub fn entry(component: Component, slot: Slot) -> Entry {
 
   var rest = Int(slot) - first_sat
   for at, paper in component.papers {
-    invariant rest == slot - after(component.papers[..at]) and rest >= 0
-
     if rest <= paper.curve.full_marks() { return :sat(at, Raw(rest)) }
     rest -= Int(paper.curve.full_marks()) + 1
   }
@@ -75,20 +72,11 @@ pub proof fn reads_back(component: Component, paper: Size, raw: Raw) {
   claim if entry(component, of_mark(component, paper, raw)) returns found {
     found == :sat(paper, raw)
   }
-
-  if of_mark(component, paper, raw) returns slot and entry(component, slot) returns found {
-    has_one_meaning(component, slot, found, :sat(paper, raw))
-  }
 }
 
 pub proof fn has_one_meaning(component: Component, slot: Int, one: Entry, other: Entry) {
   require stands_for(component, slot, one), stands_for(component, slot, other)
   claim one == other
-
-  if one is :sat(first, _) and other is :sat(second, _) {
-    if first < second { are_in_order(component.papers, first, second) }
-    if second < first { are_in_order(component.papers, second, first) }
-  }
 }
 
 pub proof fn are_in_order(papers: [Paper], earlier: Int, later: Int) {

@@ -190,14 +190,9 @@ pub fn Grader.grade(self, group: [Page]) -> Grades {
     }
 
     prove parts_of(@columns, few, at) == parts_of(@columns, group, student)
-    spec before = grades
     grades.marks[student] = found.marks[at]
     grades.bands[student] = found.bands[at]
     grades.flags[student] = found.flags[at]
-    prove grades.stored(student) == found.stored(at)
-    prove every other in 0..size {
-      other == student or grades.stored(other) == before.stored(other)
-    }
   }
 
   grades
@@ -232,10 +227,6 @@ fn Grader.outcomes(self, roll: Roll) -> List<Outcome> {
   claim every at, outcome in result { @gives(roll, locate(roll.sizes(), at), outcome) }
 
   pieces = List.filled_by(roll.group_count(), number => @outcomes_in(roll.group(number)))
-  prove every number, piece in pieces {
-    piece.size == roll.sizes()[number]
-      and every student, outcome in piece { @gives(roll, (number, student), outcome) }
-  }
 
   proof joined_size(pieces, roll.sizes())
   all = pieces.flatten()
@@ -254,7 +245,6 @@ fn Grader.outcomes_in(self, group: [Page]) -> List<Outcome> {
 
   grades = @grade(group)
   List.filled_by(group[0].size, student => {
-    proof keeps_weights(@columns, group, student)
     proof reads_outcome(@policy, parts_of(@columns, group, student), grades, student)
     grades.outcome(student)
   })
@@ -268,18 +258,12 @@ simd fn Grader.grade_unestimated(self, group: [Page], edit grades: Grades) {
 
   simd.enable_gathers()
   for block in 0..group[0].size / lanes {
-    invariant grades.has_sizes_of(old grades)
-    invariant every student in 0..block * lanes {
-      is_graded_or_excused(@policy, parts_of(@columns, group, student), grades.stored(student))
-    }
-
     sums = weigh_completed(@columns, group, block * lanes, i32(@policy.min_completed), false)
     finish_block(@policy, sums, edit grades, block * lanes)
     prove every student in block * lanes..(block + 1) * lanes {
       is_graded_or_excused(@policy, parts_of(@columns, group, student), grades.stored(student))
     } by {
       k = student - block * lanes
-      prove block_of(@columns, group, block * lanes)[k] == parts_of(@columns, group, student)
       grades_lane_unestimated(
         @policy,
         parts_of(@columns, group, student),
@@ -295,14 +279,11 @@ simd fn Grader.grade_fully(self, group: [Page], edit grades: Grades) {
 
   simd.enable_gathers()
   for at in 0..group[0].size by lanes {
-    invariant every student in 0..at { @has_graded(group, student, grades) }
-
     var sums = weigh_completed(@columns, group, at, i32(@policy.min_completed), true)
     fill_in(edit sums, @columns, group, at, @policy)
     finish_block(@policy, sums, edit grades, at)
     prove every student in at..at + lanes { @has_graded(group, student, grades) } by {
       k = student - at
-      prove block_of(@columns, group, at)[k] == parts_of(@columns, group, student)
       grades_lane(
         @policy,
         parts_of(@columns, group, student),
@@ -396,9 +377,6 @@ inline fn weigh_completed(
 
   for k in 0..lanes {
     spec sums = Sums { total, completed, lead, flags }
-
-    invariant sums.are_checked(block, with_lead, min_completed, k)
-
     proof checks_completed(block[k], with_lead, sums.lane(k), completed[k] < min_completed)
     flags[k] |= if completed[k] < min_completed { has_too_little } else { 0 }
   }
@@ -449,8 +427,6 @@ inline fn divide_rounded(total: Lanes, divisor: Lanes) -> Lanes {
   }
 
   for bits in 0..biased_lead_bits {
-    invariant are_divided(total, divisor, (rest, step, quotient), bits, 0)
-
     for k in 0..lanes {
       invariant are_divided(total, divisor, (rest, step, quotient), bits, k)
 
@@ -462,7 +438,6 @@ inline fn divide_rounded(total: Lanes, divisor: Lanes) -> Lanes {
     }
   }
 
-  proof end_dividing(total, divisor, (rest, step, quotient))
   quotient
 }
 
@@ -472,8 +447,6 @@ inline fn find_bands(policy: Policy, mark: Lanes, edit flags: Lanes) -> Lanes {
 
   var band = [i32(0); lanes]
   for done, wide_cutoff in policy.cutoffs[1..] {
-    invariant are_placed(policy, done, 0, mark, band, old flags, flags)
-
     (cutoff, near) = (i32(wide_cutoff), i32(wide_cutoff - policy.margin))
     for k in 0..lanes {
       invariant are_placed(policy, done, k, mark, band, old flags, flags)
@@ -492,12 +465,6 @@ pub inline fn is_estimated(flags: i32) -> Bool { (flags & has_excused) != 0 }
 // Of the first `size` students, returns those who are borderline or have no mark.
 pub fn Grades.listed_for_review(self, size: Size) -> List<Size> {
   claim lists_just(result, size, student => rules.needs_review(@says(student)))
-
-  prove every student in 0..size {
-    has(@stored(student).2, goes_to_review | is_borderline) == rules.needs_review(@says(student))
-  } by {
-    keeps_flags(@stored(student).2, @stored(student).2)
-  }
 
   @flagged(goes_to_review | is_borderline, size)
 }
@@ -545,8 +512,6 @@ inline fn select(size: Size, test: Test) -> List<Size> {
 
   var chosen = List<Size>()
   for first in 0..size by 64 {
-    invariant has_chosen(chosen, test, end, first)
-
     var bits: u64 = 0, at = first
     while at < min(first + 64, size) {
       invariant first <= at <= min(first + 64, end) and at % lanes == 0
@@ -563,7 +528,6 @@ inline fn select(size: Size, test: Test) -> List<Size> {
       invariant first <= from <= first + 64
       invariant has_chosen(chosen, test, end, from) and has_bits(bits, test, first, from, end)
 
-      proof takes_lowest(bits)
       spec from = first + bits.trailing_zeros() + 1
       chosen.push(first + bits.trailing_zeros())
       bits &= bits - 1

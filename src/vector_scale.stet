@@ -76,27 +76,17 @@ pub simd fn Scale.add_up_sat(self, group: [Page]) -> (Int, Int) {
   words = group[@field.word]
   for block in 0..words.size / lanes {
     invariant every k in 0..lanes { 0 <= total[k] <= block * max_mark and 0 <= count[k] <= block }
-    invariant @adds_up(words[..block * lanes], total, count)
 
     marks = @marks(group, block * lanes)
     for k in 0..lanes {
-      invariant every j in 0..lanes {
-        0 <= total[j] <= (block + Int(j < k)) * max_mark and 0 <= count[j] <= block + Int(j < k)
-      }
-
       invariant @adds_up(words[..block * lanes + k], total, count)
 
-      prove marks[k] == @mark(words[block * lanes + k])
       total[k] +%= max(marks[k], 0)
       count[k] +%= if marks[k] >= 0 { 1 } else { 0 }
     }
   }
 
   for k, word in words.last_items(words.size % lanes) {
-    invariant every j in k..lanes {
-      0 <= total[j] <= page_size * max_mark and 0 <= count[j] <= page_size
-    }
-
     invariant @adds_up(words[..words.size - words.size % lanes + k], total, count)
 
     mark = @scaled[Int(@field.slot(word))]
@@ -123,7 +113,6 @@ fn scaling_table(component: Component) -> List<i32> {
 
     for raw in 0..Int(paper.curve.full_marks()) + 1 {
       invariant scaled.size == slots.after(component.papers[..at]) + raw
-      invariant is_table_for(component, scaled)
 
       proof rules.scales_on_own_paper(component.papers, at, u16(raw))
       scaled.push(i32(paper.curve.scale(u16(raw))))

@@ -148,7 +148,6 @@ pub proof fn grades_by_rules(
   } by {
     locates(roll.sizes(), group, student)
     sees_own_parts(grader, course, roll, first + student)
-    keeps_weights(grader.columns, roll.pages_of(group), student)
     reads_outcome(
       course.policy,
       parts_of(grader.columns, roll.pages_of(group), student),

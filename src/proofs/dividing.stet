@@ -57,19 +57,3 @@ spec fn are_divided(total: Lanes, divisor: Lanes, state: Division, bits: Int, ne
     is_divided(total[k], divisor[k], bits + Int(k < next), state.0[k], state.1[k], state.2[k])
   }
 }
-
-proof fn end_dividing(total: Lanes, divisor: Lanes, state: Division) {
-  require are_divided(total, divisor, state, biased_lead_bits, 0)
-  claim are_quotients(total, divisor, state.2)
-
-  prove every k in 0..lanes {
-    divisor[k] <= 0 or state.2[k] == nearest(total[k], divisor[k])
-  } by {
-    ends_nearest(total[k], divisor[k], state.0[k], state.1[k], state.2[k])
-  }
-}
-
-proof fn ends_nearest(total: Int, divisor: Int, rest: Int, step: Int, quotient: Int) {
-  require is_divided(total, divisor, biased_lead_bits, rest, step, quotient)
-  claim if divisor > 0 { quotient == nearest(total, divisor) }
-}

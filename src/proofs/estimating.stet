@@ -67,9 +67,6 @@ proof fn can_divide(policy: Policy, block: [[Part]], sums: Sums) {
 
   prove every k in 0..lanes {
     0 <= sums.completed[k] <= full_weight and 0 <= sums.lead[k] <= 2 * max_mark * sums.completed[k]
-  } by {
-    sums_fit(block[k])
-    unfold is_weighed(block[k], true, sums.lane(k), sums.completed[k] < policy.min_completed)
   }
 }
 
@@ -99,16 +96,6 @@ proof fn starts_lane(policy: Policy, parts: [Part], lane: Lane, biased_lead: Int
   claim is_filled(policy, parts, 0, biased_lead, lane.0, lane.3)
 
   sums_fit(parts)
-  unfold is_weighed(parts, true, lane, lane.1 < policy.min_completed)
-  if lane.1 > 0 {
-    removes_bias(rules.lead_total(parts), rules.completed(parts))
-  }
-}
-
-proof fn removes_bias(total: Int, completed: Int) {
-  require completed > 0, total <= max_mark * completed
-  claim nearest(total + lead_bias * completed, completed) == nearest(total, completed) + lead_bias
-  claim nearest(total, completed) <= max_mark
 }
 
 proof fn total_fits(parts: [Part], lead: Int, top: Mark) {
@@ -142,21 +129,14 @@ proof fn fills_next(
   claim is_filled(policy, parts, at + 1, biased_lead, after.0, after.1)
 
   lead = biased_lead - lead_bias
-  unfold is_filled(policy, parts, at, biased_lead, before.0, before.1)
-  unfold is_filled(policy, parts, at + 1, biased_lead, after.0, after.1)
   total_fits(parts[..at + 1], lead, policy.top)
   sums_fit(parts[at + 1..])
   prove weight_of(parts[..at + 1]) + weight_of(parts[at + 1..]) == full_weight
-  prove earned_total(parts[at..])
-    == part.weight * rules.earned(part.work) + earned_total(parts[at + 1..])
   prove rules.total(parts[..at + 1], lead, policy.top)
     == rules.total(parts[..at], lead, policy.top)
       + part.weight * rules.counted(part, lead, policy.top)
   if rules.completed(parts) != 0 {
-    prove not is_excused or rules.estimate(part, lead, policy.top) == max(estimate, 0)
     prove after.0 == rules.total(parts[..at + 1], lead, policy.top) + earned_total(parts[at + 1..])
-    prove rules.lacks_estimate(parts[..at + 1], lead, policy.top)
-      == (rules.lacks_estimate(parts[..at], lead, policy.top) or (is_excused and estimate <= 0))
   }
 }
 

@@ -61,12 +61,6 @@ proof fn places_next(policy: Policy, done: Int, mark: i32, band: i32, before: i3
   claim is_placed(policy, done + 1, mark, next_band, before, next_flags)
 
   cutoffs_rise(policy, done + 1)
-  unfold is_placed(policy, done, mark, band, before, flags)
-  unfold is_placed(policy, done + 1, mark, next_band, before, next_flags)
-  if mark >= 0 {
-    prove mark < cutoff or band == done
-    prove rules.is_in_band(policy.cutoffs[..done + 2], mark, next_band)
-  }
 }
 
 // What `finish_block` makes of a lane's total and flags.
@@ -132,11 +126,6 @@ proof fn keeps_flags(flags: i32, before: i32) {
 proof fn grades_lane(policy: Policy, parts: [Part], total: i32, before: i32, stored: Stored) {
   require is_summed(policy, parts, total, before), is_finished(policy, total, before, stored)
   claim is_graded(policy, parts, stored)
-
-  unfold is_summed(policy, parts, total, before)
-  unfold is_finished(policy, total, before, stored)
-  unfold is_graded(policy, parts, stored)
-  keeps_flags(stored.2, before)
 }
 
 // After the first pass, a student either has their grade, or is flagged as needing an estimate.
@@ -175,6 +164,5 @@ proof fn reads_outcome(policy: Policy, parts: [Part], grades: Grades, student: I
   require weight_of(parts) == full_weight, is_graded(policy, parts, grades.stored(student))
   claim grades.is_readable(student) and rules.is_outcome(policy, parts, grades.says(student))
 
-  unfold is_graded(policy, parts, grades.stored(student))
   total_fits(parts, rules.lead(parts), policy.top)
 }

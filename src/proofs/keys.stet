@@ -7,8 +7,6 @@ proof fn key_reads_back(id: [u8]) {
 
   digits.read_back(id)
   digits.follow_a_one(value_of_digits(id, 10), id.size)
-  prove id.size == max_digits or pow10(id.size) <= 10_000_000 by { cases id.size }
-  prove pow10(max_digits) == first_short
 }
 
 spec fn Names.spelling_for(self, name: Str) -> Spelling? {
@@ -20,11 +18,6 @@ spec fn Names.text_of(self, spelling: Spelling) -> [u8] {
   if spelling[15] != is_long { return spelling[..min(Int(spelling[15]), 16)] }
   position = spelling.load_le64(0)
   if position < @long.size { @long.key_at(Int(position)).bytes } else { [] }
-}
-
-proof fn spelling_reads_back(names: Names, name: Str, spelling: Spelling) {
-  require names.spelling_for(name) == spelling
-  claim names.text_of(spelling) == name.bytes and (spelling[15] == is_long) == (name.size > 15)
 }
 
 spec fn are_distinct(spellings: [Spelling]) -> Bool {
@@ -75,20 +68,6 @@ spec fn is_table(places: [u32], spellings: [Spelling], count: Int) -> Bool {
     }
 }
 
-proof fn is_new(places: [u32], spellings: [Spelling], count: Int, spelling: Spelling, place: Int) {
-  require is_table(places, spellings, count), has_searched(places, spellings, spelling, place)
-  claim if places[place] == 0 {
-    every at in 0..count { spellings[at] != spelling }
-  }
-
-  prove every end, found in places {
-    places[place] != 0 or found == 0 or spellings[Int(found) - 1] != spelling
-  } by {
-    start = start_of(places.size, spelling)
-    prove end == place or is_passed(start, end, place) or is_passed(start, place, end)
-  }
-}
-
 proof fn adds_next(places: [u32], spellings: [Spelling], at: Int, place: Int) {
   require is_table(places, spellings, at), at < spellings.size, are_distinct(spellings)
   require has_searched(places, spellings, spellings[at], place)
@@ -96,8 +75,6 @@ proof fn adds_next(places: [u32], spellings: [Spelling], at: Int, place: Int) {
   claim if u32.of(at + 1) is some(found) {
     is_table(places.with_item_at(place, found), spellings, at + 1)
   }
-
-  prove places[place] == 0
 }
 
 proof fn adds_last(places: [u32], spellings: [Spelling], spelling: Spelling, place: Int) {
@@ -110,6 +87,5 @@ proof fn adds_last(places: [u32], spellings: [Spelling], spelling: Spelling, pla
     is_table(places.with_item_at(place, found), more, more.size)
   }
 
-  is_new(places, spellings, spellings.size, spelling, place)
   adds_next(places, more, spellings.size, place)
 }

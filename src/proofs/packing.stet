@@ -30,7 +30,7 @@ proof fn is_found(field: Field, other: Field, number_mask: u64, key: u64, number
 
 proof fn stays_within(mask: u32, shift: Shift, slot: Slot) {
   require (mask & (mask +% 1)) == 0, slot <= mask
-  claim ((u64(slot) <<% shift) & ~(u64(mask) <<% shift)) == 0 by { cases shift }
+  claim ((u64(slot) <<% shift) & ~(u64(mask) <<% shift)) == 0
   claim (slot & ~mask) == 0 by bits
 }
 

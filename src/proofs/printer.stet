@@ -22,30 +22,13 @@ proof fn splits_pairs(high: u32, low: u32) {
       + ((low % 10) << 24) by bits
 }
 
-proof fn spells_four(number: Int) {
-  require 0 <= number < 10_000
-  claim 0 <= four_bytes(number) < 1 << 32
-  claim bytes_of(u64(four_bytes(number)))[..4] == digits(number, 4) by {
-    unfold digits(number, 4) 5
-  }
-}
-
 proof fn splits_digits(number: Int, high: Int, low: Int) {
   require number >= 0, high >= 0, low >= 0
   decreases low
   claim digits(number, high + low)
     == digits(number / pow10(low), high) + digits(number % pow10(low), low)
 
-  if low > 0 {
-    splits_digits(number / 10, high, low - 1)
-    prove number / 10 / pow10(low - 1) == number / pow10(low)
-    prove number / 10 % pow10(low - 1) == number % pow10(low) / 10
-    prove number % 10 == number % pow10(low) % 10
-  }
-}
-
-proof fn joins_words(first: u32, second: u32) {
-  claim bytes_of(u64(first) | (u64(second) << 32)) == bytes_of(first)[..4] + bytes_of(second)[..4]
+  if low > 0 { splits_digits(number / 10, high, low - 1) }
 }
 
 proof fn joins_halves(number: u32) {
@@ -54,11 +37,6 @@ proof fn joins_halves(number: u32) {
   spec high = four_bytes(number / 10_000)
   spec low = four_bytes(number % 10_000)
   claim bytes_of(u64(high) | (u64(low) << 32)) == digits(number, 8)
-
-  spells_four(number / 10_000)
-  spells_four(number % 10_000)
-  joins_words(u32(high), u32(low))
-  splits_digits(number, 4, 4)
 }
 
 proof fn places_point(all: u64, size: Int, text: u64) {
@@ -87,7 +65,6 @@ proof fn is_shown(mark: Mark, size: Int) {
   claim digits(mark, 8)[6 - size..6] + "." + digits(mark, 8)[6..] == shown(mark)
 
   splits_digits(mark, 6, 2)
-  prove mark / 100 < pow10(size) and (size == 1 or mark / 100 >= pow10(size - 1)) by { cases size }
   ends_padding(mark / 100, size, 6)
   are_zero_padded(mark % 100, 2)
 }
@@ -98,14 +75,8 @@ proof fn skips_to_id(number: Int, all: u64, skipped: Int) {
   claim bytes_of(all >> (8 * skipped))[..8 - skipped] == decimal(number)[1..]
 
   are_zero_padded(number, 8)
-  prove byte_of(all, skipped - 1) != '0'
-      and every at in 0..skipped - 1 { byte_of(all, at) == '0' } by {
-    cases skipped
-  }
+  prove byte_of(all, skipped - 1) != '0' and every at in 0..skipped - 1 { byte_of(all, at) == '0' }
 
-  prove number > 0
   prove decimal(number).size == 9 - skipped
-  prove bytes_of(all >> (8 * skipped))[..8 - skipped] == bytes_of(all)[skipped..] by {
-    cases skipped
-  }
+  prove bytes_of(all >> (8 * skipped))[..8 - skipped] == bytes_of(all)[skipped..]
 }

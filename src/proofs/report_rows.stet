@@ -58,7 +58,6 @@ proof fn has_no_gap(report: Report, course: Course, group: Group, students: [Siz
   spec next = students.get(done) else group.words.size
   claim group.rows(report, course, 0, next) == group.rows(report, course, 0, after(students, done))
 
-  prove every at in after(students, done)..next { not students.has(at) }
   skips_unlisted(report, course, group, after(students, done), next)
   joins_rows(report, course, group, 0, after(students, done), next)
 }
@@ -83,8 +82,6 @@ proof fn is_usual_row(
   claim tail.size <= snippet_size
     and usual_row(id, template.head, mark, tail) == group.row(:results, course, at)
 
-  unfold is_id(id, key_of(group.words[at]))
-  unfold group.row(:results, course, at)
   if group.grades.says(at) is :graded(grade) {
     prove tail.has(tail_text(band_name(course, grade.band), grade.is_estimated))
   }

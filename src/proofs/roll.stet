@@ -30,7 +30,6 @@ pub proof fn joined_item<T: Exact>(pieces: [List<T>], sizes: [Int], at: Int) {
 
   last = pieces.size - 1
   joined_size(pieces[..last], sizes[..last])
-  prove identical(joined, pieces[..last].flat_map(piece => piece) + pieces[last])
   if at < sizes[..last].sum() { joined_item(pieces[..last], sizes[..last], at) }
 }
 
@@ -64,11 +63,7 @@ proof fn counts_next_group(roll: Roll, fields: [Field], group: Int) {
     == fields.sum(field => roll.marks_before(group, field))
       + fields.sum(field => marks_in(roll.pieces(field)[group]))
 
-  if fields.last() is some(last) {
-    counts_next_group(roll, fields[..fields.size - 1], group)
-    prove roll.marks_before(group + 1, last)
-      == roll.marks_before(group, last) + marks_in(roll.pieces(last)[group])
-  }
+  if fields.last() is some(last) { counts_next_group(roll, fields[..fields.size - 1], group) }
 }
 
 proof fn has_bits_if_marked(field: Field, page: [u64]) {

@@ -36,13 +36,3 @@ proof fn adds_block(bits: u64, block: u16, shift: Int) {
       == (has_bit(bits, k) or (shift <= k < shift + lanes and has_bit(block, k - shift)))
   }
 }
-
-proof fn takes_lowest(bits: u64) {
-  require bits != 0
-
-  spec lowest = bits.trailing_zeros()
-  claim has_bit(bits, lowest) and every k in 0..lowest { not has_bit(bits, k) }
-  claim every k in 0..64 {
-    has_bit(bits & (bits - 1), k) == (k > lowest and has_bit(bits, k))
-  }
-}

@@ -111,12 +111,6 @@ proof fn weighs_next(
   claim is_weighed(parts[..at + 1], with_lead, after, false)
 
   adds_next(parts, at, mark, baseline)
-  sums_fit(parts[..at])
-  unfold is_weighed(parts[..at], with_lead, before, false)
-  unfold is_weighed(parts[..at + 1], with_lead, after, false)
-  prove after.0 == earned_total(parts[..at + 1])
-  prove after.1 == rules.completed(parts[..at + 1])
-  prove not with_lead or after.2 == biased_lead_total(parts[..at + 1])
 }
 
 proof fn adds_next(parts: [Part], at: Int, mark: i32, baseline: Mark) {
