@@ -64,12 +64,17 @@ pub fn Style.of(course: read Course) -> Style {
 
 // Some of a report's rows.
 pub type Section { printer: Printer = Printer {}, pub readonly counts: Counts = Counts {} }
+  claim @printer.is_sound()
 
 pub fn Section.new() -> Section { Section {} }
 
 pub fn Section.clear(edit self) { (@printer.size, @counts) = (0, Counts {}) }
 
-pub fn Section.bytes(self) -> [u8] { @printer.bytes() }
+pub fn Section.bytes(self) -> [u8] {
+  claim result == @printer.text()
+
+  @printer.bytes()
+}
 
 // Some students, with the words that have their keys. `revised` only matters for changes.
 pub data Group { words: [u64], names: read Names, grades: read Grades, revised: read Grades }
