@@ -82,27 +82,65 @@ rows are like that, a run takes five to eight times as long. A mistake in marks.
 reading it again plainly, on one core and all in memory, which takes about 15 s and 3 GB at this size.
 
 ## What's proved and what's tested
-**Proved** of the plain version (src/curve.stet and src/plain.stet), whenever it gives an answer:
-- On the same paper, a higher raw mark never scales lower, and an anchor scales to exactly its mark.
-- In a graded result, every excused absence counts for more than zero.
+src/rules.stet states "How a result is worked out" for the proofs, and src/proofs/ has their lemmas.
+The proofs are about calls that return, so only tests show that a valid input doesn't stop the
+program. The numbers below are those of the rules in NOTES.md.
+
+**Proved of the rules,** given the courses and each student's marks:
+- On the same paper, a higher raw mark never scales lower (1). An anchor scales to exactly its mark,
+  and a mark between two anchors to the nearest 0.01 on the line between them.
+- A cohort mean is the rounded mean of everyone who sat the component, and an estimate is what
+  step 3 says. In a graded result, every excused absence counts for more than zero (2).
 - Under `own_average`, a student who sat or was excused from everything never gets less than their
   lowest scaled mark.
-- A result goes to review if too little was completed, a mark is missing or an absence has no
-  estimate, and for no other reason.
-- The mark is the rounded weighted total, the band is the one that it falls in, and it's borderline
-  exactly when a higher band is within the margin.
+- A result goes to review if a mark is missing, too little was completed or an absence has no
+  estimate, and for no other reason (3).
+- The mark is the rounded weighted total, the band is the one that it falls in (4), and it's
+  borderline exactly when a higher band is within the margin.
+- The SIMD code gives exactly the plain version's marks, bands, reviews and borderline cases, from
+  any packed marks (5). So all of the above holds of the results that the reports are made from.
+- `explain` starts from the same scaled marks and cohort means. Its wording is only tested.
+
+**Proved of the reports,** when the marks are packed, as they ordinarily are:
+- Each id goes to the printer with that student's own result, by their course's anchors and, for
+  `compare`, the revised ones. A revision changes nothing but anchors.
+- `review` picks just the borderline results and those with no mark, and `compare` just the students
+  whose band changes. A course is only skipped if it's empty, or the revision leaves it as it was.
+- The rows for a group of up to 4,096 students are exactly those students' rows, once each and in
+  order, with the id, the mark to two places and the name of its band (4). This leaves out a group
+  in which a name may need quotes, or an id has anything but ASCII letters and digits.
+- Every group is planned once, in order. Printing the plan on the cores is only tested.
+
+**Proved of the pieces that carry a mark from its row to the grader:**
+- The slot that's chosen for a row's cells stands for the mark on the paper that they name. A slot
+  gives back that paper and mark, and a packed word gives back its key and slot, and no other mark.
+- Two ids get the same key exactly when they're the same text, so 7 isn't 007. A key gives back its
+  id, also after the names from different parts of the file are put together.
+- The fast reader only accepts a file if it ends up with as many marks as it counted rows. A second
+  mark makes that impossible (6), provided that it counts each row, lists each student once and
+  invents no mark. Those three are only tested. The plain reader's step that enters a mark never
+  replaces one.
+
+**Proved of the command:** no report or explanation is begun until each input has been read without
+a mistake, and nothing else but `--help` writes a file or standard output (7). That the readers
+notice every mistake is only tested.
 
 **Only tested:**
-- That the SIMD code, which makes the reports, gives exactly the plain version's marks and bands.
-  The two are compared on generated courses. test/statewide.py also compares every row that the built
-  program writes for 100,000 students with a separate reference, and again for some of them with
-  the rows paper by paper.
-- The exact values of scaled marks between anchors, cohort means and estimates.
-- That the fast reader gives what the plain one does (src/marks.stet), and the fast reports the same
-  bytes as the plain ones (src/plain_reports.stet). Each pair is compared on generated input.
-- Reading the files, refusing mistakes in them, handing each student's marks to the rules, and
-  writing the reports and explanations.
-- That `--out` leaves the old file or the whole new one, whatever fails.
+- That the fast reader gives just what the plain one does (src/marks.stet), and gives up only on a
+  mistake or on a course that's too much to pack (6, 8). That covers its splitting of rows, its
+  vector parser, and its sorting and merging. It's a tested claim on `read`, tried on generated
+  files, valid and damaged. Other tests cut them into other parts and blocks, or run main on them.
+- That a report is the same whichever way its rows were read, and on any number of cores (8). Main
+  is taken through the plain fallback with valid files. test/statewide.py compares every row that
+  the built program writes for 100,000 students with a separate reference, on 1, 3 and 8 cores, and
+  again for some of them paper by paper, with names for ids, and by the fallback.
+- The rows that the proof leaves out, the headers, the summaries, and whether a change is called up
+  or down. The fast reports are compared with the plain ones (src/plain_reports.stet), which are
+  only tested themselves, apart from the results that they print.
+- Reading the other files, refusing mistakes in them, and saying where a mistake is (6).
+- That `--out` never overwrites an input, and leaves the old file or the whole new one, whatever
+  fails.
 
-**Checked at run time:** `explain` works with the plain version, and stops if its result for the
-student differs from the SIMD code's.
+**Checked at run time:** a group's packed words have to line up, which the SIMD proof needs.
+`explain` works with the plain version, and stops if its result for the student differs from the
+SIMD code's.
