@@ -111,14 +111,15 @@ program. The numbers below are those of the rules in NOTES.md.
   in which a name may need quotes, or an id has anything but ASCII letters and digits.
 - Every group is planned once, in order. Printing the plan on the cores is only tested.
 
-**Proved of the pieces that carry a mark from its row to the grader:**
+**Proved of the pieces that carry a mark from its row to the grader.** How the fast reader puts them
+together is only tested, and so are the keys and slots that its vector parser works out for itself.
 - The slot that's chosen for a row's cells stands for the mark on the paper that they name. A slot
   gives back that paper and mark, and a packed word gives back its key and slot, and no other mark.
 - Two ids get the same key exactly when they're the same text, so 7 isn't 007. A key gives back its
   id, also after the names from different parts of the file are put together.
-- The fast reader only accepts a file if it ends up with as many marks as it counted rows. A second
-  mark makes that impossible (6), provided that it counts each row, lists each student once and
-  invents no mark. Those three are only tested. The plain reader's step that enters a mark never
+- The fast reader's last step only succeeds if there are as many marks as it counted rows. A second
+  mark makes that impossible (6), provided that the reader counts each row, lists each student once
+  and invents no mark. Those three are only tested. The plain reader's step that enters a mark never
   replaces one.
 
 **Proved of the command:** no report or explanation is begun until each input has been read without

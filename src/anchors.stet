@@ -46,7 +46,8 @@ spec fn differ_only_in_anchors(before: [Course], after: [Course]) -> Bool {
       and now.policy == was.policy
       and now.bands == was.bands
       and every at, component in was.components {
-        have_same_papers(component.papers, now.components[at].papers)
+        now.components[at].name == component.name
+          and have_same_papers(component.papers, now.components[at].papers)
       }
   }
 }

@@ -45,6 +45,8 @@ fn Plan.new(
   register: read Register,
   section_size: Size,
 ) -> Plan {
+  claim are_subjects(result.subjects, report, courses, register)
+
   subjects = find_subjects(report, courses, register)
   sections = divide(subjects, register, section_size)
   top = courses.map(course => course.policy.top).max() else 0
@@ -182,6 +184,18 @@ fn Plan.write(self, add: fn([u8]) fails io.Error) -> Counts {
   counts
 }
 
+// A course is only left out if it has no students, or if the revision doesn't touch it.
+spec fn are_subjects(
+  subjects: [Subject],
+  report: Report,
+  courses: [Course],
+  register: Register,
+) -> Bool {
+  wanted = range_list(0, courses.size).filter(number => has_rows(report, courses, register, number))
+  subjects.map(subject => Int(subject.number)) == wanted
+    and every subject in subjects { courses.get(subject.number) == subject.style.course }
+}
+
 spec fn has_rows(report: Report, courses: [Course], register: Register, number: Int) -> Bool {
   register.rolls.get(number) is some(roll)
     and roll.pages.size > 0
@@ -189,13 +203,8 @@ spec fn has_rows(report: Report, courses: [Course], register: Register, number: 
 }
 
 fn find_subjects(report: Report, courses: [Course], register: Register) -> List<Subject> {
-  claim every subject in result {
-    subject.is_for(report, register) and subject.style.course == courses[subject.number]
-  }
-
-  // A course is only left out if it has no students, or if the revision doesn't touch it.
-  claim result.map(subject => Int(subject.number))
-    == range_list(0, courses.size).filter(number => has_rows(report, courses, register, number))
+  claim every subject in result { subject.is_for(report, register) }
+  claim are_subjects(result, report, courses, register)
 
   var numbers = List<Size>()
   for number, course in courses {
