@@ -130,7 +130,8 @@ notice every mistake is only tested.
 - That the fast reader gives just what the plain one does (src/marks.stet), and gives up only on a
   mistake or on a course that's too much to pack (6, 8). That covers its splitting of rows, its
   vector parser, and its sorting and merging. It's a tested claim on `read`, tried on generated
-  files, valid and damaged. Other tests cut them into other parts and blocks, or run main on them.
+  input, valid and damaged, and other tests cut that into other parts and blocks. The claim can't
+  read a disk, so main's tests check that an ordinary file is packed, and gives the plain report.
 - That a report is the same whichever way its rows were read, and on any number of cores (8). Main
   is taken through the plain fallback with valid files. test/statewide.py compares every row that
   the built program writes for 100,000 students with a separate reference, on 1, 3 and 8 cores, and
