@@ -196,6 +196,41 @@ test "whatever fails, the saved results are the old ones or the new ones" with s
   })
 }
 
+// Runs the command once for each of its file operations, and rewrites the file just before that
+// one. Returns how the runs end, without repeats.
+fn endings_if_rewritten(
+  command: Str,
+  path: Str,
+  old_text: Str,
+  new_text: Str,
+) -> List<CommandResult> {
+  var endings = List<CommandResult>()
+  loop {
+    write_file(path, old_text)
+    (ending, rewrite) = sim.pause_at_file_operation(
+      endings.size + 1,
+      1m,
+      () => run_command(command),
+      _ => write_file(path, new_text),
+    )
+
+    endings.push(ending)
+    if rewrite is none { break }
+  }
+
+  endings.dedup()
+  endings
+}
+
+test "marks that are still being written give no results" with scenarios {
+  with_demo(() => {
+    text = demo_sheet("marks.csv").text
+    endings =
+      endings_if_rewritten("results demo", "demo/marks.csv", text, "{text}1006,English,oral,A,3\n")
+    expect endings.map(ending => ending.exit_code) == [0, 2, 0]
+  })
+}
+
 test "a reader that goes away ends the tool with 141" with scenarios {
   with_demo(() => {
     process = start_command("results demo")
