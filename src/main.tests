@@ -231,6 +231,26 @@ test "marks that are still being written give no results" with scenarios {
   })
 }
 
+test "any input that grows or shrinks as it's read stops the run" with scenarios {
+  path = "demo/{each(demo.map(file => file.0))}"
+  command = "compare demo demo/revised-anchors.csv"
+  with_demo(() => {
+    usual = run_command(command)
+    text = read_file(path) else panic("it's in the demo")
+    expect endings_if_rewritten(command, path, "{text}\n", text + each("", "\n\n"))
+      == [usual, failure(2, "{io.error(system.any_path(path), :changed)}"), usual]
+  })
+}
+
+test "so do marks that change under the plain reader" with scenarios {
+  with_demo(() => {
+    // The fast reader gives up on a last row that's half written, so there are two readings.
+    text = demo_sheet("marks.csv").text
+    endings = endings_if_rewritten("results demo", "demo/marks.csv", text[..text.size - 9], text)
+    expect endings.map(ending => ending.exit_code) == [0, 2, 0, 2, 1]
+  })
+}
+
 test "a reader that goes away ends the tool with 141" with scenarios {
   with_demo(() => {
     process = start_command("results demo")
