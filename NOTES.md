@@ -38,4 +38,5 @@ SPEC.md is a brief, so these were decided here. The department should confirm ea
   student whose mark moves within a band.
 - Reports list courses in the order of courses.csv, and students as they first appear in that course.
 - In a report, a name that a spreadsheet could run as a formula gets a ' before it.
+- An input that changes while it's being read stops the run, as a file that can't be read.
 - `--out` refuses to overwrite an input.

@@ -47,7 +47,16 @@ claim before read_in_place(_, _) { not write_report called and not write_explana
 
 spec fn has_read_folder() -> Bool { read_courses returned _ and read_marks returned _ }
 
-fn read_sheet(path: Path, file: Str) -> Sheet { Sheet { file, text: io.read_text(path) } }
+// Fails if the file changes meanwhile, since the rest of its rows may be yet to come.
+fn read_unchanged(path: Path) -> List<u8> {
+  if io.stat(path)?.kind != :file { return io.read(path) }
+  file = io.open(path)
+  file.fail_if_changed(() => file.read_all())
+}
+
+fn read_sheet(path: Path, file: Str) -> Sheet {
+  Sheet { file, text: read_unchanged(path).into_text() else fail io.error(path, :not_utf8) }
+}
 
 fn read_input(folder: Path, name: Str) -> Sheet { read_sheet("{folder}/{name}", name) }
 
@@ -61,7 +70,7 @@ fn read_courses(folder: Path) -> List<Course> {
   courses
 }
 
-// Valid marks are only left plain if they're too much to pack, or changed as they were read.
+// Valid marks are only left plain if they're too much to pack, or a read of the disk failed.
 type Marks = packed(Register) | plain(List<Cohort>)
 
 // The plain reader says what's wrong with a file that the parallel one can't read.
@@ -86,7 +95,8 @@ fn read_in_place(courses: [Course], path: Path) -> Register? {
     file.fail_if_changed(() => {
       parallel_marks.read(courses, file.size(), (at, edit into) => file.read_at(at, edit into))
     })
-  } catch _ {
+  } catch e {
+    if e.reason is :changed { fail e }
     none
   }
 }
