@@ -181,6 +181,14 @@ test "a mistake in the input stops the run, and leaves the old results" with sce
   })
 }
 
+test "a name that was saved as Windows-1252 is a mistake on its line" with scenarios {
+  with_demo(() => {
+    rows = demo_sheet("marks.csv").text
+    write_file("demo/marks.csv", concat([rows, "Zo", [0xeb], ",English,oral,A,3\n"]))
+    expect run_command("results demo") == failure(1, "marks.csv, line 24: it isn't UTF-8 text")
+  })
+}
+
 test "files that can't be read or written" with scenarios {
   with_demo(() => {
     expect run_command("results x") == failure(2, "\"x/courses.csv\": no such file or folder")
