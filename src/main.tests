@@ -189,6 +189,23 @@ test "a name that was saved as Windows-1252 is a mistake on its line" with scena
   })
 }
 
+test "a stray byte anywhere in any input is a mistake on its line" (position: u16, byte: u8)
+    with scenarios {
+  (name, text) = demo[Sim.below(demo.size)]
+  at = Int(position) % (text.size + 1)
+  line = text[..at].split('\n').count()
+
+  // The demo is ASCII, so a high byte is never UTF-8. A comma may leave a header valid.
+  var bytes = copy text
+  bytes.insert(at, if line > 1 and byte < 64 { ',' } else { byte | 0x80 })
+  with_demo(() => {
+    write_file("demo/{name}", bytes)
+    ending = run_command("compare demo demo/revised-anchors.csv")
+    expect ending.exit_code == 1 and ending.stdout == ""
+    expect ending.stderr.contains("{name}, line {line}: ")
+  })
+}
+
 test "files that can't be read or written" with scenarios {
   with_demo(() => {
     expect run_command("results x") == failure(2, "\"x/courses.csv\": no such file or folder")
