@@ -54,9 +54,7 @@ fn read_unchanged(path: Path) -> List<u8> {
   file.fail_if_changed(() => file.read_all())
 }
 
-fn read_sheet(path: Path, file: Str) -> Sheet {
-  Sheet { file, text: read_unchanged(path).into_text() else fail io.error(path, :not_utf8) }
-}
+fn read_sheet(path: Path, file: Str) -> Sheet { Sheet.decode(file, read_unchanged(path)) }
 
 fn read_input(folder: Path, name: Str) -> Sheet { read_sheet("{folder}/{name}", name) }
 

@@ -11,6 +11,20 @@ pub fn Mistake.describe(self) -> Text {
   if @line is some(line) { "{@file}, line {line}: {@message}" } else { "{@file}: {@message}" }
 }
 
+pub fn Sheet.decode(file: Str, take bytes: List<u8>) -> Sheet {
+  if bytes.utf8() is none {
+    var number = 1
+    for line in bytes.split('\n') {
+      if line.utf8() is none { break }
+      number += 1
+    }
+
+    fail Mistake { file, line: number, message: "it isn't UTF-8 text" }
+  }
+
+  Sheet { file, text: bytes.into_text() else panic("it was found to be UTF-8") }
+}
+
 pub fn Sheet.mistake(self, line: Int?, message: Str) -> Mistake {
   Mistake { file: @file, line, message }
 }
