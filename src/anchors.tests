@@ -33,6 +33,13 @@ test "other mistakes in the anchors" {
   expect complaint("Law,exam,A,0,0").ends_with("there's no course called \"Law\"")
 }
 
+test "a component's papers can have as many raw marks as there are slots for, and no more" {
+  long = List.filled_by(65_535, at => "Art,folio,{at},0,0\nArt,folio,{at},65535,50\n").join("")
+  expect complaint("{long}Art,folio,A,0,0\nArt,folio,A,65532,50") == "accepted"
+  expect complaint("{long}Art,folio,A,0,0\nArt,folio,A,65533,50")
+    == "anchors.csv: the papers of Art folio have too many raw marks between them"
+}
+
 test "a revision changes only the papers that it names" {
   before = sample_courses()
   after = revised(before, anchor_sheet("Maths,exam,B,0,30\nMaths,exam,B,70,100"))
