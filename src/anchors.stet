@@ -2,12 +2,20 @@
 import ./curve { Anchor, Curve, Flaw }
 import ./scheme { Course, Paper }
 import ./sheet { Sheet }
+import ./slots
 import ./units { Raw }
 
 // A paper, with the positions of its course and component.
 type Placed { course: Size, component: Size, paper: Paper }
 
 pub fn add_papers(edit courses: [Course], sheet: Sheet) {
+  // Every raw mark on every paper has a slot.
+  claim if succeeds {
+    every course in courses {
+      every component in course.components { slots.after(component.papers) <= slots.max_count }
+    }
+  }
+
   for placed in read_papers(courses, sheet) {
     courses[placed.course].components[placed.component].papers.push(placed.paper)
   }

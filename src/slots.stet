@@ -7,6 +7,9 @@ import ./units { Raw }
 
 pub type Slot = u32
 
+// The most slots that a component can have.
+pub const max_count = Int(Slot.max_value()) + 1
+
 // `paper` is a position in the component's papers.
 pub type Entry = missing | excused | absent | sat(paper: Size, raw: Raw)
 
