@@ -33,6 +33,7 @@ SPEC.md is a brief, so these were decided here. The department should confirm ea
 - Names and ids are case-sensitive. Spaces around a cell, blank lines and extra columns are ignored.
 - A cohort mean covers everyone who sat the component, even if their own result goes to review.
 - If several reasons for review apply, a missing mark is given first, and then too little work.
+- The papers of one component can have at most 4,294,967,293 possible raw marks between them.
 - A revision can't add a paper or change its full marks.
 - `compare` counts going to review, or coming back from it, as a change of band. It leaves out a
   student whose mark moves within a band.

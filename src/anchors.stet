@@ -19,6 +19,15 @@ pub fn add_papers(edit courses: [Course], sheet: Sheet) {
   for placed in read_papers(courses, sheet) {
     courses[placed.course].components[placed.component].papers.push(placed.paper)
   }
+
+  for course in courses {
+    if course.components.first_where(known => slots.count(known) > slots.max_count) is some(full) {
+      fail sheet.mistake(
+        none,
+        "the papers of {course.name} {full.name} have too many raw marks between them",
+      )
+    }
+  }
 }
 
 // Replaces the curve of each paper that the sheet names. A paper's full marks can't change, so raw
