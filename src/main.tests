@@ -214,6 +214,14 @@ test "files that can't be read or written" with scenarios {
   })
 }
 
+test "an --out that can't be looked at is output that can't be written" with scenarios {
+  with_demo(() => {
+    scenarios.main_host().edit_disk(disk => { disk.denied = ["private.csv"] })
+    expect run_command("results demo -o private.csv")
+      == failure(3, "the output wasn't written: \"private.csv\": access is denied")
+  })
+}
+
 test "whatever fails, the saved results are the old ones or the new ones" with scenarios {
   with_demo(() => {
     write_file("results.csv", "old")
