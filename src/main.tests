@@ -222,6 +222,33 @@ test "an --out that can't be looked at is output that can't be written" with sce
   })
 }
 
+const commands: List<Text> = [
+  "results demo",
+  "review demo",
+  "compare demo demo/revised-anchors.csv",
+  "explain demo 1002",
+]
+
+test "the exit code says whether an input or the output was at fault" with scenarios {
+  command = each(commands)
+  with_demo(() => {
+    write_file("out.csv", "old")
+    scenarios.main_host().edit_disk(disk => { disk.denied = ["private.csv"] })
+    for out in ["private.csv", "demo", "missing/out.csv", "out.csv/inside", "x".repeat(300)] {
+      expect run_command("{command} -o {out}").exit_code == 3
+    }
+
+    for name in input_names {
+      scenarios.main_host().edit_disk(disk => { disk.denied = ["demo/{name}"] })
+      expect run_command("{command} -o out.csv").exit_code == 2
+    }
+
+    scenarios.main_host().edit_disk(disk => { (disk.denied, disk.free_bytes) = ([], 0) })
+    expect run_command("{command} -o out.csv").exit_code == 3
+    expect read_file("out.csv") == "old"
+  })
+}
+
 test "whatever fails, the saved results are the old ones or the new ones" with scenarios {
   with_demo(() => {
     write_file("results.csv", "old")
