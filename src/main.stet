@@ -144,6 +144,8 @@ fn write_explanation(out: Path?, student: Str, courses: [Course], all: Marks) {
 }
 
 fn is_input(out: Path, command: Command) -> Bool {
+  // If it can't be looked at, that isn't the fault of the input that it's compared with.
+  _ = io.stat(out) catch e { fail Failure.write_failed("{e}") }
   if command is :compare(_, file) and io.is_same_file(out, file.path()) { return true }
   input_names.any(name => io.is_same_file(out, "{command.folder()}/{name}"))
 }
