@@ -59,6 +59,10 @@ fn read_sheet(path: Path, file: Str) -> Sheet { Sheet.decode(file, read_unchange
 fn read_input(folder: Path, name: Str) -> Sheet { read_sheet("{folder}/{name}", name) }
 
 fn read_courses(folder: Path) -> List<Course> {
+  claim if succeeds {
+    read_sheet never failed and scheme.read_courses returned _ and anchors.add_papers returned _
+  }
+
   var courses = scheme.read_courses(
     read_input(folder, "courses.csv"),
     read_input(folder, "weights.csv"),
@@ -75,6 +79,7 @@ type Marks = packed(Register) | plain(List<Cohort>)
 fn read_marks(courses: [Course], path: Path) -> Marks {
   // Whatever the fast reader gives up on, the plain one reads or refuses.
   claim if succeeds and result is :plain(cohorts) { marks.read_cohorts returned cohorts }
+  claim if succeeds { read_in_place never failed and read_sheet never failed }
 
   is_file = (io.stat(path) catch _ { none })?.kind == :file
   if is_file and read_in_place(courses, path) is some(register) { return :packed(register) }
@@ -150,11 +155,19 @@ fn is_input(out: Path, command: Command) -> Bool {
   input_names.any(name => io.is_same_file(out, "{command.folder()}/{name}"))
 }
 
+spec fn spares_inputs(out: Path?, command: Command) -> Bool {
+  if out is some(path) { is_input(path, command) returned false }
+}
+
 fn run(options: Options) {
   // A mistake is never passed over.
   claim if succeeds {
     read_courses never failed and read_marks never failed and anchors.revised never failed
   }
+
+  // Every command first makes sure that --out isn't one of its inputs.
+  claim before write_report(out, _, _, _) { spares_inputs(out, options.command) }
+  claim before write_explanation(out, _, _, _) { spares_inputs(out, options.command) }
 
   out = options.out?.path()
   if out is some(path) and is_input(path, options.command) { fail Failure.out_is_input }

@@ -249,6 +249,18 @@ test "the exit code says whether an input or the output was at fault" with scena
   })
 }
 
+test "no command overwrites any of its inputs" with scenarios {
+  command = each(commands)
+  with_demo(() => {
+    for (name, bytes) in demo {
+      if name == "revised-anchors.csv" and not command.contains(name) { continue }
+      expect run_command("{command} -o demo/../demo/{name}")
+        == failure(2, "--out is one of the inputs")
+      expect read_file("demo/{name}") == bytes.utf8_lossy()
+    }
+  })
+}
+
 test "whatever fails, the saved results are the old ones or the new ones" with scenarios {
   with_demo(() => {
     write_file("results.csv", "old")
