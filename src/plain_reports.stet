@@ -118,6 +118,12 @@ pub type Change = up | down | to_review | from_review
 
 pub fn band_change(before: Outcome, after: Outcome) -> Change? {
   claim (result is not none) == rules.changes_band(before, after)
+  claim (result == :to_review) == (before is :graded(_) and after is :review(_))
+  claim (result == :from_review) == (before is :review(_) and after is :graded(_))
+  claim if before is :graded(was) and after is :graded(now) {
+    (result == :up) == (now.band > was.band)
+  }
+
   claim never panics
 
   match (before, after) {

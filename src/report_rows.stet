@@ -322,6 +322,15 @@ fn Section.add_row(edit self, report: Report, style: Style, group: Group, at: Si
     @printer.has_added(old @printer, group.row(report, style.course, at))
   }
 
+  // A row that may need quotes is written from that student's own id and outcomes.
+  claim if not group.is_plain(style, at) { Report.write_row.calls.size == 1 }
+  claim before Report.write_row(kind, _, student, own_course, first, second) {
+    kind == report
+      and student.bytes == group.id(at)
+      and own_course == style.course
+      and (first, second) == (group.grades.says(at), group.revised.says(at))
+  }
+
   (key, course) = (key_of(group.words[at]), style.course)
   (outcome, revised) = (group.grades.outcome(at), group.revised.outcome(at))
   if not style.is_plain or not is_plain(key, group.names) {

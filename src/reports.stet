@@ -104,8 +104,10 @@ fn Plan.print_group(self, subject: Subject, number: Size, edit section: Section)
 
   // Each id is printed with the outcome that the rules give that student, in that course.
   claim Section.add.calls.size == 1
-  claim before Section.add(_, _, style, _, students) {
-    style.course == subject.style.course
+  claim before Section.add(_, report, style, _, students) {
+    report == @report
+      and style.course == subject.style.course
+      and identical(students.names, @register.names)
       and students.words == roll.page(number, 0)
       and students.grades.follow_rules(style.course, roll, number)
       and if @report is :changes(all) {

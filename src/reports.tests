@@ -1,3 +1,4 @@
+import csv
 import sim
 import ./curve { Anchor, Curve }
 import ./fixtures { any_cohort, any_course, register_of, up_to }
@@ -60,6 +61,27 @@ test "every report is the plain version's" (seed: u8) {
     courses,
     courses.map(course => any_cohort(course, ids[Sim.below(ids.size + 1)..])),
   )
+}
+
+fn cells_of(report: Report, course: Course, cohort: Cohort) -> List<List<Text>> {
+  var bytes = List<u8>()
+  _ = write(report, [course], register_of([course], [cohort]), piece => bytes.extend(piece))
+  csv.rows(bytes.utf8_lossy(), ',').map(row => row.map(cell => csv.unescape_formula(cell)))
+}
+
+// Both versions print such rows by the same code, so this compares them with the proved ones.
+test "quotes around an id change nothing else in its row" (seed: u8) {
+  course = any_course()
+  cohort = any_cohort(course, List.filled_by(Int(seed) % 40, at => "{at}"))
+  odd = sim.one_of(["Ng, ", "\"", "=", "'=", "-", "ID-", "a\n"])
+  renamed = Cohort { ..cohort, students: cohort.students.map(id => odd + id) }
+  reports: [Report; 3] = [:results, :review, :changes([any_revision(course)])]
+  for report in reports {
+    var expected = cells_of(report, course, cohort)
+    for edit row in expected[1..] { row[0] = odd + row[0] }
+
+    expect cells_of(report, course, renamed) == expected
+  }
 }
 
 test "courses stay in order, in one section or over several batches" {
