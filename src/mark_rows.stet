@@ -33,6 +33,7 @@ pub type Format {
   pub readonly layout: Layout,
   numbers: Map<Text, Size>,
 }
+  claim every name, number in @numbers { number < @courses.size and @courses[number].name == name }
 
 pub fn Format.new(courses: [Course], header: [u8]) -> Format {
   var numbers = Map<Text, Size>()
@@ -133,6 +134,15 @@ fn Layout.split_simple(self, row: Str) -> Cells? {
 }
 
 fn Format.read_cells(self, cells: Cells, edit names: Names) -> (Size, u64) {
+  // The mark is looked up in the course and component that the row names.
+  claim if succeeds { @courses.get(result.0)?.name == cells.course.trim() }
+  claim before marks.slot_for(course, component, version, mark) {
+    course.name == cells.course.trim()
+      and course.components.get(component)?.name == cells.component.trim()
+      and version == cells.version.trim()
+      and mark == cells.mark.trim()
+  }
+
   id = cells.student.trim()
   if id.is_empty() { fail GaveUp {} }
   key = names.enqueue(id) else fail GaveUp {}

@@ -65,6 +65,14 @@ fn place(
   version: Str,
   mark: Str,
 ) -> (Size, Size, Slot) {
+  claim if succeeds {
+    courses.get(result.0) is some(found)
+      and found.name == course_name
+      and found.components.get(result.1) is some(named)
+      and named.name == component_name
+      and says(named, result.2, version, mark)
+  }
+
   at = courses.find_where(known => known.name == course_name)
     else fail Fault { message: scheme.no_course(course_name) }
   course = courses[at]
