@@ -35,8 +35,16 @@ pub fn add_papers(edit courses: [Course], sheet: Sheet) {
 pub fn revised(courses: [Course], sheet: Sheet) -> List<Course> {
   claim if succeeds { differ_only_in_anchors(courses, result) }
 
+  // No part of the revision is left out.
+  claim if succeeds {
+    read_papers(courses, sheet) returns all and every placed in all { placed.is_in(result) }
+  }
+
   var changed = copy courses
-  for placed in read_papers(courses, sheet) {
+  papers = read_papers(courses, sheet)
+  for at, placed in papers {
+    invariant every done in papers[..at] { done.is_in(changed) }
+
     course = courses[placed.course]
     title = course.paper_title(placed.component, placed.paper.version)
     edit paper = changed[placed.course].components[placed.component].papers.first_where(
@@ -54,6 +62,14 @@ pub fn revised(courses: [Course], sheet: Sheet) -> List<Course> {
 
   changed
 }
+
+spec fn Placed.is_in(self, courses: [Course]) -> Bool {
+  courses.get(@course) is some(course)
+    and course.components.get(@component) is some(component)
+    and component.papers.has(@paper)
+}
+
+spec fn Placed.address(self) -> (Size, Size, Text) { (@course, @component, @paper.version) }
 
 // So a slot means the same paper and raw mark in both, and a band has the same name and cutoff.
 spec fn differ_only_in_anchors(before: [Course], after: [Course]) -> Bool {
@@ -76,6 +92,12 @@ spec fn have_same_papers(before: [Paper], after: [Paper]) -> Bool {
 }
 
 fn read_papers(courses: [Course], sheet: Sheet) -> List<Placed> {
+  claim if succeeds {
+    every j in 0..result.size {
+      every i in 0..j { result[i].address() != result[j].address() }
+    }
+  }
+
   var points = Map<(Size, Size, Text), List<(Anchor, Int)>>()
   sheet.each_row(["course", "component", "version", "raw", "scaled"], row => {
     course = courses.find_where(known => known.name == row.cell("course"))

@@ -48,6 +48,14 @@ test "a revision changes only the papers that it names" {
   expect after[0].components[1] == before[0].components[1] and after[1] == before[1]
 }
 
+test "a revision of several papers changes them all" {
+  rows = "Maths,exam,A,0,1\nArt,folio,A,0,3\nMaths,exam,B,0,2\n"
+    + "Maths,exam,A,80,9\nArt,folio,A,40,9\nMaths,exam,B,70,9"
+  after = revised(sample_courses(), anchor_sheet(rows))
+  expect after.flat_map(course => course.components[0].papers.map(paper => paper.curve.scale(0)))
+    == [100, 200, 300]
+}
+
 test "a revision can't add a paper, or change what one is out of" {
   expect revised(
     sample_courses(),
