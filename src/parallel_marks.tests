@@ -70,6 +70,28 @@ test "a second mark is noticed, in the same part or another" {
   expect read_in_pieces(text, each(1, 4), 1000) is none
 }
 
+test "parts with named students only need merging if they share one" {
+  second = each("Ng", "Li")
+  (all, text) = (courses(), "Ng,Maths,exam,A,5\n{second},Maths,project,A,5\n")
+  format = Format.new(all, header)
+  cut = text.lines()[0].size + 1
+  var parts = [(0, cut), (cut, text.size)].map(((start, end)) => {
+    read_part(
+      format,
+      PaperTable.new(format),
+      start,
+      end,
+      100,
+      (at, edit into) => copy_out(text, at, edit into),
+    )
+  })
+
+  var names = Names.new()
+  for edit part in parts { part.share_names(edit names) }
+
+  expect has_one_visit_each(edit parts) == (second != "Ng")
+}
+
 test "a byte-order mark inside the file is part of an id" {
   text = "{header}1,Art,folio,A,5\n\u{feff}1,Art,folio,A,5\n"
   expect read_in_pieces(text, each(1, 4), each(1, 1000)) == read_plainly(text)
