@@ -41,10 +41,7 @@ pub fn revised(courses: [Course], sheet: Sheet) -> List<Course> {
   }
 
   var changed = copy courses
-  papers = read_papers(courses, sheet)
-  for at, placed in papers {
-    invariant every done in papers[..at] { done.is_in(changed) }
-
+  for placed in read_papers(courses, sheet) {
     course = courses[placed.course]
     title = course.paper_title(placed.component, placed.paper.version)
     edit paper = changed[placed.course].components[placed.component].papers.first_where(

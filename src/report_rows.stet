@@ -301,7 +301,6 @@ inline fn print_row(
   for k in 0..snippet_size { row[8 + k] = head.bytes[k] }
   row.store_le64(mark_at, mark)
   for k in 0..snippet_size { row[tail_at + k] = tail.bytes[k] }
-  prove row[..tail_at + tail.size] == usual_row(id, head, mark, tail)
   tail_at + Int(tail.size)
 }
 

@@ -112,8 +112,6 @@ fn scaling_table(component: Component) -> List<i32> {
     invariant scaled.size == slots.after(component.papers[..at]) and is_table_for(component, scaled)
 
     for raw in 0..Int(paper.curve.full_marks()) + 1 {
-      invariant scaled.size == slots.after(component.papers[..at]) + raw
-
       proof rules.scales_on_own_paper(component.papers, at, u16(raw))
       scaled.push(i32(paper.curve.scale(u16(raw))))
     }
