@@ -12,6 +12,15 @@ SPEC.md is a brief, so these were decided here. The department should confirm ea
 - **Is a mark just above a cutoff borderline too?** No. Only a mark just below one is listed.
 - **Are there half marks?** No. A raw mark is a whole number, so a paper that's marked in halves has
   to be entered in half-mark units, with anchors to match.
+- **Can marks.csv come with a row count, or always end with a line ending?** Neither is asked for, so
+  a file that was cut short is graded if what's left is valid. Cut inside its last mark, it turns a
+  19 into a 1. Insisting on the line ending would catch that, but refuse some valid CSV.
+- **Should untidy CSV be accepted?** A line of only spaces or commas, a space outside a cell's
+  quotes, and two extra columns with the same name are all mistakes. They could be ignored instead.
+- **May an input be a link to a file outside the folder?** No, it can't be read. Allowing it means
+  widening the limits in package.stet.
+- **How many versions can an exam have?** There's no practical limit, but grading takes 4 bytes for
+  each possible raw mark, so 4,000 versions out of 65535 take 1 GB. A limit would refuse those.
 
 ## Rules that must always hold
 1. On the same paper, a higher raw mark never scales lower.
@@ -30,7 +39,8 @@ SPEC.md is a brief, so these were decided here. The department should confirm ea
 - A student is in a course if marks.csv has any row for them in it. Someone with no rows gets no result.
 - A second row for the same student and component is a mistake, even if it agrees with the first.
 - A blank mark is a mistake. The version of an `excused` or `absent` row is ignored.
-- Names and ids are case-sensitive. Spaces around a cell, blank lines and extra columns are ignored.
+- Names and ids are case-sensitive. Spaces around a cell's text, empty lines and extra columns are
+  ignored.
 - A cohort mean covers everyone who sat the component, even if their own result goes to review.
 - If several reasons for review apply, a missing mark is given first, and then too little work.
 - The papers of one component can have at most 4,294,967,293 possible raw marks between them.
@@ -39,5 +49,4 @@ SPEC.md is a brief, so these were decided here. The department should confirm ea
   student whose mark moves within a band.
 - Reports list courses in the order of courses.csv, and students as they first appear in that course.
 - In a report, a name that a spreadsheet could run as a formula gets a ' before it.
-- An input that changes while it's being read stops the run, as a file that can't be read.
 - `--out` refuses to overwrite an input.

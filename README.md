@@ -29,7 +29,7 @@ The first three write CSV, and print a summary on standard error. An explanation
       Band: A, which starts at 85.00
 
 The exit code is 1 for a mistake in the input or an unknown student, 2 for a bad command line or a
-file that can't be read, and 3 if the output can't be written.
+file that can't be read or changes as it's read, and 3 if the output can't be written.
 
 ## The input
 A folder holds five CSV files, in UTF-8. Rows and columns may be in any order.
@@ -99,22 +99,28 @@ program. The numbers below are those of the rules in NOTES.md.
   borderline exactly when a higher band is within the margin.
 - The SIMD code gives exactly the plain version's marks, bands, reviews and borderline cases, from
   any packed marks (5). So all of the above holds of the results that the reports are made from.
-- `explain` starts from the same scaled marks and cohort means. Its wording is only tested.
+- From packed marks, `explain` starts from the same scaled marks and cohort means. Its wording is only
+  tested, and so is an explanation from the plain fallback.
 
 **Proved of the reports,** when the marks are packed, as they ordinarily are:
 - Each id goes to the printer with that student's own result, by their course's anchors and, for
-  `compare`, the revised ones. A revision changes nothing but anchors.
+  `compare`, the revised ones. Each paper that's read from a revision gets its new anchors, and
+  nothing else changes.
 - `review` picks just the borderline results and those with no mark, and `compare` just the students
-  whose band changes. A course is only skipped if it's empty, or the revision leaves it as it was.
+  whose band changes, and says which way. A course is only skipped if it's empty, or the revision
+  leaves it as it was.
 - The rows for a group of up to 4,096 students are exactly those students' rows, once each and in
   order, with the id, the mark to two places and the name of its band (4). This leaves out a group
-  in which a name may need quotes, or an id has anything but ASCII letters and digits.
+  in which a name may need quotes, or an id has anything but ASCII letters and digits. Such a row is
+  proved to be written from that student's own id and result. Its text is only tested, and so is
+  deciding whether a course's names need quotes.
 - Every group is planned once, in order. Printing the plan on the cores is only tested.
 
 **Proved of the pieces that carry a mark from its row to the grader.** How the fast reader puts them
 together is only tested, and so are the keys and slots that its vector parser works out for itself.
-- The slot that's chosen for a row's cells stands for the mark on the paper that they name. A slot
-  gives back that paper and mark, and a packed word gives back its key and slot, and no other mark.
+- The slot that's chosen for a row's cells stands for the mark on the paper that they name, in the
+  course and component that they name. A slot gives back that paper and mark, and a packed word gives
+  back its key and slot, and no other mark.
 - Two ids get the same key exactly when they're the same text, so 7 isn't 007. A key gives back its
   id, also after the names from different parts of the file are put together.
 - The fast reader's last step only succeeds if there are as many marks as it counted rows. A second
@@ -124,7 +130,8 @@ together is only tested, and so are the keys and slots that its vector parser wo
 
 **Proved of the command:** no report or explanation is begun until each input has been read without
 a mistake, and nothing else but `--help` writes a file or standard output (7). That the readers
-notice every mistake is only tested.
+notice every mistake is only tested. Every command checks that `--out` isn't an input before it
+writes, but the check itself is only tested, and so is which report each command asks for.
 
 **Only tested:**
 - That the fast reader gives just what the plain one does (src/marks.stet), and gives up only on a
@@ -136,10 +143,12 @@ notice every mistake is only tested.
   is taken through the plain fallback with valid files. test/statewide.py compares every row that
   the built program writes for 100,000 students with a separate reference, on 1, 3 and 8 cores, and
   again for some of them paper by paper, with names for ids, and by the fallback.
-- The rows that the proof leaves out, the headers, the summaries, and whether a change is called up
-  or down. The fast reports are compared with the plain ones (src/plain_reports.stet), which are
-  only tested themselves, apart from the results that they print.
+- The rows that the proof leaves out, the headers and the summaries. The fast reports are compared
+  with the plain ones (src/plain_reports.stet), which are only tested themselves, apart from the
+  results that they print.
 - Reading the other files, refusing mistakes in them, and saying where a mistake is (6).
+- That an input which changes as it's read stops the run. One that was cut short, or whose writer
+  pauses for the whole read, can't be told from a finished one.
 - That `--out` never overwrites an input, and leaves the old file or the whole new one, whatever
   fails.
 
