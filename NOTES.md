@@ -1,27 +1,5 @@
 # Notes
 
-## Open questions
-SPEC.md is a brief, so these were decided here. The department should confirm each.
-
-- **What is the department's rule for an excused absence?** SPEC.md doesn't give it. Each course
-  chooses one of two, `own_average` or `cohort_adjusted`, which README.md describes.
-- **What if the estimate itself comes to zero or less,** as it does for a student who scored zero on
-  all that they sat? Using it would treat the absence as zero, so the result goes to review.
-- **What does an absence without an excuse count as?** Zero. It isn't completed work, and it doesn't
-  pull down the estimate for another component.
-- **Is a mark just above a cutoff borderline too?** No. Only a mark just below one is listed.
-- **Are there half marks?** No. A raw mark is a whole number, so a paper that's marked in halves has
-  to be entered in half-mark units, with anchors to match.
-- **Can marks.csv come with a row count, or always end with a line ending?** Neither is asked for, so
-  a file that was cut short is graded if what's left is valid. Cut inside its last mark, it turns a
-  19 into a 1. Insisting on the line ending would catch that, but refuse some valid CSV.
-- **Should untidy CSV be accepted?** A line of only spaces or commas, a space outside a cell's
-  quotes, and two extra columns with the same name are all mistakes. They could be ignored instead.
-- **May an input be a link to a file outside the folder?** No, it can't be read. Allowing it means
-  widening the limits in package.stet.
-- **How many versions can an exam have?** There's no practical limit, but grading takes 4 bytes for
-  each possible raw mark, so 4,000 versions out of 65535 take 1 GB. A limit would refuse those.
-
 ## Rules that must always hold
 1. On the same paper, a higher raw mark never scales lower.
 2. My excused absence is never treated as zero.
@@ -40,10 +18,19 @@ SPEC.md is a brief, so these were decided here. The department should confirm ea
 - A second row for the same student and component is a mistake, even if it agrees with the first.
 - A blank mark is a mistake. The version of an `excused` or `absent` row is ignored.
 - Names and ids are case-sensitive. Spaces around a cell's text, empty lines and extra columns are
-  ignored.
+  ignored. A space outside a cell's quotes is a mistake, and so is a repeated column name.
+- A raw mark is a whole number, so a paper that's marked in halves has to be entered in half-mark
+  units, with anchors to match.
+- An input that's a link to a file outside the folder can't be read.
+- Each course chooses `own_average` or `cohort_adjusted` to estimate an excused absence. If an
+  estimate comes to zero or less, the result goes to review.
+- An absence without an excuse counts as zero. It isn't completed work, and it doesn't pull down the
+  estimate for another component.
+- Only a mark below a cutoff is borderline.
 - A cohort mean covers everyone who sat the component, even if their own result goes to review.
 - If several reasons for review apply, a missing mark is given first, and then too little work.
 - The papers of one component can have at most 4,294,967,293 possible raw marks between them.
+  There's no further limit on versions, though grading takes 4 bytes for each possible raw mark.
 - A revision can't add a paper or change its full marks.
 - `compare` counts going to review, or coming back from it, as a change of band. It leaves out a
   student whose mark moves within a band.
