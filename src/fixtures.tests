@@ -12,8 +12,11 @@ import ./sheet { Sheet }
 import ./slots { Slot }
 import ./units { Mark, Weight, full_weight, max_mark }
 
+// Adds the last line's ending.
+pub fn sheet_of(file: Str, lines: Str) -> Sheet { Sheet.decode(file, concat([lines, "\n"])) }
+
 pub fn anchor_sheet(rows: Str) -> Sheet {
-  Sheet { file: "anchors.csv", text: "course,component,version,raw,scaled\n{rows}" }
+  sheet_of("anchors.csv", "course,component,version,raw,scaled\n{rows}")
 }
 
 pub fn courses_without_papers() -> List<Course> {
@@ -23,12 +26,12 @@ pub fn courses_without_papers() -> List<Course> {
     Art,50,cohort_adjusted,100,0
     """
   scheme.read_courses(
-    Sheet { file: "courses.csv", text: courses },
-    Sheet {
-      file: "weights.csv",
-      text: "course,component,weight\nMaths,exam,60\nMaths,project,40\nArt,folio,100",
-    },
-    Sheet { file: "bands.csv", text: "course,band,from\nMaths,fail,0\nMaths,pass,50\nArt,done,0" },
+    sheet_of("courses.csv", courses),
+    sheet_of(
+      "weights.csv",
+      "course,component,weight\nMaths,exam,60\nMaths,project,40\nArt,folio,100",
+    ),
+    sheet_of("bands.csv", "course,band,from\nMaths,fail,0\nMaths,pass,50\nArt,done,0"),
   )
 }
 

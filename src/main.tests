@@ -79,9 +79,9 @@ test "revised anchors move some students up and others down" with scenarios {
 test "a revision reaches a student who was excused from that paper" with scenarios {
   with_demo(() => {
     write_marks(
-      "1,English,exam,A,100\n1,English,oral,A,25\n2,English,exam,A,18\n2,English,oral,,excused"
+      "1,English,exam,A,100\n1,English,oral,A,25\n2,English,exam,A,18\n2,English,oral,,excused\n"
     )
-    write_revision("English,oral,A,0,0\nEnglish,oral,A,25,40")
+    write_revision("English,oral,A,0,0\nEnglish,oral,A,25,40\n")
     expect run_command("compare demo new.csv").stdout
       == "{changes_header}1,English,100.00,A,76.00,B,down\n2,English,36.00,D,,,to_review\n"
   })
@@ -89,7 +89,7 @@ test "a revision reaches a student who was excused from that paper" with scenari
 
 test "a mistake in a revision names its file, which is never overwritten" with scenarios {
   with_demo(() => {
-    write_revision("English,oral,A,0,0\nEnglish,oral,A,25,101")
+    write_revision("English,oral,A,0,0\nEnglish,oral,A,25,101\n")
     expect run_command("compare demo new.csv") == failure(
       1,
       "new.csv, line 3: scaled must be from 0.00 to 100.00, with at most two decimal places",
@@ -152,10 +152,10 @@ test "an explanation says why an estimate was capped or couldn't be made" with s
     write_marks(excused)
     expect explanation("1").contains("Estimate for oral: none, since nobody sat it\n")
 
-    write_marks("{excused}2,English,oral,A,25")
+    write_marks("{excused}2,English,oral,A,25\n")
     expect explanation("1").contains("+ 50.00 = 150.00, capped at 100.00\n")
 
-    write_marks("1,Maths,algebra,A,0\n1,Maths,calculus,A,0\n1,Maths,project,,excused")
+    write_marks("1,Maths,algebra,A,0\n1,Maths,calculus,A,0\n1,Maths,project,,excused\n")
     expect explanation("1")
       .contains("that average, 0.00, which isn't used, since it isn't above zero")
   })
@@ -426,7 +426,7 @@ fn any_marks(students: Int) -> Text {
 }
 
 fn demo_sheet(name: Str) -> Sheet {
-  Sheet { file: name, text: read_file("demo/{name}") else panic("it's in the demo") }
+  Sheet.decode(name, scenarios.read_file_bytes("demo/{name}") else panic("it's in the demo"))
 }
 
 fn plain_result(command: Str) -> CommandResult {

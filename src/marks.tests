@@ -1,11 +1,11 @@
-import ./fixtures { sample_courses }
+import ./fixtures { sample_courses, sheet_of }
 
 const header = "student,course,component,version,mark"
 
 // Lists each student's entries, or else the mistake.
 fn listing(text: Str) -> Text {
   courses = sample_courses()
-  cohorts = read_cohorts(courses, Sheet { file: "marks.csv", text }) catch mistake {
+  cohorts = read_cohorts(courses, sheet_of("marks.csv", text)) catch mistake {
     return mistake.describe()
   }
 
@@ -41,7 +41,7 @@ test "rows in any order are gathered by course and student" {
   expect listing_of_rows(rows) == "Maths 9 1:0 excused; Maths 7 absent missing; Art 9 0:40"
 }
 
-expect listing_of_rows("") == ""
+expect listing(header) == ""
 
 test "a second mark never replaces the first" {
   first = each("5", "excused", "absent")

@@ -13,7 +13,7 @@ fn read_in_pieces(text: [u8], count: Int, most: Int) -> List<Cohort>? {
 }
 
 fn read_plainly(text: [u8]) -> List<Cohort>? {
-  marks.read_cohorts(courses(), Sheet { file: "", text: try text.utf8() }) catch _ { none }
+  marks.read_cohorts(courses(), Sheet.decode("", copy text)) catch _ { none }
 }
 
 // However it's divided, it reads a valid sheet by itself, and gives up on any other.
@@ -43,7 +43,7 @@ fn any_valid_sheet(students: Int) -> Text {
   start = sim.one_of(["", "\u{feff}"]) + sim.one_of(["", "", "\n\r\n"])
   (["{start}mark,course,component,version,,student"] + rows).join(sim.one_of([
     "\n", "\r\n", "\n\n",
-  ])) + sim.one_of(["", "\n"])
+  ])) + sim.one_of(["\n", "\r\n"])
 }
 
 test "valid sheets are read in pieces, with no help from the plain reader" (
@@ -52,7 +52,7 @@ test "valid sheets are read in pieces, with no help from the plain reader" (
 ) {
   text = any_valid_sheet(students % 20)
   expect read_plainly(text) is not none
-  expect read_sheet(courses(), Sheet { file: "", text }) is not none
+  expect read_sheet(courses(), Sheet.decode("", copy text.bytes)) is not none
   expect_same_as_plain(text, size)
 }
 
@@ -109,6 +109,7 @@ test "so is one at the start of a row that has quotes" {
 
 test "odd ends of a file" {
   text = "{header}1,Art,folio,A,5{each("\r", "\n\r", "\r\r\n", "\n ", "\n\"\"", "\n,,,,", ",")}"
+    + each("", "\n")
   expect read_in_pieces(text, 1, each(1, 1000)) == read_plainly(text)
 }
 

@@ -1,3 +1,5 @@
+import ./fixtures { sheet_of }
+
 const maths = "Maths,100,own_average,50,0.5"
 const weights = "Maths,exam,62.5\nMaths,project,37.5"
 const bands = "Maths,A,80\nMaths,C,0\nMaths,B,50"
@@ -5,9 +7,9 @@ const bands = "Maths,A,80\nMaths,C,0\nMaths,B,50"
 fn read_rows(course_rows: Str, weight_rows: Str, band_rows: Str) -> List<Course> {
   header = "course,top_mark,estimate,min_completed,borderline_margin"
   read_courses(
-    Sheet { file: "courses.csv", text: "{header}\n{course_rows}" },
-    Sheet { file: "weights.csv", text: "course,component,weight\n{weight_rows}" },
-    Sheet { file: "bands.csv", text: "course,band,from\n{band_rows}" },
+    sheet_of("courses.csv", "{header}\n{course_rows}"),
+    sheet_of("weights.csv", "course,component,weight\n{weight_rows}"),
+    sheet_of("bands.csv", "course,band,from\n{band_rows}"),
   )
 }
 

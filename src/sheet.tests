@@ -1,7 +1,7 @@
 // Returns the cells of columns a and b, or else the mistake.
-fn cells(text: Str) -> Text {
+fn cells(text: [u8]) -> Text {
   var found = ""
-  Sheet { file: "x.csv", text }.each_row(["a", "b"], row => {
+  Sheet.decode("x.csv", copy text).each_row(["a", "b"], row => {
     found.add("{row.line()}:{row.cell("a")}|{row.cell("b")};")
   }) catch mistake {
     return mistake.describe()
@@ -11,7 +11,7 @@ fn cells(text: Str) -> Text {
 }
 
 test "a sheet is read as a spreadsheet saves it" {
-  expect cells("\u{feff}b,note, a\r\n1,,\"x, y\"\r\n\r\n 2 ,hi,z") == "2:x, y|1;4:z|2;"
+  expect cells("\u{feff}b,note, a\r\n1,,\"x, y\"\r\n\r\n 2 ,hi,z\r\n") == "2:x, y|1;4:z|2;"
 }
 
 test "a malformed sheet is refused" {
