@@ -462,3 +462,71 @@ test "an ordinary file gives the plain version's report, or else its mistake and
     }
   })
 }
+
+fn cut_short(file: Str, line: Int) -> CommandResult {
+  failure(
+    1,
+    "{file}, line {line}: there's no line ending, so the file may have been cut short; "
+      + "if it's whole, add one",
+  )
+}
+
+test "the demo is refused if it's cut inside a mark or an anchor" with scenarios {
+  with_demo(() => {
+    marks_text = demo_sheet("marks.csv").text
+    write_file("demo/marks.csv", marks_text.lines()[..6].join("\n").trim_suffix("9"))
+    expect run_command("results demo") == cut_short("marks.csv", 6)
+
+    write_file("demo/marks.csv", marks_text)
+    write_file("demo/anchors.csv", demo_sheet("anchors.csv").text.trim_suffix("0\n"))
+    expect run_command("results demo") == cut_short("anchors.csv", 18)
+  })
+}
+
+const exam_anchors = "course,component,version,raw,scaled\n"
+  + "English,exam,A,0,0\nEnglish,exam,A,45,50\nEnglish,exam,A,100,100\n"
+
+const oral_anchors = "English,oral,A,0,0\nEnglish,oral,A,25,100\n"
+const english_revision = exam_anchors.replace("45,50", "40,50").replace("\n", "\r\n")
+
+const english_marks = "student,course,component,version,mark\n"
+  + "1001,English,exam,A,78\n1001,English,oral,A,19\n"
+  + "1003,English,exam,A,34\n1003,English,oral,A,17\n"
+
+// The folder f has one course and two students.
+fn with_english(scene: fn()) {
+  scenarios.run(main, autostart: false, () => {
+    write_file(
+      "f/courses.csv",
+      "course,top_mark,estimate,min_completed,borderline_margin\nEnglish,100,own_average,60,0.5\n",
+    )
+    write_file("f/weights.csv", "course,component,weight\nEnglish,exam,60\nEnglish,oral,40\n")
+    write_file(
+      "f/bands.csv",
+      "course,band,from\nEnglish,A,80\nEnglish,B,65\nEnglish,C,50\nEnglish,D,0\n",
+    )
+    write_file("f/anchors.csv", exam_anchors + oral_anchors)
+    write_file("f/marks.csv", english_marks)
+    scene()
+  })
+}
+
+test "each command refuses a file that was cut short" with scenarios {
+  with_english(() => {
+    write_file("revised.csv", english_revision.trim_suffix("\n"))
+    expect run_command("compare f revised.csv") == cut_short("revised.csv", 4)
+
+    write_file("f/marks.csv", english_marks.trim_suffix("7\n"))
+    expect run_command("results f") == cut_short("marks.csv", 5)
+
+    write_file(
+      "f/marks.csv",
+      "student,course,component,version,mark\n1001,English,exam,A,780\n\n1001,\"Engl",
+    )
+    expect run_command("review f") == cut_short("marks.csv", 4)
+
+    write_file("f/marks.csv", english_marks)
+    write_file("f/anchors.csv", exam_anchors + oral_anchors.trim_suffix("0\n"))
+    expect run_command("explain f 1001") == cut_short("anchors.csv", 6)
+  })
+}
