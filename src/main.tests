@@ -530,3 +530,31 @@ test "each command refuses a file that was cut short" with scenarios {
     expect run_command("explain f 1001") == cut_short("anchors.csv", 6)
   })
 }
+
+test "a cut inside any line of any input is its first mistake, and nothing is written" (
+  position: u16,
+) with scenarios {
+  (name, whole) = demo[Sim.below(demo.size)]
+  text = concat([
+    sim.one_of(["", "\u{feff}"]),
+    whole.replace("\n", sim.one_of(["\n", "\r\n"])),
+    sim.one_of(["", "", "    \n", "nonsense\n\"Zoë\n€\",€\n"]),
+  ])
+  sizes = List.filled_by(text.size, at => text.size - at).filter(size => text[size - 1] != '\n')
+
+  // Half of the cuts are near the end, where what's left is most often valid.
+  left = text[..sizes[Int(position) % sim.one_of([12, sizes.size])]]
+  is_revision = name == "revised-anchors.csv"
+  expected = cut_short(if is_revision { "demo/{name}" } else { name }, left.split('\n').count())
+  with_demo(() => {
+    write_file("demo/{name}", left)
+    write_file("out.csv", "old")
+    for command in commands {
+      if is_revision and not command.contains(name) { continue }
+      expect run_command(command) == expected
+      expect run_command("{command} -o out.csv") == expected
+    }
+
+    expect read_file("out.csv") == "old"
+  })
+}

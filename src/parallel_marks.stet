@@ -50,8 +50,7 @@ fn is_plain_reading(
   found: Register?,
 ) -> Bool {
   bytes = read_until(0, size, _ => none, read_at) catch _ { return found is none }
-  text = bytes.utf8() else return found is none
-  cohorts = marks.read_cohorts(courses, Sheet { file: "", text }) catch _ { return found is none }
+  cohorts = marks.read_cohorts(courses, Sheet.decode("", bytes)) catch _ { return found is none }
   if found is some(register) {
     register.unpack() == cohorts
   } else {

@@ -113,6 +113,20 @@ test "odd ends of a file" {
   expect read_in_pieces(text, 1, each(1, 1000)) == read_plainly(text)
 }
 
+test "wherever a sheet is cut, both readers accept it only if that's after a line ending" {
+  text = "{header}1,Art,folio,A,19\n\n\"Zoë\",Art,folio,A,\"7\"\n3,Art,folio,A,25 \n".replace(
+    "\n",
+    each("\n", "\r\n"),
+  )
+  for size in 0..=text.size {
+    left = text.bytes[..size]
+    expect (read_plainly(left) is not none) == left.ends_with("\n")
+    for (count, most) in [(1, 1), (1, 1000), (4, 20)] {
+      expect read_in_pieces(left, count, most) == read_plainly(left)
+    }
+  }
+}
+
 test "a file that has shrunk is left to the plain reader" {
   text = "{header}{"\n".repeat(1000)}"
   left = each(0, 10, 600, text.size - 1)

@@ -2,7 +2,9 @@
 import csv
 import ./units { Mark, Weight, parse_hundredths, show }
 
-pub data Sheet { file: Text, text: Text }
+pub type Sheet { pub readonly file: Text, pub readonly text: Text }
+  // No row is read from a file that stops partway through a line.
+  claim @text.is_empty() or @text.bytes.last() == '\n'
 
 // A mistake in the input. It has no line if it's about the file as a whole.
 pub data Mistake { file: Text, line: Int?, message: Text }

@@ -20,3 +20,11 @@ test "a malformed sheet is refused" {
   expect cells("a,b\n1,2\n3\n").starts_with("x.csv, line 3: ")
   expect cells("a,b\n1,\"2\n") == "x.csv, line 2: a quote isn't closed"
 }
+
+test "a last line needs its ending, whatever it holds and whatever else is wrong" {
+  before = each("", "a,b\n", "a,a\r\n\r\n", "a,b\n1\n\"2\n")
+  last = each("a,b", " ", "\r", "1,2\r", "\"", "\u{feff}")
+  stray = List.filled(each(0, 1), u8(0xc3))
+  expect cells(concat([stray, before, last, stray]))
+    .starts_with("x.csv, line {before.count("\n") + 1}: there's no line ending")
+}
