@@ -45,6 +45,10 @@ A folder holds five CSV files, in UTF-8. Rows and columns may be in any order.
 Raw marks are whole numbers up to 65535, and other numbers have up to two decimal places. Revised
 anchors have the columns of anchors.csv, and list all the anchors of just the papers that change.
 
+Every input, including revised anchors, must end with a line ending, LF or CRLF. One that doesn't may
+have been cut short, so it's refused. **A file that's cut just after a line ending can't be told from
+a whole one,** and is graded if what's left is valid.
+
 ## How a result is worked out
 Each step rounds to the nearest 0.01, and a tie goes up.
 
@@ -133,6 +137,10 @@ a mistake, and nothing else but `--help` writes a file or standard output (7). T
 notice every mistake is only tested. Every command checks that `--out` isn't an input before it
 writes, but the check itself is only tested, and so is which report each command asks for.
 
+**Proved of the inputs:** the plain reader is never given a text whose last line has no line ending
+(9). That covers every input but a marks.csv that the fast reader takes straight from the disk. Its
+own check is only tested, and so are the message and its line number.
+
 **Only tested:**
 - That the fast reader gives just what the plain one does (src/marks.stet), and gives up only on a
   mistake or on a course that's too much to pack (6, 8). That covers its splitting of rows, its
@@ -147,8 +155,8 @@ writes, but the check itself is only tested, and so is which report each command
   with the plain ones (src/plain_reports.stet), which are only tested themselves, apart from the
   results that they print.
 - Reading the other files, refusing mistakes in them, and saying where a mistake is (6).
-- That an input which changes as it's read stops the run. One that was cut short, or whose writer
-  pauses for the whole read, can't be told from a finished one.
+- That an input which changes as it's read stops the run. One whose writer pauses just after a
+  line ending, for the whole read, can't be told from a finished one.
 - That `--out` never overwrites an input, and leaves the old file or the whole new one, whatever
   fails.
 

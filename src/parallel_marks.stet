@@ -74,6 +74,9 @@ fn read_divided(
   read_at: concurrent fn(Size, edit [u8]) -> Int fails io.Error,
 ) -> Register? {
   {
+    last_byte = read_until(max(size - 1, 0), size, _ => none, read_at)
+    if last_byte != ['\n'] { fail GaveUp {} }
+
     header = read_until(0, size, header_size, read_at)
     format = Format.new(courses, header)
     papers = PaperTable.new(format)
@@ -121,7 +124,7 @@ fn read_part(
     used = scanner.scan(size, format, papers, edit names)
     at += used
     if used == 0 {
-      // The row is longer than a block, or is the last and has no line ending.
+      // The row is longer than a block, or has a quote that isn't closed.
       row = read_until(at, end, row_size, read_at)
       scanner.scan_row(row, format, edit names)
       at += row.size

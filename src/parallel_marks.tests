@@ -130,14 +130,16 @@ test "wherever a sheet is cut, both readers accept it only if that's after a lin
 test "a file that has shrunk is left to the plain reader" {
   text = "{header}{"\n".repeat(1000)}"
   left = each(0, 10, 600, text.size - 1)
+  saw_last_byte = each(false, true)
   expect read(courses(), text.size, (at, edit into) => {
+    if saw_last_byte and at == text.size - 1 { return copy_out(text, at, edit into) }
     copy_out(text, at, edit into[..(left - at).clamp(0, into.size)])
   }) is none
 
-  // This one shrinks after its header has been read.
+  // This one shrinks after its last byte and its header have been read.
   division = Division { cores: 4, least_part: 1 << 18, block_size: max_block_size }
   expect read_divided(courses(), text.size, division, (at, edit into) => {
-    if at == 0 { copy_out(text, at, edit into) } else { 0 }
+    if at == 0 or at == text.size - 1 { copy_out(text, at, edit into) } else { 0 }
   }) is none
 }
 

@@ -14,6 +14,15 @@ pub fn Mistake.describe(self) -> Text {
 }
 
 pub fn Sheet.decode(file: Str, take bytes: List<u8>) -> Sheet {
+  if not bytes.is_empty() and bytes.last() != '\n' {
+    fail Mistake {
+      file,
+      line: bytes.count(byte => byte == '\n') + 1,
+      message: "there's no line ending, so the file may have been cut short; "
+        + "if it's whole, add one",
+    }
+  }
+
   if bytes.utf8() is none {
     var number = 1
     for line in bytes.split('\n') {

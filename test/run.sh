@@ -31,6 +31,13 @@ expect_exit 0 "$PROGRAM" results piped
 wait
 cmp out results.csv
 
+# Its writer may stop early.
+timeout 20 sh -c 'head -c 100 "$0" > piped/marks.csv' "$demo/marks.csv" &
+expect_exit 1 "$PROGRAM" results piped
+wait
+expect_text err "marks.csv, line 4: there's no line ending"
+test ! -s out
+
 expect_exit 2 "$PROGRAM" results missing
 expect_text err 'no such file or folder'
 
