@@ -558,3 +558,50 @@ test "a cut inside any line of any input is its first mistake, and nothing is wr
     expect read_file("out.csv") == "old"
   })
 }
+
+fn add_lines(path: Str, lines: Str) {
+  write_file(path, ((read_file(path) else panic("it's in the folder")).bytes) + lines)
+}
+
+test "a spreadsheet's blank rows are passed over" with scenarios {
+  with_english(() => {
+    add_lines("f/courses.csv", ",,,,\n")
+    add_lines("f/weights.csv", "  \n")
+    add_lines("f/bands.csv", ",,\n,,\n")
+    write_file("f/anchors.csv", "{exam_anchors},,,,\n{oral_anchors}")
+    write_file(
+      "f/marks.csv",
+      "student,course,component,version,mark\n,,,,\n1001,English,exam,A,78\n   \n"
+        + "1001,English,oral,A,19\n\"\",\" \",\"\",\"\",\"\"\n1003,English,exam,A,34\n, ,\n"
+        + "1003,English,oral,A,17\n,,,,,,,\n",
+    )
+    expect run_command("results f") == CommandResult {
+      stdout: "student,course,mark,band,status,reason\n"
+        + "1001,English,78.40,B,graded,\n1003,English,49.87,D,graded,\n",
+      stderr: "2 graded, 0 sent to review\n",
+    }
+  })
+}
+
+test "blank rows that end in CRLF are passed over, in a revision too" with scenarios {
+  with_english(() => {
+    write_file("f/marks.csv", "{english_marks},,,,\n".replace("\n", "\r\n"))
+    write_file("revised.csv", "{english_revision},,,,\r\n")
+    expect run_command("compare f revised.csv") == CommandResult {
+      stdout: "{changes_header}1003,English,49.87,D,52.70,C,up\n",
+      stderr: "1 would change band, 0 of them down\n",
+    }
+  })
+}
+
+test "a blank row's line is counted, and a row with one cell filled is checked" with scenarios {
+  (exam, oral) = ("1001,English,exam,A,78", "1001,English,oral,A,19")
+  header = "student,course,component,version,mark"
+  with_english(() => {
+    write_file("f/marks.csv", "{header}\n{exam}\n,,,,\n  \n{oral}\n,,,,17\n")
+    expect run_command("results f") == failure(1, "marks.csv, line 6: student is blank")
+
+    write_file("f/marks.csv", "{header},note\n{exam},\n,,,,,\n{oral},\n,,,,,late script\n")
+    expect run_command("results f") == failure(1, "marks.csv, line 5: student is blank")
+  })
+}
