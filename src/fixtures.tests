@@ -81,6 +81,33 @@ pub fn course_out_of(full_marks: [List<Int>]) -> Course {
   }
 }
 
+// Every text of up to `most` of these characters.
+pub fn all_texts(characters: Str, most: Size) -> List<Text> {
+  if most == 0 { return [""] }
+  shorter = all_texts(characters, most - 1)
+  [""] + characters.char_list().flat_map(first => shorter.map(rest => "{first}{rest}"))
+}
+
+pub fn any_blank_cells() -> List<Text> {
+  List.filled_by(1 + Sim.below(8), _ => {
+    spaces = " ".repeat(sim.one_of([0, 0, 1, 3, 70]))
+    if Sim.below(3) == 0 { "\"{spaces}\"" } else { spaces }
+  })
+}
+
+// Puts blank rows below the first line. No cell may have a line break in it.
+pub fn with_blank_rows(text: Str) -> Text {
+  var padded = ""
+  for line in text.lines() {
+    padded.add("{line}\n")
+    for _ in 0..Sim.below(3) {
+      padded.add(any_blank_cells().join(",") + sim.one_of(["\n", "\r\n"]))
+    }
+  }
+
+  padded
+}
+
 // Favours the ends of the range.
 pub fn up_to(high: Int) -> Int {
   sim.one_of([0, high, Sim.below(high + 1), Sim.below(high + 1)])

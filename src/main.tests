@@ -4,6 +4,7 @@ import sim
 import system { FakeDisk }
 import server/scenarios { CommandResult, check_all_or_nothing, read_file, run_command }
 import server/scenarios { start_command, write_file }
+import ./fixtures { any_blank_cells, with_blank_rows }
 
 const demo = embed "../demo/"
 
@@ -603,5 +604,33 @@ test "a blank row's line is counted, and a row with one cell filled is checked" 
 
     write_file("f/marks.csv", "{header},note\n{exam},\n,,,,,\n{oral},\n,,,,,late script\n")
     expect run_command("results f") == failure(1, "marks.csv, line 5: student is blank")
+  })
+}
+
+test "blank rows anywhere below the headers never change an answer" (choice: u8) with scenarios {
+  command = commands[Int(choice) % commands.size]
+  padded = demo.map(((name, bytes)) => ("demo/{name}", with_blank_rows(bytes.utf8_lossy())))
+  with_demo(() => {
+    expected = run_command(command)
+    for (path, text) in padded { write_file(path, text) }
+
+    expect run_command(command) == expected
+  })
+}
+
+test "a row with anything in it is never passed over, in any input" (position: u16) with scenarios {
+  (name, bytes) = demo[Sim.below(demo.size)]
+  var cells = any_blank_cells()
+  filled = Sim.below(cells.size)
+  cells[filled] =
+    sim.one_of(["x", "0", "\t", "\0", "\u{a0}", "\u{feff}", `","`, `""""`, "\"\n\"", ` ""`, `"" `])
+  var lines = with_blank_rows(bytes.utf8_lossy()).lines().map(line => "{line}\n")
+  at = 1 + Int(position) % lines.size
+  lines.insert(at, "{cells.join(",")}\n")
+  with_demo(() => {
+    write_file("demo/{name}", lines.join(""))
+    ending = run_command("compare demo demo/revised-anchors.csv")
+    expect ending.exit_code == 1 and ending.stdout == ""
+    expect ending.stderr.contains("{name}, line {at + 1}: ")
   })
 }

@@ -1,5 +1,5 @@
 import sim
-import ./fixtures { course_out_of, sample_courses, up_to }
+import ./fixtures { all_texts, course_out_of, sample_courses, up_to, with_blank_rows }
 
 const header = "student,course,component,version,mark\n"
 
@@ -266,4 +266,24 @@ test "a long sheet is read on any number of cores, unless it has a second mark" 
   again = "{rows[at].cut_last(',').0},{sim.one_of(["0", "20", "excused"])}\n"
   rows.insert(sim.one_of([0, at, at + 1, rows.size, Sim.below(rows.size)]), again)
   expect read_in_pieces(header + rows.join(""), count, most) is none
+}
+
+test "blank rows are passed over with no help from the plain reader" (students: u8, size: u16) {
+  text = header + any_long_sheet(students % 50).join("")
+  expected = read_plainly(text) else panic("the sheet is valid")
+  most = sim.one_of([max_block_size, 1 + Int(size) % max_block_size])
+  expect read_in_pieces(with_blank_rows(text), 1 + Sim.below(8), most) == expected
+}
+
+test "both readers agree on which short rows are blank" {
+  for row in all_texts(" ,\"", 5) + all_texts(" ,\"\t\r\n0", 3) {
+    text = "{header}{row}\n1,Art,folio,A,5\n"
+    expect read_in_pieces(text, 1, 1000) == read_plainly(text)
+  }
+}
+
+test "a line inside a quoted cell isn't a blank row" {
+  id = "a\n,,,,\n  \nb"
+  cohorts = read_in_pieces("{header}\"{id}\",Art,folio,A,5\n", each(1, 4), each(1, 1000))
+  expect cohorts.map(all => all[1].students) == [id]
 }

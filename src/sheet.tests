@@ -1,3 +1,5 @@
+import ./fixtures { all_texts }
+
 // Returns the cells of columns a and b, or else the mistake.
 fn cells(text: [u8]) -> Text {
   var found = ""
@@ -27,4 +29,38 @@ test "a last line needs its ending, whatever it holds and whatever else is wrong
   stray = List.filled(each(0, 1), u8(0xc3))
   expect cells(concat([stray, before, last, stray]))
     .starts_with("x.csv, line {before.count("\n") + 1}: there's no line ending")
+}
+
+// What `cells` should give if no row is passed over.
+fn strict_cells(text: Str) -> Text {
+  var found = ""
+  {
+    var reader = csv.named_reader(text, ',')
+    while reader.next() {
+      found.add("{reader.line}:{reader.row[0].trim()}|{reader.row[1].trim()};")
+    }
+  } catch error {
+    return "x.csv, line {error.line}: {error.kind.message()}"
+  }
+
+  found
+}
+
+test "a short row is like an empty line if it's blank, and is otherwise read strictly" {
+  blank_cells = all_texts(" ", 6).flat_map(spaces => [spaces, "\"{spaces}\""])
+  for row in all_texts(" ,\"x", 6) + all_texts(" ,\"\t\u{a0}", 4) + ["\"\n\",", "\"\n\",,\"\"x"] {
+    is_cleared = row.split(',').all(cell => blank_cells.any(blank => blank == cell))
+    expect cells("a,b\n{row}\n1,2\n")
+      == strict_cells(if is_cleared { "a,b\n\n1,2\n" } else { "a,b\n{row}\n1,2\n" })
+  }
+}
+
+test "only empty lines may come above the header" {
+  expect cells("\n\r\na,b\n,\n1,2\n") == "5:1|2;"
+  expect cells("{each(",", " ")}\na,b\n1,2\n") == "x.csv: there's no column called \"a\""
+}
+
+test "a repeated column name is a mistake, even if the column isn't used" {
+  expect cells("a,b,note,{each("note", " note", "a")}\n")
+    == "x.csv, line 1: {csv.ErrorKind.duplicate_column.message()}"
 }
