@@ -8,17 +8,20 @@
 4. My band is the one that my printed mark falls in.
 5. Every mark from the vector code is exactly the plain version's, and so is the one that my
    explanation works out.
-6. No row of the input is silently skipped or overridden. A mistake stops the run, and says where it
+6. No row with anything in it is skipped or overridden. A mistake stops the run, and says where it
    is.
 7. Nothing is written until all of the input has been checked.
 8. A report is the same whichever way its rows were read, and on any number of cores.
 9. No result comes from a file whose last line has no line ending.
+10. Blank rows never change a result.
 
 ## Other rules
 - A student is in a course if marks.csv has any row for them in it. Someone with no rows gets no result.
 - A second row for the same student and component is a mistake, even if it agrees with the first.
 - A missing line ending is reported ahead of any other mistake in the same file, even if the last
   line is the header or only spaces. A file of no bytes is refused for its missing columns.
+- Only the ordinary space can fill a blank row. A row with a tab, a no-break space or a quoted line
+  break is checked like any other. Above the header, only empty lines are passed over.
 - A blank mark is a mistake. The version of an `excused` or `absent` row is ignored.
 - Names and ids are case-sensitive. Spaces around a cell's text, empty lines and extra columns are
   ignored. A space outside a cell's quotes is a mistake, and so is a repeated column name.

@@ -49,6 +49,9 @@ Every input, including revised anchors, must end with a line ending, LF or CRLF.
 have been cut short, so it's refused. **A file that's cut just after a line ending can't be told from
 a whole one,** and is graded if what's left is valid.
 
+Below the header, a row whose cells are all empty or only spaces is passed over, quoted or not, and
+however many cells it has. Its line still counts in the line numbers of mistakes.
+
 ## How a result is worked out
 Each step rounds to the nearest 0.01, and a tie goes up.
 
@@ -155,6 +158,7 @@ own check is only tested, and so are the message and its line number.
   with the plain ones (src/plain_reports.stet), which are only tested themselves, apart from the
   results that they print.
 - Reading the other files, refusing mistakes in them, and saying where a mistake is (6).
+- That both readers pass over blank rows, and no others (6, 10).
 - That an input which changes as it's read stops the run. One whose writer pauses just after a
   line ending, for the whole read, can't be told from a finished one.
 - That `--out` never overwrites an input, and leaves the old file or the whole new one, whatever

@@ -81,6 +81,18 @@ pub fn without_line_ending(row: [u8]) -> [u8] {
   line.strip_suffix("\r") else line
 }
 
+// The row has no line ending.
+pub fn is_blank(row: [u8]) -> Bool {
+  // This settles most rows in a byte or two, without splitting them.
+  if row.any(byte => byte is not ' ' | ',' | '"') { return false }
+
+  // A comma inside quotes leaves a piece with one quote, which isn't blank.
+  row.split(',').all(cell => {
+    inside = cell.strip_prefix("\"")?.strip_suffix("\"") else cell
+    inside.all(byte => byte == ' ')
+  })
+}
+
 // Returns the position of the row's course, and its word. The row has no line ending. A name's key
 // is only a stand-in, until the caller adds the queued names.
 pub fn Format.read_row(self, row: [u8], edit names: Names) -> (Size, u64) {

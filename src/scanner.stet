@@ -16,7 +16,7 @@ pub type Scanner {
   count: Size = 0,
 }
 
-// The course of a line that doesn't start a row.
+// The course of a line that doesn't start a row, or whose row is blank.
 const no_row = u32.max_value()
 
 pub fn Scanner.new() -> Scanner {
@@ -67,7 +67,7 @@ fn Scanner.make_room(edit self, lines: Size) {
 
 fn read_any(row: [u8], format: Format, edit names: Names) -> (u32, u64) {
   line = without_line_ending(row)
-  if line.is_empty() { return (no_row, 0) }
+  if mark_rows.is_blank(line) { return (no_row, 0) }
   (course, word) = format.read_row(line, edit names)
   (u32(course), word)
 }

@@ -40,23 +40,47 @@ pub fn Sheet.mistake(self, line: Int?, message: Str) -> Mistake {
   Mistake { file: @file, line, message }
 }
 
-pub type Row { sheet: read Sheet, reader: read csv.Reader }
+pub type Row { sheet: read Sheet, names: [Text], reader: read csv.Reader }
 
-// The header has to name each of `columns`, in any order. Other columns are ignored.
+// The header has to name each of `columns`, in any order. Other columns are ignored, and so are
+// blank rows.
 pub fn Sheet.each_row(self, columns: [Str], handle: fn(Row) fails Mistake) {
   {
-    var reader = csv.named_reader(@text, ',')
-    reader.rename_columns(name => name.trim())
+    var header = csv.named_reader(@text, ',')
+    header.rename_columns(name => name.trim())
     for column in columns {
-      if not reader.names.any(name => name == column) {
+      if not header.names.any(name => name == column) {
         fail @mistake(none, "there's no column called \"{column}\"")
       }
     }
 
-    while reader.next() { handle(Row { sheet: self, reader }) }
+    // A named reader would refuse a blank row of another width.
+    var reader = csv.reader(@text, ',')
+    _ = reader.next()
+    while next_filled_row(edit reader, header.names.size) {
+      handle(Row { sheet: self, names: header.names, reader })
+    }
   } catch csv.ParseError(error) {
     fail @mistake(error.line, "{error.kind.message()}")
   }
+}
+
+fn next_filled_row(edit reader: csv.Reader, width: Size) -> Bool {
+  loop {
+    has_row = reader.next() catch error {
+      // If the row already had a cell too many, that's its first mistake.
+      fail if reader.row.size > width { wrong_width(reader) } else { error }
+    }
+
+    if not has_row { return false }
+    if reader.row.all(cell => cell.bytes.all(byte => byte == ' ')) { continue }
+    if reader.row.size != width { fail wrong_width(reader) }
+    return true
+  }
+}
+
+fn wrong_width(reader: csv.Reader) -> csv.ParseError {
+  csv.ParseError { line: reader.line, kind: :wrong_cell_count }
 }
 
 pub fn Row.line(self) -> Int { @reader.line }
@@ -64,8 +88,8 @@ pub fn Row.line(self) -> Int { @reader.line }
 pub fn Row.mistake(self, message: Str) -> Mistake { @sheet.mistake(@line(), message) }
 
 pub fn Row.cell(self, column: Str) -> Str {
-  cell = @reader.get(column) else panic("each_row was given this column")
-  cell.trim()
+  at = @names.find_where(name => name == column) else panic("each_row was given this column")
+  @reader.row[at].trim()
 }
 
 pub fn Row.name(self, column: Str) -> Str {
