@@ -153,7 +153,7 @@ own check is only tested, and so are the message and its line number.
 - That a report is the same whichever way its rows were read, and on any number of cores (8). Main
   is taken through the plain fallback with valid files. test/statewide.py compares every row that
   the built program writes for 100,000 students with a separate reference, on 1, 3 and 8 cores, and
-  again for some of them paper by paper, with names for ids, and by the fallback.
+  again for some of them paper by paper, with blank rows, with names for ids, and by the fallback.
 - The rows that the proof leaves out, the headers and the summaries. The fast reports are compared
   with the plain ones (src/plain_reports.stet), which are only tested themselves, apart from the
   results that they print.

@@ -184,8 +184,18 @@ def expected_reports(marks):
     return results, review, changes
 
 
-def check_commands(marks):
-    write("marks.csv", "student,course,component,version,mark", marks)
+def with_blank_rows(rows):
+    for row in rows:
+        yield row
+        if rng.random() < 0.1:
+            yield rng.choices(["", "", "  ", '""', '" "'], k=rng.randint(1, 8))
+    # A spreadsheet may export every row down to its last, so whole parts of the file are blank.
+    yield from [[""] * 5] * 1_000_000
+
+
+def check_commands(marks, has_blank_rows=False):
+    write("marks.csv", "student,course,component,version,mark",
+          with_blank_rows(marks) if has_blank_rows else marks)
     results, review, changes = expected_reports(marks)
     check(results, "results", ".")
     check(review, "review", ".")
@@ -206,6 +216,13 @@ def check_second_mark(row):
     assert (done.returncode, done.stdout) == (1, "") and "already has a mark" in done.stderr
 
 
+def check_cut_short(last_line):
+    os.truncate("marks.csv", os.path.getsize("marks.csv") - 2)
+    done = subprocess.run([os.environ["PROGRAM"], "results", "."], capture_output=True, text=True)
+    assert (done.returncode, done.stdout) == (1, "")
+    assert f"marks.csv, line {last_line}: there's no line ending" in done.stderr
+
+
 def add_huge_course():
     small = [f"Huge,part{number}" for number in range(1024)]
     papers = [f"{part},A" for part in small] + [f"Huge,last,v{number}" for number in range(512)]
@@ -219,11 +236,13 @@ def add_huge_course():
 
 check_commands(marks)
 check_second_mark(marks[0])
+check_cut_short(last_line=len(marks) + 2)
 
-# Some of the students again, paper by paper, and then with ids that aren't numbers.
+# Some of the students again, paper by paper, with blank rows, and then with ids that aren't numbers.
 by_paper = sorted((row for row in marks if row[0] % 4 == 0), key=lambda row: row[1:4])
 check_commands(by_paper)
 check_second_mark(by_paper[0])
+check_commands(by_paper, has_blank_rows=True)
 named = [(f"S{student}", *rest) for student, *rest in by_paper if student % 5 == 0]
 check_commands(named)
 check_second_mark(named[0])
