@@ -47,12 +47,17 @@ fn strict_cells(text: Str) -> Text {
 }
 
 test "a short row is like an empty line if it's blank, and is otherwise read strictly" {
+  above = each("", " ", ",,,,")
   blank_cells = all_texts(" ", 6).flat_map(spaces => [spaces, "\"{spaces}\""])
   for row in all_texts(" ,\"x", 6) + all_texts(" ,\"\t\u{a0}", 4) + ["\"\n\",", "\"\n\",,\"\"x"] {
     is_cleared = row.split(',').all(cell => blank_cells.any(blank => blank == cell))
-    expect cells("a,b\n{row}\n1,2\n")
-      == strict_cells(if is_cleared { "a,b\n\n1,2\n" } else { "a,b\n{row}\n1,2\n" })
+    expect cells("a,b\n{above}\n{row}\n1,2\n")
+      == strict_cells(if is_cleared { "a,b\n\n\n1,2\n" } else { "a,b\n\n{row}\n1,2\n" })
   }
+}
+
+test "a wide blank row doesn't change the next row's mistake" {
+  expect cells("a,b\n,,,,\n\"\n") == "x.csv, line 3: a quote isn't closed"
 }
 
 test "only empty lines may come above the header" {
