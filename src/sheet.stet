@@ -55,9 +55,13 @@ pub fn Sheet.each_row(self, columns: [Str], handle: fn(Row) fails Mistake) {
     }
 
     // A named reader would refuse a blank row of another width.
-    var reader = csv.reader(@text, ',')
-    _ = reader.next()
-    while next_filled_row(edit reader, header.names.size) {
+    var reader = csv.reader(@text, ','), rows_read = 0
+    width = header.names.size
+    while reader.next() catch error { fail excess_cell(@text, rows_read, width) else error } {
+      rows_read += 1
+      is_header = rows_read == 1
+      if is_header or reader.row.all(cell => cell.bytes.all(byte => byte == ' ')) { continue }
+      if reader.row.size != width { fail wrong_width(reader.line) }
       handle(Row { sheet: self, names: header.names, reader })
     }
   } catch csv.ParseError(error) {
@@ -65,23 +69,20 @@ pub fn Sheet.each_row(self, columns: [Str], handle: fn(Row) fails Mistake) {
   }
 }
 
-fn next_filled_row(edit reader: csv.Reader, width: Size) -> Bool {
-  loop {
-    has_row = reader.next() catch error {
-      // If the row already had a cell too many, that's its first mistake.
-      fail if reader.row.size > width { wrong_width(reader) } else { error }
-    }
+// Reads a malformed row again, in case its first mistake was to have a cell too many.
+fn excess_cell(text: Str, rows_above: Int, width: Size) -> csv.ParseError? {
+  var reader = csv.reader(text, ',')
+  for _ in 0..rows_above { _ = reader.next() }
 
-    if not has_row { return false }
-    if reader.row.all(cell => cell.bytes.all(byte => byte == ' ')) { continue }
-    if reader.row.size != width { fail wrong_width(reader) }
-    return true
+  reader.max_cells = width
+  _ = reader.next() catch error {
+    if error.kind is :too_many_cells { return wrong_width(error.line) }
   }
+
+  none
 }
 
-fn wrong_width(reader: csv.Reader) -> csv.ParseError {
-  csv.ParseError { line: reader.line, kind: :wrong_cell_count }
-}
+fn wrong_width(line: Size) -> csv.ParseError { csv.ParseError { line, kind: :wrong_cell_count } }
 
 pub fn Row.line(self) -> Int { @reader.line }
 
