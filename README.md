@@ -140,9 +140,9 @@ a mistake, and nothing else but `--help` writes a file or standard output (7). T
 notice every mistake is only tested. Every command checks that `--out` isn't an input before it
 writes, but the check itself is only tested, and so is which report each command asks for.
 
-**Proved of the inputs:** the plain reader is never given a text whose last line has no line ending
-(9). That covers every input but a marks.csv that the fast reader takes straight from the disk. Its
-own check is only tested, and so are the message and its line number.
+**Proved of the inputs:** bytes are only accepted as text if their last line has its line ending (9).
+Every input is decoded that way, except a marks.csv that the fast reader takes straight from the disk.
+That reader's own check is only tested, and so are the message and its line number.
 
 **Only tested:**
 - That the fast reader gives just what the plain one does (src/marks.stet), and gives up only on a

@@ -14,6 +14,9 @@ pub fn Mistake.describe(self) -> Text {
 }
 
 pub fn Sheet.decode(file: Str, take bytes: List<u8>) -> Sheet {
+  // A file is never made to look whole, by adding an ending or dropping its last line.
+  claim if succeeds { result.text.bytes == old bytes }
+
   if not bytes.is_empty() and bytes.last() != '\n' {
     fail Mistake {
       file,
