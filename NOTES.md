@@ -3,8 +3,8 @@
 ## Rules that must always hold
 1. On the same paper, a higher raw mark never scales lower.
 2. My excused absence is never treated as zero.
-3. If I completed too little of a course, or one of my marks is missing, my result goes to review,
-   and no mark or band is issued for it.
+3. If I completed too little of a course, or one of my marks is missing, my result goes to review
+   with no mark. A result that goes to review with no mark gets one only by a panel's award.
 4. My band is the one that my printed mark falls in.
 5. Every mark from the vector code is exactly the plain version's, and so is the one that my
    explanation works out.
@@ -14,6 +14,8 @@
 8. A report is the same whichever way its rows were read, and on any number of cores.
 9. No result comes from a file whose last line has no line ending.
 10. Blank rows never change a result.
+11. A decision changes only the result that it names, and only while that's the result that the
+    panel saw. One that lapses is always listed for review.
 
 ## Other rules
 - A student is in a course if marks.csv has any row for them in it. Someone with no rows gets no result.
@@ -42,4 +44,15 @@
   student whose mark moves within a band.
 - Reports list courses in the order of courses.csv, and students as they first appear in that course.
 - In a report, a name that a spreadsheet could run as a formula gets a ' before it.
-- `--out` refuses to overwrite an input.
+- `--out` refuses to overwrite an input, including the decisions.
+- A panel confirms or raises a borderline result, and awards or withholds one with no mark.
+- An award lapses if it's below what the student has earned. With an excused absence it also lapses
+  if it equals that, unless it's `top_mark`.
+- In the decisions, a student, course or band is read as the review list writes it, so a ' that
+  guards a formula is dropped. A note is taken as it's typed.
+- If the panel saw a band that the course doesn't have, or a mark above `top_mark`, the decision
+  lapses, since the course may have changed. A negative mark is a malformed number.
+- A row with a blank decision still counts as that student's one row for the course. It may have a
+  note, or just one of mark and band, but no award.
+- `review`'s summary counts a result that's listed only for its lapse as neither borderline nor
+  without a mark. `compare`'s counts every decision, even in a course that the revision leaves alone.
