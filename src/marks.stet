@@ -8,6 +8,14 @@ import ./units
 // component, with a slot for each student.
 pub data Cohort { students: List<Text>, columns: List<List<Slot>> }
 
+// Returns the position of the first id that isn't one of its students.
+pub fn Cohort.find_stranger(self, ids: [Text]) -> Size? {
+  var unseen = Set.of(ids)
+  for student in @students { unseen.swap_remove(student) }
+
+  ids.find_where(id => unseen.has(id))
+}
+
 // What's wrong with a row.
 pub type Fault { message: Text }
 

@@ -12,6 +12,9 @@ pub type Action = confirm(Seen) | raise(Seen) | award(Mark) | withhold
 
 pub data Decision { action: Action, note: Text }
 
+// One course's decisions, by the student's id.
+pub type Decisions = Map<Text, Decision>
+
 // A mark that's issued. `band` is a position in the policy's cutoffs.
 pub data Issued { mark: Mark, band: Size }
 

@@ -111,6 +111,18 @@ simd fn find_key(words: [u64], key: Key) -> Size? {
   none
 }
 
+// Returns the position of the first id that isn't on a course's roll.
+pub fn Register.find_stranger(self, course: Size, ids: [Text]) -> Size? {
+  roll = @rolls[course]
+  wanted = ids.map(id => @names.find(id))
+  var unseen = Set.of(wanted.filter_map(key => key))
+  for number in 0..roll.group_count() {
+    for word in roll.group(number)[0] { unseen.swap_remove(key_of(word)) }
+  }
+
+  wanted.find_where(found => if found is some(key) { unseen.has(key) } else { true })
+}
+
 // Returns how many students have each of a component's slots.
 pub fn Roll.tally(self, component: Size, slot_count: Size) -> List<Int> {
   claim is_tally(result, @column(@packing.fields[component]))
