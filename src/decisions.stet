@@ -16,7 +16,7 @@ pub fn read(
   var numbers = Map<Text, Size>()
   for number, course in courses { numbers[course.name] = number }
 
-  var all = courses.map(_ => Decisions()), lines = courses.map(_ => Map<Text, Int>())
+  var all = panel.no_decisions(courses), lines = courses.map(_ => Map<Text, Int>())
   var mistakes = List<Mistake>()
   sheet.each_row(["student", "course", "mark", "band", "decision", "award", "note"], row => {
     (student, name) = (unguarded(row.name("student")), unguarded(row.cell("course")))

@@ -6,6 +6,7 @@ import system
 import ./anchors
 import ./explain
 import ./marks { Cohort }
+import ./panel
 import ./parallel_marks
 import ./plain_reports { Counts, Report }
 import ./reports
@@ -114,7 +115,10 @@ fn write_report(out: Path?, report: Report, courses: [Course], all: Marks) {
   counts = match all {
     :packed(register) if out is none => print_report(report, courses, register)
     :packed(register) => save_report(out, add => reports.write(report, courses, register, add))
-    :plain(cohorts) => save_report(out, add => plain_reports.write(report, courses, cohorts, add))
+    :plain(cohorts) => save_report(
+      out,
+      add => plain_reports.write(report, courses, cohorts, panel.no_decisions(courses), add),
+    )
   } catch e {
     fail if e.reason is :closed and out is none {
       Failure.reader_left

@@ -448,7 +448,13 @@ fn plain_result(command: Str) -> CommandResult {
   }
 
   var bytes = List<u8>()
-  counts = plain_reports.write(report, courses, cohorts, piece => bytes.extend(piece))
+  counts = plain_reports.write(
+    report,
+    courses,
+    cohorts,
+    panel.no_decisions(courses),
+    piece => bytes.extend(piece),
+  )
   CommandResult { stdout: bytes.utf8_lossy(), stderr: "{report.summary(counts)}\n" }
 }
 

@@ -15,6 +15,8 @@ pub data Decision { action: Action, note: Text }
 // One course's decisions, by the student's id.
 pub type Decisions = Map<Text, Decision>
 
+pub fn no_decisions(courses: [Course]) -> List<Decisions> { courses.map(_ => Decisions()) }
+
 // A mark that's issued. `band` is a position in the policy's cutoffs.
 pub data Issued { mark: Mark, band: Size }
 
@@ -24,6 +26,22 @@ pub type Effect = issued(Status, Issued) | withheld | lapsed
 
 // What came of a decision.
 pub data Ruling { effect: Effect, note: Text }
+
+// A result as it's worked out without the panel, and the ruling on it, if it has a decision.
+pub data Standing { outcome: Outcome, ruling: Ruling? = none }
+
+// The final mark and band.
+pub fn Standing.issued(self) -> Issued? {
+  if @ruling?.effect is some(:issued(_, given)) { return given }
+  if @outcome is :graded(grade) { Issued { mark: grade.mark, band: grade.band } } else { none }
+}
+
+pub fn Standing.has_lapsed(self) -> Bool { @ruling?.effect == :lapsed }
+
+pub fn Standing.needs_review(self) -> Bool {
+  if @ruling is not none { return @has_lapsed() }
+  if @outcome is :graded(grade) { grade.is_borderline } else { true }
+}
 
 // `own` has the student's slot for each component, and `outcome` is their result without the panel.
 pub fn Decision.apply(self, course: Course, own: [Slot], outcome: Outcome) -> Ruling {

@@ -2,7 +2,7 @@
 import csv
 import io
 import ./marks { Cohort }
-import ./plain { Outcome }
+import ./panel { Decisions, Ruling, Standing }
 import ./plain_cohort
 import ./rules
 import ./scheme { Course }
@@ -12,12 +12,19 @@ import ./units { show }
 // mean can move the estimate of a student who sat none of the revised papers.
 pub type Report = results | review | changes(revised: List<Course>)
 
-// How many rows a report has, and how many of those have no mark or, for changes, go down.
-pub data Counts { rows: Int = 0, adverse: Int = 0 }
+// How many rows a report has, and how many of those have no mark or, for changes, go down. That
+// leaves out a withheld result, and one that's only up for review because its decision lapsed.
+pub data Counts { rows: Int = 0, adverse: Int = 0, decided: Int = 0, lapsed: Int = 0 }
 
 pub fn Counts.add(edit self, more: Counts) {
   @rows += more.rows
   @adverse += more.adverse
+  @decided += more.decided
+  @lapsed += more.lapsed
+}
+
+pub fn Counts.add_ruling(edit self, ruling: Ruling) {
+  if ruling.effect is :lapsed { @lapsed += 1 } else { @decided += 1 }
 }
 
 pub fn Report.header(self) -> Str {
@@ -41,21 +48,23 @@ pub fn write(
   report: Report,
   courses: [Course],
   cohorts: [Cohort],
+  decisions: [Decisions],
   add: fn([u8]) fails io.Error,
 ) -> Counts {
   add(report.header())
   var writer = new_writer(), counts = Counts {}
   for number, course in courses {
     cohort = cohorts[number]
-    before = plain_cohort.outcomes(course, cohort.columns)
+    before = standings(course, cohort, decisions[number])
     after = if report is :changes(revised) {
-      plain_cohort.outcomes(revised[number], cohort.columns)
+      standings(revised[number], cohort, decisions[number])
     } else {
       copy before
     }
 
     for at, student in cohort.students {
       counts.add(report.write_row(edit writer, student, course, before[at], after[at]))
+      if after[at].ruling is some(ruling) { counts.add_ruling(ruling) }
     }
 
     add(writer.take_text())
@@ -64,19 +73,29 @@ pub fn write(
   counts
 }
 
+fn standings(course: Course, cohort: Cohort, decisions: Decisions) -> List<Standing> {
+  outcomes = plain_cohort.outcomes(course, cohort.columns)
+  List.filled_by(outcomes.size, at => Standing {
+    outcome: outcomes[at],
+    ruling: decisions.get(cohort.students[at]).map(decision => {
+      decision.apply(course, cohort.columns.map(column => column[at]), outcomes[at])
+    }),
+  })
+}
+
 // Writes a student's row, if the report has one for them. `revised` only matters for changes.
 pub fn Report.write_row(
   self,
   edit writer: csv.Writer,
   student: Str,
   course: Course,
-  outcome: Outcome,
-  revised: Outcome,
+  standing: Standing,
+  revised: Standing,
 ) -> Counts {
   match self {
-    :results => write_result_row(edit writer, student, course, outcome)
-    :review => write_review_row(edit writer, student, course, outcome)
-    :changes(_) => write_change_row(edit writer, student, course, outcome, revised)
+    :results => write_result_row(edit writer, student, course, standing)
+    :review => write_review_row(edit writer, student, course, standing)
+    :changes(_) => write_change_row(edit writer, student, course, standing, revised)
   }
 }
 
@@ -84,22 +103,24 @@ fn write_result_row(
   edit writer: csv.Writer,
   student: Str,
   course: Course,
-  outcome: Outcome,
+  standing: Standing,
 ) -> Counts {
-  write_result(edit writer, student, course, outcome)
-  writer.write_cell(if outcome is :review(reason) { reason.text } else { "" })
+  usual_reason = if standing.outcome is :review(reason) { reason.text } else { "" }
+  write_result(edit writer, student, course, standing, usual_reason)
   writer.end_row()
-  Counts { rows: 1, adverse: Int(outcome is :review(_)) }
+  if standing.ruling?.effect == :withheld { return Counts {} }
+  Counts { rows: 1, adverse: Int(standing.issued() is none) }
 }
 
 fn write_review_row(
   edit writer: csv.Writer,
   student: Str,
   course: Course,
-  outcome: Outcome,
+  standing: Standing,
 ) -> Counts {
-  cells: [Text; 3] = match outcome {
-    :graded(grade) if not grade.is_borderline => return Counts {}
+  if not standing.needs_review() { return Counts {} }
+  cells: [Text; 3] = match standing.outcome {
+    :graded(grade) if not grade.is_borderline => ["", "", ""]
     :graded(grade) => {
       next = grade.band + 1
       ["borderline", course.bands[next], show(course.policy.cutoffs[next] - grade.mark)]
@@ -107,31 +128,38 @@ fn write_review_row(
     :review(reason) => [reason.text, "", ""]
   }
 
-  write_result(edit writer, student, course, outcome)
-  for cell in cells { writer.write_cell(cell) }
+  write_result(edit writer, student, course, standing, cells[0])
+  for cell in cells[1..] { writer.write_cell(cell) }
 
   writer.end_row()
-  Counts { rows: 1, adverse: Int(outcome is :review(_)) }
+  match standing.outcome {
+    :graded(grade) => Counts { rows: Int(grade.is_borderline) }
+    :review(_) => Counts { rows: 1, adverse: 1 }
+  }
 }
 
 pub type Change = up | down | to_review | from_review
 
-pub fn band_change(before: Outcome, after: Outcome) -> Change? {
-  claim (result is not none) == rules.changes_band(before, after)
-  claim (result == :to_review) == (before is :graded(_) and after is :review(_))
-  claim (result == :from_review) == (before is :review(_) and after is :graded(_))
-  claim if before is :graded(was) and after is :graded(now) {
+pub fn band_change(before: Standing, after: Standing) -> Change? {
+  claim if before.ruling is none and after.ruling is none {
+    (result is not none) == rules.changes_band(before.outcome, after.outcome)
+  }
+
+  claim (result is not none) == (before.issued()?.band != after.issued()?.band)
+  claim (result == :to_review) == (before.issued() is not none and after.issued() is none)
+  claim (result == :from_review) == (before.issued() is none and after.issued() is not none)
+  claim if before.issued() is some(was) and after.issued() is some(now) {
     (result == :up) == (now.band > was.band)
   }
 
   claim never panics
 
-  match (before, after) {
-    (:graded(was), :graded(now)) if now.band > was.band => :up
-    (:graded(was), :graded(now)) if now.band < was.band => :down
-    (:graded(_), :review(_)) => :to_review
-    (:review(_), :graded(_)) => :from_review
-    (:graded(_), :graded(_)) | (:review(_), :review(_)) => none
+  match (before.issued(), after.issued()) {
+    (some(was), some(now)) if now.band > was.band => :up
+    (some(was), some(now)) if now.band < was.band => :down
+    (some(_), none) => :to_review
+    (none, some(_)) => :from_review
+    (some(_), some(_)) | (none, none) => none
   }
 }
 
@@ -139,8 +167,8 @@ fn write_change_row(
   edit writer: csv.Writer,
   student: Str,
   course: Course,
-  before: Outcome,
-  after: Outcome,
+  before: Standing,
+  after: Standing,
 ) -> Counts {
   change = band_change(before, after) else return Counts {}
   writer.write_cell(student)
@@ -155,23 +183,44 @@ fn write_change_row(
 // The reports get opened in spreadsheets, so a name mustn't be able to run as a formula.
 pub fn new_writer() -> csv.Writer { csv.Writer.for_people(',', line_ending: :lf) }
 
-fn write_result(edit writer: csv.Writer, student: Str, course: Course, outcome: Outcome) {
+fn write_result(
+  edit writer: csv.Writer,
+  student: Str,
+  course: Course,
+  standing: Standing,
+  usual_reason: Str,
+) {
   writer.write_cell(student)
   writer.write_cell(course.name)
-  write_mark_and_band(edit writer, course, outcome)
-  writer.write_cell(match outcome {
-    :graded(grade) if grade.is_estimated => "estimated"
-    :graded(_) => "graded"
-    :review(_) => "review"
-  })
+  write_mark_and_band(edit writer, course, standing)
+  writer.write_cell(status_of(standing))
+  writer.write_cell(reason_for(standing, usual_reason))
 }
 
-fn write_mark_and_band(edit writer: csv.Writer, course: Course, outcome: Outcome) {
-  match outcome {
-    :graded(grade) => {
-      writer.write_cell(show(grade.mark))
-      writer.write_cell(course.bands[grade.band])
+fn status_of(standing: Standing) -> Str {
+  match standing.ruling?.effect {
+    some(:issued(status, _)) => status.name
+    some(:withheld) => "withheld"
+    some(:lapsed) | none => match standing.outcome {
+      :graded(grade) if grade.is_estimated => "estimated"
+      :graded(_) => "graded"
+      :review(_) => "review"
     }
-    :review(_) => for _ in 0..2 { writer.write_cell("") }
+  }
+}
+
+fn reason_for(standing: Standing, usual: Str) -> Text {
+  ruling = standing.ruling else return usual
+  if not standing.has_lapsed() { return ruling.note }
+  if usual.is_empty() { "decision lapsed" } else { "{usual} (decision lapsed)" }
+}
+
+fn write_mark_and_band(edit writer: csv.Writer, course: Course, standing: Standing) {
+  match standing.issued() {
+    some(issued) => {
+      writer.write_cell(show(issued.mark))
+      writer.write_cell(course.bands[issued.band])
+    }
+    none => for _ in 0..2 { writer.write_cell("") }
   }
 }

@@ -3,6 +3,7 @@ part proofs/report_rows
 
 import ./keys { Key, Names, first_name, first_short, number_id }
 import ./packing { key_of }
+import ./panel { Standing }
 import ./plain { Outcome }
 import ./plain_reports { Counts, Report }
 import ./printer { Printer, bytes_of, digit_halves, spells }
@@ -123,7 +124,8 @@ spec fn last_cells(report: Report, course: Course, outcome: Outcome, revised: Ou
   match (report, outcome) {
     (:changes(_), _) => mark_and_band(course, revised)
       + ","
-      + (plain_reports.band_change(outcome, revised)?.name else "").bytes
+      + (plain_reports.band_change(Standing { outcome }, Standing { outcome: revised })?.name
+        else "").bytes
     (:results, :graded(grade)) => if grade.is_estimated { ",estimated," } else { ",graded," }
     (:results, :review(reason)) => ",review," + reason.text.bytes
     (:review, :graded(grade)) => (if grade.is_estimated {
@@ -327,14 +329,15 @@ fn Section.add_row(edit self, report: Report, style: Style, group: Group, at: Si
     kind == report
       and student.bytes == group.id(at)
       and own_course == style.course
-      and (first, second) == (group.grades.says(at), group.revised.says(at))
+      and (first.outcome, second.outcome) == (group.grades.says(at), group.revised.says(at))
   }
 
   (key, course) = (key_of(group.words[at]), style.course)
   (outcome, revised) = (group.grades.outcome(at), group.revised.outcome(at))
+  (before, after) = (Standing { outcome }, Standing { outcome: revised })
   if not style.is_plain or not is_plain(key, group.names) {
     var writer = plain_reports.new_writer()
-    @counts.add(report.write_row(edit writer, group.names.id(key), course, outcome, revised))
+    @counts.add(report.write_row(edit writer, group.names.id(key), course, before, after))
     @printer.add(writer.take_text())
     return
   }
@@ -346,7 +349,7 @@ fn Section.add_row(edit self, report: Report, style: Style, group: Group, at: Si
   var is_adverse = outcome is :review(_)
   match (report, outcome) {
     (:changes(_), _) => {
-      change = plain_reports.band_change(outcome, revised) else panic("the band has changed")
+      change = plain_reports.band_change(before, after) else panic("the band has changed")
       add_mark_and_band(edit out, course, revised)
       out.add_cell(change.name)
       is_adverse = change is :down

@@ -3,6 +3,7 @@ import sim
 import ./curve { Anchor, Curve }
 import ./fixtures { any_cohort, any_course, register_of, up_to }
 import ./marks { Cohort }
+import ./panel { no_decisions }
 
 fn any_revision(take course: Course) -> Course {
   top = course.policy.top
@@ -23,7 +24,13 @@ fn expect_same_as_plain(courses: [Course], cohorts: [Cohort]) {
   reports: [Report; 3] = [:results, :review, :changes(courses.map(course => any_revision(course)))]
   for report in reports {
     var found = List<u8>(), expected = List<u8>()
-    counts = plain_reports.write(report, courses, cohorts, piece => expected.extend(piece))
+    counts = plain_reports.write(
+      report,
+      courses,
+      cohorts,
+      no_decisions(courses),
+      piece => expected.extend(piece),
+    )
     expect write(report, courses, register, piece => found.extend(piece)) == counts
     expect found.utf8_lossy() == expected.utf8_lossy()
     expect stream(report, courses, register, List<u8>(), (edit sink, piece) => sink.extend(piece))
@@ -92,6 +99,12 @@ test "courses stay in order, in one section or over several batches" {
   var found = List<u8>(), expected = List<u8>()
   register = register_of(courses, cohorts)
   expect Plan.new(:results, courses, register, each(1, 3)).write(piece => found.extend(piece))
-    == plain_reports.write(:results, courses, cohorts, piece => expected.extend(piece))
+    == plain_reports.write(
+      :results,
+      courses,
+      cohorts,
+      no_decisions(courses),
+      piece => expected.extend(piece),
+    )
   expect found == expected
 }
