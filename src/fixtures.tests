@@ -5,7 +5,9 @@ import ./curve { Anchor, Curve }
 import ./keys { Names }
 import ./marks { Cohort }
 import ./packing { Packing, blank_word }
+import ./panel { Action, Decision, Decisions, Seen }
 import ./plain { Estimator, Policy }
+import ./plain_cohort
 import ./roll { Page, Register, Roll, page_size }
 import ./scheme { Component, Course, Paper }
 import ./sheet { Sheet }
@@ -180,6 +182,28 @@ pub fn any_cohort(course: Course, students: [Text]) -> Cohort {
   })
 
   Cohort { students: copy students, columns }
+}
+
+// Most are made on the student's own result, and the rest on someone else's.
+pub fn any_decisions(course: Course, cohort: Cohort) -> Decisions {
+  outcomes = plain_cohort.outcomes(course, cohort.columns)
+  odds = sim.one_of([1, 3, 1000])
+  var decisions = Decisions()
+  for at, student in reverse cohort.students {
+    if Sim.below(odds) > 0 { continue }
+    choices: [Action; 2] = match outcomes[sim.one_of([at, at, at, Sim.below(outcomes.size)])] {
+      :graded(grade) => {
+        seen = Seen { mark: grade.mark, band: course.bands[grade.band] }
+        [:confirm(seen), :raise(seen)]
+      }
+      :review(_) => [:award(up_to(course.policy.top)), :withhold]
+    }
+
+    note = sim.one_of(["case ", "a, ", "=", "\"\n"]) + "{at}"
+    decisions[student] = Decision { action: sim.one_of(choices), note }
+  }
+
+  decisions
 }
 
 // Packs cohorts without the reader.

@@ -6,7 +6,7 @@ import system
 import ./anchors
 import ./explain
 import ./marks { Cohort }
-import ./panel
+import ./panel { Decisions }
 import ./parallel_marks
 import ./plain_reports { Counts, Report }
 import ./reports
@@ -112,13 +112,13 @@ fn Command.folder(self) -> Path {
 }
 
 fn write_report(out: Path?, report: Report, courses: [Course], all: Marks) {
+  decisions = panel.no_decisions(courses)
   counts = match all {
-    :packed(register) if out is none => print_report(report, courses, register)
-    :packed(register) => save_report(out, add => reports.write(report, courses, register, add))
-    :plain(cohorts) => save_report(
-      out,
-      add => plain_reports.write(report, courses, cohorts, panel.no_decisions(courses), add),
-    )
+    :packed(register) if out is none => print_report(report, courses, register, decisions)
+    :packed(register) =>
+      save_report(out, add => reports.write(report, courses, register, decisions, add))
+    :plain(cohorts) =>
+      save_report(out, add => plain_reports.write(report, courses, cohorts, decisions, add))
   } catch e {
     fail if e.reason is :closed and out is none {
       Failure.reader_left
@@ -130,8 +130,20 @@ fn write_report(out: Path?, report: Report, courses: [Course], all: Marks) {
   io.print_error(report.summary(counts))
 }
 
-fn print_report(report: Report, courses: [Course], register: Register) -> Counts {
-  reports.stream(report, courses, register, (), (edit _, bytes) => io.write_stdout(bytes)).1
+fn print_report(
+  report: Report,
+  courses: [Course],
+  register: Register,
+  decisions: [Decisions],
+) -> Counts {
+  reports.stream(
+    report,
+    courses,
+    register,
+    decisions,
+    (),
+    (edit _, bytes) => io.write_stdout(bytes),
+  ).1
 }
 
 fn save_report(out: Path?, write: fn(fn([u8]) fails io.Error) -> Counts fails io.Error) -> Counts {

@@ -1,9 +1,10 @@
-// Prints a group's rows of a report. A row with a name that may need quotes goes to plain_reports.
+// Prints a group's rows of a report. A row with a panel's decision, or a name that may need quotes,
+// goes to plain_reports.
 part proofs/report_rows
 
 import ./keys { Key, Names, first_name, first_short, number_id }
 import ./packing { key_of }
-import ./panel { Standing }
+import ./panel { Ruling, Standing }
 import ./plain { Outcome }
 import ./plain_reports { Counts, Report }
 import ./printer { Printer, bytes_of, digit_halves, spells }
@@ -77,8 +78,26 @@ pub fn Section.bytes(self) -> [u8] {
   @printer.bytes()
 }
 
-// Some students, with the words that have their keys. `revised` only matters for changes.
-pub data Group { words: [u64], names: read Names, grades: read Grades, revised: read Grades }
+// Some students, with the words that have their keys. What's revised is the same as the rest,
+// except for changes. The rulings are empty if the course has no decisions.
+pub data Group {
+  words: [u64],
+  names: read Names,
+  grades: read Grades,
+  revised: read Grades,
+  rulings: [Ruling?],
+  revised_rulings: [Ruling?],
+}
+
+pub inline fn Group.standing(self, at: Size) -> Standing {
+  Standing { outcome: @grades.outcome(at), ruling: @rulings.get(at) else none }
+}
+
+pub inline fn Group.revised_standing(self, at: Size) -> Standing {
+  Standing { outcome: @revised.outcome(at), ruling: @revised_rulings.get(at) else none }
+}
+
+inline fn Group.has_decision(self, at: Int) -> Bool { @rulings.get(at) is some(some(_)) }
 
 spec fn Group.id(self, at: Int) -> [u8] { @names.id_of(key_of(@words.get(at) else 0)) }
 
@@ -166,12 +185,34 @@ pub fn Section.add(edit self, report: Report, style: Style, mark_texts: [u64], g
     @printer.has_added(old @printer, group.rows(report, style.course, 0, group.words.size))
   }
 
+  for found in group.revised_rulings {
+    if found is some(ruling) { @counts.add_ruling(ruling) }
+  }
+
   size = group.words.size
   match report {
     :results => @add_results(style, mark_texts, group)
+    :review | :changes(_) if not group.rulings.is_empty() =>
+      @add_rows(report, style, group, group.find_listed(report))
     :review => @add_rows(report, style, group, group.grades.listed_for_review(size))
     :changes(_) => @add_rows(report, style, group, group.grades.changed_in(group.revised, size))
   }
+}
+
+// The vector code can't choose the rows once there are decisions.
+fn Group.find_listed(self, report: Report) -> List<Size> {
+  var listed = List<Size>()
+  for at in 0..@words.size {
+    is_listed = match report {
+      :results => true
+      :review => @standing(at).needs_review()
+      :changes(_) => plain_reports.band_change(@standing(at), @revised_standing(at)) is not none
+    }
+
+    if is_listed { listed.push(at) }
+  }
+
+  listed
 }
 
 fn Section.add_rows(edit self, report: Report, style: Style, group: Group, students: [Size]) {
@@ -197,7 +238,12 @@ fn Section.add_results(edit self, style: Style, mark_texts: [u64], group: Group)
     @printer.has_added(old @printer, group.rows(:results, style.course, 0, group.words.size))
   }
 
-  ids = print_ids(group.words)
+  // `print_usual` stops at an id of 0.
+  var ids = print_ids(group.words)
+  for student, ruling in group.rulings {
+    if ruling is not none { ids[student] = 0 }
+  }
+
   var at: Size = 0
   while at < ids.size {
     invariant if group.are_plain(style) {
@@ -333,15 +379,15 @@ fn Section.add_row(edit self, report: Report, style: Style, group: Group, at: Si
   }
 
   (key, course) = (key_of(group.words[at]), style.course)
-  (outcome, revised) = (group.grades.outcome(at), group.revised.outcome(at))
-  (before, after) = (Standing { outcome }, Standing { outcome: revised })
-  if not style.is_plain or not is_plain(key, group.names) {
+  if not style.is_plain or not is_plain(key, group.names) or group.has_decision(at) {
+    (before, after) = (group.standing(at), group.revised_standing(at))
     var writer = plain_reports.new_writer()
     @counts.add(report.write_row(edit writer, group.names.id(key), course, before, after))
     @printer.add(writer.take_text())
     return
   }
 
+  (outcome, revised) = (group.grades.outcome(at), group.revised.outcome(at))
   edit out = @printer
   out.add_id(key, group.names)
   out.add_cell(course.name)
@@ -349,7 +395,8 @@ fn Section.add_row(edit self, report: Report, style: Style, group: Group, at: Si
   var is_adverse = outcome is :review(_)
   match (report, outcome) {
     (:changes(_), _) => {
-      change = plain_reports.band_change(before, after) else panic("the band has changed")
+      change = plain_reports.band_change(Standing { outcome }, Standing { outcome: revised })
+        else panic("the band has changed")
       add_mark_and_band(edit out, course, revised)
       out.add_cell(change.name)
       is_adverse = change is :down

@@ -2,6 +2,8 @@
 import cores
 import io
 import parallel
+import ./decision_index { DecisionIndex }
+import ./panel { Decisions, Ruling }
 import ./plain_reports { Counts, Report }
 import ./printer
 import ./report_rows { Group, Section, Style, are_mark_texts }
@@ -10,7 +12,7 @@ import ./scheme { Course }
 import ./vector_grade { Grader }
 
 // A course that's in the report.
-type Subject { number: Size, style: Style, grader: Grader, revised: Grader? }
+type Subject { number: Size, style: Style, grader: Grader, revised: Grader?, index: DecisionIndex }
 
 // One group of one subject.
 type Place { subject: Size, group: Size }
@@ -43,11 +45,12 @@ fn Plan.new(
   report: read Report,
   courses: [Course],
   register: read Register,
+  decisions: [Decisions],
   section_size: Size,
 ) -> Plan {
-  claim are_subjects(result.subjects, report, courses, register)
+  claim are_subjects(result.subjects, report, courses, register, decisions)
 
-  subjects = find_subjects(report, courses, register)
+  subjects = find_subjects(report, courses, register, decisions)
   sections = divide(subjects, register, section_size)
   top = courses.map(course => course.policy.top).max() else 0
   mark_texts = List.filled_by(top + 1, mark => printer.mark_text(mark))
@@ -100,7 +103,7 @@ fn Plan.print(self, places: [Place], edit section: Section) {
 
 fn Plan.print_group(self, subject: Subject, number: Size, edit section: Section) {
   proved require subject.is_for(@report, @register)
-  spec roll = @register.rolls[subject.number]
+  spec own_roll = @register.rolls[subject.number]
 
   // Each id is printed with the outcome that the rules give that student, in that course.
   claim Section.add.calls.size == 1
@@ -108,14 +111,15 @@ fn Plan.print_group(self, subject: Subject, number: Size, edit section: Section)
     report == @report
       and style.course == subject.style.course
       and identical(students.names, @register.names)
-      and students.words == roll.page(number, 0)
-      and students.grades.follow_rules(style.course, roll, number)
+      and students.words == own_roll.page(number, 0)
+      and students.grades.follow_rules(style.course, own_roll, number)
       and if @report is :changes(all) {
-        students.revised.follow_rules(all[subject.number], roll, number)
+        students.revised.follow_rules(all[subject.number], own_roll, number)
       }
   }
 
-  group = @register.rolls[subject.number].group(number)
+  roll = @register.rolls[subject.number]
+  group = roll.group(number)
   grades = subject.grader.grade(group)
   revised = subject.revised.map(grader => grader.grade(group))
   proof vector_grade.grades_by_rules(subject.grader, subject.style.course, roll, number, grades)
@@ -123,7 +127,22 @@ fn Plan.print_group(self, subject: Subject, number: Size, edit section: Section)
     vector_grade.grades_by_rules(grader, all[subject.number], roll, number, found)
   }
 
-  students = Group { words: group[0], names: @register.names, grades, revised: revised else grades }
+  rulings = subject.index.rulings(subject.style.course, roll, number, grades)
+  revised_rulings: List<Ruling?>? = if @report is :changes(all) and revised is some(found) {
+    subject.index.rulings(all[subject.number], roll, number, found)
+  } else {
+    none
+  }
+
+  students = Group {
+    words: group[0],
+    names: @register.names,
+    grades,
+    revised: revised else grades,
+    rulings,
+    revised_rulings: revised_rulings else rulings,
+  }
+
   section.add(@report, subject.style, @mark_texts, students)
 }
 
@@ -132,10 +151,11 @@ pub fn stream<S: Owned>(
   report: Report,
   courses: [Course],
   register: Register,
+  decisions: [Decisions],
   take sink: S,
   add: concurrent fn(edit S, [u8]) fails io.Error,
 ) -> (S, Counts) {
-  plan = Plan.new(report, courses, register, page_size / 2)
+  plan = Plan.new(report, courses, register, decisions, page_size / 2)
   add(edit sink, report.header())
   cores.fold(
     plan.sections,
@@ -161,10 +181,11 @@ pub fn write(
   report: Report,
   courses: [Course],
   register: Register,
+  decisions: [Decisions],
   add: fn([u8]) fails io.Error,
 ) -> Counts {
   // Results are then long enough to be written as they are, and not copied to a buffer first.
-  Plan.new(report, courses, register, 2 * page_size).write(add)
+  Plan.new(report, courses, register, decisions, 2 * page_size).write(add)
 }
 
 fn Plan.write(self, add: fn([u8]) fails io.Error) -> Counts {
@@ -186,35 +207,52 @@ fn Plan.write(self, add: fn([u8]) fails io.Error) -> Counts {
   counts
 }
 
-// A course is only left out if it has no students, or if the revision doesn't touch it.
+// A course is only left out if it has no students, or if the revision doesn't touch it and it has
+// no decisions to count.
 spec fn are_subjects(
   subjects: [Subject],
   report: Report,
   courses: [Course],
   register: Register,
+  decisions: [Decisions],
 ) -> Bool {
-  wanted = range_list(0, courses.size).filter(number => has_rows(report, courses, register, number))
+  wanted = range_list(0, courses.size)
+    .filter(number => is_wanted(report, courses, register, decisions, number))
   subjects.map(subject => Int(subject.number)) == wanted
     and every subject in subjects { courses.get(subject.number) == subject.style.course }
 }
 
-spec fn has_rows(report: Report, courses: [Course], register: Register, number: Int) -> Bool {
+spec fn is_wanted(
+  report: Report,
+  courses: [Course],
+  register: Register,
+  decisions: [Decisions],
+  number: Int,
+) -> Bool {
   register.rolls.get(number) is some(roll)
     and roll.pages.size > 0
-    and not (report is :changes(revised) and revised.get(number) == courses.get(number))
+    and not (report is :changes(revised)
+      and revised.get(number) == courses.get(number)
+      and decisions.get(number)?.size == 0)
 }
 
-fn find_subjects(report: Report, courses: [Course], register: Register) -> List<Subject> {
+fn find_subjects(
+  report: Report,
+  courses: [Course],
+  register: Register,
+  decisions: [Decisions],
+) -> List<Subject> {
   claim every subject in result { subject.is_for(report, register) }
-  claim are_subjects(result, report, courses, register)
+  claim are_subjects(result, report, courses, register, decisions)
 
   var numbers = List<Size>()
   for number, course in courses {
     invariant numbers
-      == range_list(0, number).filter(done => has_rows(report, courses, register, done))
+      == range_list(0, number).filter(done => is_wanted(report, courses, register, decisions, done))
 
-    is_unchanged = report is :changes(revised) and revised[number] == course
-    if not is_unchanged and not register.rolls[number].pages.is_empty() { numbers.push(number) }
+    is_untouched =
+      report is :changes(revised) and revised[number] == course and decisions[number].is_empty()
+    if not is_untouched and not register.rolls[number].pages.is_empty() { numbers.push(number) }
   }
 
   parallel.map(numbers, number => {
@@ -225,6 +263,7 @@ fn find_subjects(report: Report, courses: [Course], register: Register) -> List<
       style: Style.of(courses[number]),
       grader: Grader.new(courses[number], roll),
       revised,
+      index: DecisionIndex.new(decisions[number], register.names),
     }
   })
 }

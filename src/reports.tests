@@ -1,7 +1,7 @@
 import csv
 import sim
 import ./curve { Anchor, Curve }
-import ./fixtures { any_cohort, any_course, register_of, up_to }
+import ./fixtures { any_cohort, any_course, any_decisions, register_of, up_to }
 import ./marks { Cohort }
 import ./panel { no_decisions }
 
@@ -19,22 +19,23 @@ fn any_revision(take course: Course) -> Course {
   course
 }
 
-fn expect_same_as_plain(courses: [Course], cohorts: [Cohort]) {
+fn expect_same_as_plain(courses: [Course], cohorts: [Cohort], decisions: [Decisions]) {
   register = register_of(courses, cohorts)
   reports: [Report; 3] = [:results, :review, :changes(courses.map(course => any_revision(course)))]
   for report in reports {
     var found = List<u8>(), expected = List<u8>()
-    counts = plain_reports.write(
+    counts =
+      plain_reports.write(report, courses, cohorts, decisions, piece => expected.extend(piece))
+    expect write(report, courses, register, decisions, piece => found.extend(piece)) == counts
+    expect found.utf8_lossy() == expected.utf8_lossy()
+    expect stream(
       report,
       courses,
-      cohorts,
-      no_decisions(courses),
-      piece => expected.extend(piece),
-    )
-    expect write(report, courses, register, piece => found.extend(piece)) == counts
-    expect found.utf8_lossy() == expected.utf8_lossy()
-    expect stream(report, courses, register, List<u8>(), (edit sink, piece) => sink.extend(piece))
-      == (expected, counts)
+      register,
+      decisions,
+      List<u8>(),
+      (edit sink, piece) => sink.extend(piece),
+    ) == (expected, counts)
   }
 }
 
@@ -64,15 +65,22 @@ fn any_id(number: Int) -> Text {
 test "every report is the plain version's" (seed: u8) {
   courses = List.filled_by(Sim.below(4), _ => any_named_course())
   ids = Set.of(List.filled_by(Int(seed) % 100, at => any_id(at))).keys()
-  expect_same_as_plain(
-    courses,
-    courses.map(course => any_cohort(course, ids[Sim.below(ids.size + 1)..])),
-  )
+  cohorts = courses.map(course => any_cohort(course, ids[Sim.below(ids.size + 1)..]))
+  expect_same_as_plain(courses, cohorts, no_decisions(courses))
+
+  decisions = List.filled_by(courses.size, at => any_decisions(courses[at], cohorts[at]))
+  expect_same_as_plain(courses, cohorts, decisions)
 }
 
 fn cells_of(report: Report, course: Course, cohort: Cohort) -> List<List<Text>> {
   var bytes = List<u8>()
-  _ = write(report, [course], register_of([course], [cohort]), piece => bytes.extend(piece))
+  _ = write(
+    report,
+    [course],
+    register_of([course], [cohort]),
+    [Decisions()],
+    piece => bytes.extend(piece),
+  )
   csv.rows(bytes.utf8_lossy(), ',').map(row => row.map(cell => csv.unescape_formula(cell)))
 }
 
@@ -94,17 +102,13 @@ test "quotes around an id change nothing else in its row" (seed: u8) {
 test "courses stay in order, in one section or over several batches" {
   courses = List.filled_by(6 * batch_size + 1, _ => any_course())
   cohorts = courses.map(course => any_cohort(course, ["1", "2"]))
-  expect_same_as_plain(courses, cohorts)
+  decisions = no_decisions(courses)
+  expect_same_as_plain(courses, cohorts, decisions)
 
   var found = List<u8>(), expected = List<u8>()
   register = register_of(courses, cohorts)
-  expect Plan.new(:results, courses, register, each(1, 3)).write(piece => found.extend(piece))
-    == plain_reports.write(
-      :results,
-      courses,
-      cohorts,
-      no_decisions(courses),
-      piece => expected.extend(piece),
-    )
+  expect Plan.new(:results, courses, register, decisions, each(1, 3))
+      .write(piece => found.extend(piece))
+    == plain_reports.write(:results, courses, cohorts, decisions, piece => expected.extend(piece))
   expect found == expected
 }
