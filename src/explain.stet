@@ -5,6 +5,7 @@ import parallel
 import printf
 import ./curve { Curve }
 import ./marks { Cohort }
+import ./panel { Decision, Decisions, Ruling }
 import ./plain { Grade, Part }
 import ./plain_cohort
 import ./roll { Register, Roll, finds_slot, locates, word_at }
@@ -15,7 +16,12 @@ import ./units { Mark, Raw, divide_rounded, show }
 import ./vector_grade { Grader }
 
 // Returns none if the student is in no course.
-pub fn explain(courses: [Course], register: Register, student: Str) -> Text? {
+pub fn explain(
+  courses: [Course],
+  register: Register,
+  decisions: [Decisions],
+  student: Str,
+) -> Text? {
   key = try register.names.find(student)
   join(parallel.filled_by(courses.size, number => {
     (course, roll) = (courses[number], register.rolls[number])
@@ -27,7 +33,7 @@ pub fn explain(courses: [Course], register: Register, student: Str) -> Text? {
       panic("the working doesn't match the student's result")
     }
 
-    section(student, course, own, parts)
+    section(student, course, own, parts, decisions[number])
   }))
 }
 
@@ -52,13 +58,18 @@ fn parts_of(course: Course, roll: Roll, group: Size, at: Size, own: [Slot]) -> L
 }
 
 // The same, from marks that weren't packed.
-pub fn explain_plainly(courses: [Course], cohorts: [Cohort], student: Str) -> Text? {
+pub fn explain_plainly(
+  courses: [Course],
+  cohorts: [Cohort],
+  decisions: [Decisions],
+  student: Str,
+) -> Text? {
   join(List.filled_by(courses.size, number => {
     (course, cohort) = (courses[number], cohorts[number])
     at = try cohort.students.find_where(known => known == student)
     own = cohort.columns.map(column => column[at])
     from = plain_cohort.baselines(course, cohort.columns)
-    section(student, course, own, plain_cohort.parts(course, own, from))
+    section(student, course, own, plain_cohort.parts(course, own, from), decisions[number])
   }))
 }
 
@@ -103,12 +114,13 @@ fn cohort_mean(component: Component, roll: Roll, at: Size) -> Mark? {
   if sat == 0 { none } else { Mark(divide_rounded(total, sat)) }
 }
 
-fn section(student: Str, course: Course, own: [Slot], parts: [Part]) -> Text {
-  lines: List<Text> = ["Student {student}, {course.name}"] + working(course, own, parts)
+fn section(student: Str, course: Course, own: [Slot], parts: [Part], decisions: Decisions) -> Text {
+  lines: List<Text> =
+    ["Student {student}, {course.name}"] + working(course, own, parts, decisions.get(student))
   lines.map(line => "{printf.replace_control_chars(line)}\n").join("")
 }
 
-fn working(course: Course, own: [Slot], parts: [Part]) -> List<Text> {
+fn working(course: Course, own: [Slot], parts: [Part], decision: Decision?) -> List<Text> {
   outcome = plain.grade(course.policy, parts)
   var lines = List<Text>()
   for at, component in course.components {
@@ -128,7 +140,22 @@ fn working(course: Course, own: [Slot], parts: [Part]) -> List<Text> {
     :review(reason) => lines.push("  Sent to review, with no mark or band: {reason.text}")
   }
 
+  if decision is some(made) {
+    lines.push(panel_line(course, made.apply(course, own, outcome)))
+  }
+
   lines
+}
+
+fn panel_line(course: Course, ruling: Ruling) -> Text {
+  effect: Text = match ruling.effect {
+    :issued(status, issued) =>
+      "{status.name}, {show(issued.mark)}, band {course.bands[issued.band]}"
+    :withheld => "withheld"
+    :lapsed => "lapsed"
+  }
+
+  "  Panel: {effect} ({ruling.note})"
 }
 
 fn percent(weight: Int) -> Text { "{show(weight).without_trailing_zeros()}%" }

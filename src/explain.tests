@@ -1,12 +1,36 @@
 import sim
-import ./fixtures { any_cohort, any_course, register_of }
+import ./fixtures { any_cohort, any_course, any_decisions, course_out_of, register_of }
+import ./panel { Action, Seen }
 
 test "an explanation is the same from packed marks" (seed: u8) {
   courses = List.filled_by(3, _ => any_course())
   ids = List.filled_by(Int(seed) % 30, at => if at % 2 == 0 { "{at}" } else { "S{at}" })
   cohorts = courses.map(course => any_cohort(course, ids[Sim.below(ids.size + 1)..]))
   register = register_of(courses, cohorts)
+  some_decided = List.filled_by(3, at => any_decisions(courses[at], cohorts[at]))
   for student in ids.last_items(4).list() + ["0", "00", "S1", "nobody"] {
-    expect explain(courses, register, student) == explain_plainly(courses, cohorts, student)
+    for decisions in [panel.no_decisions(courses), some_decided] {
+      expect explain(courses, register, decisions, student)
+        == explain_plainly(courses, cohorts, decisions, student)
+    }
+  }
+}
+
+test "a decision adds one line, after the usual working" {
+  course = course_out_of([[100]])
+  (near, seen) = (slots.of_mark(course.components[0], 0, 49), Seen { mark: 4900, band: "fail" })
+  cases: List<(Slot, Action, Text)> = [
+    (near, :confirm(seen), "confirmed, 49.00, band fail"),
+    (near, :raise(seen), "raised, 50.00, band pass"),
+    (slots.excused, :award(7950), "awarded, 79.50, band pass"),
+    (slots.excused, :withhold, "withheld"),
+    (near, :withhold, "lapsed"),
+  ]
+  for (slot, action, effect) in cases {
+    cohort = Cohort { students: ["1"], columns: [[slot]] }
+    decisions: Decisions = Map.of_pairs([("1", Decision { action, note: "two\nlines" })])
+    usual = explain_plainly([course], [cohort], [Decisions()], "1") else panic("1 is a student")
+    expect explain_plainly([course], [cohort], [decisions], "1")
+      == "{usual}  Panel: {effect} (two\u{fffd}lines)\n"
   }
 }

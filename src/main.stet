@@ -153,9 +153,10 @@ fn save_report(out: Path?, write: fn(fn([u8]) fails io.Error) -> Counts fails io
 }
 
 fn write_explanation(out: Path?, student: Str, courses: [Course], all: Marks) {
+  decisions = panel.no_decisions(courses)
   found = match all {
-    :packed(register) => explain.explain(courses, register, student)
-    :plain(cohorts) => explain.explain_plainly(courses, cohorts, student)
+    :packed(register) => explain.explain(courses, register, decisions, student)
+    :plain(cohorts) => explain.explain_plainly(courses, cohorts, decisions, student)
   }
 
   text = found
