@@ -4,6 +4,7 @@ import cores
 import io
 import system
 import ./anchors
+import ./decisions
 import ./explain
 import ./marks { Cohort }
 import ./panel { Decisions }
@@ -17,7 +18,8 @@ import ./sheet { Mistake, Sheet }
 // Scales exam marks, estimates excused absences and assigns grade bands. FOLDER holds courses.csv,
 // weights.csv, bands.csv, anchors.csv and marks.csv.
 data Options {
-  out: cli.File?,  // write to FILE, whole or not at all, and not to standard output
+  out: cli.File?,        // write to FILE, whole or not at all, and not to standard output
+  decisions: cli.File?,  // apply the review panel's decisions in FILE
   command: Command,
 }
 
@@ -27,7 +29,9 @@ type Command =
   | compare(folder: cli.File, revised_anchors: cli.File)  // show who would change bands
   | explain(folder: cli.File, student: Text)  // work through one student's results
 
-Options is cli.Cli { out as "-o --out FILE", command as "COMMAND" }
+Options is cli.Cli {
+  out as "-o --out FILE", decisions as "--decisions FILE", command as "COMMAND"
+}
 
 const input_names = ["courses.csv", "weights.csv", "bands.csv", "anchors.csv", "marks.csv"]
 
@@ -36,10 +40,10 @@ type Failure = out_is_input | reader_left | write_failed(Text)
 // Nothing is written until all of the input has been read and checked.
 claim never uses files except [files.read, write_report, write_explanation]
 claim never uses Stdout except [write_report, write_explanation, cli.read, cli.report]
-claim before write_report(_, _, _, _) { has_read_folder() }
-claim before write_explanation(_, _, _, _) { has_read_folder() }
+claim before write_report(_, _, _, _, _) { has_read_folder() }
+claim before write_explanation(_, _, _, _, _) { has_read_folder() }
 
-claim before write_report(_, report, _, _) {
+claim before write_report(_, report, _, _, _) {
   if report is :changes(revised) { anchors.revised returned revised }
 }
 
@@ -105,20 +109,28 @@ fn read_in_place(courses: [Course], path: Path) -> Register? {
   }
 }
 
+fn read_decisions(courses: [Course], all: Marks, file: cli.File) -> List<Decisions> {
+  decisions.read(courses, read_sheet(file.path(), file.text()), (number, ids) => match all {
+    :packed(register) => register.find_stranger(number, ids)
+    :plain(cohorts) => cohorts[number].find_stranger(ids)
+  })
+}
+
 fn Command.folder(self) -> Path {
   match self {
     :results(folder) | :review(folder) | :compare(folder, _) | :explain(folder, _) => folder.path()
   }
 }
 
-fn write_report(out: Path?, report: Report, courses: [Course], all: Marks) {
-  decisions = panel.no_decisions(courses)
+fn write_report(out: Path?, report: Report, courses: [Course], all: Marks, given: [Decisions]?) {
+  undecided = panel.no_decisions(courses)
+  decided = given else undecided
   counts = match all {
-    :packed(register) if out is none => print_report(report, courses, register, decisions)
+    :packed(register) if out is none => print_report(report, courses, register, decided)
     :packed(register) =>
-      save_report(out, add => reports.write(report, courses, register, decisions, add))
+      save_report(out, add => reports.write(report, courses, register, decided, add))
     :plain(cohorts) =>
-      save_report(out, add => plain_reports.write(report, courses, cohorts, decisions, add))
+      save_report(out, add => plain_reports.write(report, courses, cohorts, decided, add))
   } catch e {
     fail if e.reason is :closed and out is none {
       Failure.reader_left
@@ -128,19 +140,22 @@ fn write_report(out: Path?, report: Report, courses: [Course], all: Marks) {
   }
 
   io.print_error(report.summary(counts))
+  if given is not none {
+    io.print_error("{counts.decided} decided, {counts.lapsed} lapsed")
+  }
 }
 
 fn print_report(
   report: Report,
   courses: [Course],
   register: Register,
-  decisions: [Decisions],
+  decided: [Decisions],
 ) -> Counts {
   reports.stream(
     report,
     courses,
     register,
-    decisions,
+    decided,
     (),
     (edit _, bytes) => io.write_stdout(bytes),
   ).1
@@ -152,11 +167,12 @@ fn save_report(out: Path?, write: fn(fn([u8]) fails io.Error) -> Counts fails io
   counts
 }
 
-fn write_explanation(out: Path?, student: Str, courses: [Course], all: Marks) {
-  decisions = panel.no_decisions(courses)
+fn write_explanation(out: Path?, student: Str, courses: [Course], all: Marks, given: [Decisions]?) {
+  undecided = panel.no_decisions(courses)
+  decided = given else undecided
   found = match all {
-    :packed(register) => explain.explain(courses, register, decisions, student)
-    :plain(cohorts) => explain.explain_plainly(courses, cohorts, decisions, student)
+    :packed(register) => explain.explain(courses, register, decided, student)
+    :plain(cohorts) => explain.explain_plainly(courses, cohorts, decided, student)
   }
 
   text = found
@@ -165,15 +181,16 @@ fn write_explanation(out: Path?, student: Str, courses: [Course], all: Marks) {
   io.save_or_print(out, add => add(text)) catch e { fail Failure.write_failed("{e}") }
 }
 
-fn is_input(out: Path, command: Command) -> Bool {
+fn is_input(out: Path, options: Options) -> Bool {
   // If it can't be looked at, that isn't the fault of the input that it's compared with.
   _ = io.stat(out) catch e { fail Failure.write_failed("{e}") }
-  if command is :compare(_, file) and io.is_same_file(out, file.path()) { return true }
-  input_names.any(name => io.is_same_file(out, "{command.folder()}/{name}"))
+  if options.decisions is some(file) and io.is_same_file(out, file.path()) { return true }
+  if options.command is :compare(_, file) and io.is_same_file(out, file.path()) { return true }
+  input_names.any(name => io.is_same_file(out, "{options.command.folder()}/{name}"))
 }
 
-spec fn spares_inputs(out: Path?, command: Command) -> Bool {
-  if out is some(path) { is_input(path, command) returned false }
+spec fn spares_inputs(out: Path?, options: Options) -> Bool {
+  if out is some(path) { is_input(path, options) returned false }
 }
 
 fn run(options: Options) {
@@ -183,23 +200,24 @@ fn run(options: Options) {
   }
 
   // Every command first makes sure that --out isn't one of its inputs.
-  claim before write_report(out, _, _, _) { spares_inputs(out, options.command) }
-  claim before write_explanation(out, _, _, _) { spares_inputs(out, options.command) }
+  claim before write_report(out, _, _, _, _) { spares_inputs(out, options) }
+  claim before write_explanation(out, _, _, _, _) { spares_inputs(out, options) }
 
   out = options.out?.path()
-  if out is some(path) and is_input(path, options.command) { fail Failure.out_is_input }
+  if out is some(path) and is_input(path, options) { fail Failure.out_is_input }
 
   folder = options.command.folder()
   courses = read_courses(folder)
   all = read_marks(courses, "{folder}/marks.csv")
+  given = options.decisions.map(file => read_decisions(courses, all, file))
   match options.command {
-    :results(_) => write_report(out, :results, courses, all)
-    :review(_) => write_report(out, :review, courses, all)
+    :results(_) => write_report(out, :results, courses, all, given)
+    :review(_) => write_report(out, :review, courses, all, given)
     :compare(_, file) => {
       revised = anchors.revised(courses, read_sheet(file.path(), file.text()))
-      write_report(out, :changes(revised), courses, all)
+      write_report(out, :changes(revised), courses, all, given)
     }
-    :explain(_, student) => write_explanation(out, student, courses, all)
+    :explain(_, student) => write_explanation(out, student, courses, all, given)
   }
 }
 
