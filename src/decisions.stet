@@ -13,14 +13,12 @@ pub fn read(
   sheet: Sheet,
   find_stranger: pure fn(Size, [Text]) -> Size?,
 ) -> List<Decisions> {
-  var numbers = Map<Text, Size>()
-  for number, course in courses { numbers[course.name] = number }
-
   var all = panel.no_decisions(courses), lines = courses.map(_ => Map<Text, Int>())
   var mistakes = List<Mistake>()
   sheet.each_row(["student", "course", "mark", "band", "decision", "award", "note"], row => {
     (student, name) = (unguarded(row.name("student")), unguarded(row.cell("course")))
-    number = numbers.get(name) else fail row.mistake(scheme.no_course(name))
+    number =
+      courses.find_where(known => known.name == name) else fail row.mistake(scheme.no_course(name))
     if lines[number].has(student) { fail row.mistake("{student} already has a row for {name}") }
     lines[number][student] = row.line()
     if read_decision(row, courses[number].policy.top) is some(decision) {
