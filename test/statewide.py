@@ -16,6 +16,7 @@ rng = random.Random(2027)
 # Marks and weights are in hundredths. `papers` maps a component and a version to its anchors.
 Course = namedtuple("Course", "name top rule minimum margin weights bands papers")
 Result = namedtuple("Result", "mark band status reason")
+Decision = namedtuple("Decision", "mark band action award note")
 
 
 def show(hundredths):
@@ -93,6 +94,7 @@ def grade(course, work, means):
 
 
 def grade_course(course, rows):
+    """Returns each student's result, and their scaled work."""
     tables = {paper: [scale(anchors, raw) for raw in range(anchors[-1][0] + 1)]
               for paper, anchors in course.papers.items()}
     students, totals, counts = {}, Counter(), Counter()
@@ -106,7 +108,7 @@ def grade_course(course, rows):
     means = {part: nearest(totals[part], counts[part]) for part in counts}
     if course.rule == "own_average":
         means = dict.fromkeys(course.weights, 0)
-    return {student: grade(course, work, means) for student, work in students.items()}
+    return {student: (grade(course, work, means), work) for student, work in students.items()}
 
 
 def mark_and_band(result):
@@ -120,26 +122,53 @@ def review_cells(course, result):
         return f"borderline,{result.band + 1},{show(course.bands[result.band] - result.mark)}"
 
 
+def earned(course, work):
+    return nearest(sum(course.weights[part] * mark
+                       for part, mark in work.items() if isinstance(mark, int)), 10_000)
+
+
+def decide(course, result, work, decision):
+    """Returns None if the decision lapses."""
+    if (result.mark, result.band) != (decision.mark, decision.band):
+        return None
+    if result.mark is not None and not review_cells(course, result):
+        return None
+    if decision.action == "withhold":
+        return Result(None, None, "withheld", decision.note)
+
+    if decision.action == "award":
+        mark, status = decision.award, "awarded"
+        must_exceed = "excused" in work.values() and mark != course.top
+        if mark < earned(course, work) + must_exceed:
+            return None
+    elif decision.action == "raise":
+        mark, status = min(cutoff for cutoff in course.bands if cutoff > result.mark), "raised"
+    else:
+        mark, status = result.mark, "confirmed"
+    return Result(mark, sum(mark >= cutoff for cutoff in course.bands), status, decision.note)
+
+
 def change(old, new):
     if old.band is None or new.band is None:
         return "from_review" if old.band is None else "to_review"
     return "up" if new.band > old.band else "down"
 
 
-def run(*arguments, cores=None):
+def run(*arguments, cores=None, summary=None):
     start = time.monotonic()
     settings = os.environ | ({"STET_CORES": str(cores)} if cores else {})
     done = subprocess.run([os.environ["PROGRAM"], *arguments], capture_output=True, text=True,
                           env=settings)
     print(f"{arguments[0]}: {time.monotonic() - start:.2f} s. {done.stderr.strip()}")
     assert done.returncode == 0
+    assert summary in (None, done.stderr), f"expected {summary}"
     return done.stdout
 
 
-def check(expected, *arguments):
-    report = run(*arguments)
+def check(expected, *arguments, summary=None):
+    report = run(*arguments, summary=summary)
     for cores in (1, 3, 8):
-        assert run(*arguments, cores=cores) == report, f"it differs on {cores} cores"
+        assert run(*arguments, cores=cores, summary=summary) == report, f"it differs on {cores} cores"
 
     found = report.splitlines()[1:]
     for line, wanted in zip(found, expected):
@@ -163,25 +192,90 @@ write_anchors("revised.csv", revised)
 print(f"{STUDENTS} students, {len(marks)} marks")
 
 
-def expected_reports(marks):
+def grade_state(marks):
+    """Yields each course and student, with their result and work before and after the revision."""
     rows_by_course = {course.name: [] for course in courses}
     for row in marks:
         rows_by_course[row[1]].append(row)
 
-    results, review, changes = [], [], []
     for number, course in enumerate(courses):
         rows = rows_by_course[course.name]
         before = grade_course(course, rows)
         after = grade_course(revised[number], rows) if number < 40 else before
-        for student, old in before.items():
-            start = f"{student},{course.name},{mark_and_band(old)}"
-            results.append(f"{start},{old.status},{old.reason}")
-            if cells := review_cells(course, old):
-                review.append(f"{start},{old.status},{cells}")
-            new = after[student]
-            if new.band != old.band:
-                changes.append(f"{start},{mark_and_band(new)},{change(old, new)}")
+        for student in before:
+            yield course, student, before[student], after[student]
+
+
+def expected_reports(state, decisions):
+    results, review, changes = [], [], []
+    for course, student, (old, old_work), (new, new_work) in state:
+        cells = review_cells(course, old)
+        if decision := decisions.get((student, course.name)):
+            new = decide(course, new, new_work, decision) or new
+            if decided := decide(course, old, old_work, decision):
+                old, cells = decided, None
+            else:
+                reason, rest = (cells or ",,").split(",", 1)
+                old, cells = old._replace(reason=lapsed(old.reason)), f"{lapsed(reason)},{rest}"
+
+        start = f"{student},{course.name},{mark_and_band(old)}"
+        results.append(f"{start},{old.status},{old.reason}")
+        if cells:
+            review.append(f"{start},{old.status},{cells}")
+        if new.band != old.band:
+            changes.append(f"{start},{mark_and_band(new)},{change(old, new)}")
     return results, review, changes
+
+
+def lapsed(reason):
+    return f"{reason} (decision lapsed)" if reason else "decision lapsed"
+
+
+def make_decisions(state):
+    """The panel sees some results under the revised anchors, and a few that aren't up for review."""
+    for course, student, before, after in state:
+        seen, work = rng.choice([before, before, after])
+        if rng.random() < (0.9 if review_cells(course, seen) else 0.002):
+            action = rng.choice(["award", "withhold"] if seen.mark is None else ["confirm", "raise"])
+            award = earned(course, work) + rng.choice([-1, 0, 1, rng.randint(0, course.top)])
+            yield (student, course.name), Decision(
+                seen.mark, seen.band, action, min(max(award, 0), course.top), f"case {student}")
+
+
+def check_decisions(state):
+    decisions = dict(make_decisions(state))
+    rows = [(*key, mark_and_band(d), d.action, show(d.award) if d.action == "award" else "", d.note)
+            for key, d in decisions.items()]
+    rng.shuffle(rows)
+    write("panel.csv", "student,course,mark,band,decision,award,note", rows)
+    results, review, changes = expected_reports(state, decisions)
+
+    def count(lines, *words):
+        return sum(f",{word}" in line for line in lines for word in words)
+
+    def tally(side):
+        held = sum(decide(course, *sides[side], decisions[student, course.name]) is not None
+                   for course, student, *sides in state if (student, course.name) in decisions)
+        return f"{held} decided, {len(decisions) - held} lapsed\n"
+
+    option = ("--decisions", "panel.csv")
+    graded = count(results, "graded", "estimated", "confirmed", "raised", "awarded")
+    check(results, "results", ".", *option,
+          summary=f"{graded} graded, {count(results, 'review')} sent to review\n{tally(0)}")
+    check(review, "review", ".", *option,
+          summary=f"{count(review, 'borderline')} borderline, "
+                  f"{count(review, 'review')} with no mark\n{tally(0)}")
+    check(changes, "compare", ".", "revised.csv", *option,
+          summary=f"{len(changes)} would change band, "
+                  f"{count(changes, 'down')} of them down\n{tally(1)}")
+
+    student, name, mark, band, _, note = next(row for row in results if "awarded," in row).split(",")
+    working = run("explain", ".", student, *option).split(f", {name}\n")[1].split("\n\n")[0]
+    assert working.splitlines()[-1] == f"  Panel: awarded, {mark}, band {band} ({note})"
+
+    run("results", ".", "--out", "results.csv", *option)
+    with open("results.csv") as saved:
+        assert saved.read().splitlines()[1:] == results
 
 
 def with_blank_rows(rows):
@@ -196,7 +290,8 @@ def with_blank_rows(rows):
 def check_commands(marks, has_blank_rows=False):
     write("marks.csv", "student,course,component,version,mark",
           with_blank_rows(marks) if has_blank_rows else marks)
-    results, review, changes = expected_reports(marks)
+    state = list(grade_state(marks))
+    results, review, changes = expected_reports(state, {})
     check(results, "results", ".")
     check(review, "review", ".")
     check(changes, "compare", ".", "revised.csv")
@@ -207,6 +302,8 @@ def check_commands(marks, has_blank_rows=False):
     run("results", ".", "--out", "results.csv")
     with open("results.csv") as saved:
         assert saved.read().splitlines()[1:] == results
+
+    check_decisions(state)
 
 
 def check_second_mark(row):
