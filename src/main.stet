@@ -110,6 +110,8 @@ fn read_in_place(courses: [Course], path: Path) -> Register? {
 }
 
 fn read_decisions(courses: [Course], all: Marks, file: cli.File) -> List<Decisions> {
+  claim if succeeds { read_sheet never failed and decisions.read returned result }
+
   decisions.read(courses, read_sheet(file.path(), file.text()), (number, ids) => match all {
     :packed(register) => register.find_stranger(number, ids)
     :plain(cohorts) => cohorts[number].find_stranger(ids)
@@ -193,11 +195,20 @@ spec fn spares_inputs(out: Path?, options: Options) -> Bool {
   if out is some(path) { is_input(path, options) returned false }
 }
 
+spec fn are_as_read(given: [Decisions]?, options: Options) -> Bool {
+  (given is none) == (options.decisions is none)
+    and if given is some(all) { read_decisions returned all }
+}
+
 fn run(options: Options) {
   // A mistake is never passed over.
   claim if succeeds {
     read_courses never failed and read_marks never failed and anchors.revised never failed
   }
+
+  // Every command is given the decisions that were read, and none without --decisions.
+  claim before write_report(_, _, _, _, given) { are_as_read(given, options) }
+  claim before write_explanation(_, _, _, _, given) { are_as_read(given, options) }
 
   // Every command first makes sure that --out isn't one of its inputs.
   claim before write_report(out, _, _, _, _) { spares_inputs(out, options) }

@@ -89,11 +89,11 @@ pub data Group {
   revised_rulings: [Ruling?],
 }
 
-pub inline fn Group.standing(self, at: Size) -> Standing {
+inline fn Group.standing(self, at: Size) -> Standing {
   Standing { outcome: @grades.outcome(at), ruling: @rulings.get(at) else none }
 }
 
-pub inline fn Group.revised_standing(self, at: Size) -> Standing {
+inline fn Group.revised_standing(self, at: Size) -> Standing {
   Standing { outcome: @revised.outcome(at), ruling: @revised_rulings.get(at) else none }
 }
 
@@ -101,10 +101,20 @@ inline fn Group.has_decision(self, at: Int) -> Bool { @rulings.get(at) is some(s
 
 spec fn Group.id(self, at: Int) -> [u8] { @names.id_of(key_of(@words.get(at) else 0)) }
 
+spec fn Group.before(self, at: Int) -> Standing {
+  Standing { outcome: @grades.says(at), ruling: @rulings.get(at) else none }
+}
+
+spec fn Group.after(self, at: Int) -> Standing {
+  Standing { outcome: @revised.says(at), ruling: @revised_rulings.get(at) else none }
+}
+
 spec fn Group.is_listed(self, report: Report, at: Int) -> Bool {
   match report {
     :results => true
+    :review if @has_decision(at) => @before(at).ruling?.effect == :lapsed
     :review => rules.needs_review(@grades.says(at))
+    :changes(_) if @has_decision(at) => @before(at).issued()?.band != @after(at).issued()?.band
     :changes(_) => rules.changes_band(@grades.says(at), @revised.says(at))
   }
 }
@@ -159,9 +169,10 @@ spec fn last_cells(report: Report, course: Course, outcome: Outcome, revised: Ou
   }
 }
 
-// No name in the student's row could need quotes.
+// The student has no decision, and no name in their row could need quotes.
 spec fn Group.is_plain(self, style: Style, at: Int) -> Bool {
   style.is_plain
+    and not @has_decision(at)
     and (key_of(@words.get(at) else 0) < first_name
       or every byte in @id(at) { letters_and_digits.has(byte) })
 }
@@ -171,7 +182,11 @@ spec fn Group.are_plain(self, style: Style) -> Bool {
 }
 
 pub spec fn Group.is_readable(self) -> Bool {
-  every at in 0..@words.size { @grades.is_readable(at) and @revised.is_readable(at) }
+  every at in 0..@words.size {
+    @grades.is_readable(at)
+      and @revised.is_readable(at)
+      and @has_decision(at) == (@after(at).ruling is not none)
+  }
 }
 
 pub spec fn are_mark_texts(texts: [u64]) -> Bool {
@@ -184,6 +199,8 @@ pub fn Section.add(edit self, report: Report, style: Style, mark_texts: [u64], g
   claim if group.are_plain(style) {
     @printer.has_added(old @printer, group.rows(report, style.course, 0, group.words.size))
   }
+
+  claim if report is not :results { Section.add_rows.calls.size == 1 }
 
   for found in group.revised_rulings {
     if found is some(ruling) { @counts.add_ruling(ruling) }
@@ -201,8 +218,13 @@ pub fn Section.add(edit self, report: Report, style: Style, mark_texts: [u64], g
 
 // The vector code can't choose the rows once there are decisions.
 fn Group.find_listed(self, report: Report) -> List<Size> {
+  proved require @is_readable()
+  claim lists_just(result, @words.size, at => @is_listed(report, at))
+
   var listed = List<Size>()
   for at in 0..@words.size {
+    invariant lists_just(listed, at, done => @is_listed(report, done))
+
     is_listed = match report {
       :results => true
       :review => @standing(at).needs_review()
@@ -302,6 +324,7 @@ simd fn print_usual(
 ) -> Size {
   proved require template.is_for(course), are_mark_texts(mark_texts), are_ids(ids, group.words)
   proved require group.is_readable(), first <= ids.size
+  proved require every student, id in ids { id == 0 or not group.has_decision(student) }
   claim first <= result <= ids.size
   claim printer.has_added(old printer, group.rows(:results, course, first, result))
 
@@ -369,13 +392,13 @@ fn Section.add_row(edit self, report: Report, style: Style, group: Group, at: Si
     @printer.has_added(old @printer, group.row(report, style.course, at))
   }
 
-  // A row that may need quotes is written from that student's own id and outcomes.
+  // Any other row is written from that student's own id, outcomes and rulings.
   claim if not group.is_plain(style, at) { Report.write_row.calls.size == 1 }
   claim before Report.write_row(kind, _, student, own_course, first, second) {
     kind == report
       and student.bytes == group.id(at)
       and own_course == style.course
-      and (first.outcome, second.outcome) == (group.grades.says(at), group.revised.says(at))
+      and (first, second) == (group.before(at), group.after(at))
   }
 
   (key, course) = (key_of(group.words[at]), style.course)

@@ -2,7 +2,7 @@
 import cores
 import io
 import parallel
-import ./decision_index { DecisionIndex }
+import ./decision_index { DecisionIndex, are_rulings }
 import ./panel { Decisions, Ruling }
 import ./plain_reports { Counts, Report }
 import ./printer
@@ -33,6 +33,7 @@ type Plan {
 spec fn Subject.is_for(self, report: Report, register: Register) -> Bool {
   register.rolls.get(@number) is some(roll)
     and @grader.is_for(@style.course, roll)
+    and @index.is_for(register.names)
     and match report {
       :changes(all) => all.get(@number) is some(course)
         and @revised is some(grader)
@@ -115,6 +116,23 @@ fn Plan.print_group(self, subject: Subject, number: Size, edit section: Section)
       and students.grades.follow_rules(style.course, own_roll, number)
       and if @report is :changes(all) {
         students.revised.follow_rules(all[subject.number], own_roll, number)
+      }
+  }
+
+  // So is the ruling on any decision that names them, on each side of a comparison.
+  claim before Section.add(_, _, style, _, students) {
+    (decisions, names) = (subject.index.decisions, @register.names)
+    are_rulings(students.rulings, decisions, names, style.course, own_roll, number, students.grades)
+      and if @report is :changes(all) {
+        are_rulings(
+          students.revised_rulings,
+          decisions,
+          names,
+          all[subject.number],
+          own_roll,
+          number,
+          students.revised,
+        )
       }
   }
 
@@ -218,8 +236,11 @@ spec fn are_subjects(
 ) -> Bool {
   wanted = range_list(0, courses.size)
     .filter(number => is_wanted(report, courses, register, decisions, number))
-  subjects.map(subject => Int(subject.number)) == wanted
-    and every subject in subjects { courses.get(subject.number) == subject.style.course }
+  subjects.map(subject => Int(subject.number)) == wanted and every subject in subjects {
+    courses.get(subject.number) == subject.style.course
+      and decisions.get(subject.number) is some(own)
+      and identical(subject.index.decisions, own)
+  }
 }
 
 spec fn is_wanted(
