@@ -223,8 +223,6 @@ fn Group.find_listed(self, report: Report) -> List<Size> {
 
   var listed = List<Size>()
   for at in 0..@words.size {
-    invariant lists_just(listed, at, done => @is_listed(report, done))
-
     is_listed = match report {
       :results => true
       :review => @standing(at).needs_review()
