@@ -1,5 +1,11 @@
 # Notes
 
+## Open questions
+- Should a `raise` lapse if bands.csv moves the next band's cutoff after the panel meets? For now it
+  holds while the mark and band are the same and still borderline, and gives the new cutoff.
+- Should a decided result's explanation still say "so it's listed for review" or "Sent to review",
+  above its `Panel:` line? For now it does, since the working is to stay as it was.
+
 ## Rules that must always hold
 1. On the same paper, a higher raw mark never scales lower.
 2. My excused absence is never treated as zero.

@@ -12,7 +12,8 @@ time with SIMD, all in whole numbers.
     tmp/markscale compare demo demo/revised-anchors.csv    # who would change bands
     tmp/markscale explain demo 1002                        # one student's working
 
-The first three write CSV, and print a summary on standard error. An explanation looks like this:
+Each takes `--decisions FILE`, to apply a review panel's decisions. The first three write CSV, and
+print a summary on standard error. An explanation looks like this:
 
     Student 1002, Maths
       algebra, worth 40%: 61 out of 80 on version B
@@ -45,9 +46,9 @@ A folder holds five CSV files, in UTF-8. Rows and columns may be in any order.
 Raw marks are whole numbers up to 65535, and other numbers have up to two decimal places. Revised
 anchors have the columns of anchors.csv, and list all the anchors of just the papers that change.
 
-Every input, including revised anchors, must end with a line ending, LF or CRLF. One that doesn't may
-have been cut short, so it's refused. **A file that's cut just after a line ending can't be told from
-a whole one,** and is graded if what's left is valid.
+Every input, including revised anchors and decisions, must end with a line ending, LF or CRLF. One
+that doesn't may have been cut short, so it's refused. **A file that's cut just after a line ending
+can't be told from a whole one,** and is graded if what's left is valid.
 
 Below the header, a row whose cells are all empty or only spaces is passed over, quoted or not, and
 however many cells it has. Its line still counts in the line numbers of mistakes.
@@ -69,6 +70,42 @@ Each step rounds to the nearest 0.01, and a tie goes up.
 5. A mark that's `borderline_margin` or less below a band is borderline. It keeps its mark and band,
    and is listed for review.
 
+## The panel's decisions
+The panel adds the columns `decision`, `award` and `note` to the review list. Of the list's own
+columns, `--decisions` needs `student`, `course`, and the `mark` and `band` that the panel saw. In a
+spreadsheet, open `student` as text, since 007 and 7 are different students.
+
+    student,course,mark,band,decision,award,note
+    1003,Maths,49.33,D,raise,,script re-read
+    1004,Maths,,,award,62.5,"trial exam, term 3"
+
+| Decision | For a result that | Effect | Status |
+|-|-|-|-|
+| `confirm` | is borderline | The mark stays. | `confirmed` |
+| `raise` | is borderline | The mark becomes the next band's lowest. | `raised` |
+| `award` | has no mark | The mark is `award`, from 0 to `top_mark`. | `awarded` |
+| `withhold` | has no mark | No mark or band is issued. | `withheld` |
+
+The band is the one that the final mark falls in. Each row names a student in one of their own
+courses, at most once, and each decision needs a note. A row with a blank decision is checked, and
+changes nothing.
+
+Marks and anchors may change after the panel meets. A decision lapses, and isn't applied, if:
+- the result, worked out without it, doesn't have the mark and band that the panel saw;
+- that result has a mark and isn't borderline; or
+- its award is below what the student has earned: the rounded weighted total, with zero for each
+  component not sat. With an excused absence, an award must be above that, unless it's `top_mark`.
+
+| Command | A decided result | One whose decision lapsed |
+|-|-|-|
+| `results` | has the status above, and the note as its reason | keeps its status, and its reason gains `decision lapsed` |
+| `review` | is left out | is listed, likewise, even if it isn't borderline |
+| `explain` | ends with a line such as `Panel: raised, 50.00, band C (NOTE)` | ends with `Panel: lapsed (NOTE)` |
+
+`compare` applies the decisions to each side separately, and takes a withheld result as one in review.
+Each report's summary gains a line such as `3 decided, 1 lapsed`, which `compare` counts under the
+revised anchors. A withheld result is counted as neither graded nor sent to review.
+
 ## Speed
 These are for 2,000,000 students in six courses each (48 million marks, 1.4 GB), on four cores with
 AVX-512, with the input in the page cache and the output thrown away.
@@ -80,7 +117,7 @@ AVX-512, with the input in the page cache and the output thrown away.
 | paper by paper | 0.41 s | 0.39 s | 0.35 s | 0.33 s | 210 MB |
 
 Writing the 465 MB of results to a pipe or a file adds about 0.2 s. With only AVX2 it all takes about
-15% longer.
+15% longer. Applying 600,000 decisions adds about 0.3 s, or 0.6 s on one core, and up to 210 MB.
 
 marks.csv is read a block at a time, and a student's id and marks in a course are usually packed into
 8 bytes. A row is quickest to read if the file has just the five columns, in the order above, and the
@@ -109,18 +146,30 @@ program. The numbers below are those of the rules in NOTES.md.
 - From packed marks, `explain` starts from the same scaled marks and cohort means. Its wording is only
   tested, and so is an explanation from the plain fallback.
 
+**Proved of a decision,** given the student's marks and their result without it (src/panel.stet):
+- It lapses for the three reasons above, and no other (11). Otherwise it has the effect in the table,
+  and the band is the one that the final mark falls in (4).
+- A result with no mark gets one only by an award (3), and no mark is taken away or lowered. None is
+  lifted by more than the margin, or by more than one band.
+- With an excused absence, an award other than `top_mark` is above even the unrounded total that was
+  earned (2).
+
 **Proved of the reports,** when the marks are packed, as they ordinarily are:
 - Each id goes to the printer with that student's own result, by their course's anchors and, for
   `compare`, the revised ones. Each paper that's read from a revision gets its new anchors, and
   nothing else changes.
-- `review` picks just the borderline results and those with no mark, and `compare` just the students
-  whose band changes, and says which way. A course is only skipped if it's empty, or the revision
-  leaves it as it was.
+- Each decision that was read goes to the printer with the student and course that it names, and no
+  other (11). It's judged by that student's own marks and result, on each side for `compare`.
+- `review` picks every result whose decision lapsed (11), and of those with no decision, just the
+  borderline ones and those with no mark. It picks no decided result. `compare` picks just the
+  students whose final band changes, and says which way. A course is only skipped if it's empty, or
+  the revision leaves it as it was and it has no decisions.
 - The rows for a group of up to 4,096 students are exactly those students' rows, once each and in
   order, with the id, the mark to two places and the name of its band (4). This leaves out a group
-  in which a name may need quotes, or an id has anything but ASCII letters and digits. Such a row is
-  proved to be written from that student's own id and result. Its text is only tested, and so is
-  deciding whether a course's names need quotes.
+  in which a student has a decision, a name may need quotes, or an id has anything but ASCII letters
+  and digits, so with `--decisions` it leaves out most groups. Such a row is proved to be written from
+  that student's own id, result and decision. Its text is only tested, and so is deciding whether a
+  course's names need quotes.
 - Every group is planned once, in order. Printing the plan on the cores is only tested.
 
 **Proved of the pieces that carry a mark from its row to the grader.** How the fast reader puts them
@@ -138,7 +187,8 @@ together is only tested, and so are the keys and slots that its vector parser wo
 **Proved of the command:** no report or explanation is begun until each input has been read without
 a mistake, and nothing else but `--help` writes a file or standard output (7). That the readers
 notice every mistake is only tested. Every command checks that `--out` isn't an input before it
-writes, but the check itself is only tested, and so is which report each command asks for.
+writes, but the check itself is only tested, and so is which report each command asks for. Each
+command is given the decisions that were read, and none without `--decisions`.
 
 **Proved of the inputs:** bytes are only accepted as text if their last line has its line ending (9).
 Every input is decoded that way, except a marks.csv that the fast reader takes straight from the disk.
@@ -153,11 +203,14 @@ That reader's own check is only tested, and so are the message and its line numb
 - That a report is the same whichever way its rows were read, and on any number of cores (8). Main
   is taken through the plain fallback with valid files. test/statewide.py compares every row that
   the built program writes for 100,000 students with a separate reference, on 1, 3 and 8 cores, and
-  again for some of them paper by paper, with blank rows, with names for ids, and by the fallback.
+  again for some of them paper by paper, with blank rows, with names for ids, and by the fallback. It
+  does each without decisions and with them.
 - The rows that the proof leaves out, the headers and the summaries. The fast reports are compared
   with the plain ones (src/plain_reports.stet), which are only tested themselves, apart from the
   results that they print.
-- Reading the other files, refusing mistakes in them, and saying where a mistake is (6).
+- Finding a student's decision for an explanation or a plain report.
+- Reading the other files, including the decisions, refusing mistakes in them, and saying where a
+  mistake is (6).
 - That both readers pass over blank rows, and no others (6, 10).
 - That an input which changes as it's read stops the run. One whose writer pauses just after a
   line ending, for the whole read, can't be told from a finished one.
