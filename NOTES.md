@@ -1,17 +1,19 @@
 # Notes
 
 ## Open questions
-- Should a `raise` lapse if bands.csv moves the next band's cutoff after the panel meets? For now it
-  holds while the mark and band are the same and still borderline, and gives the new cutoff.
-- Should a decided result's explanation still say "so it's listed for review" or "Sent to review",
-  above its `Panel:` line? For now it does, since the working is to stay as it was.
+- Should a whole mark ever fall outside its band? The ticket for `--whole-marks` asks for the nearest
+  whole number and the same band, so 49.87 would be printed as 50 beside a D, though C starts at 50.
+  That breaks rule 4, so for now it's the nearest whole number in the band, which is 49. Likewise
+  72.40 gives 73 if its band starts at 72.25.
+- What should a certificate show if a band has no whole number in it, such as one from 99.50 in a
+  course out of 99.95? For now those marks keep their two places under `--whole-marks`, by rule 4.
 
 ## Rules that must always hold
 1. On the same paper, a higher raw mark never scales lower.
 2. My excused absence is never treated as zero.
 3. If I completed too little of a course, or one of my marks is missing, my result goes to review
    with no mark. A result that goes to review with no mark gets one only by a panel's award.
-4. My band is the one that my printed mark falls in.
+4. My band is the one that my printed mark falls in, even if it's printed as a whole mark.
 5. Every mark from the vector code is exactly the plain version's, and so is the one that my
    explanation works out.
 6. No row with anything in it is skipped or overridden. A mistake stops the run, and says where it
@@ -22,6 +24,7 @@
 10. Blank rows never change a result.
 11. A decision changes only the result that it names, and only while that's the result that the
     panel saw. One that lapses is always listed for review.
+12. My explanation gives the same whole mark as my result.
 
 ## Other rules
 - A student is in a course if marks.csv has any row for them in it. Someone with no rows gets no result.
@@ -52,6 +55,10 @@
 - In a report, a name that a spreadsheet could run as a formula gets a ' before it.
 - `--out` refuses to overwrite an input, including the decisions.
 - A panel confirms or raises a borderline result, and awards or withholds one with no mark.
+- A `raise` gives the next band's present cutoff, even if bands.csv has moved it, so long as the mark
+  and band are those that the panel saw and are still borderline.
+- A decided result's working still says that it was listed or sent for review, since that's how it
+  reached the panel.
 - An award lapses if it's below what the student has earned. With an excused absence it also lapses
   if it equals that, unless it's `top_mark`.
 - In the decisions, a student, course or band is read as the review list writes it, so a ' that
@@ -62,3 +69,7 @@
   note, or just one of mark and band, but no award.
 - `review`'s summary counts a result that's listed only for its lapse as neither borderline nor
   without a mark. `compare`'s counts every decision, even in a course that the revision leaves alone.
+- A whole mark is rounded from the final mark at two places, after any decision. A half goes up, but
+  never past `top_mark`.
+- The panel works to two places, so `review` and `compare` refuse `--whole-marks`, and decisions are
+  matched to two places even with it.
