@@ -222,7 +222,7 @@ fn run(options: Options) {
   all = read_marks(courses, "{folder}/marks.csv")
   given = options.decisions.map(file => read_decisions(courses, all, file))
   match options.command {
-    :results(_) => write_report(out, :results, courses, all, given)
+    :results(_) => write_report(out, :results(:two_places), courses, all, given)
     :review(_) => write_report(out, :review, courses, all, given)
     :compare(_, file) => {
       revised = anchors.revised(courses, read_sheet(file.path(), file.text()))

@@ -442,7 +442,7 @@ fn plain_result(command: Str) -> CommandResult {
   }
 
   report: Report = match command.cut(' ').0 {
-    "results" => :results
+    "results" => :results(:two_places)
     "review" => :review
     else => :changes(anchors.revised(courses, demo_sheet("revised-anchors.csv")))
   }

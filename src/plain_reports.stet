@@ -4,13 +4,19 @@ import io
 import ./marks { Cohort }
 import ./panel { Decisions, Ruling, Standing }
 import ./plain_cohort
+import ./precision { Precision }
 import ./rules
 import ./scheme { Course }
 import ./units { show }
 
 // `changes` holds the courses with other anchors. Whole cohorts are graded again, because a cohort
 // mean can move the estimate of a student who sat none of the revised papers.
-pub type Report = results | review | changes(revised: List<Course>)
+pub type Report = results(Precision) | review | changes(revised: List<Course>)
+
+// The panel works to two places, so only results can have whole marks.
+pub inline fn Report.precision(self) -> Precision {
+  if self is :results(chosen) { chosen } else { :two_places }
+}
 
 // How many rows a report has, and how many of those have no mark or, for changes, go down. That
 // leaves out a withheld result, and one that's only up for review because its decision lapsed.
@@ -29,7 +35,7 @@ pub fn Counts.add_ruling(edit self, ruling: Ruling) {
 
 pub fn Report.header(self) -> Str {
   match self {
-    :results => "student,course,mark,band,status,reason\n"
+    :results(_) => "student,course,mark,band,status,reason\n"
     :review => "student,course,mark,band,status,reason,next_band,short_by\n"
     :changes(_) => "student,course,old_mark,old_band,new_mark,new_band,change\n"
   }
@@ -38,7 +44,7 @@ pub fn Report.header(self) -> Str {
 // A line for the person who ran the command.
 pub fn Report.summary(self, counts: Counts) -> Text {
   match self {
-    :results => "{counts.rows - counts.adverse} graded, {counts.adverse} sent to review"
+    :results(_) => "{counts.rows - counts.adverse} graded, {counts.adverse} sent to review"
     :review => "{counts.rows - counts.adverse} borderline, {counts.adverse} with no mark"
     :changes(_) => "{counts.rows} would change band, {counts.adverse} of them down"
   }
@@ -93,7 +99,7 @@ pub fn Report.write_row(
   revised: Standing,
 ) -> Counts {
   match self {
-    :results => write_result_row(edit writer, student, course, standing)
+    :results(chosen) => write_result_row(edit writer, student, course, standing, chosen)
     :review => write_review_row(edit writer, student, course, standing)
     :changes(_) => write_change_row(edit writer, student, course, standing, revised)
   }
@@ -104,9 +110,10 @@ fn write_result_row(
   student: Str,
   course: Course,
   standing: Standing,
+  precision: Precision,
 ) -> Counts {
   usual_reason = if standing.outcome is :review(reason) { reason.text } else { "" }
-  write_result(edit writer, student, course, standing, usual_reason)
+  write_result(edit writer, student, course, standing, precision, usual_reason)
   writer.end_row()
   if standing.ruling?.effect == :withheld { return Counts {} }
   Counts { rows: 1, adverse: Int(standing.issued() is none) }
@@ -128,7 +135,7 @@ fn write_review_row(
     :review(reason) => [reason.text, "", ""]
   }
 
-  write_result(edit writer, student, course, standing, cells[0])
+  write_result(edit writer, student, course, standing, :two_places, cells[0])
   for cell in cells[1..] { writer.write_cell(cell) }
 
   writer.end_row()
@@ -173,8 +180,8 @@ fn write_change_row(
   change = band_change(before, after) else return Counts {}
   writer.write_cell(student)
   writer.write_cell(course.name)
-  write_mark_and_band(edit writer, course, before)
-  write_mark_and_band(edit writer, course, after)
+  write_mark_and_band(edit writer, course, before, :two_places)
+  write_mark_and_band(edit writer, course, after, :two_places)
   writer.write_cell(change.name)
   writer.end_row()
   Counts { rows: 1, adverse: Int(change is :down) }
@@ -188,11 +195,12 @@ fn write_result(
   student: Str,
   course: Course,
   standing: Standing,
+  precision: Precision,
   usual_reason: Str,
 ) {
   writer.write_cell(student)
   writer.write_cell(course.name)
-  write_mark_and_band(edit writer, course, standing)
+  write_mark_and_band(edit writer, course, standing, precision)
   writer.write_cell(status_of(standing))
   writer.write_cell(reason_for(standing, usual_reason))
 }
@@ -215,10 +223,15 @@ fn reason_for(standing: Standing, usual: Str) -> Text {
   if usual.is_empty() { "decision lapsed" } else { "{usual} (decision lapsed)" }
 }
 
-fn write_mark_and_band(edit writer: csv.Writer, course: Course, standing: Standing) {
+fn write_mark_and_band(
+  edit writer: csv.Writer,
+  course: Course,
+  standing: Standing,
+  precision: Precision,
+) {
   match standing.issued() {
     some(issued) => {
-      writer.write_cell(show(issued.mark))
+      writer.write_cell(precision.text(course.policy, issued.mark, issued.band))
       writer.write_cell(course.bands[issued.band])
     }
     none => for _ in 0..2 { writer.write_cell("") }

@@ -25,13 +25,13 @@ fn rows_for(report: Report, slot: Slot, action: Action, note: Str = "why") -> (T
 fn raise_from(mark: Int) -> Action { :raise(Seen { mark, band: "C" }) }
 
 test "a raised result isn't up for review, even if it's near the next cutoff" {
-  expect rows_for(:results, sat(49), raise_from(4900))
+  expect rows_for(:results(:two_places), sat(49), raise_from(4900))
     == ("1,Long,50.00,B,raised,why\n", Counts { rows: 1, decided: 1 })
   expect rows_for(:review, sat(49), raise_from(4900)) == ("", Counts { decided: 1 })
 }
 
 test "a withheld result is neither graded nor up for review" {
-  expect rows_for(:results, slots.excused, :withhold)
+  expect rows_for(:results(:two_places), slots.excused, :withhold)
     == ("1,Long,,,withheld,why\n", Counts { decided: 1 })
   expect rows_for(:review, slots.excused, :withhold) == ("", Counts { decided: 1 })
 }
@@ -54,7 +54,14 @@ test "a decision may hold under the revised anchors alone" {
     == ("1,Long,49.00,C,50.00,B,up\n", Counts { rows: 1, decided: 1 })
 }
 
+test "a whole mark is rounded after the decision, and stays in its band" {
+  expect rows_for(:results(:whole), sat(49), raise_from(4900)).0 == "1,Long,50,B,raised,why\n"
+  expect rows_for(:results(:whole), slots.excused, :award(6250)).0 == "1,Long,63,A,awarded,why\n"
+  expect rows_for(:results(:whole), slots.excused, :award(5199)).0 == "1,Long,51,B,awarded,why\n"
+  expect rows_for(:results(:whole), slots.excused, :withhold).0 == "1,Long,,,withheld,why\n"
+}
+
 test "a note is quoted, and can't run as a formula" {
-  (row, _) = rows_for(:results, slots.excused, :award(100), "=1, \"or\"\nso")
+  (row, _) = rows_for(:results(:two_places), slots.excused, :award(100), "=1, \"or\"\nso")
   expect csv.rows(row, ',') == [["1", "Long", "1.00", "C", "awarded", "'=1, \"or\"\nso"]]
 }

@@ -1,17 +1,15 @@
 // How a final mark is printed: to two places, or as a whole number for a certificate.
-import ./panel { Issued }
 import ./plain { Policy }
-import ./units { Mark, divide_rounded, show }
+import ./units { Mark, divide_rounded, show, shown }
 
 pub type Precision = two_places | whole
 
 // One whole mark, in hundredths.
-const one = 100
+pub const one = 100
 
 // The nearest whole number that's in the mark's band and isn't above the top mark, in hundredths.
 // If the band has none, it's the mark itself.
-pub fn whole_mark(policy: Policy, issued: Issued) -> Mark {
-  Issued { mark, band } = issued
+fn whole_mark(policy: Policy, mark: Mark, band: Size) -> Mark {
   lowest = policy.cutoffs[band]
   highest = if policy.cutoffs.get(band + 1) is some(next) { next - 1 } else { policy.top }
   near = one * divide_rounded(mark, one)
@@ -20,7 +18,17 @@ pub fn whole_mark(policy: Policy, issued: Issued) -> Mark {
   if lowest <= far <= highest { far } else { mark }
 }
 
-pub fn Precision.text(self, policy: Policy, issued: Issued) -> Text {
-  mark = if self is :whole { whole_mark(policy, issued) } else { issued.mark }
-  if self is :whole and mark % one == 0 { "{mark / one}" } else { show(mark) }
+// The number that's printed for a final mark.
+pub inline fn Precision.round(self, policy: Policy, mark: Mark, band: Size) -> Mark {
+  if self is :whole { whole_mark(policy, mark, band) } else { mark }
+}
+
+// How that number is written.
+pub spec fn Precision.written(self, number: Mark) -> [u8] {
+  if self is :whole and number % one == 0 { decimal(number / one) } else { shown(number) }
+}
+
+pub fn Precision.text(self, policy: Policy, mark: Mark, band: Size) -> Text {
+  number = @round(policy, mark, band)
+  if self is :whole and number % one == 0 { "{number / one}" } else { show(number) }
 }

@@ -3,7 +3,7 @@ import ./fixtures { course_out_of }
 fn whole_texts(marks: [Mark], cutoffs: [Mark] = [0], top: Mark = 10_000) -> List<Text> {
   policy = Policy { ..course_out_of([[100]]).policy, top, cutoffs: copy cutoffs }
   marks.map(mark => {
-    Precision.whole.text(policy, Issued { mark, band: plain.band_of(cutoffs, mark) })
+    Precision.whole.text(policy, mark, plain.band_of(cutoffs, mark))
   })
 }
 

@@ -4,6 +4,7 @@ part proofs/printer
 
 import ./digits { are_zero_padded, digits }
 import ./keys { Key, Names, first_name, first_short }
+import ./precision { Precision, one }
 import ./units { Mark, shown }
 
 // The first `size` bytes are in use. The rest are room, and may be scribbled on.
@@ -62,11 +63,11 @@ pub inline fn Printer.add_cell(edit self, cell: Str) {
   @add(cell)
 }
 
-pub inline fn Printer.add_mark_cell(edit self, mark: Mark) {
-  claim @has_added(old self, "," + shown(mark))
+pub inline fn Printer.add_mark_cell(edit self, precision: Precision, mark: Mark) {
+  claim @has_added(old self, "," + precision.written(mark))
 
   @add_comma()
-  text = mark_text(mark)
+  text = mark_text(precision, mark)
   @add_word(text, Size(text >> 56))
 }
 
@@ -123,8 +124,17 @@ inline fn eight_digits(number: u32) -> u64 {
 }
 
 // Returns up to 7 bytes of text, and their number in the highest byte.
-pub fn mark_text(mark: Mark) -> u64 {
-  claim spells(result, mark)
+pub inline fn mark_text(precision: Precision, mark: Mark) -> u64 {
+  claim spells(result, precision.written(mark))
+
+  text = two_place_text(mark)
+
+  // A whole mark is the same text, but ends before its ".00".
+  if precision is :whole and mark % one == 0 { text - (3 << 56) } else { text }
+}
+
+fn two_place_text(mark: Mark) -> u64 {
+  claim spells(result, shown(mark))
 
   all = eight_digits(u32(mark))
   whole_size = 1 + Int(mark >= 1000) + Int(mark >= 10_000) + Int(mark >= 100_000)
@@ -136,8 +146,8 @@ pub fn mark_text(mark: Mark) -> u64 {
   text
 }
 
-pub spec fn spells(word: u64, mark: Mark) -> Bool {
-  word >> 56 <= 7 and bytes_of(word)[..word >> 56] == shown(mark)
+pub spec fn spells(word: u64, text: [u8]) -> Bool {
+  word >> 56 <= 7 and bytes_of(word)[..word >> 56] == text
 }
 
 // The lowest comes first.

@@ -6,8 +6,17 @@ fn printed(print: fn(edit Printer)) -> Text {
 
 test "a mark is printed as it's shown" (any_mark: Mark) {
   for mark in [any_mark, 0, 9, 99, 100, 999, 1000, 9999, 10_000, 99_999, 100_000] {
-    expect printed((edit printer) => printer.add_mark_cell(mark)) == ",{units.show(mark)}"
+    expect printed((edit printer) => printer.add_mark_cell(:two_places, mark))
+      == ",{units.show(mark)}"
   }
+}
+
+test "a whole mark has no decimal point, and any other keeps its two places" {
+  for number in 0..=1000 {
+    expect printed((edit printer) => printer.add_mark_cell(:whole, 100 * number)) == ",{number}"
+  }
+
+  expect printed((edit printer) => printer.add_mark_cell(:whole, 9950)) == ",99.50"
 }
 
 test "every four digits" {

@@ -5,8 +5,9 @@ part proofs/report_rows
 import ./keys { Key, Names, first_name, first_short, number_id }
 import ./packing { key_of }
 import ./panel { Ruling, Standing }
-import ./plain { Outcome }
+import ./plain { Outcome, Policy }
 import ./plain_reports { Counts, Report }
+import ./precision { Precision }
 import ./printer { Printer, bytes_of, digit_halves, spells }
 import ./rules
 import ./scheme { Course }
@@ -111,7 +112,7 @@ spec fn Group.after(self, at: Int) -> Standing {
 
 spec fn Group.is_listed(self, report: Report, at: Int) -> Bool {
   match report {
-    :results => true
+    :results(_) => true
     :review if @has_decision(at) => @before(at).ruling?.effect == :lapsed
     :review => rules.needs_review(@grades.says(at))
     :changes(_) if @has_decision(at) => @before(at).issued()?.band != @after(at).issued()?.band
@@ -134,16 +135,19 @@ spec fn Group.row(self, report: Report, course: Course, at: Int) -> [u8] {
   @id(at)
     + ","
     + course.name.bytes
-    + mark_and_band(course, outcome)
+    + mark_and_band(report.precision(), course, outcome)
     + last_cells(report, course, outcome, revised)
     + "\n"
 }
 
 spec fn band_name(course: Course, band: Int) -> [u8] { (course.bands.get(band) else "").bytes }
 
-spec fn mark_and_band(course: Course, outcome: Outcome) -> [u8] {
+spec fn mark_and_band(precision: Precision, course: Course, outcome: Outcome) -> [u8] {
   if outcome is :graded(grade) {
-    "," + shown(grade.mark) + "," + band_name(course, grade.band)
+    ","
+      + precision.written(precision.round(course.policy, grade.mark, grade.band))
+      + ","
+      + band_name(course, grade.band)
   } else {
     ",,"
   }
@@ -151,12 +155,12 @@ spec fn mark_and_band(course: Course, outcome: Outcome) -> [u8] {
 
 spec fn last_cells(report: Report, course: Course, outcome: Outcome, revised: Outcome) -> [u8] {
   match (report, outcome) {
-    (:changes(_), _) => mark_and_band(course, revised)
+    (:changes(_), _) => mark_and_band(:two_places, course, revised)
       + ","
       + (plain_reports.band_change(Standing { outcome }, Standing { outcome: revised })?.name
         else "").bytes
-    (:results, :graded(grade)) => if grade.is_estimated { ",estimated," } else { ",graded," }
-    (:results, :review(reason)) => ",review," + reason.text.bytes
+    (:results(_), :graded(grade)) => if grade.is_estimated { ",estimated," } else { ",graded," }
+    (:results(_), :review(reason)) => ",review," + reason.text.bytes
     (:review, :graded(grade)) => (if grade.is_estimated {
       ",estimated,borderline,"
     } else {
@@ -189,18 +193,18 @@ pub spec fn Group.is_readable(self) -> Bool {
   }
 }
 
-pub spec fn are_mark_texts(texts: [u64]) -> Bool {
-  every mark, text in texts { mark <= max_mark and spells(text, mark) }
+pub spec fn are_mark_texts(texts: [u64], precision: Precision) -> Bool {
+  every mark, text in texts { mark <= max_mark and spells(text, precision.written(mark)) }
 }
 
 // `mark_texts` has each mark's text, up to the course's top mark.
 pub fn Section.add(edit self, report: Report, style: Style, mark_texts: [u64], group: Group) {
-  proved require group.is_readable(), are_mark_texts(mark_texts)
+  proved require group.is_readable(), are_mark_texts(mark_texts, report.precision())
   claim if group.are_plain(style) {
     @printer.has_added(old @printer, group.rows(report, style.course, 0, group.words.size))
   }
 
-  claim if report is not :results { Section.add_rows.calls.size == 1 }
+  claim if report is not :results(_) { Section.add_rows.calls.size == 1 }
 
   for found in group.revised_rulings {
     if found is some(ruling) { @counts.add_ruling(ruling) }
@@ -208,7 +212,7 @@ pub fn Section.add(edit self, report: Report, style: Style, mark_texts: [u64], g
 
   size = group.words.size
   match report {
-    :results => @add_results(style, mark_texts, group)
+    :results(precision) => @add_results(precision, style, mark_texts, group)
     :review | :changes(_) if not group.rulings.is_empty() =>
       @add_rows(report, style, group, group.find_listed(report))
     :review => @add_rows(report, style, group, group.grades.listed_for_review(size))
@@ -224,7 +228,7 @@ fn Group.find_listed(self, report: Report) -> List<Size> {
   var listed = List<Size>()
   for at in 0..@words.size {
     is_listed = match report {
-      :results => true
+      :results(_) => true
       :review => @standing(at).needs_review()
       :changes(_) => plain_reports.band_change(@standing(at), @revised_standing(at)) is not none
     }
@@ -252,10 +256,19 @@ fn Section.add_rows(edit self, report: Report, style: Style, group: Group, stude
   }
 }
 
-fn Section.add_results(edit self, style: Style, mark_texts: [u64], group: Group) {
-  proved require group.is_readable(), are_mark_texts(mark_texts)
+fn Section.add_results(
+  edit self,
+  precision: Precision,
+  style: Style,
+  mark_texts: [u64],
+  group: Group,
+) {
+  proved require group.is_readable(), are_mark_texts(mark_texts, precision)
   claim if group.are_plain(style) {
-    @printer.has_added(old @printer, group.rows(:results, style.course, 0, group.words.size))
+    @printer.has_added(
+      old @printer,
+      group.rows(:results(precision), style.course, 0, group.words.size),
+    )
   }
 
   // `print_usual` stops at an id of 0.
@@ -264,25 +277,50 @@ fn Section.add_results(edit self, style: Style, mark_texts: [u64], group: Group)
     if ruling is not none { ids[student] = 0 }
   }
 
+  rounded: List<i32>? = if precision is :whole {
+    group.whole_marks(style.course.policy)
+  } else {
+    none
+  }
+
+  marks = rounded else group.grades.marks
   var at: Size = 0
   while at < ids.size {
     invariant if group.are_plain(style) {
-      @printer.has_added(old @printer, group.rows(:results, style.course, 0, at))
+      @printer.has_added(old @printer, group.rows(:results(precision), style.course, 0, at))
     }
 
     if style.template is some(template) {
       @printer.make_room((ids.size - at) * template.longest_row + row_room)
-      end = print_usual(edit @printer, style.course, template, mark_texts, ids, group, at)
-      proof joins_rows(:results, style.course, group, 0, at, end)
+      end = print_usual(
+        edit @printer,
+        precision,
+        style.course,
+        template,
+        mark_texts,
+        ids,
+        marks,
+        group,
+        at,
+      )
+      proof joins_rows(:results(precision), style.course, group, 0, at, end)
       @counts.rows += end - at
       at = end
     }
 
     if at < ids.size {
-      @add_row(:results, style, group, at)
+      @add_row(:results(precision), style, group, at)
       at += 1
     }
   }
+}
+
+// Each student's whole mark, without any decision. It's 0 for one who has no mark.
+fn Group.whole_marks(self, policy: Policy) -> List<i32> {
+  List.filled_by(@words.size, at => match @grades.outcome(at) {
+    :graded(grade) => i32(Precision.whole.round(policy, grade.mark, grade.band))
+    :review(_) => 0
+  })
 }
 
 // Returns the text of each id that's eight digits and in a whole block, and 0 for any other.
@@ -313,20 +351,24 @@ const row_room = 8 + 2 * 255 + snippet_size
 // none.
 simd fn print_usual(
   edit printer: Printer,
+  precision: Precision,
   course: Course,
   template: Template,
   mark_texts: [u64],
   ids: [u64],
+  printed_marks: [i32],
   group: Group,
   first: Size,
 ) -> Size {
-  proved require template.is_for(course), are_mark_texts(mark_texts), are_ids(ids, group.words)
+  proved require template.is_for(course),
+    are_mark_texts(mark_texts, precision),
+    are_ids(ids, group.words)
   proved require group.is_readable(), first <= ids.size
   proved require every student, id in ids { id == 0 or not group.has_decision(student) }
   claim first <= result <= ids.size
-  claim printer.has_added(old printer, group.rows(:results, course, first, result))
+  claim printer.has_added(old printer, group.rows(:results(precision), course, first, result))
 
-  marks = group.grades.marks[..ids.size]
+  marks = printed_marks[..ids.size]
   bands = group.grades.bands[..ids.size]
   flags = group.grades.flags[..ids.size]
   head = template.head
@@ -337,11 +379,11 @@ simd fn print_usual(
     // Each row scribbles past its own end, but never on the rows before it.
     invariant not start.is_sound()
       or (size <= buffer.size
-        and buffer[..size] == start.text() + group.rows(:results, course, first, at))
+        and buffer[..size] == start.text() + group.rows(:results(precision), course, first, at))
 
     mark = mark_texts[Int(marks[at])]
     tail = template.tails[2 * Int(bands[at]) + Int(vector_grade.is_estimated(flags[at]))]
-    proof is_usual_row(course, template, group, at, ids[at], mark, tail)
+    proof is_usual_row(precision, course, template, group, at, ids[at], mark, tail)
     size += print_row(edit buffer, size, ids[at], head, mark, tail)
     at += 1
   }
@@ -412,24 +454,24 @@ fn Section.add_row(edit self, report: Report, style: Style, group: Group, at: Si
   edit out = @printer
   out.add_id(key, group.names)
   out.add_cell(course.name)
-  add_mark_and_band(edit out, course, outcome)
+  add_mark_and_band(edit out, report.precision(), course, outcome)
   var is_adverse = outcome is :review(_)
   match (report, outcome) {
     (:changes(_), _) => {
       change = plain_reports.band_change(Standing { outcome }, Standing { outcome: revised })
         else panic("the band has changed")
-      add_mark_and_band(edit out, course, revised)
+      add_mark_and_band(edit out, :two_places, course, revised)
       out.add_cell(change.name)
       is_adverse = change is :down
     }
-    (:results, :graded(grade)) =>
+    (:results(_), :graded(grade)) =>
       out.add(if grade.is_estimated { ",estimated," } else { ",graded," })
     (:review, :graded(grade)) => {
       out.add(if grade.is_estimated { ",estimated,borderline" } else { ",graded,borderline" })
       out.add_cell(course.bands[grade.band + 1])
-      out.add_mark_cell(course.policy.cutoffs[grade.band + 1] - grade.mark)
+      out.add_mark_cell(:two_places, course.policy.cutoffs[grade.band + 1] - grade.mark)
     }
-    (:results | :review, :review(reason)) => {
+    (:results(_) | :review, :review(reason)) => {
       out.add(",review")
       out.add_cell(reason.text)
       if report is :review { out.add(",,") }
@@ -440,12 +482,17 @@ fn Section.add_row(edit self, report: Report, style: Style, group: Group, at: Si
   @counts.add(Counts { rows: 1, adverse: Int(is_adverse) })
 }
 
-inline fn add_mark_and_band(edit out: Printer, course: Course, outcome: Outcome) {
-  claim out.has_added(old out, mark_and_band(course, outcome))
+inline fn add_mark_and_band(
+  edit out: Printer,
+  precision: Precision,
+  course: Course,
+  outcome: Outcome,
+) {
+  claim out.has_added(old out, mark_and_band(precision, course, outcome))
 
   match outcome {
     :graded(grade) => {
-      out.add_mark_cell(grade.mark)
+      out.add_mark_cell(precision, precision.round(course.policy, grade.mark, grade.band))
       out.add_cell(course.bands[grade.band])
     }
     :review(_) => out.add(",,")

@@ -25,7 +25,7 @@ type Plan {
   sections: List<List<Place>>,
   mark_texts: List<u64>,
 }
-  claim are_mark_texts(@mark_texts)
+  claim are_mark_texts(@mark_texts, @report.precision())
   claim @sections.flat_map(places => places) == places_of(@subjects, @register)
   claim every subject in @subjects { subject.is_for(@report, @register) }
 
@@ -38,7 +38,7 @@ spec fn Subject.is_for(self, report: Report, register: Register) -> Bool {
       :changes(all) => all.get(@number) is some(course)
         and @revised is some(grader)
         and grader.is_for(course, roll)
-      :results | :review => @revised is none
+      :results(_) | :review => @revised is none
     }
 }
 
@@ -54,7 +54,7 @@ fn Plan.new(
   subjects = find_subjects(report, courses, register, decisions)
   sections = divide(subjects, register, section_size)
   top = courses.map(course => course.policy.top).max() else 0
-  mark_texts = List.filled_by(top + 1, mark => printer.mark_text(mark))
+  mark_texts = List.filled_by(top + 1, mark => printer.mark_text(report.precision(), mark))
   Plan { report, register, subjects, sections, mark_texts }
 }
 

@@ -21,7 +21,12 @@ fn any_revision(take course: Course) -> Course {
 
 fn expect_same_as_plain(courses: [Course], cohorts: [Cohort], decisions: [Decisions]) {
   register = register_of(courses, cohorts)
-  reports: [Report; 3] = [:results, :review, :changes(courses.map(course => any_revision(course)))]
+  reports: [Report; 4] = [
+    :results(:two_places),
+    :results(:whole),
+    :review,
+    :changes(courses.map(course => any_revision(course))),
+  ]
   for report in reports {
     var found = List<u8>(), expected = List<u8>()
     counts =
@@ -90,7 +95,12 @@ test "quotes around an id change nothing else in its row" (seed: u8) {
   cohort = any_cohort(course, List.filled_by(Int(seed) % 40, at => "{at}"))
   odd = sim.one_of(["Ng, ", "\"", "=", "'=", "-", "ID-", "a\n"])
   renamed = Cohort { ..cohort, students: cohort.students.map(id => odd + id) }
-  reports: [Report; 3] = [:results, :review, :changes([any_revision(course)])]
+  reports: [Report; 4] = [
+    :results(:two_places),
+    :results(:whole),
+    :review,
+    :changes([any_revision(course)]),
+  ]
   for report in reports {
     var expected = cells_of(report, course, cohort)
     for edit row in expected[1..] { row[0] = odd + row[0] }
@@ -107,8 +117,14 @@ test "courses stay in order, in one section or over several batches" {
 
   var found = List<u8>(), expected = List<u8>()
   register = register_of(courses, cohorts)
-  expect Plan.new(:results, courses, register, decisions, each(1, 3))
+  expect Plan.new(:results(:two_places), courses, register, decisions, each(1, 3))
       .write(piece => found.extend(piece))
-    == plain_reports.write(:results, courses, cohorts, decisions, piece => expected.extend(piece))
+    == plain_reports.write(
+      :results(:two_places),
+      courses,
+      cohorts,
+      decisions,
+      piece => expected.extend(piece),
+    )
   expect found == expected
 }

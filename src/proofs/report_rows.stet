@@ -67,6 +67,7 @@ spec fn usual_row(id: u64, head: Snippet, mark: u64, tail: Snippet) -> [u8] {
 }
 
 proof fn is_usual_row(
+  precision: Precision,
   course: Course,
   template: Template,
   group: Group,
@@ -77,10 +78,10 @@ proof fn is_usual_row(
 ) {
   require template.is_for(course), 0 <= at < group.words.size, is_id(id, key_of(group.words[at]))
   require group.grades.says(at) is :graded(grade)
-    and spells(mark, grade.mark)
+    and spells(mark, precision.written(precision.round(course.policy, grade.mark, grade.band)))
     and template.tails.get(2 * grade.band + Int(grade.is_estimated)) == tail
   claim tail.size <= snippet_size
-    and usual_row(id, template.head, mark, tail) == group.row(:results, course, at)
+    and usual_row(id, template.head, mark, tail) == group.row(:results(precision), course, at)
 
   if group.grades.says(at) is :graded(grade) {
     prove tail.has(tail_text(band_name(course, grade.band), grade.is_estimated))
