@@ -5,9 +5,10 @@ import parallel
 import printf
 import ./curve { Curve }
 import ./marks { Cohort }
-import ./panel { Decision, Decisions, Ruling }
+import ./panel { Decision, Decisions, Ruling, Standing }
 import ./plain { Grade, Part }
 import ./plain_cohort
+import ./precision { Precision }
 import ./roll { Register, Roll, finds_slot, locates, word_at }
 import ./rules
 import ./scheme { Component, Course }
@@ -21,6 +22,7 @@ pub fn explain(
   register: Register,
   decisions: [Decisions],
   student: Str,
+  precision: Precision,
 ) -> Text? {
   key = try register.names.find(student)
   join(parallel.filled_by(courses.size, number => {
@@ -33,7 +35,7 @@ pub fn explain(
       panic("the working doesn't match the student's result")
     }
 
-    section(student, course, own, parts, decisions[number])
+    section(student, course, own, parts, decisions[number], precision)
   }))
 }
 
@@ -63,13 +65,21 @@ pub fn explain_plainly(
   cohorts: [Cohort],
   decisions: [Decisions],
   student: Str,
+  precision: Precision,
 ) -> Text? {
   join(List.filled_by(courses.size, number => {
     (course, cohort) = (courses[number], cohorts[number])
     at = try cohort.students.find_where(known => known == student)
     own = cohort.columns.map(column => column[at])
     from = plain_cohort.baselines(course, cohort.columns)
-    section(student, course, own, plain_cohort.parts(course, own, from), decisions[number])
+    section(
+      student,
+      course,
+      own,
+      plain_cohort.parts(course, own, from),
+      decisions[number],
+      precision,
+    )
   }))
 }
 
@@ -114,13 +124,26 @@ fn cohort_mean(component: Component, roll: Roll, at: Size) -> Mark? {
   if sat == 0 { none } else { Mark(divide_rounded(total, sat)) }
 }
 
-fn section(student: Str, course: Course, own: [Slot], parts: [Part], decisions: Decisions) -> Text {
-  lines: List<Text> =
-    ["Student {student}, {course.name}"] + working(course, own, parts, decisions.get(student))
+fn section(
+  student: Str,
+  course: Course,
+  own: [Slot],
+  parts: [Part],
+  decisions: Decisions,
+  precision: Precision,
+) -> Text {
+  lines: List<Text> = ["Student {student}, {course.name}"]
+    + working(course, own, parts, decisions.get(student), precision)
   lines.map(line => "{printf.replace_control_chars(line)}\n").join("")
 }
 
-fn working(course: Course, own: [Slot], parts: [Part], decision: Decision?) -> List<Text> {
+fn working(
+  course: Course,
+  own: [Slot],
+  parts: [Part],
+  decision: Decision?,
+  precision: Precision,
+) -> List<Text> {
   outcome = plain.grade(course.policy, parts)
   var lines = List<Text>()
   for at, component in course.components {
@@ -140,8 +163,10 @@ fn working(course: Course, own: [Slot], parts: [Part], decision: Decision?) -> L
     :review(reason) => lines.push("  Sent to review, with no mark or band: {reason.text}")
   }
 
-  if decision is some(made) {
-    lines.push(panel_line(course, made.apply(course, own, outcome)))
+  standing = Standing { outcome, ruling: decision.map(made => made.apply(course, own, outcome)) }
+  if standing.ruling is some(ruling) { lines.push(panel_line(course, ruling)) }
+  if precision is :whole and standing.issued() is some(issued) {
+    lines.push("  Whole mark: {precision.text(course.policy, issued.mark, issued.band)}")
   }
 
   lines

@@ -1,6 +1,8 @@
+import csv
 import sim
 import ./fixtures { any_cohort, any_course, any_decisions, course_out_of, register_of }
 import ./panel { Action, Seen }
+import ./reports
 
 test "an explanation is the same from packed marks" (seed: u8) {
   courses = List.filled_by(3, _ => any_course())
@@ -10,8 +12,10 @@ test "an explanation is the same from packed marks" (seed: u8) {
   some_decided = List.filled_by(3, at => any_decisions(courses[at], cohorts[at]))
   for student in ids.last_items(4).list() + ["0", "00", "S1", "nobody"] {
     for decisions in [panel.no_decisions(courses), some_decided] {
-      expect explain(courses, register, decisions, student)
-        == explain_plainly(courses, cohorts, decisions, student)
+      for precision in Precision.all {
+        expect explain(courses, register, decisions, student, precision)
+          == explain_plainly(courses, cohorts, decisions, student, precision)
+      }
     }
   }
 }
@@ -29,8 +33,30 @@ test "a decision adds one line, after the usual working" {
   for (slot, action, effect) in cases {
     cohort = Cohort { students: ["1"], columns: [[slot]] }
     decisions: Decisions = Map.of_pairs([("1", Decision { action, note: "two\nlines" })])
-    usual = explain_plainly([course], [cohort], [Decisions()], "1") else panic("1 is a student")
-    expect explain_plainly([course], [cohort], [decisions], "1")
+    usual = explain_plainly([course], [cohort], [Decisions()], "1", :two_places)
+      else panic("1 is a student")
+    expect explain_plainly([course], [cohort], [decisions], "1", :two_places)
       == "{usual}  Panel: {effect} (two\u{fffd}lines)\n"
+  }
+}
+
+test "one more line has the whole mark that's in the results, if there is one" (seed: u8) {
+  course = any_course()
+  cohort = any_cohort(course, List.filled_by(1 + Int(seed) % 24, at => at.zero_pad(8)))
+  (register, decisions) = (register_of([course], [cohort]), any_decisions(course, cohort))
+  var report = List<u8>()
+  _ = reports.write(
+    :results(:whole),
+    [course],
+    register,
+    [decisions],
+    piece => report.extend(piece),
+  )
+  rows = csv.rows(report.utf8_lossy(), ',')
+  for at, student in cohort.students {
+    mark = rows[at + 1][2]
+    usual = explain([course], register, [decisions], student, :two_places) else panic("they sat it")
+    expect explain([course], register, [decisions], student, :whole)
+      == if mark.is_empty() { usual } else { "{usual}  Whole mark: {mark}\n" }
   }
 }

@@ -173,8 +173,8 @@ fn write_explanation(out: Path?, student: Str, courses: [Course], all: Marks, gi
   undecided = panel.no_decisions(courses)
   decided = given else undecided
   found = match all {
-    :packed(register) => explain.explain(courses, register, decided, student)
-    :plain(cohorts) => explain.explain_plainly(courses, cohorts, decided, student)
+    :packed(register) => explain.explain(courses, register, decided, student, :two_places)
+    :plain(cohorts) => explain.explain_plainly(courses, cohorts, decided, student, :two_places)
   }
 
   text = found
