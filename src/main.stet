@@ -10,6 +10,7 @@ import ./marks { Cohort }
 import ./panel { Decisions }
 import ./parallel_marks
 import ./plain_reports { Counts, Report }
+import ./precision { Precision }
 import ./reports
 import ./roll { Register }
 import ./scheme { Course }
@@ -20,8 +21,11 @@ import ./sheet { Mistake, Sheet }
 data Options {
   out: cli.File?,        // write to FILE, whole or not at all, and not to standard output
   decisions: cli.File?,  // apply the review panel's decisions in FILE
+  whole_marks: Bool,     // print final marks as whole numbers, in results and explain only
   command: Command,
 }
+  where not whole_marks or command is :results(_) | :explain(_, _),
+    "--whole-marks is only for results and explain, since the panel works to two places"
 
 type Command =
   | results(folder: cli.File)  // write every student's mark and band
@@ -30,7 +34,10 @@ type Command =
   | explain(folder: cli.File, student: Text)  // work through one student's results
 
 Options is cli.Cli {
-  out as "-o --out FILE", decisions as "--decisions FILE", command as "COMMAND"
+  out as "-o --out FILE",
+  decisions as "--decisions FILE",
+  whole_marks as "--whole-marks",
+  command as "COMMAND"
 }
 
 const input_names = ["courses.csv", "weights.csv", "bands.csv", "anchors.csv", "marks.csv"]
@@ -41,7 +48,7 @@ type Failure = out_is_input | reader_left | write_failed(Text)
 claim never uses files except [files.read, write_report, write_explanation]
 claim never uses Stdout except [write_report, write_explanation, cli.read, cli.report]
 claim before write_report(_, _, _, _, _) { has_read_folder() }
-claim before write_explanation(_, _, _, _, _) { has_read_folder() }
+claim before write_explanation(_, _, _, _, _, _) { has_read_folder() }
 
 claim before write_report(_, report, _, _, _) {
   if report is :changes(revised) { anchors.revised returned revised }
@@ -169,12 +176,19 @@ fn save_report(out: Path?, write: fn(fn([u8]) fails io.Error) -> Counts fails io
   counts
 }
 
-fn write_explanation(out: Path?, student: Str, courses: [Course], all: Marks, given: [Decisions]?) {
+fn write_explanation(
+  out: Path?,
+  student: Str,
+  precision: Precision,
+  courses: [Course],
+  all: Marks,
+  given: [Decisions]?,
+) {
   undecided = panel.no_decisions(courses)
   decided = given else undecided
   found = match all {
-    :packed(register) => explain.explain(courses, register, decided, student, :two_places)
-    :plain(cohorts) => explain.explain_plainly(courses, cohorts, decided, student, :two_places)
+    :packed(register) => explain.explain(courses, register, decided, student, precision)
+    :plain(cohorts) => explain.explain_plainly(courses, cohorts, decided, student, precision)
   }
 
   text = found
@@ -208,11 +222,11 @@ fn run(options: Options) {
 
   // Every command is given the decisions that were read, and none without --decisions.
   claim before write_report(_, _, _, _, given) { are_as_read(given, options) }
-  claim before write_explanation(_, _, _, _, given) { are_as_read(given, options) }
+  claim before write_explanation(_, _, _, _, _, given) { are_as_read(given, options) }
 
   // Every command first makes sure that --out isn't one of its inputs.
   claim before write_report(out, _, _, _, _) { spares_inputs(out, options) }
-  claim before write_explanation(out, _, _, _, _) { spares_inputs(out, options) }
+  claim before write_explanation(out, _, _, _, _, _) { spares_inputs(out, options) }
 
   out = options.out?.path()
   if out is some(path) and is_input(path, options) { fail Failure.out_is_input }
@@ -221,14 +235,15 @@ fn run(options: Options) {
   courses = read_courses(folder)
   all = read_marks(courses, "{folder}/marks.csv")
   given = options.decisions.map(file => read_decisions(courses, all, file))
+  precision: Precision = if options.whole_marks { :whole } else { :two_places }
   match options.command {
-    :results(_) => write_report(out, :results(:two_places), courses, all, given)
+    :results(_) => write_report(out, :results(precision), courses, all, given)
     :review(_) => write_report(out, :review, courses, all, given)
     :compare(_, file) => {
       revised = anchors.revised(courses, read_sheet(file.path(), file.text()))
       write_report(out, :changes(revised), courses, all, given)
     }
-    :explain(_, student) => write_explanation(out, student, courses, all, given)
+    :explain(_, student) => write_explanation(out, student, precision, courses, all, given)
   }
 }
 
