@@ -54,12 +54,14 @@ with open(f"{folder}/by_student/marks.csv") as marks:
 write_decisions(f"{folder}/panel.csv")
 
 commands = (["results"], ["review"], ["compare", f"{folder}/by_paper/revised.csv"],
-            ["explain", student])
+            ["explain", student], ["results", "--whole-marks"],
+            ["explain", student, "--whole-marks"])
 for options, (command, *rest) in product(([], ["--decisions", f"{folder}/panel.csv"]), commands):
     digests = set()
     for order in ORDERS:
         arguments = [os.environ["PROGRAM"], command, f"{folder}/{order}", *rest, *options]
         seconds, megabytes = sorted(run(arguments) for _ in range(RUNS))[RUNS // 2]
-        print(f"{command:8} {order:11} {seconds:6.3f} s {megabytes:5} MB", *options[:1], flush=True)
+        flags = [word for word in arguments if word.startswith("--")]
+        print(f"{command:8} {order:11} {seconds:6.3f} s {megabytes:5} MB", *flags, flush=True)
         digests.add(digest_in_any_order(arguments))
     assert len(digests) == 1, f"{command} depends on the order of the rows"

@@ -7,6 +7,7 @@ import random
 import subprocess
 import sys
 import time
+from bisect import bisect
 from collections import Counter, namedtuple
 from fractions import Fraction
 
@@ -35,6 +36,9 @@ def make_course(number):
     papers = {(part, version): make_anchors(rng.choice([20, 80, 120]), top)
               for part in weights for version in "ABC"}
     bands = [top * percent // 100 for percent in (0, 50, 60, 70, 80, 90)]
+    if number % 5 == 4:
+        # These start between whole numbers, and the fourth band has none in it.
+        bands[1:4] = [bands[1] + 25, bands[2] + 75, bands[3] + 10, bands[3] + 90]
     rule = ("own_average", "cohort_adjusted")[number % 2]
     return Course(f"Course {number}", top, rule, 5000, top // 200, weights, bands, papers)
 
@@ -231,6 +235,32 @@ def lapsed(reason):
     return f"{reason} (decision lapsed)" if reason else "decision lapsed"
 
 
+def whole_marks_by_band(course):
+    ends = [*course.bands[1:], course.top + 1]
+    return [[number for number in range(0, end, 100) if number >= start]
+            for start, end in zip(course.bands, ends)]
+
+
+def with_whole_mark(row, choices):
+    student, name, mark, band, rest = row.split(",", 4)
+    if mark and (numbers := choices[name][int(band) - 1]):
+        hundredths = int(mark.replace(".", ""))
+        at = bisect(numbers, hundredths)
+        nearby = numbers[max(at - 1, 0):at + 1]
+        mark = min(nearby, key=lambda number: (abs(number - hundredths), -number)) // 100
+    return f"{student},{name},{mark},{band},{rest}"
+
+
+def check_whole_marks(results, status, *options):
+    choices = {course.name: whole_marks_by_band(course) for course in courses}
+    expected = [with_whole_mark(row, choices) for row in results]
+    check(expected, "results", ".", "--whole-marks", *options)
+
+    student, name, mark, *_ = next(row for row in expected if f",{status}," in row).split(",")
+    text = run("explain", ".", student, "--whole-marks", *options)
+    assert text.split(f", {name}\n")[1].split("\n\n")[0].splitlines()[-1] == f"  Whole mark: {mark}"
+
+
 def make_decisions(state):
     """The panel sees some results under the revised anchors, and a few that aren't up for review."""
     for course, student, before, after in state:
@@ -277,6 +307,8 @@ def check_decisions(state):
     with open("results.csv") as saved:
         assert saved.read().splitlines()[1:] == results
 
+    check_whole_marks(results, "awarded", *option)
+
 
 def with_blank_rows(rows):
     for row in rows:
@@ -303,6 +335,7 @@ def check_commands(marks, has_blank_rows=False):
     with open("results.csv") as saved:
         assert saved.read().splitlines()[1:] == results
 
+    check_whole_marks(results, "estimated")
     check_decisions(state)
 
 
