@@ -5,7 +5,7 @@ import parallel
 import printf
 import ./curve { Curve }
 import ./marks { Cohort }
-import ./panel { Decision, Decisions, Ruling, Standing }
+import ./panel { Decision, Decisions, Issued, Ruling, Standing }
 import ./plain { Grade, Part }
 import ./plain_cohort
 import ./precision { Precision }
@@ -144,6 +144,13 @@ fn working(
   decision: Decision?,
   precision: Precision,
 ) -> List<Text> {
+  // The last line has the text that a report prints for the final mark.
+  claim if precision is :whole and final_mark(course, own, parts, decision) is some(issued) {
+    result.last()?.bytes
+      == "  Whole mark: "
+        + precision.written(precision.rounded(course.policy, issued.mark, issued.band))
+  }
+
   outcome = plain.grade(course.policy, parts)
   var lines = List<Text>()
   for at, component in course.components {
@@ -170,6 +177,11 @@ fn working(
   }
 
   lines
+}
+
+spec fn final_mark(course: Course, own: [Slot], parts: [Part], decision: Decision?) -> Issued? {
+  outcome = plain.grade(course.policy, parts)
+  Standing { outcome, ruling: decision.map(made => made.apply(course, own, outcome)) }.issued()
 }
 
 fn panel_line(course: Course, ruling: Ruling) -> Text {

@@ -224,6 +224,15 @@ fn run(options: Options) {
   claim before write_report(_, _, _, _, given) { are_as_read(given, options) }
   claim before write_explanation(_, _, _, _, _, given) { are_as_read(given, options) }
 
+  // Marks are whole with --whole-marks, and never without it.
+  claim before write_report(_, report, _, _, _) {
+    (report.precision() is :whole) == options.whole_marks
+  }
+
+  claim before write_explanation(_, _, precision, _, _, _) {
+    (precision is :whole) == options.whole_marks
+  }
+
   // Every command first makes sure that --out isn't one of its inputs.
   claim before write_report(out, _, _, _, _) { spares_inputs(out, options) }
   claim before write_explanation(out, _, _, _, _, _) { spares_inputs(out, options) }

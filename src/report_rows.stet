@@ -145,7 +145,7 @@ spec fn band_name(course: Course, band: Int) -> [u8] { (course.bands.get(band) e
 spec fn mark_and_band(precision: Precision, course: Course, outcome: Outcome) -> [u8] {
   if outcome is :graded(grade) {
     ","
-      + precision.written(precision.round(course.policy, grade.mark, grade.band))
+      + precision.written(precision.rounded(course.policy, grade.mark, grade.band))
       + ","
       + band_name(course, grade.band)
   } else {
@@ -317,6 +317,8 @@ fn Section.add_results(
 
 // Each student's whole mark, without any decision. It's 0 for one who has no mark.
 fn Group.whole_marks(self, policy: Policy) -> List<i32> {
+  claim @prints(:whole, policy, result)
+
   List.filled_by(@words.size, at => match @grades.outcome(at) {
     :graded(grade) => i32(Precision.whole.round(policy, grade.mark, grade.band))
     :review(_) => 0
@@ -363,7 +365,8 @@ simd fn print_usual(
   proved require template.is_for(course),
     are_mark_texts(mark_texts, precision),
     are_ids(ids, group.words)
-  proved require group.is_readable(), first <= ids.size
+  proved require group.is_readable(), group.prints(precision, course.policy, printed_marks)
+  proved require first <= ids.size
   proved require every student, id in ids { id == 0 or not group.has_decision(student) }
   claim first <= result <= ids.size
   claim printer.has_added(old printer, group.rows(:results(precision), course, first, result))

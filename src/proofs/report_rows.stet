@@ -30,6 +30,15 @@ spec fn is_id(id: u64, key: Key) -> Bool {
   key < first_short and bytes_of(id) == number_id(key)
 }
 
+// These are the numbers to print for the students who have a mark.
+spec fn Group.prints(self, precision: Precision, policy: Policy, numbers: [i32]) -> Bool {
+  every at in 0..@words.size {
+    if @grades.says(at) is :graded(grade) {
+      Int(numbers.get(at) else 0) == precision.rounded(policy, grade.mark, grade.band)
+    }
+  }
+}
+
 proof fn skips_unlisted(report: Report, course: Course, group: Group, from: Int, to: Int) {
   require 0 <= from <= to, every at in from..to { not group.is_listed(report, at) }
   decreases to - from
@@ -78,7 +87,7 @@ proof fn is_usual_row(
 ) {
   require template.is_for(course), 0 <= at < group.words.size, is_id(id, key_of(group.words[at]))
   require group.grades.says(at) is :graded(grade)
-    and spells(mark, precision.written(precision.round(course.policy, grade.mark, grade.band)))
+    and spells(mark, precision.written(precision.rounded(course.policy, grade.mark, grade.band)))
     and template.tails.get(2 * grade.band + Int(grade.is_estimated)) == tail
   claim tail.size <= snippet_size
     and usual_row(id, template.head, mark, tail) == group.row(:results(precision), course, at)
