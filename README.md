@@ -12,8 +12,9 @@ time with SIMD, all in whole numbers.
     tmp/markscale compare demo demo/revised-anchors.csv    # who would change bands
     tmp/markscale explain demo 1002                        # one student's working
 
-Each takes `--decisions FILE`, to apply a review panel's decisions. The first three write CSV, and
-print a summary on standard error. An explanation looks like this:
+Each takes `--decisions FILE`, to apply a review panel's decisions, and `results` and `explain`
+take `--whole-marks`, for certificates. The first three write CSV, and print a summary on standard
+error. An explanation looks like this:
 
     Student 1002, Maths
       algebra, worth 40%: 61 out of 80 on version B
@@ -106,6 +107,23 @@ Marks and anchors may change after the panel meets. A decision lapses, and isn't
 Each report's summary gains a line such as `3 decided, 1 lapsed`, which `compare` counts under the
 revised anchors. A withheld result is counted as neither graded nor sent to review.
 
+## Whole marks
+With `--whole-marks`, `results` prints each final mark, after any decision, as the nearest whole
+number **in its band**, and never above `top_mark`. A half goes up. No band or other column changes.
+
+| Mark | In a course where | Is printed as |
+|-|-|-|
+| 72.49 | no cutoff is near | 72 |
+| 72.50 | no cutoff is near | 73 |
+| 99.95 | `top_mark` is 99.95 | 99 |
+| 49.87 | the next band starts at 50 | 49 |
+| 72.40 | its band starts at 72.25 | 73 |
+| 72.40 | its band starts at 72.25, and the next at 72.75 | 72.40, since no whole number is in the band |
+
+`explain` ends each course that has a final mark with the same number, as in `Whole mark: 78`. The
+panel works to two places, so decisions are still matched that way, and `review` and `compare` refuse
+the option.
+
 ## Speed
 These are for 2,000,000 students in six courses each (48 million marks, 1.4 GB), on four cores with
 AVX-512, with the input in the page cache and the output thrown away.
@@ -118,6 +136,7 @@ AVX-512, with the input in the page cache and the output thrown away.
 
 Writing the 465 MB of results to a pipe or a file adds about 0.2 s. With only AVX2 it all takes about
 15% longer. Applying 600,000 decisions adds about 0.3 s, or 0.6 s on one core, and up to 210 MB.
+`--whole-marks` adds about 0.01 s.
 
 marks.csv is read a block at a time, and a student's id and marks in a course are usually packed into
 8 bytes. A row is quickest to read if the file has just the five columns, in the order above, and the
@@ -154,6 +173,14 @@ program. The numbers below are those of the rules in NOTES.md.
 - With an excused absence, an award other than `top_mark` is above even the unrounded total that was
   earned (2).
 
+**Proved of a whole mark,** given a final mark on the scale and its band (src/precision.stet):
+- It's in that band (4), isn't above `top_mark`, and is less than 1 from the mark. It's the nearest
+  whole number that meets those, and a half goes up. It keeps two places only if there's none.
+- In the same course, a higher mark never gets a lower whole mark.
+- The last line of a course's working has the whole mark of the final mark, in the text that the
+  proved rows below have (12). Putting those lines together into an explanation is only tested.
+- A report or an explanation is asked for whole marks with `--whole-marks`, and never without it.
+
 **Proved of the reports,** when the marks are packed, as they ordinarily are:
 - Each id goes to the printer with that student's own result, by their course's anchors and, for
   `compare`, the revised ones. Each paper that's read from a revision gets its new anchors, and
@@ -165,11 +192,11 @@ program. The numbers below are those of the rules in NOTES.md.
   students whose final band changes, and says which way. A course is only skipped if it's empty, or
   the revision leaves it as it was and it has no decisions.
 - The rows for a group of up to 4,096 students are exactly those students' rows, once each and in
-  order, with the id, the mark to two places and the name of its band (4). This leaves out a group
-  in which a student has a decision, a name may need quotes, or an id has anything but ASCII letters
-  and digits, so with `--decisions` it leaves out most groups. Such a row is proved to be written from
-  that student's own id, result and decision. Its text is only tested, and so is deciding whether a
-  course's names need quotes.
+  order, with the id, the mark to two places or the whole mark, and the name of its band (4). This
+  leaves out a group in which a student has a decision, a name may need quotes, or an id has anything
+  but ASCII letters and digits, so with `--decisions` it leaves out most groups. Such a row is proved
+  to be written from that student's own id, result and decision. Its text is only tested, and so is
+  deciding whether a course's names need quotes.
 - Every group is planned once, in order. Printing the plan on the cores is only tested.
 
 **Proved of the pieces that carry a mark from its row to the grader.** How the fast reader puts them
@@ -204,10 +231,11 @@ That reader's own check is only tested, and so are the message and its line numb
   is taken through the plain fallback with valid files. test/statewide.py compares every row that
   the built program writes for 100,000 students with a separate reference, on 1, 3 and 8 cores, and
   again for some of them paper by paper, with blank rows, with names for ids, and by the fallback. It
-  does each without decisions and with them.
+  does each without decisions and with them, and the results with whole marks too.
 - The rows that the proof leaves out, the headers and the summaries. The fast reports are compared
   with the plain ones (src/plain_reports.stet), which are only tested themselves, apart from the
   results that they print.
+- That a finished explanation has the same whole mark as the student's row, with any decision (12).
 - Finding a student's decision for an explanation or a plain report.
 - Reading the other files, including the decisions, refusing mistakes in them, and saying where a
   mistake is (6).
