@@ -149,6 +149,10 @@ src/rules.stet states "How a result is worked out" for the proofs, and src/proof
 The proofs are about calls that return, so only tests show that a valid input doesn't stop the
 program. The numbers below are those of the rules in NOTES.md.
 
+Ordinarily a fast reader packs the marks for the SIMD code. If it can't, the program falls back on a
+plain reader and plain reports. What's proved below of reports and explanations is for the ordinary
+way.
+
 **Proved of the rules,** given the courses and each student's marks:
 - On the same paper, a higher raw mark never scales lower (1). An anchor scales to exactly its mark,
   and a mark between two anchors to the nearest 0.01 on the line between them.
@@ -162,8 +166,7 @@ program. The numbers below are those of the rules in NOTES.md.
   borderline exactly when a higher band is within the margin.
 - The SIMD code gives exactly the plain version's marks, bands, reviews and borderline cases, from
   any packed marks (5). So all of the above holds of the results that the reports are made from.
-- From packed marks, `explain` starts from the same scaled marks and cohort means. Its wording is only
-  tested, and so is an explanation from the plain fallback.
+- Once `explain` has found the student, it starts from the same scaled marks and cohort means.
 
 **Proved of a decision,** given the student's marks and their result without it (src/panel.stet):
 - It lapses for the three reasons above, and no other (11). Otherwise it has the effect in the table,
@@ -177,45 +180,51 @@ program. The numbers below are those of the rules in NOTES.md.
 - It's in that band (4), isn't above `top_mark`, and is less than 1 from the mark. It's the nearest
   whole number that meets those, and a half goes up. It keeps two places only if there's none.
 - In the same course, a higher mark never gets a lower whole mark.
-- The last line of a course's working has the whole mark of the final mark, in the text that the
-  proved rows below have (12). Putting those lines together into an explanation is only tested.
-- A report or an explanation is asked for whole marks with `--whole-marks`, and never without it.
+- The last line of a course's working is the whole mark of the final mark, rounded and written by
+  the same rule as in `results` (12).
 
-**Proved of the reports,** when the marks are packed, as they ordinarily are:
-- Each id goes to the printer with that student's own result, by their course's anchors and, for
-  `compare`, the revised ones. Each paper that's read from a revision gets its new anchors, and
-  nothing else changes.
-- Each decision that was read goes to the printer with the student and course that it names, and no
-  other (11). It's judged by that student's own marks and result, on each side for `compare`.
+**Proved of the reports,** which are graded and printed in groups of up to 4,096 students:
+- Each student's id is paired with their own result, by their course's anchors and, for `compare`, the
+  revised ones.
+- Each paper that's read from a revision gets its new anchors, and no weight, band or paper's full
+  marks changes. That the other papers keep their anchors is only tested.
+- Each decision is paired with the student and course that it names, and no other (11). It's judged by
+  that student's own marks and result, on each side for `compare`.
 - `review` picks every result whose decision lapsed (11), and of those with no decision, just the
   borderline ones and those with no mark. It picks no decided result. `compare` picks just the
-  students whose final band changes, and says which way. A course is only skipped if it's empty, or
-  the revision leaves it as it was and it has no decisions.
-- The rows for a group of up to 4,096 students are exactly those students' rows, once each and in
-  order, with the id, the mark to two places or the whole mark, and the name of its band (4). This
-  leaves out a group in which a student has a decision, a name may need quotes, or an id has anything
-  but ASCII letters and digits, so with `--decisions` it leaves out most groups. Such a row is proved
-  to be written from that student's own id, result and decision. Its text is only tested, and so is
-  deciding whether a course's names need quotes.
-- Every group is planned once, in order. Printing the plan on the cores is only tested.
+  students whose final band changes, and works out which way.
+- Every group is queued for printing once, in order. A course is only skipped if it's empty, or the
+  revision leaves it as it was and it has no decisions.
+- In a simple group, each student who's picked gets exactly one row, in order, with their id, their
+  mark to two places or their whole mark, and its band (4). A group is simple if nobody in it has a
+  decision, its ids have only ASCII letters and digits, and the names of its course and bands were
+  found to need no quotes.
 
-**Proved of the pieces that carry a mark from its row to the grader.** How the fast reader puts them
-together is only tested, and so are the keys and slots that its vector parser works out for itself.
-- The slot that's chosen for a row's cells stands for the mark on the paper that they name, in the
-  course and component that they name. A slot gives back that paper and mark, and a packed word gives
-  back its key and slot, and no other mark.
-- Two ids get the same key exactly when they're the same text, so 7 isn't 007. A key gives back its
-  id, also after the names from different parts of the file are put together.
-- The fast reader's last step only succeeds if there are as many marks as it counted rows. A second
-  mark makes that impossible (6), provided that the reader counts each row, lists each student once
-  and invents no mark. Those three are only tested. The plain reader's step that enters a mark never
-  replaces one.
+**With `--decisions`, most groups aren't simple, so their printed rows are only tested.** That
+includes whether a picked student gets a row, and which mark and band it shows. It applies to every
+decided or lapsed result.
 
-**Proved of the command:** no report or explanation is begun until each input has been read without
-a mistake, and nothing else but `--help` writes a file or standard output (7). That the readers
-notice every mistake is only tested. Every command checks that `--out` isn't an input before it
-writes, but the check itself is only tested, and so is which report each command asks for. Each
-command is given the decisions that were read, and none without `--decisions`.
+**Proved of single steps in reading marks.csv.** Reading it as a whole is only tested, and so is the
+vector parser, which reads most rows by a shorter way.
+- A row's mark is looked up in the course, component and version that it names. Packing it and
+  unpacking it gives back the same student, paper and mark, and no other mark.
+- Two ids are the same student exactly when they're the same text, so 7 isn't 007. An id keeps its
+  text, also after the parts of the file are put together.
+- The fast reader only succeeds if it ends with as many marks as it counted rows. That catches a
+  second mark for a student and component (6), provided that it counts each row, lists each student
+  once and invents no mark. Those three are only tested. The plain reader's step that enters a mark
+  never replaces one.
+
+**Proved of the command:**
+- No report or explanation is begun until each input has been read without a mistake, and nothing
+  else but `--help` writes a file or standard output (7). Noticing every mistake is only tested.
+- Every command checks that `--out` isn't an input before it writes. The check itself is only tested.
+- Each command starts with the decisions that were read, and none without `--decisions`. It asks for
+  whole marks just with `--whole-marks`. Passing those on to the grading and printing is only tested,
+  and so is which report it asks for.
+
+These start from the options as they were parsed. **If `--decisions` is given twice, the first file
+is neither read nor protected from `--out`** (see REVIEWS.md).
 
 **Proved of the inputs:** bytes are only accepted as text if their last line has its line ending (9).
 Every input is decoded that way, except a marks.csv that the fast reader takes straight from the disk.
@@ -232,11 +241,12 @@ That reader's own check is only tested, and so are the message and its line numb
   the built program writes for 100,000 students with a separate reference, on 1, 3 and 8 cores, and
   again for some of them paper by paper, with blank rows, with names for ids, and by the fallback. It
   does each without decisions and with them, and the results with whole marks too.
-- The rows that the proof leaves out, the headers and the summaries. The fast reports are compared
-  with the plain ones (src/plain_reports.stet), which are only tested themselves, apart from the
-  results that they print.
-- That a finished explanation has the same whole mark as the student's row, with any decision (12).
-- Finding a student's decision for an explanation or a plain report.
+- The rows of groups that aren't simple, finding which names need quotes, printing the queued groups
+  on the cores, the headers and the summaries. The fast reports are compared with the plain ones
+  (src/plain_reports.stet), which are only tested themselves, apart from the grading behind them.
+- Finding the student for an explanation, and their decision for an explanation or a plain report.
+- An explanation's wording, and that a finished one has the same whole mark as the student's row,
+  with any decision (12).
 - Reading the other files, including the decisions, refusing mistakes in them, and saying where a
   mistake is (6).
 - That both readers pass over blank rows, and no others (6, 10).
