@@ -54,3 +54,50 @@ Each of these follows README.md or NOTES.md, but could hurt a student. The examp
   999 versions of most components, a valid run took 5 s, but finding a mistake on the last line took
   111 s, against 11 s with three versions. That isn't counted as a bug, since so many versions are
   unlikely.
+
+## 2027-01-08, at f9a0305
+
+No new bug was found. A second `--decisions` still drops the first file.
+
+### For the owner to decide
+Each of these follows README.md or NOTES.md, but could hurt a student. The examples start from demo/.
+1. **An excused absence can count for less than a raw mark of zero,** if that scales above 0. Anchor
+   calculus at 0 -> 30, and give a student 16 in algebra A and 4 in the project. Excused from calculus,
+   they get 20.00, and with a raw 0 in it, 23.50. Neither is listed for review. Rule 2 only covers
+   zero on the common scale. Should an estimate have to beat the paper's lowest scaled mark?
+2. **Skipping work with no excuse can beat doing it.** Let Maths need 40% completed, and take a student
+   with 80 in algebra A who's excused from calculus. With 4 in the project they get 69.23, a C. If
+   they're `absent` from it they get 75.00, a B, since only work that was sat lowers the estimate.
+3. **An award outlives the excuse that it was given for.** Award 1004 90 in Maths, and then correct both
+   of their `excused` rows to `absent`. It stays `90.00,A,awarded`, and isn't listed for review.
+4. **A raise lapses even if the student did nothing worse.** Raise 1003's Maths to C, and revise algebra
+   B's anchor at 30 from 50 to 51. Their own mark rises to 49.72, so they go down to D. Under
+   `cohort_adjusted`, another student's late mark can undo a raise too. Both count as lapses.
+5. **A cohort mean can rest on one student.** Excuse 1001 from the oral, and give 1003, who alone sat
+   it, 9. 1002's English goes from 61.93, a C, to 45.63, a D, with no review. The explanation doesn't
+   say how many sat it.
+6. **An invisible character makes another student,** and hides a second mark. Add the row
+   `1003,Maths,algebra,B,35` after a byte-order mark, as joining two exports can. 1003 keeps 49.33, and
+   another "1003" goes to review. A no-break space after an id also splits a student in two.
+7. **A folder that's replaced as a run starts can give a result from neither version.** In a copy, start
+   Maths B at 75 and give 1001 57 in algebra. The old folder gives 73.27, B, and the new one 73.77, C.
+   Switching a link to the new one within 2 ms of the start gave 73.77, B, with exit 0, in 34 of 1,000
+   runs. Each file was whole, and the window is tiny, so it isn't counted as a bug.
+
+### What was tried
+- About 60,000 generated copies of marks.csv, most with a byte or two damaged, against a new strict
+  parser, on 1 to 192 cores. Both refused the same files, and gave the same marks in the same order for
+  the other 17,000. They had damage at the edge of a block, quoted notes full of valid rows, rows longer
+  than a block, 70,000 blank rows together, and papers with names such as `absent` and `10`.
+- All 27,144 sums in 7,981 explanations, done again in exact fractions, and each explanation's mark,
+  band or reason against `results`.
+- 360,000 review rows fed back as decisions, with quotes, formula signs, line breaks and invisible
+  characters in their ids, courses and bands. Each reached its own result.
+- Odd command lines, paths and awards; files with only a header; a slow pipe in and out; and `--out`
+  with two runs at once, a private file, a size limit, and an input reached by a link or standard input.
+- 2,000,000 students with extra columns (5.7 GB, 3 s), ten-digit ids (4 s), a stray quote, only CRs, and
+  all 12,000,000 results as a sheet of blank decisions (5 s).
+- Two unlikely loads are costly, and aren't counted as bugs. At full size with 2,000 courses, a valid run
+  took 1 s, but finding a mistake on the last line took 109 s (21 s with 300 courses). One course of 100
+  components and 100,000 students, shuffled (0.3 GB), took 0.7 GB on 4 cores, but 5.3 GB with
+  `STET_CORES=64`.
