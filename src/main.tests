@@ -1126,3 +1126,118 @@ test "review and compare refuse whole marks" with scenarios {
     }
   })
 }
+
+// In the folder f, a raw 0 scales to 10 or 30 in calculus, and to 20 in the oral.
+fn with_two_courses(marks_text: Str, scene: fn()) {
+  courses_text = """
+    course,top_mark,estimate,min_completed,borderline_margin
+    Maths,100,own_average,40,1
+    English,100,cohort_adjusted,50,1
+
+    """
+  weights_text = """
+    course,component,weight
+    Maths,algebra,40
+    Maths,calculus,35
+    Maths,project,25
+    English,exam,50
+    English,oral,30
+    English,essay,20
+
+    """
+  anchors_text = """
+    course,component,version,raw,scaled
+    Maths,algebra,A,0,0
+    Maths,algebra,A,80,100
+    Maths,calculus,A,0,10
+    Maths,calculus,A,60,100
+    Maths,calculus,B,0,30
+    Maths,calculus,B,60,100
+    Maths,project,A,0,0
+    Maths,project,A,20,100
+    English,exam,A,0,0
+    English,exam,A,100,100
+    English,oral,A,0,20
+    English,oral,A,20,100
+    English,essay,A,0,0
+    English,essay,A,50,100
+
+    """
+  bands = ["Maths", "English"].map(name => "{name},A,85\n{name},B,70\n{name},C,50\n{name},D,0\n")
+  scenarios.run(main, autostart: false, () => {
+    write_file("f/courses.csv", courses_text)
+    write_file("f/weights.csv", weights_text)
+    write_file("f/bands.csv", "course,band,from\n" + bands.join(""))
+    write_file("f/anchors.csv", anchors_text)
+    write_file("f/marks.csv", marks_text)
+    scene()
+  })
+}
+
+const meeting_marks = """
+  student,course,component,version,mark
+  1003,Maths,algebra,A,39
+  1003,Maths,calculus,A,27
+  1003,Maths,project,A,10
+  1004,Maths,algebra,,excused
+  1004,Maths,calculus,,excused
+  1004,Maths,project,A,18
+  1003,English,exam,A,50
+  1003,English,oral,A,7
+  1003,English,essay,A,26
+
+  """
+
+const decisions_header = "student,course,mark,band,decision,award,note\n"
+
+test "a second --decisions is refused, and the first file is spared" with scenarios {
+  command = each(
+    "results f --decisions first.csv --decisions second.csv --out first.csv",
+    "--decisions=first.csv review f --decisions second.csv",
+    "--decisions first.csv --decisions=second.csv compare f f/anchors.csv",
+    "explain f --decisions first.csv 1003 --decisions first.csv",
+  )
+  first = "{decisions_header}1003,Maths,49.68,D,raise,,re-read\n"
+  stdout = """
+    student,course,mark,band,status,reason
+    1003,Maths,50.00,C,raised,re-read
+    1004,Maths,,,review,too little completed work
+    1003,English,49.80,D,graded,
+
+    """
+  with_two_courses(meeting_marks, () => {
+    write_file("first.csv", first)
+    write_file("second.csv", "{decisions_header}1004,Maths,,,award,62.5,trial\n")
+    ending = run_command(command)
+    expect ending.exit_code == 2 and ending.stdout == ""
+    expect ending.stderr.contains("--decisions was given twice")
+    expect read_file("first.csv") == first
+    expect run_command("results f --decisions first.csv")
+      == CommandResult { stdout, stderr: "2 graded, 1 sent to review\n1 decided, 0 lapsed\n" }
+  })
+}
+
+test "a second --out is refused, however it's spelt" with scenarios {
+  command = each(commands)
+  spellings = ["--out ", "--out=", "-o ", "-o"]
+  with_demo(() => {
+    for one in spellings {
+      for other in spellings {
+        for line in ["{command} {one}a {other}b", "{one}a {command} {other}b"] {
+          ending = run_command(line)
+          expect ending.exit_code == 2 and ending.stdout == ""
+          expect ending.stderr.contains("--out was given twice")
+        }
+      }
+    }
+
+    expect read_file("a") is none and read_file("b") is none
+  })
+}
+
+test "a second --whole-marks changes nothing" with scenarios {
+  with_demo(() => {
+    expect run_command("--whole-marks results demo --whole-marks")
+      == run_command("results demo --whole-marks")
+  })
+}
