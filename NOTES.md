@@ -16,8 +16,8 @@
 4. My band is the one that my printed mark falls in, even if it's printed as a whole mark.
 5. Every mark from the vector code is exactly the plain version's, and so is the one that my
    explanation works out.
-6. No row with anything in it is skipped or overridden. A mistake stops the run, and says where it
-   is.
+6. No file that I name, or row with anything in it, is silently dropped or overridden. A mistake
+   stops the run, and says where it is.
 7. Nothing is written until all of the input has been checked.
 8. A report is the same whichever way its rows were read, and on any number of cores.
 9. No result comes from a file whose last line has no line ending.
@@ -54,6 +54,8 @@
 - Reports list courses in the order of courses.csv, and students as they first appear in that course.
 - In a report, a name that a spreadsheet could run as a formula gets a ' before it.
 - `--out` refuses to overwrite an input, including the decisions.
+- A second `--decisions` or `--out` is refused even if it names the same file. A second
+  `--whole-marks` changes nothing.
 - A panel confirms or raises a borderline result, and awards or withholds one with no mark.
 - A `raise` gives the next band's present cutoff, even if bands.csv has moved it, so long as the mark
   and band are those that the panel saw and are still borderline.

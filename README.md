@@ -31,7 +31,8 @@ error. An explanation looks like this:
       Band: A, which starts at 85.00
 
 The exit code is 1 for a mistake in the input or an unknown student, 2 for a bad command line or a
-file that can't be read or changes as it's read, and 3 if the output can't be written.
+file that can't be read or changes as it's read, and 3 if the output can't be written. A second
+`--decisions` or `--out` is a bad command line.
 
 ## The input
 A folder holds five CSV files, in UTF-8. Rows and columns may be in any order.
@@ -74,7 +75,8 @@ Each step rounds to the nearest 0.01, and a tie goes up.
 ## The panel's decisions
 The panel adds the columns `decision`, `award` and `note` to the review list. Of the list's own
 columns, `--decisions` needs `student`, `course`, and the `mark` and `band` that the panel saw. In a
-spreadsheet, open `student` as text, since 007 and 7 are different students.
+spreadsheet, open `student` as text, since 007 and 7 are different students. **All meetings' decisions
+go in one file.**
 
     student,course,mark,band,decision,award,note
     1003,Maths,49.33,D,raise,,script re-read
@@ -223,8 +225,8 @@ vector parser, which reads most rows by a shorter way.
   whole marks just with `--whole-marks`. Passing those on to the grading and printing is only tested,
   and so is which report it asks for.
 
-These start from the options as they were parsed. **If `--decisions` is given twice, the first file
-is neither read nor protected from `--out`** (see REVIEWS.md).
+These start from the options as they were parsed. Refusing a second `--decisions` or `--out` is only
+tested (6).
 
 **Proved of the inputs:** bytes are only accepted as text if their last line has its line ending (9).
 Every input is decoded that way, except a marks.csv that the fast reader takes straight from the disk.

@@ -262,7 +262,7 @@ fn complain(exit_code: u8, message: Str) -> u8 {
 
 fn main() -> u8 {
   cores.use_huge_pages()
-  options = cli.read<Options>("markscale") catch e { return cli.report(e) }
+  options = cli.read<Options>("markscale", reject_repeats: true) catch e { return cli.report(e) }
   run(options) catch e {
     return match e {
       Mistake(mistake) => complain(1, mistake.describe())
