@@ -1,19 +1,12 @@
 # Notes
 
-## Open questions
-- Should a whole mark ever fall outside its band? The ticket for `--whole-marks` asks for the nearest
-  whole number and the same band, so 49.87 would be printed as 50 beside a D, though C starts at 50.
-  That breaks rule 4, so for now it's the nearest whole number in the band, which is 49. Likewise
-  72.40 gives 73 if its band starts at 72.25.
-- What should a certificate show if a band has no whole number in it, such as one from 99.50 in a
-  course out of 99.95? For now those marks keep their two places under `--whole-marks`, by rule 4.
-
 ## Rules that must always hold
 1. On the same paper, a higher raw mark never scales lower.
 2. My excused absence is never treated as zero.
 3. If I completed too little of a course, or one of my marks is missing, my result goes to review
    with no mark. A result that goes to review with no mark gets one only by a panel's award.
-4. My band is the one that my printed mark falls in, even if it's printed as a whole mark.
+4. My band is the one that my printed mark falls in. A whole mark never leaves its band, and keeps two
+   places if that has no whole number.
 5. Every mark from the vector code is exactly the plain version's, and so is the one that my
    explanation works out.
 6. No file that I name, or row with anything in it, is silently dropped or overridden. A mistake
