@@ -1241,3 +1241,16 @@ test "a second --whole-marks changes nothing" with scenarios {
       == run_command("results demo --whole-marks")
   })
 }
+
+test "an excused absence doesn't count for less than a raw 0" with scenarios {
+  with_demo(() => {
+    anchors_text = demo_sheet("anchors.csv").text
+    write_file("demo/anchors.csv", anchors_text.replace("calculus,A,0,0", "calculus,A,0,30"))
+    write_marks(
+      "1,Maths,algebra,A,16\n1,Maths,calculus,,excused\n1,Maths,project,A,4\n"
+        + "2,Maths,algebra,A,16\n2,Maths,calculus,A,0\n2,Maths,project,A,4\n"
+    )
+    expect run_command("results demo").stdout.lines()[1..]
+      == ["1,Maths,,,review,an excused absence can't be estimated", "2,Maths,23.50,D,graded,"]
+  })
+}
