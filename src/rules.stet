@@ -1,6 +1,6 @@
 // README.md's "How a result is worked out", as definitions for claims. None of this is compiled.
 // The plain version and the vector code are each proved to follow it, so it calls neither.
-import ./plain { Estimator, Outcome, Part, Policy, Reason, Work }
+import ./plain { Estimator, Grade, Outcome, Part, Policy, Reason, Work }
 import ./scheme { Course, Paper }
 import ./slots { Slot }
 import ./units { Mark, Raw, Weight, full_weight, max_mark, nearest }
@@ -162,4 +162,25 @@ pub spec fn parts_of(course: Course, columns: [List<Slot>], student: Int) -> [Pa
       baseline(course.policy.estimator, papers, column),
     )
   })
+}
+
+// In a result that has a mark, an excused absence counts for more than scoring nothing would, on
+// any version of that component.
+pub proof fn estimate_beats_raw_zero(
+  course: Course,
+  columns: [List<Slot>],
+  student: Int,
+  grade: Grade,
+) {
+  spec parts = parts_of(course, columns, student)
+
+  require is_outcome(course.policy, parts, :graded(grade))
+
+  claim every at, component in course.components {
+    every paper in component.papers {
+      if parts[at].work is :excused {
+        counted(parts[at], lead(parts), course.policy.top) > paper.curve.scale(0)
+      }
+    }
+  }
 }
