@@ -66,8 +66,9 @@ Each step rounds to the nearest 0.01, and a tie goes up.
    - `cohort_adjusted` gives the mean of everyone who sat the missed component, plus the student's
      weighted average lead over those means in the components that they sat.
 
-   An estimate is capped at `top_mark`. If it isn't above zero, or needs a mean that doesn't exist,
-   the result goes to review.
+   An estimate is capped at `top_mark`, and must then be above what a raw 0 scales to on every
+   version of that component. If it isn't, or needs a mean that doesn't exist, the result goes to
+   review. `compare` goes by each side's own anchors.
 4. The marks are weighted, with `absent` as zero, and the total decides the band.
 5. A mark that's `borderline_margin` or less below a band is borderline. It keeps its mark and band,
    and is listed for review.
@@ -159,7 +160,8 @@ way.
 - On the same paper, a higher raw mark never scales lower (1). An anchor scales to exactly its mark,
   and a mark between two anchors to the nearest 0.01 on the line between them.
 - A cohort mean is the rounded mean of everyone who sat the component, and an estimate is what
-  step 3 says. In a graded result, every excused absence counts for more than zero (2).
+  step 3 says. In a graded result, every excused absence counts for more than a raw 0 would on any
+  version of its component, and so for more than zero (2).
 - Under `own_average`, a student who sat or was excused from everything never gets less than their
   lowest scaled mark.
 - A result goes to review if a mark is missing, too little was completed or an absence has no

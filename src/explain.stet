@@ -258,9 +258,14 @@ fn estimate_text(course: Course, part: Part, lead: Int) -> Text {
     }
   }
 
-  estimate = plain.estimate(part, lead, course.policy.top)
-    else return "{sum}, which isn't used, since it isn't above zero"
-  if estimate < from + lead { "{sum}, capped at {show(estimate)}" } else { sum }
+  top = course.policy.top
+  capped = if from + lead > top { "{sum}, capped at {show(top)}" } else { sum }
+  if plain.estimate(part, lead, top) is not none { return capped }
+  if part.floor == 0 {
+    return "{capped}, which isn't used, since it isn't above zero"
+  }
+
+  "{capped}, which isn't used, since a raw 0 can scale to {show(part.floor)}"
 }
 
 fn add_grade(edit lines: List<Text>, course: Course, parts: [Part], grade: Grade) {

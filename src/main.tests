@@ -1254,3 +1254,100 @@ test "an excused absence doesn't count for less than a raw 0" with scenarios {
       == ["1,Maths,,,review,an excused absence can't be estimated", "2,Maths,23.50,D,graded,"]
   })
 }
+
+test "an explanation gives the most that a raw 0 scales to, if the estimate is no more"
+    with scenarios {
+  marks_text = """
+    student,course,component,version,mark
+    1,Maths,algebra,A,16
+    1,Maths,calculus,A,excused
+    1,Maths,project,A,4
+    1,English,exam,A,0
+    1,English,oral,,excused
+    1,English,essay,A,0
+    2,English,exam,A,100
+    2,English,oral,,excused
+    2,English,essay,A,50
+    3,English,oral,A,0
+
+    """
+  with_two_courses(marks_text, () => {
+    unused = "which isn't used, since a raw 0 can scale to"
+    working = run_command("explain f 1").stdout
+    expect working.contains("  Estimate for calculus: that average, 20.00, {unused} 30.00\n")
+    expect working.contains("20.00 (the cohort's mean) - 50.00 = -30.00, {unused} 20.00\n")
+
+    // A version counts even if nobody sat it.
+    add_lines("f/anchors.csv", "English,oral,B,0,100\nEnglish,oral,B,20,100\n")
+    expect run_command("explain f 2").stdout.contains("+ 50.00 = 70.00, {unused} 100.00\n")
+
+    add_lines("f/marks.csv", "4,English,oral,B,0\n")
+    expect run_command("explain f 2").stdout
+      .contains("+ 50.00 = 110.00, capped at 100.00, {unused} 100.00\n")
+  })
+}
+
+const absence_marks = """
+  student,course,component,version,mark
+  1,Maths,algebra,A,16
+  1,Maths,calculus,,excused
+  1,Maths,project,A,4
+  2,Maths,algebra,A,16
+  2,Maths,calculus,B,0
+  2,Maths,project,A,4
+  3,Maths,algebra,A,24
+  3,Maths,calculus,,excused
+  3,Maths,project,A,6
+  4,Maths,algebra,A,25
+  4,Maths,calculus,,excused
+  4,Maths,project,A,6
+  5,Maths,algebra,A,8
+  5,Maths,calculus,A,0
+  5,Maths,project,,excused
+  6,Maths,algebra,A,80
+  6,Maths,calculus,,excused
+  6,Maths,project,A,4
+  7,Maths,algebra,A,80
+  7,Maths,calculus,,excused
+  7,Maths,project,,absent
+  8,Maths,algebra,A,80
+  8,Maths,calculus,A,60
+  8,Maths,project,,absent
+  9,Maths,algebra,,absent
+  9,Maths,calculus,,excused
+  9,Maths,project,A,20
+  10,Maths,algebra,,absent
+  10,Maths,calculus,,excused
+  1,English,exam,A,70
+  1,English,oral,A,10
+  1,English,essay,A,35
+  2,English,exam,A,6
+  2,English,oral,,excused
+  2,English,essay,A,5
+  3,English,exam,A,60
+  3,English,oral,,excused
+  3,English,essay,A,30
+  4,English,exam,A,60
+  4,English,oral,,excused
+  4,English,essay,,absent
+
+  """
+
+test "compare judges an estimate by each side's own anchors" with scenarios {
+  revision = """
+    course,component,version,raw,scaled
+    Maths,calculus,B,0,29.99
+    Maths,calculus,B,60,100
+    Maths,project,A,0,10
+    Maths,project,A,4,20
+    Maths,project,A,20,100
+
+    """
+  with_two_courses(absence_marks, () => {
+    write_file("revised.csv", revision)
+    expect run_command("compare f revised.csv") == CommandResult {
+      stdout: "{changes_header}3,Maths,,,30.00,D,from_review\n5,Maths,10.00,D,,,to_review\n",
+      stderr: "2 would change band, 0 of them down\n",
+    }
+  })
+}

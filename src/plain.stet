@@ -24,8 +24,9 @@ pub data Policy {
 pub type Work = sat(Mark) | excused | absent | missing
 
 // One component of a student's course. `baseline` is what its marks are measured from in an
-// estimate, and is none if the course's rule needs a cohort mean and nobody sat it.
-pub data Part { weight: Weight, work: Work, baseline: Mark? }
+// estimate, and is none if the course's rule needs a cohort mean and nobody sat it. `floor` is the
+// most that a raw 0 scales to on any of its papers.
+pub data Part { weight: Weight, work: Work, baseline: Mark?, floor: Mark }
   where work is not :sat(_) or baseline is not none
 
 // Why a result is sent to review, with no mark or band.
@@ -75,13 +76,13 @@ fn weighted_lead(part: Part) -> Int {
   part.weight * (mark - from)
 }
 
-// An estimate of zero or less is no estimate, since it would treat the absence as zero.
+// An estimate at or below the floor is no estimate, since it's no better than scoring zero.
 pub fn estimate(part: Part, student_lead: Int, top: Mark) -> Mark? {
   claim (result else 0) == rules.estimate(part, student_lead, top)
-  claim if top > 0 { result != 0 }
+  claim if result is some(mark) { mark > part.floor }
 
-  mark = (try part.baseline) + student_lead
-  if mark > 0 { min(mark, top) } else { none }
+  mark = min((try part.baseline) + student_lead, top)
+  if mark > part.floor { mark } else { none }
 }
 
 // The mark that goes into the weighted total.
@@ -123,11 +124,11 @@ pub fn grade(policy: Policy, parts: [Part]) -> Outcome {
       and found.mark == divide_rounded(weighted_total(parts, lead(parts), policy.top), full_weight)
   }
 
-  // In a result that's graded, each excused absence counts for more than zero.
+  // In a result that's graded, each excused absence counts for more than a raw 0 could.
   claim if result is :graded(_) {
     every part in parts {
       if part.work is :excused {
-        counted(part, lead(parts), policy.top) is some(mark) and mark > 0
+        counted(part, lead(parts), policy.top) is some(mark) and mark > part.floor
       }
     }
   }

@@ -8,9 +8,9 @@ const policy = Policy {
   cutoffs: [0, 5000, 8000],
 }
 
-fn outcome(works: [Work], baselines: [Mark?] = [0, 0, 0]) -> Outcome {
+fn outcome(works: [Work], baselines: [Mark?] = [0, 0, 0], floor: Mark = 0) -> Outcome {
   parts = List.filled_by(3, at => {
-    Part { weight: policy.weights[at], work: works[at], baseline: baselines[at] }
+    Part { weight: policy.weights[at], work: works[at], baseline: baselines[at], floor }
   })
 
   grade(policy, parts)
@@ -55,6 +55,14 @@ test "an absence that can't be estimated above zero goes to review" {
   expect outcome([:sat(0), :sat(0), :excused]) == :review(:no_estimate)
   expect outcome([:sat(1000), :sat(1000), :excused], [6000, 6000, 4000]) == :review(:no_estimate)
   expect outcome([:sat(7000), :sat(7000), :excused], [6000, 6000, none]) == :review(:no_estimate)
+}
+
+test "an estimate has to be above the floor, after its cap" {
+  works: [Work; 3] = [:sat(3000), :sat(3000), :excused]
+  expect outcome(works, floor: 2999) is :graded(Grade { mark: 3000, .. })
+  expect outcome(works, floor: 3000) == :review(:no_estimate)
+  expect outcome(works, [0, 0, 9000], 9999) is :graded(Grade { mark: 4400, .. })
+  expect outcome(works, [0, 0, 9000], 10_000) == :review(:no_estimate)
 }
 
 test "the minimum of completed work is enough, and less goes to review" {

@@ -58,6 +58,7 @@ pub fn parts(course: Course, own: [Slot], from: [Mark?]) -> List<Part> {
       course.policy.weights[at],
       rules.work_in(component.papers, own[at]),
       from[at],
+      rules.floor_of(component.papers),
     )
   }
 
@@ -65,6 +66,7 @@ pub fn parts(course: Course, own: [Slot], from: [Mark?]) -> List<Part> {
     weight: course.policy.weights[at],
     work: work(course.components[at], own[at]),
     baseline: from[at],
+    floor: course.components[at].floor(),
   })
 }
 

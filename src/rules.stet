@@ -58,7 +58,9 @@ pub spec fn lead(parts: [Part]) -> Int {
 
 // This is 0 if there's no estimate.
 pub spec fn estimate(part: Part, student_lead: Int, top: Int) -> Int {
-  if part.baseline is some(from) { max(min(from + student_lead, top), 0) } else { 0 }
+  from = part.baseline else return 0
+  capped = min(from + student_lead, top)
+  if capped > part.floor { capped } else { 0 }
 }
 
 pub spec fn counted(part: Part, student_lead: Int, top: Int) -> Int {
@@ -143,16 +145,26 @@ pub spec fn baseline(estimator: Estimator, papers: [Paper], column: [Slot]) -> M
   }
 }
 
-// A component that a student sat always has a mean, so the 0 here is never used.
-pub spec fn part_of(weight: Weight, work: Work, from: Mark?) -> Part {
-  claim result.weight == weight and result.work == work
+// An estimate has to be above this, in a component with these papers.
+pub spec fn floor_of(papers: [Paper]) -> Mark {
+  claim every paper in papers { paper.curve.scale(0) <= result }
+  claim result == 0 or any paper in papers { paper.curve.scale(0) == result }
 
-  Part { weight, work, baseline: if work is :sat(_) { from else 0 } else { from } }
+  last = papers.last() else return 0
+  max(floor_of(papers[..papers.size - 1]), last.curve.scale(0))
+}
+
+// A component that a student sat always has a mean, so the 0 here is never used.
+pub spec fn part_of(weight: Weight, work: Work, from: Mark?, floor: Mark) -> Part {
+  claim result.weight == weight and result.work == work and result.floor == floor
+
+  Part { weight, work, baseline: if work is :sat(_) { from else 0 } else { from }, floor }
 }
 
 // One student's parts. `columns` has every student's slot in each component.
 pub spec fn parts_of(course: Course, columns: [List<Slot>], student: Int) -> [Part] {
   claim result.size == course.components.size
+  claim every at, component in course.components { result[at].floor == floor_of(component.papers) }
 
   range_list(0, course.components.size).map(at => {
     (papers, column) = (course.components[at].papers, columns.get(at) else [])
@@ -160,6 +172,7 @@ pub spec fn parts_of(course: Course, columns: [List<Slot>], student: Int) -> [Pa
       course.policy.weights[at],
       work_in(papers, column.get(student) else slots.missing),
       baseline(course.policy.estimator, papers, column),
+      floor_of(papers),
     )
   })
 }

@@ -1,6 +1,7 @@
 // The courses, as courses.csv, weights.csv and bands.csv describe them.
 import ./curve { Curve }
 import ./plain { Estimator, Policy }
+import ./rules
 import ./sheet { Row, Sheet }
 import ./units { Mark, Weight, full_weight, max_mark, show }
 
@@ -8,6 +9,13 @@ import ./units { Mark, Weight, full_weight, max_mark, show }
 pub data Paper { version: Text, curve: Curve }
 
 pub data Component { name: Text, papers: List<Paper> = [] }
+
+// The most that a raw 0 scales to on any of its papers.
+pub fn Component.floor(self) -> Mark {
+  claim result == rules.floor_of(@papers)
+
+  @papers.map(paper => paper.curve.anchors[0].scaled).max() else 0
+}
 
 // The components are in the order of the policy's weights, and the bands in that of its cutoffs.
 pub data Course { name: Text, policy: Policy, components: List<Component>, bands: List<Text> }

@@ -38,7 +38,7 @@ const goes_to_review = has_missing | has_too_little | has_no_estimate
 // The band of a result that goes to review.
 pub const no_band: i32 = -1
 
-type Column { scale: Scale, weight: Weight, baseline: Mark? }
+type Column { scale: Scale, weight: Weight, baseline: Mark?, floor: Mark }
 
 // A student's work, as the rules take it.
 spec fn parts_of(columns: [Column], group: [Page], student: Int) -> [Part] {
@@ -46,7 +46,7 @@ spec fn parts_of(columns: [Column], group: [Page], student: Int) -> [Part] {
 }
 
 spec fn Column.part(self, word: u64) -> Part {
-  rules.part_of(@weight, work_of(@scale.mark(word)), @baseline)
+  rules.part_of(@weight, work_of(@scale.mark(word)), @baseline, @floor)
 }
 
 // The running sums for a block of students. `lead` is weighted and biased.
@@ -129,11 +129,17 @@ pub fn Grader.new(course: Course, roll: Roll) -> Grader {
       column.scale == all[i]
         and column.weight == course.policy.weights[i]
         and column.baseline == baselines[i]
+        and column.floor == rules.floor_of(course.components[i].papers)
     }
 
     invariant columns.sum(column => column.weight) == course.policy.weights[..at].sum()
 
-    columns.push(Column { scale, weight: course.policy.weights[at], baseline: baselines[at] })
+    columns.push(Column {
+      scale,
+      weight: course.policy.weights[at],
+      baseline: baselines[at],
+      floor: course.components[at].floor(),
+    })
   }
 
   Grader { policy: course.policy, columns }
@@ -398,14 +404,15 @@ inline fn fill_in(edit sums: Sums, columns: [Column], group: [Page], at: Size, p
 
     marks = column.scale.marks(group, at)
     (weight, offset) = (i32(column.weight), i32(column.baseline else no_baseline) - lead_bias)
+    floor = i32(column.floor)
     for k in 0..lanes {
       invariant sums.are_filled(policy, block, biased_lead, done, k)
 
       spec before = (sums.total[k], sums.flags[k])
       estimate = min(biased_lead[k] +% offset, top)
       is_excused = marks[k] == excused
-      sums.total[k] +%= if is_excused & (estimate > 0) { weight *% estimate } else { 0 }
-      sums.flags[k] |= if is_excused & (estimate <= 0) { has_no_estimate } else { 0 }
+      sums.total[k] +%= if is_excused & (estimate > floor) { weight *% estimate } else { 0 }
+      sums.flags[k] |= if is_excused & (estimate <= floor) { has_no_estimate } else { 0 }
       spec after = (sums.total[k], sums.flags[k])
       proof fills_next(policy, block[k], done, biased_lead[k], estimate, before, after)
     }

@@ -26,7 +26,8 @@ def show(hundredths):
 
 def make_anchors(full_marks, top):
     raws = [0, *sorted(rng.sample(range(1, full_marks), 4)), full_marks]
-    return list(zip(raws, [0, *sorted(rng.randint(0, top) for _ in range(4)), top]))
+    scaled = sorted(rng.randint(0, top) for _ in range(4))
+    return list(zip(raws, [rng.choice([0, 0, 0, scaled[0]]), *scaled, top]))
 
 
 def make_course(number):
@@ -78,7 +79,7 @@ def scale(anchors, raw):
     return nearest(*(y0 + Fraction(raw - x0, x1 - x0) * (y1 - y0)).as_integer_ratio())
 
 
-def grade(course, work, means):
+def grade(course, work, means, floors):
     sat = {part: mark for part, mark in work.items() if isinstance(mark, int)}
     completed = sum(course.weights[part] for part in sat)
     if len(work) < len(course.weights):
@@ -88,7 +89,8 @@ def grade(course, work, means):
 
     lead = nearest(sum(course.weights[part] * (sat[part] - means[part]) for part in sat), completed)
     excused = [part for part in work if work[part] == "excused"]
-    if any(part not in means or means[part] + lead <= 0 for part in excused):
+    if any(part not in means or min(means[part] + lead, course.top) <= floors[part]
+           for part in excused):
         return Result(None, None, "review", "an excused absence can't be estimated")
 
     counted = sat | {part: min(means[part] + lead, course.top) for part in excused}
@@ -112,7 +114,8 @@ def grade_course(course, rows):
     means = {part: nearest(totals[part], counts[part]) for part in counts}
     if course.rule == "own_average":
         means = dict.fromkeys(course.weights, 0)
-    return {student: (grade(course, work, means), work) for student, work in students.items()}
+    floors = {part: max(tables[part, version][0] for version in "ABC") for part in course.weights}
+    return {student: (grade(course, work, means, floors), work) for student, work in students.items()}
 
 
 def mark_and_band(result):

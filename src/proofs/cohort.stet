@@ -11,6 +11,7 @@ pub spec fn Grader.is_for(self, course: Course, roll: Roll) -> Bool {
       (component, field) = (course.components[at], roll.packing.fields[at])
       column.scale.is_for(component, field)
         and column.weight == course.policy.weights[at]
+        and column.floor == rules.floor_of(component.papers)
         and column.baseline
           == rules.baseline(course.policy.estimator, component.papers, roll.column(field))
     }

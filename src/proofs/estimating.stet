@@ -123,8 +123,10 @@ proof fn fills_next(
   require not is_excused
     or estimate == min(biased_lead - lead_bias + (part.baseline else no_baseline), policy.top)
   require after.0
-    == before.0 +% if is_excused and estimate > 0 { i32(part.weight) *% estimate } else { 0 }
-  require after.1 == (before.1 | if is_excused and estimate <= 0 { has_no_estimate } else { 0 })
+    == before.0
+      +% if is_excused and estimate > part.floor { i32(part.weight) *% estimate } else { 0 }
+  require after.1
+    == (before.1 | if is_excused and estimate <= part.floor { has_no_estimate } else { 0 })
 
   claim is_filled(policy, parts, at + 1, biased_lead, after.0, after.1)
 
