@@ -1351,3 +1351,15 @@ test "compare judges an estimate by each side's own anchors" with scenarios {
     }
   })
 }
+
+test "skipping the project doesn't beat doing it" with scenarios {
+  with_demo(() => {
+    write_file("demo/courses.csv", demo_sheet("courses.csv").text.replace(",50,", ",40,"))
+    write_marks(
+      "1,Maths,algebra,A,80\n1,Maths,calculus,,excused\n1,Maths,project,A,4\n"
+        + "2,Maths,algebra,A,80\n2,Maths,calculus,,excused\n2,Maths,project,,absent\n"
+    )
+    expect run_command("results demo").stdout.lines()[1..]
+      == ["1,Maths,69.23,C,estimated,", "2,Maths,,,review,an excused absence can't be estimated"]
+  })
+}
