@@ -197,3 +197,22 @@ pub proof fn estimate_beats_raw_zero(
     }
   }
 }
+
+// A student who gets a mark despite skipping work would get at least that by sitting it, however
+// badly they did, and whatever that did to the cohort's means.
+pub proof fn skipping_never_beats_sitting(
+  policy: Policy,
+  skipped: [Part],
+  grade: Grade,
+  sat: [Part],
+  outcome: Outcome,
+) {
+  require skipped.size == sat.size, skipped.any(part => part.work is :absent)
+  require every at, part in skipped {
+    part.weight == sat[at].weight
+      and (part.work == sat[at].work or (part.work is :absent and sat[at].work is :sat(_)))
+  }
+
+  require is_outcome(policy, skipped, :graded(grade)), is_outcome(policy, sat, outcome)
+  claim outcome is :graded(other) and other.mark >= grade.mark
+}
