@@ -2,7 +2,8 @@
 
 ## Rules that must always hold
 1. On the same paper, a higher raw mark never scales lower.
-2. My excused absence is never treated as zero, or estimated at or below what a raw 0 could give.
+2. My excused absence is never treated as zero. It's never estimated at or below what a raw 0 could
+   give, or when I also skipped work in that course.
 3. If I completed too little of a course, or one of my marks is missing, my result goes to review
    with no mark. A result that goes to review with no mark gets one only by a panel's award.
 4. My band is the one that my printed mark falls in. A whole mark never leaves its band, and keeps two
@@ -35,8 +36,7 @@
 - Each course chooses `own_average` or `cohort_adjusted` to estimate an excused absence.
 - An estimate has to beat a raw 0 even on a version that nobody sat. If it's capped and still doesn't,
   its explanation shows the cap, and then why it isn't used.
-- An absence without an excuse counts as zero. It isn't completed work, and it doesn't pull down the
-  estimate for another component.
+- An absence without an excuse counts as zero, and isn't completed work.
 - Only a mark below a cutoff is borderline.
 - A cohort mean covers everyone who sat the component, even if their own result goes to review.
 - If several reasons for review apply, a missing mark is given first, and then too little work.

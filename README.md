@@ -61,7 +61,8 @@ Each step rounds to the nearest 0.01, and a tie goes up.
 1. A raw mark is scaled along the straight line between the anchors on either side of it.
 2. The result goes to review, with no mark, if a component has no row in marks.csv, or if the
    components that the student sat weigh less than `min_completed`.
-3. Each excused absence is estimated by the course's rule:
+3. A result with both an `excused` and an `absent` component goes to review, with no estimate.
+   Otherwise each excused absence is estimated by the course's rule:
    - `own_average` gives the weighted average of the components that the student sat.
    - `cohort_adjusted` gives the mean of everyone who sat the missed component, plus the student's
      weighted average lead over those means in the components that they sat.
@@ -164,8 +165,9 @@ way.
   version of its component, and so for more than zero (2).
 - Under `own_average`, a student who sat or was excused from everything never gets less than their
   lowest scaled mark.
-- A result goes to review if a mark is missing, too little was completed or an absence has no
-  estimate, and for no other reason (3).
+- A result goes to review if a mark is missing, too little was completed, an excused absence has no
+  estimate or there are both kinds of absence, and for no other reason (2, 3).
+- A student who gets a mark despite an `absent` would get at least that mark by sitting the work.
 - The mark is the rounded weighted total, the band is the one that it falls in (4), and it's
   borderline exactly when a higher band is within the margin.
 - The SIMD code gives exactly the plain version's marks, bands, reviews and borderline cases, from

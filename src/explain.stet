@@ -228,6 +228,11 @@ fn add_scaling(edit lines: List<Text>, curve: Curve, raw: Raw) {
 }
 
 fn add_estimates(edit lines: List<Text>, course: Course, parts: [Part]) {
+  if plain.has_both_absences(parts) {
+    lines.push("  No estimate is made, since there's also an absence with no excuse")
+    return
+  }
+
   is_adjusted = course.policy.estimator is :cohort_adjusted
   terms = parts.filter_map(part => {
     :sat(mark) = part.work else return none

@@ -1363,3 +1363,78 @@ test "skipping the project doesn't beat doing it" with scenarios {
       == ["1,Maths,69.23,C,estimated,", "2,Maths,,,review,an excused absence can't be estimated"]
   })
 }
+
+test "under either rule, a low estimate or skipped work sends an excused result to review"
+    with scenarios {
+  stdout = """
+    student,course,mark,band,status,reason
+    1,Maths,,,review,an excused absence can't be estimated
+    2,Maths,23.50,D,graded,
+    3,Maths,,,review,an excused absence can't be estimated
+    4,Maths,30.77,D,estimated,
+    5,Maths,10.00,D,estimated,
+    6,Maths,69.23,C,estimated,
+    7,Maths,,,review,an excused absence can't be estimated
+    8,Maths,75.00,B,graded,
+    9,Maths,,,review,too little completed work
+    10,Maths,,,review,a mark is missing
+    1,English,67.00,C,graded,
+    2,English,,,review,an excused absence can't be estimated
+    3,English,63.50,C,estimated,
+    4,English,,,review,an excused absence can't be estimated
+
+    """
+  with_two_courses(absence_marks, () => {
+    expect run_command("results f")
+      == CommandResult { stdout, stderr: "7 graded, 7 sent to review\n" }
+  })
+}
+
+test "an explanation says whether an estimate was too low, or work was skipped" with scenarios {
+  marks_text = """
+    student,course,component,version,mark
+    1001,Maths,algebra,A,16
+    1001,Maths,calculus,,excused
+    1001,Maths,project,A,4
+    1001,English,exam,A,100
+    1001,English,oral,,excused
+    1001,English,essay,,absent
+    1002,English,exam,A,70
+    1002,English,oral,A,10
+    1002,English,essay,A,35
+
+    """
+  stdout = """
+    Student 1001, Maths
+      algebra, worth 40%: 16 out of 80 on version A
+        between the anchors 0 -> 0.00 and 80 -> 100.00
+        scaled: 0.00 + (100.00 - 0.00) x 16/80 = 20.00
+      calculus, worth 35%: excused absence
+      project, worth 25%: 4 out of 20 on version A
+        between the anchors 0 -> 0.00 and 20 -> 100.00
+        scaled: 0.00 + (100.00 - 0.00) x 4/20 = 20.00
+      Completed: 65%, and at least 40% is needed
+      Average of completed work: (20.00 x 40% + 20.00 x 25%) / 65% = 20.00
+      Estimate for calculus: that average, 20.00, which isn't used, since a raw 0 can scale to 30.00
+      Sent to review, with no mark or band: an excused absence can't be estimated
+
+    Student 1001, English
+      exam, worth 50%: 100 out of 100 on version A
+        100 is an anchor, and scales to 100.00
+      oral, worth 30%: excused absence
+      essay, worth 20%: absent without an excuse, which counts as 0.00
+      Completed: 50%, and at least 50% is needed
+      No estimate is made, since there's also an absence with no excuse
+      Sent to review, with no mark or band: an excused absence can't be estimated
+
+    """
+  with_two_courses(marks_text, () => {
+    expect run_command("explain f 1001") == CommandResult { stdout }
+
+    // These two have both absences, but too little work and a missing mark come first.
+    write_file("f/marks.csv", absence_marks)
+    for student in ["9", "10"] {
+      expect run_command("explain f {student}").stdout.contains("is needed\n  Sent to review")
+    }
+  })
+}

@@ -85,6 +85,13 @@ pub fn estimate(part: Part, student_lead: Int, top: Mark) -> Mark? {
   if mark > part.floor { mark } else { none }
 }
 
+// Skipped work doesn't lower an estimate as a poor mark would, so such a student gets none.
+pub fn has_both_absences(parts: [Part]) -> Bool {
+  claim result == (rules.has_excused(parts) and rules.has_absent(parts))
+
+  parts.any(part => part.work is :excused) and parts.any(part => part.work is :absent)
+}
+
 // The mark that goes into the weighted total.
 pub fn counted(part: Part, student_lead: Int, top: Mark) -> Mark? {
   claim if part.work is :sat(mark) { result == mark }
@@ -115,6 +122,7 @@ pub fn grade(policy: Policy, parts: [Part]) -> Outcome {
   claim (result is :review(_))
     == (completed_weight(parts) < policy.min_completed
       or parts.any(part => part.work is :missing)
+      or has_both_absences(parts)
       or parts.any(
         part => part.work is :excused and estimate(part, lead(parts), policy.top) is none
       ))
@@ -143,6 +151,7 @@ pub fn grade(policy: Policy, parts: [Part]) -> Outcome {
 
   if parts.any(part => part.work is :missing) { return :review(:missing_mark) }
   if completed_weight(parts) < policy.min_completed { return :review(:too_little) }
+  if has_both_absences(parts) { return :review(:no_estimate) }
 
   student_lead = lead(parts)
   var total = 0

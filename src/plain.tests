@@ -41,7 +41,12 @@ test "an excused absence gets the average of what was sat, and another absence g
     is :graded(Grade { mark: 7250, is_estimated: true, .. })
   expect outcome([:sat(8000), :sat(6000), :absent])
     is :graded(Grade { mark: 5800, is_estimated: false, .. })
-  expect outcome([:sat(8000), :excused, :absent]) is :graded(Grade { mark: 6400, .. })
+}
+
+test "there's no estimate for a student who also skipped work" {
+  expect outcome([:sat(8000), :excused, :absent]) == :review(:no_estimate)
+  expect outcome([:sat(8000), :absent, :excused], [6000, 6000, 4000]) == :review(:no_estimate)
+  expect outcome([:missing, :excused, :absent]) == :review(:missing_mark)
 }
 
 test "an adjusted estimate keeps the student's lead over the cohort, up to the top of the scale" {

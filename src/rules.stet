@@ -75,6 +75,8 @@ pub spec fn has_missing(parts: [Part]) -> Bool { parts.any(part => part.work is 
 
 pub spec fn has_excused(parts: [Part]) -> Bool { parts.any(part => part.work is :excused) }
 
+pub spec fn has_absent(parts: [Part]) -> Bool { parts.any(part => part.work is :absent) }
+
 pub spec fn lacks_estimate(parts: [Part], student_lead: Int, top: Int) -> Bool {
   parts.any(part => part.work is :excused and estimate(part, student_lead, top) == 0)
 }
@@ -82,6 +84,7 @@ pub spec fn lacks_estimate(parts: [Part], student_lead: Int, top: Int) -> Bool {
 pub spec fn reason_for_review(policy: Policy, parts: [Part]) -> Reason? {
   if has_missing(parts) { return :missing_mark }
   if completed(parts) < policy.min_completed { return :too_little }
+  if has_excused(parts) and has_absent(parts) { return :no_estimate }
   if lacks_estimate(parts, lead(parts), policy.top) { :no_estimate } else { none }
 }
 

@@ -411,8 +411,10 @@ inline fn fill_in(edit sums: Sums, columns: [Column], group: [Page], at: Size, p
       spec before = (sums.total[k], sums.flags[k])
       estimate = min(biased_lead[k] +% offset, top)
       is_excused = marks[k] == excused
+      also_skipped = (marks[k] == absent) & ((sums.flags[k] & has_excused) != 0)
       sums.total[k] +%= if is_excused & (estimate > floor) { weight *% estimate } else { 0 }
       sums.flags[k] |= if is_excused & (estimate <= floor) { has_no_estimate } else { 0 }
+      sums.flags[k] |= if also_skipped { has_no_estimate } else { 0 }
       spec after = (sums.total[k], sums.flags[k])
       proof fills_next(policy, block[k], done, biased_lead[k], estimate, before, after)
     }

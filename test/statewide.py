@@ -89,8 +89,8 @@ def grade(course, work, means, floors):
 
     lead = nearest(sum(course.weights[part] * (sat[part] - means[part]) for part in sat), completed)
     excused = [part for part in work if work[part] == "excused"]
-    if any(part not in means or min(means[part] + lead, course.top) <= floors[part]
-           for part in excused):
+    if any("absent" in work.values() or part not in means
+           or min(means[part] + lead, course.top) <= floors[part] for part in excused):
         return Result(None, None, "review", "an excused absence can't be estimated")
 
     counted = sat | {part: min(means[part] + lead, course.top) for part in excused}

@@ -8,6 +8,14 @@ spec fn is_flagged(policy: Policy, parts: [Part], flags: i32) -> Bool {
     and has(flags, has_too_little) == (rules.completed(parts) < policy.min_completed)
 }
 
+// Whether one of the first `done` parts keeps an excused absence from being estimated.
+spec fn bars_estimate(parts: [Part], done: Int, lead: Int, top: Int) -> Bool {
+  require 0 <= done <= parts.size
+
+  rules.lacks_estimate(parts[..done], lead, top)
+    or (rules.has_excused(parts) and rules.has_absent(parts[..done]))
+}
+
 // The sums, once the first `done` parts have their estimates.
 spec fn is_filled(
   policy: Policy,
@@ -26,7 +34,7 @@ spec fn is_filled(
       or (lead == rules.lead(parts)
         and lead <= max_mark
         and total == rules.total(parts[..done], lead, policy.top) + earned_total(parts[done..])
-        and has(flags, has_no_estimate) == rules.lacks_estimate(parts[..done], lead, policy.top)))
+        and has(flags, has_no_estimate) == bars_estimate(parts, done, lead, policy.top)))
 }
 
 // The sums with every estimate. They mean nothing for a student who has completed nothing.
@@ -38,7 +46,7 @@ spec fn is_summed(policy: Policy, parts: [Part], total: Int, flags: i32) -> Bool
       or (0 <= total <= max_mark * full_weight
         and total == rules.total(parts, rules.lead(parts), policy.top)
         and has(flags, has_no_estimate)
-          == rules.lacks_estimate(parts, rules.lead(parts), policy.top)))
+          == bars_estimate(parts, parts.size, rules.lead(parts), policy.top)))
 }
 
 spec fn Sums.are_filled(
@@ -119,6 +127,7 @@ proof fn fills_next(
 
   spec part = parts[at]
   spec is_excused = part.work is :excused
+  spec also_skipped = part.work is :absent and has(before.1, has_excused)
 
   require not is_excused
     or estimate == min(biased_lead - lead_bias + (part.baseline else no_baseline), policy.top)
@@ -126,7 +135,9 @@ proof fn fills_next(
     == before.0
       +% if is_excused and estimate > part.floor { i32(part.weight) *% estimate } else { 0 }
   require after.1
-    == (before.1 | if is_excused and estimate <= part.floor { has_no_estimate } else { 0 })
+    == (before.1
+      | (if is_excused and estimate <= part.floor { has_no_estimate } else { 0 })
+      | if also_skipped { has_no_estimate } else { 0 })
 
   claim is_filled(policy, parts, at + 1, biased_lead, after.0, after.1)
 
