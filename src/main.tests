@@ -1438,3 +1438,36 @@ test "an explanation says whether an estimate was too low, or work was skipped" 
     }
   })
 }
+
+const open_quote = "a quote isn't closed, or a cell has a line break"
+
+test "ditto marks don't swallow a row" with scenarios {
+  decisions_text = """
+    student,course,mark,band,decision,award,note
+    1004,Maths,,,award,62.5,re-read
+    1003,Maths,49.68,D,raise,,"
+    1003,English,49.80,D,raise,,"
+
+    """
+  marks_text = """
+    student,course,component,version,mark,comment
+    1003,Maths,algebra,A,39,late
+    1003,Maths,calculus,A,27,"
+    1003,Maths,project,A,10,"
+    1004,Maths,algebra,,excused,
+    1004,Maths,calculus,,excused,
+    1004,Maths,project,A,18,
+    1003,English,exam,A,50,
+    1003,English,oral,A,7,
+    1003,English,essay,A,26,
+
+    """
+  with_two_courses(meeting_marks, () => {
+    write_file("panel.csv", decisions_text)
+    expect run_command("results f --decisions panel.csv")
+      == failure(1, "panel.csv, line 3: {open_quote}")
+
+    write_file("f/marks.csv", marks_text)
+    expect run_command("review f") == failure(1, "marks.csv, line 3: {open_quote}")
+  })
+}
