@@ -1471,3 +1471,26 @@ test "ditto marks don't swallow a row" with scenarios {
     expect run_command("review f") == failure(1, "marks.csv, line 3: {open_quote}")
   })
 }
+
+test "a quote that's left open in any cell of any input is a mistake on its line" (position: u16)
+    with scenarios {
+  name = sim.one_of(demo.map(file => "{file.0}") + ["panel.csv"])
+  with_demo(() => {
+    write_file("demo/panel.csv", "{decisions_header}1003,Maths,,,,,\n1003,English,,,,,\n")
+    var rows = csv.rows(demo_sheet(name).text, ',')
+    if Sim.below(2) == 0 {
+      for edit row in rows { row.push("comment") }
+    }
+
+    // It's closed in the same column of a later row, or never.
+    (at, column) = (Int(position) % rows.size, fixtures.up_to(rows[0].size - 1))
+    rows[at][column].insert(0, "\"")
+    if edit rows.get(at + 1 + Sim.below(3)) is some(later) { later[column].add("\"") }
+
+    ending = sim.one_of(["\n", "\r\n"])
+    write_file("demo/{name}", rows.map(row => row.join(",") + ending).join(""))
+    file = if input_names.has(name) { name } else { "demo/{name}" }
+    expect run_command("compare demo demo/revised-anchors.csv --decisions demo/panel.csv")
+      == failure(1, "{file}, line {at + 1}: {open_quote}")
+  })
+}

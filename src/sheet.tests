@@ -69,3 +69,16 @@ test "a repeated column name is a mistake, even if the column isn't used" {
   expect cells("a,b,note,{each("note", " note", "a")}\n")
     == "x.csv, line 1: {csv.ErrorKind.duplicate_column.message()}"
 }
+
+test "no line changes how another is read" {
+  ending = each("\n", "\r\n")
+  lines = all_texts(",\"x", 4)
+  for first in lines {
+    above = cells("a,b\n{first}{ending}")
+    for second in lines {
+      below = cells("a,b\n\n{second}{ending}")
+      mistake = [above, below].first_where(found => found.starts_with("x.csv"))
+      expect cells("a,b\n{first}{ending}{second}{ending}") == (mistake else (above + below))
+    }
+  }
+}
