@@ -25,8 +25,10 @@
 - A second row for the same student and component is a mistake, even if it agrees with the first.
 - A missing line ending is reported ahead of any other mistake in the same file, even if the last
   line is the header or only spaces. A file of no bytes is refused for its missing columns.
-- Only the ordinary space can fill a blank row. A row with a tab, a no-break space or a quoted line
-  break is checked like any other. Above the header, only empty lines are passed over.
+- Only the ordinary space can fill a blank row. A row with a tab or a no-break space is checked like
+  any other. Above the header, only empty lines are passed over.
+- A quote only opens at the start of a cell. Elsewhere it's a mistake with another message. An open
+  quote is reported ahead of a wrong number of cells on its line. A lone CR doesn't end a line.
 - A blank mark is a mistake. The version of an `excused` or `absent` row is ignored.
 - Names and ids are case-sensitive. Spaces around a cell's text, empty lines and extra columns are
   ignored. A space outside a cell's quotes is a mistake, and so is a repeated column name.

@@ -52,6 +52,9 @@ Every input, including revised anchors and decisions, must end with a line endin
 that doesn't may have been cut short, so it's refused. **A file that's cut just after a line ending
 can't be told from a whole one,** and is graded if what's left is valid.
 
+**No cell can span lines.** In every input, header included, a quote that's still open at the end of
+its line is a mistake on that line. So a ditto mark, `"`, is refused.
+
 Below the header, a row whose cells are all empty or only spaces is passed over, quoted or not, and
 however many cells it has. Its line still counts in the line numbers of mistakes.
 
@@ -255,7 +258,7 @@ That reader's own check is only tested, and so are the message and its line numb
   with any decision (12).
 - Reading the other files, including the decisions, refusing mistakes in them, and saying where a
   mistake is (6).
-- That both readers pass over blank rows, and no others (6, 10).
+- That both readers pass over blank rows, and no others (6, 10), and refuse a cell that spans lines.
 - That an input which changes as it's read stops the run. One whose writer pauses just after a
   line ending, for the whole read, can't be told from a finished one.
 - That `--out` never overwrites an input, and leaves the old file or the whole new one, whatever

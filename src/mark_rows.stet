@@ -64,17 +64,9 @@ fn position(names: [Text], column: Str) -> Size {
   names.find_where(name => name == column) else fail GaveUp {}
 }
 
-const quote_or_newline = ascii_set("\"\n")
-
-// Returns the size of the first row with its line ending, or none if it has none.
-pub fn row_size(text: [u8]) -> Size? {
-  var at: Size = 0
-  loop {
-    at += try text[at..].find_in(quote_or_newline)
-    if text[at] == '\n' { return at + 1 }
-    at += 2 + (try text[at + 1..].find('"'))
-  }
-}
+// Returns the size of the first row with its line ending, or none if it has none. A row is one
+// line.
+pub fn row_size(text: [u8]) -> Size? { (try text.find('\n')) + 1 }
 
 pub fn without_line_ending(row: [u8]) -> [u8] {
   line = row.strip_suffix("\n") else return row

@@ -31,7 +31,7 @@ const papers = [
 fn any_valid_sheet(students: Int) -> Text {
   var rows = List<Text>()
   for student in 0..students {
-    id = sim.one_of(["{student}", "\"{student}\"", "é{student}", "\"a,\n\"\"{student}\""])
+    id = sim.one_of(["{student}", "\"{student}\"", "é{student}", "\"a,\"\"{student}\""])
     for paper in papers {
       mark = sim.one_of(["{Sim.below(21)}", " 07", "excused", "absent"])
       if Sim.below(5) > 0 {
@@ -162,7 +162,7 @@ fn any_usual_sheet(students: Int) -> Text {
         2 => "{id},{paper},absent"
         3 => "{id},{paper.cut_last(',').0},{sim.one_of(["", "?"])},excused"
         4 => "{id},{paper},{raw.zero_pad(1 + Sim.below(6))}"
-        5 => sim.one_of(["\"\n{id},{paper},0\n\"", "{ending}{id}", "{id} "]) + ",{paper},{raw}"
+        5 => sim.one_of(["\"{id},{paper},0\"", "{ending}{id}", "{id} "]) + ",{paper},{raw}"
         else => "{id},{paper},{raw}"
       }
 
@@ -282,8 +282,9 @@ test "both readers agree on which short rows are blank" {
   }
 }
 
-test "a line inside a quoted cell isn't a blank row" {
-  id = "a\n,,,,\n  \nb"
-  cohorts = read_in_pieces("{header}\"{id}\",Art,folio,A,5\n", each(1, 4), each(1, 1000))
-  expect cohorts.map(all => all[1].students) == [id]
+test "both readers refuse a cell that spans lines, even if those look like rows" {
+  id = each("a\n,,,,\n  \nb", "\n1,Art,folio,A,0\n", "a,\n\"\"1")
+  text = "{header}\"{id}\",Art,folio,A,5\n"
+  expect read_plainly(text) is none
+  expect read_in_pieces(text, each(1, 4), each(1, 1000)) is none
 }

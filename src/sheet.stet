@@ -46,10 +46,11 @@ pub fn Sheet.mistake(self, line: Int?, message: Str) -> Mistake {
 pub type Row { sheet: read Sheet, names: [Text], reader: read csv.Reader }
 
 // The header has to name each of `columns`, in any order. Other columns are ignored, and so are
-// blank rows.
+// blank rows. No cell can span lines.
 pub fn Sheet.each_row(self, columns: [Str], handle: fn(Row) fails Mistake) {
+  text = through_odd_quote(@text)
   {
-    var header = csv.named_reader(@text, ',')
+    var header = csv.named_reader(text, ',')
     header.rename_columns(name => name.trim())
     for column in columns {
       if not header.names.any(name => name == column) {
@@ -58,9 +59,9 @@ pub fn Sheet.each_row(self, columns: [Str], handle: fn(Row) fails Mistake) {
     }
 
     // A named reader would refuse a blank row of another width.
-    var reader = csv.reader(@text, ','), rows_read = 0
+    var reader = csv.reader(text, ','), rows_read = 0
     width = header.names.size
-    while reader.next() catch error { fail excess_cell(@text, rows_read, width) else error } {
+    while reader.next() catch error { fail first_error(error, text, rows_read, width) } {
       rows_read += 1
       is_header = rows_read == 1
       if is_header or reader.row.all(cell => cell.bytes.all(byte => byte == ' ')) { continue }
@@ -68,12 +69,37 @@ pub fn Sheet.each_row(self, columns: [Str], handle: fn(Row) fails Mistake) {
       handle(Row { sheet: self, names: header.names, reader })
     }
   } catch csv.ParseError(error) {
+    if error.kind is :unclosed_quote {
+      fail @mistake(error.line, "a quote isn't closed, or a cell has a line break")
+    }
+
     fail @mistake(error.line, "{error.kind.message()}")
   }
+
+  if text.size < @text.size { panic("a last line with an odd quote is always refused") }
 }
 
-// Reads a malformed row again, in case its first mistake was to have a cell too many.
-fn excess_cell(text: Str, rows_above: Int, width: Size) -> csv.ParseError? {
+const quote_or_newline = ascii_set("\"\n")
+
+// Ends the text after the first line with an odd number of quotes. The CSV reader then refuses that
+// line, where it would have gone on to the next for a closing quote.
+fn through_odd_quote(text: Str) -> Str {
+  var at: Size = 0
+  while text.bytes[at..].find('"') is some(before) {
+    at += before + 1
+    inside = text.bytes[at..].find_in(quote_or_newline) else break
+    at += inside + 1
+    if text[at - 1] == '\n' { return text[..at] }
+  }
+
+  text
+}
+
+// Reads a malformed row again, in case its first mistake was to have a cell too many. An open
+// quote is given ahead of that.
+fn first_error(found: csv.ParseError, text: Str, rows_above: Int, width: Size) -> csv.ParseError {
+  if found.kind is :unclosed_quote { return found }
+
   var reader = csv.reader(text, ',')
   for _ in 0..rows_above { _ = reader.next() }
 
@@ -82,7 +108,7 @@ fn excess_cell(text: Str, rows_above: Int, width: Size) -> csv.ParseError? {
     if error.kind is :too_many_cells { return wrong_width(error.line) }
   }
 
-  none
+  found
 }
 
 fn wrong_width(line: Size) -> csv.ParseError { csv.ParseError { line, kind: :wrong_cell_count } }

@@ -1,5 +1,7 @@
 import ./fixtures { all_texts }
 
+const open_quote = "a quote isn't closed, or a cell has a line break"
+
 // Returns the cells of columns a and b, or else the mistake.
 fn cells(text: [u8]) -> Text {
   var found = ""
@@ -20,7 +22,7 @@ test "a malformed sheet is refused" {
   expect cells("a,c\n1,2\n") == "x.csv: there's no column called \"b\""
   expect cells("") == "x.csv: there's no column called \"a\""
   expect cells("a,b\n1,2\n3\n").starts_with("x.csv, line 3: ")
-  expect cells("a,b\n1,\"2\n") == "x.csv, line 2: a quote isn't closed"
+  expect cells("a,b\n1,\"2\n") == "x.csv, line 2: {open_quote}"
 }
 
 test "a last line needs its ending, whatever it holds and whatever else is wrong" {
@@ -31,8 +33,14 @@ test "a last line needs its ending, whatever it holds and whatever else is wrong
     .starts_with("x.csv, line {before.count("\n") + 1}: there's no line ending")
 }
 
-// What `cells` should give if no row is passed over.
+// What `cells` should give if no row is passed over, and only one can have a mistake.
 fn strict_cells(text: Str) -> Text {
+  for at, line in text.lines() {
+    _ = csv.rows(line, ',') catch error {
+      if error.kind is :unclosed_quote { return "x.csv, line {at + 1}: {open_quote}" }
+    }
+  }
+
   var found = ""
   {
     var reader = csv.named_reader(text, ',')
@@ -57,7 +65,7 @@ test "a short row is like an empty line if it's blank, and is otherwise read str
 }
 
 test "a wide blank row doesn't change the next row's mistake" {
-  expect cells("a,b\n,,,,\n\"\n") == "x.csv, line 3: a quote isn't closed"
+  expect cells("a,b\n,,,,\n\"\n") == "x.csv, line 3: {open_quote}"
 }
 
 test "only empty lines may come above the header" {
@@ -68,6 +76,11 @@ test "only empty lines may come above the header" {
 test "a repeated column name is a mistake, even if the column isn't used" {
   expect cells("a,b,note,{each("note", " note", "a")}\n")
     == "x.csv, line 1: {csv.ErrorKind.duplicate_column.message()}"
+}
+
+test "an open quote comes after a mistake on an earlier line, and before a missing column" {
+  expect cells("a,b\n1\n2,\"\n3,\"\n") == cells("a,b\n1\n")
+  expect cells("\na,\"\n\",c\n") == "x.csv, line 2: {open_quote}"
 }
 
 test "no line changes how another is read" {
