@@ -57,8 +57,8 @@ pub fn choose(
   bounds + [size]
 }
 
-// Returns the first valid row that starts after `at`, since a line may be inside a quoted cell. If
-// there isn't one nearby, it makes do with the end of any line.
+// Returns the first valid row that starts after `at`, since a line may be blank. If there isn't one
+// nearby, it makes do with the end of any line.
 fn Prober.line_after(
   edit self,
   at: Size,
@@ -67,7 +67,7 @@ fn Prober.line_after(
   for window in [256, 8192] {
     bytes = read_until(at, min(at + window, @size), _ => none, read_at)
     var start: Size = 0
-    while line_size(bytes[start..]) is some(size) {
+    while row_size(bytes[start..]) is some(size) {
       start += size
       row = bytes[start..][..row_size(bytes[start..]) else continue]
       (course, word) = @format.read_row(without_line_ending(row), edit @names) catch _ { continue }
@@ -77,10 +77,8 @@ fn Prober.line_after(
     }
   }
 
-  Line { end: at + read_until(at, @size, line_size, read_at).size }
+  Line { end: at + read_until(at, @size, row_size, read_at).size }
 }
-
-fn line_size(text: [u8]) -> Size? { (try text.find('\n')) + 1 }
 
 // Searches for the end of the run of lines that are like the one after `start`, and returns a place
 // that its last line is after. It returns `start` if the end is out of reach.

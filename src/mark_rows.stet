@@ -64,8 +64,7 @@ fn position(names: [Text], column: Str) -> Size {
   names.find_where(name => name == column) else fail GaveUp {}
 }
 
-// Returns the size of the first row with its line ending, or none if it has none. A row is one
-// line.
+// A row is one line. Returns the size of the first with its line ending, or none if it has none.
 pub fn row_size(text: [u8]) -> Size? { (try text.find('\n')) + 1 }
 
 pub fn without_line_ending(row: [u8]) -> [u8] {

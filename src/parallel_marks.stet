@@ -87,12 +87,9 @@ fn read_divided(
       .filled_by(bounds.size - 1, at => (bounds[at], bounds[at + 1]))
       .sorted_by(((start, end)) => start - end)
 
-    // A part that ends inside a quoted cell gives up, so then the file is read as one part.
     var parts = cores.map(ranges, ((start, end)) => {
       read_part(format, papers, start, end, division.block_size, read_at)
-    }) catch _ {
-      [read_part(format, papers, header.size, size, division.block_size, read_at)]
-    }
+    })
 
     parts.sort_by(part => part.start)
     join(format, parts)
@@ -124,7 +121,7 @@ fn read_part(
     used = scanner.scan(size, format, papers, edit names)
     at += used
     if used == 0 {
-      // The row is longer than a block, or has a quote that isn't closed.
+      // The row is longer than a block.
       row = read_until(at, end, row_size, read_at)
       scanner.scan_row(row, format, edit names)
       at += row.size

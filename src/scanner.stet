@@ -1,7 +1,7 @@
 // Turns a block of marks.csv into words. The usual_rows module reads nearly every line, and the
 // mark_rows module reads the rest.
 import ./keys { Names, max_digits }
-import ./mark_rows { Format, GaveUp, row_size, without_line_ending }
+import ./mark_rows { Format, GaveUp, without_line_ending }
 import ./packing
 import ./paper_table { PaperTable, batch_size }
 import ./usual_rows { Digits, buffer_size, margin }
@@ -16,7 +16,7 @@ pub type Scanner {
   count: Size = 0,
 }
 
-// The course of a line that doesn't start a row, or whose row is blank.
+// The course of a line that's blank.
 const no_row = u32.max_value()
 
 pub fn Scanner.new() -> Scanner {
@@ -91,33 +91,18 @@ fn Scanner.read_unusual(
   edit names: Names,
 ) -> Size {
   block = @buffer[margin..margin + size]
-  var line = next_set(@unusual, 0), end = lines, has_gaps = false
-  while line < end {
-    start = Int(@starts[line])
-    row = block[start..][
-      ..row_size(block[start..]) else {
-        end = line
-        break
-      }
-    ]
+  var line = next_set(@unusual, 0), has_gaps = false
+  while line < lines {
+    row = block[Int(@starts[line])..Int(@starts[line + 1])]
     (@courses[line], @words[line]) = read_any(row, format, edit names)
     has_gaps = has_gaps or @courses[line] == no_row
-
-    // The row may have more lines, inside a quoted cell.
-    line += 1
-    while @starts[line] < start + row.size {
-      @courses[line] = no_row
-      has_gaps = true
-      line += 1
-    }
-
-    line = next_set(@unusual, line)
+    line = next_set(@unusual, line + 1)
   }
 
-  @count = end
+  @count = lines
   if has_gaps { @close_gaps() }
   @add_names(edit names)
-  @starts[end]
+  @starts[lines]
 }
 
 // Returns the position of the first bit from `from` up that's set, or one that's past the end.
