@@ -1494,3 +1494,24 @@ test "a quote that's left open in any cell of any input is a mistake on its line
       == failure(1, "{file}, line {at + 1}: {open_quote}")
   })
 }
+
+test "an invisible character doesn't make another student" with scenarios {
+  marks_text = """
+    \u{feff}student,course,component,version,mark
+    Zoë Li,Maths,algebra,A,40
+    Zoë Li,Maths,calculus,A,30
+    Zoë Li,Maths,project,A,10
+    1003,Maths,algebra,A,39
+    1003,Maths,calculus,A,27
+    1003,Maths,project,A,10
+
+    """
+  with_two_courses(marks_text, () => {
+    expect run_command("results f").stderr == "2 graded, 0 sent to review\n"
+    for (id, code) in [("\u{feff}1003", "FEFF"), ("1003\u{a0}", "00A0")] {
+      write_file("f/marks.csv", "{marks_text}{id},Maths,algebra,A,45\n")
+      expect run_command("results f")
+        == failure(1, "marks.csv, line 8: student has an invisible character, U+{code}")
+    }
+  })
+}
