@@ -102,3 +102,13 @@ test "a name reads back from a report as it was, however it was guarded" {
     expect csv.rows(writer.take_text(), ',')[0].all(cell => unguarded(cell.trim()) == name)
   }
 }
+
+test "an id with any invisible character is refused for that, even with no decision" {
+  rest = each(",,,,", ",,withhold,,x")
+  for char in fixtures.invisible_chars() {
+    for cell in fixtures.cells_with(char) {
+      expect mistake_in("{cell},Art,{rest}")
+        == "panel.csv, line 2: {fixtures.invisible_message(char)}"
+    }
+  }
+}

@@ -90,6 +90,38 @@ pub fn all_texts(characters: Str, most: Size) -> List<Text> {
   [""] + characters.char_list().flat_map(first => shorter.map(rest => "{first}{rest}"))
 }
 
+// The characters that README.md doesn't allow in an id.
+pub fn invisible_chars() -> List<Char> {
+  ranges = [
+    (0, 0x1f),
+    (0x7f, 0x9f),
+    (0xa0, 0xa0),
+    (0xad, 0xad),
+    (0x2000, 0x200f),
+    (0x2028, 0x202f),
+    (0x205f, 0x206f),
+    (0x3000, 0x3000),
+    (0xfeff, 0xfeff),
+  ]
+  ranges.flat_map(((first, last)) => chars_between(first, last))
+}
+
+pub fn chars_between(first: Int, last: Int) -> List<Char> {
+  List.filled_by(last - first + 1, at => first + at).filter_map(code => Char.of(u32(code)))
+}
+
+// Cells that have this character in their text, even after trimming.
+pub fn cells_with(char: Char) -> List<Text> {
+  if char == '\n' { return [] }
+  if char == '\r' { return ["\"7\r7\""] }
+  ids = ["{char}", "{char}7", "7{char}", "7{char}7", "Zoë with a long name{char}\u{200b}"]
+  ids.filter(id => id.trim() == id).flat_map(id => ["{id}", " {id} ", "\"{id}\""])
+}
+
+pub fn invisible_message(char: Char) -> Text {
+  "student has an invisible character, U+{Int(char).to_radix(16, 4).upper_ascii()}"
+}
+
 pub fn any_blank_cells() -> List<Text> {
   List.filled_by(1 + Sim.below(8), _ => {
     spaces = " ".repeat(sim.one_of([0, 0, 1, 3, 70]))

@@ -288,3 +288,37 @@ test "both readers refuse a cell that spans lines, even if those look like rows"
   expect read_plainly(text) is none
   expect read_in_pieces(text, each(1, 4), each(1, 1000)) is none
 }
+
+test "both readers refuse an id with any invisible character" {
+  all = courses()
+  for char in fixtures.invisible_chars() {
+    for cell in fixtures.cells_with(char) {
+      rows = fixtures.sheet_of("marks.csv", "{header}7,Art,folio,A,5\n{cell},Art,folio,A,6")
+      expect read_sheet(all, rows) is none
+      found = {
+        _ = marks.read_cohorts(all, rows)
+        "accepted"
+      } catch mistake {
+        mistake.describe()
+      }
+
+      expect found == "marks.csv, line 3: {fixtures.invisible_message(char)}"
+    }
+  }
+}
+
+test "both take other characters as part of an id" {
+  invisible = Set.of(fixtures.invisible_chars())
+  ids = fixtures.chars_between(0, 0x1_3000)
+    .filter(char => not invisible.has(char))
+    .map(char => "7{char}7")
+  text = header + ids.map(id => "\"{id.replace("\"", "\"\"")}\",Art,folio,A,5\n").join("")
+  expect read_plainly(text).map(all => all[1].students) == ids
+  expect read_in_pieces(text, 1, max_block_size) == read_plainly(text)
+}
+
+test "what's trimmed from an id isn't refused" {
+  text = "{header}\t7\u{c},Maths,exam,A,5\n\"7\r\",Maths,project,A,5\n"
+  expect read_plainly(text).map(all => all[0].students) == ["7"]
+  expect read_in_pieces(text, 1, 1000) == read_plainly(text)
+}
