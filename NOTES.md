@@ -32,6 +32,8 @@
 - A blank mark is a mistake. The version of an `excused` or `absent` row is ignored.
 - Names and ids are case-sensitive. Spaces around a cell's text, empty lines and extra columns are
   ignored. A space outside a cell's quotes is a mistake, and so is a repeated column name.
+- The control characters that an id can't have are U+0000 to U+001F and U+007F to U+009F. An id with
+  an invisible character that's given to `explain` is just an unknown student.
 - A raw mark is a whole number, so a paper that's marked in halves has to be entered in half-mark
   units, with anchors to match.
 - An input that's a link to a file outside the folder can't be read.

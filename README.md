@@ -55,6 +55,11 @@ can't be told from a whole one,** and is graded if what's left is valid.
 **No cell can span lines.** In every input, header included, a quote that's still open at the end of
 its line is a mistake on that line. So a ditto mark, `"`, is refused.
 
+Once ASCII whitespace is trimmed from around it, a student's id in any input is a mistake if it has a
+control character, U+00A0, U+00AD, U+2000 to U+200F, U+2028 to U+202F, U+205F to U+206F, U+3000 or
+U+FEFF. A file may still begin with a byte-order mark. **Other ids that look alike remain different
+students,** such as those with O for 0, or with an accent that's encoded in another way.
+
 Below the header, a row whose cells are all empty or only spaces is passed over, quoted or not, and
 however many cells it has. Its line still counts in the line numbers of mistakes.
 
@@ -259,6 +264,7 @@ That reader's own check is only tested, and so are the message and its line numb
 - Reading the other files, including the decisions, refusing mistakes in them, and saying where a
   mistake is (6).
 - That both readers pass over blank rows, and no others (6, 10), and refuse a cell that spans lines.
+- That an id with an invisible character is refused, by both readers and in the decisions.
 - That an input which changes as it's read stops the run. One whose writer pauses just after a
   line ending, for the whole read, can't be told from a finished one.
 - That `--out` never overwrites an input, and leaves the old file or the whole new one, whatever

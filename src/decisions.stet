@@ -16,7 +16,7 @@ pub fn read(
   var all = panel.no_decisions(courses), lines = courses.map(_ => Map<Text, Int>())
   var mistakes = List<Mistake>()
   sheet.each_row(["student", "course", "mark", "band", "decision", "award", "note"], row => {
-    (student, name) = (unguarded(row.name("student")), unguarded(row.cell("course")))
+    (student, name) = (unguarded(row.student()), unguarded(row.cell("course")))
     number =
       courses.find_where(known => known.name == name) else fail row.mistake(scheme.no_course(name))
     if lines[number].has(student) { fail row.mistake("{student} already has a row for {name}") }

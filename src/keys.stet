@@ -95,6 +95,14 @@ pub fn Names.new() -> Names { Names {} }
 
 pub fn Names.is_empty(self) -> Bool { @spellings.is_empty() }
 
+pub fn Names.any(self, passes: fn([u8]) -> Bool) -> Bool {
+  for at in 0..@spellings.size {
+    if passes(@name(first_name + at)) { return true }
+  }
+
+  false
+}
+
 // Returns none for a name that hasn't been added.
 pub fn Names.find(self, id: Str) -> Key? {
   claim every key: Key { @gives(id, key) == (result == key) }

@@ -28,7 +28,7 @@ pub fn read_cohorts(courses: [Course], sheet: Sheet) -> List<Cohort> {
 
   var places = Map<(Size, Text), Size>()
   sheet.each_row(["student", "course", "component", "version", "mark"], row => {
-    student = row.name("student")
+    student = row.student()
     (course, component, slot) = place(
       courses,
       row.cell("course"),

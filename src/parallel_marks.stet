@@ -4,6 +4,7 @@
 import cores
 import io
 import ./cuts { read_until }
+import ./ids
 import ./keys { Names }
 import ./mark_rows { Format, GaveUp, row_size }
 import ./marks { Cohort }
@@ -130,6 +131,9 @@ fn read_part(
     (words, courses) = scanner.rows()
     sorter.add(words, courses)
   }
+
+  // Each name is checked once, however many rows it has. Other ids are just digits.
+  if names.any(name => ids.first_invisible(name) is not none) { fail GaveUp {} }
 
   Part { start, sorted: sorter.finish(), names }
 }

@@ -92,10 +92,10 @@ test "parts with named students only need merging if they share one" {
   expect has_one_visit_each(edit parts) == (second != "Ng")
 }
 
-test "a byte-order mark inside the file is part of an id" {
-  text = "{header}1,Art,folio,A,5\n\u{feff}1,Art,folio,A,5\n"
+test "a byte-order mark inside the file is refused" {
+  text = "{header}{each(1, 2)},Art,folio,A,5\n\u{feff}1,Art,folio,A,5\n"
   expect read_in_pieces(text, each(1, 4), each(1, 1000)) == read_plainly(text)
-  expect read_plainly(text) is not none
+  expect read_plainly(text) is none
 }
 
 test "so is one at the start of a row that has quotes" {
@@ -104,7 +104,10 @@ test "so is one at the start of a row that has quotes" {
     "\"1\",Art,folio,A,5,\"\"\"\"",
     "\"1\",Art,folio,A,5,",
   )
-  expect_same_as_plain("{header.trim()},note\n1,Art,folio,A,5,\n\u{feff}{row}\n", each(0, 255))
+  expect_same_as_plain(
+    "{header.trim()},note\n{each(1, 2)},Art,folio,A,5,\n\u{feff}{row}\n",
+    each(0, 255),
+  )
 }
 
 test "odd ends of a file" {

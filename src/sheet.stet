@@ -1,5 +1,6 @@
 // Reads the department's CSV files, and says where a mistake in one is.
 import csv
+import ./ids
 import ./units { Mark, Weight, parse_hundredths, show }
 
 pub type Sheet { pub readonly file: Text, pub readonly text: Text }
@@ -126,6 +127,15 @@ pub fn Row.name(self, column: Str) -> Str {
   name = @cell(column)
   if name.is_empty() { fail @mistake("{column} is blank") }
   name
+}
+
+pub fn Row.student(self) -> Str {
+  id = @name("student")
+  if ids.first_invisible(id) is some(char) {
+    fail @mistake("student has an invisible character, U+{Int(char).hex(4).upper_ascii()}")
+  }
+
+  id
 }
 
 pub fn Row.hundredths(self, column: Str, low: Int, high: Int) -> Int {
