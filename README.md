@@ -175,7 +175,8 @@ way.
   lowest scaled mark.
 - A result goes to review if a mark is missing, too little was completed, an excused absence has no
   estimate or there are both kinds of absence, and for no other reason (2, 3).
-- A student who gets a mark despite an `absent` would get at least that mark by sitting the work.
+- A student who's graded despite an `absent` would get at least that mark by sitting the work. That
+  doesn't cover what a panel may then decide.
 - The mark is the rounded weighted total, the band is the one that it falls in (4), and it's
   borderline exactly when a higher band is within the margin.
 - The SIMD code gives exactly the plain version's marks, bands, reviews and borderline cases, from
