@@ -32,7 +32,8 @@ error. An explanation looks like this:
 
 The exit code is 1 for a mistake in the input or an unknown student, 2 for a bad command line or a
 file that can't be read or changes as it's read, and 3 if the output can't be written. A second
-`--decisions` or `--out` is a bad command line.
+`--decisions` or `--out` is a bad command line, even if it names the same file, and so is an `--out`
+that names an input, including the decisions.
 
 ## The input
 A folder holds five CSV files, in UTF-8. Rows and columns may be in any order.
@@ -43,10 +44,11 @@ A folder holds five CSV files, in UTF-8. Rows and columns may be in any order.
 | weights.csv | course, component, weight | A course's weights add up to 100. |
 | bands.csv | course, band, from | `from` is the band's lowest mark. One band starts at 0. |
 | anchors.csv | course, component, version, raw, scaled | Each paper has an anchor at 0, one at its full marks, and any number between. `scaled` never falls as `raw` rises. |
-| marks.csv | student, course, component, version, mark | `mark` is a raw mark, `excused`, or `absent` for an absence with no excuse. |
+| marks.csv | student, course, component, version, mark | `mark` is a raw mark, `excused`, or `absent` for an absence with no excuse. It can't be blank. |
 
-Raw marks are whole numbers up to 65535, and other numbers have up to two decimal places. Revised
-anchors have the columns of anchors.csv, and list all the anchors of just the papers that change.
+Raw marks are whole numbers up to 65535, so a paper that's marked in halves has to be entered in
+half-mark units, with anchors to match. Other numbers have up to two decimal places. Revised anchors
+have the columns of anchors.csv, and list all the anchors of just the papers that change.
 
 Every input, including revised anchors and decisions, must end with a line ending, LF or CRLF. One
 that doesn't may have been cut short, so it's refused. **A file that's cut just after a line ending
@@ -73,11 +75,12 @@ Each step rounds to the nearest 0.01, and a tie goes up.
    Otherwise each excused absence is estimated by the course's rule:
    - `own_average` gives the weighted average of the components that the student sat.
    - `cohort_adjusted` gives the mean of everyone who sat the missed component, plus the student's
-     weighted average lead over those means in the components that they sat.
+     weighted average lead over those means in the components that they sat. A mean includes
+     students whose own results go to review.
 
    An estimate is capped at `top_mark`, and must then be above what a raw 0 scales to on every
-   version of that component. If it isn't, or needs a mean that doesn't exist, the result goes to
-   review. `compare` goes by each side's own anchors.
+   version of that component, even one that nobody sat. If it isn't, or needs a mean that doesn't
+   exist, the result goes to review. `compare` goes by each side's own anchors.
 4. The marks are weighted, with `absent` as zero, and the total decides the band.
 5. A mark that's `borderline_margin` or less below a band is borderline. It keeps its mark and band,
    and is listed for review.
@@ -113,7 +116,7 @@ Marks and anchors may change after the panel meets. A decision lapses, and isn't
 |-|-|-|
 | `results` | has the status above, and the note as its reason | keeps its status, and its reason gains `decision lapsed` |
 | `review` | is left out | is listed, likewise, even if it isn't borderline |
-| `explain` | ends with a line such as `Panel: raised, 50.00, band C (NOTE)` | ends with `Panel: lapsed (NOTE)` |
+| `explain` | has its usual working, and then a line such as `Panel: raised, 50.00, band C (NOTE)` | has its usual working, and then `Panel: lapsed (NOTE)` |
 
 `compare` applies the decisions to each side separately, and takes a withheld result as one in review.
 Each report's summary gains a line such as `3 decided, 1 lapsed`, which `compare` counts under the
@@ -159,59 +162,59 @@ reading it again plainly, on one core and all in memory, which takes about 15 s 
 ## What's proved and what's tested
 src/rules.stet states "How a result is worked out" for the proofs, and src/proofs/ has their lemmas.
 The proofs are about calls that return, so only tests show that a valid input doesn't stop the
-program. The numbers below are those of the rules in NOTES.md.
+program.
 
 Ordinarily a fast reader packs the marks for the SIMD code. If it can't, the program falls back on a
 plain reader and plain reports. What's proved below of reports and explanations is for the ordinary
 way.
 
 **Proved of the rules,** given the courses and each student's marks:
-- On the same paper, a higher raw mark never scales lower (1). An anchor scales to exactly its mark,
+- On the same paper, a higher raw mark never scales lower. An anchor scales to exactly its mark,
   and a mark between two anchors to the nearest 0.01 on the line between them.
 - A cohort mean is the rounded mean of everyone who sat the component, and an estimate is what
   step 3 says. In a graded result, every excused absence counts for more than a raw 0 would on any
-  version of its component, and so for more than zero (2).
+  version of its component, and so for more than zero.
 - Under `own_average`, a student who sat or was excused from everything never gets less than their
   lowest scaled mark.
 - A result goes to review if a mark is missing, too little was completed, an excused absence has no
-  estimate or there are both kinds of absence, and for no other reason (2, 3).
+  estimate or there are both kinds of absence, and for no other reason.
 - A student who's graded despite an `absent` would get at least that mark by sitting the work. That
   doesn't cover what a panel may then decide.
-- The mark is the rounded weighted total, the band is the one that it falls in (4), and it's
+- The mark is the rounded weighted total, the band is the one that it falls in, and it's
   borderline exactly when a higher band is within the margin.
 - The SIMD code gives exactly the plain version's marks, bands, reviews and borderline cases, from
-  any packed marks (5). So all of the above holds of the results that the reports are made from.
+  any packed marks. So all of the above holds of the results that the reports are made from.
 - Once `explain` has found the student, it starts from the same scaled marks and cohort means.
 
 **Proved of a decision,** given the student's marks and their result without it (src/panel.stet):
-- It lapses for the three reasons above, and no other (11). Otherwise it has the effect in the table,
-  and the band is the one that the final mark falls in (4).
-- A result with no mark gets one only by an award (3), and no mark is taken away or lowered. None is
+- It lapses for the three reasons above, and no other. Otherwise it has the effect in the table,
+  and the band is the one that the final mark falls in.
+- A result with no mark gets one only by an award, and no mark is taken away or lowered. None is
   lifted by more than the margin, or by more than one band.
 - With an excused absence, an award other than `top_mark` is above even the unrounded total that was
-  earned (2).
+  earned.
 
 **Proved of a whole mark,** given a final mark on the scale and its band (src/precision.stet):
-- It's in that band (4), isn't above `top_mark`, and is less than 1 from the mark. It's the nearest
+- It's in that band, isn't above `top_mark`, and is less than 1 from the mark. It's the nearest
   whole number that meets those, and a half goes up. It keeps two places only if there's none.
 - In the same course, a higher mark never gets a lower whole mark.
 - The last line of a course's working is the whole mark of the final mark, rounded and written by
-  the same rule as in `results` (12).
+  the same rule as in `results`.
 
 **Proved of the reports,** which are graded and printed in groups of up to 4,096 students:
 - Each student's id is paired with their own result, by their course's anchors and, for `compare`, the
   revised ones.
 - Each paper that's read from a revision gets its new anchors, and no weight, band or paper's full
   marks changes. That the other papers keep their anchors is only tested.
-- Each decision is paired with the student and course that it names, and no other (11). It's judged by
+- Each decision is paired with the student and course that it names, and no other. It's judged by
   that student's own marks and result, on each side for `compare`.
-- `review` picks every result whose decision lapsed (11), and of those with no decision, just the
+- `review` picks every result whose decision lapsed, and of those with no decision, just the
   borderline ones and those with no mark. It picks no decided result. `compare` picks just the
   students whose final band changes, and works out which way.
 - Every group is queued for printing once, in order. A course is only skipped if it's empty, or the
   revision leaves it as it was and it has no decisions.
 - In a simple group, each student who's picked gets exactly one row, in order, with their id, their
-  mark to two places or their whole mark, and its band (4). A group is simple if nobody in it has a
+  mark to two places or their whole mark, and its band. A group is simple if nobody in it has a
   decision, its ids have only ASCII letters and digits, and the names of its course and bands were
   found to need no quotes.
 
@@ -226,32 +229,32 @@ vector parser, which reads most rows by a shorter way.
 - Two ids are the same student exactly when they're the same text, so 7 isn't 007. An id keeps its
   text, also after the parts of the file are put together.
 - The fast reader only succeeds if it ends with as many marks as it counted rows. That catches a
-  second mark for a student and component (6), provided that it counts each row, lists each student
+  second mark for a student and component, provided that it counts each row, lists each student
   once and invents no mark. Those three are only tested. The plain reader's step that enters a mark
   never replaces one.
 
 **Proved of the command:**
 - No report or explanation is begun until each input has been read without a mistake, and nothing
-  else but `--help` writes a file or standard output (7). Noticing every mistake is only tested.
+  else but `--help` writes a file or standard output. Noticing every mistake is only tested.
 - Every command checks that `--out` isn't an input before it writes. The check itself is only tested.
 - Each command starts with the decisions that were read, and none without `--decisions`. It asks for
   whole marks just with `--whole-marks`. Passing those on to the grading and printing is only tested,
   and so is which report it asks for.
 
 These start from the options as they were parsed. Refusing a second `--decisions` or `--out` is only
-tested (6).
+tested.
 
-**Proved of the inputs:** bytes are only accepted as text if their last line has its line ending (9).
+**Proved of the inputs:** bytes are only accepted as text if their last line has its line ending.
 Every input is decoded that way, except a marks.csv that the fast reader takes straight from the disk.
 That reader's own check is only tested, and so are the message and its line number.
 
 **Only tested:**
 - That the fast reader gives just what the plain one does (src/marks.stet), and gives up only on a
-  mistake or on a course that's too much to pack (6, 8). That covers its splitting of rows, its
+  mistake or on a course that's too much to pack. That covers its splitting of rows, its
   vector parser, and its sorting and merging. It's a tested claim on `read`, tried on generated
   input, valid and damaged, and other tests cut that into other parts and blocks. The claim can't
   read a disk, so main's tests check that an ordinary file is packed, and gives the plain report.
-- That a report is the same whichever way its rows were read, and on any number of cores (8). Main
+- That a report is the same whichever way its rows were read, and on any number of cores. Main
   is taken through the plain fallback with valid files. test/statewide.py compares every row that
   the built program writes for 100,000 students with a separate reference, on 1, 3 and 8 cores, and
   again for some of them paper by paper, with blank rows, with names for ids, and by the fallback. It
@@ -261,10 +264,10 @@ That reader's own check is only tested, and so are the message and its line numb
   (src/plain_reports.stet), which are only tested themselves, apart from the grading behind them.
 - Finding the student for an explanation, and their decision for an explanation or a plain report.
 - An explanation's wording, and that a finished one has the same whole mark as the student's row,
-  with any decision (12).
+  with any decision.
 - Reading the other files, including the decisions, refusing mistakes in them, and saying where a
-  mistake is (6).
-- That both readers pass over blank rows, and no others (6, 10), and refuse a cell that spans lines.
+  mistake is.
+- That both readers pass over blank rows, and no others, and refuse a cell that spans lines.
 - That an id with an invisible character is refused, by both readers and in the decisions.
 - That an input which changes as it's read stops the run. One whose writer pauses just after a
   line ending, for the whole read, can't be told from a finished one.
