@@ -1,14 +1,13 @@
-import ./fixtures { sample_courses }
+import ./fixtures { marks_header, sample_courses }
 
-const header = "student,course,component,version,mark\n"
 const papers = ["Maths,exam,A", "Maths,project,A", "Art,folio,A"]
 
 // Returns the rows of each part.
 fn parts_of(rows: [Text], cores: Size) -> List<Text> {
-  (courses, text) = (sample_courses(), header + rows.join(""))
+  (courses, text) = (sample_courses(), marks_header + rows.join(""))
   bounds = choose(
-    Format.new(courses, header),
-    header.size,
+    Format.new(courses, marks_header),
+    marks_header.size,
     text.size,
     cores,
     1,

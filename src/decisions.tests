@@ -1,9 +1,7 @@
-import ./fixtures { all_texts, register_of, sample_courses, sheet_of }
+import ./fixtures { all_texts, decisions_header, register_of, sample_courses, sheet_of }
 import ./marks { Cohort }
 import ./plain_reports
 import ./slots
-
-const header = "student,course,mark,band,decision,award,note"
 
 // Maths has the students 7, 00000008 and S9, and Art has 7 and S10.
 fn read_sample(text: Str) -> List<Decisions> {
@@ -23,7 +21,7 @@ fn read_sample(text: Str) -> List<Decisions> {
 }
 
 fn mistake_in(rows: Str) -> Text {
-  _ = read_sample("{header}\n{rows}") catch mistake { return mistake.describe() }
+  _ = read_sample(decisions_header + rows) catch mistake { return mistake.describe() }
   "none"
 }
 
@@ -35,7 +33,7 @@ test "each decision is kept under its own course and student, and a blank one is
     S9,Maths,49.5,,,,ask the school
     S10,Art,,,withhold,,left
     """
-  [maths, art] = read_sample("{header}\n{rows}") else panic("there are two courses")
+  [maths, art] = read_sample(decisions_header + rows) else panic("there are two courses")
   expect maths.keys() == ["7", "00000008"] and art.keys() == ["7", "S10"]
   expect maths.values() + art.values() == [
     Decision { action: :confirm(Seen { mark: 4950, band: "fail" }), note: "as it stands" },
@@ -82,6 +80,7 @@ test "each mistake is refused, with its line" {
 }
 
 test "every column is needed" {
+  header = decisions_header.trim()
   for column in header.split(',') {
     expect read_sample(header.replace(column, "other")) fails Mistake { line: none, .. }
   }

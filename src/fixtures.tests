@@ -14,26 +14,26 @@ import ./sheet { Sheet }
 import ./slots { Slot }
 import ./units { Mark, Weight, full_weight, max_mark }
 
+pub const courses_header = "course,top_mark,estimate,min_completed,borderline_margin\n"
+pub const weights_header = "course,component,weight\n"
+pub const bands_header = "course,band,from\n"
+pub const anchors_header = "course,component,version,raw,scaled\n"
+pub const marks_header = "student,course,component,version,mark\n"
+pub const decisions_header = "student,course,mark,band,decision,award,note\n"
+
 // Adds the last line's ending.
 pub fn sheet_of(file: Str, lines: Str) -> Sheet { Sheet.decode(file, concat([lines, "\n"])) }
 
-pub fn anchor_sheet(rows: Str) -> Sheet {
-  sheet_of("anchors.csv", "course,component,version,raw,scaled\n{rows}")
-}
+pub fn anchor_sheet(rows: Str) -> Sheet { sheet_of("anchors.csv", anchors_header + rows) }
 
 pub fn courses_without_papers() -> List<Course> {
-  courses = """
-    course,top_mark,estimate,min_completed,borderline_margin
-    Maths,100,own_average,50,1
-    Art,50,cohort_adjusted,100,0
-    """
   scheme.read_courses(
-    sheet_of("courses.csv", courses),
     sheet_of(
-      "weights.csv",
-      "course,component,weight\nMaths,exam,60\nMaths,project,40\nArt,folio,100",
+      "courses.csv",
+      courses_header + "Maths,100,own_average,50,1\nArt,50,cohort_adjusted,100,0",
     ),
-    sheet_of("bands.csv", "course,band,from\nMaths,fail,0\nMaths,pass,50\nArt,done,0"),
+    sheet_of("weights.csv", weights_header + "Maths,exam,60\nMaths,project,40\nArt,folio,100"),
+    sheet_of("bands.csv", bands_header + "Maths,fail,0\nMaths,pass,50\nArt,done,0"),
   )
 }
 

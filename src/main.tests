@@ -4,7 +4,8 @@ import sim
 import system { FakeDisk }
 import server/scenarios { CommandResult, check_all_or_nothing, read_file, run_command }
 import server/scenarios { start_command, write_file }
-import ./fixtures { any_blank_cells, with_blank_rows }
+import ./fixtures { anchors_header, any_blank_cells, bands_header, courses_header }
+import ./fixtures { decisions_header, marks_header, weights_header, with_blank_rows }
 
 const demo = embed "../demo/"
 
@@ -13,9 +14,96 @@ fn with_demo(scene: fn()) {
   scenarios.run(main, autostart: false, files: files.map(file => (file.0[..], file.1[..])), scene)
 }
 
-fn write_marks(rows: Str) {
-  write_file("demo/marks.csv", "student,course,component,version,mark\n{rows}")
+// The rows of the four files that describe a folder's courses.
+data Scheme { courses: Text, weights: Text, bands: Text, anchors: Text }
+
+const exam_anchors = "English,exam,A,0,0\nEnglish,exam,A,45,50\nEnglish,exam,A,100,100\n"
+const oral_anchors = "English,oral,A,0,0\nEnglish,oral,A,25,100\n"
+
+// One course, whose margin is 0.5.
+const english = Scheme {
+  courses: "English,100,own_average,60,0.5\n",
+  weights: "English,exam,60\nEnglish,oral,40\n",
+  bands: "English,A,80\nEnglish,B,65\nEnglish,C,50\nEnglish,D,0\n",
+  anchors: exam_anchors + oral_anchors,
 }
+
+const english_marks = "1001,English,exam,A,78\n1001,English,oral,A,19\n"
+  + "1003,English,exam,A,34\n1003,English,oral,A,17\n"
+
+// A whole file, whose lines end in CRLF.
+const english_revision =
+  (anchors_header + exam_anchors.replace("45,50", "40,50")).replace("\n", "\r\n")
+
+// The margin is 1, and every paper scales to its percentage.
+const unscaled_english = Scheme {
+  ..english,
+  courses: "English,100,own_average,60,1\n",
+  anchors: """
+    English,exam,A,0,0
+    English,exam,A,100,100
+    English,oral,A,0,0
+    English,oral,A,25,100
+    English,oral,B,0,0
+    English,oral,B,25,100
+
+    """,
+}
+
+// A raw 0 scales to 10 or 30 in calculus, and to 20 in the oral.
+const two_courses = Scheme {
+  courses: "Maths,100,own_average,40,1\nEnglish,100,cohort_adjusted,50,1\n",
+  weights: """
+    Maths,algebra,40
+    Maths,calculus,35
+    Maths,project,25
+    English,exam,50
+    English,oral,30
+    English,essay,20
+
+    """,
+  bands: "Maths,A,85\nMaths,B,70\nMaths,C,50\nMaths,D,0\n"
+    + "English,A,85\nEnglish,B,70\nEnglish,C,50\nEnglish,D,0\n",
+  anchors: """
+    Maths,algebra,A,0,0
+    Maths,algebra,A,80,100
+    Maths,calculus,A,0,10
+    Maths,calculus,A,60,100
+    Maths,calculus,B,0,30
+    Maths,calculus,B,60,100
+    Maths,project,A,0,0
+    Maths,project,A,20,100
+    English,exam,A,0,0
+    English,exam,A,100,100
+    English,oral,A,0,20
+    English,oral,A,20,100
+    English,essay,A,0,0
+    English,essay,A,50,100
+
+    """,
+}
+
+// The machine has the folder f.
+fn with_folder(rows: Scheme, mark_rows: Str, scene: fn()) {
+  scenarios.run(main, autostart: false, () => {
+    write_file("f/courses.csv", courses_header + rows.courses)
+    write_file("f/weights.csv", weights_header + rows.weights)
+    write_file("f/bands.csv", bands_header + rows.bands)
+    write_file("f/anchors.csv", anchors_header + rows.anchors)
+    write_marks("f", mark_rows)
+    scene()
+  })
+}
+
+fn write_marks(folder: Str, rows: Str) { write_file("{folder}/marks.csv", marks_header + rows) }
+
+fn write_revision(rows: Str) { write_file("revised.csv", anchors_header + rows) }
+
+fn write_decisions(rows: Str) { write_file("panel.csv", decisions_header + rows) }
+
+fn text_of(path: Str) -> Text { read_file(path) else panic("the test made this file") }
+
+fn add_lines(path: Str, lines: Str) { write_file(path, text_of(path) + lines) }
 
 fn failure(exit_code: u8, message: Str) -> CommandResult {
   CommandResult { exit_code, stderr: "markscale: {message}\n" }
@@ -62,10 +150,6 @@ test "the review list has near misses, and results with no mark" with scenarios 
 
 const changes_header = "student,course,old_mark,old_band,new_mark,new_band,change\n"
 
-fn write_revision(rows: Str) {
-  write_file("new.csv", "course,component,version,raw,scaled\n{rows}")
-}
-
 test "revised anchors move some students up and others down" with scenarios {
   with_demo(() => {
     expect run_command("compare demo demo/revised-anchors.csv") == CommandResult {
@@ -80,10 +164,11 @@ test "revised anchors move some students up and others down" with scenarios {
 test "a revision reaches a student who was excused from that paper" with scenarios {
   with_demo(() => {
     write_marks(
-      "1,English,exam,A,100\n1,English,oral,A,25\n2,English,exam,A,18\n2,English,oral,,excused\n"
+      "demo",
+      "1,English,exam,A,100\n1,English,oral,A,25\n2,English,exam,A,18\n2,English,oral,,excused\n",
     )
     write_revision("English,oral,A,0,0\nEnglish,oral,A,25,40\n")
-    expect run_command("compare demo new.csv").stdout
+    expect run_command("compare demo revised.csv").stdout
       == "{changes_header}1,English,100.00,A,76.00,B,down\n2,English,36.00,D,,,to_review\n"
   })
 }
@@ -91,11 +176,11 @@ test "a revision reaches a student who was excused from that paper" with scenari
 test "a mistake in a revision names its file, which is never overwritten" with scenarios {
   with_demo(() => {
     write_revision("English,oral,A,0,0\nEnglish,oral,A,25,101\n")
-    expect run_command("compare demo new.csv") == failure(
+    expect run_command("compare demo revised.csv") == failure(
       1,
-      "new.csv, line 3: scaled must be from 0.00 to 100.00, with at most two decimal places",
+      "revised.csv, line 3: scaled must be from 0.00 to 100.00, with at most two decimal places",
     )
-    expect run_command("compare demo new.csv -o new.csv")
+    expect run_command("compare demo revised.csv -o revised.csv")
       == failure(2, "--out is one of the inputs")
   })
 }
@@ -150,13 +235,13 @@ test "an explanation says why a result is borderline, low or withheld" with scen
 test "an explanation says why an estimate was capped or couldn't be made" with scenarios {
   with_demo(() => {
     excused = "1,English,exam,A,100\n1,English,oral,,excused\n2,English,exam,A,0\n"
-    write_marks(excused)
+    write_marks("demo", excused)
     expect explanation("1").contains("Estimate for oral: none, since nobody sat it\n")
 
-    write_marks("{excused}2,English,oral,A,25\n")
+    write_marks("demo", "{excused}2,English,oral,A,25\n")
     expect explanation("1").contains("+ 50.00 = 150.00, capped at 100.00\n")
 
-    write_marks("1,Maths,algebra,A,0\n1,Maths,calculus,A,0\n1,Maths,project,,excused\n")
+    write_marks("demo", "1,Maths,algebra,A,0\n1,Maths,calculus,A,0\n1,Maths,project,,excused\n")
     expect explanation("1")
       .contains("that average, 0.00, which isn't used, since it isn't above zero")
   })
@@ -164,7 +249,7 @@ test "an explanation says why an estimate was capped or couldn't be made" with s
 
 test "names are quoted where they need it, and can't run as formulas" with scenarios {
   with_demo(() => {
-    write_marks("\"Ng, Zoë\",English,exam,A,1\n=1+1,English,exam,A,1\n")
+    write_marks("demo", "\"Ng, Zoë\",English,exam,A,1\n=1+1,English,exam,A,1\n")
     rows = csv.rows(run_command("results demo").stdout, ',')
     expect rows.map(row => row[0]) == ["student", "Ng, Zoë", "'=1+1"]
   })
@@ -173,7 +258,7 @@ test "names are quoted where they need it, and can't run as formulas" with scena
 test "a mistake in the input stops the run, and leaves the old results" with scenarios {
   with_demo(() => {
     write_file("results.csv", "old")
-    write_marks("1,Maths,project,A,20\n2,Maths,project,A,21\n")
+    write_marks("demo", "1,Maths,project,A,20\n2,Maths,project,A,21\n")
     expect run_command("results demo -o results.csv") == failure(
       1,
       "marks.csv, line 3: mark must be a whole number from 0 to 20, excused or absent",
@@ -184,7 +269,7 @@ test "a mistake in the input stops the run, and leaves the old results" with sce
 
 test "a name that was saved as Windows-1252 is a mistake on its line" with scenarios {
   with_demo(() => {
-    rows = demo_sheet("marks.csv").text
+    rows = text_of("demo/marks.csv")
     write_file("demo/marks.csv", concat([rows, "Zo", [0xeb], ",English,oral,A,3\n"]))
     expect run_command("results demo") == failure(1, "marks.csv, line 24: it isn't UTF-8 text")
   })
@@ -297,7 +382,7 @@ fn endings_if_rewritten(
 
 test "marks that are still being written give no results" with scenarios {
   with_demo(() => {
-    text = demo_sheet("marks.csv").text
+    text = text_of("demo/marks.csv")
     endings =
       endings_if_rewritten("results demo", "demo/marks.csv", text, "{text}1006,English,oral,A,3\n")
     expect endings.map(ending => ending.exit_code) == [0, 2, 0]
@@ -309,7 +394,7 @@ test "any input that grows or shrinks as it's read stops the run" with scenarios
   command = "compare demo demo/revised-anchors.csv"
   with_demo(() => {
     usual = run_command(command)
-    text = read_file(path) else panic("it's in the demo")
+    text = text_of(path)
     expect endings_if_rewritten(command, path, "{text}\n", text + each("", "\n\n"))
       == [usual, failure(2, "{io.error(system.any_path(path), :changed)}"), usual]
   })
@@ -318,7 +403,7 @@ test "any input that grows or shrinks as it's read stops the run" with scenarios
 test "so do marks that change under the plain reader" with scenarios {
   with_demo(() => {
     // The fast reader gives up on a last row that's half written, so there are two readings.
-    text = demo_sheet("marks.csv").text
+    text = text_of("demo/marks.csv")
     endings = endings_if_rewritten("results demo", "demo/marks.csv", text[..text.size - 9], text)
     expect endings.map(ending => ending.exit_code) == [0, 2, 0, 2, 1]
   })
@@ -392,9 +477,7 @@ test "each command gives the same from marks that are left plain" with scenarios
   with_demo(() => {
     expected = (run_command(command), read_file("out.csv"))
     if expected.1 is not none { write_file("out.csv", "old") }
-    for (path, rows) in huge_course() {
-      write_file(path, ((read_file(path) else panic("it's in the demo")).bytes) + rows)
-    }
+    for (path, rows) in huge_course() { add_lines(path, rows) }
 
     expect (run_command(command), read_file("out.csv")) == expected
   })
@@ -425,7 +508,7 @@ fn any_marks(students: Int) -> Text {
     rows.insert(Sim.below(rows.size + 1), sim.one_of([row + "", "x{row.trim()}999\n"]))
   }
 
-  "student,course,component,version,mark\n" + rows.join("")
+  rows.join("")
 }
 
 fn demo_sheet(name: Str) -> Sheet {
@@ -463,9 +546,9 @@ fn plain_result(command: Str) -> CommandResult {
 test "an ordinary file gives the plain version's report, or else its mistake and no rows" (
   students: u8,
 ) with scenarios {
-  text = any_marks(students % 40)
+  rows = any_marks(students % 40)
   with_demo(() => {
-    write_file("demo/marks.csv", text)
+    write_marks("demo", rows)
     for command in ["results demo", "review demo", "compare demo demo/revised-anchors.csv"] {
       expect run_command(command) == plain_result(command)
     }
@@ -482,60 +565,29 @@ fn cut_short(file: Str, line: Int) -> CommandResult {
 
 test "the demo is refused if it's cut inside a mark or an anchor" with scenarios {
   with_demo(() => {
-    marks_text = demo_sheet("marks.csv").text
-    write_file("demo/marks.csv", marks_text.lines()[..6].join("\n").trim_suffix("9"))
+    whole = text_of("demo/marks.csv")
+    write_file("demo/marks.csv", whole.lines()[..6].join("\n").trim_suffix("9"))
     expect run_command("results demo") == cut_short("marks.csv", 6)
 
-    write_file("demo/marks.csv", marks_text)
-    write_file("demo/anchors.csv", demo_sheet("anchors.csv").text.trim_suffix("0\n"))
+    write_file("demo/marks.csv", whole)
+    write_file("demo/anchors.csv", text_of("demo/anchors.csv").trim_suffix("0\n"))
     expect run_command("results demo") == cut_short("anchors.csv", 18)
   })
 }
 
-const exam_anchors = "course,component,version,raw,scaled\n"
-  + "English,exam,A,0,0\nEnglish,exam,A,45,50\nEnglish,exam,A,100,100\n"
-
-const oral_anchors = "English,oral,A,0,0\nEnglish,oral,A,25,100\n"
-const english_revision = exam_anchors.replace("45,50", "40,50").replace("\n", "\r\n")
-
-const english_marks = "student,course,component,version,mark\n"
-  + "1001,English,exam,A,78\n1001,English,oral,A,19\n"
-  + "1003,English,exam,A,34\n1003,English,oral,A,17\n"
-
-// The folder f has one course and two students.
-fn with_english(scene: fn()) {
-  scenarios.run(main, autostart: false, () => {
-    write_file(
-      "f/courses.csv",
-      "course,top_mark,estimate,min_completed,borderline_margin\nEnglish,100,own_average,60,0.5\n",
-    )
-    write_file("f/weights.csv", "course,component,weight\nEnglish,exam,60\nEnglish,oral,40\n")
-    write_file(
-      "f/bands.csv",
-      "course,band,from\nEnglish,A,80\nEnglish,B,65\nEnglish,C,50\nEnglish,D,0\n",
-    )
-    write_file("f/anchors.csv", exam_anchors + oral_anchors)
-    write_file("f/marks.csv", english_marks)
-    scene()
-  })
-}
-
 test "each command refuses a file that was cut short" with scenarios {
-  with_english(() => {
+  with_folder(english, english_marks, () => {
     write_file("revised.csv", english_revision.trim_suffix("\n"))
     expect run_command("compare f revised.csv") == cut_short("revised.csv", 4)
 
-    write_file("f/marks.csv", english_marks.trim_suffix("7\n"))
+    write_marks("f", english_marks.trim_suffix("7\n"))
     expect run_command("results f") == cut_short("marks.csv", 5)
 
-    write_file(
-      "f/marks.csv",
-      "student,course,component,version,mark\n1001,English,exam,A,780\n\n1001,\"Engl",
-    )
+    write_marks("f", "1001,English,exam,A,780\n\n1001,\"Engl")
     expect run_command("review f") == cut_short("marks.csv", 4)
 
-    write_file("f/marks.csv", english_marks)
-    write_file("f/anchors.csv", exam_anchors + oral_anchors.trim_suffix("0\n"))
+    write_marks("f", english_marks)
+    write_file("f/anchors.csv", anchors_header + english.anchors.trim_suffix("0\n"))
     expect run_command("explain f 1001") == cut_short("anchors.csv", 6)
   })
 }
@@ -568,19 +620,15 @@ test "a cut inside any line of any input is its first mistake, and nothing is wr
   })
 }
 
-fn add_lines(path: Str, lines: Str) {
-  write_file(path, ((read_file(path) else panic("it's in the folder")).bytes) + lines)
-}
-
 test "a spreadsheet's blank rows are passed over" with scenarios {
-  with_english(() => {
+  with_folder(english, english_marks, () => {
     add_lines("f/courses.csv", ",,,,\n")
     add_lines("f/weights.csv", "  \n")
     add_lines("f/bands.csv", ",,\n,,\n")
-    write_file("f/anchors.csv", "{exam_anchors},,,,\n{oral_anchors}")
-    write_file(
-      "f/marks.csv",
-      "student,course,component,version,mark\n,,,,\n1001,English,exam,A,78\n   \n"
+    write_file("f/anchors.csv", "{anchors_header}{exam_anchors},,,,\n{oral_anchors}")
+    write_marks(
+      "f",
+      ",,,,\n1001,English,exam,A,78\n   \n"
         + "1001,English,oral,A,19\n\"\",\" \",\"\",\"\",\"\"\n1003,English,exam,A,34\n, ,\n"
         + "1003,English,oral,A,17\n,,,,,,,\n",
     )
@@ -593,8 +641,8 @@ test "a spreadsheet's blank rows are passed over" with scenarios {
 }
 
 test "blank rows that end in CRLF are passed over, in a revision too" with scenarios {
-  with_english(() => {
-    write_file("f/marks.csv", "{english_marks},,,,\n".replace("\n", "\r\n"))
+  with_folder(english, english_marks, () => {
+    write_file("f/marks.csv", "{marks_header}{english_marks},,,,\n".replace("\n", "\r\n"))
     write_file("revised.csv", "{english_revision},,,,\r\n")
     expect run_command("compare f revised.csv") == CommandResult {
       stdout: "{changes_header}1003,English,49.87,D,52.70,C,up\n",
@@ -605,8 +653,8 @@ test "blank rows that end in CRLF are passed over, in a revision too" with scena
 
 test "a blank row's line is counted, and a row with one cell filled is checked" with scenarios {
   (exam, oral) = ("1001,English,exam,A,78", "1001,English,oral,A,19")
-  header = "student,course,component,version,mark"
-  with_english(() => {
+  header = marks_header.trim()
+  with_folder(english, english_marks, () => {
     write_file("f/marks.csv", "{header}\n{exam}\n,,,,\n  \n{oral}\n,,,,17\n")
     expect run_command("results f") == failure(1, "marks.csv, line 6: student is blank")
 
@@ -643,32 +691,7 @@ test "a row with anything in it is never passed over, in any input" (position: u
   })
 }
 
-// In the folder f, the margin is 1 and every paper scales to its percentage.
-fn with_panel(marks_text: Str, decisions_text: Str, scene: fn()) {
-  anchors_text = """
-    course,component,version,raw,scaled
-    English,exam,A,0,0
-    English,exam,A,100,100
-    English,oral,A,0,0
-    English,oral,A,25,100
-    English,oral,B,0,0
-    English,oral,B,25,100
-
-    """
-  with_english(() => {
-    write_file(
-      "f/courses.csv",
-      "course,top_mark,estimate,min_completed,borderline_margin\nEnglish,100,own_average,60,1\n",
-    )
-    write_file("f/anchors.csv", anchors_text)
-    write_file("f/marks.csv", marks_text)
-    write_file("panel.csv", decisions_text)
-    scene()
-  })
-}
-
 const reviewed_marks = """
-  student,course,component,version,mark
   1001,English,exam,A,78
   1001,English,oral,A,19
   1002,English,exam,A,50
@@ -710,7 +733,8 @@ test "decided results get their statuses, and leave the review list" with scenar
     1006,English,79.40,B,graded,borderline,A,0.60
 
     """
-  with_panel(reviewed_marks, panel_decisions, () => {
+  with_folder(unscaled_english, reviewed_marks, () => {
+    write_file("panel.csv", panel_decisions)
     expect run_command("results f --decisions panel.csv") == CommandResult {
       stdout: results,
       stderr: "5 graded, 0 sent to review\n4 decided, 0 lapsed\n",
@@ -724,8 +748,7 @@ test "decided results get their statuses, and leave the review list" with scenar
 }
 
 test "a decision that lapses isn't applied, and is listed for review" with scenarios {
-  marks_text = """
-    student,course,component,version,mark
+  mark_rows = """
     1001,English,exam,A,78
     1001,English,oral,A,19
     1002,English,exam,A,51
@@ -740,8 +763,7 @@ test "a decision that lapses isn't applied, and is listed for review" with scena
     1007,English,exam,A,90
 
     """
-  decisions_text = """
-    student,course,mark,band,decision,award,note
+  decision_rows = """
     1001,English,77.20,B,raise,,appeal
     1002,English,49.20,D,raise,,script re-read
     1003,English,,,award,88,oral lost
@@ -771,7 +793,8 @@ test "a decision that lapses isn't applied, and is listed for review" with scena
     1007,English,,,review,a mark is missing (decision lapsed),,
 
     """
-  with_panel(marks_text, decisions_text, () => {
+  with_folder(unscaled_english, mark_rows, () => {
+    write_decisions(decision_rows)
     expect run_command("results f --decisions panel.csv") == CommandResult {
       stdout: results,
       stderr: "5 graded, 2 sent to review\n2 decided, 5 lapsed\n",
@@ -785,8 +808,7 @@ test "a decision that lapses isn't applied, and is listed for review" with scena
 }
 
 test "compare applies the decisions to each side separately" with scenarios {
-  marks_text = """
-    student,course,component,version,mark
+  mark_rows = """
     1001,English,exam,A,50
     1001,English,oral,A,12
     1002,English,exam,A,50
@@ -803,7 +825,6 @@ test "compare applies the decisions to each side separately" with scenarios {
 
     """
   revision = """
-    course,component,version,raw,scaled
     English,oral,A,0,0
     English,oral,A,12,47.5
     English,oral,A,25,100
@@ -813,8 +834,7 @@ test "compare applies the decisions to each side separately" with scenarios {
     English,oral,B,25,100
 
     """
-  decisions_text = """
-    student,course,mark,band,decision,award,note
+  decision_rows = """
     1001,English,49.20,D,raise,,script re-read
     1002,English,49.20,D,raise,,script re-read
     1003,English,49.20,D,confirm,,script re-read
@@ -831,8 +851,9 @@ test "compare applies the decisions to each side separately" with scenarios {
     1004,English,35.00,D,,,to_review
 
     """
-  with_panel(marks_text, decisions_text, () => {
-    write_file("revised.csv", revision)
+  with_folder(unscaled_english, mark_rows, () => {
+    write_decisions(decision_rows)
+    write_revision(revision)
     expect run_command("compare f revised.csv --decisions panel.csv") == CommandResult {
       stdout,
       stderr: "3 would change band, 1 of them down\n3 decided, 4 lapsed\n",
@@ -862,7 +883,8 @@ test "an explanation ends with the panel's decision" with scenarios {
       Panel: raised, 50.00, band C (script re-read)
 
     """
-  with_panel(reviewed_marks, panel_decisions, () => {
+  with_folder(unscaled_english, reviewed_marks, () => {
+    write_file("panel.csv", panel_decisions)
     expect run_command("explain f 1002 --decisions panel.csv") == CommandResult { stdout }
   })
 }
@@ -871,13 +893,13 @@ test "every command checks the decisions as it does any input, and spares them" 
   command = each("results f", "review f", "compare f f/anchors.csv", "explain f 1002")
     + " --decisions panel.csv"
   stranger = """
-    student,course,mark,band,decision,award,note
     1002,English,49.20,D,raise,,script re-read
     ,,,,,,
     01004,English,,,award,70,school evidence
 
     """
-  with_panel(reviewed_marks, panel_decisions, () => {
+  with_folder(unscaled_english, reviewed_marks, () => {
+    write_file("panel.csv", panel_decisions)
     for out in ["panel.csv", "f/../panel.csv"] {
       expect run_command("{command} --out {out}") == failure(2, "--out is one of the inputs")
     }
@@ -885,7 +907,7 @@ test "every command checks the decisions as it does any input, and spares them" 
     expect read_file("panel.csv") == panel_decisions
     expect run_command("{command}x") == failure(2, `"panel.csvx": no such file or folder`)
 
-    write_file("panel.csv", stranger)
+    write_decisions(stranger)
     expect run_command(command)
       == failure(1, `panel.csv, line 4: there's no student "01004" in English`)
 
@@ -903,7 +925,7 @@ fn decide_all(cells: Str) {
 
 test "a review list with no decision filled in changes nothing" with scenarios {
   command = each("results f", "review f")
-  with_panel(reviewed_marks, "", () => {
+  with_folder(unscaled_english, reviewed_marks, () => {
     decide_all(",,")
     usual = run_command(command)
     expect run_command("{command} --decisions panel.csv")
@@ -912,9 +934,9 @@ test "a review list with no decision filled in changes nothing" with scenarios {
 }
 
 test "a review list whose names are guarded can be decided as it stands" with scenarios {
-  with_english(() => {
+  with_folder(english, english_marks, () => {
     for name in input_names {
-      text = read_file("f/{name}") else panic("it's in the folder")
+      text = text_of("f/{name}")
       write_file(
         "f/{name}",
         text.replace("English", "@home").replace("1003", "=3").replace(",D,", ",-D,"),
@@ -931,7 +953,6 @@ const certificate_marks = reviewed_marks.replace("exam,A,78", "exam,A,79")
   + "1007,English,exam,A,100\n1007,English,oral,A,25\n1008,English,exam,A,0\n1008,English,oral,A,0\n"
 
 const certificate_decisions = """
-  student,course,mark,band,decision,award,note
   1002,English,49.2,D,raise,,script re-read
   1003,English,64,C,confirm,,matches school rank
   1004,English,,,award,62.5,"trial exam, term 3"
@@ -953,7 +974,7 @@ test "results have whole marks, and the rest is as usual" with scenarios {
     1008,English,0,D,graded,
 
     """
-  with_panel(certificate_marks, "", () => {
+  with_folder(unscaled_english, certificate_marks, () => {
     stderr = "6 graded, 2 sent to review\n"
     expect run_command("results f --whole-marks") == CommandResult { stdout, stderr }
     expect run_command("--whole-marks results f -o out.csv") == CommandResult { stderr }
@@ -962,45 +983,43 @@ test "results have whole marks, and the rest is as usual" with scenarios {
 }
 
 test "a whole mark is rounded from two places, and never past the top mark" with scenarios {
-  courses_text = """
-    course,top_mark,estimate,min_completed,borderline_margin
-    Music,100,own_average,50,1
-    Latin,99.95,own_average,50,1
-    Physics,1000,own_average,50,1
+  three_scales = Scheme {
+    courses: """
+      Music,100,own_average,50,1
+      Latin,99.95,own_average,50,1
+      Physics,1000,own_average,50,1
 
-    """
-  weights_text = """
-    course,component,weight
-    Music,theory,50
-    Music,recital,50
-    Latin,exam,100
-    Physics,exam,100
+      """,
+    weights: """
+      Music,theory,50
+      Music,recital,50
+      Latin,exam,100
+      Physics,exam,100
 
-    """
-  bands_text = """
-    course,band,from
-    Music,Pass,50
-    Music,Fail,0
-    Latin,Pass,50
-    Latin,Fail,0
-    Physics,Pass,500
-    Physics,Fail,0
+      """,
+    bands: """
+      Music,Pass,50
+      Music,Fail,0
+      Latin,Pass,50
+      Latin,Fail,0
+      Physics,Pass,500
+      Physics,Fail,0
 
-    """
-  anchors_text = """
-    course,component,version,raw,scaled
-    Music,theory,A,0,0
-    Music,theory,A,10000,100
-    Music,recital,A,0,0
-    Music,recital,A,10000,100
-    Latin,exam,A,0,0
-    Latin,exam,A,80,99.95
-    Physics,exam,A,0,0
-    Physics,exam,A,2000,1000
+      """,
+    anchors: """
+      Music,theory,A,0,0
+      Music,theory,A,10000,100
+      Music,recital,A,0,0
+      Music,recital,A,10000,100
+      Latin,exam,A,0,0
+      Latin,exam,A,80,99.95
+      Physics,exam,A,0,0
+      Physics,exam,A,2000,1000
 
-    """
-  marks_text = """
-    student,course,component,version,mark
+      """,
+  }
+
+  mark_rows = """
     1,Music,theory,A,7249
     1,Music,recital,A,7249
     2,Music,theory,A,7250
@@ -1030,12 +1049,7 @@ test "a whole mark is rounded from two places, and never past the top mark" with
     2,Physics,601,Pass,graded,
 
     """
-  scenarios.run(main, autostart: false, () => {
-    write_file("f/courses.csv", courses_text)
-    write_file("f/weights.csv", weights_text)
-    write_file("f/bands.csv", bands_text)
-    write_file("f/anchors.csv", anchors_text)
-    write_file("f/marks.csv", marks_text)
+  with_folder(three_scales, mark_rows, () => {
     expect run_command("results f --whole-marks")
       == CommandResult { stdout, stderr: "9 graded, 0 sent to review\n" }
   })
@@ -1054,7 +1068,8 @@ test "decisions are matched to two places, and then rounded" with scenarios {
     1008,English,0,D,graded,
 
     """
-  with_panel(certificate_marks, certificate_decisions, () => {
+  with_folder(unscaled_english, certificate_marks, () => {
+    write_decisions(certificate_decisions)
     expect run_command("results f --whole-marks --decisions panel.csv")
       == CommandResult { stdout, stderr: "7 graded, 0 sent to review\n4 decided, 1 lapsed\n" }
   })
@@ -1098,7 +1113,8 @@ test "an explanation ends with the whole mark, if there's a final mark" with sce
       Panel: withheld (left the course)
 
     """
-  with_panel(certificate_marks, certificate_decisions, () => {
+  with_folder(unscaled_english, certificate_marks, () => {
+    write_decisions(certificate_decisions)
     options = "--whole-marks --decisions panel.csv"
     expect run_command("explain f 1001 --whole-marks") == CommandResult { stdout: graded }
     expect run_command("explain f 1004 {options}") == CommandResult { stdout: awarded }
@@ -1117,8 +1133,8 @@ test "49.87 isn't printed as 50 beside a D" with scenarios {
 
 test "review and compare refuse whole marks" with scenarios {
   command = each("review f", "compare f revised.csv")
-  with_panel(certificate_marks, "", () => {
-    write_file("revised.csv", exam_anchors)
+  with_folder(unscaled_english, certificate_marks, () => {
+    write_revision(exam_anchors)
     for line in ["{command} --whole-marks", "--whole-marks {command}"] {
       ending = run_command(line)
       expect ending.exit_code == 2 and ending.stdout == ""
@@ -1127,55 +1143,7 @@ test "review and compare refuse whole marks" with scenarios {
   })
 }
 
-// In the folder f, a raw 0 scales to 10 or 30 in calculus, and to 20 in the oral.
-fn with_two_courses(marks_text: Str, scene: fn()) {
-  courses_text = """
-    course,top_mark,estimate,min_completed,borderline_margin
-    Maths,100,own_average,40,1
-    English,100,cohort_adjusted,50,1
-
-    """
-  weights_text = """
-    course,component,weight
-    Maths,algebra,40
-    Maths,calculus,35
-    Maths,project,25
-    English,exam,50
-    English,oral,30
-    English,essay,20
-
-    """
-  anchors_text = """
-    course,component,version,raw,scaled
-    Maths,algebra,A,0,0
-    Maths,algebra,A,80,100
-    Maths,calculus,A,0,10
-    Maths,calculus,A,60,100
-    Maths,calculus,B,0,30
-    Maths,calculus,B,60,100
-    Maths,project,A,0,0
-    Maths,project,A,20,100
-    English,exam,A,0,0
-    English,exam,A,100,100
-    English,oral,A,0,20
-    English,oral,A,20,100
-    English,essay,A,0,0
-    English,essay,A,50,100
-
-    """
-  bands = ["Maths", "English"].map(name => "{name},A,85\n{name},B,70\n{name},C,50\n{name},D,0\n")
-  scenarios.run(main, autostart: false, () => {
-    write_file("f/courses.csv", courses_text)
-    write_file("f/weights.csv", weights_text)
-    write_file("f/bands.csv", "course,band,from\n" + bands.join(""))
-    write_file("f/anchors.csv", anchors_text)
-    write_file("f/marks.csv", marks_text)
-    scene()
-  })
-}
-
 const meeting_marks = """
-  student,course,component,version,mark
   1003,Maths,algebra,A,39
   1003,Maths,calculus,A,27
   1003,Maths,project,A,10
@@ -1187,8 +1155,6 @@ const meeting_marks = """
   1003,English,essay,A,26
 
   """
-
-const decisions_header = "student,course,mark,band,decision,award,note\n"
 
 test "a second --decisions is refused, and the first file is spared" with scenarios {
   command = each(
@@ -1205,7 +1171,7 @@ test "a second --decisions is refused, and the first file is spared" with scenar
     1003,English,49.80,D,graded,
 
     """
-  with_two_courses(meeting_marks, () => {
+  with_folder(two_courses, meeting_marks, () => {
     write_file("first.csv", first)
     write_file("second.csv", "{decisions_header}1004,Maths,,,award,62.5,trial\n")
     ending = run_command(command)
@@ -1244,11 +1210,12 @@ test "a second --whole-marks changes nothing" with scenarios {
 
 test "an excused absence doesn't count for less than a raw 0" with scenarios {
   with_demo(() => {
-    anchors_text = demo_sheet("anchors.csv").text
+    anchors_text = text_of("demo/anchors.csv")
     write_file("demo/anchors.csv", anchors_text.replace("calculus,A,0,0", "calculus,A,0,30"))
     write_marks(
+      "demo",
       "1,Maths,algebra,A,16\n1,Maths,calculus,,excused\n1,Maths,project,A,4\n"
-        + "2,Maths,algebra,A,16\n2,Maths,calculus,A,0\n2,Maths,project,A,4\n"
+        + "2,Maths,algebra,A,16\n2,Maths,calculus,A,0\n2,Maths,project,A,4\n",
     )
     expect run_command("results demo").stdout.lines()[1..]
       == ["1,Maths,,,review,an excused absence can't be estimated", "2,Maths,23.50,D,graded,"]
@@ -1257,8 +1224,7 @@ test "an excused absence doesn't count for less than a raw 0" with scenarios {
 
 test "an explanation gives the most that a raw 0 scales to, if the estimate is no more"
     with scenarios {
-  marks_text = """
-    student,course,component,version,mark
+  mark_rows = """
     1,Maths,algebra,A,16
     1,Maths,calculus,A,excused
     1,Maths,project,A,4
@@ -1271,7 +1237,7 @@ test "an explanation gives the most that a raw 0 scales to, if the estimate is n
     3,English,oral,A,0
 
     """
-  with_two_courses(marks_text, () => {
+  with_folder(two_courses, mark_rows, () => {
     unused = "which isn't used, since a raw 0 can scale to"
     working = run_command("explain f 1").stdout
     expect working.contains("  Estimate for calculus: that average, 20.00, {unused} 30.00\n")
@@ -1288,7 +1254,6 @@ test "an explanation gives the most that a raw 0 scales to, if the estimate is n
 }
 
 const absence_marks = """
-  student,course,component,version,mark
   1,Maths,algebra,A,16
   1,Maths,calculus,,excused
   1,Maths,project,A,4
@@ -1335,7 +1300,6 @@ const absence_marks = """
 
 test "compare judges an estimate by each side's own anchors" with scenarios {
   revision = """
-    course,component,version,raw,scaled
     Maths,calculus,B,0,29.99
     Maths,calculus,B,60,100
     Maths,project,A,0,10
@@ -1343,8 +1307,8 @@ test "compare judges an estimate by each side's own anchors" with scenarios {
     Maths,project,A,20,100
 
     """
-  with_two_courses(absence_marks, () => {
-    write_file("revised.csv", revision)
+  with_folder(two_courses, absence_marks, () => {
+    write_revision(revision)
     expect run_command("compare f revised.csv") == CommandResult {
       stdout: "{changes_header}3,Maths,,,30.00,D,from_review\n5,Maths,10.00,D,,,to_review\n",
       stderr: "2 would change band, 0 of them down\n",
@@ -1354,10 +1318,11 @@ test "compare judges an estimate by each side's own anchors" with scenarios {
 
 test "skipping the project doesn't beat doing it" with scenarios {
   with_demo(() => {
-    write_file("demo/courses.csv", demo_sheet("courses.csv").text.replace(",50,", ",40,"))
+    write_file("demo/courses.csv", text_of("demo/courses.csv").replace(",50,", ",40,"))
     write_marks(
+      "demo",
       "1,Maths,algebra,A,80\n1,Maths,calculus,,excused\n1,Maths,project,A,4\n"
-        + "2,Maths,algebra,A,80\n2,Maths,calculus,,excused\n2,Maths,project,,absent\n"
+        + "2,Maths,algebra,A,80\n2,Maths,calculus,,excused\n2,Maths,project,,absent\n",
     )
     expect run_command("results demo").stdout.lines()[1..]
       == ["1,Maths,69.23,C,estimated,", "2,Maths,,,review,an excused absence can't be estimated"]
@@ -1384,15 +1349,14 @@ test "under either rule, a low estimate or skipped work sends an excused result 
     4,English,,,review,an excused absence can't be estimated
 
     """
-  with_two_courses(absence_marks, () => {
+  with_folder(two_courses, absence_marks, () => {
     expect run_command("results f")
       == CommandResult { stdout, stderr: "7 graded, 7 sent to review\n" }
   })
 }
 
 test "an explanation says whether an estimate was too low, or work was skipped" with scenarios {
-  marks_text = """
-    student,course,component,version,mark
+  mark_rows = """
     1001,Maths,algebra,A,16
     1001,Maths,calculus,,excused
     1001,Maths,project,A,4
@@ -1428,11 +1392,11 @@ test "an explanation says whether an estimate was too low, or work was skipped" 
       Sent to review, with no mark or band: an excused absence can't be estimated
 
     """
-  with_two_courses(marks_text, () => {
+  with_folder(two_courses, mark_rows, () => {
     expect run_command("explain f 1001") == CommandResult { stdout }
 
     // These two have both absences, but too little work and a missing mark come first.
-    write_file("f/marks.csv", absence_marks)
+    write_marks("f", absence_marks)
     for student in ["9", "10"] {
       expect run_command("explain f {student}").stdout.contains("is needed\n  Sent to review")
     }
@@ -1442,15 +1406,14 @@ test "an explanation says whether an estimate was too low, or work was skipped" 
 const open_quote = "a quote isn't closed, or a cell has a line break"
 
 test "ditto marks don't swallow a row" with scenarios {
-  decisions_text = """
-    student,course,mark,band,decision,award,note
+  decision_rows = """
     1004,Maths,,,award,62.5,re-read
     1003,Maths,49.68,D,raise,,"
     1003,English,49.80,D,raise,,"
 
     """
-  marks_text = """
-    student,course,component,version,mark,comment
+  commented_marks = """
+    {marks_header.trim()},comment
     1003,Maths,algebra,A,39,late
     1003,Maths,calculus,A,27,"
     1003,Maths,project,A,10,"
@@ -1462,12 +1425,12 @@ test "ditto marks don't swallow a row" with scenarios {
     1003,English,essay,A,26,
 
     """
-  with_two_courses(meeting_marks, () => {
-    write_file("panel.csv", decisions_text)
+  with_folder(two_courses, meeting_marks, () => {
+    write_decisions(decision_rows)
     expect run_command("results f --decisions panel.csv")
       == failure(1, "panel.csv, line 3: {open_quote}")
 
-    write_file("f/marks.csv", marks_text)
+    write_file("f/marks.csv", commented_marks)
     expect run_command("review f") == failure(1, "marks.csv, line 3: {open_quote}")
   })
 }
@@ -1477,7 +1440,7 @@ test "a quote that's left open in any cell of any input is a mistake on its line
   name = sim.one_of(demo.map(file => "{file.0}") + ["panel.csv"])
   with_demo(() => {
     write_file("demo/panel.csv", "{decisions_header}1003,Maths,,,,,\n1003,English,,,,,\n")
-    var rows = csv.rows(demo_sheet(name).text, ',')
+    var rows = csv.rows(text_of("demo/{name}"), ',')
     if Sim.below(2) == 0 {
       for edit row in rows { row.push("comment") }
     }
@@ -1496,8 +1459,8 @@ test "a quote that's left open in any cell of any input is a mistake on its line
 }
 
 test "an invisible character doesn't make another student" with scenarios {
-  marks_text = """
-    \u{feff}student,course,component,version,mark
+  exported = """
+    \u{feff}{marks_header.trim()}
     Zoë Li,Maths,algebra,A,40
     Zoë Li,Maths,calculus,A,30
     Zoë Li,Maths,project,A,10
@@ -1506,10 +1469,11 @@ test "an invisible character doesn't make another student" with scenarios {
     1003,Maths,project,A,10
 
     """
-  with_two_courses(marks_text, () => {
+  with_folder(two_courses, "", () => {
+    write_file("f/marks.csv", exported)
     expect run_command("results f").stderr == "2 graded, 0 sent to review\n"
     for (id, code) in [("\u{feff}1003", "FEFF"), ("1003\u{a0}", "00A0")] {
-      write_file("f/marks.csv", "{marks_text}{id},Maths,algebra,A,45\n")
+      write_file("f/marks.csv", "{exported}{id},Maths,algebra,A,45\n")
       expect run_command("results f")
         == failure(1, "marks.csv, line 8: student has an invisible character, U+{code}")
     }

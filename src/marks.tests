@@ -1,6 +1,4 @@
-import ./fixtures { sample_courses, sheet_of }
-
-const header = "student,course,component,version,mark"
+import ./fixtures { marks_header, sample_courses, sheet_of }
 
 // Lists each student's entries, or else the mistake.
 fn listing(text: Str) -> Text {
@@ -29,7 +27,7 @@ fn listing(text: Str) -> Text {
   lines.join("; ")
 }
 
-fn listing_of_rows(rows: Str) -> Text { listing("{header}\n{rows}") }
+fn listing_of_rows(rows: Str) -> Text { listing(marks_header + rows) }
 
 test "rows in any order are gathered by course and student" {
   rows = """
@@ -41,7 +39,7 @@ test "rows in any order are gathered by course and student" {
   expect listing_of_rows(rows) == "Maths 9 1:0 excused; Maths 7 absent missing; Art 9 0:40"
 }
 
-expect listing(header) == ""
+expect listing(marks_header.trim()) == ""
 
 test "a second mark never replaces the first" {
   first = each("5", "excused", "absent")

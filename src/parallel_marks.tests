@@ -1,7 +1,5 @@
 import sim
-import ./fixtures { all_texts, course_out_of, sample_courses, up_to, with_blank_rows }
-
-const header = "student,course,component,version,mark\n"
+import ./fixtures { all_texts, course_out_of, marks_header, sample_courses, up_to, with_blank_rows }
 
 // The last course takes two words for each student.
 fn courses() -> List<Course> { sample_courses() + [course_out_of(List.filled(5, [999]))] }
@@ -66,14 +64,14 @@ test "a damaged sheet is read as the plain reader reads it" (position: u16, size
 
 test "a second mark is noticed, in the same part or another" {
   between = each("", "2,Art,folio,A,5\n")
-  text = "{header}1,Art,folio,A,5\n{between}1,Art,folio,{each(",excused", "A,5")}\n"
+  text = "{marks_header}1,Art,folio,A,5\n{between}1,Art,folio,{each(",excused", "A,5")}\n"
   expect read_in_pieces(text, each(1, 4), 1000) is none
 }
 
 test "parts with named students only need merging if they share one" {
   second = each("Ng", "Li")
   (all, text) = (courses(), "Ng,Maths,exam,A,5\n{second},Maths,project,A,5\n")
-  format = Format.new(all, header)
+  format = Format.new(all, marks_header)
   cut = text.lines()[0].size + 1
   var parts = [(0, cut), (cut, text.size)].map(((start, end)) => {
     read_part(
@@ -93,7 +91,7 @@ test "parts with named students only need merging if they share one" {
 }
 
 test "a byte-order mark inside the file is refused" {
-  text = "{header}{each(1, 2)},Art,folio,A,5\n\u{feff}1,Art,folio,A,5\n"
+  text = "{marks_header}{each(1, 2)},Art,folio,A,5\n\u{feff}1,Art,folio,A,5\n"
   expect read_in_pieces(text, each(1, 4), each(1, 1000)) == read_plainly(text)
   expect read_plainly(text) is none
 }
@@ -105,19 +103,20 @@ test "so is one at the start of a row that has quotes" {
     "\"1\",Art,folio,A,5,",
   )
   expect_same_as_plain(
-    "{header.trim()},note\n{each(1, 2)},Art,folio,A,5,\n\u{feff}{row}\n",
+    "{marks_header.trim()},note\n{each(1, 2)},Art,folio,A,5,\n\u{feff}{row}\n",
     each(0, 255),
   )
 }
 
 test "odd ends of a file" {
-  text = "{header}1,Art,folio,A,5{each("\r", "\n\r", "\r\r\n", "\n ", "\n\"\"", "\n,,,,", ",")}"
-    + each("", "\n")
+  text =
+    "{marks_header}1,Art,folio,A,5{each("\r", "\n\r", "\r\r\n", "\n ", "\n\"\"", "\n,,,,", ",")}"
+      + each("", "\n")
   expect read_in_pieces(text, 1, each(1, 1000)) == read_plainly(text)
 }
 
 test "wherever a sheet is cut, both readers accept it only if that's after a line ending" {
-  text = "{header}1,Art,folio,A,19\n\n\"Zoë\",Art,folio,A,\"7\"\n3,Art,folio,A,25 \n".replace(
+  text = "{marks_header}1,Art,folio,A,19\n\n\"Zoë\",Art,folio,A,\"7\"\n3,Art,folio,A,25 \n".replace(
     "\n",
     each("\n", "\r\n"),
   )
@@ -131,7 +130,7 @@ test "wherever a sheet is cut, both readers accept it only if that's after a lin
 }
 
 test "a file that has shrunk is left to the plain reader" {
-  text = "{header}{"\n".repeat(1000)}"
+  text = "{marks_header}{"\n".repeat(1000)}"
   left = each(0, 10, 600, text.size - 1)
   saw_last_byte = each(false, true)
   expect read(courses(), text.size, (at, edit into) => {
@@ -173,7 +172,7 @@ fn any_usual_sheet(students: Int) -> Text {
     }
   }
 
-  header + rows.join("")
+  marks_header + rows.join("")
 }
 
 test "sheets of the usual kind are read as the plain reader reads them" (students: u8, size: u16) {
@@ -222,7 +221,7 @@ fn any_odd_cell(usual: Str) -> Text {
 test "so are sheets with odd cells, in the header or the rows" (size: u8) {
   width = sim.one_of([5, 6])
   rows = [
-    "student,course,component,version,mark,note",
+    "{marks_header.trim()},note",
     "1,Art,folio,A,5,",
     "2,Art,folio,,excused,x",
     "1,Maths,exam,B,7,",
@@ -262,17 +261,17 @@ test "a long sheet is read on any number of cores, unless it has a second mark" 
 ) {
   var rows = any_long_sheet(40 + Int(students) % 100)
   (count, most) = (1 + Sim.below(8), sim.one_of([max_block_size, 1 + Int(size) % max_block_size]))
-  expected = read_plainly(header + rows.join("")) else panic("the sheet is valid")
-  expect read_in_pieces(header + rows.join(""), count, most) == expected
+  expected = read_plainly(marks_header + rows.join("")) else panic("the sheet is valid")
+  expect read_in_pieces(marks_header + rows.join(""), count, most) == expected
 
   at = Sim.below(rows.size)
   again = "{rows[at].cut_last(',').0},{sim.one_of(["0", "20", "excused"])}\n"
   rows.insert(sim.one_of([0, at, at + 1, rows.size, Sim.below(rows.size)]), again)
-  expect read_in_pieces(header + rows.join(""), count, most) is none
+  expect read_in_pieces(marks_header + rows.join(""), count, most) is none
 }
 
 test "blank rows are passed over with no help from the plain reader" (students: u8, size: u16) {
-  text = header + any_long_sheet(students % 50).join("")
+  text = marks_header + any_long_sheet(students % 50).join("")
   expected = read_plainly(text) else panic("the sheet is valid")
   most = sim.one_of([max_block_size, 1 + Int(size) % max_block_size])
   expect read_in_pieces(with_blank_rows(text), 1 + Sim.below(8), most) == expected
@@ -280,14 +279,14 @@ test "blank rows are passed over with no help from the plain reader" (students: 
 
 test "both readers agree on which short rows are blank" {
   for row in all_texts(" ,\"", 5) + all_texts(" ,\"\t\r\n0", 3) {
-    text = "{header}{row}\n1,Art,folio,A,5\n"
+    text = "{marks_header}{row}\n1,Art,folio,A,5\n"
     expect read_in_pieces(text, 1, 1000) == read_plainly(text)
   }
 }
 
 test "both readers refuse a cell that spans lines, even if those look like rows" {
   id = each("a\n,,,,\n  \nb", "\n1,Art,folio,A,0\n", "a,\n\"\"1")
-  text = "{header}\"{id}\",Art,folio,A,5\n"
+  text = "{marks_header}\"{id}\",Art,folio,A,5\n"
   expect read_plainly(text) is none
   expect read_in_pieces(text, each(1, 4), each(1, 1000)) is none
 }
@@ -296,7 +295,7 @@ test "both readers refuse an id with any invisible character" {
   all = courses()
   for char in fixtures.invisible_chars() {
     for cell in fixtures.cells_with(char) {
-      rows = fixtures.sheet_of("marks.csv", "{header}7,Art,folio,A,5\n{cell},Art,folio,A,6")
+      rows = fixtures.sheet_of("marks.csv", "{marks_header}7,Art,folio,A,5\n{cell},Art,folio,A,6")
       expect read_sheet(all, rows) is none
       found = {
         _ = marks.read_cohorts(all, rows)
@@ -315,13 +314,13 @@ test "both take other characters as part of an id" {
   ids = fixtures.chars_between(0, 0x1_3000)
     .filter(char => not invisible.has(char))
     .map(char => "7{char}7")
-  text = header + ids.map(id => "\"{id.replace("\"", "\"\"")}\",Art,folio,A,5\n").join("")
+  text = marks_header + ids.map(id => "\"{id.replace("\"", "\"\"")}\",Art,folio,A,5\n").join("")
   expect read_plainly(text).map(all => all[1].students) == ids
   expect read_in_pieces(text, 1, max_block_size) == read_plainly(text)
 }
 
 test "what's trimmed from an id isn't refused" {
-  text = "{header}\t7\u{c},Maths,exam,A,5\n\"7\r\",Maths,project,A,5\n"
+  text = "{marks_header}\t7\u{c},Maths,exam,A,5\n\"7\r\",Maths,project,A,5\n"
   expect read_plainly(text).map(all => all[0].students) == ["7"]
   expect read_in_pieces(text, 1, 1000) == read_plainly(text)
 }

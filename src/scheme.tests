@@ -1,15 +1,14 @@
-import ./fixtures { sheet_of }
+import ./fixtures { bands_header, courses_header, sheet_of, weights_header }
 
 const maths = "Maths,100,own_average,50,0.5"
 const weights = "Maths,exam,62.5\nMaths,project,37.5"
 const bands = "Maths,A,80\nMaths,C,0\nMaths,B,50"
 
 fn read_rows(course_rows: Str, weight_rows: Str, band_rows: Str) -> List<Course> {
-  header = "course,top_mark,estimate,min_completed,borderline_margin"
   read_courses(
-    sheet_of("courses.csv", "{header}\n{course_rows}"),
-    sheet_of("weights.csv", "course,component,weight\n{weight_rows}"),
-    sheet_of("bands.csv", "course,band,from\n{band_rows}"),
+    sheet_of("courses.csv", courses_header + course_rows),
+    sheet_of("weights.csv", weights_header + weight_rows),
+    sheet_of("bands.csv", bands_header + band_rows),
   )
 }
 

@@ -6,7 +6,7 @@ import ./scheme { Course }
 
 // Returns whether each row is read as a usual one. Those that are must match the general reader.
 fn are_usual(courses: [Course], rows: [Text], digits: Digits = 8) -> List<Bool> {
-  format = Format.new(courses, "student,course,component,version,mark")
+  format = Format.new(courses, fixtures.marks_header)
   text = rows.map(row => row + "\n").join("")
   var buffer = List.filled(buffer_size, u8(0)), starts = List.filled(buffer_size, u16(0))
   buffer[margin..][..text.size].copy_from(text)
