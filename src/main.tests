@@ -1,112 +1,22 @@
 // These tests run the real main on a simulated machine that holds the demo folder.
 import csv
+import io
 import sim
+import system
 import system { FakeDisk }
 import server/scenarios { CommandResult, check_all_or_nothing, read_file, run_command }
 import server/scenarios { start_command, write_file }
-import ./fixtures { anchors_header, any_blank_cells, bands_header, courses_header }
-import ./fixtures { decisions_header, marks_header, weights_header, with_blank_rows }
+import ./fixtures { anchors_header, any_blank_cells, decisions_header, marks_header }
+import ./fixtures { with_blank_rows }
+import ./end_to_end/folders { Scheme, add_lines, changes_header, commands, cut_short, demo }
+import ./end_to_end/folders { english, english_marks, english_revision, exam_anchors, explanation }
+import ./end_to_end/folders { failure, folder_files, meeting_marks, oral_anchors, reviewed_marks }
+import ./end_to_end/folders { text_of, two_courses, unscaled_english, with_demo, with_folder }
+import ./end_to_end/folders { write_decisions, write_marks, write_revision }
 
-const demo = embed "../demo/"
-
-fn with_demo(scene: fn()) {
-  files = demo.map(((name, bytes)) => ("demo/{name}", bytes.utf8_lossy()))
-  scenarios.run(main, autostart: false, files: files.map(file => (file.0[..], file.1[..])), scene)
-}
-
-// The rows of the four files that describe a folder's courses.
-data Scheme { courses: Text, weights: Text, bands: Text, anchors: Text }
-
-const exam_anchors = "English,exam,A,0,0\nEnglish,exam,A,45,50\nEnglish,exam,A,100,100\n"
-const oral_anchors = "English,oral,A,0,0\nEnglish,oral,A,25,100\n"
-
-// One course, whose margin is 0.5.
-const english = Scheme {
-  courses: "English,100,own_average,60,0.5\n",
-  weights: "English,exam,60\nEnglish,oral,40\n",
-  bands: "English,A,80\nEnglish,B,65\nEnglish,C,50\nEnglish,D,0\n",
-  anchors: exam_anchors + oral_anchors,
-}
-
-const english_marks = "1001,English,exam,A,78\n1001,English,oral,A,19\n"
-  + "1003,English,exam,A,34\n1003,English,oral,A,17\n"
-
-// A whole file, whose lines end in CRLF.
-const english_revision =
-  (anchors_header + exam_anchors.replace("45,50", "40,50")).replace("\n", "\r\n")
-
-// The margin is 1, and every paper scales to its percentage.
-const unscaled_english = Scheme {
-  ..english,
-  courses: "English,100,own_average,60,1\n",
-  anchors: """
-    English,exam,A,0,0
-    English,exam,A,100,100
-    English,oral,A,0,0
-    English,oral,A,25,100
-    English,oral,B,0,0
-    English,oral,B,25,100
-
-    """,
-}
-
-// A raw 0 scales to 10 or 30 in calculus, and to 20 in the oral.
-const two_courses = Scheme {
-  courses: "Maths,100,own_average,40,1\nEnglish,100,cohort_adjusted,50,1\n",
-  weights: """
-    Maths,algebra,40
-    Maths,calculus,35
-    Maths,project,25
-    English,exam,50
-    English,oral,30
-    English,essay,20
-
-    """,
-  bands: "Maths,A,85\nMaths,B,70\nMaths,C,50\nMaths,D,0\n"
-    + "English,A,85\nEnglish,B,70\nEnglish,C,50\nEnglish,D,0\n",
-  anchors: """
-    Maths,algebra,A,0,0
-    Maths,algebra,A,80,100
-    Maths,calculus,A,0,10
-    Maths,calculus,A,60,100
-    Maths,calculus,B,0,30
-    Maths,calculus,B,60,100
-    Maths,project,A,0,0
-    Maths,project,A,20,100
-    English,exam,A,0,0
-    English,exam,A,100,100
-    English,oral,A,0,20
-    English,oral,A,20,100
-    English,essay,A,0,0
-    English,essay,A,50,100
-
-    """,
-}
-
-// The machine has the folder f.
-fn with_folder(rows: Scheme, mark_rows: Str, scene: fn()) {
-  scenarios.run(main, autostart: false, () => {
-    write_file("f/courses.csv", courses_header + rows.courses)
-    write_file("f/weights.csv", weights_header + rows.weights)
-    write_file("f/bands.csv", bands_header + rows.bands)
-    write_file("f/anchors.csv", anchors_header + rows.anchors)
-    write_marks("f", mark_rows)
-    scene()
-  })
-}
-
-fn write_marks(folder: Str, rows: Str) { write_file("{folder}/marks.csv", marks_header + rows) }
-
-fn write_revision(rows: Str) { write_file("revised.csv", anchors_header + rows) }
-
-fn write_decisions(rows: Str) { write_file("panel.csv", decisions_header + rows) }
-
-fn text_of(path: Str) -> Text { read_file(path) else panic("the test made this file") }
-
-fn add_lines(path: Str, lines: Str) { write_file(path, text_of(path) + lines) }
-
-fn failure(exit_code: u8, message: Str) -> CommandResult {
-  CommandResult { exit_code, stderr: "markscale: {message}\n" }
+// Runs the scene on a simulated machine that has the real main and these files.
+pub fn with_main(files: [(Str, [u8])], scene: fn()) {
+  scenarios.run(main, autostart: false, files: files, scene)
 }
 
 // These marks were worked out by hand.
@@ -147,8 +57,6 @@ test "the review list has near misses, and results with no mark" with scenarios 
       == CommandResult { stdout, stderr: "2 borderline, 2 with no mark\n" }
   })
 }
-
-const changes_header = "student,course,old_mark,old_band,new_mark,new_band,change\n"
 
 test "revised anchors move some students up and others down" with scenarios {
   with_demo(() => {
@@ -218,8 +126,6 @@ test "an explanation works through each of the student's courses" with scenarios
     expect run_command("explain demo 100") == failure(1, "marks.csv: there's no student \"100\"")
   })
 }
-
-fn explanation(student: Str) -> Text { run_command("explain demo {student}").stdout }
 
 test "an explanation says why a result is borderline, low or withheld" with scenarios {
   with_demo(() => {
@@ -308,13 +214,6 @@ test "an --out that can't be looked at is output that can't be written" with sce
   })
 }
 
-const commands: List<Text> = [
-  "results demo",
-  "review demo",
-  "compare demo demo/revised-anchors.csv",
-  "explain demo 1002",
-]
-
 test "the exit code says whether an input or the output was at fault" with scenarios {
   command = each(commands)
   with_demo(() => {
@@ -324,7 +223,7 @@ test "the exit code says whether an input or the output was at fault" with scena
       expect run_command("{command} -o {out}").exit_code == 3
     }
 
-    for name in input_names {
+    for name in folder_files {
       scenarios.main_host().edit_disk(disk => { disk.denied = ["demo/{name}"] })
       expect run_command("{command} -o out.csv").exit_code == 2
     }
@@ -555,14 +454,6 @@ test "an ordinary file gives the plain version's report, or else its mistake and
   })
 }
 
-fn cut_short(file: Str, line: Int) -> CommandResult {
-  failure(
-    1,
-    "{file}, line {line}: there's no line ending, so the file may have been cut short; "
-      + "if it's whole, add one",
-  )
-}
-
 test "the demo is refused if it's cut inside a mark or an anchor" with scenarios {
   with_demo(() => {
     whole = text_of("demo/marks.csv")
@@ -690,21 +581,6 @@ test "a row with anything in it is never passed over, in any input" (position: u
     expect ending.stderr.contains("{name}, line {at + 1}: ")
   })
 }
-
-const reviewed_marks = """
-  1001,English,exam,A,78
-  1001,English,oral,A,19
-  1002,English,exam,A,50
-  1002,English,oral,A,12
-  1003,English,exam,A,64
-  1003,English,oral,,excused
-  1004,English,exam,,excused
-  1004,English,oral,A,20
-  1005,English,exam,A,90
-  1006,English,exam,A,79
-  1006,English,oral,A,20
-
-  """
 
 const panel_decisions = """
   student,course,mark,band,status,reason,next_band,short_by,decision,award,note
@@ -935,7 +811,7 @@ test "a review list with no decision filled in changes nothing" with scenarios {
 
 test "a review list whose names are guarded can be decided as it stands" with scenarios {
   with_folder(english, english_marks, () => {
-    for name in input_names {
+    for name in folder_files {
       text = text_of("f/{name}")
       write_file(
         "f/{name}",
@@ -1142,19 +1018,6 @@ test "review and compare refuse whole marks" with scenarios {
     }
   })
 }
-
-const meeting_marks = """
-  1003,Maths,algebra,A,39
-  1003,Maths,calculus,A,27
-  1003,Maths,project,A,10
-  1004,Maths,algebra,,excused
-  1004,Maths,calculus,,excused
-  1004,Maths,project,A,18
-  1003,English,exam,A,50
-  1003,English,oral,A,7
-  1003,English,essay,A,26
-
-  """
 
 test "a second --decisions is refused, and the first file is spared" with scenarios {
   command = each(
@@ -1452,7 +1315,7 @@ test "a quote that's left open in any cell of any input is a mistake on its line
 
     ending = sim.one_of(["\n", "\r\n"])
     write_file("demo/{name}", rows.map(row => row.join(",") + ending).join(""))
-    file = if input_names.has(name) { name } else { "demo/{name}" }
+    file = if folder_files.has(name) { name } else { "demo/{name}" }
     expect run_command("compare demo demo/revised-anchors.csv --decisions demo/panel.csv")
       == failure(1, "{file}, line {at + 1}: {open_quote}")
   })
