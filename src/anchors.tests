@@ -19,7 +19,7 @@ test "anchors that would scale a higher mark lower are refused" {
     == "anchors.csv, line 2: Maths exam version A would scale a raw mark of 9 below a lower one"
 }
 
-test "other mistakes in the anchors" {
+test "each mistake in anchors.csv is refused" {
   expect complaint("Art,folio,A,0,0")
     == "anchors.csv: Art folio version A needs at least two anchors"
   expect complaint("Art,folio,A,1,0\nArt,folio,A,2,9").ends_with("an anchor at a raw mark of 0")

@@ -16,7 +16,7 @@ test "a curve may start above zero, and be flat" {
   expect [u16(0), 3, 6].map(raw => curve.scale(raw)) == [2000, 2000, 9000]
 }
 
-test "the longest paper on the largest scale" {
+test "the longest paper scales correctly on the largest scale" {
   expect curve_of([(0, 0), (65_535, 100_000)]).scale(65_534) == 99_998
 }
 

@@ -29,7 +29,7 @@ test "a student's rows stay in one part" {
   expect parts.all(part => part.lines()[0].contains("exam"))
 }
 
-test "so do a course's, unless it's too large for one core" {
+test "a course's rows stay in one part, unless it's too large for one core" {
   rows =
     List.filled_by(300, at => "{at},{if at / 50 % 2 == 0 { papers[0] } else { papers[2] }},5\n")
   expect parts_of(rows, 2).all(part => part.count("\n") % 50 == 0)
@@ -45,7 +45,7 @@ test "lines that aren't rows are still cut between" {
   expect parts_of(List.filled(100, each("\n", "\"\n", "nonsense\n") + ""), 4).size > 4
 }
 
-test "a cut isn't made inside a quoted cell" {
+test "rows whose ids are quoted are cut between, like any others" {
   parts = parts_of(List.filled_by(100, at => "\"{at},x,,y\",Art,folio,A,5\n"), 4)
   expect parts.size > 4
   expect parts.all(part => part.starts_with("\""))

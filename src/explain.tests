@@ -40,7 +40,9 @@ test "a decision adds one line, after the usual working" {
   }
 }
 
-test "one more line has the whole mark that's in the results, if there is one" (seed: u8) {
+test "an explanation gains a line with the whole mark that's in the results, if there is one" (
+  seed: u8,
+) {
   course = any_course()
   cohort = any_cohort(course, List.filled_by(1 + Int(seed) % 24, at => at.zero_pad(8)))
   (register, decisions) = (register_of([course], [cohort]), any_decisions(course, cohort))

@@ -11,7 +11,7 @@ test "ids that are the same number are different students" {
   expect_to_read_back(["7", "07", "0000007", "00000007", "000000007", "+7", "7.0", "7_0", "7"])
 }
 
-test "the ends of each range of keys" {
+test "ids at the ends of each range of keys read back" {
   expect_to_read_back(["00000000", "99999999", "0", "9999999", "100000000", "", "é"])
 }
 
@@ -21,7 +21,7 @@ test "any ids read back from their keys" (names: List<Text>, numbers: List<u32>)
 
 expect Names.new().find("Ng") is none
 
-test "names on each side of the longest that's kept in place" {
+test "names on each side of the longest that's kept in place read back" {
   expect_to_read_back(List.filled_by(60, at => "x".repeat(at / 3) + ["", "\0", "y"][at % 3]))
 }
 

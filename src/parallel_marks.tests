@@ -96,7 +96,7 @@ test "a byte-order mark inside the file is refused" {
   expect read_plainly(text) is none
 }
 
-test "so is one at the start of a row that has quotes" {
+test "both readers agree on a byte-order mark at the start of a row that has quotes" {
   row = each(
     "1,Art,folio,A,5,\"a \"\"b\"\"\"",
     "\"1\",Art,folio,A,5,\"\"\"\"",
@@ -108,7 +108,7 @@ test "so is one at the start of a row that has quotes" {
   )
 }
 
-test "odd ends of a file" {
+test "both readers agree on a file that ends oddly" {
   text =
     "{marks_header}1,Art,folio,A,5{each("\r", "\n\r", "\r\r\n", "\n ", "\n\"\"", "\n,,,,", ",")}"
       + each("", "\n")
@@ -182,7 +182,10 @@ test "sheets of the usual kind are read as the plain reader reads them" (student
     == read_plainly(text)
 }
 
-test "so are damaged ones" (position: u16, size: u8) {
+test "damaged sheets of the usual kind are read as the plain reader reads them" (
+  position: u16,
+  size: u8,
+) {
   var bytes = copy any_usual_sheet(4).bytes
   at = Int(position) % bytes.size
   byte = sim.one_of(" ,\"\r\n\0/:019ABé".bytes)
@@ -218,7 +221,7 @@ fn any_odd_cell(usual: Str) -> Text {
   if Sim.below(3) == 0 { cell } else { "\"{cell.replace("\"", "\"\"")}\"" }
 }
 
-test "so are sheets with odd cells, in the header or the rows" (size: u8) {
+test "odd cells, in the header or the rows, are read as the plain reader reads them" (size: u8) {
   width = sim.one_of([5, 6])
   rows = [
     "{marks_header.trim()},note",
@@ -309,7 +312,7 @@ test "both readers refuse an id with any invisible character" {
   }
 }
 
-test "both take other characters as part of an id" {
+test "both readers take any character that isn't invisible as part of an id" {
   invisible = Set.of(fixtures.invisible_chars())
   ids = fixtures.chars_between(0, 0x1_3000)
     .filter(char => not invisible.has(char))

@@ -13,17 +13,17 @@ test "a mark goes to the nearest whole number, and a half goes up" {
   expect whole_texts([99_950, 100_000], top: 100_000) == ["1000", "1000"]
 }
 
-test "it never goes past the top mark" {
+test "a whole mark never goes past the top mark" {
   expect whole_texts([9949, 9950, 9995], top: 9995) == ["99", "99", "99"]
   expect whole_texts([50, 99], top: 99) == ["0", "0"]
 }
 
-test "it never goes up into a higher band" {
+test "a whole mark never goes up into a higher band" {
   expect whole_texts([4949, 4950, 4999, 5000], [0, 5000]) == ["49", "49", "49", "50"]
   expect whole_texts([7250, 7274, 7275], [0, 7275]) == ["72", "72", "73"]
 }
 
-test "it never goes down into a lower band" {
+test "a whole mark never goes down into a lower band" {
   expect whole_texts([7224, 7225, 7249, 7250], [0, 7225]) == ["72", "73", "73", "73"]
 }
 

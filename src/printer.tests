@@ -19,7 +19,7 @@ test "a whole mark has no decimal point, and any other keeps its two places" {
   expect printed((edit printer) => printer.add_mark_cell(:whole, 9950)) == ",99.50"
 }
 
-test "every four digits" {
+test "every number of four digits is printed with its zeros" {
   for number in 0..10_000 {
     expect four_digits(u32(number)).le_bytes() == number.zero_pad(4).bytes
   }

@@ -31,7 +31,7 @@ test "a course is read, with its bands in any order" {
   }
 }
 
-test "mistakes in the courses" {
+test "each mistake in courses.csv is refused" {
   expect complaint("{maths}\n{maths}") == "courses.csv, line 3: Maths is listed twice"
   expect complaint(" ,100,own_average,50,0") == "courses.csv, line 2: course is blank"
   expect complaint("Maths,100,zero,50,0")
@@ -43,7 +43,7 @@ test "mistakes in the courses" {
   expect complaint("Maths,100,own_average,50,-1").contains("borderline_margin must be from 0.00")
 }
 
-test "mistakes in the weights" {
+test "each mistake in weights.csv is refused" {
   expect complaint(weight_rows: "Maths,exam,99.99")
     == "weights.csv: the weights of Maths add up to 99.99, and not 100"
   expect complaint(weight_rows: "Maths,exam,50\nMaths,exam,50")
@@ -52,7 +52,7 @@ test "mistakes in the weights" {
     == "weights.csv, line 2: there's no course called \"Art\""
 }
 
-test "mistakes in the bands" {
+test "each mistake in bands.csv is refused" {
   expect complaint(band_rows: "Maths,A,80") == "bands.csv: Maths has no band that starts at 0"
   expect complaint(band_rows: "Maths,A,0\nMaths,B,0")
     == "bands.csv, line 3: two bands start at 0.00"

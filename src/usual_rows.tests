@@ -30,14 +30,14 @@ fn are_usual(courses: [Course], rows: [Text], digits: Digits = 8) -> List<Bool> 
   })
 }
 
-test "each kind of mark, with either line ending" {
+test "the vector parser reads each kind of mark, with either line ending" {
   ending = each("", "\r")
   marks = ["0", "9", "10", "99", "100", "0007", "9999", "excused", "absent"]
   rows = marks.map(mark => "12345678,Long,part0,v1,{mark}{ending}")
   expect are_usual([course_out_of([[5, 9999]])], rows).all(is_usual => is_usual)
 }
 
-test "ids of each length" {
+test "the vector parser reads ids of each length" {
   digits = Digits(each(1..9))
   rows = ["00000000", "99999999", "90817263"].map(id => "{id[..digits]},Art,folio,A,40")
   expect are_usual(sample_courses(), rows, digits) == [true, true, true]
@@ -62,7 +62,7 @@ test "every paper of many courses is in the table, whether their names are short
   expect are_usual(courses, rows).all(is_usual => is_usual)
 }
 
-test "nothing else is taken for a usual row" {
+test "the vector parser takes no unusual row for a usual one" {
   ends = [
     "A,41", "A,", "A,-1", "A,1 ", "A,1:", "A,/", "A,\05", "A,\0\0\0\05", "A5", "A,,5", "A,5,", ",0",
     "B,5", "A,00005", "A,xcused", "A,Excused", "A,eexcused", "A,bsent", "A,Absent", "A,5\r\r",

@@ -87,7 +87,8 @@ test "an explanation works through each of the student's courses" with scenarios
   })
 }
 
-test "an explanation says why a result is borderline, low or withheld" with scenarios {
+test "an explanation says why a result is borderline, has a zero in it or goes to review"
+    with scenarios {
   with_demo(() => {
     expect explanation("1003").contains("27 is an anchor, and scales to 50.00\n")
     expect explanation("1003").contains("Borderline: 0.67 short of C, so it's listed for review\n")

@@ -32,7 +32,7 @@ fn endings_if_rewritten(
   endings
 }
 
-test "files that can't be read or written" with scenarios {
+test "a file that can't be read or written stops the run" with scenarios {
   with_demo(() => {
     expect run_command("results x") == failure(2, "\"x/courses.csv\": no such file or folder")
     expect run_command("results demo -o demo/marks.csv") == failure(2, "--out is one of the inputs")
@@ -133,7 +133,7 @@ test "any input that grows or shrinks as it's read stops the run" with scenarios
   })
 }
 
-test "so do marks that change under the plain reader" with scenarios {
+test "marks that change under the plain reader stop the run" with scenarios {
   with_demo(() => {
     // The fast reader gives up on a last row that's half written, so there are two readings.
     text = text_of("demo/marks.csv")
