@@ -19,6 +19,13 @@ fn both(mark: Mark) -> List<Work> { [:sat(mark), :sat(mark)] }
 
 fn failing(mark: Int) -> Seen { Seen { mark, band: "fail" } }
 
+fn expect_least_award(works: [Work], least: Mark, course: Course = halves()) {
+  expect effect_on(works, :award(least), course) is :issued(:awarded, _)
+  if least > 0 {
+    expect effect_on(works, :award(least - 1), course) == :lapsed
+  }
+}
+
 test "a borderline mark is confirmed as it is, or raised to the next band's lowest" {
   mark: Mark = each(4500, 4999)
   expect effect_on(both(mark), :confirm(failing(mark)))
@@ -61,13 +68,6 @@ test "a result with no mark is awarded one or withheld, whatever the reason" {
     expect effect_on(works, :withhold) == :withheld
     expect effect_on(works, :award(4999)) == :issued(:awarded, Issued { mark: 4999, band: 0 })
     expect effect_on(works, :award(5000)) == :issued(:awarded, Issued { mark: 5000, band: 1 })
-  }
-}
-
-fn expect_least_award(works: [Work], least: Mark, course: Course = halves()) {
-  expect effect_on(works, :award(least), course) is :issued(:awarded, _)
-  if least > 0 {
-    expect effect_on(works, :award(least - 1), course) == :lapsed
   }
 }
 

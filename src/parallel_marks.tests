@@ -44,6 +44,80 @@ fn any_valid_sheet(students: Int) -> Text {
   ])) + sim.one_of(["\n", "\r\n"])
 }
 
+// Rows as a program writes them, with a few that are valid but not of the usual kind.
+fn any_usual_sheet(students: Int) -> Text {
+  digits = sim.one_of([1, 2, 5, 7, 8, 8, 8, 9])
+  ending = sim.one_of(["\n", "\r\n"])
+  var rows = List<Text>()
+  for student in 0..students {
+    id = (student * sim.one_of([1, 100, 100, 100]) % 100 + student * 100).zero_pad(digits)
+    for (paper, full_marks) in [
+      ("Maths,exam,B", 70),
+      ("Maths,project,A", 20),
+      ("Long,part4,v0", 999),
+    ] {
+      raw = up_to(full_marks)
+      row = match Sim.below(20) {
+        0 => continue
+        1 => "{id},{paper},excused"
+        2 => "{id},{paper},absent"
+        3 => "{id},{paper.cut_last(',').0},{sim.one_of(["", "?"])},excused"
+        4 => "{id},{paper},{raw.zero_pad(1 + Sim.below(6))}"
+        5 => sim.one_of(["\"{id},{paper},0\"", "{ending}{id}", "{id} "]) + ",{paper},{raw}"
+        else => "{id},{paper},{raw}"
+      }
+
+      rows.push(row + ending)
+    }
+  }
+
+  marks_header + rows.join("")
+}
+
+const oddities = [
+  "",
+  " ",
+  "\t",
+  "\r",
+  "\n",
+  "\r\n",
+  "\"",
+  "\"\"",
+  ",",
+  "\u{feff}",
+  "\u{a0}",
+  "\0",
+  "é",
+  "0",
+]
+
+fn any_odd_cell(usual: Str) -> Text {
+  if Sim.below(8) > 0 { return usual }
+  cell = sim.one_of(oddities) + usual + sim.one_of(oddities)
+  if Sim.below(3) == 0 { cell } else { "\"{cell.replace("\"", "\"\"")}\"" }
+}
+
+// Enough rows, in runs that are long enough, for the reader's shortcuts around merging.
+fn any_long_sheet(students: Int) -> List<Text> {
+  prefix = sim.one_of(["", "", "0000", "S", "a name that's kept apart "])
+  var rows = List<(Int, Int, Text)>()
+  for student in 0..students {
+    for at, paper in [
+      "Maths,exam,A", "Maths,project,A", "Art,folio,A", "Long,part0,v0", "Long,part4,v0",
+    ][..sim.one_of([3, 3, 5])] {
+      rows.push((student, at, "{prefix}{1000 + student},{paper},{Sim.below(21)}\n"))
+    }
+  }
+
+  match Sim.below(4) {
+    0 => rows.sort_by(row => row.1)
+    1 => rows.sort_by(row => (row.0 / 40, row.1))
+    else => {}
+  }
+
+  rows.map(row => row.2)
+}
+
 test "valid sheets are read in pieces, with no help from the plain reader" (
   students: u8,
   size: u8,
@@ -145,36 +219,6 @@ test "a file that has shrunk is left to the plain reader" {
   }) is none
 }
 
-// Rows as a program writes them, with a few that are valid but not of the usual kind.
-fn any_usual_sheet(students: Int) -> Text {
-  digits = sim.one_of([1, 2, 5, 7, 8, 8, 8, 9])
-  ending = sim.one_of(["\n", "\r\n"])
-  var rows = List<Text>()
-  for student in 0..students {
-    id = (student * sim.one_of([1, 100, 100, 100]) % 100 + student * 100).zero_pad(digits)
-    for (paper, full_marks) in [
-      ("Maths,exam,B", 70),
-      ("Maths,project,A", 20),
-      ("Long,part4,v0", 999),
-    ] {
-      raw = up_to(full_marks)
-      row = match Sim.below(20) {
-        0 => continue
-        1 => "{id},{paper},excused"
-        2 => "{id},{paper},absent"
-        3 => "{id},{paper.cut_last(',').0},{sim.one_of(["", "?"])},excused"
-        4 => "{id},{paper},{raw.zero_pad(1 + Sim.below(6))}"
-        5 => sim.one_of(["\"{id},{paper},0\"", "{ending}{id}", "{id} "]) + ",{paper},{raw}"
-        else => "{id},{paper},{raw}"
-      }
-
-      rows.push(row + ending)
-    }
-  }
-
-  marks_header + rows.join("")
-}
-
 test "sheets of the usual kind are read as the plain reader reads them" (students: u8, size: u16) {
   text = any_usual_sheet(students % 60)
   expect read_plainly(text) is not none
@@ -198,29 +242,6 @@ test "damaged sheets of the usual kind are read as the plain reader reads them" 
   expect_same_as_plain(bytes, size)
 }
 
-const oddities = [
-  "",
-  " ",
-  "\t",
-  "\r",
-  "\n",
-  "\r\n",
-  "\"",
-  "\"\"",
-  ",",
-  "\u{feff}",
-  "\u{a0}",
-  "\0",
-  "é",
-  "0",
-]
-
-fn any_odd_cell(usual: Str) -> Text {
-  if Sim.below(8) > 0 { return usual }
-  cell = sim.one_of(oddities) + usual + sim.one_of(oddities)
-  if Sim.below(3) == 0 { cell } else { "\"{cell.replace("\"", "\"\"")}\"" }
-}
-
 test "odd cells, in the header or the rows, are read as the plain reader reads them" (size: u8) {
   width = sim.one_of([5, 6])
   rows = [
@@ -235,27 +256,6 @@ test "odd cells, in the header or the rows, are read as the plain reader reads t
   })
 
   expect_same_as_plain(text.join(""), size)
-}
-
-// Enough rows, in runs that are long enough, for the reader's shortcuts around merging.
-fn any_long_sheet(students: Int) -> List<Text> {
-  prefix = sim.one_of(["", "", "0000", "S", "a name that's kept apart "])
-  var rows = List<(Int, Int, Text)>()
-  for student in 0..students {
-    for at, paper in [
-      "Maths,exam,A", "Maths,project,A", "Art,folio,A", "Long,part0,v0", "Long,part4,v0",
-    ][..sim.one_of([3, 3, 5])] {
-      rows.push((student, at, "{prefix}{1000 + student},{paper},{Sim.below(21)}\n"))
-    }
-  }
-
-  match Sim.below(4) {
-    0 => rows.sort_by(row => row.1)
-    1 => rows.sort_by(row => (row.0 / 40, row.1))
-    else => {}
-  }
-
-  rows.map(row => row.2)
 }
 
 test "a long sheet is read on any number of cores, unless it has a second mark" (

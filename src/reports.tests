@@ -67,16 +67,6 @@ fn any_id(number: Int) -> Text {
   })
 }
 
-test "every report is the plain version's" (seed: u8) {
-  courses = List.filled_by(Sim.below(4), _ => any_named_course())
-  ids = Set.of(List.filled_by(Int(seed) % 100, at => any_id(at))).keys()
-  cohorts = courses.map(course => any_cohort(course, ids[Sim.below(ids.size + 1)..]))
-  expect_same_as_plain(courses, cohorts, no_decisions(courses))
-
-  decisions = List.filled_by(courses.size, at => any_decisions(courses[at], cohorts[at]))
-  expect_same_as_plain(courses, cohorts, decisions)
-}
-
 fn cells_of(report: Report, course: Course, cohort: Cohort) -> List<List<Text>> {
   var bytes = List<u8>()
   _ = write(
@@ -87,6 +77,16 @@ fn cells_of(report: Report, course: Course, cohort: Cohort) -> List<List<Text>> 
     piece => bytes.extend(piece),
   )
   csv.rows(bytes.utf8_lossy(), ',').map(row => row.map(cell => csv.unescape_formula(cell)))
+}
+
+test "every report is the plain version's" (seed: u8) {
+  courses = List.filled_by(Sim.below(4), _ => any_named_course())
+  ids = Set.of(List.filled_by(Int(seed) % 100, at => any_id(at))).keys()
+  cohorts = courses.map(course => any_cohort(course, ids[Sim.below(ids.size + 1)..]))
+  expect_same_as_plain(courses, cohorts, no_decisions(courses))
+
+  decisions = List.filled_by(courses.size, at => any_decisions(courses[at], cohorts[at]))
+  expect_same_as_plain(courses, cohorts, decisions)
 }
 
 // Both versions print such rows by the same code, so this compares them with the proved ones.
