@@ -1,7 +1,8 @@
 // What each of the four commands prints for the demo.
 import csv
 import server/scenarios { CommandResult, read_file, run_command }
-import ./folders { changes_header, explanation, failure, with_demo, write_marks }
+import ./folders { adjusted_english, changes_header, explanation, failure, with_demo, with_folder }
+import ./folders { write_marks }
 
 // These marks were worked out by hand.
 const demo_results = """
@@ -104,5 +105,31 @@ test "names are quoted where they need it, and can't run as formulas" with scena
     write_marks("demo", "\"Ng, Zoë\",English,exam,A,1\n=1+1,English,exam,A,1\n")
     rows = csv.rows(run_command("results demo").stdout, ',')
     expect rows.map(row => row[0]) == ["student", "Ng, Zoë", "'=1+1"]
+  })
+}
+
+test "7 and 007 are different students, and each id is printed with its own result" with scenarios {
+  mark_rows = """
+    7,English,exam,A,50
+    7,English,oral,A,10
+    007,English,exam,A,90
+    007,English,oral,A,20
+    "Ng, Zoë",English,exam,A,70
+    "Ng, Zoë",English,oral,A,20
+    =1+1,English,exam,A,60
+    =1+1,English,oral,A,15
+
+    """
+  stdout = """
+    student,course,mark,band,status,reason
+    7,English,46.00,D,graded,
+    007,English,86.00,A,graded,
+    "Ng, Zoë",English,74.00,B,graded,
+    "'=1+1","English","60.00","C","graded",""
+
+    """
+  with_folder(adjusted_english, mark_rows, () => {
+    expect run_command("results f")
+      == CommandResult { stdout, stderr: "4 graded, 0 sent to review\n" }
   })
 }

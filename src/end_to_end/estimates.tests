@@ -1,7 +1,7 @@
 // Estimates for excused absences, in the reports and the explanations.
 import server/scenarios { CommandResult, run_command, write_file }
-import ./folders { add_lines, changes_header, explanation, text_of, two_courses, with_demo }
-import ./folders { with_folder, write_marks, write_revision }
+import ./folders { add_lines, adjusted_english, changes_header, explanation, text_of, two_courses }
+import ./folders { with_demo, with_folder, write_marks, write_revision }
 
 const absence_marks = """
   1,Maths,algebra,A,16
@@ -221,6 +221,25 @@ test "an explanation says whether an estimate was too low, or work was skipped" 
     write_marks("f", absence_marks)
     for student in ["9", "10"] {
       expect run_command("explain f {student}").stdout.contains("is needed\n  Sent to review")
+    }
+  })
+}
+
+test "a revision that lowers the cohort's mean takes an estimate down a band" with scenarios {
+  mark_rows = """
+    1,English,exam,A,60
+    1,English,oral,A,excused
+    2,English,exam,A,60
+    2,English,oral,A,20
+    3,English,exam,A,60
+    3,English,oral,A,absent
+
+    """
+  with_folder(adjusted_english, mark_rows, () => {
+    write_revision("English,oral,A,0,0\nEnglish,oral,A,20,70\nEnglish,oral,A,25,100\n")
+    expect run_command("compare f revised.csv") == CommandResult {
+      stdout: "{changes_header}1,English,68.00,B,64.00,C,down\n2,English,68.00,B,64.00,C,down\n",
+      stderr: "2 would change band, 2 of them down\n",
     }
   })
 }

@@ -76,6 +76,13 @@ pub const reviewed_marks = """
 
   """
 
+// Estimates are adjusted by the cohort, and both papers scale to their percentages.
+pub const adjusted_english = Scheme {
+  ..english,
+  courses: "English,100,cohort_adjusted,60,0.5\n",
+  anchors: "English,exam,A,0,0\nEnglish,exam,A,100,100\n" + oral_anchors,
+}
+
 // A raw 0 scales to 10 or 30 in calculus, and to 20 in the oral.
 pub const two_courses = Scheme {
   courses: "Maths,100,own_average,40,1\nEnglish,100,cohort_adjusted,50,1\n",

@@ -3,11 +3,13 @@ import csv
 import sim
 import server/scenarios { read_file, run_command, write_file }
 import ../fixtures { anchors_header, decisions_header, marks_header, up_to }
-import ./folders { commands, cut_short, demo, english, english_marks, english_revision, failure }
-import ./folders { folder_files, meeting_marks, text_of, two_courses, with_demo, with_folder }
-import ./folders { write_decisions, write_marks, write_revision }
+import ./folders { Scheme, adjusted_english, commands, cut_short, demo, english, english_marks }
+import ./folders { english_revision, failure, folder_files, meeting_marks, oral_anchors, text_of }
+import ./folders { two_courses, with_demo, with_folder, write_decisions, write_marks }
+import ./folders { write_revision }
 
 const open_quote = "a quote isn't closed, or a cell has a line break"
+const one_student = "1,English,exam,A,60\n1,English,oral,A,20\n"
 
 test "a mistake in the input stops the run, and leaves the old results" with scenarios {
   with_demo(() => {
@@ -187,5 +189,41 @@ test "an invisible character doesn't make another student" with scenarios {
       expect run_command("results f")
         == failure(1, "marks.csv, line 8: student has an invisible character, U+{code}")
     }
+  })
+}
+
+test "an open quote is reported ahead of its line's extra cells" with scenarios {
+  mark_rows = "{one_student},,,,,,\n2,English,exam,A,70,late,\"see note\n2,English,oral,A,20\n"
+  with_folder(adjusted_english, mark_rows, () => {
+    expect run_command("review f") == failure(1, "marks.csv, line 5: {open_quote}")
+  })
+}
+
+test "a second mark is a mistake, even if it agrees with the first" with scenarios {
+  mark_rows = "{one_student}2,English,exam,A,70\n2,English,oral,A,20\n1,English,exam,A,60\n"
+  with_folder(adjusted_english, mark_rows, () => {
+    expect run_command("results f")
+      == failure(1, "marks.csv, line 6: 1 already has a mark for this component")
+  })
+}
+
+test "anchors that fall by even 0.01 are a mistake on that line" with scenarios {
+  falling = "English,exam,A,0,0\nEnglish,exam,A,50,60\nEnglish,exam,A,51,59.99\n"
+    + "English,exam,A,100,100\n"
+  with_folder(Scheme { ..adjusted_english, anchors: falling + oral_anchors }, one_student, () => {
+    expect run_command("results f") == failure(
+      1,
+      "anchors.csv, line 4: English exam version A would scale a raw mark of 51 below a lower one",
+    )
+  })
+}
+
+test "a revision that changes a paper's full marks is a mistake" with scenarios {
+  with_folder(adjusted_english, one_student, () => {
+    write_revision("English,oral,A,0,0\nEnglish,oral,A,24,100\n")
+    expect run_command("compare f revised.csv") == failure(
+      1,
+      "revised.csv: English oral version A is out of 25, so its last anchor must be there",
+    )
   })
 }

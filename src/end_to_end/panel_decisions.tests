@@ -2,9 +2,9 @@
 import csv
 import server/scenarios { CommandResult, read_file, run_command, write_file }
 import ../fixtures { decisions_header }
-import ./folders { changes_header, cut_short, english, english_marks, failure, folder_files }
-import ./folders { meeting_marks, reviewed_marks, text_of, two_courses, unscaled_english }
-import ./folders { with_folder, write_decisions, write_revision }
+import ./folders { adjusted_english, changes_header, cut_short, english, english_marks, failure }
+import ./folders { folder_files, meeting_marks, reviewed_marks, text_of, two_courses }
+import ./folders { unscaled_english, with_folder, write_decisions, write_revision }
 
 const panel_decisions = """
   student,course,mark,band,status,reason,next_band,short_by,decision,award,note
@@ -273,5 +273,34 @@ test "a second --decisions is refused, and the first file is spared" with scenar
     expect read_file("first.csv") == first
     expect run_command("results f --decisions first.csv")
       == CommandResult { stdout, stderr: "2 graded, 1 sent to review\n1 decided, 0 lapsed\n" }
+  })
+}
+
+test "an award lapses once the result is graded, and the whole mark ignores it" with scenarios {
+  mark_rows = """
+    1,English,exam,A,100
+    1,English,oral,A,excused
+    2,English,exam,A,40
+    2,English,oral,A,20
+
+    """
+  stdout = """
+    Student 1, English
+      exam, worth 60%: 100 out of 100 on version A
+        100 is an anchor, and scales to 100.00
+      oral, worth 40%: excused absence
+      Completed: 60%, and at least 60% is needed
+      Lead over the cohort's means: ((100.00 - 70.00) x 60%) / 60% = 30.00
+      Estimate for oral: 80.00 (the cohort's mean) + 30.00 = 110.00, capped at 100.00
+      Mark: 100.00 x 60% + 100.00 x 40% = 100.00
+      Band: A, which starts at 80.00
+      Panel: lapsed (school evidence)
+      Whole mark: 100
+
+    """
+  with_folder(adjusted_english, mark_rows, () => {
+    write_decisions("1,English,,,award,90,school evidence\n")
+    expect run_command("explain f 1 --decisions panel.csv --whole-marks")
+      == CommandResult { stdout }
   })
 }

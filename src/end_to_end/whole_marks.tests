@@ -1,6 +1,8 @@
 // --whole-marks, in results and explanations.
 import server/scenarios { CommandResult, read_file, run_command }
-import ./folders { Scheme, exam_anchors, explanation, reviewed_marks, unscaled_english, with_demo }
+import ./folders {
+  Scheme, adjusted_english, exam_anchors, explanation, reviewed_marks, unscaled_english, with_demo,
+}
 import ./folders { with_folder, write_decisions, write_revision }
 
 const certificate_marks = reviewed_marks.replace("exam,A,78", "exam,A,79")
@@ -201,5 +203,36 @@ test "a second --whole-marks changes nothing" with scenarios {
   with_demo(() => {
     expect run_command("--whole-marks results demo --whole-marks")
       == run_command("results demo --whole-marks")
+  })
+}
+
+test "a whole mark stays in a band that starts between whole numbers" with scenarios {
+  narrow_bands = Scheme {
+    ..adjusted_english,
+    weights: "English,exam,100\n",
+    bands: "English,A,80.75\nEnglish,B,80.25\nEnglish,C,72.25\nEnglish,D,50\nEnglish,E,0\n",
+    anchors: "English,exam,A,0,0\nEnglish,exam,A,10000,100\n",
+  }
+
+  mark_rows = """
+    1,English,exam,A,4987
+    2,English,exam,A,7224
+    3,English,exam,A,7240
+    4,English,exam,A,8040
+    5,English,exam,A,8075
+
+    """
+  stdout = """
+    student,course,mark,band,status,reason
+    1,English,49,E,graded,
+    2,English,72,D,graded,
+    3,English,73,C,graded,
+    4,English,80.40,B,graded,
+    5,English,81,A,graded,
+
+    """
+  with_folder(narrow_bands, mark_rows, () => {
+    expect run_command("results f --whole-marks")
+      == CommandResult { stdout, stderr: "5 graded, 0 sent to review\n" }
   })
 }
