@@ -1,6 +1,6 @@
+import ./csv_rows
 import ./fixtures { all_texts, decisions_header, register_of, sample_courses, sheet_of }
 import ./marks { Cohort }
-import ./plain_reports
 import ./slots
 
 // Maths has the students 7, 00000008 and S9, and Art has 7 and S10.
@@ -96,7 +96,7 @@ test "the earliest of several mistakes is the one that's given" {
 test "a name reads back from a report as it was, however it was guarded" {
   for name in all_texts("'=-@;,\" a1", 4) {
     if name.trim() != name { continue }
-    var writer = plain_reports.new_writer()
+    var writer = csv_rows.new_writer()
     writer.write_row([name, name])
     expect csv.rows(writer.take_text(), ',')[0].all(cell => unguarded(cell.trim()) == name)
   }

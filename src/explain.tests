@@ -1,8 +1,8 @@
 import csv
 import sim
+import ./fast_reports
 import ./fixtures { any_cohort, any_course, any_decisions, course_out_of, register_of }
 import ./panel { Action, Seen }
-import ./reports
 
 test "an explanation is the same from packed marks" (seed: u8) {
   courses = List.filled_by(3, _ => any_course())
@@ -47,7 +47,7 @@ test "an explanation gains a line with the whole mark that's in the results, if 
   cohort = any_cohort(course, List.filled_by(1 + Int(seed) % 24, at => at.zero_pad(8)))
   (register, decisions) = (register_of([course], [cohort]), any_decisions(course, cohort))
   var report = List<u8>()
-  _ = reports.write(
+  _ = fast_reports.write(
     :results(:whole),
     [course],
     register,

@@ -6,12 +6,13 @@ import system
 import ./anchors
 import ./decisions
 import ./explain
+import ./fast_reports
 import ./marks { Cohort }
 import ./panel { Decisions }
 import ./parallel_marks
-import ./plain_reports { Counts, Report }
+import ./plain_reports
 import ./precision { Precision }
-import ./reports
+import ./report { Counts, Report }
 import ./roll { Register }
 import ./scheme { Course }
 import ./sheet { Mistake, Sheet }
@@ -137,7 +138,7 @@ fn write_report(out: Path?, report: Report, courses: [Course], all: Marks, given
   counts = match all {
     :packed(register) if out is none => print_report(report, courses, register, decided)
     :packed(register) =>
-      save_report(out, add => reports.write(report, courses, register, decided, add))
+      save_report(out, add => fast_reports.write(report, courses, register, decided, add))
     :plain(cohorts) =>
       save_report(out, add => plain_reports.write(report, courses, cohorts, decided, add))
   } catch e {
@@ -160,7 +161,7 @@ fn print_report(
   register: Register,
   decided: [Decisions],
 ) -> Counts {
-  reports.stream(
+  fast_reports.stream(
     report,
     courses,
     register,

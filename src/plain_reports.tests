@@ -1,3 +1,4 @@
+import csv
 import ./curve { Anchor, Curve }
 import ./fixtures { course_out_of }
 import ./panel { Action, Decision, Seen }

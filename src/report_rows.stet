@@ -1,14 +1,15 @@
 // Prints a group's rows of a report. A row with a panel's decision, or a name that may need quotes,
-// goes to plain_reports.
+// goes to csv_rows.
 part proofs/report_rows
 
+import ./csv_rows
 import ./keys { Key, Names, first_name, first_short, number_id }
 import ./packing { key_of }
 import ./panel { Ruling, Standing }
 import ./plain { Outcome, Policy }
-import ./plain_reports { Counts, Report }
 import ./precision { Precision }
 import ./printer { Printer, bytes_of, digit_halves, spells }
+import ./report { Counts, Report, band_change }
 import ./rules
 import ./scheme { Course }
 import ./units { max_mark, show, shown }
@@ -58,7 +59,7 @@ pub fn Style.of(course: read Course) -> Style {
   claim result.course == course
 
   cells: List<Text> = ["0", course.name] + course.bands
-  var writer = plain_reports.new_writer()
+  var writer = csv_rows.new_writer()
   for cell in cells { writer.write_cell(cell) }
 
   is_plain = writer.take_text() == cells.join(",") + "\n"
@@ -157,8 +158,7 @@ spec fn last_cells(report: Report, course: Course, outcome: Outcome, revised: Ou
   match (report, outcome) {
     (:changes(_), _) => mark_and_band(:two_places, course, revised)
       + ","
-      + (plain_reports.band_change(Standing { outcome }, Standing { outcome: revised })?.name
-        else "").bytes
+      + (band_change(Standing { outcome }, Standing { outcome: revised })?.name else "").bytes
     (:results(_), :graded(grade)) => if grade.is_estimated { ",estimated," } else { ",graded," }
     (:results(_), :review(reason)) => ",review," + reason.text.bytes
     (:review, :graded(grade)) => (if grade.is_estimated {
@@ -230,7 +230,7 @@ fn Group.find_listed(self, report: Report) -> List<Size> {
     is_listed = match report {
       :results(_) => true
       :review => @standing(at).needs_review()
-      :changes(_) => plain_reports.band_change(@standing(at), @revised_standing(at)) is not none
+      :changes(_) => band_change(@standing(at), @revised_standing(at)) is not none
     }
 
     if is_listed { listed.push(at) }
@@ -436,8 +436,8 @@ fn Section.add_row(edit self, report: Report, style: Style, group: Group, at: Si
   }
 
   // Any other row is written from that student's own id, outcomes and rulings.
-  claim if not group.is_plain(style, at) { Report.write_row.calls.size == 1 }
-  claim before Report.write_row(kind, _, student, own_course, first, second) {
+  claim if not group.is_plain(style, at) { csv_rows.write_row.calls.size == 1 }
+  claim before csv_rows.write_row(_, kind, student, own_course, first, second) {
     kind == report
       and student.bytes == group.id(at)
       and own_course == style.course
@@ -447,8 +447,8 @@ fn Section.add_row(edit self, report: Report, style: Style, group: Group, at: Si
   (key, course) = (key_of(group.words[at]), style.course)
   if not style.is_plain or not is_plain(key, group.names) or group.has_decision(at) {
     (before, after) = (group.standing(at), group.revised_standing(at))
-    var writer = plain_reports.new_writer()
-    @counts.add(report.write_row(edit writer, group.names.id(key), course, before, after))
+    var writer = csv_rows.new_writer()
+    @counts.add(csv_rows.write_row(edit writer, report, group.names.id(key), course, before, after))
     @printer.add(writer.take_text())
     return
   }
@@ -461,7 +461,7 @@ fn Section.add_row(edit self, report: Report, style: Style, group: Group, at: Si
   var is_adverse = outcome is :review(_)
   match (report, outcome) {
     (:changes(_), _) => {
-      change = plain_reports.band_change(Standing { outcome }, Standing { outcome: revised })
+      change = band_change(Standing { outcome }, Standing { outcome: revised })
         else panic("the band has changed")
       add_mark_and_band(edit out, :two_places, course, revised)
       out.add_cell(change.name)

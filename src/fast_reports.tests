@@ -4,6 +4,7 @@ import ./curve { Anchor, Curve }
 import ./fixtures { any_cohort, any_course, any_decisions, register_of, up_to }
 import ./marks { Cohort }
 import ./panel { no_decisions }
+import ./plain_reports
 
 fn any_revision(take course: Course) -> Course {
   top = course.policy.top

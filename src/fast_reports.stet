@@ -4,8 +4,8 @@ import io
 import parallel
 import ./decision_index { DecisionIndex, are_rulings }
 import ./panel { Decisions, Ruling }
-import ./plain_reports { Counts, Report }
 import ./printer
+import ./report { Counts, Report }
 import ./report_rows { Group, Section, Style, are_mark_texts }
 import ./roll { Register, page_size }
 import ./scheme { Course }
