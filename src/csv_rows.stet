@@ -11,7 +11,8 @@ import ./units { show }
 // The reports get opened in spreadsheets, so a name mustn't be able to run as a formula.
 pub fn new_writer() -> csv.Writer { csv.Writer.for_people(',', line_ending: :lf) }
 
-// Writes a student's row, if the report has one for them. `revised` only matters for changes.
+// Writes a student's row, if the report has one for them, and returns what it adds to the summary.
+// `revised` only matters for changes.
 pub fn write_row(
   edit writer: csv.Writer,
   report: Report,
@@ -38,7 +39,7 @@ fn write_result_row(
   write_result(edit writer, student, course, standing, precision, usual_reason)
   writer.end_row()
   if standing.ruling?.effect == :withheld { return Counts {} }
-  Counts { rows: 1, adverse: Int(standing.issued() is none) }
+  if standing.issued() is none { Counts { unmarked: 1 } } else { Counts { graded: 1 } }
 }
 
 fn write_review_row(
@@ -62,8 +63,8 @@ fn write_review_row(
 
   writer.end_row()
   match standing.outcome {
-    :graded(grade) => Counts { rows: Int(grade.is_borderline) }
-    :review(_) => Counts { rows: 1, adverse: 1 }
+    :graded(grade) => Counts { borderline: Int(grade.is_borderline) }
+    :review(_) => Counts { unmarked: 1 }
   }
 }
 
@@ -81,7 +82,7 @@ fn write_change_row(
   write_mark_and_band(edit writer, course, after, :two_places)
   writer.write_cell(change.name)
   writer.end_row()
-  Counts { rows: 1, adverse: Int(change is :down) }
+  Counts { changed: 1, down: Int(change is :down) }
 }
 
 fn write_result(

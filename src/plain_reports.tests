@@ -27,7 +27,7 @@ fn raise_from(mark: Int) -> Action { :raise(Seen { mark, band: "C" }) }
 
 test "a raised result isn't up for review, even if it's near the next cutoff" {
   expect rows_for(:results(:two_places), sat(49), raise_from(4900))
-    == ("1,Long,50.00,B,raised,why\n", Counts { rows: 1, decided: 1 })
+    == ("1,Long,50.00,B,raised,why\n", Counts { graded: 1, decided: 1 })
   expect rows_for(:review, sat(49), raise_from(4900)) == ("", Counts { decided: 1 })
 }
 
@@ -43,7 +43,7 @@ test "a lapse is up for review even in the top band, but isn't counted as border
   expect rows_for(:review, sat(48), raise_from(4900))
     == (
       "1,Long,48.00,C,graded,borderline (decision lapsed),B,2.00\n",
-      Counts { rows: 1, lapsed: 1 },
+      Counts { borderline: 1, lapsed: 1 },
     )
 }
 
@@ -52,7 +52,7 @@ test "a decision may hold under the revised anchors alone" {
   revised.components[0].papers[0].curve =
     Curve.new([Anchor { raw: 0, scaled: 0 }, Anchor { raw: 100, scaled: 9900 }])
   expect rows_for(:changes([revised]), sat(49), raise_from(4851))
-    == ("1,Long,49.00,C,50.00,B,up\n", Counts { rows: 1, decided: 1 })
+    == ("1,Long,49.00,C,50.00,B,up\n", Counts { changed: 1, decided: 1 })
 }
 
 test "a whole mark is rounded after the decision, and stays in its band" {

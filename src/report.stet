@@ -22,13 +22,23 @@ pub fn Report.header(self) -> Str {
   }
 }
 
-// How many rows a report has, and how many of those have no mark or, for changes, go down. That
-// leaves out a withheld result, and one that's only up for review because its decision lapsed.
-pub data Counts { rows: Int = 0, adverse: Int = 0, decided: Int = 0, lapsed: Int = 0 }
+// The numbers in a report's summary. Those that its summary doesn't give stay at 0.
+pub data Counts {
+  graded: Int = 0,      // Results that have a final mark.
+  borderline: Int = 0,  // Results that are up for review, and just short of a band.
+  unmarked: Int = 0,    // Results that are up for review, and have no mark.
+  changed: Int = 0,     // Results that would change band.
+  down: Int = 0,        // Results that would go to a lower band.
+  decided: Int = 0,     // Decisions that were applied.
+  lapsed: Int = 0,      // Decisions that weren't.
+}
 
 pub fn Counts.add(edit self, more: Counts) {
-  @rows += more.rows
-  @adverse += more.adverse
+  @graded += more.graded
+  @borderline += more.borderline
+  @unmarked += more.unmarked
+  @changed += more.changed
+  @down += more.down
   @decided += more.decided
   @lapsed += more.lapsed
 }
@@ -40,9 +50,9 @@ pub fn Counts.add_ruling(edit self, ruling: Ruling) {
 // A line for the person who ran the command.
 pub fn Report.summary(self, counts: Counts) -> Text {
   match self {
-    :results(_) => "{counts.rows - counts.adverse} graded, {counts.adverse} sent to review"
-    :review => "{counts.rows - counts.adverse} borderline, {counts.adverse} with no mark"
-    :changes(_) => "{counts.rows} would change band, {counts.adverse} of them down"
+    :results(_) => "{counts.graded} graded, {counts.unmarked} sent to review"
+    :review => "{counts.borderline} borderline, {counts.unmarked} with no mark"
+    :changes(_) => "{counts.changed} would change band, {counts.down} of them down"
   }
 }
 

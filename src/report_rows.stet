@@ -304,7 +304,7 @@ fn Section.add_results(
         at,
       )
       proof joins_rows(:results(precision), style.course, group, 0, at, end)
-      @counts.rows += end - at
+      @counts.graded += end - at
       at = end
     }
 
@@ -458,31 +458,34 @@ fn Section.add_row(edit self, report: Report, style: Style, group: Group, at: Si
   out.add_id(key, group.names)
   out.add_cell(course.name)
   add_mark_and_band(edit out, report.precision(), course, outcome)
-  var is_adverse = outcome is :review(_)
   match (report, outcome) {
     (:changes(_), _) => {
       change = band_change(Standing { outcome }, Standing { outcome: revised })
         else panic("the band has changed")
       add_mark_and_band(edit out, :two_places, course, revised)
       out.add_cell(change.name)
-      is_adverse = change is :down
+      @counts.changed += 1
+      if change is :down { @counts.down += 1 }
     }
-    (:results(_), :graded(grade)) =>
+    (:results(_), :graded(grade)) => {
       out.add(if grade.is_estimated { ",estimated," } else { ",graded," })
+      @counts.graded += 1
+    }
     (:review, :graded(grade)) => {
       out.add(if grade.is_estimated { ",estimated,borderline" } else { ",graded,borderline" })
       out.add_cell(course.bands[grade.band + 1])
       out.add_mark_cell(:two_places, course.policy.cutoffs[grade.band + 1] - grade.mark)
+      @counts.borderline += 1
     }
     (:results(_) | :review, :review(reason)) => {
       out.add(",review")
       out.add_cell(reason.text)
       if report is :review { out.add(",,") }
+      @counts.unmarked += 1
     }
   }
 
   out.end_row()
-  @counts.add(Counts { rows: 1, adverse: Int(is_adverse) })
 }
 
 inline fn add_mark_and_band(
