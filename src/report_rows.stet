@@ -51,8 +51,8 @@ fn Template.of(course: Course) -> Template? {
   }
 }
 
-// How a course's rows are printed. It's plain if none of its names needs quotes.
-pub type Style { pub readonly course: read Course, is_plain: Bool, template: Template? }
+// How a course's rows are printed. `needs_no_quotes` is about its name and its bands' names.
+pub type Style { pub readonly course: read Course, needs_no_quotes: Bool, template: Template? }
   claim if @template is some(template) { template.is_for(@course) }
 
 pub fn Style.of(course: read Course) -> Style {
@@ -62,8 +62,12 @@ pub fn Style.of(course: read Course) -> Style {
   var writer = csv_rows.new_writer()
   for cell in cells { writer.write_cell(cell) }
 
-  is_plain = writer.take_text() == cells.join(",") + "\n"
-  Style { course, is_plain, template: if is_plain { Template.of(course) } else { none } }
+  needs_no_quotes = writer.take_text() == cells.join(",") + "\n"
+  Style {
+    course,
+    needs_no_quotes,
+    template: if needs_no_quotes { Template.of(course) } else { none },
+  }
 }
 
 // Some of a report's rows.
@@ -174,15 +178,15 @@ spec fn last_cells(report: Report, course: Course, outcome: Outcome, revised: Ou
 }
 
 // The student has no decision, and no name in their row could need quotes.
-spec fn Group.is_plain(self, style: Style, at: Int) -> Bool {
-  style.is_plain
+spec fn Group.has_simple_row(self, style: Style, at: Int) -> Bool {
+  style.needs_no_quotes
     and not @has_decision(at)
     and (key_of(@words.get(at) else 0) < first_name
       or every byte in @id(at) { letters_and_digits.has(byte) })
 }
 
-spec fn Group.are_plain(self, style: Style) -> Bool {
-  every at in 0..@words.size { @is_plain(style, at) }
+spec fn Group.is_simple(self, style: Style) -> Bool {
+  every at in 0..@words.size { @has_simple_row(style, at) }
 }
 
 pub spec fn Group.is_readable(self) -> Bool {
@@ -200,7 +204,7 @@ pub spec fn are_mark_texts(texts: [u64], precision: Precision) -> Bool {
 // `mark_texts` has each mark's text, up to the course's top mark.
 pub fn Section.add(edit self, report: Report, style: Style, mark_texts: [u64], group: Group) {
   proved require group.is_readable(), are_mark_texts(mark_texts, report.precision())
-  claim if group.are_plain(style) {
+  claim if group.is_simple(style) {
     @printer.has_added(old @printer, group.rows(report, style.course, 0, group.words.size))
   }
 
@@ -242,12 +246,12 @@ fn Group.find_listed(self, report: Report) -> List<Size> {
 fn Section.add_rows(edit self, report: Report, style: Style, group: Group, students: [Size]) {
   // These are everyone whom the report lists, whether or not their names need quotes.
   proved require lists_just(students, group.words.size, at => group.is_listed(report, at))
-  claim if group.are_plain(style) {
+  claim if group.is_simple(style) {
     @printer.has_added(old @printer, group.rows(report, style.course, 0, group.words.size))
   }
 
   for done, at in students {
-    invariant if group.are_plain(style) {
+    invariant if group.is_simple(style) {
       @printer.has_added(old @printer, group.rows(report, style.course, 0, after(students, done)))
     }
 
@@ -264,7 +268,7 @@ fn Section.add_results(
   group: Group,
 ) {
   proved require group.is_readable(), are_mark_texts(mark_texts, precision)
-  claim if group.are_plain(style) {
+  claim if group.is_simple(style) {
     @printer.has_added(
       old @printer,
       group.rows(:results(precision), style.course, 0, group.words.size),
@@ -286,7 +290,7 @@ fn Section.add_results(
   marks = rounded else group.grades.marks
   var at: Size = 0
   while at < ids.size {
-    invariant if group.are_plain(style) {
+    invariant if group.is_simple(style) {
       @printer.has_added(old @printer, group.rows(:results(precision), style.course, 0, at))
     }
 
@@ -420,7 +424,7 @@ inline fn print_row(
 
 const letters_and_digits = ascii_set_where(byte => byte.is_letter() or byte.is_digit())
 
-fn is_plain(key: Key, names: Names) -> Bool {
+fn is_alphanumeric(key: Key, names: Names) -> Bool {
   claim result
     == (key < first_name or every byte in names.id_of(key) { letters_and_digits.has(byte) })
 
@@ -431,12 +435,12 @@ fn is_plain(key: Key, names: Names) -> Bool {
 
 // The student has to be one that the report lists.
 fn Section.add_row(edit self, report: Report, style: Style, group: Group, at: Size) {
-  claim if group.is_plain(style, at) {
+  claim if group.has_simple_row(style, at) {
     @printer.has_added(old @printer, group.row(report, style.course, at))
   }
 
   // Any other row is written from that student's own id, outcomes and rulings.
-  claim if not group.is_plain(style, at) { csv_rows.write_row.calls.size == 1 }
+  claim if not group.has_simple_row(style, at) { csv_rows.write_row.calls.size == 1 }
   claim before csv_rows.write_row(_, kind, student, own_course, first, second) {
     kind == report
       and student.bytes == group.id(at)
@@ -445,7 +449,7 @@ fn Section.add_row(edit self, report: Report, style: Style, group: Group, at: Si
   }
 
   (key, course) = (key_of(group.words[at]), style.course)
-  if not style.is_plain or not is_plain(key, group.names) or group.has_decision(at) {
+  if not style.needs_no_quotes or not is_alphanumeric(key, group.names) or group.has_decision(at) {
     (before, after) = (group.standing(at), group.revised_standing(at))
     var writer = csv_rows.new_writer()
     @counts.add(csv_rows.write_row(edit writer, report, group.names.id(key), course, before, after))
