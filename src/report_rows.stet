@@ -105,6 +105,23 @@ inline fn Group.revised_standing(self, at: Size) -> Standing {
 
 inline fn Group.has_decision(self, at: Int) -> Bool { @rulings.get(at) is some(some(_)) }
 
+spec fn Group.has_no_decisions(self, from: Int, to: Int) -> Bool {
+  every at in from..to { not @has_decision(at) }
+}
+
+// Returns the first student from `from` on who has a decision, or else the size of the group.
+fn Group.next_decided(self, from: Size) -> Size {
+  proved require from <= @words.size
+  claim from <= result <= @words.size and @has_no_decisions(from, result)
+
+  if @rulings.is_empty() { return @words.size }
+  for at in from..@words.size {
+    if @has_decision(at) { return at }
+  }
+
+  @words.size
+}
+
 spec fn Group.id(self, at: Int) -> [u8] { @names.id_of(key_of(@words.get(at) else 0)) }
 
 spec fn Group.before(self, at: Int) -> Standing {
@@ -275,12 +292,7 @@ fn Section.add_results(
     )
   }
 
-  // `print_usual` stops at an id of 0.
-  var ids = print_ids(group.words)
-  for student, ruling in group.rulings {
-    if ruling is not none { ids[student] = 0 }
-  }
-
+  ids = print_ids(group.words)
   rounded: List<i32>? = if precision is :whole {
     group.whole_marks(style.course.policy)
   } else {
@@ -288,13 +300,16 @@ fn Section.add_results(
   }
 
   marks = rounded else group.grades.marks
-  var at: Size = 0
+  var at: Size = 0, next_decided = group.next_decided(0)
   while at < ids.size {
     invariant if group.is_simple(style) {
       @printer.has_added(old @printer, group.rows(:results(precision), style.course, 0, at))
     }
 
+    invariant next_decided <= ids.size and group.has_no_decisions(at, next_decided)
+
     if style.template is some(template) {
+      if next_decided < at { next_decided = group.next_decided(at) }
       @printer.make_room((ids.size - at) * template.longest_row + row_room)
       end = print_usual(
         edit @printer,
@@ -306,6 +321,7 @@ fn Section.add_results(
         marks,
         group,
         at,
+        next_decided,
       )
       proof joins_rows(:results(precision), style.course, group, 0, at, end)
       @counts.graded += end - at
@@ -353,8 +369,8 @@ simd fn print_ids(words: [u64]) -> List<u64> {
 // This allows for any sizes that a byte can hold, so that printing a row needs just one guard.
 const row_room = 8 + 2 * 255 + snippet_size
 
-// Prints graded results of students with eight-digit ids, and returns the first student who has
-// none.
+// Prints the results from `first` up to `end`, none of which may have a decision. It stops early at
+// a student who has no mark, or no text in `ids`. Returns the first student whom it didn't print.
 simd fn print_usual(
   edit printer: Printer,
   precision: Precision,
@@ -365,24 +381,24 @@ simd fn print_usual(
   printed_marks: [i32],
   group: Group,
   first: Size,
+  end: Size,
 ) -> Size {
   proved require template.is_for(course),
     are_mark_texts(mark_texts, precision),
     are_ids(ids, group.words)
   proved require group.is_readable(), group.prints(precision, course.policy, printed_marks)
-  proved require first <= ids.size
-  proved require every student, id in ids { id == 0 or not group.has_decision(student) }
-  claim first <= result <= ids.size
+  proved require first <= end <= ids.size, group.has_no_decisions(first, end)
+  claim first <= result <= end
   claim printer.has_added(old printer, group.rows(:results(precision), course, first, result))
 
-  marks = printed_marks[..ids.size]
-  bands = group.grades.bands[..ids.size]
-  flags = group.grades.flags[..ids.size]
+  marks = printed_marks[..end]
+  bands = group.grades.bands[..end]
+  flags = group.grades.flags[..end]
   head = template.head
   spec start = printer
   edit buffer = printer.buffer[..]
   var at = first, size = printer.size
-  while at < ids.size and ids[at] != 0 and bands[at] != vector_grade.no_band {
+  while at < end and ids[at] != 0 and bands[at] != vector_grade.no_band {
     // Each row scribbles past its own end, but never on the rows before it.
     invariant not start.is_sound()
       or (size <= buffer.size
