@@ -3,10 +3,11 @@ import cores
 import io
 import parallel
 import ./decision_index { DecisionIndex, are_rulings }
+import ./graded_group { Group }
 import ./panel { Decisions, Ruling }
 import ./printer
 import ./report { Counts, Report }
-import ./report_rows { Group, Section, Style, are_mark_texts }
+import ./report_rows { Section, Style, are_mark_texts }
 import ./roll { Register, page_size }
 import ./scheme { Course }
 import ./vector_grade { Grader }

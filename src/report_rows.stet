@@ -3,17 +3,18 @@
 part proofs/report_rows
 
 import ./csv_rows
+import ./graded_group { Group }
 import ./keys { Key, Names, first_name, first_short, number_id }
 import ./packing { key_of }
-import ./panel { Ruling, Standing }
+import ./panel { Standing }
 import ./plain { Outcome, Policy }
 import ./precision { Precision }
 import ./printer { Printer, bytes_of, digit_halves, spells }
 import ./report { Counts, Report, band_change }
-import ./rules
+import ./row_rules { after, band_name, has_no_gap, joins_rows, mark_and_band, row_of, rows_of }
 import ./scheme { Course }
-import ./units { max_mark, show, shown }
-import ./vector_grade { Grades, lists_just }
+import ./units { max_mark, show }
+import ./vector_grade { lists_just }
 import ./vector_scale { lanes }
 
 // A short text, which is copied whole and then partly overwritten.
@@ -84,134 +85,16 @@ pub fn Section.bytes(self) -> [u8] {
   @printer.bytes()
 }
 
-// Some students, with the words that have their keys. What's revised is the same as the rest,
-// except for changes. The rulings are empty if the course has no decisions.
-pub data Group {
-  words: [u64],
-  names: read Names,
-  grades: read Grades,
-  revised: read Grades,
-  rulings: [Ruling?],
-  revised_rulings: [Ruling?],
-}
-
-inline fn Group.standing(self, at: Size) -> Standing {
-  Standing { outcome: @grades.outcome(at), ruling: @rulings.get(at) else none }
-}
-
-inline fn Group.revised_standing(self, at: Size) -> Standing {
-  Standing { outcome: @revised.outcome(at), ruling: @revised_rulings.get(at) else none }
-}
-
-inline fn Group.has_decision(self, at: Int) -> Bool { @rulings.get(at) is some(some(_)) }
-
-spec fn Group.has_no_decisions(self, from: Int, to: Int) -> Bool {
-  every at in from..to { not @has_decision(at) }
-}
-
-// Returns the first student from `from` on who has a decision, or else the size of the group.
-fn Group.next_decided(self, from: Size) -> Size {
-  proved require from <= @words.size
-  claim from <= result <= @words.size and @has_no_decisions(from, result)
-
-  if @rulings.is_empty() { return @words.size }
-  for at in from..@words.size {
-    if @has_decision(at) { return at }
-  }
-
-  @words.size
-}
-
-spec fn Group.id(self, at: Int) -> [u8] { @names.id_of(key_of(@words.get(at) else 0)) }
-
-spec fn Group.before(self, at: Int) -> Standing {
-  Standing { outcome: @grades.says(at), ruling: @rulings.get(at) else none }
-}
-
-spec fn Group.after(self, at: Int) -> Standing {
-  Standing { outcome: @revised.says(at), ruling: @revised_rulings.get(at) else none }
-}
-
-spec fn Group.is_listed(self, report: Report, at: Int) -> Bool {
-  match report {
-    :results(_) => true
-    :review if @has_decision(at) => @before(at).ruling?.effect == :lapsed
-    :review => rules.needs_review(@grades.says(at))
-    :changes(_) if @has_decision(at) => @before(at).issued()?.band != @after(at).issued()?.band
-    :changes(_) => rules.changes_band(@grades.says(at), @revised.says(at))
-  }
-}
-
-// The rows of the students in `from..to` whom the report lists, without any quotes.
-spec fn Group.rows(self, report: Report, course: Course, from: Int, to: Int) -> [u8] {
-  decreases max(to - from, 0)
-
-  if to <= from { return [] }
-  @rows(report, course, from, to - 1)
-    + if @is_listed(report, to - 1) { @row(report, course, to - 1) } else { [] }
-}
-
-spec fn Group.row(self, report: Report, course: Course, at: Int) -> [u8] {
-  opaque
-  (outcome, revised) = (@grades.says(at), @revised.says(at))
-  @id(at)
-    + ","
-    + course.name.bytes
-    + mark_and_band(report.precision(), course, outcome)
-    + last_cells(report, course, outcome, revised)
-    + "\n"
-}
-
-spec fn band_name(course: Course, band: Int) -> [u8] { (course.bands.get(band) else "").bytes }
-
-spec fn mark_and_band(precision: Precision, course: Course, outcome: Outcome) -> [u8] {
-  if outcome is :graded(grade) {
-    ","
-      + precision.written(precision.rounded(course.policy, grade.mark, grade.band))
-      + ","
-      + band_name(course, grade.band)
-  } else {
-    ",,"
-  }
-}
-
-spec fn last_cells(report: Report, course: Course, outcome: Outcome, revised: Outcome) -> [u8] {
-  match (report, outcome) {
-    (:changes(_), _) => mark_and_band(:two_places, course, revised)
-      + ","
-      + (band_change(Standing { outcome }, Standing { outcome: revised })?.name else "").bytes
-    (:results(_), :graded(grade)) => if grade.is_estimated { ",estimated," } else { ",graded," }
-    (:results(_), :review(reason)) => ",review," + reason.text.bytes
-    (:review, :graded(grade)) => (if grade.is_estimated {
-      ",estimated,borderline,"
-    } else {
-      ",graded,borderline,"
-    })
-      + band_name(course, grade.band + 1)
-      + ","
-      + shown((course.policy.cutoffs.get(grade.band + 1) else 0) - grade.mark)
-    (:review, :review(reason)) => ",review," + reason.text.bytes + ",,"
-  }
-}
-
 // The student has no decision, and no name in their row could need quotes.
-spec fn Group.has_simple_row(self, style: Style, at: Int) -> Bool {
+spec fn has_simple_row(group: Group, style: Style, at: Int) -> Bool {
   style.needs_no_quotes
-    and not @has_decision(at)
-    and (key_of(@words.get(at) else 0) < first_name
-      or every byte in @id(at) { letters_and_digits.has(byte) })
+    and not group.has_decision(at)
+    and (key_of(group.words.get(at) else 0) < first_name
+      or every byte in group.id(at) { letters_and_digits.has(byte) })
 }
 
-spec fn Group.is_simple(self, style: Style) -> Bool {
-  every at in 0..@words.size { @has_simple_row(style, at) }
-}
-
-pub spec fn Group.is_readable(self) -> Bool {
-  every at in 0..@words.size {
-    @grades.is_readable(at)
-      and @revised.is_readable(at)
-      and @has_decision(at) == (@after(at).ruling is not none)
-  }
+spec fn is_simple(group: Group, style: Style) -> Bool {
+  every at in 0..group.words.size { has_simple_row(group, style, at) }
 }
 
 pub spec fn are_mark_texts(texts: [u64], precision: Precision) -> Bool {
@@ -221,8 +104,8 @@ pub spec fn are_mark_texts(texts: [u64], precision: Precision) -> Bool {
 // `mark_texts` has each mark's text, up to the course's top mark.
 pub fn Section.add(edit self, report: Report, style: Style, mark_texts: [u64], group: Group) {
   proved require group.is_readable(), are_mark_texts(mark_texts, report.precision())
-  claim if group.is_simple(style) {
-    @printer.has_added(old @printer, group.rows(report, style.course, 0, group.words.size))
+  claim if is_simple(group, style) {
+    @printer.has_added(old @printer, rows_of(group, report, style.course, 0, group.words.size))
   }
 
   claim if report is not :results(_) { Section.add_rows.calls.size == 1 }
@@ -231,45 +114,25 @@ pub fn Section.add(edit self, report: Report, style: Style, mark_texts: [u64], g
     if found is some(ruling) { @counts.add_ruling(ruling) }
   }
 
-  size = group.words.size
   match report {
     :results(precision) => @add_results(precision, style, mark_texts, group)
-    :review | :changes(_) if not group.rulings.is_empty() =>
-      @add_rows(report, style, group, group.find_listed(report))
-    :review => @add_rows(report, style, group, group.grades.listed_for_review(size))
-    :changes(_) => @add_rows(report, style, group, group.grades.changed_in(group.revised, size))
+    :review | :changes(_) => @add_rows(report, style, group, group.listed(report))
   }
-}
-
-// The vector code can't choose the rows once there are decisions.
-fn Group.find_listed(self, report: Report) -> List<Size> {
-  proved require @is_readable()
-  claim lists_just(result, @words.size, at => @is_listed(report, at))
-
-  var listed = List<Size>()
-  for at in 0..@words.size {
-    is_listed = match report {
-      :results(_) => true
-      :review => @standing(at).needs_review()
-      :changes(_) => band_change(@standing(at), @revised_standing(at)) is not none
-    }
-
-    if is_listed { listed.push(at) }
-  }
-
-  listed
 }
 
 fn Section.add_rows(edit self, report: Report, style: Style, group: Group, students: [Size]) {
   // These are everyone whom the report lists, whether or not their names need quotes.
   proved require lists_just(students, group.words.size, at => group.is_listed(report, at))
-  claim if group.is_simple(style) {
-    @printer.has_added(old @printer, group.rows(report, style.course, 0, group.words.size))
+  claim if is_simple(group, style) {
+    @printer.has_added(old @printer, rows_of(group, report, style.course, 0, group.words.size))
   }
 
   for done, at in students {
-    invariant if group.is_simple(style) {
-      @printer.has_added(old @printer, group.rows(report, style.course, 0, after(students, done)))
+    invariant if is_simple(group, style) {
+      @printer.has_added(
+        old @printer,
+        rows_of(group, report, style.course, 0, after(students, done)),
+      )
     }
 
     proof has_no_gap(report, style.course, group, students, done)
@@ -285,16 +148,16 @@ fn Section.add_results(
   group: Group,
 ) {
   proved require group.is_readable(), are_mark_texts(mark_texts, precision)
-  claim if group.is_simple(style) {
+  claim if is_simple(group, style) {
     @printer.has_added(
       old @printer,
-      group.rows(:results(precision), style.course, 0, group.words.size),
+      rows_of(group, :results(precision), style.course, 0, group.words.size),
     )
   }
 
   ids = print_ids(group.words)
   rounded: List<i32>? = if precision is :whole {
-    group.whole_marks(style.course.policy)
+    whole_marks(group, style.course.policy)
   } else {
     none
   }
@@ -302,8 +165,8 @@ fn Section.add_results(
   marks = rounded else group.grades.marks
   var at: Size = 0, next_decided = group.next_decided(0)
   while at < ids.size {
-    invariant if group.is_simple(style) {
-      @printer.has_added(old @printer, group.rows(:results(precision), style.course, 0, at))
+    invariant if is_simple(group, style) {
+      @printer.has_added(old @printer, rows_of(group, :results(precision), style.course, 0, at))
     }
 
     invariant next_decided <= ids.size and group.has_no_decisions(at, next_decided)
@@ -336,10 +199,10 @@ fn Section.add_results(
 }
 
 // Each student's whole mark, without any decision. It's 0 for one who has no mark.
-fn Group.whole_marks(self, policy: Policy) -> List<i32> {
-  claim @prints(:whole, policy, result)
+fn whole_marks(group: Group, policy: Policy) -> List<i32> {
+  claim are_printed_marks(group, :whole, policy, result)
 
-  List.filled_by(@words.size, at => match @grades.outcome(at) {
+  List.filled_by(group.words.size, at => match group.grades.outcome(at) {
     :graded(grade) => i32(Precision.whole.round(policy, grade.mark, grade.band))
     :review(_) => 0
   })
@@ -386,10 +249,11 @@ simd fn print_usual(
   proved require template.is_for(course),
     are_mark_texts(mark_texts, precision),
     are_ids(ids, group.words)
-  proved require group.is_readable(), group.prints(precision, course.policy, printed_marks)
+  proved require group.is_readable(),
+    are_printed_marks(group, precision, course.policy, printed_marks)
   proved require first <= end <= ids.size, group.has_no_decisions(first, end)
   claim first <= result <= end
-  claim printer.has_added(old printer, group.rows(:results(precision), course, first, result))
+  claim printer.has_added(old printer, rows_of(group, :results(precision), course, first, result))
 
   marks = printed_marks[..end]
   bands = group.grades.bands[..end]
@@ -402,7 +266,7 @@ simd fn print_usual(
     // Each row scribbles past its own end, but never on the rows before it.
     invariant not start.is_sound()
       or (size <= buffer.size
-        and buffer[..size] == start.text() + group.rows(:results(precision), course, first, at))
+        and buffer[..size] == start.text() + rows_of(group, :results(precision), course, first, at))
 
     mark = mark_texts[Int(marks[at])]
     tail = template.tails[2 * Int(bands[at]) + Int(vector_grade.is_estimated(flags[at]))]
@@ -451,12 +315,12 @@ fn is_alphanumeric(key: Key, names: Names) -> Bool {
 
 // The student has to be one that the report lists.
 fn Section.add_row(edit self, report: Report, style: Style, group: Group, at: Size) {
-  claim if group.has_simple_row(style, at) {
-    @printer.has_added(old @printer, group.row(report, style.course, at))
+  claim if has_simple_row(group, style, at) {
+    @printer.has_added(old @printer, row_of(group, report, style.course, at))
   }
 
   // Any other row is written from that student's own id, outcomes and rulings.
-  claim if not group.has_simple_row(style, at) { csv_rows.write_row.calls.size == 1 }
+  claim if not has_simple_row(group, style, at) { csv_rows.write_row.calls.size == 1 }
   claim before csv_rows.write_row(_, kind, student, own_course, first, second) {
     kind == report
       and student.bytes == group.id(at)

@@ -31,44 +31,17 @@ spec fn is_id(id: u64, key: Key) -> Bool {
 }
 
 // These are the numbers to print for the students who have a mark.
-spec fn Group.prints(self, precision: Precision, policy: Policy, numbers: [i32]) -> Bool {
-  every at in 0..@words.size {
-    if @grades.says(at) is :graded(grade) {
+spec fn are_printed_marks(
+  group: Group,
+  precision: Precision,
+  policy: Policy,
+  numbers: [i32],
+) -> Bool {
+  every at in 0..group.words.size {
+    if group.grades.says(at) is :graded(grade) {
       Int(numbers.get(at) else 0) == precision.rounded(policy, grade.mark, grade.band)
     }
   }
-}
-
-proof fn skips_unlisted(report: Report, course: Course, group: Group, from: Int, to: Int) {
-  require 0 <= from <= to, every at in from..to { not group.is_listed(report, at) }
-  decreases to - from
-  claim group.rows(report, course, from, to) == []
-
-  if from < to { skips_unlisted(report, course, group, from, to - 1) }
-}
-
-proof fn joins_rows(report: Report, course: Course, group: Group, from: Int, middle: Int, to: Int) {
-  require 0 <= from <= middle <= to
-  decreases to - middle
-  claim group.rows(report, course, from, to)
-    == group.rows(report, course, from, middle) + group.rows(report, course, middle, to)
-
-  if middle < to { joins_rows(report, course, group, from, middle, to - 1) }
-}
-
-// Where the rows that come after the first `done` of these students start.
-spec fn after(students: [Size], done: Int) -> Int { (students.get(done - 1) else -1) + 1 }
-
-// No row is left out before the next of these students, or after the last.
-proof fn has_no_gap(report: Report, course: Course, group: Group, students: [Size], done: Int) {
-  require lists_just(students, group.words.size, at => group.is_listed(report, at)),
-    0 <= done <= students.size
-
-  spec next = students.get(done) else group.words.size
-  claim group.rows(report, course, 0, next) == group.rows(report, course, 0, after(students, done))
-
-  skips_unlisted(report, course, group, after(students, done), next)
-  joins_rows(report, course, group, 0, after(students, done), next)
 }
 
 spec fn usual_row(id: u64, head: Snippet, mark: u64, tail: Snippet) -> [u8] {
@@ -90,7 +63,7 @@ proof fn is_usual_row(
     and spells(mark, precision.written(precision.rounded(course.policy, grade.mark, grade.band)))
     and template.tails.get(2 * grade.band + Int(grade.is_estimated)) == tail
   claim tail.size <= snippet_size
-    and usual_row(id, template.head, mark, tail) == group.row(:results(precision), course, at)
+    and usual_row(id, template.head, mark, tail) == row_of(group, :results(precision), course, at)
 
   if group.grades.says(at) is :graded(grade) {
     prove tail.has(tail_text(band_name(course, grade.band), grade.is_estimated))
