@@ -7,9 +7,10 @@ import ./graded_group { Group }
 import ./panel { Decisions, Ruling }
 import ./printer
 import ./report { Counts, Report }
-import ./report_rows { Section, Style, are_mark_texts }
+import ./report_rows { Section, Style }
 import ./roll { Register, page_size }
 import ./scheme { Course }
+import ./template_rows { are_mark_texts }
 import ./vector_grade { Grader }
 
 // A course that's in the report.

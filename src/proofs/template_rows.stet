@@ -1,5 +1,5 @@
 // Why the pieces that are printed make up the report's rows.
-part of report_rows
+part of template_rows
 
 spec fn Snippet.text(self) -> [u8] { @bytes[..min(Int(@size), snippet_size)] }
 
@@ -16,12 +16,12 @@ spec fn are_tails(tails: [Snippet], bands: [Text]) -> Bool {
   }
 }
 
-spec fn Template.is_for(self, course: Course) -> Bool {
+pub spec fn Template.is_for(self, course: Course) -> Bool {
   @head.has("," + course.name.bytes + ",") and are_tails(@tails, course.bands)
 }
 
 // Each of these that isn't 0 is its student's id.
-spec fn are_ids(ids: [u64], words: [u64]) -> Bool {
+pub spec fn are_ids(ids: [u64], words: [u64]) -> Bool {
   ids.size == words.size and every at, id in ids { id == 0 or is_id(id, key_of(words[at])) }
 }
 
@@ -31,7 +31,7 @@ spec fn is_id(id: u64, key: Key) -> Bool {
 }
 
 // These are the numbers to print for the students who have a mark.
-spec fn are_printed_marks(
+pub spec fn are_printed_marks(
   group: Group,
   precision: Precision,
   policy: Policy,
