@@ -1,16 +1,16 @@
-// Prints a group's rows of a report. A row with a panel's decision, or a name that may need quotes,
-// goes to csv_rows.
+// Prints a group's rows of a report, each in the quickest way that suits it. A row is simple if it
+// has no decision and needs no quotes. template_rows prints most of those in `results`, simple_rows
+// prints the rest of them, and csv_rows writes any other row.
 import ./csv_rows
 import ./graded_group { Group }
 import ./keys { Key, Names, first_name }
 import ./packing { key_of }
-import ./panel { Standing }
-import ./plain { Outcome }
 import ./precision { Precision }
 import ./printer { Printer }
-import ./report { Counts, Report, band_change }
-import ./row_rules { after, has_no_gap, joins_rows, mark_and_band, row_of, rows_of }
+import ./report { Counts, Report }
+import ./row_rules { after, has_no_gap, joins_rows, row_of, rows_of }
 import ./scheme { Course }
+import ./simple_rows
 import ./template_rows { Template, are_mark_texts, print_ids, print_usual, whole_marks }
 import ./vector_grade { lists_just }
 
@@ -183,62 +183,13 @@ fn Section.add_row(edit self, report: Report, style: Style, group: Group, at: Si
   }
 
   (key, course) = (key_of(group.words[at]), style.course)
-  if not style.needs_no_quotes or not is_alphanumeric(key, group.names) or group.has_decision(at) {
-    (before, after) = (group.standing(at), group.revised_standing(at))
-    var writer = csv_rows.new_writer()
-    @counts.add(csv_rows.write_row(edit writer, report, group.names.id(key), course, before, after))
-    @printer.add(writer.take_text())
+  if style.needs_no_quotes and is_alphanumeric(key, group.names) and not group.has_decision(at) {
+    simple_rows.print(edit @printer, edit @counts, report, course, group, at)
     return
   }
 
-  (outcome, revised) = (group.grades.outcome(at), group.revised.outcome(at))
-  edit out = @printer
-  out.add_id(key, group.names)
-  out.add_cell(course.name)
-  add_mark_and_band(edit out, report.precision(), course, outcome)
-  match (report, outcome) {
-    (:changes(_), _) => {
-      change = band_change(Standing { outcome }, Standing { outcome: revised })
-        else panic("the band has changed")
-      add_mark_and_band(edit out, :two_places, course, revised)
-      out.add_cell(change.name)
-      @counts.changed += 1
-      if change is :down { @counts.down += 1 }
-    }
-    (:results(_), :graded(grade)) => {
-      out.add(if grade.is_estimated { ",estimated," } else { ",graded," })
-      @counts.graded += 1
-    }
-    (:review, :graded(grade)) => {
-      out.add(if grade.is_estimated { ",estimated,borderline" } else { ",graded,borderline" })
-      out.add_cell(course.bands[grade.band + 1])
-      out.add_mark_cell(:two_places, course.policy.cutoffs[grade.band + 1] - grade.mark)
-      @counts.borderline += 1
-    }
-    (:results(_) | :review, :review(reason)) => {
-      out.add(",review")
-      out.add_cell(reason.text)
-      if report is :review { out.add(",,") }
-      @counts.unmarked += 1
-    }
-  }
-
-  out.end_row()
-}
-
-inline fn add_mark_and_band(
-  edit out: Printer,
-  precision: Precision,
-  course: Course,
-  outcome: Outcome,
-) {
-  claim out.has_added(old out, mark_and_band(precision, course, outcome))
-
-  match outcome {
-    :graded(grade) => {
-      out.add_mark_cell(precision, precision.round(course.policy, grade.mark, grade.band))
-      out.add_cell(course.bands[grade.band])
-    }
-    :review(_) => out.add(",,")
-  }
+  (before, after) = (group.standing(at), group.revised_standing(at))
+  var writer = csv_rows.new_writer()
+  @counts.add(csv_rows.write_row(edit writer, report, group.names.id(key), course, before, after))
+  @printer.add(writer.take_text())
 }
