@@ -1,5 +1,5 @@
-// The text of a report's simple rows, as definitions for claims. None of this is compiled, and it
-// calls none of the code that prints them.
+// The text of a report's simple rows, as definitions for claims. None of this is compiled. Like the
+// printers, it calls `band_change`, which has claims of its own.
 import ./graded_group { Group }
 import ./panel { Standing }
 import ./plain { Outcome }
