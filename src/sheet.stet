@@ -1,5 +1,5 @@
 // Reads the department's CSV files, and says where a mistake in one is.
-import csv
+import ./csv_lines
 import ./ids
 import ./units { Mark, Weight, parse_hundredths, show }
 
@@ -44,83 +44,40 @@ pub fn Sheet.mistake(self, line: Int?, message: Str) -> Mistake {
   Mistake { file: @file, line, message }
 }
 
-pub type Row { sheet: read Sheet, names: [Text], reader: read csv.Reader }
+pub type Row { sheet: read Sheet, names: [Text], reader: read csv_lines.Reader }
 
 // The header has to name each of `columns`, in any order. Other columns are ignored, and so are
-// blank rows. No cell can span lines.
+// blank rows. Each line is checked first as CSV, then for its number of cells, and then by
+// `handle`.
 pub fn Sheet.each_row(self, columns: [Str], handle: fn(Row) fails Mistake) {
-  text = through_odd_quote(@text)
+  var reader = csv_lines.Reader.new(@text)
   {
-    var header = csv.named_reader(text, ',')
-    header.rename_columns(name => name.trim())
+    names = reader.read_header()
     for column in columns {
-      if not header.names.any(name => name == column) {
+      if not names.any(name => name == column) {
         fail @mistake(none, "there's no column called \"{column}\"")
       }
     }
 
-    // A named reader would refuse a blank row of another width.
-    var reader = csv.reader(text, ','), rows_read = 0
-    width = header.names.size
-    while reader.next() catch error { fail first_error(error, text, rows_read, width) } {
-      rows_read += 1
-      is_header = rows_read == 1
-      if is_header or reader.row.all(cell => cell.bytes.all(byte => byte == ' ')) { continue }
-      if reader.row.size != width { fail wrong_width(reader.line) }
-      handle(Row { sheet: self, names: header.names, reader })
+    while reader.next() {
+      if is_blank(reader.cells()) { continue }
+      reader.check_width()
+      handle(Row { sheet: self, names, reader })
     }
-  } catch csv.ParseError(error) {
-    if error.kind is :unclosed_quote {
-      fail @mistake(error.line, "a quote isn't closed, or a cell has a line break")
-    }
-
-    fail @mistake(error.line, "{error.kind.message()}")
+  } catch csv_lines.BadLine(bad) {
+    fail @mistake(bad.number, bad.message())
   }
-
-  if text.size < @text.size { panic("a last line with an odd quote is always refused") }
 }
 
-const quote_or_newline = ascii_set("\"\n")
+fn is_blank(cells: [Text]) -> Bool { cells.all(cell => cell.bytes.all(byte => byte == ' ')) }
 
-// Ends the text after the first line with an odd number of quotes. The CSV reader then refuses that
-// line, where it would have gone on to the next for a closing quote.
-fn through_odd_quote(text: Str) -> Str {
-  var at: Size = 0
-  while text.bytes[at..].find('"') is some(before) {
-    at += before + 1
-    inside = text.bytes[at..].find_in(quote_or_newline) else break
-    at += inside + 1
-    if text[at - 1] == '\n' { return text[..at] }
-  }
-
-  text
-}
-
-// Reads a malformed row again, in case its first mistake was to have a cell too many. An open
-// quote is given ahead of that.
-fn first_error(found: csv.ParseError, text: Str, rows_above: Int, width: Size) -> csv.ParseError {
-  if found.kind is :unclosed_quote { return found }
-
-  var reader = csv.reader(text, ',')
-  for _ in 0..rows_above { _ = reader.next() }
-
-  reader.max_cells = width
-  _ = reader.next() catch error {
-    if error.kind is :too_many_cells { return wrong_width(error.line) }
-  }
-
-  found
-}
-
-fn wrong_width(line: Size) -> csv.ParseError { csv.ParseError { line, kind: :wrong_cell_count } }
-
-pub fn Row.line(self) -> Int { @reader.line }
+pub fn Row.line(self) -> Int { @reader.line() }
 
 pub fn Row.mistake(self, message: Str) -> Mistake { @sheet.mistake(@line(), message) }
 
 pub fn Row.cell(self, column: Str) -> Str {
   at = @names.find_where(name => name == column) else panic("each_row was given this column")
-  @reader.row[at].trim()
+  @reader.cells()[at].trim()
 }
 
 pub fn Row.name(self, column: Str) -> Str {

@@ -1,3 +1,4 @@
+import csv
 import ./fixtures { all_texts }
 
 const open_quote = "a quote isn't closed, or a cell has a line break"
@@ -94,4 +95,20 @@ test "no line changes how another is read" {
       expect cells("a,b\n{first}{ending}{second}{ending}") == (mistake else (above + below))
     }
   }
+}
+
+test "a line's leftmost fault is given, except that an open quote comes before an extra cell" {
+  cases: List<(Text, csv.ErrorKind)> = [
+    (`1",2,"3`, :bare_quote),
+    (`"1"x,2,3`, :text_after_quote),
+    ("1,2\r,3", :bare_cr),
+    ("\u{feff}\"1\",2,3", :bare_quote),
+    (`1,2,3"`, :wrong_cell_count),
+    (`1,2,"3"x`, :wrong_cell_count),
+  ]
+  for (line, fault) in cases {
+    expect cells("a,b\n{line}\n") == "x.csv, line 2: {fault.message()}"
+  }
+
+  expect cells("a,b\n1,2,\"3\n") == "x.csv, line 2: {open_quote}"
 }
