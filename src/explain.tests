@@ -1,7 +1,7 @@
 import csv
 import sim
 import ./fast_reports
-import ./fixtures { any_cohort, any_course, any_decisions, course_out_of, register_of }
+import ./fixtures { any_cohort, any_course, any_decisions, course_out_of, register_of, written }
 import ./panel { Action, Seen }
 
 test "an explanation is the same from packed marks" (seed: u8) {
@@ -46,15 +46,9 @@ test "an explanation gains a line with the whole mark that's in the results, if 
   course = any_course()
   cohort = any_cohort(course, List.filled_by(1 + Int(seed) % 24, at => at.zero_pad(8)))
   (register, decisions) = (register_of([course], [cohort]), any_decisions(course, cohort))
-  var report = List<u8>()
-  _ = fast_reports.write(
-    :results(:whole),
-    [course],
-    register,
-    [decisions],
-    piece => report.extend(piece),
-  )
-  rows = csv.rows(report.utf8_lossy(), ',')
+  (results, _) =
+    written(add => fast_reports.write(:results(:whole), [course], register, [decisions], add))
+  rows = csv.rows(results, ',')
   for at, student in cohort.students {
     mark = rows[at + 1][2]
     usual = explain([course], register, [decisions], student, :two_places) else panic("they sat it")

@@ -1,7 +1,7 @@
 import csv
 import sim
 import ./curve { Anchor, Curve }
-import ./fixtures { any_cohort, any_course, any_decisions, register_of, up_to }
+import ./fixtures { any_cohort, any_course, any_decisions, register_of, up_to, written }
 import ./marks { Cohort }
 import ./panel { no_decisions }
 import ./plain_reports
@@ -29,11 +29,8 @@ fn expect_same_as_plain(courses: [Course], cohorts: [Cohort], decisions: [Decisi
     :changes(courses.map(course => any_revision(course))),
   ]
   for report in reports {
-    var found = List<u8>(), expected = List<u8>()
-    counts =
-      plain_reports.write(report, courses, cohorts, decisions, piece => expected.extend(piece))
-    expect write(report, courses, register, decisions, piece => found.extend(piece)) == counts
-    expect found.utf8_lossy() == expected.utf8_lossy()
+    (text, counts) = written(add => plain_reports.write(report, courses, cohorts, decisions, add))
+    expect written(add => write(report, courses, register, decisions, add)) == (text, counts)
     expect stream(
       report,
       courses,
@@ -41,11 +38,11 @@ fn expect_same_as_plain(courses: [Course], cohorts: [Cohort], decisions: [Decisi
       decisions,
       List<u8>(),
       (edit sink, piece) => sink.extend(piece),
-    ) == (expected, counts)
+    ) == (text.into_bytes(), counts)
   }
 }
 
-// Mostly plain, but it may be too long for a template, need quotes or look like a formula.
+// Mostly ordinary, but it may be too long for a template, need quotes or look like a formula.
 fn any_name(usual: Str) -> Text {
   if Sim.below(8) > 0 { return usual }
   usual
@@ -69,15 +66,9 @@ fn any_id(number: Int) -> Text {
 }
 
 fn cells_of(report: Report, course: Course, cohort: Cohort) -> List<List<Text>> {
-  var bytes = List<u8>()
-  _ = write(
-    report,
-    [course],
-    register_of([course], [cohort]),
-    [Decisions()],
-    piece => bytes.extend(piece),
-  )
-  csv.rows(bytes.utf8_lossy(), ',').map(row => row.map(cell => csv.unescape_formula(cell)))
+  register = register_of([course], [cohort])
+  (text, _) = written(add => write(report, [course], register, [Decisions()], add))
+  csv.rows(text, ',').map(row => row.map(cell => csv.unescape_formula(cell)))
 }
 
 test "every report is the plain version's" (seed: u8) {
@@ -116,16 +107,8 @@ test "courses stay in order, in one section or over several batches" {
   decisions = no_decisions(courses)
   expect_same_as_plain(courses, cohorts, decisions)
 
-  var found = List<u8>(), expected = List<u8>()
-  register = register_of(courses, cohorts)
-  expect Plan.new(:results(:two_places), courses, register, decisions, each(1, 3))
-      .write(piece => found.extend(piece))
-    == plain_reports.write(
-      :results(:two_places),
-      courses,
-      cohorts,
-      decisions,
-      piece => expected.extend(piece),
-    )
-  expect found == expected
+  (report, register) = (Report.results(:two_places), register_of(courses, cohorts))
+  plan = Plan.new(report, courses, register, decisions, each(1, 3))
+  expect written(add => plan.write(add))
+    == written(add => plain_reports.write(report, courses, cohorts, decisions, add))
 }

@@ -1,4 +1,5 @@
 // Courses and marks that several modules' tests share.
+import io
 import sim
 import ./anchors
 import ./curve { Anchor, Curve }
@@ -8,6 +9,7 @@ import ./packing { Packing, blank_word }
 import ./panel { Action, Decision, Decisions, Seen }
 import ./plain { Estimator, Policy }
 import ./plain_cohort
+import ./report { Counts }
 import ./roll { Page, Register, Roll, page_size }
 import ./scheme { Component, Course, Paper }
 import ./sheet { Sheet }
@@ -258,4 +260,11 @@ pub fn register_of(courses: [Course], cohorts: [Cohort]) -> Register {
   }
 
   Register { rolls, names }
+}
+
+// Returns the text of the report that `write` writes, and its counts.
+pub fn written(write: fn(fn([u8]) fails io.Error) -> Counts fails io.Error) -> (Text, Counts) {
+  var bytes = List<u8>()
+  counts = write(piece => bytes.extend(piece))
+  (bytes.into_text() else panic("a report is UTF-8"), counts)
 }

@@ -4,6 +4,7 @@ import sim
 import system { FakeDisk }
 import server/scenarios { CommandResult, read_file, run_command, write_file }
 import ./end_to_end/folders { add_lines, demo, failure, with_demo, write_marks }
+import ./fixtures { written }
 
 // Runs the scene on a simulated machine that has the real main and these files.
 pub fn with_main(files: [(Str, [u8])], scene: fn()) {
@@ -80,15 +81,9 @@ fn plain_result(command: Str) -> CommandResult {
     else => :changes(anchors.revised(courses, demo_sheet("revised-anchors.csv")))
   }
 
-  var bytes = List<u8>()
-  counts = plain_reports.write(
-    report,
-    courses,
-    cohorts,
-    panel.no_decisions(courses),
-    piece => bytes.extend(piece),
-  )
-  CommandResult { stdout: bytes.utf8_lossy(), stderr: "{report.summary(counts)}\n" }
+  decided = panel.no_decisions(courses)
+  (stdout, counts) = written(add => plain_reports.write(report, courses, cohorts, decided, add))
+  CommandResult { stdout, stderr: "{report.summary(counts)}\n" }
 }
 
 test "a file is packed, and reads the same if one call to the disk fails"

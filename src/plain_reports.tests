@@ -1,6 +1,6 @@
 import csv
 import ./curve { Anchor, Curve }
-import ./fixtures { course_out_of }
+import ./fixtures { course_out_of, written }
 import ./panel { Action, Decision, Seen }
 import ./plain { Policy }
 import ./slots { Slot }
@@ -18,9 +18,9 @@ fn sat(raw: u16) -> Slot { slots.of_mark(narrow_course().components[0], 0, raw) 
 fn rows_for(report: Report, slot: Slot, action: Action, note: Str = "why") -> (Text, Counts) {
   cohort = Cohort { students: ["1"], columns: [[slot]] }
   decisions: Decisions = Map.of_pairs([("1", Decision { action, note })])
-  var bytes = List<u8>()
-  counts = write(report, [narrow_course()], [cohort], [decisions], piece => bytes.extend(piece))
-  (bytes.utf8_lossy().trim_prefix(report.header()), counts)
+  course = narrow_course()
+  (text, counts) = written(add => write(report, [course], [cohort], [decisions], add))
+  (text.trim_prefix(report.header()), counts)
 }
 
 fn raise_from(mark: Int) -> Action { :raise(Seen { mark, band: "C" }) }
