@@ -98,7 +98,7 @@ fn read_marks(courses: [Course], path: Path) -> Marks {
   if is_file and read_in_place(courses, path) is some(register) { return :packed(register) }
 
   sheet = read_sheet(path, "marks.csv")
-  if not is_file and parallel_marks.read_sheet(courses, sheet) is some(register) {
+  if not is_file and parallel_marks.pack_sheet(courses, sheet) is some(register) {
     return :packed(register)
   }
 

@@ -7,7 +7,7 @@ import ./cuts { read_until }
 import ./ids
 import ./keys { Names }
 import ./mark_rows { Format, GaveUp, row_size }
-import ./marks { Cohort }
+import ./marks
 import ./packing { Packing }
 import ./paper_table { PaperTable }
 import ./pile { Pile }
@@ -59,7 +59,7 @@ fn is_plain_reading(
   }
 }
 
-pub fn read_sheet(courses: [Course], sheet: Sheet) -> Register? {
+pub fn pack_sheet(courses: [Course], sheet: Sheet) -> Register? {
   read(courses, sheet.text.size, (at, edit into) => copy_out(sheet.text, at, edit into))
 }
 

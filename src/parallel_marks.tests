@@ -4,13 +4,13 @@ import ./fixtures { all_texts, course_out_of, marks_header, sample_courses, up_t
 // The last course takes two words for each student.
 fn courses() -> List<Course> { sample_courses() + [course_out_of(List.filled(5, [999]))] }
 
-fn read_in_pieces(text: [u8], count: Int, most: Int) -> List<Cohort>? {
+fn read_in_pieces(text: [u8], count: Int, most: Int) -> List<marks.Cohort>? {
   division = Division { cores: count, least_part: 1 + text.size / 8, block_size: most }
   read_divided(courses(), text.size, division, (at, edit into) => copy_out(text, at, edit into))
     .map(register => register.unpack())
 }
 
-fn read_plainly(text: [u8]) -> List<Cohort>? {
+fn read_plainly(text: [u8]) -> List<marks.Cohort>? {
   marks.read_cohorts(courses(), Sheet.decode("", copy text)) catch _ { none }
 }
 
@@ -124,7 +124,7 @@ test "valid sheets are read in pieces, with no help from the plain reader" (
 ) {
   text = any_valid_sheet(students % 20)
   expect read_plainly(text) is not none
-  expect read_sheet(courses(), Sheet.decode("", copy text.bytes)) is not none
+  expect pack_sheet(courses(), Sheet.decode("", copy text.bytes)) is not none
   expect_same_as_plain(text, size)
 }
 
@@ -299,7 +299,7 @@ test "both readers refuse an id with any invisible character" {
   for char in fixtures.invisible_chars() {
     for cell in fixtures.cells_with(char) {
       rows = fixtures.sheet_of("marks.csv", "{marks_header}7,Art,folio,A,5\n{cell},Art,folio,A,6")
-      expect read_sheet(all, rows) is none
+      expect pack_sheet(all, rows) is none
       found = {
         _ = marks.read_cohorts(all, rows)
         "accepted"
