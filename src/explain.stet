@@ -4,12 +4,12 @@ part proofs/explain
 import parallel
 import printf
 import ./curve { Curve }
-import ./marks { Cohort }
+import ./inputs { PackedInputs, PlainInputs }
 import ./panel { Decision, Decisions, Issued, Ruling, Standing }
 import ./plain { Grade, Part }
 import ./plain_cohort
 import ./precision { Precision }
-import ./roll { Register, Roll, finds_slot, locates, word_at }
+import ./roll { Roll, finds_slot, locates, word_at }
 import ./rules
 import ./scheme { Component, Course }
 import ./slots { Slot }
@@ -17,16 +17,10 @@ import ./units { Mark, Raw, divide_rounded, show }
 import ./vector_grade { Grader }
 
 // Returns none if the student is in no course.
-pub fn explain(
-  courses: [Course],
-  register: Register,
-  decisions: [Decisions],
-  student: Str,
-  precision: Precision,
-) -> Text? {
-  key = try register.names.find(student)
-  join(parallel.filled_by(courses.size, number => {
-    (course, roll) = (courses[number], register.rolls[number])
+pub fn explain(inputs: PackedInputs, student: Str, precision: Precision) -> Text? {
+  key = try inputs.marks.names.find(student)
+  join(parallel.filled_by(inputs.courses.size, number => {
+    (course, roll) = (inputs.courses[number], inputs.marks.rolls[number])
     (group, at) = try roll.find(key)
     own = roll.slots(roll.group(group), at)
     parts = parts_of(course, roll, group, at, own)
@@ -35,7 +29,7 @@ pub fn explain(
       panic("the working doesn't match the student's result")
     }
 
-    section(student, course, own, parts, decisions[number], precision)
+    section(student, course, own, parts, inputs.decisions[number], precision)
   }))
 }
 
@@ -60,26 +54,13 @@ fn parts_of(course: Course, roll: Roll, group: Size, at: Size, own: [Slot]) -> L
 }
 
 // The same, from marks that weren't packed.
-pub fn explain_plainly(
-  courses: [Course],
-  cohorts: [Cohort],
-  decisions: [Decisions],
-  student: Str,
-  precision: Precision,
-) -> Text? {
-  join(List.filled_by(courses.size, number => {
-    (course, cohort) = (courses[number], cohorts[number])
+pub fn explain_plainly(inputs: PlainInputs, student: Str, precision: Precision) -> Text? {
+  join(List.filled_by(inputs.courses.size, number => {
+    (course, cohort) = (inputs.courses[number], inputs.marks[number])
     at = try cohort.students.find_where(known => known == student)
     own = cohort.columns.map(column => column[at])
-    from = plain_cohort.baselines(course, cohort.columns)
-    section(
-      student,
-      course,
-      own,
-      plain_cohort.parts(course, own, from),
-      decisions[number],
-      precision,
-    )
+    parts = plain_cohort.parts(course, own, plain_cohort.baselines(course, cohort.columns))
+    section(student, course, own, parts, inputs.decisions[number], precision)
   }))
 }
 

@@ -1,20 +1,21 @@
 import csv
 import sim
 import ./fast_reports
-import ./fixtures { any_cohort, any_course, any_decisions, course_out_of, register_of, written }
+import ./fixtures { any_cohort, any_course, any_decisions, course_out_of, one_course, packed }
+import ./fixtures { undecided, with_any_decisions, written }
+import ./marks { Cohort }
 import ./panel { Action, Seen }
 
 test "an explanation is the same from packed marks" (seed: u8) {
   courses = List.filled_by(3, _ => any_course())
   ids = List.filled_by(Int(seed) % 30, at => if at % 2 == 0 { "{at}" } else { "S{at}" })
   cohorts = courses.map(course => any_cohort(course, ids[Sim.below(ids.size + 1)..]))
-  register = register_of(courses, cohorts)
-  some_decided = List.filled_by(3, at => any_decisions(courses[at], cohorts[at]))
-  for student in ids.last_items(4).list() + ["0", "00", "S1", "nobody"] {
-    for decisions in [panel.no_decisions(courses), some_decided] {
+  without_panel = undecided(courses, cohorts)
+  for inputs in [without_panel, with_any_decisions(without_panel)] {
+    fast = packed(inputs)
+    for student in ids.last_items(4).list() + ["0", "00", "S1", "nobody"] {
       for precision in Precision.all {
-        expect explain(courses, register, decisions, student, precision)
-          == explain_plainly(courses, cohorts, decisions, student, precision)
+        expect explain(fast, student, precision) == explain_plainly(inputs, student, precision)
       }
     }
   }
@@ -33,9 +34,9 @@ test "a decision adds one line, after the usual working" {
   for (slot, action, effect) in cases {
     cohort = Cohort { students: ["1"], columns: [[slot]] }
     decisions: Decisions = Map.of_pairs([("1", Decision { action, note: "two\nlines" })])
-    usual = explain_plainly([course], [cohort], [Decisions()], "1", :two_places)
-      else panic("1 is a student")
-    expect explain_plainly([course], [cohort], [decisions], "1", :two_places)
+    usual =
+      explain_plainly(undecided([course], [cohort]), "1", :two_places) else panic("1 is a student")
+    expect explain_plainly(one_course(course, cohort, decisions), "1", :two_places)
       == "{usual}  Panel: {effect} (two\u{fffd}lines)\n"
   }
 }
@@ -45,14 +46,13 @@ test "an explanation gains a line with the whole mark that's in the results, if 
 ) {
   course = any_course()
   cohort = any_cohort(course, List.filled_by(1 + Int(seed) % 24, at => at.zero_pad(8)))
-  (register, decisions) = (register_of([course], [cohort]), any_decisions(course, cohort))
-  (results, _) =
-    written(add => fast_reports.write(:results(:whole), [course], register, [decisions], add))
+  inputs = packed(one_course(course, cohort, any_decisions(course, cohort)))
+  (results, _) = written(add => fast_reports.write(:results(:whole), inputs, add))
   rows = csv.rows(results, ',')
   for at, student in cohort.students {
     mark = rows[at + 1][2]
-    usual = explain([course], register, [decisions], student, :two_places) else panic("they sat it")
-    expect explain([course], register, [decisions], student, :whole)
+    usual = explain(inputs, student, :two_places) else panic("they sat it")
+    expect explain(inputs, student, :whole)
       == if mark.is_empty() { usual } else { "{usual}  Whole mark: {mark}\n" }
   }
 }

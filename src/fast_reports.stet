@@ -4,12 +4,12 @@ import io
 import parallel
 import ./decision_index { DecisionIndex, are_rulings }
 import ./graded_group { Group }
-import ./panel { Decisions, Ruling }
+import ./inputs { PackedInputs }
+import ./panel { Ruling }
 import ./printer
 import ./report { Counts, Report }
 import ./report_rows { Section, Style }
 import ./roll { Register, page_size }
-import ./scheme { Course }
 import ./template_rows { are_mark_texts }
 import ./vector_grade { Grader }
 
@@ -44,20 +44,14 @@ spec fn Subject.is_for(self, report: Report, register: Register) -> Bool {
     }
 }
 
-fn Plan.new(
-  report: read Report,
-  courses: [Course],
-  register: read Register,
-  decisions: [Decisions],
-  section_size: Size,
-) -> Plan {
-  claim are_subjects(result.subjects, report, courses, register, decisions)
+fn Plan.new(report: read Report, inputs: read PackedInputs, section_size: Size) -> Plan {
+  claim are_subjects(result.subjects, report, inputs)
 
-  subjects = find_subjects(report, courses, register, decisions)
-  sections = divide(subjects, register, section_size)
-  top = courses.map(course => course.policy.top).max() else 0
+  subjects = find_subjects(report, inputs)
+  sections = divide(subjects, inputs.marks, section_size)
+  top = inputs.courses.map(course => course.policy.top).max() else 0
   mark_texts = List.filled_by(top + 1, mark => printer.mark_text(report.precision(), mark))
-  Plan { report, register, subjects, sections, mark_texts }
+  Plan { report, register: inputs.marks, subjects, sections, mark_texts }
 }
 
 // Every group of every subject, in order.
@@ -169,13 +163,11 @@ fn Plan.print_group(self, subject: Subject, number: Size, edit section: Section)
 // Writes to `sink` from whichever core is free, while the others go on grading.
 pub fn stream<S: Owned>(
   report: Report,
-  courses: [Course],
-  register: Register,
-  decisions: [Decisions],
+  inputs: PackedInputs,
   take sink: S,
   add: concurrent fn(edit S, [u8]) fails io.Error,
 ) -> (S, Counts) {
-  plan = Plan.new(report, courses, register, decisions, page_size / 2)
+  plan = Plan.new(report, inputs, page_size / 2)
   add(edit sink, report.header())
   cores.fold(
     plan.sections,
@@ -197,15 +189,9 @@ pub fn stream<S: Owned>(
 const batch_size = 8
 
 // The same, for an `add` that only this core may call. The others wait while it does.
-pub fn write(
-  report: Report,
-  courses: [Course],
-  register: Register,
-  decisions: [Decisions],
-  add: fn([u8]) fails io.Error,
-) -> Counts {
+pub fn write(report: Report, inputs: PackedInputs, add: fn([u8]) fails io.Error) -> Counts {
   // Results are then long enough to be written as they are, and not copied to a buffer first.
-  Plan.new(report, courses, register, decisions, 2 * page_size).write(add)
+  Plan.new(report, inputs, 2 * page_size).write(add)
 }
 
 fn Plan.write(self, add: fn([u8]) fails io.Error) -> Counts {
@@ -229,64 +215,46 @@ fn Plan.write(self, add: fn([u8]) fails io.Error) -> Counts {
 
 // A course is only left out if it has no students, or if the revision doesn't touch it and it has
 // no decisions to count.
-spec fn are_subjects(
-  subjects: [Subject],
-  report: Report,
-  courses: [Course],
-  register: Register,
-  decisions: [Decisions],
-) -> Bool {
-  wanted = range_list(0, courses.size)
-    .filter(number => is_wanted(report, courses, register, decisions, number))
+spec fn are_subjects(subjects: [Subject], report: Report, inputs: PackedInputs) -> Bool {
+  wanted = range_list(0, inputs.courses.size).filter(number => is_wanted(report, inputs, number))
   subjects.map(subject => Int(subject.number)) == wanted and every subject in subjects {
-    courses.get(subject.number) == subject.style.course
-      and decisions.get(subject.number) is some(own)
+    inputs.courses.get(subject.number) == subject.style.course
+      and inputs.decisions.get(subject.number) is some(own)
       and identical(subject.index.decisions, own)
   }
 }
 
-spec fn is_wanted(
-  report: Report,
-  courses: [Course],
-  register: Register,
-  decisions: [Decisions],
-  number: Int,
-) -> Bool {
-  register.rolls.get(number) is some(roll)
+spec fn is_wanted(report: Report, inputs: PackedInputs, number: Int) -> Bool {
+  inputs.marks.rolls.get(number) is some(roll)
     and roll.pages.size > 0
     and not (report is :changes(revised)
-      and revised.get(number) == courses.get(number)
-      and decisions.get(number)?.size == 0)
+      and revised.get(number) == inputs.courses.get(number)
+      and inputs.decisions.get(number)?.size == 0)
 }
 
-fn find_subjects(
-  report: Report,
-  courses: [Course],
-  register: Register,
-  decisions: [Decisions],
-) -> List<Subject> {
-  claim every subject in result { subject.is_for(report, register) }
-  claim are_subjects(result, report, courses, register, decisions)
+fn find_subjects(report: Report, inputs: PackedInputs) -> List<Subject> {
+  claim every subject in result { subject.is_for(report, inputs.marks) }
+  claim are_subjects(result, report, inputs)
 
   var numbers = List<Size>()
-  for number, course in courses {
-    invariant numbers
-      == range_list(0, number).filter(done => is_wanted(report, courses, register, decisions, done))
+  for number, course in inputs.courses {
+    invariant numbers == range_list(0, number).filter(done => is_wanted(report, inputs, done))
 
-    is_untouched =
-      report is :changes(revised) and revised[number] == course and decisions[number].is_empty()
-    if not is_untouched and not register.rolls[number].pages.is_empty() { numbers.push(number) }
+    is_untouched = report is :changes(revised)
+      and revised[number] == course
+      and inputs.decisions[number].is_empty()
+    if not is_untouched and not inputs.marks.rolls[number].pages.is_empty() { numbers.push(number) }
   }
 
   parallel.map(numbers, number => {
-    roll = register.rolls[number]
+    roll = inputs.marks.rolls[number]
     revised: Grader? = if report is :changes(all) { Grader.new(all[number], roll) } else { none }
     Subject {
       number,
-      style: Style.of(courses[number]),
-      grader: Grader.new(courses[number], roll),
+      style: Style.of(inputs.courses[number]),
+      grader: Grader.new(inputs.courses[number], roll),
       revised,
-      index: DecisionIndex.new(decisions[number], register.names),
+      index: DecisionIndex.new(inputs.decisions[number], inputs.marks.names),
     }
   })
 }

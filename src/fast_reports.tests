@@ -1,10 +1,11 @@
 import csv
 import sim
 import ./curve { Anchor, Curve }
-import ./fixtures { any_cohort, any_course, any_decisions, register_of, up_to, written }
+import ./fixtures { any_cohort, any_course, packed, undecided, up_to, with_any_decisions, written }
+import ./inputs { PlainInputs }
 import ./marks { Cohort }
-import ./panel { no_decisions }
 import ./plain_reports
+import ./scheme { Course }
 
 fn any_revision(take course: Course) -> Course {
   top = course.policy.top
@@ -20,25 +21,19 @@ fn any_revision(take course: Course) -> Course {
   course
 }
 
-fn expect_same_as_plain(courses: [Course], cohorts: [Cohort], decisions: [Decisions]) {
-  register = register_of(courses, cohorts)
+fn expect_same_as_plain(inputs: PlainInputs) {
+  fast = packed(inputs)
   reports: [Report; 4] = [
     :results(:two_places),
     :results(:whole),
     :review,
-    :changes(courses.map(course => any_revision(course))),
+    :changes(inputs.courses.map(course => any_revision(course))),
   ]
   for report in reports {
-    (text, counts) = written(add => plain_reports.write(report, courses, cohorts, decisions, add))
-    expect written(add => write(report, courses, register, decisions, add)) == (text, counts)
-    expect stream(
-      report,
-      courses,
-      register,
-      decisions,
-      List<u8>(),
-      (edit sink, piece) => sink.extend(piece),
-    ) == (text.into_bytes(), counts)
+    (text, counts) = written(add => plain_reports.write(report, inputs, add))
+    expect written(add => write(report, fast, add)) == (text, counts)
+    expect stream(report, fast, List<u8>(), (edit sink, piece) => sink.extend(piece))
+      == (text.into_bytes(), counts)
   }
 }
 
@@ -66,8 +61,8 @@ fn any_id(number: Int) -> Text {
 }
 
 fn cells_of(report: Report, course: Course, cohort: Cohort) -> List<List<Text>> {
-  register = register_of([course], [cohort])
-  (text, _) = written(add => write(report, [course], register, [Decisions()], add))
+  inputs = packed(undecided([course], [cohort]))
+  (text, _) = written(add => write(report, inputs, add))
   csv.rows(text, ',').map(row => row.map(cell => csv.unescape_formula(cell)))
 }
 
@@ -75,10 +70,9 @@ test "every report is the plain version's" (seed: u8) {
   courses = List.filled_by(Sim.below(4), _ => any_named_course())
   ids = Set.of(List.filled_by(Int(seed) % 100, at => any_id(at))).keys()
   cohorts = courses.map(course => any_cohort(course, ids[Sim.below(ids.size + 1)..]))
-  expect_same_as_plain(courses, cohorts, no_decisions(courses))
-
-  decisions = List.filled_by(courses.size, at => any_decisions(courses[at], cohorts[at]))
-  expect_same_as_plain(courses, cohorts, decisions)
+  inputs = undecided(courses, cohorts)
+  expect_same_as_plain(inputs)
+  expect_same_as_plain(with_any_decisions(inputs))
 }
 
 // Both versions print such rows by the same code, so this compares them with the proved ones.
@@ -104,11 +98,10 @@ test "quotes around an id change nothing else in its row" (seed: u8) {
 test "courses stay in order, in one section or over several batches" {
   courses = List.filled_by(6 * batch_size + 1, _ => any_course())
   cohorts = courses.map(course => any_cohort(course, ["1", "2"]))
-  decisions = no_decisions(courses)
-  expect_same_as_plain(courses, cohorts, decisions)
+  inputs = undecided(courses, cohorts)
+  expect_same_as_plain(inputs)
 
-  (report, register) = (Report.results(:two_places), register_of(courses, cohorts))
-  plan = Plan.new(report, courses, register, decisions, each(1, 3))
-  expect written(add => plan.write(add))
-    == written(add => plain_reports.write(report, courses, cohorts, decisions, add))
+  (report, fast) = (Report.results(:two_places), packed(inputs))
+  plan = Plan.new(report, fast, each(1, 3))
+  expect written(add => plan.write(add)) == written(add => plain_reports.write(report, inputs, add))
 }

@@ -3,6 +3,7 @@ import io
 import sim
 import ./anchors
 import ./curve { Anchor, Curve }
+import ./inputs { Inputs, PackedInputs, PlainInputs }
 import ./keys { Names }
 import ./marks { Cohort }
 import ./packing { Packing, blank_word }
@@ -260,6 +261,27 @@ pub fn register_of(courses: [Course], cohorts: [Cohort]) -> Register {
   }
 
   Register { rolls, names }
+}
+
+pub fn undecided(courses: [Course], cohorts: [Cohort]) -> PlainInputs {
+  Inputs { courses, marks: cohorts, decisions: panel.no_decisions(courses) }
+}
+
+pub fn one_course(course: Course, cohort: Cohort, decisions: Decisions) -> PlainInputs {
+  Inputs { ..undecided([course], [cohort]), decisions: [decisions] }
+}
+
+pub fn with_any_decisions(inputs: PlainInputs) -> PlainInputs {
+  (courses, cohorts) = (inputs.courses, inputs.marks)
+  Inputs {
+    ..inputs,
+    decisions: List.filled_by(courses.size, at => any_decisions(courses[at], cohorts[at])),
+  }
+}
+
+pub fn packed(inputs: PlainInputs) -> PackedInputs {
+  register = register_of(inputs.courses, inputs.marks)
+  Inputs { courses: inputs.courses, marks: register, decisions: inputs.decisions }
 }
 
 // Returns the text of the report that `write` writes, and its counts.

@@ -7,6 +7,7 @@ import ./anchors
 import ./decisions
 import ./explain
 import ./fast_reports
+import ./inputs { Inputs, PackedInputs, PlainInputs }
 import ./marks { Cohort }
 import ./panel { Decisions }
 import ./parallel_marks
@@ -41,24 +42,27 @@ Options is cli.Cli {
   command as "COMMAND"
 }
 
+fn Command.folder(self) -> Path {
+  match self {
+    :results(folder) | :review(folder) | :compare(folder, _) | :explain(folder, _) => folder.path()
+  }
+}
+
 const input_names = ["courses.csv", "weights.csv", "bands.csv", "anchors.csv", "marks.csv"]
 
 type Failure = out_is_input | reader_left | write_failed(Text)
 
 // Nothing is written until all of the input has been read and checked.
-claim never uses files except [files.read, write_report, write_explanation]
-claim never uses Stdout except [write_report, write_explanation, cli.read, cli.report]
-claim before write_report(_, _, _, _, _) { has_read_folder() }
-claim before write_explanation(_, _, _, _, _, _) { has_read_folder() }
+claim never uses files except [files.read, write_answer]
+claim never uses Stdout except [write_answer, cli.read, cli.report]
+claim before write_answer(_, _, _) { read_courses returned _ and read_marks returned _ }
 
-claim before write_report(_, report, _, _, _) {
-  if report is :changes(revised) { anchors.revised returned revised }
+claim before write_answer(_, request, _) {
+  if request is :report(:changes(revised)) { anchors.revised returned revised }
 }
 
-claim before read_sheet(_, _) { not write_report called and not write_explanation called }
-claim before read_in_place(_, _) { not write_report called and not write_explanation called }
-
-spec fn has_read_folder() -> Bool { read_courses returned _ and read_marks returned _ }
+claim before read_sheet(_, _) { not write_answer called }
+claim before read_in_place(_, _) { not write_answer called }
 
 // Fails if the file changes meanwhile, since the rest of its rows may be yet to come.
 fn read_unchanged(path: Path) -> List<u8> {
@@ -69,7 +73,7 @@ fn read_unchanged(path: Path) -> List<u8> {
 
 fn read_sheet(path: Path, file: Str) -> Sheet { Sheet.decode(file, read_unchanged(path)) }
 
-fn read_input(folder: Path, name: Str) -> Sheet { read_sheet("{folder}/{name}", name) }
+fn read_in_folder(folder: Path, name: Str) -> Sheet { read_sheet("{folder}/{name}", name) }
 
 fn read_courses(folder: Path) -> List<Course> {
   claim if succeeds {
@@ -77,11 +81,11 @@ fn read_courses(folder: Path) -> List<Course> {
   }
 
   var courses = scheme.read_courses(
-    read_input(folder, "courses.csv"),
-    read_input(folder, "weights.csv"),
-    read_input(folder, "bands.csv"),
+    read_in_folder(folder, "courses.csv"),
+    read_in_folder(folder, "weights.csv"),
+    read_in_folder(folder, "bands.csv"),
   )
-  anchors.add_papers(edit courses, read_input(folder, "anchors.csv"))
+  anchors.add_papers(edit courses, read_in_folder(folder, "anchors.csv"))
   courses
 }
 
@@ -117,85 +121,83 @@ fn read_in_place(courses: [Course], path: Path) -> Register? {
   }
 }
 
-fn read_decisions(courses: [Course], all: Marks, file: cli.File) -> List<Decisions> {
-  claim if succeeds { read_sheet never failed and decisions.read returned result }
+fn read_decisions(
+  given: cli.File?,
+  courses: [Course],
+  find_stranger: pure fn(Size, [Text]) -> Size?,
+) -> List<Decisions> {
+  claim if succeeds { read_sheet never failed and are_as_read(result, given) }
 
-  decisions.read(courses, read_sheet(file.path(), file.text()), (number, ids) => match all {
-    :packed(register) => register.find_stranger(number, ids)
-    :plain(cohorts) => cohorts[number].find_stranger(ids)
-  })
+  file = given else return panel.no_decisions(courses)
+  decisions.read(courses, read_sheet(file.path(), file.text()), find_stranger)
 }
 
-fn Command.folder(self) -> Path {
-  match self {
-    :results(folder) | :review(folder) | :compare(folder, _) | :explain(folder, _) => folder.path()
+spec fn are_as_read(decided: [Decisions], file: cli.File?) -> Bool {
+  if file is none {
+    every own in decided { own.is_empty() }
+  } else {
+    decisions.read returned decided
   }
 }
 
-fn write_report(out: Path?, report: Report, courses: [Course], all: Marks, given: [Decisions]?) {
-  undecided = panel.no_decisions(courses)
-  decided = given else undecided
-  counts = match all {
-    :packed(register) if out is none => print_report(report, courses, register, decided)
-    :packed(register) =>
-      save_report(out, add => fast_reports.write(report, courses, register, decided, add))
-    :plain(cohorts) =>
-      save_report(out, add => plain_reports.write(report, courses, cohorts, decided, add))
-  } catch e {
-    fail if e.reason is :closed and out is none {
-      Failure.reader_left
-    } else {
-      Failure.write_failed("{e}")
+type EitherInputs = packed(PackedInputs) | plain(PlainInputs)
+
+// Adds the marks and any decisions to the courses.
+fn read_inputs(options: Options, courses: [Course]) -> EitherInputs {
+  match read_marks(courses, "{options.command.folder()}/marks.csv") {
+    :packed(register) => {
+      decided =
+        read_decisions(options.decisions, courses, (at, ids) => register.find_stranger(at, ids))
+      :packed(Inputs { courses, marks: register, decisions: decided })
+    }
+    :plain(cohorts) => {
+      decided =
+        read_decisions(options.decisions, courses, (at, ids) => cohorts[at].find_stranger(ids))
+      :plain(Inputs { courses, marks: cohorts, decisions: decided })
     }
   }
+}
 
-  io.print_error(report.summary(counts))
-  if given is not none {
-    io.print_error("{counts.decided} decided, {counts.lapsed} lapsed")
+// What a command is to write.
+type Request = report(Report) | explanation(student: Text, precision: Precision)
+
+fn read_request(options: Options, courses: [Course]) -> Request {
+  precision: Precision = if options.whole_marks { :whole } else { :two_places }
+  match options.command {
+    :results(_) => :report(:results(precision))
+    :review(_) => :report(:review)
+    :compare(_, file) =>
+      :report(:changes(anchors.revised(courses, read_sheet(file.path(), file.text()))))
+    :explain(_, student) => :explanation(student, precision)
   }
 }
 
-fn print_report(
-  report: Report,
-  courses: [Course],
-  register: Register,
-  decided: [Decisions],
-) -> Counts {
-  fast_reports.stream(
-    report,
-    courses,
-    register,
-    decided,
-    (),
-    (edit _, bytes) => io.write_stdout(bytes),
-  ).1
-}
-
-fn save_report(out: Path?, write: fn(fn([u8]) fails io.Error) -> Counts fails io.Error) -> Counts {
+// Packed marks go to the fast code, and others to the plain version. Only a report has any counts.
+fn write_answer(out: Path?, request: Request, either: EitherInputs) -> Counts {
   var counts = Counts {}
-  io.save_or_print(out, add => { counts = write(add) })
+  match (request, either) {
+    (:report(report), :packed(inputs)) if out is none =>
+      counts = fast_reports.stream(report, inputs, (), (edit _, bytes) => io.write_stdout(bytes)).1
+    (:report(report), :packed(inputs)) =>
+      io.save_or_print(out, add => { counts = fast_reports.write(report, inputs, add) })
+    (:report(report), :plain(inputs)) =>
+      io.save_or_print(out, add => { counts = plain_reports.write(report, inputs, add) })
+    (:explanation(student, precision), :packed(inputs)) =>
+      write_explanation(out, student, explain.explain(inputs, student, precision))
+    (:explanation(student, precision), :plain(inputs)) =>
+      write_explanation(out, student, explain.explain_plainly(inputs, student, precision))
+  } catch io.Error(e) {
+    if request is :report(_) and out is none and e.reason is :closed { fail Failure.reader_left }
+    fail Failure.write_failed("{e}")
+  }
+
   counts
 }
 
-fn write_explanation(
-  out: Path?,
-  student: Str,
-  precision: Precision,
-  courses: [Course],
-  all: Marks,
-  given: [Decisions]?,
-) {
-  undecided = panel.no_decisions(courses)
-  decided = given else undecided
-  found = match all {
-    :packed(register) => explain.explain(courses, register, decided, student, precision)
-    :plain(cohorts) => explain.explain_plainly(courses, cohorts, decided, student, precision)
-  }
-
+fn write_explanation(out: Path?, student: Str, found: Text?) {
   text = found
     else fail Mistake { file: "marks.csv", line: none, message: "there's no student \"{student}\"" }
-
-  io.save_or_print(out, add => add(text)) catch e { fail Failure.write_failed("{e}") }
+  io.save_or_print(out, add => add(text))
 }
 
 fn is_input(out: Path, options: Options) -> Bool {
@@ -210,11 +212,6 @@ spec fn spares_inputs(out: Path?, options: Options) -> Bool {
   if out is some(path) { is_input(path, options) returned false }
 }
 
-spec fn are_as_read(given: [Decisions]?, options: Options) -> Bool {
-  (given is none) == (options.decisions is none)
-    and if given is some(all) { read_decisions returned all }
-}
-
 fn run(options: Options) {
   // A mistake is never passed over.
   claim if succeeds {
@@ -222,38 +219,32 @@ fn run(options: Options) {
   }
 
   // Every command is given the decisions that were read, and none without --decisions.
-  claim before write_report(_, _, _, _, given) { are_as_read(given, options) }
-  claim before write_explanation(_, _, _, _, _, given) { are_as_read(given, options) }
-
-  // Marks are whole with --whole-marks, and never without it.
-  claim before write_report(_, report, _, _, _) {
-    (report.precision() is :whole) == options.whole_marks
+  claim before write_answer(_, _, either) {
+    match either {
+      :packed(inputs) => are_as_read(inputs.decisions, options.decisions)
+      :plain(inputs) => are_as_read(inputs.decisions, options.decisions)
+    }
   }
 
-  claim before write_explanation(_, _, precision, _, _, _) {
-    (precision is :whole) == options.whole_marks
+  // Marks are whole with --whole-marks, and never without it.
+  claim before write_answer(_, request, _) {
+    (request is :report(:results(:whole)) | :explanation(_, :whole)) == options.whole_marks
   }
 
   // Every command first makes sure that --out isn't one of its inputs.
-  claim before write_report(out, _, _, _, _) { spares_inputs(out, options) }
-  claim before write_explanation(out, _, _, _, _, _) { spares_inputs(out, options) }
+  claim before write_answer(out, _, _) { spares_inputs(out, options) }
 
   out = options.out?.path()
   if out is some(path) and is_input(path, options) { fail Failure.out_is_input }
 
-  folder = options.command.folder()
-  courses = read_courses(folder)
-  all = read_marks(courses, "{folder}/marks.csv")
-  given = options.decisions.map(file => read_decisions(courses, all, file))
-  precision: Precision = if options.whole_marks { :whole } else { :two_places }
-  match options.command {
-    :results(_) => write_report(out, :results(precision), courses, all, given)
-    :review(_) => write_report(out, :review, courses, all, given)
-    :compare(_, file) => {
-      revised = anchors.revised(courses, read_sheet(file.path(), file.text()))
-      write_report(out, :changes(revised), courses, all, given)
-    }
-    :explain(_, student) => write_explanation(out, student, precision, courses, all, given)
+  courses = read_courses(options.command.folder())
+  inputs = read_inputs(options, courses)
+  request = read_request(options, courses)
+  counts = write_answer(out, request, inputs)
+  :report(report) = request else return
+  io.print_error(report.summary(counts))
+  if options.decisions is not none {
+    io.print_error("{counts.decided} decided, {counts.lapsed} lapsed")
   }
 }
 

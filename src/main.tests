@@ -4,7 +4,8 @@ import sim
 import system { FakeDisk }
 import server/scenarios { CommandResult, read_file, run_command, write_file }
 import ./end_to_end/folders { add_lines, demo, failure, with_demo, write_marks }
-import ./fixtures { written }
+import ./fixtures { undecided, written }
+import ./plain_reports
 
 // Runs the scene on a simulated machine that has the real main and these files.
 pub fn with_main(files: [(Str, [u8])], scene: fn()) {
@@ -81,8 +82,7 @@ fn plain_result(command: Str) -> CommandResult {
     else => :changes(anchors.revised(courses, demo_sheet("revised-anchors.csv")))
   }
 
-  decided = panel.no_decisions(courses)
-  (stdout, counts) = written(add => plain_reports.write(report, courses, cohorts, decided, add))
+  (stdout, counts) = written(add => plain_reports.write(report, undecided(courses, cohorts), add))
   CommandResult { stdout, stderr: "{report.summary(counts)}\n" }
 }
 

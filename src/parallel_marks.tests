@@ -1,16 +1,17 @@
 import sim
 import ./fixtures { all_texts, course_out_of, marks_header, sample_courses, up_to, with_blank_rows }
+import ./marks { Cohort }
 
 // The last course takes two words for each student.
 fn courses() -> List<Course> { sample_courses() + [course_out_of(List.filled(5, [999]))] }
 
-fn read_in_pieces(text: [u8], count: Int, most: Int) -> List<marks.Cohort>? {
+fn read_in_pieces(text: [u8], count: Int, most: Int) -> List<Cohort>? {
   division = Division { cores: count, least_part: 1 + text.size / 8, block_size: most }
   read_divided(courses(), text.size, division, (at, edit into) => copy_out(text, at, edit into))
     .map(register => register.unpack())
 }
 
-fn read_plainly(text: [u8]) -> List<marks.Cohort>? {
+fn read_plainly(text: [u8]) -> List<Cohort>? {
   marks.read_cohorts(courses(), Sheet.decode("", copy text)) catch _ { none }
 }
 

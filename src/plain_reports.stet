@@ -2,26 +2,21 @@
 // bytes, and uses nothing here.
 import io
 import ./csv_rows
+import ./inputs { PlainInputs }
 import ./marks { Cohort }
 import ./panel { Decisions, Standing }
 import ./plain_cohort
 import ./report { Counts, Report }
 import ./scheme { Course }
 
-pub fn write(
-  report: Report,
-  courses: [Course],
-  cohorts: [Cohort],
-  decisions: [Decisions],
-  add: fn([u8]) fails io.Error,
-) -> Counts {
+pub fn write(report: Report, inputs: PlainInputs, add: fn([u8]) fails io.Error) -> Counts {
   add(report.header())
   var writer = csv_rows.new_writer(), counts = Counts {}
-  for number, course in courses {
-    cohort = cohorts[number]
-    before = standings(course, cohort, decisions[number])
+  for number, course in inputs.courses {
+    (cohort, decisions) = (inputs.marks[number], inputs.decisions[number])
+    before = standings(course, cohort, decisions)
     after = if report is :changes(revised) {
-      standings(revised[number], cohort, decisions[number])
+      standings(revised[number], cohort, decisions)
     } else {
       copy before
     }

@@ -1,6 +1,6 @@
 import csv
 import ./curve { Anchor, Curve }
-import ./fixtures { course_out_of, written }
+import ./fixtures { course_out_of, one_course, written }
 import ./panel { Action, Decision, Seen }
 import ./plain { Policy }
 import ./slots { Slot }
@@ -18,8 +18,8 @@ fn sat(raw: u16) -> Slot { slots.of_mark(narrow_course().components[0], 0, raw) 
 fn rows_for(report: Report, slot: Slot, action: Action, note: Str = "why") -> (Text, Counts) {
   cohort = Cohort { students: ["1"], columns: [[slot]] }
   decisions: Decisions = Map.of_pairs([("1", Decision { action, note })])
-  course = narrow_course()
-  (text, counts) = written(add => write(report, [course], [cohort], [decisions], add))
+  inputs = one_course(narrow_course(), cohort, decisions)
+  (text, counts) = written(add => write(report, inputs, add))
   (text.trim_prefix(report.header()), counts)
 }
 
