@@ -56,7 +56,6 @@ pub fn baseline(estimator: Estimator, sat: [Mark]) -> Mark? {
 }
 
 pub fn completed_weight(parts: [Part]) -> Int {
-  claim result == parts.filter(part => part.work is :sat(_)).sum(part => part.weight)
   claim result == rules.completed(parts)
 
   parts.sum(part => if part.work is :sat(_) { part.weight } else { 0 })
@@ -109,28 +108,9 @@ pub fn band_of(cutoffs: [Mark], mark: Mark) -> Size {
   cutoffs.find_last_where(cutoff => cutoff <= mark) else panic("the bottom band starts at 0")
 }
 
-spec fn weighted_total(parts: [Part], student_lead: Int, top: Mark) -> Int {
-  parts.sum(part => part.weight * (counted(part, student_lead, top) else 0))
-}
-
 pub fn grade(policy: Policy, parts: [Part]) -> Outcome {
   require parts.map(part => part.weight) == policy.weights
   claim rules.is_outcome(policy, parts, result)
-
-  // Too little work, a missing mark or an absence with no estimate sends the result to review, and
-  // nothing else does.
-  claim (result is :review(_))
-    == (completed_weight(parts) < policy.min_completed
-      or parts.any(part => part.work is :missing)
-      or has_both_absences(parts)
-      or parts.any(
-        part => part.work is :excused and estimate(part, lead(parts), policy.top) is none
-      ))
-
-  claim if result is :graded(found) {
-    lead(parts) returns _
-      and found.mark == divide_rounded(weighted_total(parts, lead(parts), policy.top), full_weight)
-  }
 
   // In a result that's graded, each excused absence counts for more than a raw 0 could.
   claim if result is :graded(_) {
@@ -141,14 +121,6 @@ pub fn grade(policy: Policy, parts: [Part]) -> Outcome {
     }
   }
 
-  // The mark reaches its band and no higher one, and is borderline if it nearly does.
-  claim if result is :graded(found) {
-    found.band < policy.cutoffs.size
-      and (every at, cutoff in policy.cutoffs { (cutoff <= found.mark) == (at <= found.band) })
-      and found.is_borderline
-        == any cutoff in policy.cutoffs { found.mark < cutoff <= found.mark + policy.margin }
-  }
-
   if parts.any(part => part.work is :missing) { return :review(:missing_mark) }
   if completed_weight(parts) < policy.min_completed { return :review(:too_little) }
   if has_both_absences(parts) { return :review(:no_estimate) }
@@ -156,7 +128,6 @@ pub fn grade(policy: Policy, parts: [Part]) -> Outcome {
   student_lead = lead(parts)
   var total = 0
   for at, part in parts {
-    invariant total == weighted_total(parts[..at], student_lead, policy.top)
     invariant total == rules.total(parts[..at], student_lead, policy.top)
     invariant every done in parts[..at] { counted(done, student_lead, policy.top) is not none }
 
@@ -208,8 +179,8 @@ proof fn lead_at_least(parts: [Part], lowest: Mark) {
 }
 
 proof fn total_at_least(parts: [Part], student_lead: Int, top: Mark, lowest: Mark) {
-  require every part in parts { (counted(part, student_lead, top) else 0) >= lowest }
-  claim weighted_total(parts, student_lead, top) >= lowest * parts.sum(part => part.weight)
+  require every part in parts { rules.counted(part, student_lead, top) >= lowest }
+  claim rules.total(parts, student_lead, top) >= lowest * parts.sum(part => part.weight)
 
   if parts.size > 0 {
     total_at_least(parts[..parts.size - 1], student_lead, top, lowest)

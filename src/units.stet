@@ -44,7 +44,6 @@ pub spec fn nearest(total: Int, divisor: Int) -> Int {
 
 pub fn divide_rounded(total: Int, divisor: Int) -> Int {
   require divisor > 0
-  claim 2 * total - divisor < 2 * result * divisor <= 2 * total + divisor
   claim result == nearest(total, divisor)
 
   (total + divisor / 2).floor_div(divisor)
