@@ -1,5 +1,6 @@
-"""Writes the load that TICKET.md describes into FOLDER/by_student and FOLDER/by_paper, which hold
-the same marks in two orders. Usage: python3 make_load.py FOLDER [STUDENTS]"""
+"""Makes up a state's marks, for timing. Each student takes six of 60 courses, and each course has four
+components in three versions. FOLDER/by_student and FOLDER/by_paper get the same marks in two orders.
+Usage: python3 make_load.py FOLDER [STUDENTS], where STUDENTS is 2,000,000 if it's left out."""
 import os
 import random
 import sys
