@@ -3,8 +3,8 @@ import sim
 import server/scenarios { CommandResult, run_command, write_file }
 import ../fixtures { anchors_header, any_blank_cells, marks_header, with_blank_rows }
 import ./folders { add_lines, changes_header, commands, demo, english, english_marks }
-import ./folders { english_revision, exam_anchors, failure, oral_anchors, with_demo, with_folder }
-import ./folders { write_marks }
+import ./folders { english_revision, exam_anchors, failure, fullest_command, oral_anchors }
+import ./folders { with_demo, with_folder, write_marks }
 
 test "a spreadsheet's blank rows are passed over" with scenarios {
   with_folder(english, english_marks, () => {
@@ -71,7 +71,7 @@ test "a row with anything in it is never passed over, in any input" (position: u
   lines.insert(at, "{cells.join(",")}\n")
   with_demo(() => {
     write_file("demo/{name}", lines.join(""))
-    ending = run_command("compare demo demo/revised-anchors.csv")
+    ending = run_command(fullest_command)
     expect ending.exit_code == 1 and ending.stdout == ""
     expect ending.stderr.contains("{name}, line {at + 1}: ")
   })

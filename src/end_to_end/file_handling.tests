@@ -4,7 +4,8 @@ import sim
 import system
 import server/scenarios { CommandResult, check_all_or_nothing, read_file, run_command }
 import server/scenarios { start_command, write_file }
-import ./folders { commands, demo, failure, folder_files, text_of, with_demo }
+import ../fixtures { written }
+import ./folders { commands, demo, failure, folder_files, fullest_command, text_of, with_demo }
 
 // Runs the command once for each of its file operations, and rewrites the file just before that
 // one. Returns how the runs end, without repeats.
@@ -69,10 +70,10 @@ test "the exit code says whether an input or the output was at fault" with scena
 }
 
 test "no command overwrites any of its inputs" with scenarios {
-  command = each(commands)
+  command = each(commands + [fullest_command])
   with_demo(() => {
     for (name, bytes) in demo {
-      if name == "revised-anchors.csv" and not command.contains(name) { continue }
+      if not folder_files.has(name) and not command.contains(name) { continue }
       expect run_command("{command} -o demo/../demo/{name}")
         == failure(2, "--out is one of the inputs")
       expect read_file("demo/{name}") == bytes.utf8_lossy()
@@ -124,11 +125,10 @@ test "marks that are still being written give no results" with scenarios {
 
 test "any input that grows or shrinks as it's read stops the run" with scenarios {
   path = "demo/{each(demo.map(file => file.0))}"
-  command = "compare demo demo/revised-anchors.csv"
   with_demo(() => {
-    usual = run_command(command)
+    usual = run_command(fullest_command)
     text = text_of(path)
-    expect endings_if_rewritten(command, path, "{text}\n", text + each("", "\n\n"))
+    expect endings_if_rewritten(fullest_command, path, "{text}\n", text + each("", "\n\n"))
       == [usual, failure(2, "{io.error(system.any_path(path), :changed)}"), usual]
   })
 }

@@ -17,6 +17,9 @@ pub const commands: List<Text> = [
   "explain demo 1002",
 ]
 
+// This reads every file in the demo.
+pub const fullest_command = "compare demo demo/revised-anchors.csv --decisions demo/decisions.csv"
+
 // The machine has the folder demo.
 pub fn with_demo(scene: fn()) {
   files = demo.map(((name, bytes)) => ("demo/{name}", bytes.utf8_lossy()))

@@ -2,11 +2,11 @@
 import csv
 import sim
 import server/scenarios { read_file, run_command, write_file }
-import ../fixtures { anchors_header, decisions_header, marks_header, up_to }
+import ../fixtures { anchors_header, marks_header, up_to }
 import ./folders { Scheme, adjusted_english, commands, cut_short, demo, english, english_marks }
-import ./folders { english_revision, failure, folder_files, meeting_marks, oral_anchors, text_of }
-import ./folders { two_courses, with_demo, with_folder, write_decisions, write_marks }
-import ./folders { write_revision }
+import ./folders { english_revision, failure, folder_files, fullest_command, meeting_marks }
+import ./folders { oral_anchors, text_of, two_courses, with_demo, with_folder, write_decisions }
+import ./folders { write_marks, write_revision }
 
 const open_quote = "a quote isn't closed, or a cell has a line break"
 const one_student = "1,English,exam,A,60\n1,English,oral,A,20\n"
@@ -54,7 +54,7 @@ test "a stray byte anywhere in any input is a mistake on its line" (position: u1
   bytes.insert(at, if line > 1 and byte < 64 { ',' } else { byte | 0x80 })
   with_demo(() => {
     write_file("demo/{name}", bytes)
-    ending = run_command("compare demo demo/revised-anchors.csv")
+    ending = run_command(fullest_command)
     expect ending.exit_code == 1 and ending.stdout == ""
     expect ending.stderr.contains("{name}, line {line}: ")
   })
@@ -102,13 +102,13 @@ test "a cut inside any line of any input is its first mistake, and nothing is wr
 
   // Half of the cuts are near the end, where what's left is most often valid.
   left = text[..sizes[Int(position) % sim.one_of([12, sizes.size])]]
-  is_revision = name == "revised-anchors.csv"
-  expected = cut_short(if is_revision { "demo/{name}" } else { name }, left.split('\n').count())
+  is_named = not folder_files.has(name)
+  expected = cut_short(if is_named { "demo/{name}" } else { name }, left.split('\n').count())
   with_demo(() => {
     write_file("demo/{name}", left)
     write_file("out.csv", "old")
-    for command in commands {
-      if is_revision and not command.contains(name) { continue }
+    for command in commands + [fullest_command] {
+      if is_named and not command.contains(name) { continue }
       expect run_command(command) == expected
       expect run_command("{command} -o out.csv") == expected
     }
@@ -149,9 +149,8 @@ test "ditto marks don't swallow a row" with scenarios {
 
 test "a quote that's left open in any cell of any input is a mistake on its line" (position: u16)
     with scenarios {
-  name = sim.one_of(demo.map(file => "{file.0}") + ["panel.csv"])
+  (name, _) = demo[Sim.below(demo.size)]
   with_demo(() => {
-    write_file("demo/panel.csv", "{decisions_header}1003,Maths,,,,,\n1003,English,,,,,\n")
     var rows = csv.rows(text_of("demo/{name}"), ',')
     if Sim.below(2) == 0 {
       for edit row in rows { row.push("comment") }
@@ -165,8 +164,7 @@ test "a quote that's left open in any cell of any input is a mistake on its line
     ending = sim.one_of(["\n", "\r\n"])
     write_file("demo/{name}", rows.map(row => row.join(",") + ending).join(""))
     file = if folder_files.has(name) { name } else { "demo/{name}" }
-    expect run_command("compare demo demo/revised-anchors.csv --decisions demo/panel.csv")
-      == failure(1, "{file}, line {at + 1}: {open_quote}")
+    expect run_command(fullest_command) == failure(1, "{file}, line {at + 1}: {open_quote}")
   })
 }
 
