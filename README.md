@@ -1,39 +1,140 @@
 # markscale
 
-Converts raw exam marks to a common scale, estimates excused absences and assigns grade bands, with a
-worked explanation for any student. Marks are scaled, filled in, weighted and graded 16 students at a
-time with SIMD, all in whole numbers.
+markscale turns a state's raw exam marks into final marks and grade bands. Students sit different
+versions of an exam, and some versions are harder than others, so it first puts every mark on a common
+scale. It then estimates a mark for each excused absence, weights the parts of each course, and lists
+the results that a person should look at.
 
-## Running it
-`stet build -o tmp/markscale` builds it. The folder demo/ has a small example.
+An education department's exams officers run it from a terminal. The department's review panel decides
+the results that it lists, and a student can be given the working behind their own result.
 
-    tmp/markscale results demo --out tmp/results.csv       # every mark and band
-    tmp/markscale review demo                              # borderline cases, and results with no mark
-    tmp/markscale compare demo demo/revised-anchors.csv    # who would change bands
-    tmp/markscale explain demo 1002                        # one student's working
+## From marks to final results
+Build the program with `stet build -o tmp/markscale`. The steps below use the folder demo/, which has
+five students and two courses. Run them from the top of this project.
 
-Each takes `--decisions FILE`, to apply a review panel's decisions, and `results` and `explain`
-take `--whole-marks`, for certificates. The first three write CSV, and print a summary on standard
-error. An explanation looks like this:
+**1. Work out the results.** Put the marks in a folder, with the department's courses, weights, bands
+and anchors (see [The input](#the-input)). An anchor says what one raw mark is worth on the common
+scale. Each report is CSV, and the summary below it goes to standard error.
 
-    Student 1002, Maths
-      algebra, worth 40%: 61 out of 80 on version B
-        between the anchors 60 -> 85.00 and 80 -> 100.00
-        scaled: 85.00 + (100.00 - 85.00) x 1/20 = 85.75
-      calculus, worth 35%: excused absence
-      project, worth 25%: 17 out of 20 on version A
-        between the anchors 0 -> 0.00 and 20 -> 100.00
-        scaled: 0.00 + (100.00 - 0.00) x 17/20 = 85.00
-      Completed: 65%, and at least 50% is needed
-      Average of completed work: (85.75 x 40% + 85.00 x 25%) / 65% = 85.46
-      Estimate for calculus: that average, 85.46
-      Mark: 85.75 x 40% + 85.46 x 35% + 85.00 x 25% = 85.46
-      Band: A, which starts at 85.00
+```console
+$ tmp/markscale results demo
+student,course,mark,band,status,reason
+1001,Maths,73.27,B,graded,
+1002,Maths,85.46,A,estimated,
+1003,Maths,49.33,D,graded,
+1004,Maths,,,review,too little completed work
+1005,Maths,61.17,C,graded,
+1001,English,78.40,B,graded,
+1002,English,61.93,C,estimated,
+1003,English,49.87,D,graded,
+1005,English,,,review,a mark is missing
+7 graded, 2 sent to review
+```
+
+**2. Make the review list.** It has the results that just miss a band, and those that got no mark.
+Add `--out FILE` to save it for the panel.
+
+```console
+$ tmp/markscale review demo
+student,course,mark,band,status,reason,next_band,short_by
+1003,Maths,49.33,D,graded,borderline,C,0.67
+1004,Maths,,,review,too little completed work,,
+1003,English,49.87,D,graded,borderline,C,0.13
+1005,English,,,review,a mark is missing,,
+2 borderline, 2 with no mark
+```
+
+**3. Record the panel's decisions.** The panel adds three columns to that list, and fills them in (see
+[The panel's decisions](#the-panels-decisions)). The demo has a finished one.
+
+```console
+$ cat demo/decisions.csv
+student,course,mark,band,status,reason,next_band,short_by,decision,award,note
+1003,Maths,49.33,D,graded,borderline,C,0.67,raise,,script re-read
+1004,Maths,,,review,too little completed work,,,award,62.5,trial exam in term 3
+1003,English,49.87,D,graded,borderline,C,0.13,confirm,,matches school rank
+1005,English,,,review,a mark is missing,,,withhold,,left the course
+```
+
+**4. Write the final results.** Add `--whole-marks` if they're for certificates.
+
+```console
+$ tmp/markscale results demo --decisions demo/decisions.csv --out tmp/final.csv
+8 graded, 0 sent to review
+4 decided, 0 lapsed
+$ cat tmp/final.csv
+student,course,mark,band,status,reason
+1001,Maths,73.27,B,graded,
+1002,Maths,85.46,A,estimated,
+1003,Maths,50.00,C,raised,script re-read
+1004,Maths,62.50,C,awarded,trial exam in term 3
+1005,Maths,61.17,C,graded,
+1001,English,78.40,B,graded,
+1002,English,61.93,C,estimated,
+1003,English,49.87,D,confirmed,matches school rank
+1005,English,,,withheld,left the course
+```
+
+If a result has changed since the panel saw it, its decision lapses, and it's listed for review again.
+So check that the list is now empty.
+
+```console
+$ tmp/markscale review demo --decisions demo/decisions.csv
+student,course,mark,band,status,reason,next_band,short_by
+0 borderline, 0 with no mark
+4 decided, 0 lapsed
+```
+
+### Explaining a result
+`explain` shows the working for each of one student's courses.
+
+```console
+$ tmp/markscale explain demo 1002
+Student 1002, Maths
+  algebra, worth 40%: 61 out of 80 on version B
+    between the anchors 60 -> 85.00 and 80 -> 100.00
+    scaled: 85.00 + (100.00 - 85.00) x 1/20 = 85.75
+  calculus, worth 35%: excused absence
+  project, worth 25%: 17 out of 20 on version A
+    between the anchors 0 -> 0.00 and 20 -> 100.00
+    scaled: 0.00 + (100.00 - 0.00) x 17/20 = 85.00
+  Completed: 65%, and at least 50% is needed
+  Average of completed work: (85.75 x 40% + 85.00 x 25%) / 65% = 85.46
+  Estimate for calculus: that average, 85.46
+  Mark: 85.75 x 40% + 85.46 x 35% + 85.00 x 25% = 85.46
+  Band: A, which starts at 85.00
+
+Student 1002, English
+  exam, worth 60%: 56 out of 100 on version A
+    between the anchors 45 -> 50.00 and 100 -> 100.00
+    scaled: 50.00 + (100.00 - 50.00) x 11/55 = 60.00
+  oral, worth 40%: excused absence
+  Completed: 60%, and at least 60% is needed
+  Lead over the cohort's means: ((60.00 - 67.17) x 60%) / 60% = -7.17
+  Estimate for oral: 72.00 (the cohort's mean) - 7.17 = 64.83
+  Mark: 60.00 x 60% + 64.83 x 40% = 61.93
+  Band: C, which starts at 50.00
+```
+
+### Trying revised anchors
+`compare` shows who would change bands if some papers had other anchors.
+
+```console
+$ tmp/markscale compare demo demo/revised-anchors.csv
+student,course,old_mark,old_band,new_mark,new_band,change
+1002,Maths,85.46,A,83.20,B,down
+1003,Maths,49.33,D,50.39,C,up
+2 would change band, 1 of them down
+```
+
+### Options and exit codes
+Every command takes `--decisions FILE` and `--out FILE`. Only `results` and `explain` take
+`--whole-marks`.
 
 The exit code is 1 for a mistake in the input or an unknown student, 2 for a bad command line or a
 file that can't be read or changes as it's read, and 3 if the output can't be written. A second
 `--decisions` or `--out` is a bad command line, even if it names the same file, and so is an `--out`
-that names an input, including the decisions.
+that names an input, including the decisions. A second `--whole-marks` is harmless.
 
 ## The input
 A folder holds five CSV files, in UTF-8. Rows and columns may be in any order.
