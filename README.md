@@ -153,7 +153,8 @@ have the columns of anchors.csv, and list all the anchors of just the papers tha
 
 Every input, including revised anchors and decisions, must end with a line ending, LF or CRLF. One
 that doesn't may have been cut short, so it's refused. **A file that's cut just after a line ending
-can't be told from a whole one,** and is graded if what's left is valid.
+can't be told from a whole one,** and is graded if what's left is valid. The same goes for one whose
+writer pauses there for the whole time that it's being read.
 
 **No cell can span lines.** In every input, header included, a quote that's still open at the end of
 its line is a mistake on that line. So a ditto mark, `"`, is refused.
@@ -240,9 +241,83 @@ number **in its band**, and never above `top_mark`. A half goes up. No band or o
 panel works to two places, so decisions are still matched that way, and `review` and `compare` refuse
 the option.
 
+## What's proved and what's tested
+A rule is *proved* if the compiler has checked that it holds for every possible input. It's *tested*
+if it has been tried on many examples, which could still miss a case.
+
+**The arithmetic is proved.** Provided that the files were read correctly:
+- On the same paper, a higher raw mark never scales lower.
+- Every mark, band and borderline case follows "How a result is worked out". A result goes to review
+  for the reasons given there, such as too little completed work, and for no others.
+- An estimate for an excused absence is always more than a raw mark of 0 would have given.
+- A decision has the effect that "The panel's decisions" gives, and lapses for just the reasons there.
+  It never lowers a mark or takes one away.
+- A whole mark stays in its band.
+
+**Reading the files is only tested,** apart from a few small steps. That includes noticing mistakes in
+them. **Much of the printing is only tested too,** including every row that has a panel's decision, the
+summaries and the wording of explanations. So is the fact that a valid input never stops the program.
+One test compares every row for 100,000 students with a separate program's answers.
+
+### In detail, for programmers
+The program has two versions. The *fast version* does the work with SIMD, on all cores. The *plain
+version* takes one student at a time. It's the check on the fast one, and takes over if that can't read
+marks.csv. Every proof is about calls that return, and those of reports are for the fast version.
+
+**Grading** is proved from the courses and each student's marks. Both versions follow src/rules.stet,
+so they give the same results. These are proved as well:
+- Under `own_average`, a student who sat or was excused from everything never gets less than their
+  lowest scaled mark.
+- A student who's graded despite an `absent` would get at least that mark by sitting the work. That
+  doesn't cover what a panel may then decide.
+- A result with no mark gets one only by an award. With an excused absence, an award other than
+  `top_mark` is above even the unrounded total that was earned. No decision lifts a mark by more than
+  the margin, or by more than one band.
+- A whole mark follows "Whole marks", and is less than 1 from the final mark. In the same course, a
+  higher mark never gets a lower whole mark.
+
+The SIMD proof needs a student's marks to line up in memory, which is checked on every run.
+
+**Reports** are made in groups of up to 4,096 students. These are proved:
+- Each student is paired with their own result and their own decision, on each side of a comparison,
+  and each report chooses just the students that it should list.
+- A revised paper gets its new anchors, and no weight, band or paper's full marks changes.
+- Every group is queued for printing once, in order. A course is only skipped if it's empty, or if the
+  revision leaves it alone and it has no decisions.
+- If all of a group is *simple*, each chosen student gets exactly one row, in order, with the right id,
+  mark and band. A student's row is simple if they have no decision, their id has only ASCII letters
+  and digits, and the names of the course and its bands were found to need no quotes.
+
+The rows of other groups are only tested, even as to whether a chosen student gets one, and with
+`--decisions` that's most groups. So are the headers, finding which names need quotes, printing the
+queued groups, and that other papers keep their anchors in a revision. Only tests show that a report is
+the same from both versions, and on any number of cores.
+
+**Explanations** are proved to start from the same scaled marks and cohort means as the fast version's
+reports, and to round a whole mark by the same rule. On every such run, `explain` checks that its
+result is the SIMD code's, and stops if it isn't. Finding the student and their decision is only
+tested, and so is the finished text.
+
+**Reading** is only tested as a whole, by giving both readers valid and damaged files. The vector
+parser, which reads most rows of marks.csv, is only tested too. These single steps are proved:
+- A row's mark is looked up in the paper that it names, and reads back as it was stored.
+- Two ids are the same student exactly when they're the same text, so 7 isn't 007.
+- The plain reader's step that enters a mark never replaces one. The fast reader checks on every run
+  that it has as many marks as rows. That catches a second mark, provided that it counts each row, lists
+  each student once and invents no mark. Those three are only tested.
+- A file is only accepted if its last line has a line ending. The fast reader has its own check of that
+  for marks.csv, which is only tested.
+
+**The command** is proved to write no report or explanation until each input has been read without a
+mistake being found, and it has checked that `--out` isn't an input. It starts from the decisions that
+were read, and asks for whole marks just with `--whole-marks`. Parsing the options, choosing the report,
+passing those choices on and the check of `--out` itself are only tested. Only tests show that `--out`
+leaves the old file or the whole new one, and that an input which changes as it's read stops the run.
+
 ## Speed
-These are for 2,000,000 students in six courses each (48 million marks, 1.4 GB), on four cores with
-AVX-512, with the input in the page cache and the output thrown away.
+Marks are scaled, filled in, weighted and graded 16 students at a time with SIMD, all in whole numbers.
+The times below are for 2,000,000 students in six courses each (48 million marks, 1.4 GB), on four
+cores with AVX-512, with the input in the page cache and the output thrown away.
 `PROGRAM=tmp/markscale slow/full_size.py FOLDER` makes that load and times it. Runs vary by 15%.
 
 | Rows come | results | review | compare | explain | Memory |
@@ -260,121 +335,16 @@ row has no quotes or padding, and an id of up to eight digits that's as long as 
 rows are like that, a run takes five to eight times as long. A mistake in marks.csv is found by
 reading it again plainly, on one core and all in memory, which takes about 15 s and 3 GB at this size.
 
-## What's proved and what's tested
-src/rules.stet states "How a result is worked out" for the proofs, and src/proofs/ has their lemmas.
-The proofs are about calls that return, so only tests show that a valid input doesn't stop the
-program.
+## Working on the code
+A change has to pass `stet prove --thorough`, and then `stet test --thorough --scripts`. NOTES.md has
+the rules that must always hold, and each module begins by saying what it's for.
 
-Ordinarily a fast reader packs the marks for the SIMD code. If it can't, the program falls back on a
-plain reader and plain reports. What's proved below of reports and explanations is for the ordinary
-way.
-
-**Proved of the rules,** given the courses and each student's marks:
-- On the same paper, a higher raw mark never scales lower. An anchor scales to exactly its mark,
-  and a mark between two anchors to the nearest 0.01 on the line between them.
-- A cohort mean is the rounded mean of everyone who sat the component, and an estimate is what
-  step 3 says. In a graded result, every excused absence counts for more than a raw 0 would on any
-  version of its component, and so for more than zero.
-- Under `own_average`, a student who sat or was excused from everything never gets less than their
-  lowest scaled mark.
-- A result goes to review if a mark is missing, too little was completed, an excused absence has no
-  estimate or there are both kinds of absence, and for no other reason.
-- A student who's graded despite an `absent` would get at least that mark by sitting the work. That
-  doesn't cover what a panel may then decide.
-- The mark is the rounded weighted total, the band is the one that it falls in, and it's
-  borderline exactly when a higher band is within the margin.
-- The SIMD code gives exactly the plain version's marks, bands, reviews and borderline cases, from
-  any packed marks. So all of the above holds of the results that the reports are made from.
-- Once `explain` has found the student, it starts from the same scaled marks and cohort means.
-
-**Proved of a decision,** given the student's marks and their result without it (src/panel.stet):
-- It lapses for the three reasons above, and no other. Otherwise it has the effect in the table,
-  and the band is the one that the final mark falls in.
-- A result with no mark gets one only by an award, and no mark is taken away or lowered. None is
-  lifted by more than the margin, or by more than one band.
-- With an excused absence, an award other than `top_mark` is above even the unrounded total that was
-  earned.
-
-**Proved of a whole mark,** given a final mark on the scale and its band (src/precision.stet):
-- It's in that band, isn't above `top_mark`, and is less than 1 from the mark. It's the nearest
-  whole number that meets those, and a half goes up. It keeps two places only if there's none.
-- In the same course, a higher mark never gets a lower whole mark.
-- The last line of a course's working is the whole mark of the final mark, rounded and written by
-  the same rule as in `results`.
-
-**Proved of the reports,** which are graded and printed in groups of up to 4,096 students:
-- Each student's id is paired with their own result, by their course's anchors and, for `compare`, the
-  revised ones.
-- Each paper that's read from a revision gets its new anchors, and no weight, band or paper's full
-  marks changes. That the other papers keep their anchors is only tested.
-- Each decision is paired with the student and course that it names, and no other. It's judged by
-  that student's own marks and result, on each side for `compare`.
-- `review` picks every result whose decision lapsed, and of those with no decision, just the
-  borderline ones and those with no mark. It picks no decided result. `compare` picks just the
-  students whose final band changes, and works out which way.
-- Every group is queued for printing once, in order. A course is only skipped if it's empty, or the
-  revision leaves it as it was and it has no decisions.
-- In a simple group, each student who's picked gets exactly one row, in order, with their id, their
-  mark to two places or their whole mark, and its band. A group is simple if nobody in it has a
-  decision, its ids have only ASCII letters and digits, and the names of its course and bands were
-  found to need no quotes.
-
-**With `--decisions`, most groups aren't simple, so their printed rows are only tested.** That
-includes whether a picked student gets a row, and which mark and band it shows. It applies to every
-decided or lapsed result.
-
-**Proved of single steps in reading marks.csv.** Reading it as a whole is only tested, and so is the
-vector parser, which reads most rows by a shorter way.
-- A row's mark is looked up in the course, component and version that it names. Packing it and
-  unpacking it gives back the same student, paper and mark, and no other mark.
-- Two ids are the same student exactly when they're the same text, so 7 isn't 007. An id keeps its
-  text, also after the parts of the file are put together.
-- The fast reader only succeeds if it ends with as many marks as it counted rows. That catches a
-  second mark for a student and component, provided that it counts each row, lists each student
-  once and invents no mark. Those three are only tested. The plain reader's step that enters a mark
-  never replaces one.
-
-**Proved of the command:**
-- No report or explanation is begun until each input has been read without a mistake, and nothing
-  else but `--help` writes a file or standard output. Noticing every mistake is only tested.
-- Every command checks that `--out` isn't an input before it writes. The check itself is only tested.
-- Each command starts with the decisions that were read, and none without `--decisions`. It asks for
-  whole marks just with `--whole-marks`. Passing those on to the grading and printing is only tested,
-  and so is which report it asks for.
-
-These start from the options as they were parsed. Refusing a second `--decisions` or `--out` is only
-tested.
-
-**Proved of the inputs:** bytes are only accepted as text if their last line has its line ending.
-Every input is decoded that way, except a marks.csv that the fast reader takes straight from the disk.
-That reader's own check is only tested, and so are the message and its line number.
-
-**Only tested:**
-- That the fast reader gives just what the plain one does (src/marks.stet), and gives up only on a
-  mistake or on a course that's too much to pack. That covers its splitting of rows, its
-  vector parser, and its sorting and merging. It's a tested claim on `read`, tried on generated
-  input, valid and damaged, and other tests cut that into other parts and blocks. The claim can't
-  read a disk, so main's tests check that an ordinary file is packed, and gives the plain report.
-- That a report is the same whichever way its rows were read, and on any number of cores. Main
-  is taken through the plain fallback with valid files. test/statewide.py compares every row that
-  the built program writes for 100,000 students with a separate reference, on 1, 3 and 8 cores, and
-  again for some of them paper by paper, with blank rows, with names for ids, and by the fallback. It
-  does each without decisions and with them, and the results with whole marks too.
-- The rows of groups that aren't simple, finding which names need quotes, printing the queued groups
-  on the cores, the headers and the summaries. The fast reports are compared with the plain ones
-  (src/plain_reports.stet), which are only tested themselves, apart from the grading behind them.
-- Finding the student for an explanation, and their decision for an explanation or a plain report.
-- An explanation's wording, and that a finished one has the same whole mark as the student's row,
-  with any decision.
-- Reading the other files, including the decisions, refusing mistakes in them, and saying where a
-  mistake is.
-- That both readers pass over blank rows, and no others, and refuse a cell that spans lines.
-- That an id with an invisible character is refused, by both readers and in the decisions.
-- That an input which changes as it's read stops the run. One whose writer pauses just after a
-  line ending, for the whole read, can't be told from a finished one.
-- That `--out` never overwrites an input, and leaves the old file or the whole new one, whatever
-  fails.
-
-**Checked at run time:** a group's packed words have to line up, which the SIMD proof needs.
-`explain` works with the plain version, and stops if its result for the student differs from the
-SIMD code's.
+| To find | Start in |
+|-|-|
+| the command line, and all use of files | src/main.stet |
+| the definitions that the proofs are about | src/rules.stet and src/row_rules.stet |
+| the plain version | src/marks.stet, src/plain.stet and src/plain_reports.stet |
+| the fast version | src/parallel_marks.stet, src/vector_grade.stet and src/fast_reports.stet |
+| what both versions of a report share | src/report.stet, src/csv_rows.stet, src/panel.stet and src/precision.stet |
+| tests of whole commands, by subject | src/end_to_end/ |
+| the separate reference, in Python | test/statewide.py |

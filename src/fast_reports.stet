@@ -1,4 +1,5 @@
-// The CSV reports. Groups of students are graded on all cores, and written as they're finished.
+// The CSV reports, from packed marks. Groups of students are graded on all cores, and written as
+// they're finished.
 import cores
 import io
 import parallel
