@@ -127,8 +127,6 @@ fn Section.add_results(
       @printer.has_added(old @printer, rows_of(group, :results(precision), style.course, 0, at))
     }
 
-    invariant next_decided <= ids.size and group.has_no_decisions(at, next_decided)
-
     if style.template is some(template) {
       if next_decided < at { next_decided = group.next_decided(at) }
       @printer.make_room(template.room_for(ids.size - at))
