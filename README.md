@@ -256,7 +256,7 @@ if it has been tried on many examples, which could still miss a case.
 
 **Reading the files is only tested,** apart from a few small steps. That includes noticing mistakes in
 them. **Much of the printing is only tested too,** including every row that has a panel's decision, the
-summaries and the wording of explanations. So is the fact that a valid input never stops the program.
+summaries and the wording of explanations. Nor is it proved that a valid input can't stop the program.
 One test compares every row for 100,000 students with a separate program's answers.
 
 ### In detail, for programmers
@@ -280,7 +280,7 @@ The SIMD proof needs a student's marks to line up in memory, which is checked on
 
 **Reports** are made in groups of up to 4,096 students. These are proved:
 - Each student is paired with their own result and their own decision, on each side of a comparison,
-  and each report chooses just the students that it should list.
+  and `review` and `compare` choose just the students that they should list.
 - A revised paper gets its new anchors, and no weight, band or paper's full marks changes.
 - Every group is queued for printing once, in order. A course is only skipped if it's empty, or if the
   revision leaves it alone and it has no decisions.
